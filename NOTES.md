@@ -1,0 +1,44 @@
+# Notes
+
+## Open questions
+- **May liaisons see every owner's name?** Here they may, and nothing else about a colleague's owners. An owner who has boats in two ports would otherwise be entered twice and counted twice, and an area could pass when it shouldn't.
+- **How much may a liaison learn from an area's result?** They see whether each limit is met, how many owners take part, and which colleague has an owner worth asking. They see no totals or shares. A liaison who kept changing their own figures and watching the result could still estimate other catches, and one who enters a boat for an owner can then see and record that owner's answer. The lead can see each such change under Activity.
+- **Is a share measured against those who take part, or the whole fleet?** Against those who take part, since theirs are the figures that get published. So a large owner's yes can make a passing area fail, and the app warns of that.
+- **Does an owner answer once, or for each boat or area?** Once, for all their boats, including any that are entered later.
+
+## Rules that always hold
+Who may see and do what:
+- Nobody gets in without an invitation from a study lead.
+- A liaison can open, change and remove only their own boats. The lead can do that to every boat.
+- Only the lead hands a boat to someone else.
+- An owner's answer is seen and recorded only by the lead, and by liaisons who have one of that owner's boats.
+- Only the lead sets the limits, renames or removes an area, and renames or merges owners. Anyone on the team can add an area or an owner.
+- Only the lead sees an area's total catch, anyone's share of it, and the whole team's activity.
+
+When an area passes:
+- An area passes only when enough separate owners take part and none has more than the largest share allowed.
+- Boats with the same owner count as one participant, with their catches added together, whoever entered them.
+- Only an owner who has agreed takes part. A withdrawal counts at once, in every area.
+- An area never passes on one owner's catch alone.
+- An owner is shown as enough to fix an area exactly when they're undecided, it fails now, and it would pass with their yes.
+- Nobody who has declined or withdrawn is suggested.
+
+What's saved:
+- No two owners or areas have the same name, and no two boats have the same registration.
+- A boat's owner and areas are always on the lists.
+- Only an owner who has agreed can withdraw.
+- Every change to a boat, an answer or the limits is recorded with who made it, and that record is never altered.
+- Nobody overwrites a change that they haven't seen.
+
+## Other rules
+- The limits start at 3 owners and 50%. The minimum can be 2 to 1,000 owners, and the share a whole number from 1% to 100%.
+- Exactly the minimum, or exactly the largest share, passes. Shares are compared exactly, and shown rounded up to a tenth of a percent, so that one over the limit never looks within it.
+- A catch is 0.1 to 1,000,000 tonnes a year, to one decimal place. A boat has one for each area that it fishes, and at least one.
+- Names and registrations are compared without case, spaces or punctuation. Namesakes need something added, such as their port.
+- A name that isn't on the list of owners has to be confirmed as a new owner.
+- A registration is optional. A liaison who enters one that's taken is told so, but not whose it is.
+- An owner is undecided, agreed, declined or withdrawn. Any answer can be set back to undecided, and anyone can agree later.
+- An owner whose last boat goes leaves the list too, unless an answer was ever recorded for them.
+- Two owners can be merged only when they have the same answer, so a merge never gives or takes away consent.
+- An area can be removed only when no boat fishes there, and an invitation only when that person has no boats.
+- Where no single yes is enough, the app shows one of the smallest groups of undecided owners that would be.
