@@ -1,0 +1,24 @@
+// Names as people type them. An owner who was entered under two spellings would count twice.
+import unicode
+
+pub type Name = Text
+  where it.char_count() <= 80 and not key_of(it).is_empty(), "Enter a name of up to 80 characters."
+
+// Two names are the same if their keys are. A key leaves out case, spaces and punctuation.
+pub fn key_of(name: Str) -> Text { words_of(name).join("") }
+
+fn words_of(name: Str) -> List<Text> {
+  folded = unicode.name_key(name)
+  words = unicode.split_where(folded, c => not is_spelling(c))
+  words.filter(word => not word.is_empty()).map(word => Text(word))
+}
+
+fn is_spelling(c: Char) -> Bool {
+  is_written = unicode.is_letter(c) or unicode.is_digit(c) or unicode.mark_category(c) is not none
+  is_written and not unicode.is_default_ignorable(c)
+}
+
+expect key_of(" Seán  O'Neill ") == key_of("SEA\u{301}N O’NEILL")
+expect key_of("OB 12") == key_of("ob-12")
+expect key_of("Area 6a") != key_of("Area 6b")
+expect Name.of(" … ") is none
