@@ -38,7 +38,7 @@ fn set_up_users(name: Str) -> Customer {
   Customer {
     people: [liaison],
     staff: [copy lead],
-    staff_only: ["/_calls/people/*"],
+    staff_only: ["/_calls/people/*", "/_calls/limits/set"],
     refused: [(signed_out, "/_calls/account/me")],
     leavers: [(leaver, lead.new_call(Server.people.set_disabled(leaver_id, true)))],
   }

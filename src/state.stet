@@ -3,6 +3,7 @@
 import server/members
 import server/saved_state
 import server/store
+import ../share/disclosure { Limits }
 import ../share/names { Name, key_of }
 import ./roles { Role }
 
@@ -16,6 +17,8 @@ pub ListingIndexes is store.Indexes<Text, Listing> {
 }
 
 pub type State {
+  pub limits: Limits = Limits { min_owners: 3, max_share: 50 },
+
   // By user id. Show these to others, and not email addresses.
   pub names: store.Table<Text, Name> = store.Table(),
   pub areas: store.Table<Text, Listing, store.InMemory, ListingIndexes> = store.Table(),
@@ -43,11 +46,14 @@ pub State is saved_state.Stored {
   // saved.
   fn rules(before: State, after: State, edit tx: saved_state.Tx) {
     // A new table won't compile until it's listed here.
-    State { names: user_names, areas } = after
+    State { limits, names: user_names, areas } = after
     is_lead = roles.is_lead(tx.role)
 
     only_own_name = user_names.all_changes(before.names, (id, _, _) => id == tx.user_id)
     tx.guard_rule("only the lead sets someone else's name", is_lead or only_own_name)
+
+    kept_limits = tx.keeps_rule("only the lead sets the limits", is_lead or limits == before.limits)
+    proved require kept_limits
 
     areas_only_added = areas.all_old_rows(before.areas, _ => false)
     kept_areas =

@@ -32,3 +32,8 @@ test "anyone adds an area, but only the lead renames or removes one" {
   expect who_may(db => db.areas.put("minch", Listing { name: "Clyde" })) == ["lead"]
   expect who_may(db => db.areas.remove("minch")) == ["lead"]
 }
+
+test "only the lead sets the limits" {
+  expect who_may(db => { db.limits.min_owners = 2 }) == ["lead"]
+  expect who_may(db => { db.limits.max_share = 90 }) == ["lead"]
+}

@@ -4,6 +4,7 @@ import site
 import ./layout { Doorway }
 import ./account_screen
 import ./areas_screen
+import ./limits_screen
 import ./reset_screens
 import ./sign_in { SignInForm }
 import ./team_screen

@@ -38,13 +38,10 @@ pub view Shell(children: view()) in Layout {
     <header class="dark">
       <a class="brand" href="/"><Icon name={icons.ship}/>"Enough Skippers"</a>
       <nav>
-        <a href="/" aria-current={if is_in("areas") { "page" }}>
-          <Icon name={icons.map}/>"Areas"
-        </a>
+        <NavLink section="areas" href="/"><Icon name={icons.map}/>"Areas"</NavLink>
         if @me.role is :lead {
-          <a href="/team" aria-current={if is_in("team") { "page" }}>
-            <Icon name={icons.users}/>"Team"
-          </a>
+          <NavLink section="limits" href="/limits"><Icon name={icons.scale}/>"Limits"</NavLink>
+          <NavLink section="team" href="/team"><Icon name={icons.users}/>"Team"</NavLink>
         }
       </nav>
       <div class="row account">
@@ -63,7 +60,13 @@ pub view Shell(children: view()) in Layout {
   <toasts.ToastList/>
 }
 
-fn is_in(section: Str) -> Bool { (router.segments().first() else "areas") == section }
+view NavLink(section: Str, children: view(), ...a) {
+  live is_current = (router.segments().first() else "areas") == section
+
+  <a aria-current={if @is_current { "page" }} ...>
+    children()
+  </a>
+}
 
 pub table role_label(role: Role) -> Str {
   :liaison => "Port liaison"
