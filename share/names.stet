@@ -7,6 +7,10 @@ pub type Name = Text
 // Two names are the same if their keys are. A key leaves out case, spaces and punctuation.
 pub fn key_of(name: Str) -> Text { words_of(name).join("") }
 
+pub fn tidied(name: Name) -> Name {
+  Name.of(unicode.words(name).join(" ")) else panic("only spaces were removed")
+}
+
 fn words_of(name: Str) -> List<Text> {
   folded = unicode.name_key(name)
   words = unicode.split_where(folded, c => not is_spelling(c))

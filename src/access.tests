@@ -11,7 +11,11 @@ test "each route keeps users apart" with scenarios {
   set_time_limit(5m)
   access_test.run(play, set_up_users, [
     :shared("/_calls/reset/*"),
-    :shared_reply("/_calls/areas/list /_calls/areas/add"),
+
+    // The whole team shares the areas, and the names of the owners.
+    :shared_reply("/_calls/areas/list /_calls/areas/add /_calls/owners/all_names"),
+    :grants_access("/_calls/areas/add"),
+    :shared_input("/_calls/boats/add /_calls/boats/update", "area_id"),
   ])
 }
 

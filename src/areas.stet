@@ -2,6 +2,7 @@
 import calls
 import server/backend { Tx, User }
 import ../share/names { Name }
+import ./records { Listing }
 import ./state { State }
 
 pub data Area { key id: Text, name: Name }
@@ -16,6 +17,6 @@ export mutation add(_: User, edit db: State, edit tx: Tx, name: Name) -> Text {
   }
 
   id = tx.new_id()
-  db.areas.insert(id, state.Listing { name })
+  db.areas.insert(id, Listing { name: names.tidied(name) })
   id
 }

@@ -4,7 +4,9 @@ import server/http
 import ./account
 import ./account_mail
 import ./areas
+import ./boats
 import ./limits
+import ./owners
 import ./people
 import ./reset
 import ./state { database }
@@ -19,7 +21,9 @@ pub fn config() -> http.Config {
 pub fn add(edit router: backend.Router) {
   account.add_routes(edit router)
   areas.add_routes(edit router)
+  boats.add_routes(edit router)
   limits.add_routes(edit router)
+  owners.add_routes(edit router)
   people.add_routes(edit router)
   reset.add_routes(edit router)
   backend.add_sign_out(edit router, database)

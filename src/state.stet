@@ -1,20 +1,13 @@
 // What the server saves, and the rules that it follows. Rows are held in memory, and each change is
 // synced to a log on disk before the reply is sent.
 import server/members
+import server/private_rows { Private }
 import server/saved_state
 import server/store
 import ../share/disclosure { Limits }
-import ../share/names { Name, key_of }
+import ../share/names { Name }
+import ./records { Boat, BoatIndexes, Listing, ListingIndexes }
 import ./roles { Role }
-
-// A name on a list that the whole team shares.
-pub data Listing { name: Name }
-
-pub data ListingIndexes { name: store.Index<Text> }
-
-pub ListingIndexes is store.Indexes<Text, Listing> {
-  fn add_keys(edit self, _id: Text, listing: Listing) { @name.add_unique(key_of(listing.name)) }
-}
 
 pub type State {
   pub limits: Limits = Limits { min_owners: 3, max_share: 50 },
@@ -22,6 +15,8 @@ pub type State {
   // By user id. Show these to others, and not email addresses.
   pub names: store.Table<Text, Name> = store.Table(),
   pub areas: store.Table<Text, Listing, store.InMemory, ListingIndexes> = store.Table(),
+  pub owners: store.Table<Text, Listing, store.InMemory, ListingIndexes> = store.Table(),
+  pub boats: store.Table<Text, Private<Boat>, store.InMemory, BoatIndexes> = store.Table(),
 }
 
 pub State is store.Tables
@@ -46,7 +41,7 @@ pub State is saved_state.Stored {
   // saved.
   fn rules(before: State, after: State, edit tx: saved_state.Tx) {
     // A new table won't compile until it's listed here.
-    State { limits, names: user_names, areas } = after
+    State { limits, names: user_names, areas, owners, boats } = after
     is_lead = roles.is_lead(tx.role)
 
     only_own_name = user_names.all_changes(before.names, (id, _, _) => id == tx.user_id)
@@ -59,5 +54,49 @@ pub State is saved_state.Stored {
     kept_areas =
       tx.keeps_rule("only the lead renames or removes an area", is_lead or areas_only_added)
     proved require kept_areas
+
+    no_owner_renamed =
+      owners.all_changes(before.owners, (_, old_row, new_row) => old_row is none or new_row is none)
+    kept_owners = tx.keeps_rule("only the lead renames an owner", is_lead or no_owner_renamed)
+    proved require kept_owners
+
+    only_own_boats = boats.all_old_rows(before.boats, stored => stored.owner == tx.user_id)
+      and boats.all_new_values(before.boats, stored => stored.owner, id => id == tx.user_id)
+    kept_boats = tx.keeps_rule("a liaison changes only their own boats", is_lead or only_own_boats)
+    proved require kept_boats
   }
+
+  // These also run on all the rows when a new release starts.
+  fn invariants(before: State, after: State, edit checks: saved_state.Checks) {
+    State { areas, owners, boats, .. } = after
+
+    is_listed = boats.all_changes(before.boats, (_, _, new_row) => {
+      stored = new_row else return true
+      stored.read(private_rows.read_as(stored.owner)) is some(boat)
+        and owners.has(boat.owner_id)
+        and boat.catches.all((area_id, _) => areas.has(area_id))
+    })
+
+    checks.guard_rule("a boat's owner and areas are on the lists", is_listed)
+
+    areas_stay = areas.all_changes(
+      before.areas,
+      (id, _, _) => areas.has(id) or boats.count_by(it => it.area, id) == 0,
+    )
+    checks.guard_rule("an area that has boats stays", areas_stay)
+
+    owners_stay = owners.all_changes(
+      before.owners,
+      (id, _, _) => owners.has(id) or boats.count_by(it => it.owner, id) == 0,
+    )
+    checks.guard_rule("an owner who has boats stays", owners_stay)
+  }
+}
+
+pub fn State.owner_name(self, id: Str) -> Name {
+  @owners.get(id)?.name else panic("a boat's owner is on the list")
+}
+
+pub fn State.area_name(self, id: Str) -> Name {
+  @areas.get(id)?.name else panic("a boat's areas are on the list")
 }

@@ -1,0 +1,38 @@
+// Who may see and do what. Queries and mutations get private rows from these functions, and don't
+// test the user themselves.
+import calls
+import server/backend { User }
+import server/private_rows { Private }
+import ./records { Boat }
+import ./roles { Role, is_lead }
+import ./state { State }
+
+// ## Boats
+// Whoever may open a boat may also change it.
+
+pub data OpenBoat { id: Text, liaison_id: Text, record: Boat }
+
+pub fn open_boat(user: User, stored: Private<Boat>) -> Boat? {
+  claim (result is not none) == (stored.owner == user.id or user.role >= Role.lead.rank())
+
+  stored.read(private_rows.read_as(if is_lead(user.role) { stored.owner } else { user.id }))
+}
+
+// A colleague's boat gets the same refusal as one that doesn't exist.
+pub fn boat(db: State, user: User, id: Str) -> OpenBoat {
+  if db.boats.get(id) is some(stored) and open_boat(user, stored) is some(record) {
+    return OpenBoat { id, liaison_id: stored.owner, record }
+  }
+
+  fail calls.not_found("That boat isn't on your list. It may have been removed or handed over.")
+}
+
+pub fn boats(db: State, user: User) -> List<OpenBoat> {
+  ids = if is_lead(user.role) {
+    db.boats.all().keys()
+  } else {
+    db.boats.all_with_key(it => it.liaison, user.id).keys()
+  }
+
+  ids.map(id => boat(db, user, id))
+}

@@ -1,0 +1,151 @@
+// The boats, each of which is looked after by one liaison.
+import calls { Edit, Seen }
+import fields
+import server/backend { Tx, User }
+import server/private_rows { Private }
+import ../share/disclosure { Tonnes }
+import ../share/names { Name }
+import ./access { OpenBoat }
+import ./account
+import ./owners
+import ./records { Boat, ShortText, YearlyCatch }
+import ./state { State }
+
+pub data AreaCatch { key area_id: Text, tonnes: YearlyCatch }
+
+// What the form for a boat edits.
+pub data Details {
+  name: Name,
+  registration: ShortText = "",
+  port: ShortText = "",
+  contact: ShortText = "",
+  owner: Name,
+  catches: List<AreaCatch>,
+}
+
+pub data ShownBoat { id: Text, details: Details }
+
+pub data BoatRow {
+  key id: Text,
+  name: Text,
+  registration: Text,
+  port: Text,
+  owner: Text,
+  areas: Text,
+  tonnes: Tonnes,
+  liaison: Text,
+}
+
+pub BoatRow is fields.Fields
+
+export query list(user: User, db: State) -> List<BoatRow> {
+  access.boats(db, user).map(boat => row_of(db, boat))
+}
+
+export query one(user: User, db: State, id: Text) -> ShownBoat {
+  ShownBoat { id, details: details_of(db, access.boat(db, user, id).record) }
+}
+
+export mutation add(
+  user: User,
+  edit db: State,
+  edit tx: Tx,
+  details: Details,
+  is_new_owner: Bool = false,
+) -> Text {
+  id = tx.new_id()
+  record = checked_record(edit db, edit tx, id, details, is_new_owner)
+  db.boats.insert(id, Private(user.id, record))
+  id
+}
+
+export mutation update(
+  user: User,
+  edit db: State,
+  edit tx: Tx,
+  id: Text,
+  change: Edit<Details>,
+  is_new_owner: Bool = false,
+) -> Details {
+  saved = access.boat(db, user, id)
+  details = change.over(details_of(db, saved.record))
+  record = checked_record(edit db, edit tx, id, details, is_new_owner)
+  db.boats.put(id, Private(saved.liaison_id, record))
+  owners.remove_if_unused(edit db, saved.record.owner_id)
+  details_of(db, record)
+}
+
+export mutation remove(user: User, edit db: State, seen: Seen<ShownBoat>) {
+  saved = access.boat(db, user, seen.value.id)
+  seen.check_unchanged(ShownBoat { id: saved.id, details: details_of(db, saved.record) })
+  db.boats.remove(saved.id)
+  owners.remove_if_unused(edit db, saved.record.owner_id)
+}
+
+// Turns what was typed into a row to save under `id`, and adds its owner if they're new.
+fn checked_record(
+  edit db: State,
+  edit tx: Tx,
+  id: Str,
+  details: Details,
+  is_new_owner: Bool,
+) -> Boat {
+  Details { name, registration, port, contact, owner, catches } = details
+  if db.boats.find(it => it.registration, names.key_of(registration)) is some((other_id, _))
+      and other_id != id {
+    fail calls.invalid(
+      "The team has already entered a boat with that registration.",
+      field: "registration",
+    )
+  }
+
+  Boat {
+    name: names.tidied(name),
+    registration,
+    port,
+    contact,
+    owner_id: owners.find_or_add(edit db, edit tx, owner, may_add: is_new_owner),
+    catches: checked_catches(db, catches),
+  }
+}
+
+fn checked_catches(db: State, lines: [AreaCatch]) -> Map<Text, YearlyCatch> {
+  if lines.is_empty() {
+    fail calls.invalid("Add at least one area where this boat fishes.")
+  }
+
+  if not lines.all(line => db.areas.has(line.area_id)) {
+    fail calls.invalid(
+      "One of those areas has been removed. Take it off this boat, and save again."
+    )
+  }
+
+  catches = Map.of(lines, line => (line.area_id, line.tonnes))
+  if catches.size < lines.size { fail calls.invalid("Enter each area only once.") }
+  catches
+}
+
+fn details_of(db: State, boat: Boat) -> Details {
+  Details {
+    name: boat.name,
+    registration: boat.registration,
+    port: boat.port,
+    contact: boat.contact,
+    owner: db.owner_name(boat.owner_id),
+    catches: boat.catches.map((area_id, tonnes) => AreaCatch { area_id, tonnes }),
+  }
+}
+
+fn row_of(db: State, boat: OpenBoat) -> BoatRow {
+  record = boat.record
+  BoatRow {
+    id: boat.id,
+    name: record.name,
+    registration: record.registration,
+    port: record.port.trim(),
+    owner: db.owner_name(record.owner_id),
+    areas: record.catches.keys().map(id => Text(db.area_name(id))).sorted().join(", "),
+    tonnes: record.catches.values().sum(tonnes => tonnes),
+    liaison: account.name_of(db, boat.liaison_id),
+  }
+}

@@ -1,0 +1,39 @@
+// The team and the areas that most scenes start from.
+import server/scenarios { TestClient }
+import ./account { signed_in }
+import ./areas
+import ./boats { AreaCatch, Details }
+import ./people { invited }
+import ./records { YearlyCatch }
+
+// Ann and Bo are liaisons. `minch` and `clyde` are the ids of areas.
+pub data Harbor { lead: TestClient, ann: TestClient, bo: TestClient, minch: Text, clyde: Text }
+
+pub fn Harbor.new() -> Harbor {
+  lead = signed_in("lead")
+  Harbor {
+    ann: invited("Ann").0,
+    bo: invited("Bo").0,
+    minch: lead.send(Server.areas.add("Minch")),
+    clyde: lead.send(Server.areas.add("Clyde")),
+    lead,
+  }
+}
+
+pub fn boat_details(name: Str, owner: Str, catches: [(Text, YearlyCatch)]) -> Details {
+  Details {
+    name,
+    owner,
+    catches: catches.map(((area_id, tonnes)) => AreaCatch { area_id, tonnes }),
+  }
+}
+
+// Returns the boat's id.
+pub fn add_boat(
+  liaison: TestClient,
+  name: Str,
+  owner: Str,
+  catches: [(Text, YearlyCatch)],
+) -> Text {
+  liaison.send(Server.boats.add(boat_details(name, owner, catches), true))
+}

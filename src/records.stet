@@ -1,0 +1,52 @@
+// The rows that the server saves, and the indexes that find them.
+import server/private_rows { Private }
+import server/store
+import ../share/disclosure { Tonnes }
+import ../share/names { Name, key_of }
+
+// ## Areas and owners
+
+// A name on a list that the whole team shares.
+pub data Listing { name: Name }
+
+pub data ListingIndexes { name: store.Index<Text> }
+
+pub ListingIndexes is store.Indexes<Text, Listing> {
+  fn add_keys(edit self, _id: Text, listing: Listing) { @name.add_unique(key_of(listing.name)) }
+}
+
+// ## Boats
+
+pub type ShortText = Text where it.char_count() <= 120, "Keep this to 120 characters."
+
+pub type YearlyCatch = Tonnes where 0 < it <= 1_000_000, "Enter from 0.1 to 1,000,000 tonnes."
+
+// It's saved as a `Private`, whose `owner` is the boat's liaison. `owner_id` is who owns the boat.
+pub data Boat {
+  name: Name,
+  registration: ShortText,
+  port: ShortText,
+  contact: ShortText,
+  owner_id: Text,
+  catches: Map<Text, YearlyCatch>,  // by area id
+}
+
+pub data BoatIndexes {
+  liaison: store.Index<Text>,
+  owner: store.Index<Text>,
+  liaison_and_owner: store.Index<(Text, Text)>,
+  area: store.Index<Text>,
+  registration: store.Index<Text>,
+}
+
+pub BoatIndexes is store.Indexes<Text, Private<Boat>> {
+  fn add_keys(edit self, _id: Text, stored: Private<Boat>) {
+    boat = stored.read_for_index(@owner)
+    @liaison.add(stored.owner)
+    @owner.add(boat.owner_id)
+    @liaison_and_owner.add((stored.owner, boat.owner_id))
+    for area_id, _ in boat.catches { @area.add(area_id) }
+    registration = key_of(boat.registration)
+    if not registration.is_empty() { @registration.add_unique(registration) }
+  }
+}
