@@ -21,3 +21,8 @@
 
 /* Forms */
 .short-form { max-width: 28rem }
+.boat-form { max-width: 48rem }
+.field-row { display: grid; gap: 1rem; grid-template-columns: repeat(auto-fit, minmax(12rem, 1fr)); align-items: start }
+.field-row label[for] { margin-bottom: .375rem }
+.new-owner { --gap: .5rem; padding: .75rem 1rem; border-radius: var(--radius); background: var(--muted) }
+.catch-line { display: grid; gap: .75rem; grid-template-columns: 1fr 10rem auto; align-items: center }

@@ -1,4 +1,5 @@
 import tasks
+import test_tabs { css }
 import server/scenarios { anonymous, kill, start }
 import ./harbor { Harbor, add_boat, boat_details }
 import ./main { play }
@@ -78,5 +79,63 @@ test "a boat is added once, even if it's sent again after the server is killed" 
     start([])
     _ = add_boat(same_call, "Tern", "Ivor", [(minch, 10.0)])
     expect ann.send(Server.boats.list()).size == 1
+  })
+}
+
+// ## Through the page
+
+test "a liaison enters a boat with a new owner and a new area" with test_tabs {
+  play(() => {
+    tab = Harbor().ann.open_tab("/boats")
+    expect tab.is_visible("No boats yet. Add the first one.")
+    tab.click("Add a boat")
+    tab.type("Boat's name", "Tern")
+    tab.type("Registration (optional)", "OB 12")
+    tab.type("Home port (optional)", "Oban")
+    tab.type("Owner", "Ivor")
+    tab.type("Add an area", "min")
+    tab.press("enter")
+    tab.type("Yearly catch in Minch", "1200")
+    tab.type("Add an area", "Solway")
+    tab.click("Add “Solway” as a new area")
+    tab.type("Yearly catch in Solway", "0")
+    tab.click("Save the boat")
+    expect tab.is_visible("Enter from 0.1 to 1,000,000 tonnes.")
+    tab.type("Yearly catch in Solway", "2.5")
+    tab.click("Save the boat")
+    expect tab.has_text(css("form"), "Ivor isn't on the list of owners.")
+    tab.click("This is a new owner")
+    tab.click("Save the boat")
+    expect tab.texts(css("tbody td"))
+      == ["Tern OB 12", "Ivor", "Oban", "Minch, Solway", "1,202.5 t"]
+  })
+}
+
+test "a liaison is offered a colleague's owner, and corrects a boat to theirs" with test_tabs {
+  play(() => {
+    Harbor { ann, bo, minch, clyde, .. } = Harbor()
+    _ = add_boat(bo, "Skua", "Ivor MacLeod", [(minch, 20.0)])
+    tern = add_boat(ann, "Tern", "Ivr", [(minch, 10.0), (clyde, 5.0)])
+    tab = ann.open_tab("/boats/{tern}")
+    tab.type("Owner", "I. MacLeod")
+    expect tab.has_text(css(".new-owner"), "Could it be Ivor MacLeod?")
+    tab.type("Owner", "macl")
+    tab.click(css("[role=option]", text: "Ivor MacLeod"))
+    tab.click("Take off Minch")
+    tab.click("Save the boat")
+    expect tab.texts(css("tbody td")) == ["Tern", "Ivor MacLeod", "", "Clyde", "5 t"]
+    expect ann.send(Server.owners.all_names()) == ["Ivor MacLeod"]
+  })
+}
+
+test "a liaison removes their boat, and can't open a colleague's by its address" with test_tabs {
+  play(() => {
+    Harbor { ann, bo, minch, .. } = Harbor()
+    tern = add_boat(ann, "Tern", "Ivor", [(minch, 10.0)])
+    expect bo.open_tab("/boats/{tern}").has_text(css("h1"), "That boat isn't on your list.")
+    tab = ann.open_tab("/boats/{tern}")
+    tab.click("Remove this boat")
+    tab.click("Remove")
+    expect tab.is_visible("No boats yet. Add the first one.")
   })
 }

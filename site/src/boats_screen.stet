@@ -1,0 +1,51 @@
+// The boats that this person may open.
+import icons { Icon }
+import extra/data_table { DataTable }
+import ../../share/figures { weight }
+import ../../src/account
+import ../../src/boats
+import ./layout { Shell }
+
+view BoatsScreen() at "/boats" in Shell {
+  live me = await Server.account.me()
+  live rows = await Server.boats.list()
+  live is_lead = @me.role is :lead
+  live columns = [
+    data_table.column("name", "Boat", also_shows: ["registration"]),
+    data_table.column("owner", "Owner"),
+    data_table.column("port", "Port", filter: true),
+    data_table.column("areas", "Areas", cell_class: "wrap"),
+    data_table.column("liaison", "Liaison", filter: @is_lead, hidden: not @is_lead),
+    data_table.column("tonnes", "Yearly catch"),
+  ]
+  live table = data_table.table(@rows, row => row.id, @columns, default_sort: "name")
+
+  <title>"Boats"</title>
+  <header>
+    <hgroup>
+      <h1>
+        if @is_lead { "All boats" } else { "Your boats" }
+      </h1>
+      <p>
+        if @is_lead {
+          "Every liaison's records."
+        } else {
+          "Only you and the study lead can open these."
+        }
+      </p>
+    </hgroup>
+    <a class="button primary" href="/boats/new"><Icon name={icons.plus}/>"Add a boat"</a>
+  </header>
+  <DataTable table={@table} label="List of boats" empty="No boats yet. Add the first one.">
+    view cell(row, field) {
+      match field {
+        "name" => <span>
+          <a class="row-link" href="/boats/{row.id}">{row.name}</a> " "
+          <small>{row.registration}</small>
+        </span>
+        "tonnes" => "{weight(row.tonnes)}"
+        else => "{@table.cell_text(row, field)}"
+      }
+    }
+  </DataTable>
+}
