@@ -3,7 +3,7 @@
 import calls
 import server/backend { User }
 import server/private_rows { Private }
-import ./records { Boat }
+import ./records { Boat, Reply }
 import ./roles { Role, is_lead }
 import ./state { State }
 
@@ -35,4 +35,38 @@ pub fn boats(db: State, user: User) -> List<OpenBoat> {
   }
 
   ids.map(id => boat(db, user, id))
+}
+
+pub fn boats_owned_by(db: State, user: User, owner_id: Str) -> List<OpenBoat> {
+  ids = if is_lead(user.role) {
+    db.boats.all_with_key(it => it.owner, owner_id).keys()
+  } else {
+    db.boats.all_with_key(it => it.liaison_and_owner, (user.id, owner_id)).keys()
+  }
+
+  ids.map(id => boat(db, user, id))
+}
+
+// ## Owners
+// Whoever may see an owner's answer may also record one.
+
+fn looks_after(db: State, user: User, owner_id: Str) -> Bool {
+  db.owners.has(owner_id) and (is_lead(user.role) or db.has_boat_of(user.id, owner_id))
+}
+
+pub fn owner_ids(db: State, user: User) -> List<Text> {
+  db.owners.all().keys().filter(id => looks_after(db, user, id))
+}
+
+pub fn latest_reply(db: State, user: User, owner_id: Str) -> Reply? {
+  claim if succeeds {
+    user.role >= Role.lead.rank() or db.has_boat_of(user.id, owner_id)
+  }
+
+  if not looks_after(db, user, owner_id) {
+    fail calls.not_found("That owner isn't on your list. They may have been merged with another.")
+  }
+
+  stored = try db.replies.get(owner_id)
+  stored.read(private_rows.read_as(owner_id))
 }

@@ -30,6 +30,7 @@ pub data BoatRow {
   name: Text,
   registration: Text,
   port: Text,
+  contact: Text,
   owner: Text,
   areas: Text,
   tonnes: Tonnes,
@@ -40,6 +41,10 @@ pub BoatRow is fields.Fields
 
 export query list(user: User, db: State) -> List<BoatRow> {
   access.boats(db, user).map(boat => row_of(db, boat))
+}
+
+export query owned_by(user: User, db: State, owner_id: Text) -> List<BoatRow> {
+  access.boats_owned_by(db, user, owner_id).map(boat => row_of(db, boat))
 }
 
 export query one(user: User, db: State, id: Text) -> ShownBoat {
@@ -143,9 +148,10 @@ fn row_of(db: State, boat: OpenBoat) -> BoatRow {
     name: record.name,
     registration: record.registration,
     port: record.port.trim(),
+    contact: record.contact,
     owner: db.owner_name(record.owner_id),
     areas: record.catches.keys().map(id => Text(db.area_name(id))).sorted().join(", "),
-    tonnes: record.catches.values().sum(tonnes => tonnes),
+    tonnes: record.total_catch(),
     liaison: account.name_of(db, boat.liaison_id),
   }
 }

@@ -1,8 +1,12 @@
 // The team and the areas that most scenes start from.
+import calls { Seen }
 import server/scenarios { TestClient }
+import ../share/consent { Answer }
 import ./account { signed_in }
+import ./answers { Standing }
 import ./areas
 import ./boats { AreaCatch, Details }
+import ./owners
 import ./people { invited }
 import ./records { YearlyCatch }
 
@@ -36,4 +40,14 @@ pub fn add_boat(
   catches: [(Text, YearlyCatch)],
 ) -> Text {
   liaison.send(Server.boats.add(boat_details(name, owner, catches), true))
+}
+
+pub fn standing(user: TestClient, owner: Str) -> Standing {
+  rows = user.send(Server.owners.list())
+  row = rows.first_where(it => it.name == owner) else panic("that owner isn't listed")
+  user.send(Server.owners.one(row.id))
+}
+
+pub fn record_answer(user: TestClient, owner: Str, answer: Answer) {
+  user.send(Server.answers.record(Seen.of(standing(user, owner)), answer))
 }

@@ -1,6 +1,7 @@
 // The rows that the server saves, and the indexes that find them.
 import server/private_rows { Private }
 import server/store
+import ../share/consent { Answer }
 import ../share/disclosure { Tonnes }
 import ../share/names { Name, key_of }
 
@@ -31,6 +32,8 @@ pub data Boat {
   catches: Map<Text, YearlyCatch>,  // by area id
 }
 
+pub fn Boat.total_catch(self) -> Tonnes { @catches.values().sum(tonnes => tonnes) }
+
 pub data BoatIndexes {
   liaison: store.Index<Text>,
   owner: store.Index<Text>,
@@ -50,3 +53,10 @@ pub BoatIndexes is store.Indexes<Text, Private<Boat>> {
     if not registration.is_empty() { @registration.add_unique(registration) }
   }
 }
+
+// ## Answers
+
+pub type Note = Text where it.char_count() <= 500, "Keep the note to 500 characters."
+
+// The latest that an owner has said. `revision` counts the replies that they've given.
+pub data Reply { answer: Answer, note: Note, recorded_by: Text, at: Moment, revision: Int }

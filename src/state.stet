@@ -6,7 +6,7 @@ import server/saved_state
 import server/store
 import ../share/disclosure { Limits }
 import ../share/names { Name }
-import ./records { Boat, BoatIndexes, Listing, ListingIndexes }
+import ./records { Boat, BoatIndexes, Listing, ListingIndexes, Reply }
 import ./roles { Role }
 
 pub type State {
@@ -17,6 +17,9 @@ pub type State {
   pub areas: store.Table<Text, Listing, store.InMemory, ListingIndexes> = store.Table(),
   pub owners: store.Table<Text, Listing, store.InMemory, ListingIndexes> = store.Table(),
   pub boats: store.Table<Text, Private<Boat>, store.InMemory, BoatIndexes> = store.Table(),
+
+  // By owner id. An owner who has none is undecided.
+  pub replies: store.Table<Text, Private<Reply>> = store.Table(),
 }
 
 pub State is store.Tables
@@ -41,7 +44,7 @@ pub State is saved_state.Stored {
   // saved.
   fn rules(before: State, after: State, edit tx: saved_state.Tx) {
     // A new table won't compile until it's listed here.
-    State { limits, names: user_names, areas, owners, boats } = after
+    State { limits, names: user_names, areas, owners, boats, replies } = after
     is_lead = roles.is_lead(tx.role)
 
     only_own_name = user_names.all_changes(before.names, (id, _, _) => id == tx.user_id)
@@ -64,6 +67,14 @@ pub State is saved_state.Stored {
       and boats.all_new_values(before.boats, stored => stored.owner, id => id == tx.user_id)
     kept_boats = tx.keeps_rule("a liaison changes only their own boats", is_lead or only_own_boats)
     proved require kept_boats
+
+    only_own_owners = replies.all_changes(
+      before.replies,
+      (owner_id, _, _) => before.has_boat_of(tx.user_id, owner_id),
+    )
+    kept_replies =
+      tx.keeps_rule("a liaison records only their own owners' answers", is_lead or only_own_owners)
+    proved require kept_replies
   }
 
   // These also run on all the rows when a new release starts.
@@ -91,6 +102,10 @@ pub State is saved_state.Stored {
     )
     checks.guard_rule("an owner who has boats stays", owners_stay)
   }
+}
+
+pub fn State.has_boat_of(self, liaison_id: Str, owner_id: Str) -> Bool {
+  @boats.count_by(it => it.liaison_and_owner, (liaison_id, owner_id)) > 0
 }
 
 pub fn State.owner_name(self, id: Str) -> Name {

@@ -7,6 +7,8 @@ import ./layout { Doorway }
 import ./account_screen
 import ./areas_screen
 import ./limits_screen
+import ./owner_screen
+import ./owners_screen
 import ./reset_screens
 import ./sign_in { SignInForm }
 import ./team_screen

@@ -1,0 +1,71 @@
+// Showing an owner's answer, and recording a new one.
+import calls
+import widgets/dialog
+import widgets/toasts
+import ../../share/consent { Answer }
+import ../../src/answers { Standing }
+
+pub view AnswerBadge(answer: Answer) {
+  <span
+    class="badge"
+    class.success={answer is :agreed}
+    class.warning={answer is :undecided}
+    class.danger={answer is :withdrawn}
+  >
+    {answer.label}
+  </span>
+}
+
+pub view RecordButton(standing: Standing, ...button) {
+  live decision = calls.deciding_on(standing)
+  var is_open = false
+
+  <button aria-label="Record an answer for {standing.name}" on.click={@is_open = true} ...>
+    "Record an answer"
+  </button>
+  if @is_open {
+    <dialog.Dialog aria-label="What did {standing.name} say?" on.close={@is_open = false}>
+      <form
+        on.submit={
+          await Server.answers.record(@decision.seen, form)
+          toasts.show("The answer is recorded.", kind: :success)
+          @is_open = false
+        }
+      >
+        <AnswerFields standing={standing}/>
+        <footer>
+          <button type="button" on.click={@is_open = false}>"Cancel"</button>
+          <button class="primary">"Record"</button>
+        </footer>
+      </form>
+    </dialog.Dialog>
+  }
+}
+
+view AnswerFields(standing: Standing) {
+  <hgroup>
+    <h2>"What did {standing.name} say?"</h2>
+    <p>"They're down as {standing.answer.name}. An answer covers every boat that they own."</p>
+  </hgroup>
+  <fieldset name="answer" aria-label="Their answer">
+    for next in Answer.all if consent.refusal(standing.answer, next) is none {
+      <label>
+        <input type="radio" name="answer" value={next.name} required/>
+        if next == standing.answer { "No change, only a note" } else { {wording(next)} }
+      </label>
+    }
+  </fieldset>
+  <div>
+    <label>"Note (optional)" <textarea name="note"></textarea></label>
+    <small>
+      "The lead can read this, and so can any liaison who has one of this owner's boats."
+    </small>
+  </div>
+}
+
+table wording(answer: Answer) -> Str {
+  :undecided => "They're undecided again"
+  :agreed    => "They agree to take part"
+  :declined  => "They decline"
+  :withdrawn => "They withdraw"
+}

@@ -1,0 +1,37 @@
+// One owner: their answer, and those of their boats that this person may open.
+import ../../share/figures { weight }
+import ../../src/boats { BoatRow }
+import ../../src/owners
+import ./answer_views { AnswerBadge, RecordButton }
+import ./layout { Shell }
+
+view OwnerScreen(id: Text) at "/owners/{id}" in Shell {
+  live standing = await Server.owners.one(id)
+  live their_boats = await Server.boats.owned_by(id)
+
+  <title>{@standing.name}</title>
+  <header>
+    <div class="row"><h1>{@standing.name}</h1><AnswerBadge answer={@standing.answer}/></div>
+    <RecordButton standing={@standing} class="primary"/>
+  </header>
+  <div class="columns">
+    <section>
+      <h2>"Boats"</h2>
+      if @their_boats.is_empty() { <p class="muted">"They have no boats on the list now."</p> }
+      <ul class="list boats">
+        for boat in @their_boats { <BoatLine boat={boat}/> }
+      </ul>
+    </section>
+  </div>
+}
+
+view BoatLine(boat: BoatRow) {
+  <li>
+    <div>
+      <a href="/boats/{boat.id}">{boat.name}</a>
+      <small>"{boat.areas} · with {boat.liaison}"</small>
+      if not boat.contact.is_blank() { <small>{boat.contact}</small> }
+    </div>
+    <span class="number">{weight(boat.tonnes)}</span>
+  </li>
+}
