@@ -1,0 +1,122 @@
+// Works out where one area stands: whether it passes, and whose yes would change that.
+import ../share/consent { Answer }
+import ../share/disclosure { Limits, Tally, Tonnes, meets_both_limits }
+import ./records { YearlyCatch }
+
+// One boat's yearly catch in the area, with what its owner has answered.
+pub data Landing { owner_id: Text, answer: Answer, tonnes: YearlyCatch }
+
+// The maps have each owner's whole catch in the area, by owner id.
+pub data Survey {
+  agreed: Map<Text, Tonnes>,
+  undecided: Map<Text, Tonnes>,
+  tally: Tally,
+  passes: Bool,
+  // The undecided owners whose yes alone would turn a fail into a pass, or a pass into a fail.
+  decisive: Set<Text>,
+}
+
+pub fn Survey.new(landings: [Landing], limits: Limits) -> Survey {
+  claim is_added_up(result.agreed, landings, :agreed)
+  claim is_added_up(result.undecided, landings, :undecided)
+  claim result.passes == meets_both_limits(result.agreed.values(), limits)
+  claim every id: Text {
+    result.decisive.has(id)
+      == (result.undecided.get(id) is some(tonnes)
+        and meets_both_limits(result.agreed.values() + [tonnes], limits) != result.passes)
+  }
+
+  // However an owner's catch is spread over boats, it's never too much of a published total.
+  claim if result.passes {
+    every id, _ in result.agreed {
+      catch_of(id, landings, :agreed) * 100 <= agreed_total(landings) * limits.max_share
+    }
+  }
+
+  agreed = catches_by_owner(landings, :agreed)
+  undecided = catches_by_owner(landings, :undecided)
+  tally = Tally.from(agreed.values())
+  decisive = decisive_owners(agreed.values(), undecided, limits)
+  Survey { agreed, undecided, tally, passes: tally.passes(limits), decisive }
+}
+
+// Whether `totals` has just the owners who gave this answer, each with their boats added together.
+spec fn is_added_up(totals: Map<Text, Tonnes>, landings: [Landing], answer: Answer) -> Bool {
+  every id: Text {
+    totals.has(id) == landings.any(it => it.owner_id == id and it.answer == answer)
+      and (totals.get(id)?.units else 0) == catch_of(id, landings, answer)
+  }
+}
+
+spec fn catch_of(id: Text, landings: [Landing], answer: Answer) -> Int {
+  landings.sum(it => if it.owner_id == id and it.answer == answer { it.tonnes.units } else { 0 })
+}
+
+spec fn agreed_total(landings: [Landing]) -> Int {
+  landings.sum(it => if it.answer is :agreed { it.tonnes.units } else { 0 })
+}
+
+fn catches_by_owner(landings: [Landing], answer: Answer) -> Map<Text, Tonnes> {
+  claim is_added_up(result, landings, answer)
+  claim every _, tonnes in result { tonnes > 0 }
+  claim if answer is :agreed {
+    result.values().sum(tonnes => tonnes).units == agreed_total(landings)
+  }
+
+  var totals = Map<Text, Tonnes>()
+  for landing in landings {
+    if landing.answer == answer { totals.get_or_insert(landing.owner_id, 0) += landing.tonnes }
+  }
+
+  totals
+}
+
+fn decisive_owners(agreed: [Tonnes], undecided: Map<Text, Tonnes>, limits: Limits) -> Set<Text> {
+  proved require every tonnes in agreed { tonnes > 0 }
+  proved require every _, tonnes in undecided { tonnes > 0 }
+  claim every id: Text {
+    result.has(id)
+      == (undecided.get(id) is some(tonnes)
+        and meets_both_limits(agreed + [tonnes], limits) != meets_both_limits(agreed, limits))
+  }
+
+  tally = Tally.from(agreed)
+  var found = Set<Text>()
+  for id, tonnes in undecided {
+    if tally.joined_by(tonnes).passes(limits) != tally.passes(limits) { _ = found.add(id) }
+  }
+
+  found
+}
+
+// Returns one of the smallest groups of undecided owners with whom the area would pass, or none if
+// it passes with no group. Whoever is a group's largest, their share is lowest beside the next
+// largest catches. So only neighbors in order of size need to be tried.
+pub fn Survey.smallest_group(self, limits: Limits) -> List<Text>? {
+  if @passes { return some([]) }
+  by_size = @undecided.map((id, tonnes) => (tonnes, Text(id))).sorted()
+
+  // groups[i] is the tally with the `size` owners from position i on.
+  var groups = List.filled(by_size.size, @tally)
+  for size in 1..=by_size.size {
+    for first in 0..=by_size.size - size {
+      groups[first] = groups[first].joined_by(by_size[first + size - 1].0)
+      if groups[first].passes(limits) { return by_size[first..first + size].map(((_, id)) => id) }
+    }
+  }
+
+  none
+}
+
+// Whether the area passes, but wouldn't if some one owner withdrew.
+pub fn Survey.is_fragile(self, limits: Limits) -> Bool {
+  if not @passes { return false }
+  largest_first = @agreed.values().sorted().reversed()
+
+  // Losing any smaller catch would do less harm than losing one of the two largest.
+  [0, 1].any(leaver => {
+    var rest = copy largest_first
+    _ = rest.remove(leaver)
+    not Tally.from(rest).passes(limits)
+  })
+}
