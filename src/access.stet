@@ -3,6 +3,7 @@
 import calls
 import server/backend { User }
 import server/private_rows { Private }
+import ../share/disclosure { Tonnes }
 import ./records { Boat, Reply }
 import ./roles { Role, is_lead }
 import ./state { State }
@@ -69,4 +70,22 @@ pub fn latest_reply(db: State, user: User, owner_id: Str) -> Reply? {
 
   stored = try db.replies.get(owner_id)
   stored.read(private_rows.read_as(owner_id))
+}
+
+// ## Areas
+
+// A liaison could subtract their own boats from a total, and be left with a colleague's.
+pub fn sees_shares(user: User) -> Bool { is_lead(user.role) }
+
+// Returns each owner's catch in an area, from just the boats that the user may open.
+pub fn catches_in(db: State, user: User, area_id: Str) -> Map<Text, Tonnes> {
+  var catches = Map<Text, Tonnes>()
+  for row in db.boats.all_with_key(it => it.area, area_id) {
+    if open_boat(user, row.value()) is some(record)
+        and record.catches.get(area_id) is some(tonnes) {
+      catches.get_or_insert(record.owner_id, 0) += tonnes
+    }
+  }
+
+  catches
 }

@@ -1,9 +1,15 @@
+import calls { Seen }
 import server/access_test { Customer }
 import server/scenarios { anonymous }
 import server/two_worlds
 import ./account { signed_in }
+import ./answers
+import ./areas
+import ./boats { Details }
+import ./harbor { Harbor, add_boat, boat_details, record_answer, standing }
 import ./main { play }
 import ./people { invited }
+import ./records { YearlyCatch }
 
 // This finds each export by itself, and fails if a liaison can see or change what's another's, or
 // use what's only for the lead.
@@ -14,6 +20,7 @@ test "each route keeps users apart" with scenarios {
 
     // The whole team shares the areas, and the names of the owners.
     :shared_reply("/_calls/areas/list /_calls/areas/add /_calls/owners/all_names"),
+    :shared_reply("/_calls/reports/*"),  // The two-worlds tests below cover these.
     :grants_access("/_calls/areas/add"),
     :shared_input("/_calls/boats/add /_calls/boats/update", "area_id"),
   ])
@@ -34,11 +41,76 @@ test "only the lead can tell what a liaison's email address is" with scenarios {
   })
 }
 
+// Ann secretly adds one of two boats. Bo even has another of that owner's, in the same area.
+fn add_secret_boat(
+  edit worlds: two_worlds.Worlds,
+  first_catch: YearlyCatch,
+  second_catch: YearlyCatch,
+) {
+  Harbor { lead, ann, bo, minch, .. } = Harbor()
+  for owner in ["Ivor", "Una", "Wyn"] {
+    _ = add_boat(bo, "Skua", owner, [(minch, 20.0)])
+    record_answer(lead, owner, :agreed)
+  }
+
+  tern = Details {
+    ..boat_details("Tern", "Ivor", [(minch, first_catch)]),
+    port: "Oban",
+    contact: "0123",
+  }
+
+  auk = boat_details("Auk", "Ivor", [(minch, second_catch)])
+  _ = worlds.secretly_either(
+    owner: ann,
+    outsiders: [bo, anonymous()],
+    () => ann.post_call(Server.boats.add(tern)),
+    () => ann.post_call(Server.boats.add(auk)),
+  )
+}
+
+test "nothing that a liaison does shows a colleague's boat's name, port or contact" with scenarios {
+  set_time_limit(5m)
+  two_worlds.run(play, worlds => add_secret_boat(edit worlds, 7.0, 7.0))
+}
+
+// A liaison's own boat has to move the area's result, and to show them its owner's answer. So by
+// making boats up they can learn more, as NOTES.md says.
+const entering_boats: [Str] = ["POST /_calls/boats/add", "POST /_calls/boats/update"]
+
+test "a colleague's catch shows only in how its area stands" with scenarios {
+  set_time_limit(5m)
+  two_worlds.run(play, worlds => add_secret_boat(edit worlds, 7.0, 19.0), except: entering_boats)
+}
+
+test "a liaison can't tell which of a colleague's owners has agreed" with scenarios {
+  set_time_limit(5m)
+  two_worlds.run(play, worlds => {
+    Harbor { ann, bo, minch, .. } = Harbor()
+    _ = add_boat(bo, "Skua", "Wyn", [(minch, 20.0)])
+    record_answer(bo, "Wyn", :agreed)
+    _ = add_boat(ann, "Tern", "Ivor", [(minch, 15.0)])
+    _ = add_boat(ann, "Auk", "Una", [(minch, 25.0)])
+    (ivor, una) = (standing(ann, "Ivor"), standing(ann, "Una"))
+    _ = worlds.secretly_either(
+      owner: ann,
+      outsiders: [bo, anonymous()],
+      () => ann.post_call(Server.answers.record(Seen.of(ivor), :agreed, "On the quay")),
+      () => ann.post_call(Server.answers.record(Seen.of(una), :agreed, "By phone")),
+    )
+  }, except: entering_boats)
+}
+
 // This is called for each of two liaisons, on one server.
 fn set_up_users(name: Str) -> Customer {
   ((liaison, _), (signed_out, _), lead) = (invited(name), invited("old-{name}"), signed_in("lead"))
   expect signed_out.post("/_calls/sign_out", "").status() == 204
   (leaver, leaver_id) = invited("left-{name}", :lead)
+  area = lead.send(Server.areas.add("{name}'s area"))
+  _ = add_boat(liaison, "{name}'s first", "{name}'s owner", [(area, 10.0)])
+  _ = liaison.send(
+    Server.boats.add(boat_details("{name}'s second", "{name}'s owner", [(area, 5.0)]), false)
+  )
+  record_answer(liaison, "{name}'s owner", :declined)
   Customer {
     people: [liaison],
     staff: [copy lead],

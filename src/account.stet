@@ -7,6 +7,11 @@ pub data Me { name: Text, role: Role }
 
 pub fn name_of(db: State, user_id: Str) -> Text { db.names.get(user_id) else "" }
 
+// Returns their names in order, with each person once.
+pub fn names_of(db: State, user_ids: [Text]) -> List<Text> {
+  Map.of(user_ids, id => (id, name_of(db, id))).values().sorted()
+}
+
 export query me(user: User, db: State) -> Me {
   Me { name: name_of(db, user.id), role: roles.with_rank(user.role) }
 }

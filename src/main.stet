@@ -16,11 +16,13 @@ import ./access
 import ./people
 import ./routes
 import ./state { database }
+import ./reports
 
 // Only these functions can look inside a private row. This doesn't cover a copy of what's in one.
 claim never uses private_rows.read_as except [
   access.open_boat,
   access.latest_reply,
+  reports.report_for,
   state.State.invariants,
 ]
 

@@ -9,6 +9,7 @@ import ./boats
 import ./limits
 import ./owners
 import ./people
+import ./reports
 import ./reset
 import ./state { database }
 
@@ -27,6 +28,7 @@ pub fn add(edit router: backend.Router) {
   limits.add_routes(edit router)
   owners.add_routes(edit router)
   people.add_routes(edit router)
+  reports.add_routes(edit router)
   reset.add_routes(edit router)
   backend.add_sign_out(edit router, database)
   router.background(() => account_mail.send_links(database))

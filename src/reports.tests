@@ -1,0 +1,79 @@
+import calls { Edit }
+import server/scenarios { TestClient, kill, start }
+import ./boats
+import ./harbor { Harbor, add_boat, record_answer }
+import ./main { play }
+
+with scenarios
+
+// In the Minch, Ivor has agreed with 30 t over two liaisons' boats, and Una with 20 t. Ann's Wyn
+// (15 t) and Bo's Yves (50 t) would each be enough, and Bo's Zoe (9 t) is too small.
+fn nearly_there() -> Harbor {
+  team = Harbor()
+  Harbor { lead, ann, bo, minch, clyde } = team
+  _ = add_boat(ann, "Tern", "Ivor", [(minch, 12.0), (clyde, 99.0)])
+  _ = add_boat(bo, "Skua", "Ivor", [(minch, 18.0)])
+  _ = add_boat(bo, "Auk", "Una", [(minch, 20.0)])
+  _ = add_boat(ann, "Gull", "Wyn", [(minch, 15.0)])
+  _ = add_boat(bo, "Shag", "Yves", [(minch, 50.0)])
+  _ = add_boat(bo, "Loon", "Zoe", [(minch, 9.0)])
+  for owner in ["Ivor", "Una"] { record_answer(lead, owner, :agreed) }
+  team
+}
+
+fn with_effect(report: Report, effect: Effect) -> List<Text> {
+  report.owners.filter(owner => owner.effect == effect).map(owner => owner.standing.name)
+}
+
+test "the lead gets the figures, with an owner's boats added up across liaisons" {
+  play(() => {
+    Harbor { lead, minch, .. } = nearly_there()
+    report = lead.send(Server.reports.one(minch))
+    expect report.owner_count == 2 and report.is_dominated and report.outlook == :needs(1)
+    expect report.catches is some(catches) and catches == [30.0, 20.0]
+    expect with_effect(report, :fixes) == ["Wyn", "Yves"] and report.colleagues.is_empty()
+  })
+}
+
+test "a liaison gets the same result, but only their own owners and catches" {
+  play(() => {
+    Harbor { ann, minch, .. } = nearly_there()
+    report = ann.send(Server.reports.one(minch))
+    expect report.owner_count == 2 and report.is_dominated and report.outlook == :needs(1)
+    expect report.catches is none
+    expect report.owners.map(owner => "{owner.standing.name} {owner.tonnes}")
+      == ["Ivor 12.0", "Wyn 15.0"]
+    expect with_effect(report, :fixes) == ["Wyn"] and report.colleagues == ["Bo"]
+  })
+}
+
+test "the suggested yes fixes the area, and a withdrawal undoes that through a restart" {
+  play(() => {
+    Harbor { lead, ann, minch, .. } = nearly_there()
+    record_answer(ann, "Wyn", :agreed)
+    passing = lead.send(Server.reports.one(minch))
+    expect passing.passes
+      and passing.outlook is :fragile
+      and with_effect(passing, :fixes).is_empty()
+
+    record_answer(ann, "Wyn", :withdrawn)
+    kill()
+    start([])
+    failing = lead.send(Server.reports.one(minch))
+    expect not failing.passes and with_effect(failing, :fixes) == ["Yves"]
+
+    record_answer(lead, "Yves", :declined)
+    expect lead.send(Server.reports.one(minch)).outlook is :out_of_reach
+  })
+}
+
+test "a boat that's sold doesn't take its old owner's yes along" {
+  play(() => {
+    Harbor { ann, clyde, .. } = Harbor()
+    tern = ann.send(Server.boats.one(add_boat(ann, "Tern", "Ivor", [(clyde, 5.0)])))
+    record_answer(ann, "Ivor", :agreed)
+    sale = Edit.of(tern.details, boats.Details { ..tern.details, owner: "Una" })
+    _ = ann.send(Server.boats.update(tern.id, sale, true))
+    expect ann.send(Server.reports.one(clyde)).owner_count == 0
+  })
+}
