@@ -7,3 +7,13 @@ pub fn weight(tonnes: Tonnes) -> Text {
 }
 
 expect weight(1_200.0) == "1,200 t" and weight(0.5) == "0.5 t"
+
+// This rounds up, so that a share that's over a limit never looks within it.
+pub fn share(part: Tonnes, total: Tonnes) -> Text {
+  require total > 0
+
+  tenths = (part.units * 1_000).ceil_div(total.units)
+  "{tenths / 10}.{tenths % 10}%"
+}
+
+expect share(1.0, 2.0) == "50.0%" and share(5_000.1, 10_000.0) == "50.1%"

@@ -1,5 +1,6 @@
 import calls { Edit }
-import server/scenarios { TestClient, kill, start }
+import test_tabs { css }
+import server/scenarios { becomes_true, kill, start }
 import ./boats
 import ./harbor { Harbor, add_boat, record_answer }
 import ./main { play }
@@ -75,5 +76,64 @@ test "a boat that's sold doesn't take its old owner's yes along" {
     sale = Edit.of(tern.details, boats.Details { ..tern.details, owner: "Una" })
     _ = ann.send(Server.boats.update(tern.id, sale, true))
     expect ann.send(Server.reports.one(clyde)).owner_count == 0
+  })
+}
+
+// ## Through the page
+
+test "the lead's overview has each area's figures, drawings and advice" with test_tabs {
+  play(() => {
+    tab = nearly_there().lead.open_tab("/")
+    expect tab.is_visible("0 of 2 areas can be published")
+    expect tab.texts(css("section h2, section h3"))
+      == ["One yes away", "Minch", "Further to go", "Clyde"]
+    expect tab.texts(css(".reading.unmet")) == [
+      "2 owners taking part (minimum 3)",
+      "Largest has 60.0% of 50 t (limit 50%)",
+      "1 owner taking part (minimum 3)",
+      "Largest has 100.0% of 99 t (limit 50%)",
+    ]
+    expect tab.count(css(".crew > span")) == 6 and tab.count(css(".aboard")) == 3
+    expect tab.attribute(css(".close .dominated span:first-child"), "style") == "width: 60%;"
+    expect tab.attribute(css(".close .haul i"), "style") == "left: 50%;"
+    expect tab.texts(css(".names li")) == ["Wyn", "Yves"]
+    expect tab.texts(css(".verdict")) == ["Fails", "Fails"]
+  })
+}
+
+test "a liaison's overview names only their own owners, and follows a colleague's work"
+    with test_tabs {
+  play(() => {
+    Harbor { ann, bo, .. } = nearly_there()
+    tab = ann.open_tab("/")
+    expect tab.texts(css(".names li")) == ["Wyn", "someone on Bo's list"]
+    expect tab.is_visible("An owner has over 50%") and tab.count(css(".haul")) == 0
+
+    record_answer(bo, "Yves", :agreed)
+    expect becomes_true(15s, () => tab.is_visible("1 of 2 areas can be published"))
+    expect tab.texts(css("section h2, section h3"))
+      == ["Further to go", "Clyde", "Ready to publish", "Minch"]
+    expect tab.texts(css(".reading:not(.unmet)"))
+      == ["3 owners taking part (minimum 3)", "No owner has over 50%"]
+    expect tab.is_visible("One withdrawal could make it fail.")
+  })
+}
+
+test "the overview suggests a group, and warns of a yes that would spoil an area" with test_tabs {
+  play(() => {
+    Harbor { lead, ann, minch, clyde, .. } = nearly_there()
+    for owner in ["Wyn", "Zoe"] { record_answer(lead, owner, :agreed) }
+    _ = add_boat(ann, "Orca", "Giant", [(minch, 75.0), (clyde, 60.0)])
+    _ = add_boat(ann, "Dab", "Petra", [(clyde, 39.0)])
+    _ = add_boat(ann, "Fry", "Quin", [(clyde, 38.0)])
+    tab = ann.open_tab("/")
+    expect tab.texts(css(".advice p, .advice li")) == [
+      "No single yes is enough. It takes 2 together, such as:",
+      "Giant",
+      "Petra",
+      "One withdrawal could make it fail.",
+      "Take care. It would fail if the next yes came from:",
+      "Giant",
+    ]
   })
 }
