@@ -1,6 +1,6 @@
 // The fishing areas, which the whole team shares.
-import calls
-import server/backend { Tx, User }
+import calls { Edit, Seen }
+import server/backend { Staff, Tx, User }
 import ../share/names { Name }
 import ./records { Listing }
 import ./state { State }
@@ -12,11 +12,37 @@ export query list(_: User, db: State) -> List<Area> {
 }
 
 export mutation add(_: User, edit db: State, edit tx: Tx, name: Name) -> Text {
-  if db.areas.find(it => it.name, names.key_of(name)) is some((_, area)) {
-    fail calls.invalid("{area.name} is already on the list.", field: "name")
+  id = tx.new_id()
+  db.areas.insert(id, checked_listing(db, id, name))
+  id
+}
+
+export mutation rename(_: Staff, edit db: State, id: Text, name: Edit<Name>) -> Name {
+  renamed = checked_listing(db, id, name.over(find(db, id).name))
+  db.areas.put(id, renamed)
+  renamed.name
+}
+
+export mutation remove(_: Staff, edit db: State, seen: Seen<Area>) {
+  area = find(db, seen.value.id)
+  seen.check_unchanged(area)
+  if db.boats.count_by(it => it.area, area.id) > 0 {
+    fail calls.invalid("There are boats that fish in {area.name}. Take it off them first.")
   }
 
-  id = tx.new_id()
-  db.areas.insert(id, Listing { name: names.tidied(name) })
-  id
+  db.areas.remove(area.id)
+}
+
+pub fn find(db: State, id: Str) -> Area {
+  listing = db.areas.get(id) else fail calls.not_found("That area isn't on the list any more.")
+  Area { id, name: listing.name }
+}
+
+fn checked_listing(db: State, id: Str, name: Name) -> Listing {
+  if db.areas.find(it => it.name, names.key_of(name)) is some((other_id, other))
+      and other_id != id {
+    fail calls.invalid("{other.name} is already on the list.")
+  }
+
+  Listing { name: names.tidied(name) }
 }

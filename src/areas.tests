@@ -1,5 +1,6 @@
 import test_tabs { css }
 import server/scenarios
+import ./harbor { Harbor, nearly_there }
 import ./main { play }
 import ./people { invited }
 
@@ -16,5 +17,64 @@ test "a liaison adds areas, but not the same one twice" with scenarios, test_tab
     expect tab.is_visible("Minch is already on the list.")
     tab.click("Cancel")
     expect tab.texts(css(".area-card h3")) == ["Clyde", "Minch"]
+  })
+}
+
+test "the lead sees each owner's share, and tries out other answers" with scenarios, test_tabs {
+  play(() => {
+    tab = nearly_there().lead.open_tab("/")
+    tab.click("Minch")
+    expect tab.texts(css("tbody td")).chunks(6).map(row => row.join("|")) == [
+      "Yves|Undecided|Is enough|50 t||",
+      "Ivor|Agreed||30 t|60.0%|",
+      "Una|Agreed||20 t|40.0%|",
+      "Wyn|Undecided|Is enough|15 t||",
+      "Zoe|Undecided||9 t||",
+    ]
+    tab.click("Suppose Zoe takes part")
+    expect tab.is_visible("It would fail")
+    expect tab.texts(css(".what-if .reading"))
+      == ["3 owners taking part (minimum 3)", "Largest has 50.9% of 59 t (limit 50%)"]
+    tab.click("Suppose Ivor takes part")
+    tab.click("Suppose Wyn takes part")
+    expect tab.is_visible("It would pass") and tab.has_text(css(".what-if"), "45.5% of 44 t")
+    expect tab.texts(css(".verdict")) == ["Fails"]
+    tab.click("Start over")
+    expect tab.is_checked("Suppose Ivor takes part")
+      and not tab.is_checked("Suppose Zoe takes part")
+  })
+}
+
+test "a liaison sees only their own boats' part of an area" with scenarios, test_tabs {
+  play(() => {
+    Harbor { ann, minch, .. } = nearly_there()
+    tab = ann.open_tab("/areas/{minch}")
+    expect tab.texts(css("tbody td")).chunks(4).map(row => row.join("|"))
+      == ["Wyn|Undecided|Is enough|15 t", "Ivor|Agreed||12 t"]
+    expect not tab.is_visible("Rename") and not tab.is_visible("What if?")
+  })
+}
+
+test "only the lead renames an area, or removes one that has no boats" with scenarios, test_tabs {
+  play(() => {
+    Harbor { lead, ann, minch, .. } = nearly_there()
+    typo = Area { id: ann.send(Server.areas.add("Solwy")), name: "Solwy" }
+    expect ann.send(Server.areas.rename(typo.id, Edit.of(typo.name, "Solway"))) fails e
+      and e.kind is :forbidden
+    expect ann.send(Server.areas.remove(Seen.of(typo))) fails e and e.kind is :forbidden
+    expect lead.send(Server.areas.remove(Seen.of(Area { id: minch, name: "Minch" }))) fails e
+      and e.message.contains("There are boats that fish in Minch.")
+
+    tab = lead.open_tab("/areas/{typo.id}")
+    tab.click("Rename")
+    tab.type("Name of the area", "clyde")
+    tab.click("Save")
+    expect tab.is_visible("Clyde is already on the list.")
+    tab.type("Name of the area", "Solway")
+    tab.click("Save")
+    expect tab.texts(css("h1")) == ["Solway"]
+    tab.click("Remove this area")
+    tab.click("Remove")
+    expect tab.texts(css(".area-card h3")) == ["Minch", "Clyde"]
   })
 }

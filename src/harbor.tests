@@ -51,3 +51,19 @@ pub fn standing(user: TestClient, owner: Str) -> Standing {
 pub fn record_answer(user: TestClient, owner: Str, answer: Answer) {
   user.send(Server.answers.record(Seen.of(standing(user, owner)), answer))
 }
+
+// In the Minch, Ivor has agreed with 30 t over two liaisons' boats, and Una with 20 t. Ann's Wyn
+// (15 t) and Bo's Yves (50 t) would each be enough, and Bo's Zoe (9 t) is too small. Ivor is alone
+// in the Clyde.
+pub fn nearly_there() -> Harbor {
+  team = Harbor()
+  Harbor { lead, ann, bo, minch, clyde } = team
+  _ = add_boat(ann, "Tern", "Ivor", [(minch, 12.0), (clyde, 99.0)])
+  _ = add_boat(bo, "Skua", "Ivor", [(minch, 18.0)])
+  _ = add_boat(bo, "Auk", "Una", [(minch, 20.0)])
+  _ = add_boat(ann, "Gull", "Wyn", [(minch, 15.0)])
+  _ = add_boat(bo, "Shag", "Yves", [(minch, 50.0)])
+  _ = add_boat(bo, "Loon", "Zoe", [(minch, 9.0)])
+  for owner in ["Ivor", "Una"] { record_answer(lead, owner, :agreed) }
+  team
+}

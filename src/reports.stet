@@ -7,10 +7,11 @@ import server/backend { User }
 import server/private_rows
 import ../share/consent { Answer }
 import ../share/disclosure { Tonnes }
-import ../share/names
+import ../share/names { Name }
 import ./access
 import ./account
 import ./answers { Standing, standing_of }
+import ./areas
 import ./roles
 import ./state { State }
 import ./survey { Landing, Survey }
@@ -31,7 +32,7 @@ pub AreaOwner is fields.Fields
 
 pub data Report {
   key id: Text,
-  name: Text,
+  name: Name,
   passes: Bool,
   outlook: Outlook,
   owner_count: Int,
@@ -52,11 +53,7 @@ export query overview(user: User, db: State) -> List<Report> {
 }
 
 export query one(user: User, db: State, id: Text) -> Report {
-  if not db.areas.has(id) {
-    fail calls.not_found("That area isn't on the list any more.")
-  }
-
-  report_for(db, user, id)
+  report_for(db, user, areas.find(db, id).id)
 }
 
 pub fn report_for(db: State, user: User, area_id: Str) -> Report {

@@ -2,25 +2,10 @@ import calls { Edit }
 import test_tabs { css }
 import server/scenarios { becomes_true, kill, start }
 import ./boats
-import ./harbor { Harbor, add_boat, record_answer }
+import ./harbor { Harbor, add_boat, nearly_there, record_answer }
 import ./main { play }
 
 with scenarios
-
-// In the Minch, Ivor has agreed with 30 t over two liaisons' boats, and Una with 20 t. Ann's Wyn
-// (15 t) and Bo's Yves (50 t) would each be enough, and Bo's Zoe (9 t) is too small.
-fn nearly_there() -> Harbor {
-  team = Harbor()
-  Harbor { lead, ann, bo, minch, clyde } = team
-  _ = add_boat(ann, "Tern", "Ivor", [(minch, 12.0), (clyde, 99.0)])
-  _ = add_boat(bo, "Skua", "Ivor", [(minch, 18.0)])
-  _ = add_boat(bo, "Auk", "Una", [(minch, 20.0)])
-  _ = add_boat(ann, "Gull", "Wyn", [(minch, 15.0)])
-  _ = add_boat(bo, "Shag", "Yves", [(minch, 50.0)])
-  _ = add_boat(bo, "Loon", "Zoe", [(minch, 9.0)])
-  for owner in ["Ivor", "Una"] { record_answer(lead, owner, :agreed) }
-  team
-}
 
 fn with_effect(report: Report, effect: Effect) -> List<Text> {
   report.owners.filter(owner => owner.effect == effect).map(owner => owner.standing.name)

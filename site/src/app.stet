@@ -1,6 +1,7 @@
 // The page. Each screen is a view with an address, in one of the files that's imported here.
 import calls { CallError }
 import site
+import ./area_screen
 import ./boat_screens
 import ./boats_screen
 import ./layout { Doorway }
