@@ -68,3 +68,12 @@
 .haul.dominated span:first-child { background: var(--unmet) }
 .haul i { position: absolute; inset-block: -.3rem; width: 2px; background: var(--foreground) }
 .crew, .haul { print-color-adjust: exact }
+
+/* The call list */
+.asks { display: grid; gap: .75rem; padding: 0; list-style: none }
+.asks > li { display: flex; flex-wrap: wrap; gap: 1rem 1.5rem; align-items: center; margin: 0 }
+.asks > li > :is(div, dl) { flex: 1 1 18rem; margin: 0 }
+.asks > li > div > small { display: block; margin-top: .25rem }
+.asks h2 a { color: inherit; font-size: 1.15rem; text-decoration-color: var(--border) }
+.asks dl { display: grid; gap: .4rem .75rem; grid-template-columns: 9rem 1fr; align-items: baseline }
+.asks :is(dt, dd) { margin: 0 }

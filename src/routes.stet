@@ -5,6 +5,7 @@ import ./account
 import ./account_mail
 import ./answers
 import ./areas
+import ./asks
 import ./boats
 import ./limits
 import ./owners
@@ -24,6 +25,7 @@ pub fn add(edit router: backend.Router) {
   account.add_routes(edit router)
   answers.add_routes(edit router)
   areas.add_routes(edit router)
+  asks.add_routes(edit router)
   boats.add_routes(edit router)
   limits.add_routes(edit router)
   owners.add_routes(edit router)

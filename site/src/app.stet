@@ -2,6 +2,7 @@
 import calls { CallError }
 import site
 import ./area_screen
+import ./asks_screen
 import ./boat_screens
 import ./boats_screen
 import ./layout { Doorway }

@@ -39,6 +39,7 @@ pub view Shell(children: view()) in Layout {
       <a class="brand" href="/"><Icon name={icons.ship}/>"Enough Skippers"</a>
       <nav>
         <NavLink section="areas" href="/"><Icon name={icons.map}/>"Areas"</NavLink>
+        <NavLink section="ask" href="/ask"><Icon name={icons.phone}/>"Who to ask"</NavLink>
         <NavLink section="owners" href="/owners"><Icon name={icons.contact}/>"Owners"</NavLink>
         <NavLink section="boats" href="/boats"><Icon name={icons.sailboat}/>"Boats"</NavLink>
         if @me.role is :lead {

@@ -1,0 +1,52 @@
+import test_tabs { BrowserTab, css }
+import server/scenarios
+import ./harbor { Harbor, add_boat, nearly_there, record_answer }
+import ./main { play }
+
+with scenarios
+
+fn call_list(tab: BrowserTab) -> Text {
+  tab.texts(css(".asks h2, .asks dt, .asks dd a")).join(", ")
+}
+
+// Here Yves would fix the Clyde too.
+fn with_yves_in_both() -> Harbor {
+  team = nearly_there()
+  _ = add_boat(team.bo, "Dab", "Una", [(team.clyde, 60.0)])
+  _ = add_boat(team.bo, "Fry", "Yves", [(team.clyde, 40.0)])
+  team
+}
+
+test "whoever fixes the most comes first, and a liaison gets only their own" with test_tabs {
+  play(() => {
+    Harbor { lead, ann, .. } = with_yves_in_both()
+    expect call_list(lead.open_tab("/ask"))
+      == "Yves, Enough to fix, Clyde, Minch, Wyn, Enough to fix, Minch"
+
+    tab = ann.open_tab("/ask")
+    expect call_list(tab) == "Wyn, Enough to fix, Minch" and tab.is_visible("Gull · with Ann")
+    tab.click("Record an answer for Wyn")
+    tab.click("They agree to take part")
+    tab.click("Record")
+    expect tab.is_visible("Nobody to ask just now")
+  })
+}
+
+test "a yes that would fix one area and spoil another says both" with test_tabs {
+  play(() => {
+    Harbor { ann, bo, minch, .. } = with_yves_in_both()
+    record_answer(ann, "Wyn", :agreed)
+    _ = add_boat(ann, "Orca", "Yves", [(minch, 16.0)])
+    expect call_list(bo.open_tab("/ask")) == "Yves, Enough to fix, Clyde, But would spoil, Minch"
+  })
+}
+
+test "an area that needs several yeses lists each of them as helping" with test_tabs {
+  play(() => {
+    Harbor { ann, minch, .. } = Harbor()
+    for owner in ["Wyn", "Ivor", "Una"] { _ = add_boat(ann, "Tern", owner, [(minch, 5.0)]) }
+    record_answer(ann, "Una", :agreed)
+    expect call_list(ann.open_tab("/ask"))
+      == "Ivor, Helps, with others, Minch, Wyn, Helps, with others, Minch"
+  })
+}
