@@ -28,6 +28,7 @@
 
 /* Forms */
 .short-form { max-width: 28rem }
+.limits { align-items: start }
 .boat-form { max-width: 48rem }
 .field-row { display: grid; gap: 1rem; grid-template-columns: repeat(auto-fit, minmax(12rem, 1fr)); align-items: start }
 .field-row label[for] { margin-bottom: .375rem }

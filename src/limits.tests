@@ -1,6 +1,7 @@
 import test_tabs { css }
 import server/scenarios
 import ./account { signed_in }
+import ./harbor { nearly_there }
 import ./main { play }
 import ./people { invited }
 
@@ -38,5 +39,21 @@ test "one lead doesn't overwrite another's limits unseen" with scenarios, test_t
     tab.click("Save the limits")
     expect tab.has_text(css("body"), "while you were editing")
     expect first.send(Server.limits.current()) == stricter
+  })
+}
+
+test "the lead sees what new limits would do, and then they do it" with scenarios, test_tabs {
+  play(() => {
+    tab = nearly_there().lead.open_tab("/limits")
+    tab.type("Minimum number of owners", "2")
+    tab.type("Largest share allowed (%)", "59")
+    expect tab.is_visible("With these limits, 0 of 2 areas would pass")
+    tab.type("Largest share allowed (%)", "60")
+    expect tab.is_visible("With these limits, 1 of 2 areas would pass")
+    expect tab.texts(css(".preview li > *")) == ["Clyde", "Fails", "Minch", "fails today", "Passes"]
+    tab.click("Save the limits")
+    tab.click("Areas")
+    expect tab.is_visible("1 of 2 areas can be published")
+    expect tab.has_text(css("hgroup"), "at least 2 owners taking part, and none with over 60%")
   })
 }
