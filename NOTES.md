@@ -12,6 +12,7 @@ Who may see and do what:
 - A liaison can open, change and remove only their own boats. The lead can do that to every boat.
 - Only the lead hands a boat to someone else.
 - An owner's answer is seen and recorded only by the lead, and by liaisons who have one of that owner's boats.
+- A note on an answer is read only by its writer and the lead.
 - Only the lead sets the limits, renames or removes an area, and renames or merges owners. Anyone on the team can add an area or an owner.
 - Only the lead sees an area's total catch, anyone's share of it, and the whole team's activity.
 
@@ -42,3 +43,5 @@ What's saved:
 - Two owners can be merged only when they have the same answer, so a merge never gives or takes away consent.
 - An area can be removed only when no boat fishes there, and an invitation only when that person has no boats.
 - Where no single yes is enough, the app shows one of the smallest groups of undecided owners that would be.
+- A liaison sees who recorded each answer of an owner whom they share with a colleague.
+- Activity keeps a boat's name, owner and catches after the boat is removed, but not its contact details.

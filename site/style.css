@@ -78,3 +78,9 @@
 .asks h2 a { color: inherit; font-size: 1.15rem; text-decoration-color: var(--border) }
 .asks dl { display: grid; gap: .4rem .75rem; grid-template-columns: 9rem 1fr; align-items: baseline }
 .asks :is(dt, dd) { margin: 0 }
+
+/* Activity */
+.timeline > li { align-items: baseline }
+.timeline p { margin: 0; overflow-wrap: anywhere }
+.timeline .note { white-space: pre-line }
+.timeline .badge { margin: .35rem .35rem 0 0 }

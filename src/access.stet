@@ -4,7 +4,7 @@ import calls
 import server/backend { User }
 import server/private_rows { Private }
 import ../share/disclosure { Tonnes }
-import ./records { Boat, Reply }
+import ./records { Boat, Event, Reply }
 import ./roles { Role, is_lead }
 import ./state { State }
 
@@ -88,4 +88,21 @@ pub fn catches_in(db: State, user: User, area_id: Str) -> Map<Text, Tonnes> {
   }
 
   catches
+}
+
+// ## History
+
+// A liaison sees the answers of an owner whom they look after, whoever recorded them. They don't
+// get a colleague's note, which might be about that colleague's boats.
+pub fn open_event(db: State, user: User, stored: Private<Event>) -> Event? {
+  claim if user.role < Role.lead.rank() and result is some(shown) {
+    shown.answer_of is some(id)
+      and db.has_boat_of(user.id, id)
+      and (stored.owner == user.id or shown.note == "")
+  }
+
+  event = try stored.read(private_rows.read_as(stored.owner))
+  if is_lead(user.role) { return event }
+  if not looks_after(db, user, try event.answer_of) { return none }
+  if stored.owner == user.id { event } else { Event { ..event, note: "" } }
 }

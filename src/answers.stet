@@ -4,8 +4,11 @@ import server/backend { Tx, User }
 import server/private_rows { Private }
 import ../share/consent { Answer }
 import ./access
-import ./records { Note, Reply }
+import ./history { News }
+import ./records { Reply }
 import ./state { State }
+
+pub type Note = Text where it.char_count() <= 500, "Keep the note to 500 characters."
 
 // Where an owner stands. With `revision`, a yes that arrives late can't undo a newer answer, even
 // if that has come back to what it was.
@@ -29,11 +32,23 @@ export mutation record(
   seen: Seen<Standing>,
   answer: Answer,
   note: Note = "",
-) {
+) -> News {
   owner_id = seen.value.owner_id
   current = standing_of(db, user, owner_id)
   seen.check_unchanged(current)
   if consent.refusal(current.answer, answer) is some(reason) { fail calls.invalid(reason) }
-  reply = Reply { answer, note, recorded_by: user.id, at: tx.now, revision: current.revision + 1 }
-  db.replies.put(owner_id, Private(owner_id, reply))
+  reply = Reply { answer, revision: current.revision + 1 }
+  history.record(edit db, edit tx, summary(current, answer), note, answer_of: owner_id, changed => {
+    changed.replies.put(owner_id, Private(owner_id, reply))
+  })
+}
+
+fn summary(current: Standing, next: Answer) -> Text {
+  if next == current.answer { return "{current.name} is still down as {next.name}" }
+  match next {
+    :undecided => "{current.name} is undecided again"
+    :agreed => "{current.name} agreed"
+    :declined => "{current.name} declined"
+    :withdrawn => "{current.name} withdrew"
+  }
 }

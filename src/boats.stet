@@ -4,9 +4,11 @@ import fields
 import server/backend { Tx, User }
 import server/private_rows { Private }
 import ../share/disclosure { Tonnes }
+import ../share/figures { weight }
 import ../share/names { Name }
 import ./access { OpenBoat }
 import ./account
+import ./history
 import ./owners
 import ./records { Boat, ShortText, YearlyCatch }
 import ./state { State }
@@ -60,7 +62,10 @@ export mutation add(
 ) -> Text {
   id = tx.new_id()
   record = checked_record(edit db, edit tx, id, details, is_new_owner)
-  db.boats.insert(id, Private(user.id, record))
+  _ = history.record(edit db, edit tx, "{record.name} was added", describe(db, record), changed => {
+    changed.boats.insert(id, Private(user.id, record))
+  })
+
   id
 }
 
@@ -75,16 +80,30 @@ export mutation update(
   saved = access.boat(db, user, id)
   details = change.over(details_of(db, saved.record))
   record = checked_record(edit db, edit tx, id, details, is_new_owner)
-  db.boats.put(id, Private(saved.liaison_id, record))
+  _ = history.record(
+    edit db,
+    edit tx,
+    "{record.name} was changed",
+    describe(db, record),
+    changed => { changed.boats.put(id, Private(saved.liaison_id, record)) },
+  )
+
   owners.remove_if_unused(edit db, saved.record.owner_id)
   details_of(db, record)
 }
 
-export mutation remove(user: User, edit db: State, seen: Seen<ShownBoat>) {
-  saved = access.boat(db, user, seen.value.id)
-  seen.check_unchanged(ShownBoat { id: saved.id, details: details_of(db, saved.record) })
-  db.boats.remove(saved.id)
-  owners.remove_if_unused(edit db, saved.record.owner_id)
+export mutation remove(user: User, edit db: State, edit tx: Tx, seen: Seen<ShownBoat>) {
+  OpenBoat { id, record, .. } = access.boat(db, user, seen.value.id)
+  seen.check_unchanged(ShownBoat { id, details: details_of(db, record) })
+  _ = history.record(
+    edit db,
+    edit tx,
+    "{record.name} was removed",
+    describe(db, record),
+    changed => { changed.boats.remove(id) },
+  )
+
+  owners.remove_if_unused(edit db, record.owner_id)
 }
 
 // Turns what was typed into a row to save under `id`, and adds its owner if they're new.
@@ -128,6 +147,11 @@ fn checked_catches(db: State, lines: [AreaCatch]) -> Map<Text, YearlyCatch> {
   catches = Map.of(lines, line => (line.area_id, line.tonnes))
   if catches.size < lines.size { fail calls.invalid("Enter each area only once.") }
   catches
+}
+
+fn describe(db: State, boat: Boat) -> Text {
+  catches = boat.catches.map((area_id, tonnes) => "{db.area_name(area_id)} {weight(tonnes)}")
+  "Owned by {db.owner_name(boat.owner_id)}. {catches.join(", ")}."
 }
 
 fn details_of(db: State, boat: Boat) -> Details {

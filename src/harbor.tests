@@ -49,7 +49,7 @@ pub fn standing(user: TestClient, owner: Str) -> Standing {
 }
 
 pub fn record_answer(user: TestClient, owner: Str, answer: Answer) {
-  user.send(Server.answers.record(Seen.of(standing(user, owner)), answer))
+  _ = user.send(Server.answers.record(Seen.of(standing(user, owner)), answer))
 }
 
 // In the Minch, Ivor has agreed with 30 t over two liaisons' boats, and Una with 20 t. Ann's Wyn

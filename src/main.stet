@@ -22,6 +22,8 @@ import ./reports
 claim never uses private_rows.read_as except [
   access.open_boat,
   access.latest_reply,
+  access.open_event,
+  reports.passing_areas,
   reports.report_for,
   state.State.invariants,
 ]

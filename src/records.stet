@@ -56,7 +56,25 @@ pub BoatIndexes is store.Indexes<Text, Private<Boat>> {
 
 // ## Answers
 
-pub type Note = Text where it.char_count() <= 500, "Keep the note to 500 characters."
-
 // The latest that an owner has said. `revision` counts the replies that they've given.
-pub data Reply { answer: Answer, note: Note, recorded_by: Text, at: Moment, revision: Int }
+pub data Reply { answer: Answer, revision: Int }
+
+// ## History
+
+// One change. It's saved as a `Private`, whose `owner` is the user who made it.
+pub data Event {
+  at: Moment,
+  summary: Text,
+  note: Text,
+  answer_of: Text?,    // The id of the owner, if this records their answer.
+  gained: List<Text>,  // The names of the areas that began to pass.
+  lost: List<Text>,    // The names of those that stopped.
+}
+
+pub data EventIndexes { answer_of: store.Index<Text> }
+
+pub EventIndexes is store.Indexes<Text, Private<Event>> {
+  fn add_keys(edit self, _id: Text, stored: Private<Event>) {
+    if stored.read_for_index(@answer_of).answer_of is some(owner_id) { @answer_of.add(owner_id) }
+  }
+}

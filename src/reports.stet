@@ -91,6 +91,12 @@ pub fn report_for(db: State, user: User, area_id: Str) -> Report {
   }
 }
 
+// Returns their names, which the whole team may know.
+pub fn passing_areas(db: State) -> List<Text> {
+  ids = db.areas.all_by(it => it.name).keys()
+  ids.filter(id => Survey(landings_in(db, id), db.limits).passes).map(id => Text(db.area_name(id)))
+}
+
 fn effect_of(owner_id: Str, area: Survey, group: [Text]) -> Effect {
   if area.decisive.has(owner_id) {
     return if area.passes { :spoils } else { :fixes }

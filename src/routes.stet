@@ -7,6 +7,7 @@ import ./answers
 import ./areas
 import ./asks
 import ./boats
+import ./history
 import ./limits
 import ./owners
 import ./people
@@ -27,6 +28,7 @@ pub fn add(edit router: backend.Router) {
   areas.add_routes(edit router)
   asks.add_routes(edit router)
   boats.add_routes(edit router)
+  history.add_routes(edit router)
   limits.add_routes(edit router)
   owners.add_routes(edit router)
   people.add_routes(edit router)

@@ -6,7 +6,7 @@ import server/saved_state
 import server/store
 import ../share/disclosure { Limits }
 import ../share/names { Name }
-import ./records { Boat, BoatIndexes, Listing, ListingIndexes, Reply }
+import ./records { Boat, BoatIndexes, Event, EventIndexes, Listing, ListingIndexes, Reply }
 import ./roles { Role }
 
 pub type State {
@@ -20,6 +20,7 @@ pub type State {
 
   // By owner id. An owner who has none is undecided.
   pub replies: store.Table<Text, Private<Reply>> = store.Table(),
+  pub events: store.Table<Text, Private<Event>, store.InMemory, EventIndexes> = store.Table(),
 }
 
 pub State is store.Tables
@@ -44,7 +45,7 @@ pub State is saved_state.Stored {
   // saved.
   fn rules(before: State, after: State, edit tx: saved_state.Tx) {
     // A new table won't compile until it's listed here.
-    State { limits, names: user_names, areas, owners, boats, replies } = after
+    State { limits, names: user_names, areas, owners, boats, replies, events } = after
     is_lead = roles.is_lead(tx.role)
 
     only_own_name = user_names.all_changes(before.names, (id, _, _) => id == tx.user_id)
@@ -75,6 +76,21 @@ pub State is saved_state.Stored {
     kept_replies =
       tx.keeps_rule("a liaison records only their own owners' answers", is_lead or only_own_owners)
     proved require kept_replies
+
+    only_added_to = events.all_old_rows(before.events, _ => false)
+      and events.all_new_values(before.events, stored => stored.owner, id => id == tx.user_id)
+    kept_events =
+      tx.keeps_rule("the history is only added to, and in one's own name", only_added_to)
+    proved require kept_events
+
+    has_nothing_to_record = limits == before.limits
+      and boats.all_changes(before.boats, (_, _, _) => false)
+      and replies.all_changes(before.replies, (_, _, _) => false)
+    kept_recorded = tx.keeps_rule(
+      "a change to a boat, an answer or the limits is recorded",
+      has_nothing_to_record or events.size() > before.events.size(),
+    )
+    proved require kept_recorded
   }
 
   // These also run on all the rows when a new release starts.

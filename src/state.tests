@@ -8,7 +8,23 @@ fn sample_state() -> State {
   sample.areas.insert("solway", Listing { name: "Solway" })
   sample.owners.insert("ivor", Listing { name: "Ivor" })
   sample.boats.insert("tern", boat_of("ann"))
+  sample.events.insert("first", event_by("ann"))
   sample
+}
+
+fn event_by(user_id: Str, summary: Str = "Something happened") -> Private<Event> {
+  Private(user_id, Event {
+    at: Moment.epoch(),
+    summary,
+    note: "",
+    answer_of: none,
+    gained: [],
+    lost: [],
+  })
+}
+
+fn set_agreed(edit db: State) {
+  db.replies.put("ivor", Private("ivor", Reply { answer: :agreed, revision: 1 }))
 }
 
 fn boat_of(
@@ -32,10 +48,17 @@ fn broken_rule(user_id: Str, make_edit: fn(edit State)) -> Text? {
   tx.broken_rule.map(rule => "{rule.text()}")
 }
 
-// Returns those who may make this edit, of two liaisons and the lead.
+// Returns those who may make this edit if they record it, of two liaisons and the lead.
 fn who_may(make_edit: fn(edit State)) -> List<Text> {
   users: List<Text> = ["ann", "bo", "lead"]
-  users.filter(user_id => broken_rule(user_id, make_edit) is none)
+  users.filter(user_id => {
+    broken = broken_rule(user_id, db => {
+      make_edit(edit db)
+      db.events.put("latest", event_by(user_id))
+    })
+
+    broken is none
+  })
 }
 
 test "only the lead sets someone else's name" {
@@ -69,4 +92,21 @@ test "a boat's owner and areas are always on the lists" {
   expect who_may(db => db.boats.put("tern", boat_of("ann", area_id: "nowhere"))).is_empty()
   expect who_may(db => db.areas.remove("minch")).is_empty()
   expect who_may(db => db.owners.remove("ivor")).is_empty()
+}
+
+test "a liaison records only their own owners' answers" {
+  expect who_may(set_agreed) == ["ann", "lead"]
+}
+
+test "the history is only added to, and in one's own name" {
+  expect who_may(db => db.events.remove("first")).is_empty()
+  expect who_may(db => db.events.put("first", event_by("ann", "Nothing happened"))).is_empty()
+  expect who_may(db => db.events.put("second", event_by("bo"))) == ["bo"]
+}
+
+test "a change to a boat, an answer or the limits has to be recorded" {
+  rule = "a change to a boat, an answer or the limits is recorded"
+  expect broken_rule("lead", set_agreed) == rule
+  expect broken_rule("lead", db => db.boats.remove("tern")) == rule
+  expect broken_rule("lead", db => { db.limits.max_share = 90 }) == rule
 }

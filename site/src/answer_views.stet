@@ -4,6 +4,7 @@ import widgets/dialog
 import widgets/toasts
 import ../../share/consent { Answer }
 import ../../src/answers { Standing }
+import ../../src/history { News }
 
 pub view AnswerBadge(answer: Answer) {
   <span
@@ -27,8 +28,7 @@ pub view RecordButton(standing: Standing, ...button) {
     <dialog.Dialog aria-label="What did {standing.name} say?" on.close={@is_open = false}>
       <form
         on.submit={
-          await Server.answers.record(@decision.seen, form)
-          toasts.show("The answer is recorded.", kind: :success)
+          announce(await Server.answers.record(@decision.seen, form))
           @is_open = false
         }
       >
@@ -40,6 +40,13 @@ pub view RecordButton(standing: Standing, ...button) {
       </form>
     </dialog.Dialog>
   }
+}
+
+fn announce(news: News) {
+  var text = "Recorded."
+  for area in news.gained { text += " {area} now passes." }
+  for area in news.lost { text += " {area} no longer passes." }
+  toasts.show(text, kind: if news.lost.is_empty() { :success } else { :warning }, duration: 8s)
 }
 
 view AnswerFields(standing: Standing) {
@@ -57,9 +64,7 @@ view AnswerFields(standing: Standing) {
   </fieldset>
   <div>
     <label>"Note (optional)" <textarea name="note"></textarea></label>
-    <small>
-      "The lead can read this, and so can any liaison who has one of this owner's boats."
-    </small>
+    <small>"Only you and the study lead can read it."</small>
   </div>
 }
 

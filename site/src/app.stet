@@ -1,6 +1,7 @@
 // The page. Each screen is a view with an address, in one of the files that's imported here.
 import calls { CallError }
 import site
+import ./activity_screen
 import ./area_screen
 import ./asks_screen
 import ./boat_screens

@@ -43,6 +43,9 @@ pub view Shell(children: view()) in Layout {
         <NavLink section="owners" href="/owners"><Icon name={icons.contact}/>"Owners"</NavLink>
         <NavLink section="boats" href="/boats"><Icon name={icons.sailboat}/>"Boats"</NavLink>
         if @me.role is :lead {
+          <NavLink section="activity" href="/activity">
+            <Icon name={icons.scroll_text}/>"Activity"
+          </NavLink>
           <NavLink section="limits" href="/limits"><Icon name={icons.scale}/>"Limits"</NavLink>
           <NavLink section="team" href="/team"><Icon name={icons.users}/>"Team"</NavLink>
         }

@@ -1,13 +1,16 @@
 // One owner: their answer, and those of their boats that this person may open.
 import ../../share/figures { weight }
 import ../../src/boats { BoatRow }
+import ../../src/history
 import ../../src/owners
+import ./activity_screen { Timeline }
 import ./answer_views { AnswerBadge, RecordButton }
 import ./layout { Shell }
 
 view OwnerScreen(id: Text) at "/owners/{id}" in Shell {
   live standing = await Server.owners.one(id)
   live their_boats = await Server.boats.owned_by(id)
+  live answers = await Server.history.answers_of(id)
 
   <title>{@standing.name}</title>
   <header>
@@ -21,6 +24,11 @@ view OwnerScreen(id: Text) at "/owners/{id}" in Shell {
       <ul class="list boats">
         for boat in @their_boats { <BoatLine boat={boat}/> }
       </ul>
+    </section>
+    <section>
+      <h2>"What they've said"</h2>
+      if @answers.is_empty() { <p class="muted">"No answer has been recorded yet."</p> }
+      <Timeline entries={@answers}/>
     </section>
   </div>
 }

@@ -1,0 +1,54 @@
+// The record of who changed what, and of which areas passed or failed as a result.
+import server/backend { Staff, Tx, User }
+import server/private_rows { Private }
+import ./access
+import ./account
+import ./records { Event }
+import ./reports
+import ./state { State }
+
+// The names of the areas that a change made pass, and made fail.
+pub data News { gained: List<Text>, lost: List<Text> }
+
+pub data Entry { at: Moment, by: Text, summary: Text, note: Text, news: News }
+
+// `next` is what to pass as `before` for the following page, if there is one.
+pub data EntryPage { entries: List<Entry>, next: Text? }
+
+const page_size = 50
+
+export query everything(lead: Staff, db: State, before: Text?) -> EntryPage {
+  page = db.events.all()
+    .reversed()
+    .page(before else "", page_size, (_, stored) => entry_for(db, User.of_staff(lead), stored))
+  EntryPage { entries: page.items, next: page.next }
+}
+
+export query answers_of(user: User, db: State, owner_id: Text) -> List<Entry> {
+  events = db.events.all_with_key(it => it.answer_of, owner_id).values().reversed()
+  events.filter_map(stored => entry_for(db, user, stored))
+}
+
+fn entry_for(db: State, user: User, stored: Private<Event>) -> Entry? {
+  Event { at, summary, note, gained, lost, .. } = try access.open_event(db, user, stored)
+  Entry { at, by: account.name_of(db, stored.owner), summary, note, news: News { gained, lost } }
+}
+
+// Makes a change, and records it with what it did to the areas.
+pub fn record(
+  edit db: State,
+  edit tx: Tx,
+  summary: Str,
+  note: Str = "",
+  answer_of: Text? = none,
+  make_change: fn(edit State),
+) -> News {
+  passed = reports.passing_areas(db)
+  make_change(edit db)
+  passing = reports.passing_areas(db)
+  gained = passing.filter(area => not passed.has(area))
+  lost = passed.filter(area => not passing.has(area))
+  event = Event { at: tx.now, summary, note, answer_of, gained, lost }
+  db.events.insert(tx.new_id(), Private(tx.user_id, event))
+  News { gained, lost }
+}

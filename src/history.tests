@@ -1,0 +1,86 @@
+import calls { Edit, Seen }
+import test_tabs { css }
+import server/scenarios
+import ../share/disclosure { Limits }
+import ./harbor { Harbor, add_boat, boat_details, nearly_there, record_answer, standing }
+import ./main { play }
+import ./answers
+import ./limits
+import ./boats
+
+with scenarios
+
+test "a liaison is told what an answer did, and the owner's page keeps it" with test_tabs {
+  play(() => {
+    Harbor { lead, ann, .. } = nearly_there()
+    tab = ann.open_tab("/ask")
+    tab.click("Record an answer for Wyn")
+    tab.click("They agree to take part")
+    tab.type("Note (optional)", "On the quay")
+    tab.click("Record")
+    expect tab.has_text(css(".toast"), "Recorded. Minch now passes.")
+
+    record_answer(lead, "Wyn", :withdrawn)
+    tab.visit("/owners/{standing(ann, "Wyn").owner_id}")
+    expect tab.texts(css(".timeline p, .timeline .badge, .timeline b")).join(", ")
+      == "Wyn withdrew, Minch no longer passes, Lead, Wyn agreed, On the quay, Minch now passes, Ann"
+  })
+}
+
+test "a note is only for its writer and the lead, and the team's activity only for the lead" {
+  play(() => {
+    Harbor { lead, ann, bo, .. } = nearly_there()
+    ivor = standing(ann, "Ivor")
+    _ = ann.send(Server.answers.record(Seen.of(ivor), :agreed, "The Tern lands more in May"))
+    notes =
+      [lead, copy ann, bo].map(user => user.send(Server.history.answers_of(ivor.owner_id))[0].note)
+    expect notes == ["The Tern lands more in May", "The Tern lands more in May", ""]
+    expect ann.send(Server.history.answers_of(standing(lead, "Una").owner_id)).is_empty()
+    expect ann.send(Server.history.everything(none)) fails e and e.kind is :forbidden
+  })
+}
+
+test "the lead sees each change to a boat or the limits, and who made it" with test_tabs {
+  play(() => {
+    Harbor { lead, ann, minch, .. } = nearly_there()
+    looser = Limits { min_owners: 2, max_share: 60 }
+    _ = lead.send(Server.limits.set(Edit.of(lead.send(Server.limits.current()), looser)))
+    dab = ann.send(Server.boats.one(add_boat(ann, "Dab", "Ivor", [(minch, 1.0)])))
+    _ = ann.send(Server.boats.update(dab.id, Edit.of(dab.details, boat_details("Dab", "Una", [
+      (minch, 2.5),
+    ]))))
+    ann.send(Server.boats.remove(Seen.of(ann.send(Server.boats.one(dab.id)))))
+    shown = lead.open_tab("/activity").texts(css(".timeline p, .timeline .badge, .timeline b"))
+    expect shown[..3] == ["Dab was removed", "Owned by Una. Minch 2.5 t.", "Ann"]
+    expect shown[3..7]
+      == ["Dab was changed", "Owned by Una. Minch 2.5 t.", "Minch now passes", "Ann"]
+    expect shown[7..11]
+      == ["Dab was added", "Owned by Ivor. Minch 1 t.", "Minch no longer passes", "Ann"]
+    expect shown[11..14] == ["The limits were set to 2 owners and 60%", "Minch now passes", "Lead"]
+  })
+}
+
+test "the second page of activity starts where the first one ends" with test_tabs {
+  play(() => {
+    Harbor { lead, ann, minch, .. } = Harbor()
+    for number in 1..=52 { _ = add_boat(ann, "Boat {number}", "Ivor", [(minch, 1.0)]) }
+    tab = lead.open_tab("/activity")
+    expect tab.count(css(".timeline li")) == 50
+    tab.click("Older")
+    expect tab.texts(css(".timeline p:first-child")) == ["Boat 2 was added", "Boat 1 was added"]
+  })
+}
+
+test "an answer and its record are saved once, even if the server crashes or its disk fails" {
+  play(() => {
+    Harbor { ann, minch, .. } = Harbor()
+    _ = add_boat(ann, "Tern", "Ivor", [(minch, 1.0)])
+    ivor = standing(ann, "Ivor")
+    (same_call, agreeing) =
+      (ann.with_header("idempotency-key", "k1"), Server.answers.record(Seen.of(ivor), :agreed))
+    _ = simulate(() => same_call.post_call(agreeing))
+    _ = same_call.send(agreeing)
+    expect standing(ann, "Ivor").answer is :agreed
+    expect ann.send(Server.history.answers_of(ivor.owner_id)).size == 1
+  })
+}
