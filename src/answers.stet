@@ -3,6 +3,7 @@ import calls { Seen }
 import server/backend { Tx, User }
 import server/private_rows { Private }
 import ../share/consent { Answer }
+import ../share/names { Name }
 import ./access
 import ./history { News }
 import ./records { Reply }
@@ -12,7 +13,7 @@ pub type Note = Text where it.char_count() <= 500, "Keep the note to 500 charact
 
 // Where an owner stands. With `revision`, a yes that arrives late can't undo a newer answer, even
 // if that has come back to what it was.
-pub data Standing { owner_id: Text, name: Text, answer: Answer, revision: Int }
+pub data Standing { owner_id: Text, name: Name, answer: Answer, revision: Int }
 
 // Fails unless the user looks after this owner.
 pub fn standing_of(db: State, user: User, owner_id: Str) -> Standing {

@@ -1,13 +1,15 @@
 // The owners. The whole team shares one list of their names, so that nobody is counted twice.
-import calls
+import calls { Edit, Seen }
 import fields
-import server/backend { Tx, User }
+import server/backend { Staff, Tx, User }
+import server/private_rows { Private }
 import ../share/consent { Answer }
 import ../share/disclosure { Tonnes }
 import ../share/names { Name }
 import ./access
 import ./answers { Standing, standing_of }
-import ./records { Listing }
+import ./history
+import ./records { Boat, Listing }
 import ./state { State }
 
 // `boats` and `tonnes` cover only the boats that the user may open.
@@ -33,6 +35,62 @@ export query one(user: User, db: State, id: Text) -> Standing { standing_of(db, 
 
 export query all_names(_: User, db: State) -> List<Text> {
   db.owners.all_by(it => it.name).map(row => Text(row.value().name))
+}
+
+export mutation rename(
+  lead: Staff,
+  edit db: State,
+  edit tx: Tx,
+  id: Text,
+  name: Edit<Name>,
+) -> Name {
+  old_name = standing_of(db, User.of_staff(lead), id).name
+  new_name = names.tidied(name.over(old_name))
+  if db.owners.find(it => it.name, names.key_of(new_name)) is some((other_id, other))
+      and other_id != id {
+    fail calls.invalid("{other.name} is already on the list. If they're one owner, merge them.")
+  }
+
+  _ = history.record(edit db, edit tx, "{old_name} was renamed {new_name}", changed => {
+    changed.owners.put(id, Listing { name: new_name })
+  })
+
+  new_name
+}
+
+// Moves the boats of an owner who was entered twice to their other entry.
+export mutation merge(
+  lead: Staff,
+  edit db: State,
+  edit tx: Tx,
+  seen: Seen<Standing>,
+  kept_id: Text,
+) {
+  user = User.of_staff(lead)
+  (extra, kept) = (standing_of(db, user, seen.value.owner_id), standing_of(db, user, kept_id))
+  seen.check_unchanged(extra)
+  check_can_merge(extra, kept)
+  moving = access.boats_owned_by(db, user, extra.owner_id)
+  _ = history.record(edit db, edit tx, "{extra.name} was merged into {kept.name}", changed => {
+    for boat in moving {
+      changed.boats.put(boat.id, Private(boat.liaison_id, Boat {
+        ..boat.record,
+        owner_id: kept_id,
+      }))
+    }
+
+    changed.replies.remove(extra.owner_id)
+    changed.owners.remove(extra.owner_id)
+  })
+}
+
+fn check_can_merge(extra: Standing, kept: Standing) {
+  if extra.owner_id == kept.owner_id { fail calls.invalid("Pick a different owner.") }
+  if extra.answer != kept.answer {
+    difference: Text =
+      "{extra.name} is down as {extra.answer.name}, but {kept.name} as {kept.answer.name}."
+    fail calls.invalid("{difference} Find out which is right, and record it for both first.")
+  }
 }
 
 // A name that's mistyped, or out of date, would split one owner in two. So a new one has to be

@@ -8,7 +8,7 @@ import ./main { play }
 with scenarios
 
 fn with_effect(report: Report, effect: Effect) -> List<Text> {
-  report.owners.filter(owner => owner.effect == effect).map(owner => owner.standing.name)
+  report.owners.filter(owner => owner.effect == effect).map(owner => Text(owner.standing.name))
 }
 
 test "the lead gets the figures, with an owner's boats added up across liaisons" {

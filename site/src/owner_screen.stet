@@ -1,13 +1,16 @@
 // One owner: their answer, and those of their boats that this person may open.
 import ../../share/figures { weight }
+import ../../src/account
 import ../../src/boats { BoatRow }
 import ../../src/history
 import ../../src/owners
 import ./activity_screen { Timeline }
 import ./answer_views { AnswerBadge, RecordButton }
 import ./layout { Shell }
+import ./owner_tools { MergeButton, RenameButton }
 
 view OwnerScreen(id: Text) at "/owners/{id}" in Shell {
+  live me = await Server.account.me()
   live standing = await Server.owners.one(id)
   live their_boats = await Server.boats.owned_by(id)
   live answers = await Server.history.answers_of(id)
@@ -15,7 +18,13 @@ view OwnerScreen(id: Text) at "/owners/{id}" in Shell {
   <title>{@standing.name}</title>
   <header>
     <div class="row"><h1>{@standing.name}</h1><AnswerBadge answer={@standing.answer}/></div>
-    <RecordButton standing={@standing} class="primary"/>
+    <div class="row">
+      if @me.role is :lead {
+        <RenameButton standing={@standing}/>
+        <MergeButton standing={@standing}/>
+      }
+      <RecordButton standing={@standing} class="primary"/>
+    </div>
   </header>
   <div class="columns">
     <section>
