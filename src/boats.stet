@@ -1,7 +1,7 @@
 // The boats, each of which is looked after by one liaison.
 import calls { Edit, Seen }
 import fields
-import server/backend { Tx, User }
+import server/backend { Staff, Tx, User }
 import server/private_rows { Private }
 import ../share/disclosure { Tonnes }
 import ../share/figures { weight }
@@ -104,6 +104,36 @@ export mutation remove(user: User, edit db: State, edit tx: Tx, seen: Seen<Shown
   )
 
   owners.remove_if_unused(edit db, record.owner_id)
+}
+
+export mutation hand_over(
+  lead: Staff,
+  edit db: State,
+  edit tx: Tx,
+  seen: Seen<List<BoatRow>>,
+  liaison_id: Text,
+) {
+  moving = seen.value.map(row => access.boat(db, User.of_staff(lead), row.id))
+  seen.check_unchanged(
+    moving.map(boat => row_of(db, boat)),
+    "One of those boats has changed since you ticked it. Cancel, and tick them again.",
+  )
+  if moving.is_empty() { fail calls.invalid("Tick the boats to hand over first.") }
+  if tx.members.get(liaison_id)?.disabled != false {
+    fail calls.invalid("That person is no longer on the team.")
+  }
+
+  summary: Text =
+    "{account.name_of(db, liaison_id)} was handed {moving.size.with_noun("boat", "boats")}"
+  _ = history.record(
+    edit db,
+    edit tx,
+    summary,
+    seen.value.map(row => row.name).join(", "),
+    changed => {
+      for boat in moving { changed.boats.put(boat.id, Private(liaison_id, boat.record)) }
+    },
+  )
 }
 
 // Turns what was typed into a row to save under `id`, and adds its owner if they're new.

@@ -1,8 +1,10 @@
 import tasks
 import test_tabs { css }
 import server/scenarios { anonymous, kill, start }
-import ./harbor { Harbor, add_boat, boat_details }
+import ./harbor { Harbor, add_boat, boat_details, standing }
 import ./main { play }
+import ./people { id_of }
+import ./answers
 
 with scenarios
 
@@ -137,5 +139,43 @@ test "a liaison removes their boat, and can't open a colleague's by its address"
     tab.click("Remove this boat")
     tab.click("Remove")
     expect tab.is_visible("No boats yet. Add the first one.")
+  })
+}
+
+test "a boat that's handed over closes to its old liaison, as does its owner's answer"
+    with test_tabs {
+  play(() => {
+    Harbor { lead, ann, bo, minch, .. } = Harbor()
+    tern = ann.send(Server.boats.one(add_boat(ann, "Tern", "Ivor", [(minch, 10.0)])))
+    _ = add_boat(ann, "Auk", "Una", [(minch, 10.0)])
+    ivor = standing(ann, "Ivor")
+    tab = lead.open_tab("/boats")
+    tab.click("Select Tern")
+    tab.click("Hand over ticked boats")
+    tab.type("New liaison", "Bo")
+    tab.click("Hand over")
+    expect bo.send(Server.boats.list()).map(row => row.name) == ["Tern"]
+    expect ann.send(Server.boats.list()).map(row => row.name) == ["Auk"]
+    expect ann.send(Server.boats.remove(Seen.of(tern))) fails e and e.kind is :not_found
+    expect ann.send(Server.answers.record(Seen.of(ivor), :agreed)) fails e and e.kind is :not_found
+  })
+}
+
+test "only the lead hands a boat over, as they saw it, to someone who is on the team" {
+  play(() => {
+    Harbor { lead, ann, minch, .. } = Harbor()
+    _ = add_boat(ann, "Tern", "Ivor", [(minch, 10.0)])
+    (rows, bo_id) = (Seen.of(ann.send(Server.boats.list())), id_of(lead, "Bo"))
+    expect ann.send(Server.boats.hand_over(rows, bo_id)) fails e and e.kind is :forbidden
+    lead.send(Server.people.set_disabled(bo_id, true))
+    expect lead.send(Server.boats.hand_over(rows, bo_id)) fails e
+      and e.message == "That person is no longer on the team."
+
+    lead.send(Server.people.invite("Cy", "cy@example.com", :liaison))
+    lead.send(Server.boats.hand_over(rows, id_of(lead, "Cy")))
+    expect lead.send(Server.people.withdraw(id_of(lead, "Cy"))) fails e
+      and e.message.contains("given boats")
+    expect lead.send(Server.boats.hand_over(rows, id_of(lead, "Ann"))) fails e
+      and e.code == "changed_elsewhere"
   })
 }

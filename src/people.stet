@@ -3,6 +3,7 @@
 //
 // Nothing here sets a password or an address, since whoever can do that can sign in as anyone, and
 // read what's private to them. People choose their own passwords, by a link that's mailed to them.
+import calls
 import fields
 import server/backend { After, Staff, Tx }
 import server/members
@@ -69,6 +70,10 @@ Invitation is backend.Change {
 
 // Removes someone who hasn't accepted, which ends their link and frees their address.
 export mutation withdraw(lead: Staff, edit db: State, edit tx: Tx, id: Text) {
+  if db.boats.count_by(it => it.liaison, id) > 0 {
+    fail calls.invalid("They've been given boats. Hand those to someone else first.")
+  }
+
   members.withdraw_invitation(edit tx, id, members.as_staff(lead), database)
   db.names.remove(id)
 }

@@ -3,7 +3,8 @@ import icons { Icon }
 import extra/data_table { DataTable }
 import ../../share/figures { weight }
 import ../../src/account
-import ../../src/boats
+import ../../src/boats { BoatRow }
+import ./hand_over { HandOverDialog }
 import ./layout { Shell }
 
 view BoatsScreen() at "/boats" in Shell {
@@ -18,7 +19,9 @@ view BoatsScreen() at "/boats" in Shell {
     data_table.column("liaison", "Liaison", filter: @is_lead, hidden: not @is_lead),
     data_table.column("tonnes", "Yearly catch"),
   ]
-  live table = data_table.table(@rows, row => row.id, @columns, default_sort: "name")
+  live table =
+    data_table.table(@rows, row => row.id, @columns, default_sort: "name", selectable: @is_lead)
+  var handing_over = List<BoatRow>()
 
   <title>"Boats"</title>
   <header>
@@ -47,5 +50,24 @@ view BoatsScreen() at "/boats" in Shell {
         else => "{@table.cell_text(row, field)}"
       }
     }
+    view buttons() {
+      if @is_lead {
+        <button
+          disabled={@table.selected.is_empty()}
+          on.click={@handing_over = @table.rows_when_selected()}
+        >
+          "Hand over ticked boats"
+        </button>
+      }
+    }
   </DataTable>
+  if not @handing_over.is_empty() {
+    <HandOverDialog
+      chosen={@handing_over}
+      on.close={
+        @handing_over = []
+        @table.clear_selection()
+      }
+    />
+  }
 }
