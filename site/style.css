@@ -4,22 +4,22 @@
 
 :root {
   --font-heading: Charter, "Bitstream Charter", Cambria, Georgia, serif;
+  --deep: #0d2b3e;
   --met: light-dark(#1a7f55, #4cc38a);
   --close: light-dark(#d99415, #f0b849);
   --unmet: light-dark(#c4432f, #f2806b);
 }
 
 /* The frame */
-.shell > header { background: #0d2b3e }
+.shell > header, .shell > header nav { background: var(--deep) }
 .shell > header nav a { color: #c5d6e2 }
 .shell > header nav a:is([aria-current], :hover) { background: #1c4661; color: white }
 .account, .account > a { flex-wrap: nowrap; min-width: 0; color: inherit; text-decoration: none }
 .account small { display: block }
-.doorway { max-width: 28rem; padding-top: 12vh }
-.wordmark { display: flex; gap: .6rem; align-items: center; justify-content: center; font: 600 1.3rem var(--font-heading); color: var(--primary-text) }
+.doorway { display: grid; gap: 1.5rem; grid-template-columns: minmax(0, 26rem); place-content: center; min-height: 100dvh; padding: 1rem; background: linear-gradient(var(--deep), #14608a) }
+.wordmark { display: flex; gap: .6rem; align-items: center; justify-content: center; font: 600 1.4rem var(--font-heading); color: white }
 
 /* Signing in */
-.sign-in { width: 100%; max-width: 24rem; margin-inline: auto }
 .signed-out { visibility: hidden }
 .sign-in-again { width: 26rem; border: 0; background: none; box-shadow: none }
 .sign-in-again[open] { display: grid; gap: 1rem }
@@ -45,6 +45,7 @@
 .area-card :is(p, div) { margin-block: 0 }
 .area-card.close { border-top-color: var(--close) }
 .area-card.passing { border-top-color: var(--met) }
+.area-card.what-if { border: 1.5px dashed var(--input); box-shadow: none }
 .area-card > .row { flex-wrap: nowrap; justify-content: space-between }
 .area-card :is(h2, h3) { font-size: 1.2rem; overflow-wrap: anywhere }
 .area-card h3 a { color: inherit; text-decoration-color: var(--border) }
@@ -76,8 +77,9 @@
 .asks > li > :is(div, dl) { flex: 1 1 18rem; margin: 0 }
 .asks > li > div > small { display: block; margin-top: .25rem }
 .asks h2 a { color: inherit; font-size: 1.15rem; text-decoration-color: var(--border) }
-.asks dl { display: grid; gap: .4rem .75rem; grid-template-columns: 9rem 1fr; align-items: baseline }
-.asks :is(dt, dd) { margin: 0 }
+.effects { display: grid; gap: .4rem .75rem; grid-template-columns: 8.5rem 1fr; align-items: baseline }
+.effects :is(dt, dd) { margin: 0 }
+.effects dt { font-weight: 550 }
 
 /* Activity */
 .timeline > li { align-items: baseline }

@@ -86,6 +86,21 @@ test "a yes that's slow to arrive doesn't undo a withdrawal" with test_tabs {
   })
 }
 
+test "a note that's begun before a withdrawal doesn't undo it" with test_tabs {
+  play(() => {
+    Harbor { lead, ann, minch, .. } = Harbor()
+    _ = add_boat(ann, "Tern", "Ivor", [(minch, 10.0)])
+    record_answer(ann, "Ivor", :agreed)
+    tab = ann.open_tab("/owners/{standing(ann, "Ivor").owner_id}")
+    tab.click("Record an answer for Ivor")
+    tab.click("No change, only a note")
+    record_answer(lead, "Ivor", :withdrawn)
+    wait(15s)
+    for _ in 0..2 { tab.click("Record") }
+    expect standing(lead, "Ivor").answer is :withdrawn
+  })
+}
+
 test "an answer is recorded once, whatever the network does" with test_tabs {
   play(() => {
     Harbor { ann, minch, .. } = Harbor()

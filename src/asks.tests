@@ -37,7 +37,7 @@ test "a yes that would fix one area and spoil another says both" with test_tabs 
     Harbor { ann, bo, minch, .. } = with_yves_in_both()
     record_answer(ann, "Wyn", :agreed)
     _ = add_boat(ann, "Orca", "Yves", [(minch, 16.0)])
-    expect call_list(bo.open_tab("/ask")) == "Yves, Enough to fix, Clyde, But would spoil, Minch"
+    expect call_list(bo.open_tab("/ask")) == "Yves, Enough to fix, Clyde, Would spoil, Minch"
   })
 }
 

@@ -15,7 +15,7 @@ test "merging a duplicate stops an area from passing on one owner counted twice"
     expect lead.send(Server.reports.one(minch)).passes
 
     tab = lead.open_tab("/owners/{duplicate.owner_id}")
-    tab.click("Merge a duplicate")
+    tab.click("Merge into another")
     tab.type("Is the same owner as", "Iv")
     tab.click(css("[role=option]", text: "Ivor"))
     tab.click("Merge")

@@ -50,12 +50,17 @@ fn announce(news: News) {
 }
 
 view AnswerFields(standing: Standing) {
+  live allowed = Answer.all.filter(next => consent.refusal(standing.answer, next) is none)
+
   <hgroup>
     <h2>"What did {standing.name} say?"</h2>
     <p>"They're down as {standing.answer.name}. An answer covers every boat that they own."</p>
   </hgroup>
   <fieldset name="answer" aria-label="Their answer">
-    for next in Answer.all if consent.refusal(standing.answer, next) is none {
+    // The key clears the choice if a colleague records an answer meanwhile. Otherwise "No change"
+    // would come to mean changing it back.
+    for next in @allowed.sorted_by(it => it == standing.answer)
+        key "{standing.revision} {next.name}" {
       <label>
         <input type="radio" name="answer" value={next.name} required/>
         if next == standing.answer { "No change, only a note" } else { {wording(next)} }

@@ -40,7 +40,7 @@ pub view OwnerTable(report: Report, is_lead: Bool, edit supposed: Map<Text, Bool
     data_table.column("standing.name", "Owner"),
     data_table.column("standing.answer", "Answer"),
     data_table.column("effect", "Their yes"),
-    data_table.column("tonnes", if is_lead { "Catch here" } else { "Your boats' catch here" }),
+    data_table.column("tonnes", if is_lead { "Catch here" } else { "Your boats" }),
     data_table.column("share", "Share", hidden: not is_lead, numeric: true, has_data: false),
     data_table.column("supposed", "What if?", hidden: not is_lead, has_data: false),
   ]

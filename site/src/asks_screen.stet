@@ -34,13 +34,17 @@ view AskCard(ask: Ask) {
         <small>{facts.filter(fact => not fact.is_blank()).join(" · ")}</small>
       }
     </div>
-    <dl>
-      <AreaLinks label="Enough to fix" areas={ask.fixes} class="status success"/>
-      <AreaLinks label="Helps, with others" areas={ask.helps} class="status primary"/>
-      <AreaLinks label="But would spoil" areas={ask.spoils} class="status danger"/>
-    </dl>
+    <Effects ask={ask}/>
     <RecordButton standing={ask.standing}/>
   </li>
+}
+
+pub view Effects(ask: Ask) {
+  <dl class="effects">
+    <AreaLinks label="Enough to fix" areas={ask.fixes} class="success"/>
+    <AreaLinks label="Helps, with others" areas={ask.helps} class="muted"/>
+    <AreaLinks label="Would spoil" areas={ask.spoils} class="danger"/>
+  </dl>
 }
 
 view AreaLinks(label: Str, areas: [Area], ...dt) {

@@ -99,8 +99,7 @@ view CatchFields(edit boat: Draft<Details>) {
   }
 
   for i, line in @boat.catches {
-    name =
-      @all_areas.first_where(area => area.id == line.area_id.text())?.name else "A removed area"
+    name = area_name(@loaded, line.area_id.text())
     <div class="catch-line">
       <strong>{name}</strong>
       <div>
@@ -142,6 +141,11 @@ view CatchFields(edit boat: Draft<Details>) {
       }
     }
   </Combobox>
+}
+
+fn area_name(loaded: List<Area>?, id: Str) -> Text {
+  listed = loaded else return "…"
+  listed.first_where(area => area.id == id)?.name else "A removed area"
 }
 
 fn area_choices(all_areas: [Area], chosen: [Text], search: Str) -> List<AreaChoice> {

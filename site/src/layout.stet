@@ -21,11 +21,13 @@ pub view Layout(children: view()) {
 }
 
 // Goes around the screens that a visitor can open.
-pub view Doorway(children: view()) in Layout {
-  <main class="flow narrow doorway">
+pub view VisitorLayout(children: view()) in Layout { <Doorway>children()</Doorway> }
+
+pub view Doorway(children: view()) {
+  <div class="doorway">
     <p class="wordmark"><Icon name={icons.ship}/>"Enough Skippers to Publish"</p>
-    children()
-  </main>
+    <main class="card stack">children()</main>
+  </div>
 }
 
 // Goes around the screens that need an account.

@@ -18,7 +18,7 @@ view OwnerScreen(id: Text) at "/owners/{id}" in Shell {
   <title>{@standing.name}</title>
   <header>
     <div class="row"><h1>{@standing.name}</h1><AnswerBadge answer={@standing.answer}/></div>
-    <div class="row">
+    <div class="row end">
       if @me.role is :lead {
         <RenameButton standing={@standing}/>
         <MergeButton standing={@standing}/>

@@ -50,7 +50,7 @@ pub view MergeButton(standing: Standing) {
     router.replace("/owners/{kept_id}")
   }
 
-  <button class="ghost" on.click={@is_open = true}>"Merge a duplicate"</button>
+  <button class="ghost" on.click={@is_open = true}>"Merge into another"</button>
   if @is_open {
     <dialog.Dialog aria-label="Merge {standing.name}" on.close={@is_open = false}>
       <form on.submit={merge(form)}>

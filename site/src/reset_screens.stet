@@ -1,15 +1,14 @@
 // A form that asks for a link by email, and the form that a reset link or an invitation opens.
 import router
 import ../../src/reset
-import ./layout { Doorway, Field }
+import ./layout { VisitorLayout, Field }
 
-view ForgotPassword() at "/forgot-password" in Doorway {
+view ForgotPassword() at "/forgot-password" in VisitorLayout {
   var is_sent = false
 
   <title>"Forgot your password?"</title>
   <h1>"Forgot your password?"</h1>
   <form
-    class="card"
     on.submit={
       @is_sent = false
       await Server.reset.send_link(form)
@@ -28,7 +27,7 @@ view ForgotPassword() at "/forgot-password" in Doorway {
 }
 
 // The mailed link is /reset#CODE. Opening a second one in the same tab changes only the code.
-view ChoosePassword() at "/reset" in Doorway {
+view ChoosePassword() at "/reset" in VisitorLayout {
   var is_set = false
 
   <title>"Choose a password"</title>
@@ -39,7 +38,6 @@ view ChoosePassword() at "/reset" in Doorway {
     <button class="primary" autofocus on.click={Server.sign_out("/")}>"Sign in with it"</button>
   } else {
     <form
-      class="card"
       on.submit={
         await Server.reset.set_password(router.fragment(), form)
         @is_set = true

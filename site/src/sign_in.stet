@@ -3,7 +3,7 @@ import ../../src/account
 import ./layout { Field }
 
 pub view SignInForm() {
-  <form class="card sign-in" on.submit={await Server.account.sign_in(form)}>
+  <form on.submit={await Server.account.sign_in(form)}>
     <hgroup>
       <h1>"Welcome aboard"</h1>
       <p>"No account yet? Ask your study lead to invite you."</p>
