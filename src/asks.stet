@@ -17,6 +17,19 @@ pub data Ask {
 }
 
 export query list(user: User, db: State) -> List<Ask> {
+  var asks = asks_by_owner(db, user).values().filter(ask => ask.fixes.size + ask.helps.size > 0)
+  for edit ask in asks { ask.boats = boats.owned_by(user, db, ask.standing.owner_id) }
+  asks.sorted_by(
+    ask => (-ask.fixes.size, ask.spoils.size, -ask.helps.size, names.key_of(ask.standing.name))
+  )
+}
+
+// Returns none if this owner's yes would change nothing.
+export query one(user: User, db: State, owner_id: Text) -> Ask? {
+  asks_by_owner(db, user).get(owner_id)
+}
+
+fn asks_by_owner(db: State, user: User) -> Map<Text, Ask> {
   var by_owner = Map<Text, Ask>()
   for report in reports.overview(user, db) {
     area = Area { id: report.id, name: report.name }
@@ -31,9 +44,5 @@ export query list(user: User, db: State) -> List<Ask> {
     }
   }
 
-  var asks = by_owner.values().filter(ask => ask.fixes.size + ask.helps.size > 0)
-  for edit ask in asks { ask.boats = boats.owned_by(user, db, ask.standing.owner_id) }
-  asks.sorted_by(
-    ask => (-ask.fixes.size, ask.spoils.size, -ask.helps.size, names.key_of(ask.standing.name))
-  )
+  by_owner
 }

@@ -50,3 +50,17 @@ test "an area that needs several yeses lists each of them as helping" with test_
       == "Ivor, Helps, with others, Minch, Wyn, Helps, with others, Minch"
   })
 }
+
+test "an owner who would only spoil an area isn't listed, and their page warns of it"
+    with test_tabs {
+  play(() => {
+    Harbor { ann, minch, .. } = nearly_there()
+    record_answer(ann, "Wyn", :agreed)
+    _ = add_boat(ann, "Orca", "Giant", [(minch, 900.0)])
+    tab = ann.open_tab("/ask")
+    expect tab.is_visible("Nobody to ask just now")
+    tab.click("Owners")
+    tab.click("Giant")
+    expect tab.texts(css(".effects dt, .effects a")) == ["Would spoil", "Minch"]
+  })
+}

@@ -1,11 +1,13 @@
 // One owner: their answer, and those of their boats that this person may open.
 import ../../share/figures { weight }
 import ../../src/account
+import ../../src/asks
 import ../../src/boats { BoatRow }
 import ../../src/history
 import ../../src/owners
 import ./activity_screen { Timeline }
 import ./answer_views { AnswerBadge, RecordButton }
+import ./asks_screen { Effects }
 import ./layout { Shell }
 import ./owner_tools { MergeButton, RenameButton }
 
@@ -13,6 +15,7 @@ view OwnerScreen(id: Text) at "/owners/{id}" in Shell {
   live me = await Server.account.me()
   live standing = await Server.owners.one(id)
   live their_boats = await Server.boats.owned_by(id)
+  live ask = await Server.asks.one(id)
   live answers = await Server.history.answers_of(id)
 
   <title>{@standing.name}</title>
@@ -26,6 +29,9 @@ view OwnerScreen(id: Text) at "/owners/{id}" in Shell {
       <RecordButton standing={@standing} class="primary"/>
     </div>
   </header>
+  if @ask is some(ask) {
+    <div class="card stack"><h2>"What their yes would do"</h2><Effects ask={ask}/></div>
+  }
   <div class="columns">
     <section>
       <h2>"Boats"</h2>
