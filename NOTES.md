@@ -46,3 +46,4 @@ What's saved:
 - A liaison sees who recorded each answer of an owner whom they share with a colleague.
 - Activity keeps a boat's name, owner and catches after the boat is removed, but not its contact details.
 - A liaison is told what an owner's yes would do only in areas where one of their own boats of that owner fishes.
+- A lead can change their own name. A liaison keeps the one that they were invited by.

@@ -78,6 +78,10 @@ export mutation withdraw(lead: Staff, edit db: State, edit tx: Tx, id: Text) {
   db.names.remove(id)
 }
 
+// The first lead starts with no name of their own. A liaison keeps the one that they were invited
+// by, since the history goes by it.
+export mutation set_my_name(lead: Staff, edit db: State, name: Name) { db.names.put(lead.id, name) }
+
 export mutation set_role(lead: Staff, edit _db: State, edit tx: Tx, id: Text, role: Role) {
   members.set_role(edit tx, id, role.rank(), members.as_staff(lead), database)
 }

@@ -60,3 +60,13 @@ test "a lead can disable another, even the first, but not themselves" with scena
     expect ann.send(Server.people.set_disabled(ann_id, true)) fails e and e.kind is :forbidden
   })
 }
+
+test "the first lead gives themselves a name" with scenarios, test_tabs {
+  play(() => {
+    lead = signed_in("lead")
+    tab = lead.open_tab("/account")
+    tab.type("Your name", "Dr Sula")
+    tab.click("Change name")
+    expect lead.send(Server.account.me()).name == "Dr Sula"
+  })
+}
