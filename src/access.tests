@@ -1,12 +1,15 @@
 import calls { Seen }
 import server/access_test { Customer }
-import server/scenarios { anonymous }
+import server/scenarios { TestClient, anonymous }
 import server/two_worlds
+import ../share/consent { Answer }
 import ./account { signed_in }
 import ./answers
 import ./areas
+import ./asks
 import ./boats { Details }
 import ./harbor { Harbor, add_boat, boat_details, record_answer, standing }
+import ./history
 import ./main { play }
 import ./people { invited }
 import ./records { YearlyCatch }
@@ -105,12 +108,7 @@ fn set_up_users(name: Str) -> Customer {
   ((liaison, _), (signed_out, _), lead) = (invited(name), invited("old-{name}"), signed_in("lead"))
   expect signed_out.post("/_calls/sign_out", "").status() == 204
   (leaver, leaver_id) = invited("left-{name}", :lead)
-  area = lead.send(Server.areas.add("{name}'s area"))
-  _ = add_boat(liaison, "{name}'s first", "{name}'s owner", [(area, 10.0)])
-  _ = liaison.send(
-    Server.boats.add(boat_details("{name}'s second", "{name}'s owner", [(area, 5.0)]), false)
-  )
-  record_answer(liaison, "{name}'s owner", :declined)
+  recruit(liaison, name, lead.send(Server.areas.add("{name}'s area")))
   Customer {
     people: [liaison],
     staff: [copy lead],
@@ -122,4 +120,22 @@ fn set_up_users(name: Str) -> Customer {
     refused: [(signed_out, "/_calls/account/me")],
     leavers: [(leaver, lead.new_call(Server.people.set_disabled(leaver_id, true)))],
   }
+}
+
+// Gives a liaison an owner who has given every kind of answer, and two more who are worth asking.
+fn recruit(liaison: TestClient, name: Str, area_id: Text) {
+  for number in 1..=3 {
+    _ = add_boat(liaison, "{name}'s boat", "{name} {number}", [(area_id, 10.0)])
+  }
+
+  owner: Text = "{name} 1"
+  _ = liaison.send(Server.boats.add(boat_details("{name}'s spare", owner, [(area_id, 5.0)]), false))
+  for answer in [Answer.declined, :agreed, :withdrawn, :undecided, :agreed] {
+    record_answer(liaison, owner, answer)
+  }
+
+  owner_id = standing(liaison, owner).owner_id
+  _ = liaison.send(Server.boats.owned_by(owner_id))
+  _ = liaison.send(Server.history.answers_of(owner_id))
+  _ = liaison.send(Server.asks.one(standing(liaison, "{name} 2").owner_id))
 }
