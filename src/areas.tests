@@ -38,6 +38,9 @@ test "the lead sees each owner's share, and tries out other answers" with scenar
     tab.click("Suppose Ivor takes part")
     tab.click("Suppose Wyn takes part")
     expect tab.is_visible("It would pass") and tab.has_text(css(".what-if"), "45.5% of 44 t")
+    expect (tab.attribute(css(".what-if .haul span:first-child"), "style") else "").contains(
+      "45.45"
+    )
     expect tab.texts(css(".verdict")) == ["Fails"]
     tab.click("Start over")
     expect tab.is_checked("Suppose Ivor takes part")

@@ -27,6 +27,18 @@ test "a liaison is told what an answer did, and the owner's page keeps it" with 
   })
 }
 
+test "whoever records a withdrawal is told which area it has cost" with test_tabs {
+  play(() => {
+    Harbor { ann, .. } = nearly_there()
+    record_answer(ann, "Wyn", :agreed)
+    tab = ann.open_tab("/owners/{standing(ann, "Wyn").owner_id}")
+    tab.click("Record an answer for Wyn")
+    tab.click("They withdraw")
+    tab.click("Record")
+    expect tab.has_text(css(".toast"), "Recorded. Minch no longer passes.")
+  })
+}
+
 test "a note is only for its writer and the lead, and the team's activity only for the lead" {
   play(() => {
     Harbor { lead, ann, bo, .. } = nearly_there()

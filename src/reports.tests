@@ -122,3 +122,24 @@ test "the overview suggests a group, and warns of a yes that would spoil an area
     ]
   })
 }
+
+test "a liaison is pointed to a colleague's group, and sees the area become secure" with test_tabs {
+  play(() => {
+    Harbor { ann, bo, minch, .. } = Harbor()
+    for number in 1..=4 { _ = add_boat(bo, "Skua", "Owner {number}", [(minch, 10.0)]) }
+    tab = ann.open_tab("/areas/{minch}")
+    expect tab.texts(css(".advice p, .advice li"))
+      == ["No single yes is enough. It takes 3 together, such as:", "someone on Bo's list"]
+    for number in 1..=4 { record_answer(bo, "Owner {number}", :agreed) }
+    expect becomes_true(15s, () => tab.is_visible("It would still pass if any one owner withdrew."))
+  })
+}
+
+test "a card names six owners, and counts the rest" with test_tabs {
+  play(() => {
+    Harbor { lead, ann, minch, .. } = nearly_there()
+    for number in 1..=6 { _ = add_boat(ann, "Dab", "A{number}", [(minch, 20.0)]) }
+    expect lead.open_tab("/").texts(css(".names li"))
+      == ["A1", "A2", "A3", "A4", "A5", "A6", "2 more"]
+  })
+}

@@ -111,12 +111,9 @@ pub fn Survey.smallest_group(self, limits: Limits) -> List<Text>? {
 // Whether the area passes, but wouldn't if some one owner withdrew.
 pub fn Survey.is_fragile(self, limits: Limits) -> Bool {
   if not @passes { return false }
-  largest_first = @agreed.values().sorted().reversed()
 
-  // Losing any smaller catch would do less harm than losing one of the two largest.
-  [0, 1].any(leaver => {
-    var rest = copy largest_first
-    _ = rest.remove(leaver)
-    not Tally.from(rest).passes(limits)
-  })
+  // The worst to lose is the second largest catch, which leaves the largest with the highest share.
+  var remaining = @agreed.values().sorted().reversed()
+  _ = remaining.remove(1)
+  not Tally.from(remaining).passes(limits)
 }

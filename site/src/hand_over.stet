@@ -11,6 +11,7 @@ pub view HandOverDialog(chosen: List<BoatRow>, on.close) {
   <dialog.Dialog aria-label={@title} on.close={on.close()}>
     <form
       on.submit={
+        // allow(unchecked-edit): these are the rows as they were ticked, which no refresh changes.
         await Server.boats.hand_over(Seen.of(chosen), form)
         on.close()
       }
