@@ -17,6 +17,8 @@
 .account, .account > a { flex-wrap: nowrap; min-width: 0; color: inherit; text-decoration: none }
 .account small { display: block }
 .doorway { display: grid; gap: 1.5rem; grid-template-columns: minmax(0, 26rem); place-content: center; min-height: 100dvh; padding: 1rem; background: linear-gradient(var(--deep), #14608a) }
+.refusal { max-width: 36rem; margin: 12vh auto 0 }
+.refusal h1 { font-size: 1.4rem; color: var(--foreground) }
 .wordmark { display: flex; gap: .6rem; align-items: center; justify-content: center; font: 600 1.4rem var(--font-heading); color: white }
 
 /* Signing in */

@@ -1,5 +1,6 @@
 // The page. Each screen is a view with an address, in one of the files that's imported here.
 import calls { CallError }
+import icons { Icon }
 import site
 import ./activity_screen
 import ./area_screen
@@ -21,13 +22,14 @@ const config = site.Config {}
 // This takes a screen's place if there's no such address, or if a query that the screen awaits is
 // refused.
 view ErrorPage(error: CallError) at else in Layout {
-  <Doorway>
-    // If a session has just ended, the layout is already offering a sign-in.
-    if error.kind is :signed_out and not Server.session_ended {
-      <SignInForm/>
-    } else {
+  // If a session has just ended, the layout is already offering a sign-in.
+  if error.kind is :signed_out and not Server.session_ended {
+    <Doorway><SignInForm/></Doorway>
+  } else {
+    <div class="empty refusal">
+      <Icon name={icons.life_buoy}/>
       <h1>{error.message}</h1>
       <a href="/">"Go to the areas"</a>
-    }
-  </Doorway>
+    </div>
+  }
 }
