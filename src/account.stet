@@ -1,11 +1,16 @@
 // Signing in, and a user's own account. Nobody joins by themselves: a lead invites them.
 import server/backend { Password, Session, User }
+import ../share/names { Name }
 import ./roles { Role }
 import ./state { database, State }
 
-pub data Me { name: Text, role: Role }
+pub data Me { name: Name, role: Role }
 
 pub fn name_of(db: State, user_id: Str) -> Text { db.names.get(user_id) else "" }
+
+pub fn own_name(db: State, user_id: Str) -> Name {
+  db.names.get(user_id) else panic("an account is made with a name")
+}
 
 // Returns their names in order, with each person once.
 pub fn names_of(db: State, user_ids: [Text]) -> List<Text> {
@@ -13,7 +18,7 @@ pub fn names_of(db: State, user_ids: [Text]) -> List<Text> {
 }
 
 export query me(user: User, db: State) -> Me {
-  Me { name: name_of(db, user.id), role: roles.with_rank(user.role) }
+  Me { name: own_name(db, user.id), role: roles.with_rank(user.role) }
 }
 
 export mutation sign_in(edit session: Session, email: Text, password: Password) by anyone {

@@ -3,7 +3,7 @@
 //
 // Nothing here sets a password or an address, since whoever can do that can sign in as anyone, and
 // read what's private to them. People choose their own passwords, by a link that's mailed to them.
-import calls
+import calls { Edit }
 import fields
 import server/backend { After, Staff, Tx }
 import server/members
@@ -80,7 +80,11 @@ export mutation withdraw(lead: Staff, edit db: State, edit tx: Tx, id: Text) {
 
 // The first lead starts with no name of their own. A liaison keeps the one that they were invited
 // by, since the history goes by it.
-export mutation set_my_name(lead: Staff, edit db: State, name: Name) { db.names.put(lead.id, name) }
+export mutation set_my_name(lead: Staff, edit db: State, change: Edit<Name>) -> Name {
+  name = change.over(account.own_name(db, lead.id))
+  db.names.put(lead.id, name)
+  name
+}
 
 export mutation set_role(lead: Staff, edit _db: State, edit tx: Tx, id: Text, role: Role) {
   members.set_role(edit tx, id, role.rank(), members.as_staff(lead), database)

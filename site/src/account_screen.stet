@@ -1,17 +1,24 @@
 // A user's own account.
+import editing { Draft }
 import ../../src/account
 import ../../src/people
 import ./layout { Field, Shell }
 
 view AccountScreen() at "/account" in Shell {
   live me = await Server.account.me()
+  var name = Draft.of(@me.name)
   var is_changed = false
 
   <title>"Your account"</title>
   <h1>"Your account"</h1>
   if @me.role is :lead {
-    <form class="card short-form" on.submit={await Server.people.set_my_name(form)}>
-      <Field label="Your name" name="name" value={@me.name} required autocomplete="name"/>
+    <form
+      class="card short-form"
+      edits={edit @name}
+      key={1}
+      on.submit={await Server.people.set_my_name(form)}
+    >
+      <Field label="Your name" value={edit @name} required autocomplete="name"/>
       <button>"Change name"</button>
     </form>
   }
