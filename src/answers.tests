@@ -54,11 +54,11 @@ test "only an owner who has agreed can withdraw" {
 
 test "of two liaisons who record different answers at once, just one succeeds" {
   play(() => {
+    Harbor { lead, ann, bo, minch, .. } = Harbor()
+    (liaisons, given) = ([ann, bo], [Answer.agreed, Answer.declined])
+    for liaison in liaisons { _ = add_boat(liaison, "Tern", "Ivor", [(minch, 10.0)]) }
+    seen = standing(lead, "Ivor")
     simulate(only: [], () => {
-      Harbor { lead, ann, bo, minch, .. } = Harbor()
-      (liaisons, given) = ([ann, bo], [Answer.agreed, Answer.declined])
-      for liaison in liaisons { _ = add_boat(liaison, "Tern", "Ivor", [(minch, 10.0)]) }
-      seen = standing(lead, "Ivor")
       replies = tasks.map_index(
         2,
         i => liaisons[i].post_call(Server.answers.record(Seen.of(seen), given[i])),

@@ -38,9 +38,9 @@ test "a liaison can't open, change or remove a colleague's boat, and the lead ca
 
 test "two liaisons who enter the same new owner at once make one owner" {
   play(() => {
+    Harbor { lead, ann, bo, minch, .. } = Harbor()
+    (liaisons, spellings) = ([ann, bo], ["Ivor O'Neil", " ivor oneil"])
     simulate(only: [], () => {
-      Harbor { lead, ann, bo, minch, .. } = Harbor()
-      (liaisons, spellings) = ([ann, bo], ["Ivor O'Neil", " ivor oneil"])
       _ = tasks.map_index(2, i => add_boat(liaisons[i], "Tern", spellings[i], [(minch, 10.0)]))
       expect lead.send(Server.owners.all_names()).size == 1
       expect lead.send(Server.boats.list()).size == 2
