@@ -2,7 +2,7 @@
 
 ## Open questions
 - **May liaisons see every owner's name?** Here they may, but not the boats or answers of a colleague's owners. An owner who has boats in two ports would otherwise be entered twice and counted twice, and an area could pass when it shouldn't.
-- **How much may a liaison learn from an area's result?** They see whether each limit is met, how many owners take part, how many more yeses it needs, whether one withdrawal could fail it, and which colleague has an owner worth asking. They see no totals or shares. A liaison who kept changing their own figures and watching the result could still estimate other catches, and one who enters a boat for an owner can then see and record that owner's answer. The lead can see each such change under Activity.
+- **How much may a liaison learn from an area's result?** They see whether each limit is met, how many owners take part, how many more yeses it needs, whether one withdrawal could fail it, and which colleague has an owner worth asking. They see no totals or shares. A liaison who kept changing their own figures and watching the result could still estimate other catches, and one who enters a boat for an owner can then see and record that owner's answer. Recording an answer moves the count in every area where that owner fishes, so it shows where a colleague's boat of theirs does. The lead can see each such change under Activity.
 - **Is a share measured against those who take part, or the whole fleet?** Against those who take part, since theirs are the figures that get published. So a large owner's yes can make a passing area fail, and the app warns of that.
 - **Does an owner answer once, or for each boat or area?** Once, for all their boats, including any that are entered later.
 
@@ -45,5 +45,5 @@ What's saved:
 - Where no single yes is enough, the app shows one of the smallest groups of undecided owners that would be.
 - A liaison sees who recorded each answer of an owner whom they share with a colleague.
 - Activity keeps a boat's name, owner and catches after the boat is removed, but not its contact details.
-- A liaison is told what an owner's yes would do only in areas where one of their own boats of that owner fishes.
+- A liaison is told what an owner's yes would do only in areas where one of their own boats of that owner fishes. So it is for what an answer did, if someone else recorded it, and there an area drops out once it's renamed.
 - A lead can change their own name. A liaison keeps the one that they were invited by.

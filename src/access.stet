@@ -93,7 +93,8 @@ pub fn catches_in(db: State, user: User, area_id: Str) -> Map<Text, Tonnes> {
 // ## History
 
 // A liaison sees the answers of an owner whom they look after, whoever recorded them. They don't
-// get a colleague's note, which might be about that colleague's boats.
+// get a colleague's note, which might be about that colleague's boats. Nor are they told what a
+// colleague's entry did to an area, unless a boat of their own shows that the owner fishes there.
 pub fn open_event(db: State, user: User, stored: Private<Event>) -> Event? {
   claim if user.role < Role.lead.rank() and result is some(shown) {
     shown.answer_of is some(id)
@@ -103,6 +104,22 @@ pub fn open_event(db: State, user: User, stored: Private<Event>) -> Event? {
 
   event = try stored.read(private_rows.read_as(stored.owner))
   if is_lead(user.role) { return event }
-  if not looks_after(db, user, try event.answer_of) { return none }
-  if stored.owner == user.id { event } else { Event { ..event, note: "" } }
+  owner_id = try event.answer_of
+  if not looks_after(db, user, owner_id) { return none }
+  if stored.owner == user.id { return event }
+
+  known = areas_fished_by(db, user, owner_id)
+  Event {
+    ..event,
+    note: "",
+    gained: event.gained.filter(name => known.has(name)),
+    lost: event.lost.filter(name => known.has(name)),
+  }
+}
+
+// Returns the names of the areas where a liaison's own boats of this owner fish.
+fn areas_fished_by(db: State, user: User, owner_id: Str) -> List<Text> {
+  rows = db.boats.all_with_key(it => it.liaison_and_owner, (user.id, owner_id)).values()
+  area_ids = rows.filter_map(stored => open_boat(user, stored)).flat_map(it => it.catches.keys())
+  area_ids.map(id => Text(db.area_name(id)))
 }

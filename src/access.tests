@@ -103,6 +103,78 @@ test "a liaison can't tell which of a colleague's owners has agreed" with scenar
   }, except: entering_boats)
 }
 
+// ## An owner whom two liaisons share
+
+test "a liaison can't tell what a colleague noted about a shared owner" with scenarios {
+  set_time_limit(5m)
+  two_worlds.run(play, worlds => {
+    Harbor { ann, bo, minch, .. } = Harbor()
+    _ = add_boat(ann, "Tern", "Ivor", [(minch, 15.0)])
+    _ = add_boat(bo, "Skua", "Ivor", [(minch, 20.0)])
+    ivor = Seen.of(standing(ann, "Ivor"))
+    _ = worlds.secretly_either(
+      owner: ann,
+      outsiders: [bo, anonymous()],
+      () => ann.post_call(Server.answers.record(ivor, :agreed, "The Tern lands more in May")),
+      () => ann.post_call(Server.answers.record(ivor, :agreed, "")),
+    )
+  })
+}
+
+// Ann gives Ivor a boat in one area and Una one in the other, and records the same answers for
+// both. So both areas stand the same whichever way round they are.
+fn place_boats(
+  ann: TestClient,
+  ivors_area: Text,
+  unas_area: Text,
+  given: [Answer],
+) -> scenarios.Reply {
+  _ = add_boat(ann, "Tern", "Ivor", [(ivors_area, 20.0)])
+  _ = add_boat(ann, "Auk", "Una", [(unas_area, 20.0)])
+  for answer in given {
+    for owner in ["Ivor", "Una"] { record_answer(ann, owner, answer) }
+  }
+
+  ann.post_call(Server.boats.list())
+}
+
+// Bo's own boat of Ivor's fishes the Solway. The Minch and the Clyde each need one more owner.
+fn hide_areas(edit worlds: two_worlds.Worlds, given: [Answer]) {
+  Harbor { lead, ann, bo, minch, clyde } = Harbor()
+  _ = add_boat(bo, "Skua", "Ivor", [(lead.send(Server.areas.add("Solway")), 20.0)])
+  _ = add_boat(ann, "Gull", "Una", [(lead.send(Server.areas.add("Forth")), 20.0)])
+  for owner in ["Wyn", "Zoe"] {
+    _ = add_boat(bo, "Shag", owner, [(minch, 20.0), (clyde, 20.0)])
+    record_answer(bo, owner, :agreed)
+  }
+
+  _ = worlds.secretly_either(
+    owner: ann,
+    outsiders: [bo, anonymous()],
+    () => place_boats(ann, minch, clyde, given),
+    () => place_boats(ann, clyde, minch, given),
+  )
+}
+
+// Bo may record Ivor's answer. That has to count in every area, and so moves a count on the board.
+const recording: [Str] = ["POST /_calls/answers/record"]
+
+test "a liaison can't tell where a colleague's boat of a shared owner fished" with scenarios {
+  set_time_limit(5m)
+  two_worlds.run(play, worlds => hide_areas(edit worlds, [:agreed, :withdrawn]), except: recording)
+}
+
+// While Ivor counts, or might, a second boat of his in an area does less to it than a first.
+test "nor can they read it off the board while that shared owner counts" with scenarios {
+  set_time_limit(5m)
+  answer = each(Answer.undecided, :agreed)
+  two_worlds.run(
+    play,
+    worlds => hide_areas(edit worlds, [answer]),
+    except: recording + entering_boats,
+  )
+}
+
 // This is called for each of two liaisons, on one server.
 fn set_up_users(name: Str) -> Customer {
   ((liaison, _), (signed_out, _), lead) = (invited(name), invited("old-{name}"), signed_in("lead"))

@@ -52,6 +52,18 @@ test "a note is only for its writer and the lead, and the team's activity only f
   })
 }
 
+test "a colleague's entry names only the areas where the liaison knows that the owner fishes" {
+  play(() => {
+    Harbor { lead, ann, bo, clyde, .. } = nearly_there()
+    record_answer(ann, "Wyn", :agreed)
+    for owner in ["Una", "Wyn"] { _ = add_boat(ann, "Dab", owner, [(clyde, 60.0)]) }
+    record_answer(ann, "Ivor", :withdrawn)
+    ivor = standing(ann, "Ivor").owner_id
+    lost = [lead, ann, bo].map(user => user.send(Server.history.answers_of(ivor))[0].news.lost)
+    expect lost.map(names => names.join(", ")) == ["Clyde, Minch", "Clyde, Minch", "Minch"]
+  })
+}
+
 test "the lead sees each change to a boat or the limits, and who made it" with test_tabs {
   play(() => {
     Harbor { lead, ann, minch, .. } = nearly_there()
