@@ -1,8 +1,9 @@
-import calls { Seen }
+import calls { Edit, Seen }
 import server/access_test { Customer }
 import server/scenarios { TestClient, anonymous }
 import server/two_worlds
 import ../share/consent { Answer }
+import ../share/disclosure { Limits }
 import ./account { signed_in }
 import ./answers
 import ./areas
@@ -13,6 +14,7 @@ import ./history
 import ./main { play }
 import ./people { invited }
 import ./records { YearlyCatch }
+import ./limits
 
 // This finds each export by itself, and fails if a liaison can see or change what's another's, or
 // use what's only for the lead.
@@ -100,6 +102,91 @@ test "a liaison can't tell which of a colleague's owners has agreed" with scenar
       () => ann.post_call(Server.answers.record(Seen.of(ivor), :agreed, "On the quay")),
       () => ann.post_call(Server.answers.record(Seen.of(una), :agreed, "By phone")),
     )
+  }, except: entering_boats)
+}
+
+// ## Entering boats
+// The two tests above can't let Bo enter boats freely. These cover what those routes reply.
+
+// Sends each boat that can be accepted or refused for a reason of its own, as a new one and as an
+// edit. Bo reads nothing else while he has them, and is left with no more than he began with.
+fn enter_every_kind_of_boat(bo: TestClient, area_id: Text, colleagues_boat: Text) {
+  usual = boat_details("Dab", "Wyn", [(area_id, 20.0)])
+  refused = [
+    Details { ..usual, registration: "OB 12" },
+    Details { ..usual, owner: "Nobody" },
+    Details { ..usual, catches: [] },
+    Details { ..usual, catches: usual.catches + usual.catches },
+    boat_details("Dab", "Wyn", [("gone", 20.0)]),
+  ]
+
+  id = bo.send(Server.boats.add(usual))
+  for details in refused {
+    expect bo.send(Server.boats.add(details)) fails e and e.kind is :invalid
+    expect bo.send(Server.boats.update(id, Edit.of(usual, details))) fails e and e.kind is :invalid
+  }
+
+  expect bo.send(Server.boats.update(id, Edit.of(refused[0], refused[1]))) fails e
+    and e.code == "changed_elsewhere"
+  expect bo.send(Server.boats.update(colleagues_boat, Edit.of(usual, usual))) fails e
+    and e.kind is :not_found
+
+  for owner in ["Ivor", "Una", "Somebody New"] {
+    details = Details { ..usual, owner }
+    remove_boat(bo, bo.send(Server.boats.add(details, true)))
+    _ = bo.send(Server.boats.update(id, Edit.of(usual, details), true))
+    _ = bo.send(Server.boats.update(id, Edit.of(details, usual)))
+  }
+
+  remove_boat(bo, id)
+}
+
+fn remove_boat(user: TestClient, id: Text) {
+  user.send(Server.boats.remove(Seen.of(user.send(Server.boats.one(id)))))
+}
+
+fn registered_boat(area_id: Text, tonnes: YearlyCatch) -> Details {
+  Details { ..boat_details("Tern", "Ivor", [(area_id, tonnes)]), registration: "OB 12" }
+}
+
+// Where any share is allowed, no result depends on a catch. So here no route is let off.
+test "entering a boat tells a liaison nothing of a colleague's catch" with scenarios {
+  set_time_limit(5m)
+  two_worlds.run(play, worlds => {
+    Harbor { lead, ann, bo, minch, .. } = Harbor()
+    any_share = Limits { min_owners: 2, max_share: 100 }
+    _ = lead.send(Server.limits.set(Edit.of(lead.send(Server.limits.current()), any_share)))
+    for owner in ["Ivor", "Una", "Wyn"] {
+      _ = add_boat(bo, "Skua", owner, [(minch, 20.0)])
+      record_answer(lead, owner, :agreed)
+    }
+
+    _ = worlds.secretly_either(
+      owner: ann,
+      outsiders: [bo, anonymous()],
+      () => ann.post_call(Server.boats.add(registered_boat(minch, 7.0))),
+      () => ann.post_call(Server.boats.add(registered_boat(minch, 1_900.5))),
+    )
+    enter_every_kind_of_boat(bo, minch, ann.send(Server.boats.list())[0].id)
+  })
+}
+
+test "what entering a boat replies tells a liaison nobody's answer" with scenarios {
+  set_time_limit(5m)
+  answer = each(Answer.agreed, :declined)
+  two_worlds.run(play, worlds => {
+    Harbor { ann, bo, minch, .. } = Harbor()
+    _ = add_boat(bo, "Skua", "Wyn", [(minch, 20.0)])
+    tern = ann.send(Server.boats.add(registered_boat(minch, 15.0), true))
+    _ = add_boat(ann, "Auk", "Una", [(minch, 15.0)])
+    (ivor, una) = (standing(ann, "Ivor"), standing(ann, "Una"))
+    _ = worlds.secretly_either(
+      owner: ann,
+      outsiders: [bo, anonymous()],
+      () => ann.post_call(Server.answers.record(Seen.of(ivor), answer)),
+      () => ann.post_call(Server.answers.record(Seen.of(una), answer)),
+    )
+    enter_every_kind_of_boat(bo, minch, tern)
   }, except: entering_boats)
 }
 
