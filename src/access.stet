@@ -60,8 +60,10 @@ pub fn owner_ids(db: State, user: User) -> List<Text> {
 }
 
 pub fn latest_reply(db: State, user: User, owner_id: Str) -> Reply? {
+  spec may_see = user.role >= Role.lead.rank() or db.has_boat_of(user.id, owner_id)
+  claim succeeds == (may_see and db.owners.has(owner_id))
   claim if succeeds {
-    user.role >= Role.lead.rank() or db.has_boat_of(user.id, owner_id)
+    result == db.replies.row(owner_id).map(stored => records.inside(stored))
   }
 
   if not looks_after(db, user, owner_id) {
@@ -69,7 +71,7 @@ pub fn latest_reply(db: State, user: User, owner_id: Str) -> Reply? {
   }
 
   stored = try db.replies.get(owner_id)
-  stored.read(private_rows.read_as(owner_id))
+  stored.read(private_rows.read_as(stored.owner))
 }
 
 // ## Areas

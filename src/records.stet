@@ -5,6 +5,11 @@ import ../share/consent { Answer }
 import ../share/disclosure { Tonnes }
 import ../share/names { Name, key_of }
 
+// What a private row holds. Only claims can use this, so it can't show a row to anyone.
+pub spec fn inside<T>(stored: Private<T>) -> T {
+  stored.read(private_rows.read_as(stored.owner)) else never
+}
+
 // ## Areas and owners
 
 // A name on a list that the whole team shares.
@@ -44,6 +49,23 @@ pub data BoatIndexes {
 
 pub BoatIndexes is store.Indexes<Text, Private<Boat>> {
   fn add_keys(edit self, _id: Text, stored: Private<Boat>) {
+    claim every id: Text {
+      @area.has(id) == ((old @area).has(id) or inside(stored).catches.has(id))
+    }
+
+    claim every id: Text {
+      @owner.has(id) == ((old @owner).has(id) or id == inside(stored).owner_id)
+    }
+
+    claim every id: Text {
+      @liaison.has(id) == ((old @liaison).has(id) or id == stored.owner)
+    }
+
+    claim every ids: (Text, Text) {
+      @liaison_and_owner.has(ids)
+        == ((old @liaison_and_owner).has(ids) or ids == (stored.owner, inside(stored).owner_id))
+    }
+
     boat = stored.read_for_index(@owner)
     @liaison.add(stored.owner)
     @owner.add(boat.owner_id)

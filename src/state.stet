@@ -121,6 +121,12 @@ pub State is saved_state.Stored {
 }
 
 pub fn State.has_boat_of(self, liaison_id: Str, owner_id: Str) -> Bool {
+  claim result == any id: Text {
+    @boats.row(id) is some(stored)
+      and stored.owner == liaison_id
+      and records.inside(stored).owner_id == owner_id
+  }
+
   @boats.count_by(it => it.liaison_and_owner, (liaison_id, owner_id)) > 0
 }
 

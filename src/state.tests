@@ -96,6 +96,12 @@ test "a boat's owner and areas are always on the lists" {
 
 test "a liaison records only their own owners' answers" {
   expect who_may(set_agreed) == ["ann", "lead"]
+
+  // A boat that's entered in the same change doesn't count.
+  expect who_may(db => {
+    db.boats.put("skua", boat_of("bo"))
+    set_agreed(edit db)
+  }) == ["lead"]
 }
 
 test "the history is only added to, and in one's own name" {
