@@ -62,7 +62,7 @@ pub fn report_for(db: State, user: User, area_id: Str) -> Report {
   }
 
   area = Survey(landings_in(db, area_id), db.limits)
-  group = area.smallest_group(db.limits)
+  group = area.smallest_group()
   own_catches = access.catches_in(db, user, area_id)
   Report {
     id: area_id,
@@ -70,7 +70,7 @@ pub fn report_for(db: State, user: User, area_id: Str) -> Report {
     passes: area.passes,
     outlook: match group {
       none => :out_of_reach
-      some([]) => if area.is_fragile(db.limits) { :fragile } else { :secure }
+      some([]) => if area.is_fragile() { :fragile } else { :secure }
       some(ids) => :needs(ids.size)
     },
     owner_count: area.tally.owner_count,

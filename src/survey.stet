@@ -1,4 +1,6 @@
 // Works out where one area stands: whether it passes, and whose yes would change that.
+part survey_lemmas
+
 import ../share/consent { Answer }
 import ../share/disclosure { Limits, Tally, Tonnes, meets_both_limits }
 import ./records { YearlyCatch }
@@ -7,19 +9,24 @@ import ./records { YearlyCatch }
 pub data Landing { owner_id: Text, answer: Answer, tonnes: YearlyCatch }
 
 // The maps have each owner's whole catch in the area, by owner id.
-pub data Survey {
-  agreed: Map<Text, Tonnes>,
-  undecided: Map<Text, Tonnes>,
-  tally: Tally,
-  passes: Bool,
+pub type Survey {
+  pub readonly limits: Limits,
+  pub readonly agreed: Map<Text, Tonnes>,
+  pub readonly undecided: Map<Text, Tonnes>,
+  pub readonly tally: Tally,
+  pub readonly passes: Bool,
   // The undecided owners whose yes alone would turn a fail into a pass, or a pass into a fail.
-  decisive: Set<Text>,
+  pub readonly decisive: Set<Text>,
 }
+  claim every _, tonnes in @agreed { tonnes > 0 }
+  claim every _, tonnes in @undecided { tonnes > 0 }
+  claim @tally == Tally.from(@agreed.values())
+  claim @passes == meets_both_limits(@agreed.values(), @limits)
 
 pub fn Survey.new(landings: [Landing], limits: Limits) -> Survey {
   claim is_added_up(result.agreed, landings, :agreed)
   claim is_added_up(result.undecided, landings, :undecided)
-  claim result.passes == meets_both_limits(result.agreed.values(), limits)
+  claim result.limits == limits
   claim every id: Text {
     result.decisive.has(id)
       == (result.undecided.get(id) is some(tonnes)
@@ -37,7 +44,7 @@ pub fn Survey.new(landings: [Landing], limits: Limits) -> Survey {
   undecided = catches_by_owner(landings, :undecided)
   tally = Tally.from(agreed.values())
   decisive = decisive_owners(agreed.values(), undecided, limits)
-  Survey { agreed, undecided, tally, passes: tally.passes(limits), decisive }
+  Survey { limits, agreed, undecided, tally, passes: tally.passes(limits), decisive }
 }
 
 // Whether `totals` has just the owners who gave this answer, each with their boats added together.
@@ -92,7 +99,7 @@ fn decisive_owners(agreed: [Tonnes], undecided: Map<Text, Tonnes>, limits: Limit
 // Returns one of the smallest groups of undecided owners with whom the area would pass, or none if
 // it passes with no group. Whoever is a group's largest, their share is lowest beside the next
 // largest catches. So only neighbors in order of size need to be tried.
-pub fn Survey.smallest_group(self, limits: Limits) -> List<Text>? {
+pub fn Survey.smallest_group(self) -> List<Text>? {
   if @passes { return some([]) }
   by_size = @undecided.map((id, tonnes) => (tonnes, Text(id))).sorted()
 
@@ -101,7 +108,7 @@ pub fn Survey.smallest_group(self, limits: Limits) -> List<Text>? {
   for size in 1..=by_size.size {
     for first in 0..=by_size.size - size {
       groups[first] = groups[first].joined_by(by_size[first + size - 1].0)
-      if groups[first].passes(limits) { return by_size[first..first + size].map(((_, id)) => id) }
+      if groups[first].passes(@limits) { return by_size[first..first + size].map(((_, id)) => id) }
     }
   }
 
@@ -109,11 +116,20 @@ pub fn Survey.smallest_group(self, limits: Limits) -> List<Text>? {
 }
 
 // Whether the area passes, but wouldn't if some one owner withdrew.
-pub fn Survey.is_fragile(self, limits: Limits) -> Bool {
+pub fn Survey.is_fragile(self) -> Bool {
+  spec catches = @agreed.values()
+  claim result
+    == (@passes
+      and any at in 0..catches.size { not meets_both_limits(catches.without(at), @limits) })
+
   if not @passes { return false }
 
   // The worst to lose is the second largest catch, which leaves the largest with the highest share.
   var remaining = @agreed.values().sorted().reversed()
+  proof second_largest_is_the_worst_loss(catches, remaining, @limits)
+  spec falling = remaining
   _ = remaining.remove(1)
-  not Tally.from(remaining).passes(limits)
+  prove remaining == falling.without(1)
+  proof disclosure.passes_just_when_both_limits_are_met(remaining, @limits)
+  not Tally.from(remaining).passes(@limits)
 }

@@ -69,7 +69,7 @@ test "the smallest group and the risk from a withdrawal match the model" (
   fixes = subsets(undecided.map(owner => totals[owner]))
     .filter(group => model_passes(agreed + group, limits))
   area = Survey(landings, limits)
-  found = area.smallest_group(limits)
+  found = area.smallest_group()
   expect found?.size == fixes.map(group => group.size).min()
   if found is some(ids) {
     joining = undecided.filter(owner => ids.has("{owner}")).map(owner => totals[owner])
@@ -78,5 +78,5 @@ test "the smallest group and the risk from a withdrawal match the model" (
 
   can_break =
     subsets(agreed).any(rest => rest.size == agreed.size - 1 and not model_passes(rest, limits))
-  expect area.is_fragile(limits) == (model_passes(agreed, limits) and can_break)
+  expect area.is_fragile() == (model_passes(agreed, limits) and can_break)
 }
