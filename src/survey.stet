@@ -20,7 +20,7 @@ pub type Survey {
 }
   claim every _, tonnes in @agreed { tonnes > 0 }
   claim every _, tonnes in @undecided { tonnes > 0 }
-  claim @tally == Tally.from(@agreed.values())
+  claim is_tally_of(@tally, @agreed.values())
   claim @passes == meets_both_limits(@agreed.values(), @limits)
 
 pub fn Survey.new(landings: [Landing], limits: Limits) -> Survey {
@@ -45,6 +45,13 @@ pub fn Survey.new(landings: [Landing], limits: Limits) -> Survey {
   tally = Tally.from(agreed.values())
   decisive = decisive_owners(agreed.values(), undecided, limits)
   Survey { limits, agreed, undecided, tally, passes: tally.passes(limits), decisive }
+}
+
+spec fn is_tally_of(tally: Tally, catches: [Tonnes]) -> Bool {
+  tally.owner_count == catches.size
+    and tally.total == catches.sum(tonnes => tonnes)
+    and (every tonnes in catches { tonnes <= tally.largest })
+    and (tally.largest == 0 or (tally.largest > 0 and catches.has(tally.largest)))
 }
 
 // Whether `totals` has just the owners who gave this answer, each with their boats added together.
@@ -100,20 +107,68 @@ fn decisive_owners(agreed: [Tonnes], undecided: Map<Text, Tonnes>, limits: Limit
 // it passes with no group. Whoever is a group's largest, their share is lowest beside the next
 // largest catches. So only neighbors in order of size need to be tried.
 pub fn Survey.smallest_group(self) -> List<Text>? {
+  claim if result is some(group) { @would_pass_with(group) }
+  claim every other: List<Text> {
+    if @would_pass_with(other) { result is some(group) and group.size <= other.size }
+  }
+
   if @passes { return some([]) }
   by_size = @undecided.map((id, tonnes) => (tonnes, Text(id))).sorted()
+  prove @are_in_order_of_size(by_size)
 
   // groups[i] is the tally with the `size` owners from position i on.
   var groups = List.filled(by_size.size, @tally)
   for size in 1..=by_size.size {
+    invariant groups.size == by_size.size
+    invariant every i in 0..by_size.size - size + 1 {
+      @is_tally_with(groups[i], by_size, i, size - 1)
+    }
+
+    invariant every other: List<Text> {
+      if @would_pass_with(other) { other.size >= size }
+    }
+
     for first in 0..=by_size.size - size {
+      invariant groups.size == by_size.size
+      invariant every i in 0..first { @is_tally_with(groups[i], by_size, i, size) }
+      invariant every i in first..by_size.size - size + 1 {
+        @is_tally_with(groups[i], by_size, i, size - 1)
+      }
+
+      invariant every i in 0..first { not @passes_with_neighbors(by_size, i, size) }
+
       groups[first] = groups[first].joined_by(by_size[first + size - 1].0)
+      prove @is_tally_with(groups[first], by_size, first, size)
+      proof @neighbors_are_a_group(by_size, first, size)
       if groups[first].passes(@limits) { return by_size[first..first + size].map(((_, id)) => id) }
     }
+
+    prove every other: List<Text> {
+      if other.size == size { not @would_pass_with(other) }
+    } by {
+      @neighbors_do_best(by_size, other, by_size.size)
+    }
+  }
+
+  prove every other: List<Text> {
+    if @is_group(other) { other.size <= by_size.size }
+  } by {
+    @largest_catch_most(by_size, other, by_size.size)
   }
 
   none
 }
+
+// Whether the area would pass if all of these owners agreed.
+pub spec fn Survey.would_pass_with(self, group: [Text]) -> Bool {
+  @is_group(group) and meets_both_limits(@agreed.values() + group.map(id => @offer_of(id)), @limits)
+}
+
+spec fn Survey.is_group(self, group: [Text]) -> Bool {
+  group.all_distinct(id => id) and every id in group { @undecided.has(id) }
+}
+
+spec fn Survey.offer_of(self, id: Text) -> Tonnes { @undecided.get(id) else 0 }
 
 // Whether the area passes, but wouldn't if some one owner withdrew.
 pub fn Survey.is_fragile(self) -> Bool {

@@ -80,3 +80,50 @@ test "the smallest group and the risk from a withdrawal match the model" (
     subsets(agreed).any(rest => rest.size == agreed.size - 1 and not model_passes(rest, limits))
   expect area.is_fragile() == (model_passes(agreed, limits) and can_break)
 }
+
+// ## At the ends of the ranges
+
+type AnyBoats = List<(Answer, YearlyCatch)> where it.size <= 11
+type ReachableMinimum = Int where 2 <= it <= 12
+
+test "they match it for any share, any answers and catches of any size" (
+  boats: AnyBoats,
+  min_owners: ReachableMinimum,
+  max_share: disclosure.Percent,
+) {
+  limits = Limits { min_owners, max_share }
+  var landings = List<Landing>()
+  for owner, (answer, tonnes) in boats {
+    landings.push(Landing { owner_id: "{owner}", answer, tonnes })
+  }
+
+  agreed = boats.filter(boat => boat.0 is :agreed).map(boat => boat.1.units)
+  undecided = boats.filter(boat => boat.0 is :undecided).map(boat => boat.1.units)
+  fixes = subsets(undecided).filter(group => model_passes(agreed + group, limits))
+  area = Survey(landings, limits)
+  expect area.smallest_group()?.size == fixes.map(group => group.size).min()
+
+  can_break =
+    subsets(agreed).any(rest => rest.size == agreed.size - 1 and not model_passes(rest, limits))
+  expect area.is_fragile() == (model_passes(agreed, limits) and can_break)
+}
+
+// Each owner has the largest catch that a boat can.
+fn equal_owners(count: Int, answer: Answer, limits: Limits) -> Survey {
+  Survey(
+    List.filled_by(count, owner => Landing { owner_id: "{owner}", answer, tonnes: 1_000_000 }),
+    limits,
+  )
+}
+
+test "the strictest limits take 1,000 owners, or 100 for a share of 1%" {
+  (limits, needed) = each(
+    (Limits { min_owners: 1_000, max_share: 100 }, 1_000),
+    (Limits { min_owners: 2, max_share: 1 }, 100),
+  )
+  expect equal_owners(needed - 1, :undecided, limits).smallest_group() is none
+  expect equal_owners(needed + 1, :undecided, limits).smallest_group()?.size == needed
+  expect equal_owners(needed, :agreed, limits).is_fragile()
+  spare = equal_owners(needed + 1, :agreed, limits)
+  expect spare.passes and not spare.is_fragile()
+}
