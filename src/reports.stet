@@ -1,6 +1,9 @@
 // How each area stands, as one user may see it. A result depends on every liaison's boats, so this
 // is the one module that reads them all. It gives a liaison conclusions, and only their own
 // figures.
+part report_claims
+part report_lemmas
+
 import calls
 import fields
 import server/backend { User }
@@ -12,9 +15,11 @@ import ./access
 import ./account
 import ./answers { Standing, standing_of }
 import ./areas
+import ./on_record
 import ./roles
 import ./state { State }
 import ./survey { Landing, Survey }
+import ./records
 
 pub type Outlook =
   | secure             // It passes, and still would if any one owner withdrew.
@@ -47,7 +52,7 @@ pub data Report {
 
 // To keep this short, it leaves out the owners whose yes would change nothing.
 export query overview(user: User, db: State) -> List<Report> {
-  var reports = db.areas.all_by(it => it.name).keys().map(id => report_for(db, user, id))
+  var reports = area_ids(db).map(id => report_for(db, user, id))
   for edit report in reports { report.owners.retain(owner => owner.effect is not :nothing) }
   reports
 }
@@ -57,11 +62,13 @@ export query one(user: User, db: State, id: Text) -> Report {
 }
 
 pub fn report_for(db: State, user: User, area_id: Str) -> Report {
+  claim if succeeds { result.id == area_id and result.has_true_verdict(db) }
   claim if succeeds {
     (result.catches is not none) == (user.role >= roles.Role.lead.rank())
   }
 
-  area = Survey(landings_in(db, area_id), db.limits)
+  area = survey_of(db, area_id)
+  proof has_the_participants(area, db, area_id)
   group = area.smallest_group()
   own_catches = access.catches_in(db, user, area_id)
   Report {
@@ -93,8 +100,23 @@ pub fn report_for(db: State, user: User, area_id: Str) -> Report {
 
 // Returns their names, which the whole team may know.
 pub fn passing_areas(db: State) -> List<Text> {
-  ids = db.areas.all_by(it => it.name).keys()
-  ids.filter(id => Survey(landings_in(db, id), db.limits).passes).map(id => Text(db.area_name(id)))
+  claim every name: Text {
+    result.has(name) == any id: Text { db.areas.row(id)?.name == name and on_record.passes(db, id) }
+  }
+
+  passing = area_ids(db).filter(id => survey_of(db, id).passes)
+  prove every id: Text {
+    passing.has(id) == (db.areas.has(id) and on_record.passes(db, id))
+  }
+
+  passing.map(id => Text(db.area_name(id)))
+}
+
+// Returns them in order of name.
+fn area_ids(db: State) -> List<Text> {
+  claim every id: Text { result.has(id) == db.areas.has(id) }
+
+  db.areas.all_by(it => it.name).keys()
 }
 
 fn effect_of(owner_id: Str, area: Survey, group: [Text]) -> Effect {
@@ -107,25 +129,67 @@ fn effect_of(owner_id: Str, area: Survey, group: [Text]) -> Effect {
 
 // ## Reading every liaison's rows
 
+fn survey_of(db: State, area_id: Str) -> Survey {
+  claim is_survey_of(result, db, area_id) and result.passes == on_record.passes(db, area_id)
+
+  landings = landings_in(db, area_id)
+  area = Survey(landings, db.limits)
+  proof sorts_owners_by_answer(:agreed, area.agreed, landings, db, area_id)
+  proof sorts_owners_by_answer(:undecided, area.undecided, landings, db, area_id)
+  proof has_the_participants(area, db, area_id)
+  area
+}
+
 fn boats_in(db: State, area_id: Str) -> List<access.OpenBoat> {
-  db.boats.all_with_key(it => it.area, area_id).map(row => {
-    stored = row.value()
+  claim is_permutation(result.map(boat => boat.record), on_record.boats(db, area_id))
+
+  rows = db.boats.all_with_key(it => it.area, area_id).to_list()
+  spec saved = db.boats.entries().filter(row => records.inside(row.1).catches.has(area_id))
+  prove rows.all_distinct(row => row.0)
+  prove saved.all_distinct(row => row.0)
+  prove every row in rows {
+    any other in saved { identical(row, other) }
+  }
+
+  prove every row in saved {
+    any other in rows { identical(row, other) }
+  }
+
+  proof same_items_are_a_permutation(rows, saved, row => row.0)
+  proof permutation_map(rows, saved, row => records.inside(row.1))
+  found = rows.map(((id, stored)) => {
     record = stored.read(private_rows.read_as(stored.owner)) else never
-    access.OpenBoat { id: row.key(), liaison_id: stored.owner, record }
+    access.OpenBoat { id, liaison_id: stored.owner, record }
   })
+
+  prove identical(found.map(boat => boat.record), rows.map(row => records.inside(row.1)))
+  found
 }
 
 fn answer_of(db: State, owner_id: Str) -> Answer {
+  claim result == on_record.answer(db, owner_id)
+
   stored = db.replies.get(owner_id) else return :undecided
   (stored.read(private_rows.read_as(stored.owner)) else never).answer
 }
 
 fn landings_in(db: State, area_id: Str) -> List<Landing> {
-  boats_in(db, area_id).map(boat => Landing {
+  claim are_on_record(result, db, area_id)
+
+  boats = boats_in(db, area_id)
+  landings = boats.map(boat => Landing {
     owner_id: boat.record.owner_id,
     answer: answer_of(db, boat.record.owner_id),
     tonnes: boat.record.catches.get(area_id) else panic("the index found it by this area"),
   })
+
+  prove every id: Text {
+    landed_by(id, landings) == on_record.catch_of(db, area_id, id)
+  } by {
+    adds_up_the_saved_boats(landings, boats.map(boat => boat.record), db, area_id, id)
+  }
+
+  landings
 }
 
 // Returns the names of the liaisons who have a boat here of an owner who `is_wanted`.

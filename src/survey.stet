@@ -55,14 +55,14 @@ spec fn is_tally_of(tally: Tally, catches: [Tonnes]) -> Bool {
 }
 
 // Whether `totals` has just the owners who gave this answer, each with their boats added together.
-spec fn is_added_up(totals: Map<Text, Tonnes>, landings: [Landing], answer: Answer) -> Bool {
+pub spec fn is_added_up(totals: Map<Text, Tonnes>, landings: [Landing], answer: Answer) -> Bool {
   every id: Text {
     totals.has(id) == landings.any(it => it.owner_id == id and it.answer == answer)
       and (totals.get(id)?.units else 0) == catch_of(id, landings, answer)
   }
 }
 
-spec fn catch_of(id: Text, landings: [Landing], answer: Answer) -> Int {
+pub spec fn catch_of(id: Text, landings: [Landing], answer: Answer) -> Int {
   landings.sum(it => if it.owner_id == id and it.answer == answer { it.tonnes.units } else { 0 })
 }
 
@@ -168,7 +168,7 @@ spec fn Survey.is_group(self, group: [Text]) -> Bool {
   group.all_distinct(id => id) and every id in group { @undecided.has(id) }
 }
 
-spec fn Survey.offer_of(self, id: Text) -> Tonnes { @undecided.get(id) else 0 }
+pub spec fn Survey.offer_of(self, id: Text) -> Tonnes { @undecided.get(id) else 0 }
 
 // Whether the area passes, but wouldn't if some one owner withdrew.
 pub fn Survey.is_fragile(self) -> Bool {

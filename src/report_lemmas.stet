@@ -1,0 +1,121 @@
+// Ties the Survey of an area to what's on record about it. None of this runs.
+part of reports
+
+// Whether the survey has just the owners who are on record, each with their whole catch.
+spec fn is_survey_of(area: Survey, db: State, area_id: Text) -> Bool {
+  area.limits == db.limits
+    and has_those_who_said(:agreed, area.agreed, db, area_id)
+    and has_those_who_said(:undecided, area.undecided, db, area_id)
+}
+
+spec fn has_those_who_said(
+  answer: Answer,
+  totals: Map<Text, Tonnes>,
+  db: State,
+  area_id: Text,
+) -> Bool {
+  (every id: Text {
+    totals.has(id) == (on_record.fishes(db, area_id, id) and on_record.answer(db, id) == answer)
+  }) and every id, tonnes in totals { tonnes.units == on_record.catch_of(db, area_id, id) }
+}
+
+proof fn same_items_are_a_permutation<T: Exact>(first: [T], second: [T], key: fn(T) -> Text) {
+  require first.all_distinct(key) and second.all_distinct(key)
+  require every item in first {
+    any other in second { identical(item, other) }
+  }
+
+  require every item in second {
+    any other in first { identical(item, other) }
+  }
+
+  claim is_permutation(first, second)
+}
+
+spec fn landed_by(owner_id: Text, landings: [Landing]) -> Int {
+  landings.sum(it => if it.owner_id == owner_id { it.tonnes.units } else { 0 })
+}
+
+spec fn are_on_record(landings: [Landing], db: State, area_id: Text) -> Bool {
+  (every id: Text {
+    landings.any(it => it.owner_id == id) == on_record.fishes(db, area_id, id)
+  })
+    and (every it in landings { it.answer == on_record.answer(db, it.owner_id) })
+    and every id: Text {
+      landed_by(id, landings) == on_record.catch_of(db, area_id, id)
+    }
+}
+
+proof fn adds_up_the_saved_boats(
+  landings: [Landing],
+  boats: [records.Boat],
+  db: State,
+  area_id: Text,
+  owner_id: Text,
+) {
+  require is_permutation(boats, on_record.boats(db, area_id)) and landings.size == boats.size
+  require every i in 0..boats.size {
+    landings[i].owner_id == boats[i].owner_id
+      and boats[i].catches.get(area_id) == landings[i].tonnes
+  }
+
+  claim landed_by(owner_id, landings) == on_record.catch_of(db, area_id, owner_id)
+
+  prove landed_by(owner_id, landings)
+    == boats.sum(boat => on_record.part_of(boat, area_id, owner_id))
+
+  permutation_sum(
+    boats,
+    on_record.boats(db, area_id),
+    boat => on_record.part_of(boat, area_id, owner_id),
+  )
+}
+
+proof fn sorts_owners_by_answer(
+  answer: Answer,
+  totals: Map<Text, Tonnes>,
+  landings: [Landing],
+  db: State,
+  area_id: Text,
+) {
+  require are_on_record(landings, db, area_id) and survey.is_added_up(totals, landings, answer)
+  claim has_those_who_said(answer, totals, db, area_id)
+
+  prove every id: Text {
+    if on_record.answer(db, id) == answer {
+      survey.catch_of(id, landings, answer) == landed_by(id, landings)
+    }
+  }
+}
+
+proof fn decides_by_catches(db: State, area_id: Text, owner_ids: [Text], catches: [Tonnes]) {
+  require catches.size == owner_ids.size
+  require every i in 0..catches.size {
+    catches[i].units == on_record.catch_of(db, area_id, owner_ids[i])
+  }
+
+  claim catches.sum(tonnes => tonnes).units
+    == owner_ids.sum(id => on_record.catch_of(db, area_id, id))
+  claim disclosure.meets_both_limits(catches, db.limits)
+    == on_record.passes_among(db, area_id, owner_ids)
+}
+
+proof fn decides_in_any_order(db: State, area_id: Text, some_order: [Text], other_order: [Text]) {
+  require is_permutation(some_order, other_order)
+  claim on_record.is_dominated(db, area_id, some_order)
+    == on_record.is_dominated(db, area_id, other_order)
+  claim on_record.passes_among(db, area_id, some_order)
+    == on_record.passes_among(db, area_id, other_order)
+}
+
+proof fn has_the_participants(area: Survey, db: State, area_id: Text) {
+  require is_survey_of(area, db, area_id)
+  claim is_permutation(area.agreed.keys(), on_record.participants(db, area_id))
+  claim area.passes == on_record.passes(db, area_id)
+  claim (area.tally.largest.units * 100 > area.tally.total.units * db.limits.max_share)
+    == on_record.is_dominated(db, area_id, on_record.participants(db, area_id))
+
+  same_items_are_a_permutation(area.agreed.keys(), on_record.participants(db, area_id), id => id)
+  decides_by_catches(db, area_id, area.agreed.keys(), area.agreed.values())
+  decides_in_any_order(db, area_id, area.agreed.keys(), on_record.participants(db, area_id))
+}
