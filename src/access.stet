@@ -15,6 +15,7 @@ pub data OpenBoat { id: Text, liaison_id: Text, record: Boat }
 
 pub fn open_boat(user: User, stored: Private<Boat>) -> Boat? {
   claim (result is not none) == (stored.owner == user.id or user.role >= Role.lead.rank())
+  claim if result is some(record) { identical(record, records.inside(stored)) }
 
   stored.read(private_rows.read_as(if is_lead(user.role) { stored.owner } else { user.id }))
 }
@@ -81,15 +82,34 @@ pub fn sees_shares(user: User) -> Bool { is_lead(user.role) }
 
 // Returns each owner's catch in an area, from just the boats that the user may open.
 pub fn catches_in(db: State, user: User, area_id: Str) -> Map<Text, Tonnes> {
+  claim every id: Text { result.has(id) == may_open_boat_in(db, user, area_id, id) }
+
   var catches = Map<Text, Tonnes>()
-  for row in db.boats.all_with_key(it => it.area, area_id) {
-    if open_boat(user, row.value()) is some(record)
-        and record.catches.get(area_id) is some(tonnes) {
+  rows = db.boats.all_with_key(it => it.area, area_id).to_list()
+  for at, (_, stored) in rows {
+    invariant every id: Text {
+      catches.has(id) == any i in 0..at { may_open_boat_of(user, rows[i].1, area_id, id) }
+    }
+
+    if open_boat(user, stored) is some(record) and record.catches.get(area_id) is some(tonnes) {
       catches.get_or_insert(record.owner_id, 0) += tonnes
     }
   }
 
   catches
+}
+
+// Whether the user may open a boat of this owner's that fishes in this area.
+pub spec fn may_open_boat_in(db: State, user: User, area_id: Text, owner_id: Text) -> Bool {
+  any id: Text {
+    db.boats.row(id) is some(stored) and may_open_boat_of(user, stored, area_id, owner_id)
+  }
+}
+
+spec fn may_open_boat_of(user: User, stored: Private<Boat>, area_id: Text, owner_id: Text) -> Bool {
+  (stored.owner == user.id or user.role >= Role.lead.rank())
+    and records.inside(stored).owner_id == owner_id
+    and records.inside(stored).catches.has(area_id)
 }
 
 // ## History

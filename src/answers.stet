@@ -6,6 +6,7 @@ import ../share/consent { Answer }
 import ../share/names { Name }
 import ./access
 import ./history { News }
+import ./on_record
 import ./records { Reply }
 import ./state { State }
 
@@ -17,6 +18,10 @@ pub data Standing { owner_id: Text, name: Name, answer: Answer, revision: Int }
 
 // Fails unless the user looks after this owner.
 pub fn standing_of(db: State, user: User, owner_id: Str) -> Standing {
+  claim if succeeds {
+    result.owner_id == owner_id and result.answer == on_record.answer(db, owner_id)
+  }
+
   reply = access.latest_reply(db, user, owner_id)
   Standing {
     owner_id,

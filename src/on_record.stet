@@ -51,6 +51,27 @@ pub spec fn passes(db: State, area_id: Text) -> Bool {
   passes_among(db, area_id, participants(db, area_id))
 }
 
+pub spec fn is_undecided(db: State, area_id: Text, owner_id: Text) -> Bool {
+  fishes(db, area_id, owner_id) and answer(db, owner_id) is :undecided
+}
+
+// Whether these are undecided owners with whose yeses the area would pass.
+pub spec fn would_pass_with(db: State, area_id: Text, group: [Text]) -> Bool {
+  group.all_distinct(id => id)
+    and (every id in group { is_undecided(db, area_id, id) })
+    and passes_among(db, area_id, participants(db, area_id) + group)
+}
+
+pub spec fn is_smallest_fix(db: State, area_id: Text, group: [Text]) -> Bool {
+  would_pass_with(db, area_id, group) and every other: List<Text> {
+    if would_pass_with(db, area_id, other) { group.size <= other.size }
+  }
+}
+
+pub spec fn would_pass_without(db: State, area_id: Text, owner_id: Text) -> Bool {
+  passes_among(db, area_id, participants(db, area_id).filter(id => id != owner_id))
+}
+
 spec fn each_once(ids: [Text]) -> List<Text> {
   claim result.all_distinct(id => id) and every id: Text { result.has(id) == ids.has(id) }
 

@@ -52,17 +52,35 @@ pub data Report {
 
 // To keep this short, it leaves out the owners whose yes would change nothing.
 export query overview(user: User, db: State) -> List<Report> {
+  claim if succeeds {
+    every id: Text { result.any(report => report.id == id) == db.areas.has(id) }
+  }
+
+  claim if succeeds {
+    every report in result { report.is_true(db) and report.lists_all_who_fix(db, user) }
+  }
+
   var reports = area_ids(db).map(id => report_for(db, user, id))
   for edit report in reports { report.owners.retain(owner => owner.effect is not :nothing) }
   reports
 }
 
 export query one(user: User, db: State, id: Text) -> Report {
+  claim if succeeds {
+    result.id == id and result.is_true(db) and result.lists_all_who_fix(db, user)
+  }
+
   report_for(db, user, areas.find(db, id).id)
 }
 
 pub fn report_for(db: State, user: User, area_id: Str) -> Report {
-  claim if succeeds { result.id == area_id and result.has_true_verdict(db) }
+  claim if succeeds { result.id == area_id and result.is_true(db) }
+  claim if succeeds {
+    every id: Text {
+      result.lists(id) == access.may_open_boat_in(db, user, area_id, id)
+    }
+  }
+
   claim if succeeds {
     (result.catches is not none) == (user.role >= roles.Role.lead.rank())
   }
@@ -70,26 +88,17 @@ pub fn report_for(db: State, user: User, area_id: Str) -> Report {
   area = survey_of(db, area_id)
   proof has_the_participants(area, db, area_id)
   group = area.smallest_group()
+  proof advice_is_true(area, group, db, area_id)
   own_catches = access.catches_in(db, user, area_id)
   Report {
     id: area_id,
     name: db.area_name(area_id),
     passes: area.passes,
-    outlook: match group {
-      none => :out_of_reach
-      some([]) => if area.is_fragile() { :fragile } else { :secure }
-      some(ids) => :needs(ids.size)
-    },
+    outlook: outlook_of(area, group),
     owner_count: area.tally.owner_count,
     is_dominated: area.tally.is_dominated(db.limits),
     catches: if access.sees_shares(user) { area.agreed.values().sorted().reversed() } else { none },
-    owners: own_catches
-      .map((id, tonnes) => AreaOwner {
-        standing: standing_of(db, user, id),
-        tonnes,
-        effect: effect_of(id, area, group else []),
-      })
-      .sorted_by(owner => names.key_of(owner.standing.name)),
+    owners: listed_owners(db, user, own_catches, area, group else []),
     colleagues: liaisons_of(
       db,
       area_id,
@@ -117,6 +126,51 @@ fn area_ids(db: State) -> List<Text> {
   claim every id: Text { result.has(id) == db.areas.has(id) }
 
   db.areas.all_by(it => it.name).keys()
+}
+
+fn listed_owners(
+  db: State,
+  user: User,
+  catches: Map<Text, Tonnes>,
+  area: Survey,
+  group: [Text],
+) -> List<AreaOwner> {
+  claim if succeeds {
+    every id: Text {
+      result.any(it => it.standing.owner_id == id) == catches.has(id)
+    }
+  }
+
+  claim if succeeds {
+    every owner in result {
+      owner.standing.answer == on_record.answer(db, owner.standing.owner_id)
+        and owner.effect == effect_of(owner.standing.owner_id, area, group)
+    }
+  }
+
+  var owners = List<AreaOwner>()
+  for id, tonnes in catches {
+    invariant every other: Text {
+      owners.any(it => it.standing.owner_id == other)
+        == (catches.has(other) and not _rest.has(other))
+    }
+
+    owners.push(AreaOwner {
+      standing: standing_of(db, user, id),
+      tonnes,
+      effect: effect_of(id, area, group),
+    })
+  }
+
+  owners.sorted_by(owner => names.key_of(owner.standing.name))
+}
+
+fn outlook_of(area: Survey, group: List<Text>?) -> Outlook {
+  match group {
+    none => :out_of_reach
+    some([]) => if area.is_fragile() { :fragile } else { :secure }
+    some(ids) => :needs(ids.size)
+  }
 }
 
 fn effect_of(owner_id: Str, area: Survey, group: [Text]) -> Effect {

@@ -22,16 +22,16 @@ pub type Survey {
   claim every _, tonnes in @undecided { tonnes > 0 }
   claim is_tally_of(@tally, @agreed.values())
   claim @passes == meets_both_limits(@agreed.values(), @limits)
+  claim every id: Text {
+    @decisive.has(id)
+      == (@undecided.get(id) is some(tonnes)
+        and meets_both_limits(@agreed.values() + [tonnes], @limits) != @passes)
+  }
 
 pub fn Survey.new(landings: [Landing], limits: Limits) -> Survey {
   claim is_added_up(result.agreed, landings, :agreed)
   claim is_added_up(result.undecided, landings, :undecided)
   claim result.limits == limits
-  claim every id: Text {
-    result.decisive.has(id)
-      == (result.undecided.get(id) is some(tonnes)
-        and meets_both_limits(result.agreed.values() + [tonnes], limits) != result.passes)
-  }
 
   // However an owner's catch is spread over boats, it's never too much of a published total.
   claim if result.passes {
