@@ -4,7 +4,8 @@ import ../share/names
 import ./answers { Standing }
 import ./areas { Area }
 import ./boats { BoatRow }
-import ./reports
+import ./on_record
+import ./reports { is_true_effect }
 import ./state { State }
 
 // An owner, with the areas that their yes would fix, help to fix, or make fail.
@@ -16,9 +17,46 @@ pub data Ask {
   boats: List<BoatRow> = [],
 }
 
+spec fn Ask.is_true(self, db: State) -> Bool {
+  id = @standing.owner_id
+  (every area in @fixes { is_true_effect(:fixes, db, area.id, id) })
+    and (every area in @helps { is_true_effect(:helps, db, area.id, id) })
+    and every area in @spoils { is_true_effect(:spoils, db, area.id, id) }
+}
+
+spec fn are_true(by_owner: Map<Text, Ask>, db: State) -> Bool {
+  every id, ask in by_owner { ask.standing.owner_id == id and ask.is_true(db) }
+}
+
+proof fn only_the_undecided_help(ask: Ask, db: State) {
+  require ask.is_true(db) and ask.fixes.size + ask.helps.size > 0
+  claim on_record.answer(db, ask.standing.owner_id) is :undecided
+
+  id = ask.standing.owner_id
+  if ask.fixes.is_empty() {
+    prove is_true_effect(:helps, db, ask.helps[0].id, id)
+  } else {
+    prove is_true_effect(:fixes, db, ask.fixes[0].id, id)
+  }
+}
+
 export query list(user: User, db: State) -> List<Ask> {
+  claim if succeeds {
+    every ask in result { ask.is_true(db) }
+  }
+
+  // Nobody is pestered who has already said yes or no.
+  claim if succeeds {
+    every ask in result { on_record.answer(db, ask.standing.owner_id) is :undecided }
+  }
+
   var asks = asks_by_owner(db, user).values().filter(ask => ask.fixes.size + ask.helps.size > 0)
   for edit ask in asks { ask.boats = boats.owned_by(user, db, ask.standing.owner_id) }
+  prove every ask in asks { ask.is_true(db) and ask.fixes.size + ask.helps.size > 0 }
+  prove every ask in asks { on_record.answer(db, ask.standing.owner_id) is :undecided } by {
+    only_the_undecided_help(ask, db)
+  }
+
   asks.sorted_by(
     ask => (-ask.fixes.size, ask.spoils.size, -ask.helps.size, names.key_of(ask.standing.name))
   )
@@ -26,14 +64,24 @@ export query list(user: User, db: State) -> List<Ask> {
 
 // Returns none if this owner's yes would change nothing.
 export query one(user: User, db: State, owner_id: Text) -> Ask? {
+  claim if succeeds and result is some(ask) {
+    ask.standing.owner_id == owner_id and ask.is_true(db)
+  }
+
   asks_by_owner(db, user).get(owner_id)
 }
 
 fn asks_by_owner(db: State, user: User) -> Map<Text, Ask> {
+  claim if succeeds { are_true(result, db) }
+
   var by_owner = Map<Text, Ask>()
   for report in reports.overview(user, db) {
+    invariant are_true(by_owner, db)
+
     area = Area { id: report.id, name: report.name }
     for owner in report.owners {
+      invariant are_true(by_owner, db)
+
       edit ask = by_owner.get_or_insert(owner.standing.owner_id, Ask { standing: owner.standing })
       match owner.effect {
         :fixes => ask.fixes.push(area)
