@@ -28,7 +28,7 @@ What's saved:
 - No two owners or areas have the same name, and no two boats have the same registration.
 - A boat's owner and areas are always on the lists.
 - Only an owner who has agreed can withdraw.
-- Every change to a boat, an answer or the limits is recorded with who made it, and that record is never altered.
+- Every change to a boat, an answer or the limits is recorded with who made it, when and what it was about, and that record is never altered.
 - Nobody overwrites a change that they haven't seen.
 
 ## Other rules

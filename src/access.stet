@@ -13,6 +13,13 @@ import ./state { State }
 
 pub data OpenBoat { id: Text, liaison_id: Text, record: Boat }
 
+// Whether this is the boat as it's saved.
+pub spec fn OpenBoat.is_saved_in(self, db: State) -> Bool {
+  db.boats.row(@id) is some(stored)
+    and stored.owner == @liaison_id
+    and identical(records.inside(stored), @record)
+}
+
 pub fn open_boat(user: User, stored: Private<Boat>) -> Boat? {
   claim (result is not none) == (stored.owner == user.id or user.role >= Role.lead.rank())
   claim if result is some(record) { identical(record, records.inside(stored)) }
@@ -22,6 +29,11 @@ pub fn open_boat(user: User, stored: Private<Boat>) -> Boat? {
 
 // A colleague's boat gets the same refusal as one that doesn't exist.
 pub fn boat(db: State, user: User, id: Str) -> OpenBoat {
+  claim succeeds
+    == (db.boats.row(id) is some(stored)
+      and (stored.owner == user.id or user.role >= Role.lead.rank()))
+  claim if succeeds { result.id == id and result.is_saved_in(db) }
+
   if db.boats.get(id) is some(stored) and open_boat(user, stored) is some(record) {
     return OpenBoat { id, liaison_id: stored.owner, record }
   }
@@ -40,6 +52,10 @@ pub fn boats(db: State, user: User) -> List<OpenBoat> {
 }
 
 pub fn boats_owned_by(db: State, user: User, owner_id: Str) -> List<OpenBoat> {
+  claim if succeeds {
+    every found in result { found.is_saved_in(db) and found.record.owner_id == owner_id }
+  }
+
   ids = if is_lead(user.role) {
     db.boats.all_with_key(it => it.owner, owner_id).keys()
   } else {

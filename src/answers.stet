@@ -44,9 +44,14 @@ export mutation record(
   seen.check_unchanged(current)
   if consent.refusal(current.answer, answer) is some(reason) { fail calls.invalid(reason) }
   reply = Reply { answer, revision: current.revision + 1 }
-  history.record(edit db, edit tx, summary(current, answer), note, answer_of: owner_id, changed => {
-    changed.replies.put(owner_id, Private(owner_id, reply))
-  })
+  history.record(
+    edit db,
+    edit tx,
+    :answer(owner_id, answer),
+    summary(current, answer),
+    note,
+    changed => { changed.replies.put(owner_id, Private(owner_id, reply)) },
+  )
 }
 
 fn summary(current: Standing, next: Answer) -> Text {

@@ -62,9 +62,14 @@ export mutation add(
 ) -> Text {
   id = tx.new_id()
   record = checked_record(edit db, edit tx, id, details, is_new_owner)
-  _ = history.record(edit db, edit tx, "{record.name} was added", describe(db, record), changed => {
-    changed.boats.insert(id, Private(user.id, record))
-  })
+  _ = history.record(
+    edit db,
+    edit tx,
+    :boat(id),
+    "{record.name} was added",
+    describe(db, record),
+    changed => { changed.boats.insert(id, Private(user.id, record)) },
+  )
 
   id
 }
@@ -83,6 +88,7 @@ export mutation update(
   _ = history.record(
     edit db,
     edit tx,
+    :boat(id),
     "{record.name} was changed",
     describe(db, record),
     changed => { changed.boats.put(id, Private(saved.liaison_id, record)) },
@@ -98,6 +104,7 @@ export mutation remove(user: User, edit db: State, edit tx: Tx, seen: Seen<Shown
   _ = history.record(
     edit db,
     edit tx,
+    :boat(id),
     "{record.name} was removed",
     describe(db, record),
     changed => { changed.boats.remove(id) },
@@ -128,12 +135,42 @@ export mutation hand_over(
   _ = history.record(
     edit db,
     edit tx,
+    :hand_over(ids_of(moving), liaison_id),
     summary,
     seen.value.map(row => row.name).join(", "),
-    changed => {
-      for boat in moving { changed.boats.put(boat.id, Private(liaison_id, boat.record)) }
-    },
+    changed => give_to(edit changed, moving, liaison_id),
   )
+}
+
+fn ids_of(boats: [OpenBoat]) -> Set<Text> {
+  claim every boat in boats { result.has(boat.id) }
+
+  Set.of(boats.map(boat => Text(boat.id)))
+}
+
+fn give_to(edit db: State, moving: [OpenBoat], liaison_id: Str) {
+  proved require every boat in moving { boat.is_saved_in(db) }
+  claim identical(db, State { ..old db, boats: db.boats })
+  claim are_given_to(liaison_id, moving, old db, db)
+
+  for done, boat in moving {
+    invariant are_given_to(liaison_id, moving[..done], old db, db)
+
+    db.boats.put(boat.id, Private(liaison_id, boat.record))
+  }
+}
+
+spec fn are_given_to(liaison_id: Text, moved: [OpenBoat], before: State, after: State) -> Bool {
+  every id: Text {
+    if moved.any(boat => boat.id == id) {
+      before.boats.row(id) is some(was)
+        and after.boats.row(id) is some(now)
+        and now.owner == liaison_id
+        and identical(records.inside(now), records.inside(was))
+    } else {
+      identical(after.boats.row(id), before.boats.row(id))
+    }
+  }
 }
 
 // Turns what was typed into a row to save under `id`, and adds its owner if they're new.

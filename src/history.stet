@@ -3,7 +3,7 @@ import server/backend { Staff, Tx, User }
 import server/private_rows { Private }
 import ./access
 import ./account
-import ./records { Event }
+import ./records { Event, Subject }
 import ./reports
 import ./state { State }
 
@@ -38,9 +38,9 @@ fn entry_for(db: State, user: User, stored: Private<Event>) -> Entry? {
 pub fn record(
   edit db: State,
   edit tx: Tx,
+  subject: Subject,
   summary: Str,
   note: Str = "",
-  answer_of: Text? = none,
   make_change: fn(edit State),
 ) -> News {
   passed = reports.passing_areas(db)
@@ -48,7 +48,8 @@ pub fn record(
   passing = reports.passing_areas(db)
   gained = passing.filter(area => not passed.has(area))
   lost = passed.filter(area => not passing.has(area))
-  event = Event { at: tx.now, summary, note, answer_of, gained, lost }
+  answer_of: Text? = if subject is :answer(owner_id, _) { owner_id } else { none }
+  event = Event { at: tx.now, summary, note, answer_of, gained, lost, subject }
   db.events.insert(tx.new_id(), Private(tx.user_id, event))
   News { gained, lost }
 }

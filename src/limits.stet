@@ -11,6 +11,6 @@ export query current(_: User, db: State) -> Limits { db.limits }
 export mutation set(_: Staff, edit db: State, edit tx: Tx, change: Edit<Limits>) -> Limits {
   next = change.over(db.limits)
   summary: Text = "The limits were set to {next.min_owners} owners and {next.max_share}%"
-  _ = history.record(edit db, edit tx, summary, changed => { changed.limits = next })
+  _ = history.record(edit db, edit tx, :limits(next), summary, changed => { changed.limits = next })
   next
 }

@@ -25,6 +25,7 @@ claim never uses private_rows.read_as except [
   access.open_event,
   reports.passing_areas,
   reports.report_for,
+  state.State.rules,
   state.State.invariants,
 ]
 

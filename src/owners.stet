@@ -51,9 +51,13 @@ export mutation rename(
     fail calls.invalid("{other.name} is already on the list. If they're one owner, merge them.")
   }
 
-  _ = history.record(edit db, edit tx, "{old_name} was renamed {new_name}", changed => {
-    changed.owners.put(id, Listing { name: new_name })
-  })
+  _ = history.record(
+    edit db,
+    edit tx,
+    :renaming(id),
+    "{old_name} was renamed {new_name}",
+    changed => { changed.owners.put(id, Listing { name: new_name }) },
+  )
 
   new_name
 }
@@ -71,17 +75,47 @@ export mutation merge(
   seen.check_unchanged(extra)
   check_can_merge(extra, kept)
   moving = access.boats_owned_by(db, user, extra.owner_id)
-  _ = history.record(edit db, edit tx, "{extra.name} was merged into {kept.name}", changed => {
-    for boat in moving {
-      changed.boats.put(boat.id, Private(boat.liaison_id, Boat {
-        ..boat.record,
-        owner_id: kept_id,
-      }))
-    }
+  _ = history.record(
+    edit db,
+    edit tx,
+    :merge(extra.owner_id, kept_id),
+    "{extra.name} was merged into {kept.name}",
+    changed => {
+      move_boats(edit changed, moving, kept_id)
+      changed.replies.remove(extra.owner_id)
+      changed.owners.remove(extra.owner_id)
+    },
+  )
+}
 
-    changed.replies.remove(extra.owner_id)
-    changed.owners.remove(extra.owner_id)
-  })
+fn move_boats(edit db: State, moving: [access.OpenBoat], owner_id: Str) {
+  proved require every boat in moving { boat.is_saved_in(db) }
+  claim identical(db, State { ..old db, boats: db.boats })
+  claim are_moved_to(owner_id, moving, old db, db)
+
+  for done, boat in moving {
+    invariant are_moved_to(owner_id, moving[..done], old db, db)
+
+    db.boats.put(boat.id, Private(boat.liaison_id, Boat { ..boat.record, owner_id }))
+  }
+}
+
+spec fn are_moved_to(
+  owner_id: Text,
+  moved: [access.OpenBoat],
+  before: State,
+  after: State,
+) -> Bool {
+  every id: Text {
+    if moved.any(boat => boat.id == id) {
+      before.boats.row(id) is some(was)
+        and after.boats.row(id) is some(now)
+        and now.owner == was.owner
+        and identical(records.inside(now), Boat { ..records.inside(was), owner_id })
+    } else {
+      identical(after.boats.row(id), before.boats.row(id))
+    }
+  }
 }
 
 fn check_can_merge(extra: Standing, kept: Standing) {

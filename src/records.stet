@@ -2,7 +2,7 @@
 import server/private_rows { Private }
 import server/store
 import ../share/consent { Answer }
-import ../share/disclosure { Tonnes }
+import ../share/disclosure { Limits, Tonnes }
 import ../share/names { Name, key_of }
 
 // What a private row holds. Only claims can use this, so it can't show a row to anyone.
@@ -83,14 +83,24 @@ pub data Reply { answer: Answer, revision: Int }
 
 // ## History
 
+// What an entry is about. `State.rules` compares it with what was really changed.
+pub type Subject =
+  | boat(id: Text)  // It was added, changed or removed.
+  | hand_over(boat_ids: Set<Text>, liaison_id: Text)
+  | answer(owner_id: Text, answer: Answer)
+  | renaming(owner_id: Text)
+  | merge(extra_id: Text, kept_id: Text)
+  | limits(Limits)
+
 // One change. It's saved as a `Private`, whose `owner` is the user who made it.
 pub data Event {
   at: Moment,
   summary: Text,
   note: Text,
-  answer_of: Text?,    // The id of the owner, if this records their answer.
-  gained: List<Text>,  // The names of the areas that began to pass.
-  lost: List<Text>,    // The names of those that stopped.
+  answer_of: Text?,          // The id of the owner, if this records their answer.
+  gained: List<Text>,        // The names of the areas that began to pass.
+  lost: List<Text>,          // The names of those that stopped.
+  subject: Subject? = none,  // Only entries from before this field was added have none.
 }
 
 pub data EventIndexes { answer_of: store.Index<Text> }

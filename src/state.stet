@@ -1,12 +1,14 @@
 // What the server saves, and the rules that it follows. Rows are held in memory, and each change is
 // synced to a log on disk before the reply is sent.
+part entry_rules
+
 import server/members
 import server/private_rows { Private }
 import server/saved_state
 import server/store
 import ../share/disclosure { Limits }
 import ../share/names { Name }
-import ./records { Boat, BoatIndexes, Event, EventIndexes, Listing, ListingIndexes, Reply }
+import ./records { Boat, BoatIndexes, Event, EventIndexes, Listing, ListingIndexes, Reply, Subject }
 import ./roles { Role }
 
 pub type State {
@@ -91,6 +93,17 @@ pub State is saved_state.Stored {
       has_nothing_to_record or events.size() > before.events.size(),
     )
     proved require kept_recorded
+
+    are_about_this_change = events.all_changes(before.events, (_, _, new_row) => {
+      entry = opened(new_row else return true)
+      entry.at == tx.now and is_about_change(entry, before, after)
+    })
+
+    kept_subject = tx.keeps_rule(
+      "an entry in the history is about the change that made it",
+      are_about_this_change,
+    )
+    proved require kept_subject
   }
 
   // These also run on all the rows when a new release starts.

@@ -12,15 +12,23 @@ fn sample_state() -> State {
   sample
 }
 
-fn event_by(user_id: Str, summary: Str = "Something happened") -> Private<Event> {
-  Private(user_id, Event {
+// This is true of any edit that leaves the boats, the answers and the limits alone.
+const same_limits = Subject.limits(Limits { min_owners: 3, max_share: 50 })
+
+fn entry_about(subject: Subject) -> Event {
+  Event {
     at: Moment.epoch(),
-    summary,
+    summary: "Something happened",
     note: "",
-    answer_of: none,
+    answer_of: if subject is :answer(owner_id, _) { owner_id } else { none },
     gained: [],
     lost: [],
-  })
+    subject,
+  }
+}
+
+fn event_by(user_id: Str, summary: Str = "Something happened") -> Private<Event> {
+  Private(user_id, Event { ..entry_about(same_limits), summary })
 }
 
 fn set_agreed(edit db: State) {
@@ -48,17 +56,18 @@ fn broken_rule(user_id: Str, make_edit: fn(edit State)) -> Text? {
   tx.broken_rule.map(rule => "{rule.text()}")
 }
 
-// Returns those who may make this edit if they record it, of two liaisons and the lead.
-fn who_may(make_edit: fn(edit State)) -> List<Text> {
-  users: List<Text> = ["ann", "bo", "lead"]
-  users.filter(user_id => {
-    broken = broken_rule(user_id, db => {
-      make_edit(edit db)
-      db.events.put("latest", event_by(user_id))
-    })
-
-    broken is none
+// The same, if they record the edit as being about `subject`.
+fn rule_against(user_id: Str, subject: Subject, make_edit: fn(edit State)) -> Text? {
+  broken_rule(user_id, db => {
+    make_edit(edit db)
+    db.events.put("latest", Private(user_id, entry_about(subject)))
   })
+}
+
+// Returns those who may make this edit if they record it, of two liaisons and the lead.
+fn who_may(make_edit: fn(edit State), subject: Subject = same_limits) -> List<Text> {
+  users: List<Text> = ["ann", "bo", "lead"]
+  users.filter(user_id => rule_against(user_id, subject, make_edit) is none)
 }
 
 test "only the lead sets someone else's name" {
@@ -72,36 +81,42 @@ test "anyone adds an area, but only the lead renames or removes one" {
 }
 
 test "only the lead sets the limits" {
-  expect who_may(db => { db.limits.min_owners = 2 }) == ["lead"]
-  expect who_may(db => { db.limits.max_share = 90 }) == ["lead"]
+  limits = each(Limits { min_owners: 2, max_share: 50 }, Limits { min_owners: 3, max_share: 90 })
+  expect who_may(db => { db.limits = limits }, subject: :limits(limits)) == ["lead"]
 }
 
 test "only the lead renames an owner" {
   expect who_may(db => db.owners.put("ivor", Listing { name: "Una" })) == ["lead"]
 }
 
+const about_tern = Subject.boat("tern")
+
 test "a liaison changes only their own boats, and can't give or take one" {
-  expect who_may(db => db.boats.put("auk", boat_of("ann"))) == ["ann", "lead"]
-  expect who_may(db => db.boats.put("tern", boat_of("ann", name: "Auk"))) == ["ann", "lead"]
-  expect who_may(db => db.boats.remove("tern")) == ["ann", "lead"]
-  expect who_may(db => db.boats.put("tern", boat_of("bo"))) == ["lead"]
+  expect who_may(db => db.boats.put("auk", boat_of("ann")), subject: :boat("auk"))
+    == ["ann", "lead"]
+  expect who_may(db => db.boats.put("tern", boat_of("ann", name: "Auk")), subject: about_tern)
+    == ["ann", "lead"]
+  expect who_may(db => db.boats.remove("tern"), subject: about_tern) == ["ann", "lead"]
+  expect who_may(db => db.boats.put("tern", boat_of("bo")), subject: about_tern) == ["lead"]
 }
 
 test "a boat's owner and areas are always on the lists" {
-  expect who_may(db => db.boats.put("tern", boat_of("ann", owner_id: "nobody"))).is_empty()
-  expect who_may(db => db.boats.put("tern", boat_of("ann", area_id: "nowhere"))).is_empty()
+  unlisted = each(boat_of("ann", owner_id: "nobody"), boat_of("ann", area_id: "nowhere"))
+  expect who_may(db => db.boats.put("tern", unlisted), subject: about_tern).is_empty()
   expect who_may(db => db.areas.remove("minch")).is_empty()
   expect who_may(db => db.owners.remove("ivor")).is_empty()
 }
 
 test "a liaison records only their own owners' answers" {
-  expect who_may(set_agreed) == ["ann", "lead"]
+  expect who_may(set_agreed, subject: :answer("ivor", :agreed)) == ["ann", "lead"]
 
   // A boat that's entered in the same change doesn't count.
-  expect who_may(db => {
+  broken = rule_against("bo", :answer("ivor", :agreed), db => {
     db.boats.put("skua", boat_of("bo"))
     set_agreed(edit db)
-  }) == ["lead"]
+  })
+
+  expect broken == "a liaison records only their own owners' answers"
 }
 
 test "the history is only added to, and in one's own name" {
@@ -115,4 +130,60 @@ test "a change to a boat, an answer or the limits has to be recorded" {
   expect broken_rule("lead", set_agreed) == rule
   expect broken_rule("lead", db => db.boats.remove("tern")) == rule
   expect broken_rule("lead", db => { db.limits.max_share = 90 }) == rule
+}
+
+// ## What an entry is about
+
+const wrong_entry = "an entry in the history is about the change that made it"
+
+test "an entry can't stand for another kind of change, or another boat or answer" {
+  subject = each(
+    same_limits,
+    :boat("auk"),
+    :answer("ivor", :declined),
+    :answer("una", :agreed),
+    :renaming("ivor"),
+    :hand_over(Set.of([Text("auk")]), "bo"),
+    :merge("una", "ivor"),
+  )
+  expect rule_against("lead", subject, set_agreed) == wrong_entry
+  expect rule_against("lead", subject, db => db.boats.remove("tern")) == wrong_entry
+  expect rule_against("lead", subject, db => db.boats.put("tern", boat_of("bo"))) == wrong_entry
+  expect rule_against("lead", subject, db => { db.limits.max_share = 90 }) == wrong_entry
+}
+
+test "a second change can't hide behind the entry for the first" {
+  hidden = each("a boat", "an answer", "the limits")
+  broken = rule_against("lead", about_tern, db => {
+    db.boats.remove("tern")
+    if hidden == "a boat" { db.boats.put("auk", boat_of("ann")) }
+    if hidden == "an answer" { set_agreed(edit db) }
+    if hidden == "the limits" { db.limits.max_share = 90 }
+  })
+
+  expect broken == wrong_entry
+}
+
+test "a hand-over changes only who has the boat, and to whom it says" {
+  to_bo = Subject.hand_over(Set.of([Text("tern")]), "bo")
+  expect rule_against("lead", to_bo, db => db.boats.put("tern", boat_of("bo"))) is none
+  other = each(boat_of("cy"), boat_of("bo", name: "Auk"), boat_of("bo", area_id: "solway"))
+  expect rule_against("lead", to_bo, db => db.boats.put("tern", other)) == wrong_entry
+}
+
+test "an entry has a subject and the right time, and is on its own owner's page alone" {
+  (yes, limits) = (entry_about(:answer("ivor", :agreed)), entry_about(same_limits))
+  entry = each(
+    Event { ..yes, subject: none },
+    Event { ..yes, at: yes.at + 1s },
+    Event { ..yes, answer_of: none },
+    Event { ..yes, answer_of: "una" },
+    Event { ..limits, answer_of: "ivor" },
+  )
+  broken = broken_rule("lead", db => {
+    if entry.subject != same_limits { set_agreed(edit db) }
+    db.events.put("latest", Private("lead", entry))
+  })
+
+  expect broken == wrong_entry
 }

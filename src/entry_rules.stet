@@ -1,0 +1,62 @@
+// Whether an entry in the history accounts for a change. Only `State.rules` uses this, so it shares
+// no code with the mutations that it judges.
+part of state
+
+// Whether the entry's subject did happen, and nothing else did to a boat, an answer or the limits.
+fn is_about_change(entry: Event, before: State, after: State) -> Bool {
+  subject = entry.subject else return false
+  limits_fit = if subject is :limits(set) {
+    after.limits == set
+  } else {
+    after.limits == before.limits
+  }
+
+  boats_fit = after.boats.all_changes(
+    before.boats,
+    (id, old_row, new_row) => covers_boat(subject, id, old_row, new_row),
+  )
+  replies_fit = after.replies.all_changes(before.replies, (id, _, new_row) => match subject {
+    :answer(owner_id, _) => id == owner_id
+    :merge(extra_id, _) => id == extra_id and new_row is none
+    else => false
+  })
+
+  limits_fit and boats_fit and replies_fit and has_happened(subject, entry, before, after)
+}
+
+fn covers_boat(
+  subject: Subject,
+  id: Str,
+  old_row: Private<Boat>?,
+  new_row: Private<Boat>?,
+) -> Bool {
+  if subject is :boat(named_id) { return id == named_id }
+  (some(was), some(now)) = (old_row, new_row) else return false
+  match subject {
+    :hand_over(boat_ids, liaison_id) =>
+      boat_ids.has(id) and now.owner == liaison_id and opened(now) == opened(was)
+    :merge(extra_id, kept_id) => opened(was).owner_id == extra_id
+      and now.owner == was.owner
+      and opened(now) == Boat { ..opened(was), owner_id: kept_id }
+    else => false
+  }
+}
+
+fn has_happened(subject: Subject, entry: Event, before: State, after: State) -> Bool {
+  // `answer_of` puts the entry on an owner's page, where liaisons can read it.
+  if subject is not :answer(_, _) and entry.answer_of is not none { return false }
+  match subject {
+    :boat(id) => before.boats.has(id) or after.boats.has(id)
+    :answer(owner_id, answer) => entry.answer_of == owner_id
+      and after.replies.get(owner_id) is some(stored)
+      and opened(stored).answer == answer
+    :merge(extra_id, kept_id) => not after.owners.has(extra_id) and after.owners.has(kept_id)
+    :hand_over(_, _) | :renaming(_) | :limits(_) => true
+  }
+}
+
+fn opened<T: Copy>(stored: Private<T>) -> read T {
+  from stored
+
+  stored.read(private_rows.read_as(stored.owner)) else never
+}
