@@ -28,6 +28,8 @@ What's saved:
 - No two owners or areas have the same name, and no two boats have the same registration.
 - A boat's owner and areas are always on the lists.
 - Only an owner who has agreed can withdraw.
+- An answer changes only when someone records a new one. It's never dropped, and its owner stays on the list, unless they're merged.
+- Two owners can be merged only when they have the same answer, so a merge never gives or takes away consent.
 - Every change to a boat, an answer or the limits is recorded with who made it, when and what it was about, and that record is never altered.
 - Nobody overwrites a change that they haven't seen.
 
@@ -40,7 +42,6 @@ What's saved:
 - A registration is optional. A liaison who enters one that's taken is told so, but not whose it is.
 - An owner is undecided, agreed, declined or withdrawn. Any answer can be set back to undecided, and anyone can agree later.
 - An owner whose last boat goes leaves the list too, unless an answer was ever recorded for them.
-- Two owners can be merged only when they have the same answer, so a merge never gives or takes away consent.
 - An area can be removed only when no boat fishes there, and an invitation only when that person has no boats.
 - Where no single yes is enough, the app shows one of the smallest groups of undecided owners that would be.
 - A liaison sees who recorded each answer of an owner whom they share with a colleague.

@@ -55,6 +55,10 @@ fn has_happened(subject: Subject, entry: Event, before: State, after: State) -> 
   }
 }
 
+fn answer_in(row: Private<Reply>?) -> Answer {
+  if row is some(stored) { opened(stored).answer } else { :undecided }
+}
+
 fn opened<T: Copy>(stored: Private<T>) -> read T {
   from stored
 

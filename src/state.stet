@@ -6,6 +6,7 @@ import server/members
 import server/private_rows { Private }
 import server/saved_state
 import server/store
+import ../share/consent { Answer }
 import ../share/disclosure { Limits }
 import ../share/names { Name }
 import ./records { Boat, BoatIndexes, Event, EventIndexes, Listing, ListingIndexes, Reply, Subject }
@@ -104,11 +105,39 @@ pub State is saved_state.Stored {
       are_about_this_change,
     )
     proved require kept_subject
+
+    // By the last two rules, an answer changes only as an entry says, and goes only in a merge.
+    had_agreed = replies.all_changes(before.replies, (_, old_row, new_row) => {
+      answer_in(new_row) is not :withdrawn or answer_in(old_row) is :agreed | :withdrawn
+    })
+
+    kept_withdrawals = tx.keeps_rule("only an owner who has agreed can withdraw", had_agreed)
+    proved require kept_withdrawals
+
+    // Otherwise a screen that showed the earlier answer could overwrite this one.
+    are_newer = replies.all_changes(before.replies, (_, old_row, new_row) => {
+      (some(was), some(now)) = (old_row, new_row) else return true
+      opened(now).revision > opened(was).revision
+    })
+
+    kept_revisions = tx.keeps_rule("an answer's revision only goes up", are_newer)
+    proved require kept_revisions
+
+    are_fair_merges = events.all_changes(before.events, (_, _, new_row) => {
+      some(:merge(extra_id, kept_id)) = opened(new_row else return true).subject else return true
+      is_lead and answer_in(before.replies.get(extra_id)) == answer_in(replies.get(kept_id))
+    })
+
+    kept_merges = tx.keeps_rule(
+      "only the lead merges owners, and only if they have the same answer",
+      are_fair_merges,
+    )
+    proved require kept_merges
   }
 
   // These also run on all the rows when a new release starts.
   fn invariants(before: State, after: State, edit checks: saved_state.Checks) {
-    State { areas, owners, boats, .. } = after
+    State { areas, owners, boats, replies, .. } = after
 
     is_listed = boats.all_changes(before.boats, (_, _, new_row) => {
       stored = new_row else return true
@@ -130,6 +159,14 @@ pub State is saved_state.Stored {
       (id, _, _) => owners.has(id) or boats.count_by(it => it.owner, id) == 0,
     )
     checks.guard_rule("an owner who has boats stays", owners_stay)
+
+    // A refusal is found by the owner's name, so it would be forgotten along with that.
+    have_owners = replies.all_changes(
+      before.replies,
+      (id, _, _) => owners.has(id) or not replies.has(id),
+    ) and owners.all_changes(before.owners, (id, _, _) => owners.has(id) or not replies.has(id))
+    kept_answered = checks.keeps_rule("an owner who has answered stays on the list", have_owners)
+    proved require kept_answered
   }
 }
 

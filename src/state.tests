@@ -47,9 +47,8 @@ fn boat_of(
 }
 
 // Returns the rule that stops this user from making this edit to the sample, if any does.
-fn broken_rule(user_id: Str, make_edit: fn(edit State)) -> Text? {
+fn broken_rule(user_id: Str, before: State = sample_state(), make_edit: fn(edit State)) -> Text? {
   role: Role = if user_id == "lead" { :lead } else { :liaison }
-  before = sample_state()
   var after = copy before, tx = saved_state.fake_tx(user_id, Moment.epoch(), role.rank())
   make_edit(edit after)
   saved_state.run_rules(before, after, edit tx)
@@ -57,8 +56,13 @@ fn broken_rule(user_id: Str, make_edit: fn(edit State)) -> Text? {
 }
 
 // The same, if they record the edit as being about `subject`.
-fn rule_against(user_id: Str, subject: Subject, make_edit: fn(edit State)) -> Text? {
-  broken_rule(user_id, db => {
+fn rule_against(
+  user_id: Str,
+  subject: Subject,
+  before: State = sample_state(),
+  make_edit: fn(edit State),
+) -> Text? {
+  broken_rule(user_id, before: before, db => {
     make_edit(edit db)
     db.events.put("latest", Private(user_id, entry_about(subject)))
   })
@@ -186,4 +190,113 @@ test "an entry has a subject and the right time, and is on its own owner's page 
   })
 
   expect broken == wrong_entry
+}
+
+// ## Consent
+
+// Ivor and Una have given these answers, and Una has no boats.
+fn answered(ivors: Answer?, unas: Answer? = none) -> State {
+  var sample = sample_state()
+  sample.owners.insert("una", Listing { name: "Una" })
+  if ivors is some(answer) {
+    sample.replies.put("ivor", Private("ivor", Reply { answer, revision: 1 }))
+  }
+
+  if unas is some(answer) {
+    sample.replies.put("una", Private("una", Reply { answer, revision: 1 }))
+  }
+
+  sample
+}
+
+fn any_answer() -> Answer? {
+  each(none, some(:undecided), some(:agreed), some(:declined), some(:withdrawn))
+}
+
+fn merge_ivor_into_una(edit db: State) {
+  db.boats.put("tern", boat_of("ann", owner_id: "una"))
+  db.replies.remove("ivor")
+  db.owners.remove("ivor")
+}
+
+fn rule_against_answer(before: State, answer: Answer, revision: Int) -> Text? {
+  rule_against("ann", :answer("ivor", answer), before: before, db => {
+    db.replies.put("ivor", Private("ivor", Reply { answer, revision }))
+  })
+}
+
+test "only an owner who has agreed can withdraw" {
+  earlier = any_answer()
+  broken = rule_against_answer(answered(earlier), :withdrawn, 2)
+  if earlier is some(:agreed | :withdrawn) {
+    expect broken is none
+  } else {
+    expect broken == "only an owner who has agreed can withdraw"
+  }
+}
+
+test "an answer's revision only goes up" {
+  expect rule_against_answer(answered(:declined), :agreed, 2) is none
+  expect rule_against_answer(answered(:declined), :agreed, each(0, 1))
+    == "an answer's revision only goes up"
+}
+
+test "a merge never gives or takes away consent" {
+  (ivors, unas) = (any_answer(), any_answer())
+  broken =
+    rule_against("lead", :merge("ivor", "una"), merge_ivor_into_una, before: answered(ivors, unas))
+  if (ivors else :undecided) == (unas else :undecided) {
+    expect broken is none
+  } else {
+    expect broken == "only the lead merges owners, and only if they have the same answer"
+  }
+}
+
+test "a liaison can't merge even their own owners" {
+  before = answered(:declined, :declined)
+  expect rule_against("ann", :merge("ivor", "una"), merge_ivor_into_una, before: before)
+    == "only the lead merges owners, and only if they have the same answer"
+}
+
+test "a merge changes nothing of a boat but its owner, and leaves the kept answer alone" {
+  other = each(boat_of("bo", owner_id: "una"), boat_of("ann", owner_id: "una", area_id: "solway"))
+  (merge, before) = (Subject.merge("ivor", "una"), answered(:agreed, :declined))
+  expect rule_against("lead", merge, before: answered(none), db => {
+    merge_ivor_into_una(edit db)
+    db.boats.put("tern", other)
+  }) == wrong_entry
+
+  expect rule_against("lead", merge, before: before, db => {
+    merge_ivor_into_una(edit db)
+    db.replies.put("una", Private("una", Reply { answer: :agreed, revision: 2 }))
+  }) == wrong_entry
+}
+
+test "a refusal or a withdrawal can't be dropped, whatever the entry says" {
+  answer = each(Answer.declined, :withdrawn)
+  subject = each(
+    same_limits,
+    about_tern,
+    :answer("una", :undecided),
+    :renaming("una"),
+    :merge("una", "ivor"),
+    :merge("una", "una"),
+  )
+  with_name = each(false, true)
+  broken = rule_against("lead", subject, before: answered(none, answer), db => {
+    db.replies.remove("una")
+    if with_name { db.owners.remove("una") }
+  })
+
+  expect broken is not none
+}
+
+test "an owner who has answered stays on the list" {
+  rule = "an owner who has answered stays on the list"
+  expect broken_rule("lead", db => db.owners.remove("una"), before: answered(none)) is none
+  expect broken_rule("lead", db => db.owners.remove("una"), before: answered(none, :declined))
+    == rule
+  expect rule_against("lead", :answer("nobody", :agreed), db => {
+    db.replies.put("nobody", Private("nobody", Reply { answer: :agreed, revision: 1 }))
+  }) == rule
 }
