@@ -140,6 +140,12 @@ pub fn open_event(db: State, user: User, stored: Private<Event>) -> Event? {
       and (stored.owner == user.id or shown.note == "")
   }
 
+  // The areas that a colleague's entry names are ones where the liaison's own boat shows the owner.
+  claim if user.role < Role.lead.rank() and stored.owner != user.id and result is some(shown) {
+    shown.answer_of is some(id)
+      and every name in shown.gained + shown.lost { is_known_area(db, user, id, name) }
+  }
+
   event = try stored.read(private_rows.read_as(stored.owner))
   if is_lead(user.role) { return event }
   owner_id = try event.answer_of
@@ -155,9 +161,27 @@ pub fn open_event(db: State, user: User, stored: Private<Event>) -> Event? {
   }
 }
 
+spec fn is_known_area(db: State, user: User, owner_id: Text, name: Text) -> Bool {
+  any id: Text {
+    db.areas.row(id)?.name == name and may_open_boat_in(db, user, id, owner_id)
+  }
+}
+
 // Returns the names of the areas where a liaison's own boats of this owner fish.
 fn areas_fished_by(db: State, user: User, owner_id: Str) -> List<Text> {
+  claim every name in result { is_known_area(db, user, owner_id, name) }
+
   rows = db.boats.all_with_key(it => it.liaison_and_owner, (user.id, owner_id)).values()
-  area_ids = rows.filter_map(stored => open_boat(user, stored)).flat_map(it => it.catches.keys())
+  own = rows.filter_map(stored => open_boat(user, stored))
+  prove every record in own {
+    any stored in rows { identical(record, records.inside(stored)) }
+  }
+
+  prove every record in own {
+    every id, _ in record.catches { may_open_boat_in(db, user, id, owner_id) }
+  }
+
+  area_ids = own.flat_map(record => record.catches.keys())
+  prove every id in area_ids { may_open_boat_in(db, user, id, owner_id) }
   area_ids.map(id => Text(db.area_name(id)))
 }

@@ -9,6 +9,7 @@ import ./history { News }
 import ./on_record
 import ./records { Reply }
 import ./state { State }
+import ./roles
 
 pub type Note = Text where it.char_count() <= 500, "Keep the note to 500 characters."
 
@@ -39,6 +40,18 @@ export mutation record(
   answer: Answer,
   note: Note = "",
 ) -> News {
+  spec id = seen.value.owner_id
+  spec earlier = on_record.answer(old db, id)
+  spec revision = (old db).replies.row(id).map(stored => records.inside(stored).revision) else 0
+  spec may_record = user.role >= roles.Role.lead.rank() or (old db).has_boat_of(user.id, id)
+  spec is_current = (old db).owners.row(id)?.name == seen.value.name
+    and seen.value.answer == earlier
+    and seen.value.revision == revision
+
+  // The store's rules would all hold if every answer were refused, or another one were saved.
+  claim succeeds == (may_record and is_current and consent.refusal(earlier, answer) is none)
+  claim if succeeds { on_record.answer(db, id) == answer }
+
   owner_id = seen.value.owner_id
   current = standing_of(db, user, owner_id)
   seen.check_unchanged(current)
