@@ -1,0 +1,90 @@
+// Nobody overwrites a change that they haven't seen. Each test sends what a screen would, after
+// someone else has changed what that screen showed.
+import calls { Edit, Seen }
+import tasks
+import server/scenarios
+import ../share/disclosure { Limits }
+import ./answers
+import ./areas { Area }
+import ./boats { Details }
+import ./harbor { Harbor, add_boat, nearly_there, record_answer, standing }
+import ./limits
+import ./main { play }
+import ./owners
+import ./people { invited }
+import ./reports
+
+with scenarios
+
+test "of two leads who each set a limit at once, just one succeeds" {
+  play(() => {
+    leads = [Harbor().lead, invited("Cy", :lead).0]
+    seen = leads[0].send(Server.limits.current())
+    wanted = [Limits { ..seen, min_owners: 5 }, Limits { ..seen, max_share: 30 }]
+    simulate(only: [], () => {
+      replies =
+        tasks.map_index(2, i => leads[i].post_call(Server.limits.set(Edit.of(seen, wanted[i]))))
+      winners = [0, 1].filter(i => replies[i].status() < 300)
+      expect winners.map(i => wanted[i]) == [leads[0].send(Server.limits.current())]
+    })
+  })
+}
+
+test "a liaison's edit of a boat doesn't undo the lead's" {
+  play(() => {
+    Harbor { lead, ann, minch, .. } = Harbor()
+    tern = ann.send(Server.boats.one(add_boat(ann, "Tern", "Ivor", [(minch, 10.0)])))
+    (moved, renamed) =
+      (Details { ..tern.details, port: "Oban" }, Details { ..tern.details, name: "Auk" })
+    _ = lead.send(Server.boats.update(tern.id, Edit.of(tern.details, moved)))
+    expect ann.send(Server.boats.update(tern.id, Edit.of(tern.details, renamed))) fails e
+      and e.code == "changed_elsewhere"
+    expect ann.send(Server.boats.one(tern.id)).details == moved
+  })
+}
+
+test "an area that's been renamed isn't renamed again or removed under its old name" {
+  play(() => {
+    Harbor { lead, minch, .. } = Harbor()
+    _ = lead.send(Server.areas.rename(minch, Edit.of("Minch", "North Minch")))
+    expect lead.send(Server.areas.rename(minch, Edit.of("Minch", "The Minch"))) fails e
+      and e.code == "changed_elsewhere"
+    expect lead.send(Server.areas.remove(Seen.of(Area { id: minch, name: "Minch" }))) fails e
+      and e.code == "changed_elsewhere"
+    expect lead.send(Server.areas.list()).map(area => area.name) == ["Clyde", "North Minch"]
+  })
+}
+
+test "an owner who's been renamed isn't renamed again, merged or answered for by the old name" {
+  play(() => {
+    Harbor { lead, bo, .. } = nearly_there()
+    (zoe, yves) = (standing(lead, "Zoe"), standing(lead, "Yves"))
+    _ = lead.send(Server.owners.rename(zoe.owner_id, Edit.of(zoe.name, "Zara")))
+    expect lead.send(Server.owners.rename(zoe.owner_id, Edit.of(zoe.name, "Zoey"))) fails e
+      and e.code == "changed_elsewhere"
+    expect lead.send(Server.owners.merge(Seen.of(zoe), yves.owner_id)) fails e
+      and e.code == "changed_elsewhere"
+    expect bo.send(Server.answers.record(Seen.of(zoe), :agreed)) fails e
+      and e.code == "changed_elsewhere"
+    expect standing(lead, "Zara").answer is :undecided
+  })
+}
+
+test "a withdrawal that races with a merge is either saved or refused, and never lost" {
+  play(() => {
+    Harbor { lead, bo, minch, .. } = nearly_there()
+    (una, ivor) = (standing(lead, "Una"), standing(lead, "Ivor"))
+    simulate(only: [], () => {
+      replies = tasks.map_index(2, i => if i == 0 {
+        lead.post_call(Server.owners.merge(Seen.of(una), ivor.owner_id))
+      } else {
+        bo.post_call(Server.answers.record(Seen.of(una), :withdrawn))
+      })
+
+      (is_merged, has_withdrawn) = (replies[0].status() < 300, replies[1].status() < 300)
+      expect is_merged != has_withdrawn
+      expect lead.send(Server.reports.one(minch)).catches is some(catches)
+        and catches == if is_merged { [50.0] } else { [30.0] }
+    })
+  })
+}
