@@ -1,0 +1,276 @@
+// Runs generated work on the real server and on a plain model, and compares what each person is
+// shown. This reaches what the proofs leave out: that a valid request is accepted and saved as it
+// was sent, what the history says, and whose figures and colleagues a report names.
+import calls { Edit, Seen }
+import server/scenarios { TestClient, kill, start }
+import ../share/consent { Answer }
+import ../share/disclosure { Limits, Tonnes }
+import ./answers
+import ./asks
+import ./boats { Details }
+import ./harbor { Harbor, boat_details, standing }
+import ./history
+import ./limits
+import ./main { play }
+import ./owners
+import ./people { id_of }
+import ./reports
+
+table Person | label: Str {
+  lead       | "Lead"
+  ann        | "Ann"
+  bo         | "Bo"
+}
+
+type Owner = ivor | una | wyn | zoe
+type Grounds = clyde | minch | both
+type Catch = Int where 1 <= it <= 4
+type Position = Int where 0 <= it < 8
+
+data ModelBoat { liaison: Person, owner: Owner, grounds: Grounds, tonnes: Catch }
+
+type Action =
+  | add(ModelBoat)
+  | edit_boat(Person, Position, Owner, Grounds, Catch)
+  | remove(Person, Position)
+  | hand_over(Position, Person)
+  | answer(Person, Owner, Answer)
+  | merge(Owner, Owner)
+  | set_limits(is_strict: Bool)
+  | crash
+
+type Actions = List<Action> where it.size <= 14
+
+// ## The model, which is written from NOTES.md and calls none of the server's code
+
+const area_names: [Str] = ["Clyde", "Minch"]
+
+// The boats are by id, and in the order that they were added.
+data Model {
+  boats: List<(Text, ModelBoat)> = [],
+  answers: Map<Owner, Answer> = Map(),
+  limits: Limits = Limits { min_owners: 3, max_share: 50 },
+}
+
+fn ModelBoat.fishes(self, area: Str) -> Bool {
+  @grounds is :both or @grounds.name == area.lower_ascii()
+}
+
+fn Model.answer(self, owner: Owner) -> Answer { @answers.get(owner) else :undecided }
+
+fn Model.boats_of(self, person: Person) -> List<ModelBoat> {
+  @boats.map(row => row.1).filter(boat => person is :lead or boat.liaison == person)
+}
+
+fn Model.looks_after(self, person: Person, owner: Owner) -> Bool {
+  @boats_of(person).any(boat => boat.owner == owner) or (person is :lead and @answers.has(owner))
+}
+
+fn Model.tonnes(self, person: Person, area: Str, owner: Owner) -> Int {
+  @boats_of(person)
+    .filter(boat => boat.owner == owner and boat.fishes(area))
+    .sum(boat => boat.tonnes)
+}
+
+fn Model.catches(self, area: Str, joining: Owner? = none) -> List<Int> {
+  agreed = Owner.all.filter(owner => @answer(owner) is :agreed or owner == joining)
+  agreed.map(owner => @tonnes(:lead, area, owner)).filter(tonnes => tonnes > 0)
+}
+
+fn Model.passes(self, area: Str, joining: Owner? = none) -> Bool {
+  catches = @catches(area, joining: joining)
+  catches.size >= @limits.min_owners
+    and catches.all(it => (it * 100).ceil_div(catches.sum()) <= @limits.max_share)
+}
+
+fn Model.fixes(self, area: Str, owner: Owner) -> Bool {
+  @answer(owner) is :undecided and not @passes(area) and @passes(area, joining: owner)
+}
+
+table may_follow(earlier: Answer, next: Answer) -> Bool {
+  :agreed or :withdrawn   | :declined  => false
+  :undecided or :declined | :withdrawn => false
+  _                       | _          => true
+}
+
+table verb(answer: Answer) -> Str {
+  :undecided => "is undecided again"
+  :agreed    => "agreed"
+  :declined  => "declined"
+  :withdrawn => "withdrew"
+}
+
+// ## Taking a step in both
+
+fn client(team: Harbor, person: Person) -> TestClient {
+  match person {
+    :lead => team.lead
+    :ann => team.ann
+    :bo => team.bo
+  }
+}
+
+fn details_of(team: Harbor, boat: ModelBoat) -> Details {
+  areas = [("Clyde", team.clyde), ("Minch", team.minch)].filter(area => boat.fishes(area.0))
+  boat_details("Tern", boat.owner.name, areas.map(area => (area.1, Tonnes.units(boat.tonnes * 10))))
+}
+
+// Returns the maker and the summary of the entry that the history should gain, if any.
+fn take_step(edit model: Model, team: Harbor, action: Action) -> (Person, Text)? {
+  lead = team.lead
+  match action {
+    :add(boat) => {
+      id = client(team, boat.liaison).send(Server.boats.add(details_of(team, boat), true))
+      model.boats.push((id, boat))
+      (boat.liaison, "Tern was added")
+    }
+    :edit_boat(person, at, owner, grounds, tonnes) => {
+      (id, was) = copy try model.boats.get(at)
+      now = ModelBoat { ..was, owner, grounds, tonnes }
+      change = Edit.of(details_of(team, was), details_of(team, now))
+      reply = client(team, person).post_call(Server.boats.update(id, change, true))
+      if not is_accepted(reply, person is :lead or person == was.liaison) { return none }
+      model.boats[at] = (id, now)
+      (person, "Tern was changed")
+    }
+    :remove(person, at) => {
+      (id, was) = copy try model.boats.get(at)
+      seen = Seen.of(lead.send(Server.boats.one(id)))
+      reply = client(team, person).post_call(Server.boats.remove(seen))
+      if not is_accepted(reply, person is :lead or person == was.liaison) { return none }
+      _ = model.boats.remove(at)
+      (person, "Tern was removed")
+    }
+    :hand_over(at, person) => {
+      row = copy try lead.send(Server.boats.list()).get(at)
+      lead.send(Server.boats.hand_over(Seen.of(List.filled(1, row)), id_of(lead, person.label)))
+      model.boats[at].1.liaison = person
+      (Person.lead, "{person.label} was handed 1 boat")
+    }
+    :answer(person, owner, answer) => {
+      if not model.looks_after(:lead, owner) { return none }
+      earlier = model.answer(owner)
+      seen = Seen.of(standing(lead, owner.name))
+      reply = client(team, person).post_call(Server.answers.record(seen, answer))
+      if not is_accepted(reply, model.looks_after(person, owner) and may_follow(earlier, answer)) {
+        return none
+      }
+
+      model.answers[owner] = answer
+      words: Text = if answer == earlier { "is still down as {answer.name}" } else { verb(answer) }
+      (person, "{owner.name} {words}")
+    }
+    :merge(extra, kept) => {
+      if not model.looks_after(:lead, extra) or not model.looks_after(:lead, kept) { return none }
+      (seen, kept_id) = (Seen.of(standing(lead, extra.name)), standing(lead, kept.name).owner_id)
+      reply = lead.post_call(Server.owners.merge(seen, kept_id))
+      if not is_accepted(reply, extra != kept and model.answer(extra) == model.answer(kept)) {
+        return none
+      }
+
+      for edit row in model.boats {
+        if row.1.owner == extra { row.1.owner = kept }
+      }
+
+      _ = model.answers.swap_remove(extra)
+      (Person.lead, "{extra.name} was merged into {kept.name}")
+    }
+    :set_limits(is_strict) => {
+      (min_owners, max_share) = if is_strict { (3, 50) } else { (2, 60) }
+      next = Limits { min_owners, max_share }
+      model.limits = lead.send(Server.limits.set(Edit.of(model.limits, next)))
+      expect model.limits == next
+      (Person.lead, "The limits were set to {min_owners} owners and {max_share}%")
+    }
+    :crash => {
+      kill()
+      start([])
+      none
+    }
+  }
+}
+
+// A refusal has to be the route's own, and not a 500 from a rule of the store.
+fn is_accepted(reply: scenarios.Reply, should_be: Bool) -> Bool {
+  expect reply.status() / 100 == if should_be { 2 } else { 4 }
+  should_be
+}
+
+// ## Comparing
+
+fn check_area(model: Model, user: TestClient, person: Person, area: Str, area_id: Text) {
+  report = user.send(Server.reports.one(area_id))
+  expect report.passes == model.passes(area) and report.owner_count == model.catches(area).size
+  expect report.catches.map(all => all.map(tonnes => tonnes.units / 10))
+    == if person is :lead { some(model.catches(area).sorted().reversed()) } else { none }
+
+  known = Owner.all.filter(owner => model.tonnes(person, area, owner) > 0)
+  expect report.owners.map(it => "{it.standing.name} {it.tonnes.units / 10} {it.effect is :fixes}")
+    == known.map(it => "{it.name} {model.tonnes(person, area, it)} {model.fixes(area, it)}")
+
+  // Where it takes several yeses, any of the smallest groups may be the one that's shown.
+  if report.outlook is :needs(yeses) and yeses > 1 { return }
+  wanted = model.boats_of(:lead).filter(
+    boat => boat.fishes(area) and model.fixes(area, boat.owner) and not known.has(boat.owner)
+  )
+  colleagues = Person.all.filter(other => wanted.any(boat => boat.liaison == other))
+  expect report.colleagues == colleagues.map(other => Text(other.label)).sorted()
+}
+
+fn check_screens(model: Model, team: Harbor, person: Person) {
+  user = client(team, person)
+  expect user.send(Server.boats.list()).map(row => "{row.liaison} {row.owner}")
+    == model.boats_of(person).map(boat => "{boat.liaison.label} {boat.owner.name}")
+
+  own = Owner.all.filter(owner => model.looks_after(person, owner))
+  expect user.send(Server.owners.list()).map(row => "{row.name} {row.answer.name}").sorted()
+    == own.map(owner => "{owner.name} {model.answer(owner).name}")
+
+  asks = user.send(Server.asks.list())
+  for (area, area_id) in [("Clyde", team.clyde), ("Minch", team.minch)] {
+    check_area(model, user, person, area, area_id)
+    listed = asks.filter(ask => ask.fixes.any(it => it.id == area_id))
+    enough = own.filter(owner => model.fixes(area, owner) and model.tonnes(person, area, owner) > 0)
+    expect listed.map(ask => Text(ask.standing.name)).sorted() == enough.map(it => Text(it.name))
+  }
+}
+
+fn check_step(edit model: Model, team: Harbor, action: Action) {
+  (earlier, entries_before) = (copy model, team.lead.send(Server.history.everything(none)).entries)
+  expected = take_step(edit model, team, action)
+  entries = team.lead.send(Server.history.everything(none)).entries
+  if expected is some((maker, summary)) {
+    gained = area_names.filter(area => model.passes(area) and not earlier.passes(area))
+    lost = area_names.filter(area => earlier.passes(area) and not model.passes(area))
+    expect entries[1..] == entries_before
+    expect entries[0].by == maker.label and entries[0].summary == summary
+    expect entries[0].news.gained.join(" ") == gained.join(" ")
+      and entries[0].news.lost.join(" ") == lost.join(" ")
+  } else {
+    expect entries == entries_before
+  }
+}
+
+// Each run starts with a boat for every owner, and two yeses, so that areas are close to passing.
+test "the server agrees with a plain model" (fleet: [(Person, Grounds, Catch); 4], actions: Actions)
+    with scenarios {
+  set_time_limit(5m)
+  play(() => {
+    team = Harbor()
+    var model = Model {}
+    for number, (liaison, grounds, tonnes) in fleet {
+      check_step(edit model, team, :add(ModelBoat {
+        liaison,
+        owner: Owner.all[number],
+        grounds,
+        tonnes,
+      }))
+    }
+
+    for owner in [Owner.ivor, :una] { check_step(edit model, team, :answer(:lead, owner, :agreed)) }
+    for action in actions {
+      check_step(edit model, team, action)
+      for person in Person.all { check_screens(model, team, person) }
+    }
+  })
+}
