@@ -56,6 +56,15 @@ pub fn boats_owned_by(db: State, user: User, owner_id: Str) -> List<OpenBoat> {
     every found in result { found.is_saved_in(db) and found.record.owner_id == owner_id }
   }
 
+  // So a merge leaves none behind.
+  claim if succeeds and user.role >= Role.lead.rank() {
+    every id: Text {
+      if db.boats.row(id) is some(stored) and records.inside(stored).owner_id == owner_id {
+        result.any(found => found.id == id)
+      }
+    }
+  }
+
   ids = if is_lead(user.role) {
     db.boats.all_with_key(it => it.owner, owner_id).keys()
   } else {

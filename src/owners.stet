@@ -130,6 +130,8 @@ fn check_can_merge(extra: Standing, kept: Standing) {
 // A name that's mistyped, or out of date, would split one owner in two. So a new one has to be
 // confirmed.
 pub fn find_or_add(edit db: State, edit tx: Tx, name: Name, may_add: Bool) -> Text {
+  claim if succeeds { db.owners.has(result) }
+
   if db.owners.find(it => it.name, names.key_of(name)) is some((id, _)) { return id }
   if not may_add {
     fail calls.invalid("{name} isn't on the list of owners. Pick one, or confirm that they're new.")
@@ -142,5 +144,12 @@ pub fn find_or_add(edit db: State, edit tx: Tx, name: Name, may_add: Bool) -> Te
 
 // An owner who has answered stays, so that a refusal isn't forgotten.
 pub fn remove_if_unused(edit db: State, id: Str) {
-  if db.boats.count_by(it => it.owner, id) == 0 and not db.replies.has(id) { db.owners.remove(id) }
+  claim every boat_id: Text {
+    if db.boats.row(boat_id) is some(stored)
+        and (old db).owners.has(records.inside(stored).owner_id) {
+      db.owners.has(records.inside(stored).owner_id)
+    }
+  }
+
+  if not db.has_boats(id) and not db.replies.has(id) { db.owners.remove(id) }
 }

@@ -52,7 +52,8 @@ pub State is saved_state.Stored {
     is_lead = roles.is_lead(tx.role)
 
     only_own_name = user_names.all_changes(before.names, (id, _, _) => id == tx.user_id)
-    tx.guard_rule("only the lead sets someone else's name", is_lead or only_own_name)
+    kept_names = tx.keeps_rule("only the lead sets someone else's name", is_lead or only_own_name)
+    proved require kept_names
 
     kept_limits = tx.keeps_rule("only the lead sets the limits", is_lead or limits == before.limits)
     proved require kept_limits
@@ -139,26 +140,28 @@ pub State is saved_state.Stored {
   fn invariants(before: State, after: State, edit checks: saved_state.Checks) {
     State { areas, owners, boats, replies, .. } = after
 
-    is_listed = boats.all_changes(before.boats, (_, _, new_row) => {
-      stored = new_row else return true
-      stored.read(private_rows.read_as(stored.owner)) is some(boat)
-        and owners.has(boat.owner_id)
-        and boat.catches.all((area_id, _) => areas.has(area_id))
+    has_listed_owner =
+      boats.all_new_values(before.boats, stored => opened(stored).owner_id, id => owners.has(id))
+    kept_owner = checks.keeps_rule("a boat's owner is on the list", has_listed_owner)
+    proved require kept_owner
+
+    has_listed_areas = boats.all_changes(before.boats, (_, _, new_row) => {
+      opened(new_row else return true).catches.all((area_id, _) => areas.has(area_id))
     })
 
-    checks.guard_rule("a boat's owner and areas are on the lists", is_listed)
+    checks.guard_rule("a boat's areas are on the list", has_listed_areas)
 
     areas_stay = areas.all_changes(
       before.areas,
       (id, _, _) => areas.has(id) or boats.count_by(it => it.area, id) == 0,
     )
-    checks.guard_rule("an area that has boats stays", areas_stay)
+    kept_fished = checks.keeps_rule("an area that has boats stays", areas_stay)
+    proved require kept_fished
 
-    owners_stay = owners.all_changes(
-      before.owners,
-      (id, _, _) => owners.has(id) or boats.count_by(it => it.owner, id) == 0,
-    )
-    checks.guard_rule("an owner who has boats stays", owners_stay)
+    owners_stay =
+      owners.all_changes(before.owners, (id, _, _) => owners.has(id) or not after.has_boats(id))
+    kept_owning = checks.keeps_rule("an owner who has boats stays", owners_stay)
+    proved require kept_owning
 
     // A refusal is found by the owner's name, so it would be forgotten along with that.
     have_owners = replies.all_changes(
@@ -178,6 +181,14 @@ pub fn State.has_boat_of(self, liaison_id: Str, owner_id: Str) -> Bool {
   }
 
   @boats.count_by(it => it.liaison_and_owner, (liaison_id, owner_id)) > 0
+}
+
+pub fn State.has_boats(self, owner_id: Str) -> Bool {
+  claim result == any id: Text {
+    @boats.row(id) is some(stored) and records.inside(stored).owner_id == owner_id
+  }
+
+  @boats.count_by(it => it.owner, owner_id) > 0
 }
 
 pub fn State.owner_name(self, id: Str) -> Name {
