@@ -11,10 +11,10 @@ import ./asks
 import ./boats { Details }
 import ./harbor { Harbor, add_boat, boat_details, record_answer, standing }
 import ./history
+import ./limits
 import ./main { play }
 import ./people { invited }
 import ./records { YearlyCatch }
-import ./limits
 
 // This finds each export by itself, and fails if a liaison can see or change what's another's, or
 // use what's only for the lead.

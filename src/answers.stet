@@ -8,8 +8,8 @@ import ./access
 import ./history { News }
 import ./on_record
 import ./records { Reply }
-import ./state { State }
 import ./roles
+import ./state { State }
 
 pub type Note = Text where it.char_count() <= 500, "Keep the note to 500 characters."
 

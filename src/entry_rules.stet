@@ -1,5 +1,5 @@
-// Whether an entry in the history accounts for a change. Only `State.rules` uses this, so it shares
-// no code with the mutations that it judges.
+// Whether an entry in the history accounts for a change. Only the store's rules use this, so it
+// shares no code with the mutations that it judges.
 part of state
 
 // Whether the entry's subject did happen, and nothing else did to a boat, an answer or the limits.

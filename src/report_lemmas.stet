@@ -32,6 +32,30 @@ proof fn same_items_are_a_permutation<T: Exact>(first: [T], second: [T], key: fn
   claim is_permutation(first, second)
 }
 
+proof fn index_finds_the_saved_boats(
+  rows: [(Text, private_rows.Private<records.Boat>)],
+  db: State,
+  area_id: Text,
+) {
+  require rows.all_distinct(row => row.0)
+  require every (id, stored) in rows {
+    identical(db.boats.row(id), some(stored)) and records.inside(stored).catches.has(area_id)
+  }
+
+  require every id: Text {
+    if db.boats.row(id) is some(stored) and records.inside(stored).catches.has(area_id) {
+      rows.any(row => row.0 == id)
+    }
+  }
+
+  claim is_permutation(rows.map(row => records.inside(row.1)), on_record.boats(db, area_id))
+
+  saved = db.boats.entries().filter(row => records.inside(row.1).catches.has(area_id))
+  prove saved.all_distinct(row => row.0)
+  same_items_are_a_permutation(rows, saved, row => row.0)
+  permutation_map(rows, saved, row => records.inside(row.1))
+}
+
 spec fn landed_by(owner_id: Text, landings: [Landing]) -> Int {
   landings.sum(it => if it.owner_id == owner_id { it.tonnes.units } else { 0 })
 }

@@ -16,10 +16,10 @@ import ./account
 import ./answers { Standing, standing_of }
 import ./areas
 import ./on_record
+import ./records
 import ./roles
 import ./state { State }
 import ./survey { Landing, Survey }
-import ./records
 
 pub type Outlook =
   | secure             // It passes, and still would if any one owner withdrew.
@@ -198,19 +198,7 @@ fn boats_in(db: State, area_id: Str) -> List<access.OpenBoat> {
   claim is_permutation(result.map(boat => boat.record), on_record.boats(db, area_id))
 
   rows = db.boats.all_with_key(it => it.area, area_id).to_list()
-  spec saved = db.boats.entries().filter(row => records.inside(row.1).catches.has(area_id))
-  prove rows.all_distinct(row => row.0)
-  prove saved.all_distinct(row => row.0)
-  prove every row in rows {
-    any other in saved { identical(row, other) }
-  }
-
-  prove every row in saved {
-    any other in rows { identical(row, other) }
-  }
-
-  proof same_items_are_a_permutation(rows, saved, row => row.0)
-  proof permutation_map(rows, saved, row => records.inside(row.1))
+  proof index_finds_the_saved_boats(rows, db, area_id)
   found = rows.map(((id, stored)) => {
     record = stored.read(private_rows.read_as(stored.owner)) else never
     access.OpenBoat { id, liaison_id: stored.owner, record }
