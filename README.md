@@ -17,26 +17,49 @@ Open http://127.0.0.1:8081, sign in as that lead, and invite the liaisons under 
 
 ## What's proved and what's tested
 
-Proved, given an area's boats and their owners' answers (share/disclosure.stet and src/survey.stet):
-- Each owner who has agreed counts once, with their boats' catches added together, and nobody else counts.
-- The area passes exactly when both limits are met, and never on one owner alone.
-- The owners who are picked out are exactly the undecided ones whose yes alone would change the result.
+The proofs are about calls that return, and take Stet's store on trust.
 
-Finding those boats and answers in the store, and getting the result onto the screen, are only tested.
+### Reports
+These are proved of what the server replies, against the saved boats, answers and limits. src/on_record.stet says what those mean, and src/report_claims.stet what a true report is.
+- An area passes exactly when both limits are met. Each owner who has agreed counts once, with their boats' catches added together, and nobody else counts. So a withdrawal counts at once, in every area, and no area passes on one owner alone.
+- The number of owners, and whether one of them dominates, are right. The overview has every area.
+- An owner is shown as enough to fix an area exactly when they're undecided, it fails, and it would pass with their yes. A report leaves out no such owner, if the user may open a boat of theirs that fishes there.
+- A listed owner carries a warning exactly when they're undecided and their yes would make a passing area fail.
+- "It takes N yeses" is the fewest that would do, and "no group can fix this" is true. The group that's worked out would make the area pass, and an owner who's shown as helping is in a smallest such group.
+- A passing area is called fragile exactly when some one withdrawal would fail it.
+- "Who to ask" has only undecided owners, and is right about each area that it names for them.
+- Only the lead's report has the list of everyone's catches.
 
-Proved for every mutation (src/state.stet):
-- Only a lead sets the limits, renames or removes an area, or renames an owner.
+The rest is only tested: that these queries answer at all, the tonnes that they show, which colleagues they name, that a whole group is shown and no warning is left off the overview, that "Who to ask" is complete and in order, the lead's what-ifs and preview, and getting any of it onto the screen.
+
+### Changes
+These are proved for every mutation, including any that's added later (src/state.stet):
+- Only a lead sets the limits, renames or removes an area, renames or merges owners, or sets someone else's name.
 - A liaison changes only their own boats, and can't give or take one.
-- A liaison records an answer only for an owner whom the index of boats lists under them. That index is only tested.
-- A change to a boat, an answer or the limits adds to the history in its maker's name, and the history is never altered. What an entry says is only tested.
+- A liaison records an answer only for the owner of one of their own saved boats.
+- Only an owner who has agreed can withdraw. An answer is dropped only in a merge, and a merge needs both owners to have the same answer.
+- A boat's owner is on the list. An owner who has boats or has answered stays on it, unless they're merged, and so does an area that has boats.
+- A change to a boat, an answer or the limits adds an entry to the history, with its maker and its time, and the history is never altered.
+- That entry's saved subject names the boats, the answer or the limits that changed, and no other change to those can share it. The sentence that people read, and the areas that it says began or stopped passing, are only tested. Entries from before subjects were saved have none.
 
-Boats, answers and the history are private rows, and src/main.stet lists the functions that can read them. It's proved that the one which opens a boat does so just for its liaison or a lead. That no reply gives away more is tested, by playing scenes twice with different secrets. NOTES.md says what a liaison can still work out.
+It's also proved that an answer is accepted exactly when the user may record it, has seen the current one, and it may follow that one, and that it's then saved as given. For the other mutations, accepting a valid request and refusing a stale screen are only tested.
 
-That a boat's owner and areas are on the lists is checked on every change. The rest is only tested. That includes the smallest group that would fix an area and the warning about one withdrawal (both against a model that tries every group), matching names, merging, the screens, and what happens with stale screens, races, lost replies and crashes.
+Checked on every change, and not proved: that a boat's areas are on the list, and that names and registrations are unique.
+
+### Privacy
+Boats, answers and the history are private rows, and src/main.stet lists the functions that can read them. It's proved that:
+- The one which opens a boat does so just for its liaison or a lead.
+- The one which reads an answer does so just for a lead, or a liaison who has one of that owner's boats.
+- The one which opens the history gives a liaison only their own owners' answers. From a colleague's entry it gives no note, and no area but those where the liaison's own boats of that owner fish.
+
+That no reply gives away more is only tested, by playing scenes twice with different secrets (src/access.tests). The secrets are an email address, a colleague's boat, its catch, which owner answered, a shared owner's note, and where a colleague's boat of a shared owner fishes. Entering a boat or recording an answer has to move an area's result, so some of those tests don't let the liaison do that freely, and NOTES.md says what they could work out. For entering boats, one test allows any share, so that no result depends on a catch and no route is let off. It and another send a fixed list of good and bad boats, and compare each reply and refusal.
+
+### Everything else
+src/whole_study.tests compares the whole server with a plain model, over generated work. Matching names, accounts, the screens, and what happens with races, lost replies and crashes are tested by scenes.
 
 ## The code
 
-src/ is the server, site/ is the page, and share/ has what both use. Start with src/survey.stet for the sums, src/state.stet for the rules, and src/access.stet and src/reports.stet for who sees what.
+src/ is the server, site/ is the page, and share/ has what both use. Start with src/survey.stet for the sums, src/state.stet for the rules, and src/access.stet and src/reports.stet for who sees what. The files that end in _lemmas only guide proofs. `stet prove` keeps its longer searches in proofs/, so commit that.
 
 The page uses Stet's look, data tables, comboboxes, dialogs, toasts and icons. It leaves out tabs, since each screen has its own address; tooltips, since liaisons work on phones; and MultiSelect for a boat's areas, since each area needs a catch beside it.
 
