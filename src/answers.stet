@@ -23,6 +23,8 @@ pub fn standing_of(db: State, user: User, owner_id: Str) -> Standing {
     result.owner_id == owner_id and result.answer == on_record.answer(db, owner_id)
   }
 
+  claim if succeeds { result.revision == on_record.revision(db, owner_id) }
+
   reply = access.latest_reply(db, user, owner_id)
   Standing {
     owner_id,
@@ -42,7 +44,7 @@ export mutation record(
 ) -> News {
   spec id = seen.value.owner_id
   spec earlier = on_record.answer(old db, id)
-  spec revision = (old db).replies.row(id).map(stored => records.inside(stored).revision) else 0
+  spec revision = on_record.revision(old db, id)
   spec may_record = user.role >= roles.Role.lead.rank() or (old db).has_boat_of(user.id, id)
   spec is_current = (old db).owners.row(id)?.name == seen.value.name
     and seen.value.answer == earlier
@@ -50,7 +52,9 @@ export mutation record(
 
   // The store's rules would all hold if every answer were refused, or another one were saved.
   claim succeeds == (may_record and is_current and consent.refusal(earlier, answer) is none)
-  claim if succeeds { on_record.answer(db, id) == answer }
+  claim if succeeds {
+    on_record.answer(db, id) == answer and on_record.revision(db, id) == revision + 1
+  }
 
   owner_id = seen.value.owner_id
   current = standing_of(db, user, owner_id)

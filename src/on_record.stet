@@ -8,6 +8,10 @@ pub spec fn answer(db: State, owner_id: Text) -> Answer {
   if db.replies.row(owner_id) is some(stored) { inside(stored).answer } else { :undecided }
 }
 
+pub spec fn revision(db: State, owner_id: Text) -> Int {
+  if db.replies.row(owner_id) is some(stored) { inside(stored).revision } else { 0 }
+}
+
 pub spec fn boats(db: State, area_id: Text) -> List<Boat> {
   db.boats.entries().filter(row => inside(row.1).catches.has(area_id)).map(row => inside(row.1))
 }
