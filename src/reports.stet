@@ -60,6 +60,10 @@ export query overview(user: User, db: State) -> List<Report> {
     every report in result { report.is_true(db) and report.lists_all_who_fix(db, user) }
   }
 
+  claim if succeeds and user.role < roles.Role.lead.rank() {
+    every report in result { report.catches is none }
+  }
+
   var reports = area_ids(db).map(id => report_for(db, user, id))
   for edit report in reports { report.owners.retain(owner => owner.effect is not :nothing) }
   reports
@@ -69,6 +73,8 @@ export query one(user: User, db: State, id: Text) -> Report {
   claim if succeeds {
     result.id == id and result.is_true(db) and result.lists_all_who_fix(db, user)
   }
+
+  claim if succeeds and user.role < roles.Role.lead.rank() { result.catches is none }
 
   report_for(db, user, areas.find(db, id).id)
 }
