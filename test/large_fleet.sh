@@ -1,32 +1,11 @@
 #!/bin/sh
 # Enters 2,000 boats through the built server, and checks every area against sums made here.
-exec python3 - "$PROGRAM" <<'END'
-import http.client, json, os, random, subprocess, sys, time
+PYTHONPATH=$(dirname "$0") exec python3 -B - <<'END'
+import random, time
 from collections import Counter
+from built_server import new_server
 
 AREAS, OWNERS, BOATS = 200, 1200, 2000
-
-
-class Lead:
-    def __init__(self, port):
-        self.connection = http.client.HTTPConnection("127.0.0.1", port, timeout=60)
-        self.headers = {"content-type": "application/json", "origin": f"http://127.0.0.1:{port}"}
-        for _ in range(300):
-            try:
-                self.connection.connect()
-                break
-            except ConnectionRefusedError:
-                time.sleep(0.1)
-        self.call("account/sign_in", email="lead@example.com", password="a-long-password")
-
-    def call(self, route, **arguments):
-        self.connection.request("POST", f"/_calls/{route}", json.dumps(arguments), self.headers)
-        reply = self.connection.getresponse()
-        body = reply.read()
-        assert reply.status < 300, (route, reply.status, body)
-        if reply.getheader("set-cookie"):
-            self.headers["cookie"] = reply.getheader("set-cookie").split(";")[0]
-        return json.loads(body or "null")
 
 
 def enter_fleet(lead):
@@ -73,11 +52,6 @@ def check(lead):
         assert shown == (set() if passes(agreed) else enough), report
 
 
-settings = {"ADMIN_EMAIL": "lead@example.com", "ADMIN_PASSWORD": "a-long-password"}
-server = subprocess.Popen(sys.argv[1], env=os.environ | settings, stderr=subprocess.DEVNULL)
-try:
-    check(Lead(int(os.environ["PORT"])))
-finally:
-    server.kill()
-    server.wait()
+with new_server() as lead:
+    check(lead)
 END
