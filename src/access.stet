@@ -20,7 +20,9 @@ pub spec fn OpenBoat.is_saved_in(self, db: State) -> Bool {
     and identical(records.inside(stored), @record)
 }
 
-pub fn open_boat(user: User, stored: Private<Boat>) -> Boat? {
+pub fn open_boat(user: User, stored: Private<Boat>) -> read Boat? {
+  from stored
+
   claim (result is not none) == (stored.owner == user.id or user.role >= Role.lead.rank())
   claim if result is some(record) { identical(record, records.inside(stored)) }
 
@@ -110,18 +112,33 @@ pub fn catches_in(db: State, user: User, area_id: Str) -> Map<Text, Tonnes> {
   claim every id: Text { result.has(id) == may_open_boat_in(db, user, area_id, id) }
 
   var catches = Map<Text, Tonnes>()
-  rows = db.boats.all_with_key(it => it.area, area_id).to_list()
-  for at, (_, stored) in rows {
+  boat_ids = db.boats.all_with_key(it => it.area, area_id).keys()
+  for at, boat_id in boat_ids {
     invariant every id: Text {
-      catches.has(id) == any i in 0..at { may_open_boat_of(user, rows[i].1, area_id, id) }
+      catches.has(id) == any i in 0..at {
+        db.boats.row(boat_ids[i]) is some(stored) and may_open_boat_of(user, stored, area_id, id)
+      }
     }
 
-    if open_boat(user, stored) is some(record) and record.catches.get(area_id) is some(tonnes) {
-      catches.get_or_insert(record.owner_id, 0) += tonnes
+    if catch_in(db, user, boat_id, area_id) is some((owner_id, tonnes)) {
+      catches.get_or_insert(owner_id, 0) += tonnes
     }
   }
 
   catches
+}
+
+// Returns a boat's owner and its catch here. This doesn't copy the boat, which may have many areas.
+fn catch_in(db: State, user: User, boat_id: Str, area_id: Str) -> (Text, Tonnes)? {
+  claim every id: Text {
+    (result is some((owner_id, _)) and owner_id == id)
+      == (db.boats.row(boat_id) is some(stored) and may_open_boat_of(user, stored, area_id, id))
+  }
+
+  try db.boats.read(boat_id, stored => {
+    record = try open_boat(user, stored)
+    some((Text(record.owner_id), Tonnes(try record.catches.get(area_id))))
+  })
 }
 
 // Whether the user may open a boat of this owner's that fishes in this area.
@@ -161,7 +178,7 @@ pub fn open_event(db: State, user: User, stored: Private<Event>) -> Event? {
   if not looks_after(db, user, owner_id) { return none }
   if stored.owner == user.id { return event }
 
-  known = areas_fished_by(db, user, owner_id)
+  known = Set.of(areas_fished_by(db, user, owner_id))
   Event {
     ..event,
     note: "",

@@ -45,11 +45,25 @@ pub fn record(
 ) -> News {
   passed = reports.passing_areas(db)
   make_change(edit db)
-  passing = reports.passing_areas(db)
-  gained = passing.filter(area => not passed.has(area))
-  lost = passed.filter(area => not passing.has(area))
+  News { gained, lost } = news_since(passed, db)
   answer_of: Text? = if subject is :answer(owner_id, _) { owner_id } else { none }
   event = Event { at: tx.now, summary, note, answer_of, gained, lost, subject }
   db.events.insert(tx.new_id(), Private(tx.user_id, event))
   News { gained, lost }
+}
+
+// `passed` has the ids of the areas that passed before.
+fn news_since(passed: [Text], db: State) -> News {
+  passing = reports.passing_areas(db)
+  (before, after) = (Set.of(passed), Set.of(passing))
+  var news = News { gained: [], lost: [] }
+  for id in passing {
+    if not before.has(id) { news.gained.push(db.area_name(id)) }
+  }
+
+  for id in passed {
+    if not after.has(id) { news.lost.push(db.area_name(id)) }
+  }
+
+  news
 }

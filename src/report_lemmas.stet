@@ -32,28 +32,29 @@ proof fn same_items_are_a_permutation<T: Exact>(first: [T], second: [T], key: fn
   claim is_permutation(first, second)
 }
 
-proof fn index_finds_the_saved_boats(
-  rows: [(Text, private_rows.Private<records.Boat>)],
-  db: State,
-  area_id: Text,
-) {
-  require rows.all_distinct(row => row.0)
-  require every (id, stored) in rows {
-    identical(db.boats.row(id), some(stored)) and records.inside(stored).catches.has(area_id)
-  }
+spec fn saved_row(db: State, id: Text) -> private_rows.Private<records.Boat> {
+  require db.boats.has(id)
 
+  db.boats.row(id) else never
+}
+
+spec fn saved_boat(db: State, id: Text) -> records.Boat { records.inside(saved_row(db, id)) }
+
+proof fn index_finds_the_saved_boats(ids: [Text], db: State, area_id: Text) {
+  require ids.all_distinct(id => id)
   require every id: Text {
-    if db.boats.row(id) is some(stored) and records.inside(stored).catches.has(area_id) {
-      rows.any(row => row.0 == id)
-    }
+    ids.has(id)
+      == (db.boats.row(id) is some(stored) and records.inside(stored).catches.has(area_id))
   }
 
-  claim is_permutation(rows.map(row => records.inside(row.1)), on_record.boats(db, area_id))
+  claim is_permutation(ids.map(id => saved_boat(db, id)), on_record.boats(db, area_id))
 
+  rows = ids.map(id => (id, saved_row(db, id)))
   saved = db.boats.entries().filter(row => records.inside(row.1).catches.has(area_id))
   prove saved.all_distinct(row => row.0)
   same_items_are_a_permutation(rows, saved, row => row.0)
   permutation_map(rows, saved, row => records.inside(row.1))
+  prove identical(ids.map(id => saved_boat(db, id)), rows.map(row => records.inside(row.1)))
 }
 
 spec fn landed_by(owner_id: Text, landings: [Landing]) -> Int {

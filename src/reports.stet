@@ -113,18 +113,23 @@ pub fn report_for(db: State, user: User, area_id: Str) -> Report {
   }
 }
 
-// Returns their names, which the whole team may know.
+// Returns their ids, in order of name. The whole team may know which they are.
 pub fn passing_areas(db: State) -> List<Text> {
-  claim every name: Text {
-    result.has(name) == any id: Text { db.areas.row(id)?.name == name and on_record.passes(db, id) }
+  claim every id: Text {
+    result.has(id) == (db.areas.has(id) and on_record.passes(db, id))
   }
 
-  passing = area_ids(db).filter(id => survey_of(db, id).passes)
-  prove every id: Text {
-    passing.has(id) == (db.areas.has(id) and on_record.passes(db, id))
+  var passing = List<Text>()
+  ids = area_ids(db)
+  for done, area_id in ids {
+    invariant every id: Text {
+      passing.has(id) == (ids[..done].has(id) and on_record.passes(db, id))
+    }
+
+    if survey_of(db, area_id).passes { passing.push(area_id) }
   }
 
-  passing.map(id => Text(db.area_name(id)))
+  passing
 }
 
 // Returns them in order of name.
@@ -200,18 +205,32 @@ fn survey_of(db: State, area_id: Str) -> Survey {
   area
 }
 
-fn boats_in(db: State, area_id: Str) -> List<access.OpenBoat> {
-  claim is_permutation(result.map(boat => boat.record), on_record.boats(db, area_id))
+// Returns the ids of the boats that fish here.
+fn boats_in(db: State, area_id: Str) -> List<Text> {
+  claim every id in result { db.boats.has(id) }
+  claim is_permutation(result.map(id => saved_boat(db, id)), on_record.boats(db, area_id))
 
-  rows = db.boats.all_with_key(it => it.area, area_id).to_list()
-  proof index_finds_the_saved_boats(rows, db, area_id)
-  found = rows.map(((id, stored)) => {
-    record = stored.read(private_rows.read_as(stored.owner)) else never
-    access.OpenBoat { id, liaison_id: stored.owner, record }
+  ids = db.boats.all_with_key(it => it.area, area_id).keys()
+  proof index_finds_the_saved_boats(ids, db, area_id)
+  ids
+}
+
+// This doesn't copy the boat. A copy for each of its areas would cost the square of their number.
+fn landing_of(db: State, boat_id: Str, area_id: Str) -> Landing {
+  claim db.boats.has(boat_id) and result.owner_id == saved_boat(db, boat_id).owner_id
+  claim saved_boat(db, boat_id).catches.get(area_id) == result.tonnes
+  claim result.answer == on_record.answer(db, result.owner_id)
+
+  landing = db.boats.read(boat_id, stored => {
+    boat = stored.read(private_rows.read_as(stored.owner)) else never
+    Landing {
+      owner_id: boat.owner_id,
+      answer: answer_of(db, boat.owner_id),
+      tonnes: boat.catches.get(area_id) else panic("the index found it by this area"),
+    }
   })
 
-  prove identical(found.map(boat => boat.record), rows.map(row => records.inside(row.1)))
-  found
+  landing else panic("the index found this boat")
 }
 
 fn answer_of(db: State, owner_id: Str) -> Answer {
@@ -224,17 +243,12 @@ fn answer_of(db: State, owner_id: Str) -> Answer {
 fn landings_in(db: State, area_id: Str) -> List<Landing> {
   claim are_on_record(result, db, area_id)
 
-  boats = boats_in(db, area_id)
-  landings = boats.map(boat => Landing {
-    owner_id: boat.record.owner_id,
-    answer: answer_of(db, boat.record.owner_id),
-    tonnes: boat.record.catches.get(area_id) else panic("the index found it by this area"),
-  })
-
+  boat_ids = boats_in(db, area_id)
+  landings = boat_ids.map(id => landing_of(db, id, area_id))
   prove every id: Text {
     landed_by(id, landings) == on_record.catch_of(db, area_id, id)
   } by {
-    adds_up_the_saved_boats(landings, boats.map(boat => boat.record), db, area_id, id)
+    adds_up_the_saved_boats(landings, boat_ids.map(it => saved_boat(db, it)), db, area_id, id)
   }
 
   landings
@@ -242,6 +256,9 @@ fn landings_in(db: State, area_id: Str) -> List<Landing> {
 
 // Returns the names of the liaisons who have a boat here of an owner who `is_wanted`.
 fn liaisons_of(db: State, area_id: Str, is_wanted: fn(Str) -> Bool) -> List<Text> {
-  boats = boats_in(db, area_id).filter(boat => is_wanted(boat.record.owner_id))
-  account.names_of(db, boats.map(boat => boat.liaison_id))
+  boat_ids = boats_in(db, area_id).filter(id => is_wanted(landing_of(db, id, area_id).owner_id))
+  liaison_ids = boat_ids.map(
+    id => db.boats.read(id, stored => Text(stored.owner)) else panic("the index found this boat")
+  )
+  account.names_of(db, liaison_ids)
 }
