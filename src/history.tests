@@ -1,10 +1,12 @@
 import calls { Edit, Seen }
 import test_tabs { css }
-import server/scenarios
+import server/scenarios { TestClient }
 import ../share/disclosure { Limits }
+import ../share/names { Name }
 import ./harbor { Harbor, add_boat, boat_details, nearly_there, record_answer, standing }
 import ./main { play }
 import ./answers
+import ./areas
 import ./limits
 import ./boats
 
@@ -61,6 +63,22 @@ test "a colleague's entry names only the areas where the liaison knows that the 
     ivor = standing(ann, "Ivor").owner_id
     lost = [lead, ann, bo].map(user => user.send(Server.history.answers_of(ivor))[0].news.lost)
     expect lost.map(names => names.join(", ")) == ["Clyde, Minch", "Clyde, Minch", "Minch"]
+  })
+}
+
+fn rename_area(lead: TestClient, id: Text, name: Name) {
+  _ = lead.send(Server.areas.rename(id, Edit.of(lead.send(Server.reports.one(id)).name, name)))
+}
+
+test "an area that takes another's name doesn't open that one's entries to a liaison" {
+  play(() => {
+    Harbor { lead, ann, bo, minch, clyde } = nearly_there()
+    _ = add_boat(bo, "Dab", "Wyn", [(clyde, 1.0)])
+    record_answer(ann, "Wyn", :agreed)
+    rename_area(lead, minch, "North Minch")
+    rename_area(lead, clyde, "Minch")
+    expect bo.send(Server.history.answers_of(standing(bo, "Wyn").owner_id))[0].news.gained
+      .is_empty()
   })
 }
 
