@@ -1,6 +1,7 @@
 import calls { Edit, Seen }
 import test_tabs { css }
 import server/scenarios { TestClient }
+import ../share/consent { Answer }
 import ../share/disclosure { Limits }
 import ../share/names { Name }
 import ./harbor { Harbor, add_boat, boat_details, nearly_there, record_answer, standing }
@@ -79,6 +80,41 @@ test "an area that takes another's name doesn't open that one's entries to a lia
     rename_area(lead, clyde, "Minch")
     expect bo.send(Server.history.answers_of(standing(bo, "Wyn").owner_id))[0].news.gained
       .is_empty()
+  })
+}
+
+type AreaNumber = Int where 0 <= it < 3
+type AreaName = north | south | east | west
+type Renamings = List<(AreaNumber, AreaName)> where it.size <= 8
+
+// Ann's boat of Ivor's fishes every area, and each of them passes just while he's agreed.
+test "however areas are renamed, a colleague's entry names just those that the liaison knows of" (
+  bo_fishes: [Bool; 3],
+  renamings: Renamings,
+) {
+  set_time_limit(2m)
+  play(() => {
+    Harbor { lead, ann, bo, minch, .. } = Harbor()
+    var area_names = AreaName.all[..3].map(it => Text(it.name))
+    ids = area_names.map(name => lead.send(Server.areas.add(name)))
+    for owner in ["Ivor", "Una", "Wyn"] {
+      _ = add_boat(ann, "Tern", owner, [(ids[0], 9.0), (ids[1], 9.0), (ids[2], 9.0)])
+      record_answer(ann, owner, :agreed)
+    }
+
+    known = [0, 1, 2].filter(at => bo_fishes[at])
+    _ = add_boat(bo, "Skua", "Ivor", [(minch, 1.0)])
+    for at in known { _ = add_boat(bo, "Skua", "Ivor", [(ids[at], 1.0)]) }
+    for answer in [Answer.withdrawn, :agreed] { record_answer(ann, "Ivor", answer) }
+    for (at, name) in renamings {
+      if area_names.has(name.name) { continue }
+      rename_area(lead, ids[at], name.name)
+      area_names[at] = name.name
+    }
+
+    entries = bo.send(Server.history.answers_of(standing(bo, "Ivor").owner_id))
+    expected = known.map(at => area_names[at]).sorted()
+    expect entries[0].news.gained.sorted() == expected and entries[1].news.lost.sorted() == expected
   })
 }
 
