@@ -46,5 +46,5 @@ What's saved:
 - Where no single yes is enough, the app shows one of the smallest groups of undecided owners that would be.
 - A liaison sees who recorded each answer of an owner whom they share with a colleague.
 - Activity keeps a boat's name, owner and catches after the boat is removed, but not its contact details.
-- A liaison is told what an owner's yes would do only in areas where one of their own boats of that owner fishes. The same goes for what an answer did, if someone else recorded it. Such an entry stops naming an area to them once that area is renamed.
+- A liaison is told what an owner's yes would do only in areas where one of their own boats of that owner fishes. The same goes for what an answer did, if someone else recorded it. Such an entry gives them each area's current name, and one that was saved without its areas' ids names none.
 - A lead can change their own name. A liaison keeps the one that they were invited by.

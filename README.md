@@ -50,7 +50,7 @@ Checked on every change, and not proved: that a boat's areas are on the list, an
 Boats, answers and the history are private rows, and src/main.stet lists the functions that can read them. It's proved that:
 - The one which opens a boat does so just for its liaison or a lead.
 - The one which reads an answer does so just for a lead, or a liaison who has one of that owner's boats.
-- The one which opens the history gives a liaison only their own owners' answers. From a colleague's entry it gives no note, and no area but those where the liaison's own boats of that owner fish.
+- The one which opens the history gives a liaison only their own owners' answers. From a colleague's entry it gives no note, and of the areas saved in it, only those where the liaison's own boats of that owner fish, however they've been renamed.
 
 That no reply gives away more is only tested, by playing scenes twice with different secrets (src/access.tests). The secrets are an email address, a colleague's boat, its catch, which owner answered, a shared owner's note, and where a colleague's boat of a shared owner fishes. Entering a boat or recording an answer has to move an area's result, so some of those tests don't let the liaison do that freely, and NOTES.md says what they could work out. For entering boats, one test allows any share, so that no result depends on a catch and no route is let off. It and another send a fixed list of good and bad boats, and compare each reply and refusal.
 

@@ -166,10 +166,12 @@ pub fn open_event(db: State, user: User, stored: Private<Event>) -> Event? {
       and (stored.owner == user.id or shown.note == "")
   }
 
-  // The areas that a colleague's entry names are ones where the liaison's own boat shows the owner.
+  // A colleague's entry names only areas that it changed, and where the liaison's own boat shows
+  // the owner.
   claim if user.role < Role.lead.rank() and stored.owner != user.id and result is some(shown) {
     shown.answer_of is some(id)
-      and every name in shown.gained + shown.lost { is_known_area(db, user, id, name) }
+      and are_known_among(records.inside(stored).gained_ids, shown.gained, db, user, id)
+      and are_known_among(records.inside(stored).lost_ids, shown.lost, db, user, id)
   }
 
   event = try stored.read(private_rows.read_as(stored.owner))
@@ -178,24 +180,38 @@ pub fn open_event(db: State, user: User, stored: Private<Event>) -> Event? {
   if not looks_after(db, user, owner_id) { return none }
   if stored.owner == user.id { return event }
 
-  known = Set.of(areas_fished_by(db, user, owner_id))
+  known = areas_fished_by(db, user, owner_id)
+  gained_ids = event.gained_ids.filter(id => known.has(id))
+  lost_ids = event.lost_ids.filter(id => known.has(id))
   Event {
     ..event,
     note: "",
-    gained: event.gained.filter(name => known.has(name)),
-    lost: event.lost.filter(name => known.has(name)),
+    gained: db.area_names(gained_ids),
+    lost: db.area_names(lost_ids),
+    gained_ids,
+    lost_ids,
   }
 }
 
-spec fn is_known_area(db: State, user: User, owner_id: Text, name: Text) -> Bool {
-  any id: Text {
-    db.areas.row(id)?.name == name and may_open_boat_in(db, user, id, owner_id)
+spec fn are_known_among(
+  area_ids: [Text],
+  area_names: [Text],
+  db: State,
+  user: User,
+  owner_id: Text,
+) -> Bool {
+  every name in area_names {
+    any id in area_ids {
+      db.areas.row(id)?.name == name and may_open_boat_in(db, user, id, owner_id)
+    }
   }
 }
 
-// Returns the names of the areas where a liaison's own boats of this owner fish.
-fn areas_fished_by(db: State, user: User, owner_id: Str) -> List<Text> {
-  claim every name in result { is_known_area(db, user, owner_id, name) }
+// Returns the ids of the areas where a liaison's own boats of this owner fish.
+fn areas_fished_by(db: State, user: User, owner_id: Str) -> Set<Text> {
+  claim every id: Text {
+    if result.has(id) { may_open_boat_in(db, user, id, owner_id) }
+  }
 
   rows = db.boats.all_with_key(it => it.liaison_and_owner, (user.id, owner_id)).values()
   own = rows.filter_map(stored => open_boat(user, stored))
@@ -209,5 +225,5 @@ fn areas_fished_by(db: State, user: User, owner_id: Str) -> List<Text> {
 
   area_ids = own.flat_map(record => record.catches.keys())
   prove every id in area_ids { may_open_boat_in(db, user, id, owner_id) }
-  area_ids.map(id => Text(db.area_name(id)))
+  Set.of(area_ids)
 }

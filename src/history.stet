@@ -45,25 +45,32 @@ pub fn record(
 ) -> News {
   passed = reports.passing_areas(db)
   make_change(edit db)
-  News { gained, lost } = news_since(passed, db)
+  passing = reports.passing_areas(db)
+  (gained_ids, lost_ids) = (all_but(passing, passed), all_but(passed, passing))
+  (gained, lost) = (db.area_names(gained_ids), db.area_names(lost_ids))
   answer_of: Text? = if subject is :answer(owner_id, _) { owner_id } else { none }
-  event = Event { at: tx.now, summary, note, answer_of, gained, lost, subject }
+  event = Event {
+    at: tx.now,
+    summary,
+    note,
+    answer_of,
+    gained,
+    lost,
+    subject,
+    gained_ids,
+    lost_ids,
+  }
+
   db.events.insert(tx.new_id(), Private(tx.user_id, event))
   News { gained, lost }
 }
 
-// `passed` has the ids of the areas that passed before.
-fn news_since(passed: [Text], db: State) -> News {
-  passing = reports.passing_areas(db)
-  (before, after) = (Set.of(passed), Set.of(passing))
-  var news = News { gained: [], lost: [] }
-  for id in passing {
-    if not before.has(id) { news.gained.push(db.area_name(id)) }
+fn all_but(ids: [Text], others: [Text]) -> List<Text> {
+  left_out = Set.of(others)
+  var kept = List<Text>()
+  for id in ids {
+    if not left_out.has(id) { kept.push(id) }
   }
 
-  for id in passed {
-    if not after.has(id) { news.lost.push(db.area_name(id)) }
-  }
-
-  news
+  kept
 }

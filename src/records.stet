@@ -101,6 +101,11 @@ pub data Event {
   gained: List<Text>,        // The names of the areas that began to pass.
   lost: List<Text>,          // The names of those that stopped.
   subject: Subject? = none,  // Only entries from before this field was added have none.
+
+  // The same areas by id, since a name can pass to another. Older entries have none of these
+  // either.
+  gained_ids: List<Text> = [],
+  lost_ids: List<Text> = [],
 }
 
 pub data EventIndexes { answer_of: store.Index<Text> }

@@ -198,3 +198,12 @@ pub fn State.owner_name(self, id: Str) -> Name {
 pub fn State.area_name(self, id: Str) -> Name {
   @areas.get(id)?.name else panic("a boat's areas are on the list")
 }
+
+pub fn State.area_names(self, ids: [Text]) -> List<Text> {
+  claim result.size == ids.size
+  claim every i in 0..ids.size { @areas.row(ids[i])?.name == result[i] }
+
+  var found = List<Text>()
+  for id in ids { found.push(@area_name(id)) }
+  found
+}
