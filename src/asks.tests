@@ -1,6 +1,6 @@
 import test_tabs { BrowserTab, css }
-import server/scenarios
-import ./harbor { Harbor, add_boat, nearly_there, record_answer }
+import server/scenarios { becomes_true }
+import ./harbor { Harbor, add_boat, nearly_there, record_answer, standing }
 import ./main { play }
 
 with scenarios
@@ -62,5 +62,19 @@ test "an owner who would only spoil an area isn't listed, and their page warns o
     tab.click("Owners")
     tab.click("Giant")
     expect tab.texts(css(".effects dt, .effects a")) == ["Would spoil", "Minch"]
+  })
+}
+
+test "an answer that's being recorded stays when a colleague's takes its owner off the list"
+    with test_tabs {
+  play(() => {
+    Harbor { ann, bo, .. } = nearly_there()
+    tab = ann.open_tab("/ask")
+    tab.click("Record an answer for Wyn")
+    tab.click("They decline")
+    record_answer(bo, "Yves", :agreed)
+    expect becomes_true(15s, () => tab.count(css(".asks h2")) == 0)
+    tab.click("Record")
+    expect standing(ann, "Wyn").answer is :declined
   })
 }
