@@ -78,3 +78,35 @@ test "an answer that's being recorded stays when a colleague's takes its owner o
     expect standing(ann, "Wyn").answer is :declined
   })
 }
+
+test "a yes from the list doesn't undo a refusal that's recorded meanwhile, until it's been seen"
+    with test_tabs {
+  play(() => {
+    Harbor { lead, ann, .. } = nearly_there()
+    tab = ann.open_tab("/ask")
+    tab.click("Record an answer for Wyn")
+    tab.click("They agree to take part")
+    record_answer(lead, "Wyn", :declined)
+    expect becomes_true(15s, () => tab.has_text(css("dialog"), "They're down as declined."))
+    tab.click("Record")
+    expect standing(lead, "Wyn").answer is :declined
+
+    tab.click("They agree to take part")
+    tab.click("Record")
+    expect tab.has_text(css("dialog"), "changed")
+    tab.click("Record")
+    expect standing(lead, "Wyn").answer is :agreed and tab.count(css("dialog[open]")) == 0
+  })
+}
+
+test "what was entered for one owner isn't offered for the next" with test_tabs {
+  play(() => {
+    tab = nearly_there().lead.open_tab("/ask")
+    tab.click("Record an answer for Wyn")
+    tab.click("They agree to take part")
+    tab.type("Note (optional)", "On the quay")
+    if each(true, false) { tab.click("Cancel") } else { tab.reload() }
+    tab.click("Record an answer for Yves")
+    expect not tab.is_checked("They agree to take part") and tab.value("Note (optional)") == ""
+  })
+}

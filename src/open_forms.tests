@@ -10,7 +10,6 @@ import ./harbor { Harbor, add_boat, nearly_there, record_answer, standing }
 import ./history
 import ./limits
 import ./main { play }
-import ./owners
 
 // Each of these is about Wyn or her boat.
 type Form = answer_from_list | answer_from_page | boat | owners_name | merge

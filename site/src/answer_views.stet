@@ -17,29 +17,28 @@ pub view AnswerBadge(answer: Answer) {
   </span>
 }
 
-pub view RecordButton(standing: Standing, ...button) {
-  live decision = calls.deciding_on(standing)
-  var is_open = false
+pub view RecordButton(name: Str, ...button) {
+  <button aria-label="Record an answer for {name}" ...>"Record an answer"</button>
+}
 
-  <button aria-label="Record an answer for {standing.name}" on.click={@is_open = true} ...>
-    "Record an answer"
-  </button>
-  if @is_open {
-    <dialog.Dialog aria-label="What did {standing.name} say?" on.close={@is_open = false}>
-      <form
-        on.submit={
-          announce(await Server.answers.record(@decision.seen, form))
-          @is_open = false
-        }
-      >
-        <AnswerFields standing={standing}/>
-        <footer>
-          <button type="button" on.click={@is_open = false}>"Cancel"</button>
-          <button class="primary">"Record"</button>
-        </footer>
-      </form>
-    </dialog.Dialog>
-  }
+// Draw this outside any list, since a colleague's work can remove a row at any moment.
+pub view AnswerDialog(standing: Standing, on.close) {
+  live decision = calls.deciding_on(standing)
+
+  <dialog.Dialog aria-label="What did {standing.name} say?" on.close={on.close()}>
+    <form
+      on.submit={
+        announce(await Server.answers.record(@decision.seen, form))
+        on.close()
+      }
+    >
+      <AnswerFields standing={standing}/>
+      <footer>
+        <button type="button" on.click={on.close()}>"Cancel"</button>
+        <button class="primary">"Record"</button>
+      </footer>
+    </form>
+  </dialog.Dialog>
 }
 
 fn announce(news: News) {

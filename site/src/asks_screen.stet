@@ -1,12 +1,15 @@
 // The call list, with the most useful yes at the top.
 import icons { Icon }
+import ../../src/answers { Standing }
 import ../../src/areas { Area }
 import ../../src/asks { Ask }
-import ./answer_views { RecordButton }
+import ../../src/owners
+import ./answer_views { AnswerDialog, RecordButton }
 import ./layout { Shell }
 
 view AsksScreen() at "/ask" in Shell {
   live worth_asking = await Server.asks.list()
+  var asked: Standing? = none
 
   <title>"Who to ask"</title>
   <hgroup>
@@ -21,11 +24,21 @@ view AsksScreen() at "/ask" in Shell {
     </div>
   }
   <ol class="asks">
-    for ask in @worth_asking key ask.standing.owner_id { <AskCard ask={ask}/> }
+    for ask in @worth_asking key ask.standing.owner_id {
+      <AskCard ask={ask} on.record={@asked = ask.standing}/>
+    }
   </ol>
+  if @asked is some(asked) { <AskedDialog asked={asked} on.close={@asked = none}/> }
 }
 
-view AskCard(ask: Ask) {
+// This has its own query, since the owner may leave the list while it's open.
+view AskedDialog(asked: Standing, on.close) {
+  live latest = Server.owners.one(asked.owner_id)
+
+  <AnswerDialog standing={@latest else asked} on.close={on.close()}/>
+}
+
+view AskCard(ask: Ask, on.record) {
   <li class="card">
     <div>
       <h2><a href="/owners/{ask.standing.owner_id}">{ask.standing.name}</a></h2>
@@ -35,7 +48,7 @@ view AskCard(ask: Ask) {
       }
     </div>
     <Effects ask={ask}/>
-    <RecordButton standing={ask.standing}/>
+    <RecordButton name={ask.standing.name} on.click={on.record()}/>
   </li>
 }
 

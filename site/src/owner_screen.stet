@@ -6,7 +6,7 @@ import ../../src/boats { BoatRow }
 import ../../src/history
 import ../../src/owners
 import ./activity_screen { Timeline }
-import ./answer_views { AnswerBadge, RecordButton }
+import ./answer_views { AnswerBadge, AnswerDialog, RecordButton }
 import ./asks_screen { Effects }
 import ./layout { Shell }
 import ./owner_tools { MergeButton, RenameButton }
@@ -17,6 +17,7 @@ view OwnerScreen(id: Text) at "/owners/{id}" in Shell {
   live their_boats = await Server.boats.owned_by(id)
   live ask = await Server.asks.one(id)
   live answers = await Server.history.answers_of(id)
+  var is_recording = false
 
   <title>{@standing.name}</title>
   <header>
@@ -26,9 +27,12 @@ view OwnerScreen(id: Text) at "/owners/{id}" in Shell {
         <RenameButton standing={@standing}/>
         <MergeButton standing={@standing}/>
       }
-      <RecordButton standing={@standing} class="primary"/>
+      <RecordButton name={@standing.name} class="primary" on.click={@is_recording = true}/>
     </div>
   </header>
+  if @is_recording {
+    <AnswerDialog standing={@standing} on.close={@is_recording = false}/>
+  }
   if @ask is some(ask) {
     <div class="card stack"><h2>"What their yes would do"</h2><Effects ask={ask}/></div>
   }
