@@ -38,3 +38,46 @@ test "confirming one new owner doesn't confirm the next name that's typed" {
     expect team.ann.send(Server.boats.list()).is_empty()
   })
 }
+
+// `owner` is whom a boat would be saved under.
+table Typed    | text: Str     | owner: Str  | is_listed: Bool {
+  exact        | "Ann Ewing"   | "Ann Ewing" | true
+  respelled    | "ann  ewing." | "Ann Ewing" | true
+  run_together | "Anne Wing"   | "Ann Ewing" | true
+  misspelled   | "Ann Ewen"    | "Ann Ewen"  | false
+  stranger     | "Una"         | "Una"       | false
+}
+
+type Step = enter(Typed) | tick
+type Steps = List<Step> where it.size <= 6
+
+test "a boat goes to the listed owner whom the form names, or to one confirmed as new" (
+  first: Typed,
+  steps: Steps,
+) {
+  set_time_limit(2m)
+  play(() => {
+    team = Harbor()
+    tab = form_among(team, ["Ann Ewing"])
+    tab.type("Owner", first.text)
+    var typed = first, is_confirmed = false
+    for step in steps {
+      match step {
+        :enter(next) => {
+          tab.type("Owner", next.text)
+          is_confirmed = is_confirmed and next == typed
+          typed = next
+        }
+        :tick => if not typed.is_listed {
+          tab.click("This is a new owner")
+          is_confirmed = not is_confirmed
+        }
+      }
+    }
+
+    expect tab.has_text(css("form"), "This boat will count as Ann Ewing's") == typed.is_listed
+    tab.click("Save the boat")
+    saved = team.ann.send(Server.boats.list()).map(row => row.owner).join(", ")
+    expect saved == if typed.is_listed or is_confirmed { typed.owner } else { "" }
+  })
+}
