@@ -38,7 +38,7 @@ What's saved:
 - Exactly the minimum, or exactly the largest share, passes. Shares are compared exactly, and shown rounded up to a tenth of a percent, so that one over the limit never looks within it.
 - A catch is 0.1 to 1,000,000 tonnes a year, to one decimal place. A boat has one for each area that it fishes, and at least one.
 - Names and registrations are compared without case, spaces or punctuation. Namesakes need something added, such as their port.
-- A name that isn't on the list of owners has to be confirmed as a new owner.
+- A name that isn't on the list of owners has to be confirmed as a new owner, and again if it's retyped. For one that is, the form says whose the boat will be.
 - A registration is optional. A liaison who enters one that's taken is told so, but not whose it is.
 - An owner is undecided, agreed, declined or withdrawn. Any answer can be set back to undecided, and anyone can agree later.
 - An owner whose last boat goes leaves the list too, unless an answer was ever recorded for them.

@@ -58,10 +58,17 @@ view OwnerFields(edit boat: Draft<Details>) {
     </div>
     <Field label="How to reach them (optional)" value={edit @boat.contact} autocomplete="off"/>
   </div>
-  if @known is some(known)
-      and not @typed.is_blank()
-      and not known.any(name => key_of(name) == key_of(@typed)) {
-    <NewOwnerCheck similar={known.filter(name => names.are_alike(name, @typed))}/>
+  if @known is some(known) and not @typed.is_blank() {
+    typed_key = key_of(@typed)
+    if known.first_where(name => key_of(name) == typed_key) is some(listed) {
+      <p class="muted">
+        "This boat will count as " <strong>{listed}</strong>
+        "'s, from the team's list. If that's someone else, add their port to the name."
+      </p>
+    } else {
+      // The key clears the tick, which was only for the name that it was given to.
+      <NewOwnerCheck key={typed_key} similar={known.filter(name => names.are_alike(name, @typed))}/>
+    }
   }
 }
 
