@@ -9,7 +9,7 @@ import ./main { play }
 with scenarios, test_tabs
 
 // Bo has entered these owners. Returns Ann's form for a new boat, which lacks only its owner.
-fn form_among(team: Harbor, listed: [Str]) -> BrowserTab {
+fn form_among(team: Harbor, listed: [Text]) -> BrowserTab {
   for owner in listed { _ = add_boat(team.bo, "Skua", owner, [(team.minch, 20.0)]) }
   tab = team.ann.open_tab("/boats/new")
   tab.type("Boat's name", "Tern")
@@ -79,5 +79,18 @@ test "a boat goes to the listed owner whom the form names, or to one confirmed a
     tab.click("Save the boat")
     saved = team.ann.send(Server.boats.list()).map(row => row.owner).join(", ")
     expect saved == if typed.is_listed or is_confirmed { typed.owner } else { "" }
+  })
+}
+
+// ## Names that are alike
+
+const surnames: [Str] = ["Abbot", "Baird", "Cowie", "Downie", "Eunson", "Flett", "Geddes", "Hay"]
+
+test "a company that's on the list is suggested, however many others are in fishing" {
+  play(() => {
+    companies = surnames.map(surname => Text("{surname} Fishing Ltd"))
+    tab = form_among(Harbor(), companies + [Text("MacLeod Fishing Ltd")])
+    tab.type("Owner", "MacLeod Fishing Limited")
+    expect tab.has_text(css(".new-owner"), "MacLeod Fishing Ltd")
   })
 }
