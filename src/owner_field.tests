@@ -3,7 +3,7 @@
 import test_tabs { BrowserTab, css }
 import server/scenarios
 import ./boats
-import ./harbor { Harbor, add_boat }
+import ./harbor { Harbor, add_boat, standing }
 import ./main { play }
 
 with scenarios, test_tabs
@@ -92,5 +92,36 @@ test "a company that's on the list is suggested, however many others are in fish
     tab = form_among(Harbor(), companies + [Text("MacLeod Fishing Ltd")])
     tab.type("Owner", "MacLeod Fishing Limited")
     expect tab.has_text(css(".new-owner"), "MacLeod Fishing Ltd")
+  })
+}
+
+table Ending | text: Str {
+  short      | "Fishing Ltd"
+  long       | "Fishing Limited"
+  company    | "Fishing Company"
+}
+
+// Each ending is on the list at least twice, so that only the surname is rare.
+test "the name that shares a rare word comes first, in the boat form and in a merge" (
+  others: [Ending; 2],
+  listed_ending: Ending,
+) {
+  set_time_limit(2m)
+  surname = each("Adair", "Coull", "Youngson")
+  play(() => {
+    team = Harbor()
+    endings = Ending.all[..] + Ending.all + others
+    listed: Text = "{surname} {listed_ending.text}"
+    crowd = List.filled_by(surnames.size, i => Text("{surnames[i]} {endings[i].text}"))
+    tab = form_among(team, crowd + [copy listed])
+    typed: Text = "J. {surname} Fishing Limited"
+    tab.type("Owner", typed)
+    expect tab.has_text(css(".new-owner"), "Could it be {listed} or")
+
+    _ = add_boat(team.ann, "Tern", typed, [(team.minch, 10.0)])
+    office = team.lead.open_tab("/owners/{standing(team.ann, typed).owner_id}")
+    office.click("Merge into another")
+    office.type("Is the same owner as", "i")
+    expect office.texts(css("[role=option]")).first() == listed
   })
 }
