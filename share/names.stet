@@ -12,14 +12,30 @@ pub fn tidied(name: Name) -> Name {
   Name.of(unicode.words(name).join(" ")) else panic("only spaces were removed")
 }
 
-// Whether two names might be one person's. They might if, accents aside, one has a long word that's
-// also in the other.
-pub fn are_alike(first: Str, second: Str) -> Bool {
-  has_word_of(first, second) or has_word_of(second, first)
+// Returns the others that might be the same person's name. They might if, accents aside, one has a
+// long word that's also in the other. The likeliest come first, and a word that many of them share,
+// such as "Fishing", counts for little.
+pub fn alike(name: Str, others: [Text]) -> List<Text> {
+  found =
+    others.map(other => (other, shared_words(name, other))).filter(pair => not pair.1.is_empty())
+  var counts = Map<Text, Int>()
+  for (_, shared) in found {
+    for word in shared { counts.get_or_insert(word, 0) += 1 }
+  }
+
+  found
+    .sorted_by(((_, shared)) => -shared.sum(word => 1.0 / F64(counts[word])))
+    .map(((other, _)) => other)
 }
 
-fn has_word_of(name: Str, other: Str) -> Bool {
-  words_of(other).any(word => word.char_count() >= 4 and text_search.contains(key_of(name), word))
+fn shared_words(first: Str, second: Str) -> List<Text> {
+  Set.of(long_words_in(first, second) + long_words_in(second, first)).into_list()
+}
+
+// Returns the long words of `source` that are in `name`.
+fn long_words_in(name: Str, source: Str) -> List<Text> {
+  name_key = key_of(name)
+  words_of(source).filter(word => word.char_count() >= 4 and text_search.contains(name_key, word))
 }
 
 fn words_of(name: Str) -> List<Text> {
@@ -37,4 +53,5 @@ expect key_of(" Seán  O'Neill ") == key_of("SEA\u{301}N O’NEILL")
 expect key_of("OB 12") == key_of("ob-12")
 expect key_of("Area 6a") != key_of("Area 6b")
 expect Name.of(" … ") is none
-expect are_alike("I. Mac Léod", "Ivor MacLeod") and not are_alike("Tern Ltd", "Skua Ltd")
+expect alike("I. Mac Léod", ["Ivor MacLeod"]) == ["Ivor MacLeod"]
+expect alike("Tern Ltd", ["Skua Ltd"]).is_empty()

@@ -67,7 +67,7 @@ view OwnerFields(edit boat: Draft<Details>) {
       </p>
     } else {
       // The key clears the tick, which was only for the name that it was given to.
-      <NewOwnerCheck key={typed_key} similar={known.filter(name => names.are_alike(name, @typed))}/>
+      <NewOwnerCheck key={typed_key} similar={names.alike(@typed, known)}/>
     }
   }
 }

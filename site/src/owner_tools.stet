@@ -7,7 +7,7 @@ import widgets/combobox { SearchableSelect }
 import widgets/dialog
 import ../../share/names
 import ../../src/answers { Standing }
-import ../../src/owners
+import ../../src/owners { OwnerRow }
 import ./layout { Field }
 
 pub view RenameButton(standing: Standing) {
@@ -70,14 +70,13 @@ pub view MergeButton(standing: Standing) {
   }
 }
 
-// Offers the names that are most alike first.
 view OtherOwnerField(standing: Standing) {
   var search = ""
   live everyone = Server.owners.list()
-  live options = @everyone.map(
+  live others = @everyone.map(rows => likeliest_first(standing, rows))
+  live options = @others.map(
     rows => rows
-      .filter(row => row.id != standing.owner_id and text_search.contains(row.name, @search))
-      .sorted_by(row => not names.are_alike(row.name, standing.name))
+      .filter(row => text_search.contains(row.name, @search))
       .map(row => combobox.Option { value: row.id, label: row.name })
   )
 
@@ -93,4 +92,11 @@ view OtherOwnerField(standing: Standing) {
       />
     </div>
   </div>
+}
+
+// Returns the other owners, starting with those whose names are most like this one's.
+fn likeliest_first(standing: Standing, rows: [OwnerRow]) -> List<OwnerRow> {
+  others = rows.filter(row => row.id != standing.owner_id)
+  similar = names.alike(standing.name, others.map(row => row.name))
+  others.sorted_by(row => similar.find(row.name) else similar.size)
 }
