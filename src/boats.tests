@@ -179,3 +179,16 @@ test "only the lead hands a boat over, as they saw it, to someone who is on the 
       and e.code == "changed_elsewhere"
   })
 }
+
+test "the lead can tell two liaisons of one name apart when handing a boat over" with test_tabs {
+  play(() => {
+    Harbor { lead, ann, minch, .. } = Harbor()
+    _ = add_boat(ann, "Tern", "Ivor", [(minch, 10.0)])
+    lead.send(Server.people.invite("Bo", "other@example.com", :liaison))
+    tab = lead.open_tab("/boats")
+    tab.click("Select Tern")
+    tab.click("Hand over ticked boats")
+    labels = tab.texts(css("dialog option"))
+    expect Set.of(labels).size == labels.size
+  })
+}
