@@ -192,3 +192,28 @@ test "the lead can tell two liaisons of one name apart when handing a boat over"
     expect Set.of(labels).size == labels.size
   })
 }
+
+test "whatever the team are called, a boat goes to the one whose address is picked" with test_tabs {
+  set_time_limit(2m)
+  given_names: [Str] = ["Lead", "Bo", "Cy"]
+  (cys_name, dis_name) = (each(given_names), each(given_names))
+  (picked, passed_over) = each(("cy", "di"), ("di", "cy"))
+  play(() => {
+    Harbor { lead, ann, minch, .. } = Harbor()
+    _ = add_boat(ann, "Tern", "Ivor", [(minch, 10.0)])
+    lead.send(Server.people.invite(cys_name, "cy@example.com", :liaison))
+    lead.send(Server.people.invite(dis_name, "di@example.com", :liaison))
+    tab = lead.open_tab("/boats")
+    tab.click("Select Tern")
+    tab.click("Hand over ticked boats")
+    labels = tab.texts(css("dialog option")).filter(it => it.contains("{picked}@example.com"))
+    expect labels.size == 1
+    tab.type("New liaison", labels[0])
+    tab.click("Hand over")
+
+    // An invitation can be withdrawn just when that person has no boats.
+    lead.send(Server.people.withdraw(id_of(lead, passed_over)))
+    expect lead.send(Server.people.withdraw(id_of(lead, picked))) fails e
+      and e.message.contains("given boats")
+  })
+}
