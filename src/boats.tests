@@ -152,7 +152,7 @@ test "a boat that's handed over closes to its old liaison, as does its owner's a
     tab = lead.open_tab("/boats")
     tab.click("Select Tern")
     tab.click("Hand over ticked boats")
-    tab.type("New liaison", "Bo")
+    tab.type("New liaison", "Bo (bo@example.com)")
     tab.click("Hand over")
     expect bo.send(Server.boats.list()).map(row => row.name) == ["Tern"]
     expect ann.send(Server.boats.list()).map(row => row.name) == ["Auk"]

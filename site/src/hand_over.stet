@@ -25,7 +25,7 @@ pub view HandOverDialog(chosen: List<BoatRow>, on.close) {
         <select name="liaison_id" required>
           <option value="">"Choose…"</option>
           for person in @team else [] if not person.is_disabled {
-            <option value={person.id}>{person.name}</option>
+            <option value={person.id}>"{person.name} ({person.email})"</option>
           }
         </select>
       </label>
