@@ -22,7 +22,7 @@ The proofs are about calls that return, and take Stet's store on trust.
 ### Reports
 These are proved of what the server replies, against the saved boats, answers and limits. src/on_record.stet says what those mean, and src/report_claims.stet what a true report is.
 - An area passes exactly when both limits are met. Each owner who has agreed counts once, with their boats' catches added together, and nobody else counts. So a withdrawal counts at once, in every area, and no area passes on one owner alone.
-- The number of owners, and whether one of them dominates, are right. The overview has every area.
+- The number of owners, and whether one of them dominates, are right. The overview has every area, and each area and owner is given under their own name.
 - An owner is shown as enough to fix an area exactly when they're undecided, it fails, and it would pass with their yes. A report leaves out no such owner, if the user may open a boat of theirs that fishes there.
 - A listed owner carries a warning exactly when they're undecided and their yes would make a passing area fail.
 - "It takes N yeses" is the fewest that would do, and "no group can fix this" is true. The group that's worked out would make the area pass, and an owner who's shown as helping is in a smallest such group.

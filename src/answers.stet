@@ -17,13 +17,15 @@ pub type Note = Text where it.char_count() <= 500, "Keep the note to 500 charact
 // if that has come back to what it was.
 pub data Standing { owner_id: Text, name: Name, answer: Answer, revision: Int }
 
+pub spec fn Standing.is_on_record(self, db: State) -> Bool {
+  db.owners.row(@owner_id)?.name == @name
+    and @answer == on_record.answer(db, @owner_id)
+    and @revision == on_record.revision(db, @owner_id)
+}
+
 // Fails unless the user looks after this owner.
 pub fn standing_of(db: State, user: User, owner_id: Str) -> Standing {
-  claim if succeeds {
-    result.owner_id == owner_id and result.answer == on_record.answer(db, owner_id)
-  }
-
-  claim if succeeds { result.revision == on_record.revision(db, owner_id) }
+  claim if succeeds { result.owner_id == owner_id and result.is_on_record(db) }
 
   reply = access.latest_reply(db, user, owner_id)
   Standing {

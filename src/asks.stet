@@ -5,7 +5,7 @@ import ./answers { Standing }
 import ./areas { Area }
 import ./boats { BoatRow }
 import ./on_record
-import ./reports { is_true_effect }
+import ./reports { Effect, is_true_effect }
 import ./state { State }
 
 // An owner, with the areas that their yes would fix, help to fix, or make fail.
@@ -19,9 +19,14 @@ pub data Ask {
 
 spec fn Ask.is_true(self, db: State) -> Bool {
   id = @standing.owner_id
-  (every area in @fixes { is_true_effect(:fixes, db, area.id, id) })
-    and (every area in @helps { is_true_effect(:helps, db, area.id, id) })
-    and every area in @spoils { is_true_effect(:spoils, db, area.id, id) }
+  @standing.is_on_record(db)
+    and (every area in @fixes { would_do(:fixes, area, db, id) })
+    and (every area in @helps { would_do(:helps, area, db, id) })
+    and every area in @spoils { would_do(:spoils, area, db, id) }
+}
+
+spec fn would_do(effect: Effect, area: Area, db: State, owner_id: Text) -> Bool {
+  db.areas.row(area.id)?.name == area.name and is_true_effect(effect, db, area.id, owner_id)
 }
 
 spec fn are_true(by_owner: Map<Text, Ask>, db: State) -> Bool {

@@ -36,13 +36,17 @@ pub spec fn is_true_effect(effect: Effect, db: State, area_id: Text, owner_id: T
     }
 }
 
-// Whether all that it says of the area and its owners' answers is true. Who is listed is claimed
-// apart.
+// Whether all that it says of the area and its owners, names included, is true. Who is listed is
+// claimed apart.
 pub spec fn Report.is_true(self, db: State) -> Bool {
-  @has_true_verdict(db) and is_true_outlook(@outlook, db, @id) and every owner in @owners {
-    owner.standing.answer == on_record.answer(db, owner.standing.owner_id)
-      and is_true_effect(owner.effect, db, @id, owner.standing.owner_id)
-  }
+  has_own_name = db.areas.row(@id)?.name == @name
+  has_own_name
+    and @has_true_verdict(db)
+    and is_true_outlook(@outlook, db, @id)
+    and every owner in @owners {
+      owner.standing.is_on_record(db)
+        and is_true_effect(owner.effect, db, @id, owner.standing.owner_id)
+    }
 }
 
 spec fn Report.lists(self, owner_id: Text) -> Bool {

@@ -154,7 +154,7 @@ fn listed_owners(
 
   claim if succeeds {
     every owner in result {
-      owner.standing.answer == on_record.answer(db, owner.standing.owner_id)
+      owner.standing.is_on_record(db)
         and owner.effect == effect_of(owner.standing.owner_id, area, group)
     }
   }
