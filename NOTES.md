@@ -1,10 +1,16 @@
 # Notes
 
 ## Open questions
+The first two need an answer before a real study relies on this.
+- **Should any liaison be able to change any owner's answer?** Here, entering a boat for an owner is enough to see and record their answer. So a liaison can make up a boat for a colleague's owner, turn a withdrawal into a yes, and remove the boat, after which an area can pass on that owner's catch. Each step shows under Activity, but nothing stops it. The alternative is for the lead to approve a liaison's first boat of an owner who is already listed.
+- **How much may a liaison learn from an area's result?** They see whether each limit is met, how many owners take part, how many more yeses it needs, whether one withdrawal could fail it, and which colleague has an owner worth asking. They see no totals or shares. But by editing a made-up boat some 25 times and watching the result, they can work out an area's exact total, which is one owner's catch if nobody else takes part. Recording an answer tells them which areas it changed, even those where only a colleague's boat of that owner fishes. Each such change shows under Activity. The alternative is to show liaisons only results that the lead has released.
 - **May liaisons see every owner's name?** Here they may, but not the boats or answers of a colleague's owners. An owner who has boats in two ports would otherwise be entered twice and counted twice, and an area could pass when it shouldn't.
-- **How much may a liaison learn from an area's result?** They see whether each limit is met, how many owners take part, how many more yeses it needs, whether one withdrawal could fail it, and which colleague has an owner worth asking. They see no totals or shares. A liaison who kept changing their own figures and watching the result could still estimate other catches, and one who enters a boat for an owner can then see and record that owner's answer. Recording an answer moves the count in every area where that owner fishes, so it shows where a colleague's boat of theirs does. The lead can see each such change under Activity.
 - **Is a share measured against those who take part, or the whole fleet?** Against those who take part, since theirs are the figures that get published. So a large owner's yes can make a passing area fail, and the app warns of that.
 - **Does an owner answer once, or for each boat or area?** Once, for all their boats, including any that are entered later.
+- **Should a merged owner's earlier answers and notes follow them?** Here they stay under Activity alone, so the liaison who wrote a note can no longer read it. Moving them would also show each owner's liaisons who recorded the other's answers.
+- **Should disabling a lead end the invitations that they sent?** Here it doesn't, so someone they invited as a lead can still accept. Whoever disables them has to delete those under Team.
+- **May two people on the team have the same name?** Here they may. A hand-over shows their addresses, but Activity shows names alone, and a lead can take any name.
+- **Does punctuation between digits matter in an area's name?** Here it doesn't, so "Area 12-1" is refused once "Area 121" is listed.
 
 ## Rules that always hold
 Who may see and do what:
@@ -31,7 +37,7 @@ What's saved:
 - An answer changes only when someone records a new one. It's never dropped, and its owner stays on the list, unless they're merged.
 - Two owners can be merged only when they have the same answer, so a merge never gives or takes away consent.
 - Every change to a boat, an answer or the limits is recorded with who made it, when and what it was about, and that record is never altered.
-- Nobody overwrites a change that they haven't seen.
+- Nobody overwrites a change to a boat, an owner, an answer, an area or the limits that they haven't seen.
 
 ## Other rules
 - The limits start at 3 owners and 50%. The minimum can be 2 to 1,000 owners, and the share a whole number from 1% to 100%.
@@ -47,4 +53,7 @@ What's saved:
 - A liaison sees who recorded each answer of an owner whom they share with a colleague.
 - Activity keeps a boat's name, owner and catches after the boat is removed, but not its contact details.
 - A liaison is told what an owner's yes would do only in areas where one of their own boats of that owner fishes. The same goes for what an answer did, if someone else recorded it. Such an entry gives them each area's current name, and one that was saved without its areas' ids names none.
+- Activity leaves out changes to the list of areas and to accounts.
+- Inviting someone again before they've accepted replaces their name and role.
+- Nothing limits how many boats or areas there are, and each change to a boat, an answer or the limits works out every area again.
 - A lead can change their own name. A liaison keeps the one that they were invited by.

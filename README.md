@@ -3,7 +3,7 @@
 A fisheries team's recruiting list for a logbook study. An area's catches can be published only when enough separate owners take part and none of them dominates. The app shows which areas pass, and whose yes would fix the rest.
 
 - **Port liaisons** enter boats, owners and rough yearly catches, work down a list of who to ask, and record who agrees or withdraws. They can open only their own boats.
-- **The study lead** sets the two limits, opens every record, tries out what-ifs, merges an owner who was entered twice, hands boats over, and sees each change that the team has made.
+- **The study lead** sets the two limits, opens every record, tries out what-ifs, merges an owner who was entered twice, hands boats over, and sees each change to a boat, an answer or the limits.
 
 NOTES.md has the rules, and the questions that are still open.
 
@@ -52,10 +52,10 @@ Boats, answers and the history are private rows, and src/main.stet lists the fun
 - The one which reads an answer does so just for a lead, or a liaison who has one of that owner's boats.
 - The one which opens the history gives a liaison only their own owners' answers. From a colleague's entry it gives no note, and of the areas saved in it, only those where the liaison's own boats of that owner fish, however they've been renamed.
 
-That no reply gives away more is only tested, by playing scenes twice with different secrets (src/access.tests). The secrets are an email address, a colleague's boat, its catch, which owner answered, a shared owner's note, and where a colleague's boat of a shared owner fishes. Entering a boat or recording an answer has to move an area's result, so some of those tests don't let the liaison do that freely, and NOTES.md says what they could work out. For entering boats, one test allows any share, so that no result depends on a catch and no route is let off. It and another send a fixed list of good and bad boats, and compare each reply and refusal.
+A liaison who enters a boat for an owner has one of their boats, so nothing here keeps an answer from one who makes a boat up. The reports read every boat and answer, whoever asks. That no reply gives away more is only tested, by playing scenes twice with different secrets (src/access.tests). The secrets are an email address, a colleague's boat, its catch, which owner answered, a shared owner's note, and where a colleague's boat of a shared owner fishes. Entering a boat or recording an answer has to move an area's result, so some of those tests don't let the liaison do that freely, and NOTES.md says what they could work out. For entering boats, one test allows any share, so that no result depends on a catch and no route is let off. It and another send a fixed list of good and bad boats, and compare each reply and refusal.
 
 ### Everything else
-src/whole_study.tests compares the whole server with a plain model, over generated work. Matching names, accounts, the screens, and what happens with races, lost replies and crashes are tested by scenes.
+src/whole_study.tests compares the whole server with a plain model, over generated work. Matching names, accounts, the screens, and what happens with races, lost replies and crashes are tested by scenes. test/ has scripts that run the built server with 2,000 boats, and that time it on lopsided data, such as a boat with 10,000 areas.
 
 ## The code
 
