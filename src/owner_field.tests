@@ -65,7 +65,7 @@ test "a boat goes to the listed owner whom the form names, or to one confirmed a
       match step {
         :enter(next) => {
           tab.type("Owner", next.text)
-          is_confirmed = is_confirmed and next == typed
+          is_confirmed = false  // Even the same name goes through others, a key at a time.
           typed = next
         }
         :tick => if not typed.is_listed {
@@ -102,11 +102,9 @@ table Ending | text: Str {
 }
 
 // Each ending is on the list at least twice, so that only the surname is rare.
-test "the name that shares a rare word comes first, in the boat form and in a merge" (
-  others: [Ending; 2],
-  listed_ending: Ending,
-) {
+test "the name that shares a rare word comes first, in the boat form and in a merge" {
   set_time_limit(2m)
+  (others, listed_ending) = ([each(Ending.all), each(Ending.all)], each(Ending.all))
   surname = each("Adair", "Coull", "Youngson")
   play(() => {
     team = Harbor()
