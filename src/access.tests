@@ -9,7 +9,7 @@ import ./answers
 import ./areas
 import ./asks
 import ./boats { Details }
-import ./harbor { Harbor, add_boat, boat_details, record_answer, standing }
+import ./harbor { Harbor, add_boat, boat_details, record_answer, remove_boat, standing }
 import ./history
 import ./limits
 import ./main { play }
@@ -139,10 +139,6 @@ fn enter_every_kind_of_boat(bo: TestClient, area_id: Text, colleagues_boat: Text
   }
 
   remove_boat(bo, id)
-}
-
-fn remove_boat(user: TestClient, id: Text) {
-  user.send(Server.boats.remove(Seen.of(user.send(Server.boats.one(id)))))
 }
 
 fn registered_boat(area_id: Text, tonnes: YearlyCatch) -> Details {

@@ -42,6 +42,10 @@ pub fn add_boat(
   liaison.send(Server.boats.add(boat_details(name, owner, catches), true))
 }
 
+pub fn remove_boat(user: TestClient, id: Text) {
+  user.send(Server.boats.remove(Seen.of(user.send(Server.boats.one(id)))))
+}
+
 pub fn standing(user: TestClient, owner: Str) -> Standing {
   rows = user.send(Server.owners.list())
   row = rows.first_where(it => it.name == owner) else panic("that owner isn't listed")
@@ -65,5 +69,16 @@ pub fn nearly_there() -> Harbor {
   _ = add_boat(bo, "Shag", "Yves", [(minch, 50.0)])
   _ = add_boat(bo, "Loon", "Zoe", [(minch, 9.0)])
   for owner in ["Ivor", "Una"] { record_answer(lead, owner, :agreed) }
+  team
+}
+
+// Ann has one boat each for Ivor, Wyn and Una, with 10 t in the Minch. All three have agreed.
+pub fn just_passing() -> Harbor {
+  team = Harbor()
+  for (name, owner) in [("Tern", "Ivor"), ("Gull", "Wyn"), ("Auk", "Una")] {
+    _ = add_boat(team.ann, name, owner, [(team.minch, 10.0)])
+    record_answer(team.ann, owner, :agreed)
+  }
+
   team
 }
