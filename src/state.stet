@@ -81,6 +81,20 @@ pub State is saved_state.Stored {
       tx.keeps_rule("a liaison records only their own owners' answers", is_lead or only_own_owners)
     proved require kept_replies
 
+    // Otherwise a liaison could meet the last rule by making up a boat.
+    gains_no_listed_owner = boats.all_changes(before.boats, (_, _, new_row) => {
+      owner_id = opened(new_row else return true).owner_id
+      before.has_boat_of(tx.user_id, owner_id)
+        or not before.owners.has(owner_id)
+        or not after.has_boat_of(tx.user_id, owner_id)
+    })
+
+    kept_apart = tx.keeps_rule(
+      "only the lead gives a liaison an owner who is already listed",
+      is_lead or gains_no_listed_owner,
+    )
+    proved require kept_apart
+
     only_added_to = events.all_old_rows(before.events, _ => false)
       and events.all_new_values(before.events, stored => stored.owner, id => id == tx.user_id)
     kept_events =

@@ -123,6 +123,19 @@ test "a liaison records only their own owners' answers" {
   expect broken == "a liaison records only their own owners' answers"
 }
 
+test "only the lead gives a liaison an owner who is already listed" {
+  rule = "only the lead gives a liaison an owner who is already listed"
+  expect rule_against("bo", :boat("skua"), db => db.boats.put("skua", boat_of("bo"))) == rule
+  expect rule_against("ann", about_tern, before: answered(none), db => {
+    db.boats.put("tern", boat_of("ann", owner_id: "una"))
+  }) == rule
+
+  expect rule_against("bo", :boat("skua"), db => {
+    db.owners.put("zoe", Listing { name: "Zoe" })
+    db.boats.put("skua", boat_of("bo", owner_id: "zoe"))
+  }) is none
+}
+
 test "the history is only added to, and in one's own name" {
   expect who_may(db => db.events.remove("first")).is_empty()
   expect who_may(db => db.events.put("first", event_by("ann", "Nothing happened"))).is_empty()
@@ -253,7 +266,8 @@ test "a merge never gives or takes away consent" {
 }
 
 test "a liaison can't merge even their own owners" {
-  before = answered(:declined, :declined)
+  var before = answered(:declined, :declined)
+  before.boats.insert("auk", boat_of("ann", owner_id: "una"))
   expect rule_against("ann", :merge("ivor", "una"), merge_ivor_into_una, before: before)
     == "only the lead merges owners, and only if they have the same answer"
 }
