@@ -77,10 +77,11 @@ pub fn boats_owned_by(db: State, user: User, owner_id: Str) -> List<OpenBoat> {
 }
 
 // ## Owners
-// Whoever may see an owner's answer may also record one.
+// A liaison looks after an owner through a confirmed boat. Whoever may see an owner's answer may
+// also record one.
 
-fn looks_after(db: State, user: User, owner_id: Str) -> Bool {
-  db.owners.has(owner_id) and (is_lead(user.role) or db.has_boat_of(user.id, owner_id))
+pub fn looks_after(db: State, user: User, owner_id: Str) -> Bool {
+  db.owners.has(owner_id) and (is_lead(user.role) or db.has_confirmed_boat_of(user.id, owner_id))
 }
 
 pub fn owner_ids(db: State, user: User) -> List<Text> {
@@ -88,7 +89,7 @@ pub fn owner_ids(db: State, user: User) -> List<Text> {
 }
 
 pub fn latest_reply(db: State, user: User, owner_id: Str) -> Reply? {
-  spec may_see = user.role >= Role.lead.rank() or db.has_boat_of(user.id, owner_id)
+  spec may_see = user.role >= Role.lead.rank() or db.has_confirmed_boat_of(user.id, owner_id)
   claim succeeds == (may_see and db.owners.has(owner_id))
   claim if succeeds {
     result == db.replies.row(owner_id).map(stored => records.inside(stored))
@@ -107,49 +108,58 @@ pub fn latest_reply(db: State, user: User, owner_id: Str) -> Reply? {
 // A liaison could subtract their own boats from a total, and be left with a colleague's.
 pub fn sees_shares(user: User) -> Bool { is_lead(user.role) }
 
-// Returns each owner's catch in an area, from just the boats that the user may open.
+// Returns the catch of each owner whom the user looks after in an area, from just the boats that
+// they may open. One that waits adds to a catch, but doesn't put its owner here.
 pub fn catches_in(db: State, user: User, area_id: Str) -> Map<Text, Tonnes> {
-  claim every id: Text { result.has(id) == may_open_boat_in(db, user, area_id, id) }
+  claim every id: Text { result.has(id) == looks_after_in(db, user, area_id, id) }
 
-  var catches = Map<Text, Tonnes>()
+  var catches = Map<Text, Tonnes>(), own = Set<Text>()
   boat_ids = db.boats.all_with_key(it => it.area, area_id).keys()
   for at, boat_id in boat_ids {
     invariant every id: Text {
-      catches.has(id) == any i in 0..at {
-        db.boats.row(boat_ids[i]) is some(stored) and may_open_boat_of(user, stored, area_id, id)
+      own.has(id) == any i in 0..at {
+        db.boats.row(boat_ids[i]) is some(stored) and looks_after_by(user, stored, area_id, id)
       }
     }
 
-    if catch_in(db, user, boat_id, area_id) is some((owner_id, tonnes)) {
+    invariant every id in own { catches.has(id) }
+
+    if catch_in(db, user, boat_id, area_id) is some((owner_id, tonnes, is_waiting)) {
       catches.get_or_insert(owner_id, 0) += tonnes
+      if is_lead(user.role) or not is_waiting { _ = own.add(owner_id) }
     }
   }
 
+  catches.retain((id, _) => own.has(id))
   catches
 }
 
-// Returns a boat's owner and its catch here. This doesn't copy the boat, which may have many areas.
-fn catch_in(db: State, user: User, boat_id: Str, area_id: Str) -> (Text, Tonnes)? {
+// Returns a boat's owner, its catch here and whether it waits. This doesn't copy the boat, which
+// may have many areas.
+fn catch_in(db: State, user: User, boat_id: Str, area_id: Str) -> (Text, Tonnes, Bool)? {
   claim every id: Text {
-    (result is some((owner_id, _)) and owner_id == id)
-      == (db.boats.row(boat_id) is some(stored) and may_open_boat_of(user, stored, area_id, id))
+    (result is some((owner_id, _, is_waiting))
+        and owner_id == id
+        and (is_lead(user.role) or not is_waiting))
+      == (db.boats.row(boat_id) is some(stored) and looks_after_by(user, stored, area_id, id))
   }
 
   try db.boats.read(boat_id, stored => {
     record = try open_boat(user, stored)
-    some((Text(record.owner_id), Tonnes(try record.catches.get(area_id))))
+    some((Text(record.owner_id), Tonnes(try record.catches.get(area_id)), record.is_waiting))
   })
 }
 
-// Whether the user may open a boat of this owner's that fishes in this area.
-pub spec fn may_open_boat_in(db: State, user: User, area_id: Text, owner_id: Text) -> Bool {
+// Whether the user looks after this owner by a boat that fishes in this area.
+pub spec fn looks_after_in(db: State, user: User, area_id: Text, owner_id: Text) -> Bool {
   any id: Text {
-    db.boats.row(id) is some(stored) and may_open_boat_of(user, stored, area_id, owner_id)
+    db.boats.row(id) is some(stored) and looks_after_by(user, stored, area_id, owner_id)
   }
 }
 
-spec fn may_open_boat_of(user: User, stored: Private<Boat>, area_id: Text, owner_id: Text) -> Bool {
-  (stored.owner == user.id or user.role >= Role.lead.rank())
+spec fn looks_after_by(user: User, stored: Private<Boat>, area_id: Text, owner_id: Text) -> Bool {
+  (user.role >= Role.lead.rank()
+      or (stored.owner == user.id and not records.inside(stored).is_waiting))
     and records.inside(stored).owner_id == owner_id
     and records.inside(stored).catches.has(area_id)
 }
@@ -158,11 +168,12 @@ spec fn may_open_boat_of(user: User, stored: Private<Boat>, area_id: Text, owner
 
 // A liaison sees the answers of an owner whom they look after, whoever recorded them. They don't
 // get a colleague's note, which might be about that colleague's boats. Nor are they told what a
-// colleague's entry did to an area, unless a boat of their own shows that the owner fishes there.
+// colleague's entry did to an area, unless a confirmed boat of theirs shows that the owner fishes
+// there.
 pub fn open_event(db: State, user: User, stored: Private<Event>) -> Event? {
   claim if user.role < Role.lead.rank() and result is some(shown) {
     shown.answer_of is some(id)
-      and db.has_boat_of(user.id, id)
+      and db.has_confirmed_boat_of(user.id, id)
       and (stored.owner == user.id or shown.note == "")
   }
 
@@ -202,28 +213,28 @@ spec fn are_known_among(
 ) -> Bool {
   every name in area_names {
     any id in area_ids {
-      db.areas.row(id)?.name == name and may_open_boat_in(db, user, id, owner_id)
+      db.areas.row(id)?.name == name and looks_after_in(db, user, id, owner_id)
     }
   }
 }
 
-// Returns the ids of the areas where a liaison's own boats of this owner fish.
+// Returns the ids of the areas where a liaison's confirmed boats of this owner fish.
 fn areas_fished_by(db: State, user: User, owner_id: Str) -> Set<Text> {
   claim every id: Text {
-    if result.has(id) { may_open_boat_in(db, user, id, owner_id) }
+    if result.has(id) { looks_after_in(db, user, id, owner_id) }
   }
 
-  rows = db.boats.all_with_key(it => it.liaison_and_owner, (user.id, owner_id)).values()
+  rows = db.boats.all_with_key(it => it.confirmed, (user.id, owner_id)).values()
   own = rows.filter_map(stored => open_boat(user, stored))
   prove every record in own {
     any stored in rows { identical(record, records.inside(stored)) }
   }
 
   prove every record in own {
-    every id, _ in record.catches { may_open_boat_in(db, user, id, owner_id) }
+    every id, _ in record.catches { looks_after_in(db, user, id, owner_id) }
   }
 
   area_ids = own.flat_map(record => record.catches.keys())
-  prove every id in area_ids { may_open_boat_in(db, user, id, owner_id) }
+  prove every id in area_ids { looks_after_in(db, user, id, owner_id) }
   Set.of(area_ids)
 }

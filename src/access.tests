@@ -9,12 +9,15 @@ import ./answers
 import ./areas
 import ./asks
 import ./boats { Details }
-import ./harbor { Harbor, add_boat, boat_details, record_answer, remove_boat, standing }
+import ./harbor {
+  Harbor, add_boat, add_confirmed_boat, boat_details, record_answer, remove_boat, standing,
+}
 import ./history
 import ./limits
 import ./main { play }
 import ./people { invited }
 import ./records { YearlyCatch }
+import ./waiting
 
 // This finds each export by itself, and fails if a liaison can see or change what's another's, or
 // use what's only for the lead.
@@ -43,6 +46,11 @@ test "only the lead can tell what a liaison's email address is" with scenarios {
       () => lead.post_call(Server.people.invite("Ann", "ann@example.com", :liaison)),
       () => lead.post_call(Server.people.invite("Ann", "amy@example.com", :liaison)),
     )
+
+    // The test can't make up a confirmation by itself.
+    area_id = lead.send(Server.areas.add("Minch"))
+    for user in [copy lead, copy bo] { _ = add_boat(user, "Tern", "Ivor", [(area_id, 1.0)]) }
+    _ = bo.post_call(Server.waiting.confirm(Seen.of(lead.send(Server.waiting.list())[0])))
   })
 }
 
@@ -52,12 +60,13 @@ fn add_secret_boat(
   first_catch: YearlyCatch,
   second_catch: YearlyCatch,
 ) {
-  Harbor { lead, ann, bo, minch, .. } = Harbor()
+  Harbor { lead, ann, bo, minch, clyde } = Harbor()
   for owner in ["Ivor", "Una", "Wyn"] {
     _ = add_boat(bo, "Skua", owner, [(minch, 20.0)])
     record_answer(lead, owner, :agreed)
   }
 
+  add_confirmed_boat(lead, ann, "Gull", "Ivor", [(clyde, 1.0)])
   tern = Details {
     ..boat_details("Tern", "Ivor", [(minch, first_catch)]),
     port: "Oban",
@@ -78,8 +87,8 @@ test "nothing that a liaison does shows a colleague's boat's name, port or conta
   two_worlds.run(play, worlds => add_secret_boat(edit worlds, 7.0, 7.0))
 }
 
-// A liaison's own boat has to move the area's result, and to show them its owner's answer. So by
-// making boats up they can learn more, as NOTES.md says.
+// A liaison's own boat has to move the area's result, even while it waits. So by making boats up
+// they can learn more, as README.md says.
 const entering_boats: [Str] = ["POST /_calls/boats/add", "POST /_calls/boats/update"]
 
 test "a colleague's catch shows only in how its area stands" with scenarios {
@@ -191,9 +200,9 @@ test "what entering a boat replies tells a liaison nobody's answer" with scenari
 test "a liaison can't tell what a colleague noted about a shared owner" with scenarios {
   set_time_limit(5m)
   two_worlds.run(play, worlds => {
-    Harbor { ann, bo, minch, .. } = Harbor()
+    Harbor { lead, ann, bo, minch, .. } = Harbor()
     _ = add_boat(ann, "Tern", "Ivor", [(minch, 15.0)])
-    _ = add_boat(bo, "Skua", "Ivor", [(minch, 20.0)])
+    add_confirmed_boat(lead, bo, "Skua", "Ivor", [(minch, 20.0)])
     ivor = Seen.of(standing(ann, "Ivor"))
     _ = worlds.secretly_either(
       owner: ann,
@@ -224,8 +233,10 @@ fn place_boats(
 // Bo's own boat of Ivor's fishes the Solway. The Minch and the Clyde each need one more owner.
 fn hide_areas(edit worlds: two_worlds.Worlds, given: [Answer]) {
   Harbor { lead, ann, bo, minch, clyde } = Harbor()
-  _ = add_boat(bo, "Skua", "Ivor", [(lead.send(Server.areas.add("Solway")), 20.0)])
-  _ = add_boat(ann, "Gull", "Una", [(lead.send(Server.areas.add("Forth")), 20.0)])
+  (solway, forth) = (lead.send(Server.areas.add("Solway")), lead.send(Server.areas.add("Forth")))
+  _ = add_boat(bo, "Skua", "Ivor", [(solway, 20.0)])
+  add_confirmed_boat(lead, ann, "Dab", "Ivor", [(solway, 20.0)])
+  _ = add_boat(ann, "Gull", "Una", [(forth, 20.0)])
   for owner in ["Wyn", "Zoe"] {
     _ = add_boat(bo, "Shag", owner, [(minch, 20.0), (clyde, 20.0)])
     record_answer(bo, owner, :agreed)
@@ -270,7 +281,7 @@ fn set_up_users(name: Str) -> Customer {
     staff_only: [
       "/_calls/people/*", "/_calls/limits/set", "/_calls/history/everything",
       "/_calls/areas/rename", "/_calls/areas/remove", "/_calls/boats/hand_over",
-      "/_calls/owners/rename", "/_calls/owners/merge",
+      "/_calls/owners/rename", "/_calls/owners/merge", "/_calls/waiting/*",
     ],
     refused: [(signed_out, "/_calls/account/me")],
     leavers: [(leaver, lead.new_call(Server.people.set_disabled(leaver_id, true)))],

@@ -47,7 +47,8 @@ export mutation record(
   spec id = seen.value.owner_id
   spec earlier = on_record.answer(old db, id)
   spec revision = on_record.revision(old db, id)
-  spec may_record = user.role >= roles.Role.lead.rank() or (old db).has_boat_of(user.id, id)
+  spec may_record =
+    user.role >= roles.Role.lead.rank() or (old db).has_confirmed_boat_of(user.id, id)
   spec is_current = (old db).owners.row(id)?.name == seen.value.name
     and seen.value.answer == earlier
     and seen.value.revision == revision

@@ -1,7 +1,7 @@
 import tasks
 import test_tabs { css }
 import server/scenarios { wait }
-import ./harbor { Harbor, add_boat, record_answer, standing }
+import ./harbor { Harbor, add_boat, add_confirmed_boat, record_answer, standing }
 import ./main { play }
 import ./owners
 import ./boats
@@ -10,10 +10,10 @@ with scenarios
 
 test "a liaison records that an owner agrees, and later withdraws" with test_tabs {
   play(() => {
-    Harbor { ann, bo, minch, clyde, .. } = Harbor()
+    Harbor { lead, ann, bo, minch, clyde } = Harbor()
     _ = add_boat(ann, "Tern", "Ivor", [(minch, 10.0), (clyde, 2.0)])
     _ = add_boat(ann, "Auk", "Ivor", [(minch, 5.0)])
-    _ = add_boat(bo, "Skua", "Ivor", [(minch, 40.0)])
+    add_confirmed_boat(lead, bo, "Skua", "Ivor", [(minch, 40.0)])
     tab = ann.open_tab("/owners")
     expect tab.texts(css("tbody td")) == ["Ivor", "Undecided", "Auk, Tern", "17 t"]
     tab.click("Ivor")
@@ -56,7 +56,8 @@ test "of two liaisons who record different answers at once, just one succeeds" {
   play(() => {
     Harbor { lead, ann, bo, minch, .. } = Harbor()
     (liaisons, given) = ([ann, bo], [Answer.agreed, Answer.declined])
-    for liaison in liaisons { _ = add_boat(liaison, "Tern", "Ivor", [(minch, 10.0)]) }
+    _ = add_boat(ann, "Tern", "Ivor", [(minch, 10.0)])
+    add_confirmed_boat(lead, bo, "Skua", "Ivor", [(minch, 10.0)])
     seen = standing(lead, "Ivor")
     simulate(only: [], () => {
       replies = tasks.map_index(
@@ -117,11 +118,11 @@ test "an answer is recorded once, whatever the network does" with test_tabs {
 
 test "an owner who declined is remembered if their boat is removed and entered again" {
   play(() => {
-    Harbor { ann, minch, .. } = Harbor()
+    Harbor { lead, ann, minch, .. } = Harbor()
     tern = add_boat(ann, "Tern", "Ivor", [(minch, 10.0)])
     record_answer(ann, "Ivor", :declined)
     ann.send(Server.boats.remove(Seen.of(ann.send(Server.boats.one(tern)))))
-    _ = add_boat(ann, "Tern", "Ivor", [(minch, 10.0)])
+    add_confirmed_boat(lead, ann, "Tern", "Ivor", [(minch, 10.0)])
     expect standing(ann, "Ivor").answer is :declined
   })
 }

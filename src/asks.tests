@@ -1,6 +1,6 @@
 import test_tabs { BrowserTab, css }
 import server/scenarios { becomes_true }
-import ./harbor { Harbor, add_boat, nearly_there, record_answer, standing }
+import ./harbor { Harbor, add_boat, add_confirmed_boat, nearly_there, record_answer, standing }
 import ./main { play }
 
 with scenarios
@@ -34,9 +34,9 @@ test "whoever fixes the most comes first, and a liaison gets only their own" wit
 
 test "a yes that would fix one area and spoil another says both" with test_tabs {
   play(() => {
-    Harbor { ann, bo, minch, .. } = with_yves_in_both()
+    Harbor { lead, ann, bo, minch, .. } = with_yves_in_both()
     record_answer(ann, "Wyn", :agreed)
-    _ = add_boat(ann, "Orca", "Yves", [(minch, 16.0)])
+    add_confirmed_boat(lead, ann, "Orca", "Yves", [(minch, 16.0)])
     expect call_list(bo.open_tab("/ask")) == "Yves, Enough to fix, Clyde, Would spoil, Minch"
   })
 }

@@ -11,6 +11,7 @@ import ./account
 import ./history
 import ./owners
 import ./records { Boat, ShortText, YearlyCatch }
+import ./roles
 import ./state { State }
 
 pub data AreaCatch { key area_id: Text, tonnes: YearlyCatch }
@@ -37,6 +38,7 @@ pub data BoatRow {
   areas: Text,
   tonnes: Tonnes,
   liaison: Text,
+  is_waiting: Bool,
 }
 
 pub BoatRow is fields.Fields
@@ -61,7 +63,7 @@ export mutation add(
   is_new_owner: Bool = false,
 ) -> Text {
   id = tx.new_id()
-  record = checked_record(edit db, edit tx, id, details, is_new_owner)
+  record = checked_record(edit db, edit tx, user, id, details, is_new_owner)
   _ = history.record(
     edit db,
     edit tx,
@@ -84,14 +86,14 @@ export mutation update(
 ) -> Details {
   saved = access.boat(db, user, id)
   details = change.over(details_of(db, saved.record))
-  record = checked_record(edit db, edit tx, id, details, is_new_owner)
+  record = checked_record(edit db, edit tx, user, id, details, is_new_owner, earlier: saved.record)
   _ = history.record(
     edit db,
     edit tx,
     :boat(id),
     "{record.name} was changed",
     describe(db, record),
-    changed => { changed.boats.put(id, Private(saved.liaison_id, record)) },
+    changed => save(edit changed, id, saved.liaison_id, record),
   )
 
   owners.remove_if_unused(edit db, saved.record.owner_id)
@@ -142,6 +144,22 @@ export mutation hand_over(
   )
 }
 
+// The claims keep the table's indexes out of the proofs of the store's rules.
+pub fn save(edit db: State, id: Str, liaison_id: Str, record: Boat) {
+  claim identical(db, State { ..old db, boats: db.boats })
+  claim every other: Text {
+    if other == id {
+      db.boats.row(other) is some(now)
+        and now.owner == liaison_id
+        and identical(records.inside(now), record)
+    } else {
+      identical(db.boats.row(other), (old db).boats.row(other))
+    }
+  }
+
+  db.boats.put(id, Private(liaison_id, record))
+}
+
 fn ids_of(boats: [OpenBoat]) -> Set<Text> {
   claim every boat in boats { result.has(boat.id) }
 
@@ -156,7 +174,7 @@ fn give_to(edit db: State, moving: [OpenBoat], liaison_id: Str) {
   for done, boat in moving {
     invariant are_given_to(liaison_id, moving[..done], old db, db)
 
-    db.boats.put(boat.id, Private(liaison_id, boat.record))
+    db.boats.put(boat.id, Private(liaison_id, Boat { ..boat.record, is_waiting: false }))
   }
 }
 
@@ -166,7 +184,7 @@ spec fn are_given_to(liaison_id: Text, moved: [OpenBoat], before: State, after: 
       before.boats.row(id) is some(was)
         and after.boats.row(id) is some(now)
         and now.owner == liaison_id
-        and identical(records.inside(now), records.inside(was))
+        and identical(records.inside(now), Boat { ..records.inside(was), is_waiting: false })
     } else {
       identical(after.boats.row(id), before.boats.row(id))
     }
@@ -177,10 +195,25 @@ spec fn are_given_to(liaison_id: Text, moved: [OpenBoat], before: State, after: 
 fn checked_record(
   edit db: State,
   edit tx: Tx,
+  user: User,
   id: Str,
   details: Details,
   is_new_owner: Bool,
+  earlier: Boat? = none,
 ) -> Boat {
+  claim if succeeds { db.owners.has(result.owner_id) }
+  claim identical(db, State { ..old db, owners: db.owners })
+  claim if succeeds {
+    result.is_waiting
+      == if earlier is some(was) and was.owner_id == result.owner_id {
+        was.is_waiting
+      } else {
+        user.role < roles.Role.lead.rank()
+          and (old db).owners.has(result.owner_id)
+          and not (old db).has_confirmed_boat_of(user.id, result.owner_id)
+      }
+  }
+
   Details { name, registration, port, contact, owner, catches } = details
   if db.boats.find(it => it.registration, names.key_of(registration)) is some((other_id, _))
       and other_id != id {
@@ -190,13 +223,21 @@ fn checked_record(
     )
   }
 
+  (owner_id, is_new) = owners.find_or_add(edit db, edit tx, owner, may_add: is_new_owner)
+  is_waiting = if earlier is some(was) and was.owner_id == owner_id {
+    was.is_waiting
+  } else {
+    not is_new and not access.looks_after(db, user, owner_id)
+  }
+
   Boat {
     name: names.tidied(name),
     registration,
     port,
     contact,
-    owner_id: owners.find_or_add(edit db, edit tx, owner, may_add: is_new_owner),
+    owner_id,
     catches: checked_catches(db, catches),
+    is_waiting,
   }
 }
 
@@ -232,7 +273,7 @@ fn details_of(db: State, boat: Boat) -> Details {
   }
 }
 
-fn row_of(db: State, boat: OpenBoat) -> BoatRow {
+pub fn row_of(db: State, boat: OpenBoat) -> BoatRow {
   record = boat.record
   BoatRow {
     id: boat.id,
@@ -244,5 +285,6 @@ fn row_of(db: State, boat: OpenBoat) -> BoatRow {
     areas: record.catches.keys().map(id => Text(db.area_name(id))).sorted().join(", "),
     tonnes: record.total_catch(),
     liaison: account.name_of(db, boat.liaison_id),
+    is_waiting: record.is_waiting,
   }
 }

@@ -33,8 +33,9 @@ fn covers_boat(
   if subject is :boat(named_id) { return id == named_id }
   (some(was), some(now)) = (old_row, new_row) else return false
   match subject {
-    :hand_over(boat_ids, liaison_id) =>
-      boat_ids.has(id) and now.owner == liaison_id and opened(now) == opened(was)
+    :hand_over(boat_ids, liaison_id) => boat_ids.has(id)
+      and now.owner == liaison_id
+      and opened(now) == Boat { ..opened(was), is_waiting: false }
     :merge(extra_id, kept_id) => opened(was).owner_id == extra_id
       and now.owner == was.owner
       and opened(now) == Boat { ..opened(was), owner_id: kept_id }

@@ -9,6 +9,7 @@ import ./boats { AreaCatch, Details }
 import ./owners
 import ./people { invited }
 import ./records { YearlyCatch }
+import ./waiting
 
 // Ann and Bo are liaisons. `minch` and `clyde` are the ids of areas.
 pub data Harbor { lead: TestClient, ann: TestClient, bo: TestClient, minch: Text, clyde: Text }
@@ -42,6 +43,23 @@ pub fn add_boat(
   liaison.send(Server.boats.add(boat_details(name, owner, catches), true))
 }
 
+// Adds a boat for an owner whom the liaison doesn't look after yet, and has the lead confirm it.
+pub fn add_confirmed_boat(
+  lead: TestClient,
+  liaison: TestClient,
+  name: Str,
+  owner: Str,
+  catches: [(Text, YearlyCatch)],
+) {
+  confirm_boat(lead, add_boat(liaison, name, owner, catches))
+}
+
+pub fn confirm_boat(lead: TestClient, id: Text) {
+  rows = lead.send(Server.waiting.list())
+  row = rows.first_where(it => it.boat.id == id) else panic("that boat isn't waiting")
+  lead.send(Server.waiting.confirm(Seen.of(row)))
+}
+
 pub fn remove_boat(user: TestClient, id: Text) {
   user.send(Server.boats.remove(Seen.of(user.send(Server.boats.one(id)))))
 }
@@ -63,7 +81,7 @@ pub fn nearly_there() -> Harbor {
   team = Harbor()
   Harbor { lead, ann, bo, minch, clyde } = team
   _ = add_boat(ann, "Tern", "Ivor", [(minch, 12.0), (clyde, 99.0)])
-  _ = add_boat(bo, "Skua", "Ivor", [(minch, 18.0)])
+  add_confirmed_boat(lead, bo, "Skua", "Ivor", [(minch, 18.0)])
   _ = add_boat(bo, "Auk", "Una", [(minch, 20.0)])
   _ = add_boat(ann, "Gull", "Wyn", [(minch, 15.0)])
   _ = add_boat(bo, "Shag", "Yves", [(minch, 50.0)])

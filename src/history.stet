@@ -61,8 +61,22 @@ pub fn record(
     lost_ids,
   }
 
-  db.events.insert(tx.new_id(), Private(tx.user_id, event))
+  append(edit db, tx.new_id(), Private(tx.user_id, event))
   News { gained, lost }
+}
+
+// The claims keep the table's index out of the proofs of the store's rules.
+fn append(edit db: State, id: Str, stored: Private<Event>) {
+  claim identical(db, State { ..old db, events: db.events })
+  claim not (old db).events.has(id) and db.events.size() == (old db).events.size() + 1
+  claim every other: Text {
+    identical(
+      db.events.row(other),
+      if other == id { some(stored) } else { (old db).events.row(other) },
+    )
+  }
+
+  db.events.insert(id, stored)
 }
 
 fn all_but(ids: [Text], others: [Text]) -> List<Text> {

@@ -4,7 +4,9 @@ import server/scenarios { TestClient }
 import ../share/consent { Answer }
 import ../share/disclosure { Limits }
 import ../share/names { Name }
-import ./harbor { Harbor, add_boat, boat_details, nearly_there, record_answer, standing }
+import ./harbor {
+  Harbor, add_boat, add_confirmed_boat, boat_details, nearly_there, record_answer, standing,
+}
 import ./main { play }
 import ./answers
 import ./areas
@@ -59,7 +61,8 @@ test "a colleague's entry names only the areas where the liaison knows that the 
   play(() => {
     Harbor { lead, ann, bo, clyde, .. } = nearly_there()
     record_answer(ann, "Wyn", :agreed)
-    for owner in ["Una", "Wyn"] { _ = add_boat(ann, "Dab", owner, [(clyde, 60.0)]) }
+    add_confirmed_boat(lead, ann, "Dab", "Una", [(clyde, 60.0)])
+    _ = add_boat(ann, "Dab", "Wyn", [(clyde, 60.0)])
     record_answer(ann, "Ivor", :withdrawn)
     ivor = standing(ann, "Ivor").owner_id
     lost = [lead, ann, bo].map(user => user.send(Server.history.answers_of(ivor))[0].news.lost)
@@ -74,7 +77,7 @@ fn rename_area(lead: TestClient, id: Text, name: Name) {
 test "an area that takes another's name doesn't open that one's entries to a liaison" {
   play(() => {
     Harbor { lead, ann, bo, minch, clyde } = nearly_there()
-    _ = add_boat(bo, "Dab", "Wyn", [(clyde, 1.0)])
+    add_confirmed_boat(lead, bo, "Dab", "Wyn", [(clyde, 1.0)])
     record_answer(ann, "Wyn", :agreed)
     rename_area(lead, minch, "North Minch")
     rename_area(lead, clyde, "Minch")
@@ -103,7 +106,7 @@ test "however areas are renamed, a colleague's entry names just those that the l
     }
 
     known = [0, 1, 2].filter(at => bo_fishes[at])
-    _ = add_boat(bo, "Skua", "Ivor", [(minch, 1.0)])
+    add_confirmed_boat(lead, bo, "Skua", "Ivor", [(minch, 1.0)])
     for at in known { _ = add_boat(bo, "Skua", "Ivor", [(ids[at], 1.0)]) }
     for answer in [Answer.withdrawn, :agreed] { record_answer(ann, "Ivor", answer) }
     for (at, name) in renamings {

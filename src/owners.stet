@@ -128,22 +128,25 @@ fn check_can_merge(extra: Standing, kept: Standing) {
 }
 
 // A name that's mistyped, or out of date, would split one owner in two. So a new one has to be
-// confirmed.
-pub fn find_or_add(edit db: State, edit tx: Tx, name: Name, may_add: Bool) -> Text {
-  claim if succeeds { db.owners.has(result) }
+// confirmed. Returns the owner's id, and whether they were added.
+pub fn find_or_add(edit db: State, edit tx: Tx, name: Name, may_add: Bool) -> (Text, Bool) {
+  claim if succeeds {
+    db.owners.has(result.0) and result.1 == not (old db).owners.has(result.0)
+  }
 
-  if db.owners.find(it => it.name, names.key_of(name)) is some((id, _)) { return id }
+  if db.owners.find(it => it.name, names.key_of(name)) is some((id, _)) { return (id, false) }
   if not may_add {
     fail calls.invalid("{name} isn't on the list of owners. Pick one, or confirm that they're new.")
   }
 
   id = tx.new_id()
   db.owners.insert(id, Listing { name: names.tidied(name) })
-  id
+  (id, true)
 }
 
 // An owner who has answered stays, so that a refusal isn't forgotten.
 pub fn remove_if_unused(edit db: State, id: Str) {
+  claim identical(db, State { ..old db, owners: db.owners })
   claim every boat_id: Text {
     if db.boats.row(boat_id) is some(stored)
         and (old db).owners.has(records.inside(stored).owner_id) {

@@ -35,6 +35,9 @@ pub data Boat {
   contact: ShortText,
   owner_id: Text,
   catches: Map<Text, YearlyCatch>,  // by area id
+
+  // Until it's confirmed, its catch counts, but its liaison doesn't look after its owner by it.
+  is_waiting: Bool = false,
 }
 
 pub fn Boat.total_catch(self) -> Tonnes { @catches.values().sum(tonnes => tonnes) }
@@ -43,6 +46,8 @@ pub data BoatIndexes {
   liaison: store.Index<Text>,
   owner: store.Index<Text>,
   liaison_and_owner: store.Index<(Text, Text)>,
+  confirmed: store.Index<(Text, Text)>,  // The same, without the boats that wait.
+  waiting: store.Index<Text>,            // Just the boats that wait, by owner.
   area: store.Index<Text>,
   registration: store.Index<Text>,
 }
@@ -66,11 +71,23 @@ pub BoatIndexes is store.Indexes<Text, Private<Boat>> {
         == ((old @liaison_and_owner).has(ids) or ids == (stored.owner, inside(stored).owner_id))
     }
 
+    claim every ids: (Text, Text) {
+      @confirmed.has(ids)
+        == ((old @confirmed).has(ids)
+          or (ids == (stored.owner, inside(stored).owner_id) and not inside(stored).is_waiting))
+    }
+
     boat = stored.read_for_index(@owner)
+    for area_id, _ in boat.catches { @area.add(area_id) }
     @liaison.add(stored.owner)
     @owner.add(boat.owner_id)
     @liaison_and_owner.add((stored.owner, boat.owner_id))
-    for area_id, _ in boat.catches { @area.add(area_id) }
+    if boat.is_waiting {
+      @waiting.add(boat.owner_id)
+    } else {
+      @confirmed.add((stored.owner, boat.owner_id))
+    }
+
     registration = key_of(boat.registration)
     if not registration.is_empty() { @registration.add_unique(registration) }
   }
@@ -85,7 +102,7 @@ pub data Reply { answer: Answer, revision: Int }
 
 // What an entry is about. `State.rules` compares it with what was really changed.
 pub type Subject =
-  | boat(id: Text)  // It was added, changed or removed.
+  | boat(id: Text)  // It was added, changed, confirmed or removed.
   | hand_over(boat_ids: Set<Text>, liaison_id: Text)
   | answer(owner_id: Text, answer: Answer)
   | renaming(owner_id: Text)

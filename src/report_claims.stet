@@ -56,7 +56,7 @@ spec fn Report.lists(self, owner_id: Text) -> Bool {
 // Whether it has each owner whose yes would be enough, of those whom the user knows to fish here.
 spec fn Report.lists_all_who_fix(self, db: State, user: User) -> Bool {
   every id: Text {
-    if access.may_open_boat_in(db, user, @id, id)
+    if access.looks_after_in(db, user, @id, id)
         and not on_record.passes(db, @id)
         and on_record.would_pass_with(db, @id, [id]) {
       @lists(id)

@@ -44,7 +44,7 @@ pub data Report {
   is_dominated: Bool,
   // The catch of each owner who takes part, largest first. Only the lead gets these.
   catches: List<Tonnes>?,
-  // Those who fish here with a boat that the user may open.
+  // Those whom the user looks after by a boat that fishes here.
   owners: List<AreaOwner>,
   // The liaisons of any other owners who are needed.
   colleagues: List<Text>,
@@ -83,7 +83,7 @@ pub fn report_for(db: State, user: User, area_id: Str) -> Report {
   claim if succeeds { result.id == area_id and result.is_true(db) }
   claim if succeeds {
     every id: Text {
-      result.lists(id) == access.may_open_boat_in(db, user, area_id, id)
+      result.lists(id) == access.looks_after_in(db, user, area_id, id)
     }
   }
 
@@ -254,11 +254,15 @@ fn landings_in(db: State, area_id: Str) -> List<Landing> {
   landings
 }
 
-// Returns the names of the liaisons who have a boat here of an owner who `is_wanted`.
+// Returns the names of the liaisons who have a confirmed boat here of an owner who `is_wanted`.
 fn liaisons_of(db: State, area_id: Str, is_wanted: fn(Str) -> Bool) -> List<Text> {
   boat_ids = boats_in(db, area_id).filter(id => is_wanted(landing_of(db, id, area_id).owner_id))
-  liaison_ids = boat_ids.map(
-    id => db.boats.read(id, stored => Text(stored.owner)) else panic("the index found this boat")
-  )
-  account.names_of(db, liaison_ids)
+  account.names_of(db, boat_ids.filter_map(id => confirmed_liaison_of(db, id)))
+}
+
+fn confirmed_liaison_of(db: State, boat_id: Str) -> Text? {
+  try db.boats.read(boat_id, stored => {
+    boat = stored.read(private_rows.read_as(stored.owner)) else never
+    if boat.is_waiting { none } else { some(Text(stored.owner)) }
+  })
 }

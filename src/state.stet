@@ -75,7 +75,7 @@ pub State is saved_state.Stored {
 
     only_own_owners = replies.all_changes(
       before.replies,
-      (owner_id, _, _) => before.has_boat_of(tx.user_id, owner_id),
+      (owner_id, _, _) => before.has_confirmed_boat_of(tx.user_id, owner_id),
     )
     kept_replies =
       tx.keeps_rule("a liaison records only their own owners' answers", is_lead or only_own_owners)
@@ -84,9 +84,9 @@ pub State is saved_state.Stored {
     // Otherwise a liaison could meet the last rule by making up a boat.
     gains_no_listed_owner = boats.all_changes(before.boats, (_, _, new_row) => {
       owner_id = opened(new_row else return true).owner_id
-      before.has_boat_of(tx.user_id, owner_id)
+      before.has_confirmed_boat_of(tx.user_id, owner_id)
         or not before.owners.has(owner_id)
-        or not after.has_boat_of(tx.user_id, owner_id)
+        or not after.has_confirmed_boat_of(tx.user_id, owner_id)
     })
 
     kept_apart = tx.keeps_rule(
@@ -94,6 +94,15 @@ pub State is saved_state.Stored {
       is_lead or gains_no_listed_owner,
     )
     proved require kept_apart
+
+    still_wait = boats.all_changes(before.boats, (_, old_row, new_row) => {
+      (some(was), some(now)) = (old_row, new_row) else return true
+      opened(now).owner_id != opened(was).owner_id
+        or opened(now).is_waiting == opened(was).is_waiting
+    })
+
+    kept_waiting = tx.keeps_rule("only the lead confirms a boat that waits", is_lead or still_wait)
+    proved require kept_waiting
 
     only_added_to = events.all_old_rows(before.events, _ => false)
       and events.all_new_values(before.events, stored => stored.owner, id => id == tx.user_id)
@@ -187,14 +196,15 @@ pub State is saved_state.Stored {
   }
 }
 
-pub fn State.has_boat_of(self, liaison_id: Str, owner_id: Str) -> Bool {
+pub fn State.has_confirmed_boat_of(self, liaison_id: Str, owner_id: Str) -> Bool {
   claim result == any id: Text {
     @boats.row(id) is some(stored)
       and stored.owner == liaison_id
       and records.inside(stored).owner_id == owner_id
+      and not records.inside(stored).is_waiting
   }
 
-  @boats.count_by(it => it.liaison_and_owner, (liaison_id, owner_id)) > 0
+  @boats.count_by(it => it.confirmed, (liaison_id, owner_id)) > 0
 }
 
 pub fn State.has_boats(self, owner_id: Str) -> Bool {

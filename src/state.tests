@@ -46,6 +46,10 @@ fn boat_of(
   Private(liaison_id, Boat { name, registration: "", port: "", contact: "", owner_id, catches })
 }
 
+fn waiting_boat_of(liaison_id: Str) -> Private<Boat> {
+  Private(liaison_id, Boat { ..opened(boat_of(liaison_id)), is_waiting: true })
+}
+
 // Returns the rule that stops this user from making this edit to the sample, if any does.
 fn broken_rule(user_id: Str, before: State = sample_state(), make_edit: fn(edit State)) -> Text? {
   role: Role = if user_id == "lead" { :lead } else { :liaison }
@@ -114,6 +118,11 @@ test "a boat's owner and areas are always on the lists" {
 test "a liaison records only their own owners' answers" {
   expect who_may(set_agreed, subject: :answer("ivor", :agreed)) == ["ann", "lead"]
 
+  var before = sample_state()
+  before.boats.put("tern", waiting_boat_of("ann"))
+  expect rule_against("ann", :answer("ivor", :agreed), set_agreed, before: before)
+    == "a liaison records only their own owners' answers"
+
   // A boat that's entered in the same change doesn't count.
   broken = rule_against("bo", :answer("ivor", :agreed), db => {
     db.boats.put("skua", boat_of("bo"))
@@ -130,10 +139,26 @@ test "only the lead gives a liaison an owner who is already listed" {
     db.boats.put("tern", boat_of("ann", owner_id: "una"))
   }) == rule
 
+  expect rule_against("bo", :boat("skua"), db => db.boats.put("skua", waiting_boat_of("bo")))
+    is none
   expect rule_against("bo", :boat("skua"), db => {
     db.owners.put("zoe", Listing { name: "Zoe" })
     db.boats.put("skua", boat_of("bo", owner_id: "zoe"))
   }) is none
+}
+
+test "only the lead confirms a boat, even of an owner whom its liaison looks after" {
+  var before = sample_state()
+  before.boats.insert("auk", waiting_boat_of("ann"))
+  broken = ["ann", "lead"].map(
+    user_id => rule_against(
+      user_id,
+      :boat("auk"),
+      before: before,
+      db => db.boats.put("auk", boat_of("ann")),
+    )
+  )
+  expect broken[0] == "only the lead confirms a boat that waits" and broken[1] is none
 }
 
 test "the history is only added to, and in one's own name" {

@@ -8,13 +8,14 @@ import ../share/disclosure { Limits, Tonnes }
 import ./answers
 import ./asks
 import ./boats { Details }
-import ./harbor { Harbor, boat_details, standing }
+import ./harbor { Harbor, boat_details, confirm_boat, standing }
 import ./history
 import ./limits
 import ./main { play }
 import ./owners
 import ./people { id_of }
 import ./reports
+import ./waiting
 
 table Person | label: Str {
   lead       | "Lead"
@@ -34,6 +35,7 @@ type Action =
   | edit_boat(Person, Position, Owner, Grounds, Catch)
   | remove(Person, Position)
   | hand_over(Position, Person)
+  | confirm(is_newest: Bool)
   | answer(Person, Owner, Answer)
   | merge(Owner, Owner)
   | set_limits(is_strict: Bool)
@@ -48,6 +50,7 @@ const area_names: [Str] = ["Clyde", "Minch"]
 // The boats are by id, and in the order that they were added.
 data Model {
   boats: List<(Text, ModelBoat)> = [],
+  waiting: Set<Text> = Set(),
   answers: Map<Owner, Answer> = Map(),
   limits: Limits = Limits { min_owners: 3, max_share: 50 },
 }
@@ -62,8 +65,32 @@ fn Model.boats_of(self, person: Person) -> List<ModelBoat> {
   @boats.map(row => row.1).filter(boat => person is :lead or boat.liaison == person)
 }
 
+fn Model.confirmed_boats(self) -> List<ModelBoat> {
+  @boats.filter(row => not @waiting.has(row.0)).map(row => row.1)
+}
+
+// The boats through which this person looks after an owner.
+fn Model.boats_for(self, person: Person, owner: Owner) -> List<ModelBoat> {
+  if person is :lead { return @boats_of(:lead).filter(boat => boat.owner == owner) }
+  @confirmed_boats().filter(boat => boat.liaison == person and boat.owner == owner)
+}
+
 fn Model.looks_after(self, person: Person, owner: Owner) -> Bool {
-  @boats_of(person).any(boat => boat.owner == owner) or (person is :lead and @answers.has(owner))
+  not @boats_for(person, owner).is_empty() or (person is :lead and @answers.has(owner))
+}
+
+fn Model.owners_in(self, person: Person, area: Str) -> List<Owner> {
+  Owner.all.filter(owner => @boats_for(person, owner).any(boat => boat.fishes(area)))
+}
+
+// Call this just before the boat is given to that owner.
+fn Model.decide_on(edit self, boat_id: Text, person: Person, owner: Owner) {
+  is_new = not @looks_after(:lead, owner)
+  if person is :lead or is_new or @looks_after(person, owner) {
+    _ = @waiting.swap_remove(boat_id)
+  } else {
+    _ = @waiting.add(boat_id)
+  }
 }
 
 fn Model.tonnes(self, person: Person, area: Str, owner: Owner) -> Int {
@@ -121,6 +148,7 @@ fn take_step(edit model: Model, team: Harbor, action: Action) -> (Person, Text)?
   match action {
     :add(boat) => {
       id = client(team, boat.liaison).send(Server.boats.add(details_of(team, boat), true))
+      model.decide_on(id, boat.liaison, boat.owner)
       model.boats.push((id, boat))
       (boat.liaison, "Tern was added")
     }
@@ -130,6 +158,7 @@ fn take_step(edit model: Model, team: Harbor, action: Action) -> (Person, Text)?
       change = Edit.of(details_of(team, was), details_of(team, now))
       reply = client(team, person).post_call(Server.boats.update(id, change, true))
       if not is_accepted(reply, person is :lead or person == was.liaison) { return none }
+      if owner != was.owner { model.decide_on(id, person, owner) }
       model.boats[at] = (id, now)
       (person, "Tern was changed")
     }
@@ -145,7 +174,15 @@ fn take_step(edit model: Model, team: Harbor, action: Action) -> (Person, Text)?
       row = copy try lead.send(Server.boats.list()).get(at)
       lead.send(Server.boats.hand_over(Seen.of(List.filled(1, row)), id_of(lead, person.label)))
       model.boats[at].1.liaison = person
+      _ = model.waiting.swap_remove(row.id)
       (Person.lead, "{person.label} was handed 1 boat")
+    }
+    :confirm(is_newest) => {
+      ids = model.boats.map(row => row.0).filter(id => model.waiting.has(id))
+      id = copy try (if is_newest { ids.last() } else { ids.first() })
+      confirm_boat(lead, id)
+      _ = model.waiting.swap_remove(id)
+      (Person.lead, "Tern was confirmed")
     }
     :answer(person, owner, answer) => {
       if not model.looks_after(:lead, owner) { return none }
@@ -204,13 +241,13 @@ fn check_area(model: Model, user: TestClient, person: Person, area: Str, area_id
   expect report.catches.map(all => all.map(tonnes => tonnes.units / 10))
     == if person is :lead { some(model.catches(area).sorted().reversed()) } else { none }
 
-  known = Owner.all.filter(owner => model.tonnes(person, area, owner) > 0)
+  known = model.owners_in(person, area)
   expect report.owners.map(it => "{it.standing.name} {it.tonnes.units / 10} {it.effect is :fixes}")
     == known.map(it => "{it.name} {model.tonnes(person, area, it)} {model.fixes(area, it)}")
 
   // Where it takes several yeses, any of the smallest groups may be the one that's shown.
   if report.outlook is :needs(yeses) and yeses > 1 { return }
-  wanted = model.boats_of(:lead).filter(
+  wanted = model.confirmed_boats().filter(
     boat => boat.fishes(area) and model.fixes(area, boat.owner) and not known.has(boat.owner)
   )
   colleagues = Person.all.filter(other => wanted.any(boat => boat.liaison == other))
@@ -230,9 +267,21 @@ fn check_screens(model: Model, team: Harbor, person: Person) {
   for (area, area_id) in [("Clyde", team.clyde), ("Minch", team.minch)] {
     check_area(model, user, person, area, area_id)
     listed = asks.filter(ask => ask.fixes.any(it => it.id == area_id))
-    enough = own.filter(owner => model.fixes(area, owner) and model.tonnes(person, area, owner) > 0)
+    enough = model.owners_in(person, area).filter(owner => model.fixes(area, owner))
     expect listed.map(ask => Text(ask.standing.name)).sorted() == enough.map(it => Text(it.name))
   }
+}
+
+fn check_waiting(model: Model, lead: TestClient) {
+  expected = model.boats.filter(row => model.waiting.has(row.0)).map(((id, boat)) => {
+    colleagues = model.confirmed_boats().filter(it => it.owner == boat.owner).map(it => it.liaison)
+    names = Person.all.filter(it => colleagues.has(it)).map(it => Text(it.label)).sorted()
+    "{id} {boat.liaison.label} {boat.owner.name} {names.join(", ")}"
+  })
+
+  shown = lead.send(Server.waiting.list())
+    .map(it => "{it.boat.id} {it.boat.liaison} {it.boat.owner} {it.looked_after_by}")
+  expect shown.sorted() == expected and lead.send(Server.waiting.count()) == expected.size
 }
 
 fn check_step(edit model: Model, team: Harbor, action: Action) {
@@ -271,6 +320,7 @@ test "the server agrees with a plain model" (fleet: [(Person, Grounds, Catch); 4
     for action in actions {
       check_step(edit model, team, action)
       for person in Person.all { check_screens(model, team, person) }
+      check_waiting(model, team.lead)
     }
   })
 }
