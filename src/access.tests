@@ -114,8 +114,35 @@ test "a liaison can't tell which of a colleague's owners has agreed" with scenar
   }, except: entering_boats)
 }
 
+// Where any share is allowed, removing one of Bo's boats moves no result.
+test "nor can they tell by having a waiting boat for each of them" with scenarios {
+  set_time_limit(5m)
+  two_worlds.run(play, worlds => {
+    Harbor { lead, ann, bo, minch, .. } = Harbor()
+    allow_any_share(lead)
+    _ = add_boat(bo, "Skua", "Wyn", [(minch, 20.0)])
+    record_answer(bo, "Wyn", :agreed)
+    for owner in ["Ivor", "Una"] {
+      for liaison in [copy ann, copy bo] { _ = add_boat(liaison, "Tern", owner, [(minch, 15.0)]) }
+    }
+
+    (ivor, una) = (standing(ann, "Ivor"), standing(ann, "Una"))
+    _ = worlds.secretly_either(
+      owner: ann,
+      outsiders: [bo, anonymous()],
+      () => ann.post_call(Server.answers.record(Seen.of(ivor), :agreed, "On the quay")),
+      () => ann.post_call(Server.answers.record(Seen.of(una), :agreed, "By phone")),
+    )
+  }, except: entering_boats)
+}
+
+fn allow_any_share(lead: TestClient) {
+  any_share = Limits { min_owners: 2, max_share: 100 }
+  _ = lead.send(Server.limits.set(Edit.of(lead.send(Server.limits.current()), any_share)))
+}
+
 // ## Entering boats
-// The two tests above can't let Bo enter boats freely. These cover what those routes reply.
+// The three tests above can't let Bo enter boats freely. These cover what those routes reply.
 
 // Sends each boat that can be accepted or refused for a reason of its own, as a new one and as an
 // edit. Bo reads nothing else while he has them, and is left with no more than he began with.
@@ -159,8 +186,7 @@ test "entering a boat tells a liaison nothing of a colleague's catch" with scena
   set_time_limit(5m)
   two_worlds.run(play, worlds => {
     Harbor { lead, ann, bo, minch, .. } = Harbor()
-    any_share = Limits { min_owners: 2, max_share: 100 }
-    _ = lead.send(Server.limits.set(Edit.of(lead.send(Server.limits.current()), any_share)))
+    allow_any_share(lead)
     for owner in ["Ivor", "Una", "Wyn"] {
       _ = add_boat(bo, "Skua", owner, [(minch, 20.0)])
       record_answer(lead, owner, :agreed)

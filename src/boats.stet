@@ -26,7 +26,7 @@ pub data Details {
   catches: List<AreaCatch>,
 }
 
-pub data ShownBoat { id: Text, details: Details }
+pub data ShownBoat { id: Text, details: Details, is_waiting: Bool }
 
 pub data BoatRow {
   key id: Text,
@@ -52,7 +52,7 @@ export query owned_by(user: User, db: State, owner_id: Text) -> List<BoatRow> {
 }
 
 export query one(user: User, db: State, id: Text) -> ShownBoat {
-  ShownBoat { id, details: details_of(db, access.boat(db, user, id).record) }
+  shown(db, id, access.boat(db, user, id).record)
 }
 
 export mutation add(
@@ -102,7 +102,7 @@ export mutation update(
 
 export mutation remove(user: User, edit db: State, edit tx: Tx, seen: Seen<ShownBoat>) {
   OpenBoat { id, record, .. } = access.boat(db, user, seen.value.id)
-  seen.check_unchanged(ShownBoat { id, details: details_of(db, record) })
+  seen.check_unchanged(shown(db, id, record))
   _ = history.record(
     edit db,
     edit tx,
@@ -260,6 +260,10 @@ fn checked_catches(db: State, lines: [AreaCatch]) -> Map<Text, YearlyCatch> {
 fn describe(db: State, boat: Boat) -> Text {
   catches = boat.catches.map((area_id, tonnes) => "{db.area_name(area_id)} {weight(tonnes)}")
   "Owned by {db.owner_name(boat.owner_id)}. {catches.join(", ")}."
+}
+
+fn shown(db: State, id: Str, boat: Boat) -> ShownBoat {
+  ShownBoat { id, details: details_of(db, boat), is_waiting: boat.is_waiting }
 }
 
 fn details_of(db: State, boat: Boat) -> Details {

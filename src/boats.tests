@@ -125,7 +125,7 @@ test "a liaison is offered a colleague's owner, and corrects a boat to theirs" w
     tab.click(css("[role=option]", text: "Ivor MacLeod"))
     tab.click("Take off Minch")
     tab.click("Save the boat")
-    expect tab.texts(css("tbody td")) == ["Tern", "Ivor MacLeod", "", "Clyde", "5 t"]
+    expect tab.texts(css("tbody td")) == ["Tern Waiting", "Ivor MacLeod", "", "Clyde", "5 t"]
     expect ann.send(Server.owners.all_names()) == ["Ivor MacLeod"]
   })
 }

@@ -37,6 +37,11 @@ export query all_names(_: User, db: State) -> List<Text> {
   db.owners.all_by(it => it.name).map(row => Text(row.value().name))
 }
 
+// A boat that the user enters for any other listed owner will wait.
+export query own_names(user: User, db: State) -> List<Text> {
+  access.owner_ids(db, user).map(id => Text(db.owner_name(id)))
+}
+
 export mutation rename(
   lead: Staff,
   edit db: State,

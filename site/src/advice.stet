@@ -31,6 +31,10 @@ view Names(owners: [AreaOwner], colleagues: [Text]) {
       <li><a href="/owners/{owner.standing.owner_id}">{owner.standing.name}</a></li>
     }
     if owners.size > most_names { <li class="unnamed">"{owners.size - most_names} more"</li> }
+    // An owner whose boats here all wait is on no liaison's list for this area.
+    if owners.is_empty() and colleagues.is_empty() {
+      <li class="unnamed">"someone whom a study lead can name"</li>
+    }
     for i, liaison in colleagues key i { <li class="unnamed">"someone on {liaison}'s list"</li> }
   </ul>
 }

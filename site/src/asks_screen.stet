@@ -5,6 +5,7 @@ import ../../src/areas { Area }
 import ../../src/asks { Ask }
 import ../../src/owners
 import ./answer_views { AnswerDialog, RecordButton }
+import ./boats_screen { WaitingBadge }
 import ./layout { Shell }
 
 view AsksScreen() at "/ask" in Shell {
@@ -44,7 +45,7 @@ view AskCard(ask: Ask, on.record) {
       <h2><a href="/owners/{ask.standing.owner_id}">{ask.standing.name}</a></h2>
       for boat in ask.boats {
         facts = [boat.name, boat.port, boat.contact, "with {boat.liaison}"]
-        <small>{facts.filter(fact => not fact.is_blank()).join(" · ")}</small>
+        <small>{facts.filter(fact => not fact.is_blank()).join(" · ")}<WaitingBadge boat={boat}/></small>
       }
     </div>
     <Effects ask={ask}/>

@@ -9,7 +9,8 @@ import ../../src/boats { Details }
 import ../../src/owners
 import ./layout { Field }
 
-pub view BoatFields(edit boat: Draft<Details>) {
+// `saved_owner` is none for a new boat.
+pub view BoatFields(edit boat: Draft<Details>, saved_owner: Text? = none) {
   <div class="card stack">
     <h2>"The boat"</h2>
     <div class="field-row">
@@ -25,7 +26,7 @@ pub view BoatFields(edit boat: Draft<Details>) {
         "Boats with the same owner count as one participant, so pick from the list if they're on it."
       </p>
     </hgroup>
-    <OwnerFields boat={edit @boat}/>
+    <OwnerFields boat={edit @boat} saved_owner={saved_owner}/>
   </div>
   <div class="card stack">
     <hgroup>
@@ -36,8 +37,9 @@ pub view BoatFields(edit boat: Draft<Details>) {
   </div>
 }
 
-view OwnerFields(edit boat: Draft<Details>) {
+view OwnerFields(edit boat: Draft<Details>, saved_owner: Text?) {
   live known = Server.owners.all_names()
+  live looked_after = Server.owners.own_names()
   live typed = Text(@boat.owner.text())
   live matches = (@known else []).filter(name => text_search.contains(name, @typed.trim()))
 
@@ -65,6 +67,11 @@ view OwnerFields(edit boat: Draft<Details>) {
         "This boat will count as " <strong>{listed}</strong>
         "'s, from the team's list. If that's someone else, add their port to the name."
       </p>
+      if listed != saved_owner and @looked_after is some(own) and not own.has(listed) {
+        <p class="alert warning" role="status">
+          "You don't look after {listed}, so this boat will wait for a study lead to confirm it. Its catch counts at once, but until then you can't see or record their answer."
+        </p>
+      }
     } else {
       // The key clears the tick, which was only for the name that it was given to.
       <NewOwnerCheck key={typed_key} similar={names.alike(@typed, known)}/>

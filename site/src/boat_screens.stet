@@ -53,6 +53,11 @@ view BoatScreen(id: Text) at "/boats/{id}" in Shell {
     <h1>{@boat.details.name}</h1>
     <button class="ghost danger" on.click={remove()}>"Remove this boat"</button>
   </header>
+  if @boat.is_waiting {
+    <p class="alert warning boat-form">
+      "This boat is waiting for a study lead to confirm it. Its catch already counts."
+    </p>
+  }
   <form
     class="boat-form"
     edits={edit @draft}
@@ -62,7 +67,7 @@ view BoatScreen(id: Text) at "/boats/{id}" in Shell {
       finish("The boat is saved.")
     }
   >
-    <BoatFields boat={edit @draft}/>
+    <BoatFields boat={edit @draft} saved_owner={@boat.details.owner}/>
     <SaveButtons/>
   </form>
 }

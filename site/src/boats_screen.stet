@@ -7,6 +7,10 @@ import ../../src/boats { BoatRow }
 import ./hand_over { HandOverDialog }
 import ./layout { Shell }
 
+pub view WaitingBadge(boat: BoatRow) {
+  if boat.is_waiting { " " <span class="badge warning">"Waiting"</span> }
+}
+
 view BoatsScreen() at "/boats" in Shell {
   live me = await Server.account.me()
   live rows = await Server.boats.list()
@@ -45,6 +49,7 @@ view BoatsScreen() at "/boats" in Shell {
         "name" => <span>
           <a class="row-link" href="/boats/{row.id}">{row.name}</a> " "
           <small>{row.registration}</small>
+          <WaitingBadge boat={row}/>
         </span>
         "tonnes" => "{weight(row.tonnes)}"
         else => "{@table.cell_text(row, field)}"

@@ -8,6 +8,7 @@ import ../../src/owners
 import ./activity_screen { Timeline }
 import ./answer_views { AnswerBadge, AnswerDialog, RecordButton }
 import ./asks_screen { Effects }
+import ./boats_screen { WaitingBadge }
 import ./layout { Shell }
 import ./owner_tools { MergeButton, RenameButton }
 
@@ -56,6 +57,7 @@ view BoatLine(boat: BoatRow) {
   <li>
     <div>
       <a href="/boats/{boat.id}">{boat.name}</a>
+      <WaitingBadge boat={boat}/>
       <small>"{boat.areas} · with {boat.liaison}"</small>
       if not boat.contact.is_blank() { <small>{boat.contact}</small> }
     </div>
