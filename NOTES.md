@@ -1,8 +1,6 @@
 # Notes
 
 ## Open questions
-The first two need an answer before a real study relies on this.
-- **Should any liaison be able to change any owner's answer?** Here, entering a boat for an owner is enough to see and record their answer. So a liaison can make up a boat for a colleague's owner, turn a withdrawal into a yes, and remove the boat, after which an area can pass on that owner's catch. Each step shows under Activity, but nothing stops it. The alternative is for the lead to approve a liaison's first boat of an owner who is already listed.
 - **How much may a liaison learn from an area's result?** They see whether each limit is met, how many owners take part, how many more yeses it needs, whether one withdrawal could fail it, and which colleague has an owner worth asking. They see no totals or shares. But by editing a made-up boat some 25 times and watching the result, they can work out an area's exact total, which is one owner's catch if nobody else takes part. Recording an answer tells them which areas it changed, even those where only a colleague's boat of that owner fishes. Each such change shows under Activity. The alternative is to show liaisons only results that the lead has released.
 - **May liaisons see every owner's name?** Here they may, but not the boats or answers of a colleague's owners. An owner who has boats in two ports would otherwise be entered twice and counted twice, and an area could pass when it shouldn't.
 - **Is a share measured against those who take part, or the whole fleet?** Against those who take part, since theirs are the figures that get published. So a large owner's yes can make a passing area fail, and the app warns of that.
@@ -17,14 +15,16 @@ Who may see and do what:
 - Nobody gets in without an invitation from a study lead.
 - A liaison can open, change and remove only their own boats. The lead can do that to every boat.
 - Only the lead hands a boat to someone else.
-- An owner's answer is seen and recorded only by the lead, and by liaisons who have one of that owner's boats.
+- An owner's answer is seen and recorded only by the lead, and by liaisons who look after that owner. A liaison does so only through a confirmed boat.
+- Nothing that a liaison does alone lets them record the answer of a listed owner whom they don't look after.
+- Only the lead confirms a boat that waits.
 - A note on an answer is read only by its writer and the lead.
 - Only the lead sets the limits, renames or removes an area, and renames or merges owners. Anyone on the team can add an area or an owner.
 - Only the lead sees an area's total catch, anyone's share of it, and the whole team's activity.
 
 When an area passes:
 - An area passes only when enough separate owners take part and none has more than the largest share allowed.
-- Boats with the same owner count as one participant, with their catches added together, whoever entered them.
+- Boats with the same owner count as one participant, with their catches added together, whoever entered them, and whether or not they wait.
 - Only an owner who has agreed takes part. A withdrawal counts at once, in every area.
 - An area never passes on one owner's catch alone.
 - An owner is shown as enough to fix an area exactly when they're undecided, it fails now, and it would pass with their yes.
@@ -45,14 +45,19 @@ What's saved:
 - A catch is 0.1 to 1,000,000 tonnes a year, to one decimal place. A boat has one for each area that it fishes, and at least one.
 - Names and registrations are compared without case, spaces or punctuation. Namesakes need something added, such as their port.
 - A name that isn't on the list of owners has to be confirmed as a new owner, and again if it's retyped. For one that is, the form says whose the boat will be.
+- When a boat is entered, or its owner is changed, it's confirmed if a lead did that, the owner is new to the list, or that liaison already looks after the owner. Otherwise it waits, and the form says so beforehand.
+- Other edits and merges leave a boat waiting or confirmed. A hand-over confirms it, even to the liaison who has it. Boats from before there was any waiting are confirmed.
+- A waiting boat's liaison can open, change and remove it, and sees it marked. It doesn't show them its owner's answer, its history or what a yes would do.
+- A lead's first screen says how many boats wait, if any do, and leads to a list of them with each one's liaison, owner and who already looks after that owner. A confirmation is refused if any of that, or the boat, has changed unseen. Activity records it.
+- A liaison is pointed only to colleagues who have a confirmed boat of a needed owner in that area. If there's nobody to name, they're told that a lead can.
 - A registration is optional. A liaison who enters one that's taken is told so, but not whose it is.
 - An owner is undecided, agreed, declined or withdrawn. Any answer can be set back to undecided, and anyone can agree later.
-- An owner whose last boat goes leaves the list too, unless an answer was ever recorded for them.
+- An owner whose last boat goes leaves the list too, unless an answer was ever recorded for them. That goes for a waiting boat too, and whoever enters that name again adds a new owner.
 - An area can be removed only when no boat fishes there, and an invitation only when that person has no boats.
 - Where no single yes is enough, the app shows one of the smallest groups of undecided owners that would be.
 - A liaison sees who recorded each answer of an owner whom they share with a colleague.
 - Activity keeps a boat's name, owner and catches after the boat is removed, but not its contact details.
-- A liaison is told what an owner's yes would do only in areas where one of their own boats of that owner fishes. The same goes for what an answer did, if someone else recorded it. Such an entry gives them each area's current name, and one that was saved without its areas' ids names none.
+- A liaison is told what an owner's yes would do only in areas where one of their confirmed boats of that owner fishes. The same goes for what an answer did, if someone else recorded it. Such an entry gives them each area's current name, and one that was saved without its areas' ids names none.
 - Activity leaves out changes to the list of areas and to accounts.
 - Inviting someone again before they've accepted replaces their name and role.
 - Nothing limits how many boats or areas there are, and each change to a boat, an answer or the limits works out every area again.

@@ -1,13 +1,15 @@
 // A boat that a liaison enters for someone else's owner waits, and gives them no say over that
 // owner.
-import calls { Seen }
+import calls { Edit, Seen }
+import tasks
 import test_tabs { css }
-import server/scenarios
+import server/scenarios { TestClient, becomes_true, kill, start }
 import ./answers
 import ./asks
-import ./boats
+import ./boats { Details }
 import ./harbor {
-  Harbor, add_boat, add_confirmed_boat, just_passing, record_answer, remove_boat, standing,
+  Harbor, add_boat, add_confirmed_boat, boat_details, just_passing, record_answer, remove_boat,
+  standing,
 }
 import ./history
 import ./main { play }
@@ -32,6 +34,115 @@ test "a made-up boat doesn't let a liaison overturn a withdrawal" {
     report = lead.send(Server.reports.one(minch))
     expect standing(ann, "Una").answer is :withdrawn
     expect not report.passes and report.owner_count == 2
+  })
+}
+
+fn change_boat(user: TestClient, id: Text, details: Details) {
+  _ = user.send(Server.boats.update(id, Edit.of(user.send(Server.boats.one(id)).details, details)))
+}
+
+fn waits(user: TestClient, id: Text) -> Bool { user.send(Server.boats.one(id)).is_waiting }
+
+test "a waiting boat counts at once, and waits through an edit and a restart" with test_tabs {
+  play(() => {
+    Harbor { lead, bo, minch, .. } = just_passing()
+    skua = add_boat(bo, "Skua", "Ivor", [(minch, 15.0)])
+    tab = lead.open_tab("/areas/{minch}")
+    expect waits(bo, skua) and tab.texts(css(".verdict")) == ["Fails"]
+    expect tab.texts(css(".reading"))
+      == ["3 owners taking part (minimum 3)", "Largest has 55.6% of 45 t (limit 50%)"]
+    expect tab.texts(css("tbody td"))[..5] == ["Ivor", "Agreed", "", "25 t", "55.6%"]
+    tab.close()
+
+    change_boat(bo, skua, boat_details("Skua", "Ivor", [(minch, 10.0)]))
+    kill()
+    start([])
+    office = lead.open_tab("/")
+    expect waits(bo, skua) and office.is_visible("1 of 2 areas can be published")
+    expect office.has_text(css(".passing"), "Largest has 50.0% of 40 t")
+    office.click("1 boat waits to be confirmed")
+    expect office.texts(css("tbody td")) == ["Skua", "Bo", "Ivor", "Ann", "Confirm"]
+    expect bo.open_tab("/").count(css(".alert")) == 0
+  })
+}
+
+test "only a lead confirms a boat, and its liaison then looks after its owner" with test_tabs {
+  play(() => {
+    Harbor { lead, bo, minch, .. } = just_passing()
+    skua = add_boat(bo, "Skua", "Ivor", [(minch, 1.0)])
+    seen = Seen.of(lead.send(Server.waiting.list())[0])
+    expect bo.send(Server.waiting.confirm(seen)) fails e and e.kind is :forbidden
+
+    tab = lead.open_tab("/boats/waiting")
+    tab.click("Confirm Skua")
+    expect tab.is_visible("No boats are waiting.")
+    tab.click("Activity")
+    expect tab.texts(css(".timeline p, .timeline b"))[..3]
+      == ["Skua was confirmed", "Bo looks after Ivor.", "Lead"]
+    expect standing(bo, "Ivor").answer is :agreed
+    record_answer(bo, "Ivor", :withdrawn)
+
+    second = add_boat(bo, "Shag", "Ivor", [(minch, 1.0)])
+    expect not waits(bo, second)
+    for id in [skua, second] { remove_boat(bo, id) }
+    expect waits(bo, add_boat(bo, "Loon", "Ivor", [(minch, 1.0)]))
+  })
+}
+
+test "a boat isn't confirmed for an owner whom the lead didn't see" with test_tabs {
+  play(() => {
+    Harbor { lead, ann, bo, minch, .. } = just_passing()
+    loon = add_boat(bo, "Loon", "Zoe", [(minch, 1.0)])
+    record_answer(bo, "Zoe", :agreed)
+    change_boat(bo, loon, boat_details("Loon", "Una", [(minch, 1.0)]))
+    (tab, seen) = (lead.open_tab("/boats/waiting"), Seen.of(lead.send(Server.waiting.list())[0]))
+    change_boat(bo, loon, boat_details("Loon", "Wyn", [(minch, 1.0)]))
+    expect lead.send(Server.waiting.confirm(seen)) fails e and e.code == "changed_elsewhere"
+
+    // The screen follows the change, but the lead may not have noticed.
+    expect becomes_true(15s, () => tab.is_visible("Wyn"))
+    tab.click("Confirm Loon")
+    expect waits(bo, loon)
+
+    tab.visit("/boats")
+    tab.click("Select Loon")
+    tab.click("Hand over ticked boats")
+    expect tab.is_visible("This also confirms any that are waiting.")
+    tab.type("New liaison", "Ann (ann@example.com)")
+    tab.click("Hand over")
+    tab.visit("/")
+    expect not waits(ann, loon) and tab.count(css(".alert")) == 0
+  })
+}
+
+test "a change of owner that races with a confirmation always leaves the boat waiting" {
+  play(() => {
+    Harbor { lead, bo, minch, .. } = just_passing()
+    loon = bo.send(Server.boats.one(add_boat(bo, "Loon", "Una", [(minch, 1.0)])))
+    seen = Seen.of(lead.send(Server.waiting.list())[0])
+    sale = Edit.of(loon.details, Details { ..loon.details, owner: "Wyn" })
+    simulate(only: [], () => {
+      _ = tasks.map_index(2, i => if i == 0 {
+        lead.post_call(Server.waiting.confirm(seen))
+      } else {
+        bo.post_call(Server.boats.update(loon.id, sale))
+      })
+
+      expect lead.send(Server.waiting.list()).map(it => it.boat.owner) == ["Wyn"]
+      expect bo.send(Server.owners.list()).is_empty()
+    })
+  })
+}
+
+test "neither an edit nor a merge confirms a boat, and it adds to its liaison's others" {
+  play(() => {
+    Harbor { lead, bo, minch, .. } = just_passing()
+    skua = add_boat(bo, "Skua", "Ivor", [(minch, 1.0)])
+    add_confirmed_boat(lead, bo, "Shag", "Wyn", [(minch, 2.0)])
+    lead.send(Server.owners.merge(Seen.of(standing(lead, "Ivor")), standing(lead, "Wyn").owner_id))
+    change_boat(each(copy lead, copy bo), skua, boat_details("Skua", "WYN", [(minch, 4.0)]))
+    expect bo.send(Server.boats.list()).map(row => row.is_waiting) == [true, false]
+    expect bo.send(Server.reports.one(minch)).owners.map(it => it.tonnes) == [6.0]
   })
 }
 

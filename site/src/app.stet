@@ -16,6 +16,7 @@ import ./owners_screen
 import ./reset_screens
 import ./sign_in { SignInForm }
 import ./team_screen
+import ./waiting_screen
 
 const config = site.Config {}
 

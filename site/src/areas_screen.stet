@@ -2,14 +2,17 @@
 import icons { Icon }
 import widgets/dialog
 import ../../share/disclosure { Limits }
+import ../../src/account
 import ../../src/areas
 import ../../src/limits
 import ../../src/reports { Report }
 import ./advice { Advice }
 import ./gauges { Gauges, Verdict }
 import ./layout { Field, Shell }
+import ./waiting_screen { WaitingNotice }
 
 view AreasScreen() at "/" in Shell {
+  live me = await Server.account.me()
   live all_areas = await Server.reports.overview()
   live rule = await Server.limits.current()
   live passing = @all_areas.filter(area => area.passes)
@@ -36,6 +39,7 @@ view AreasScreen() at "/" in Shell {
       <a class="button primary" href="/boats/new"><Icon name={icons.plus}/>"Add a boat"</a>
     </div>
   </header>
+  if @me.role is :lead { <WaitingNotice/> }
   if @all_areas.is_empty() {
     <div class="empty">
       <Icon name={icons.map}/>

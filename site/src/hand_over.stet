@@ -19,6 +19,7 @@ pub view HandOverDialog(chosen: List<BoatRow>, on.close) {
       <hgroup>
         <h2>{@title}</h2>
         <p>"A liaison who has them now won't be able to open them any more."</p>
+        if chosen.any(boat => boat.is_waiting) { <p>"This also confirms any that are waiting."</p> }
       </hgroup>
       <label>
         "New liaison"

@@ -1,0 +1,62 @@
+// The boats that wait for a lead. For anyone else the queries are refused.
+import calls
+import extra/data_table { DataTable }
+import widgets/toasts
+import ../../src/waiting { WaitingBoat }
+import ./layout { Shell }
+
+pub view WaitingNotice() {
+  live loaded = Server.waiting.count()
+
+  if @loaded is some(count) and count > 0 {
+    <div class="alert warning">
+      <a href="/boats/waiting">"{count.with_noun("boat waits", "boats wait")} to be confirmed"</a>
+    </div>
+  }
+}
+
+view WaitingScreen() at "/boats/waiting" in Shell {
+  live rows = await Server.waiting.list()
+  live columns = [
+    data_table.column("boat.name", "Boat"),
+    data_table.column("boat.liaison", "Liaison"),
+    data_table.column("boat.owner", "Owner"),
+    data_table.column("looked_after_by", "Already looked after by", cell_class: "wrap"),
+    data_table.column("decision", "Decision", has_data: false),
+  ]
+  live table = data_table.table(@rows, row => row.boat.id, @columns, default_sort: "boat.name")
+
+  <title>"Waiting boats"</title>
+  <hgroup>
+    <h1>"Waiting boats"</h1>
+    <p>
+      "Their catches already count. Confirming one lets its liaison see and record its owner's answer, so open it and remove it if it isn't real."
+    </p>
+  </hgroup>
+  <DataTable table={@table} label="List of waiting boats" empty="No boats are waiting.">
+    view cell(row, field) {
+      match field {
+        "boat.name" => <a href="/boats/{row.boat.id}">{row.boat.name}</a>
+        "boat.owner" => <a href="/owners/{row.owner_id}">{row.boat.owner}</a>
+        "looked_after_by" if row.looked_after_by.is_empty() => <span class="muted">"No liaison"</span>
+        "decision" => <ConfirmButton row={row}/>
+        else => "{@table.cell_text(row, field)}"
+      }
+    }
+  </DataTable>
+}
+
+view ConfirmButton(row: WaitingBoat) {
+  live decision = calls.deciding_on(row)
+
+  <button
+    class="small"
+    aria-label="Confirm {row.boat.name}"
+    on.click={
+      await Server.waiting.confirm(@decision.seen)
+      toasts.show("The boat is confirmed.", kind: :success)
+    }
+  >
+    "Confirm"
+  </button>
+}
