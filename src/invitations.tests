@@ -1,8 +1,8 @@
 // An invitation works only while the lead who last sent it is still an active lead.
-import server/scenarios { TestClient, anonymous, checkpoint, wait }
+import server/scenarios { TestClient, anonymous, checkpoint, kill, start, wait }
 import ./account { mailed_code, signed_in }
 import ./main { play }
-import ./people { invited }
+import ./people { id_of, invited }
 import ./reset
 import ./roles { Role }
 
@@ -45,5 +45,75 @@ test "a lead who is disabled or demoted can't get back in by an invitation that 
     new_link = invite(first, "Di", :lead)
     expect not link_works(old_link) and link_works(new_link)
     expect signed_in("Di").send(Server.account.me()).role is :lead
+  })
+}
+
+// ## Any order of changes
+
+type Sender = cy | fay
+
+type Step =
+  | invite(Sender, Role)
+  | set_role(Sender, Role)
+  | set_disabled(Sender, Bool)
+  | set_guest_disabled(Bool)
+  | crash
+
+type Steps = List<Step> where it.size <= 7
+
+// Di is the guest. `sender` is none once her invitation has ended.
+data Model {
+  sender: Sender? = :cy,
+  demoted: Set<Sender> = Set(),
+  disabled: Set<Sender> = Set(),
+  is_guest_disabled: Bool = false,
+  links: List<Text>,
+}
+
+fn Model.is_active_lead(self, who: Sender) -> Bool {
+  not @demoted.has(who) and not @disabled.has(who)
+}
+
+fn take_step(edit model: Model, first: TestClient, step: Step) {
+  match step {
+    :invite(who, role) => {
+      is_barred = model.is_guest_disabled and model.sender is not none
+      if is_barred or not model.is_active_lead(who) { return }
+      model.links.push(invite(signed_in(who.name), "Di", role))
+      (model.sender, model.is_guest_disabled) = (who, false)
+    }
+    :set_role(who, role) => {
+      first.send(Server.people.set_role(id_of(first, who.name), role))
+      _ = if role is :lead { model.demoted.swap_remove(who) } else { model.demoted.add(who) }
+    }
+    :set_disabled(who, is_disabled) => {
+      first.send(Server.people.set_disabled(id_of(first, who.name), is_disabled))
+      _ = if is_disabled { model.disabled.add(who) } else { model.disabled.swap_remove(who) }
+    }
+    :set_guest_disabled(is_disabled) => {
+      reply = first.post_call(Server.people.set_disabled(id_of(first, "Di"), is_disabled))
+      expect reply.status() / 100 == if is_disabled or model.sender is not none { 2 } else { 4 }
+      model.is_guest_disabled = is_disabled
+    }
+    :crash => {
+      kill()
+      start([])
+    }
+  }
+
+  if model.sender is some(who) and not model.is_active_lead(who) { model.sender = none }
+}
+
+test "someone gets in just when whoever last invited them has been an active lead ever since" (
+  role: Role,
+  steps: Steps,
+) {
+  set_time_limit(2m)
+  play(() => {
+    (first, (cy, _), _) = (signed_in("lead"), invited("cy", :lead), invited("fay", :lead))
+    var model = Model { links: [invite(cy, "Di", role)] }
+    for step in steps { take_step(edit model, first, step) }
+    gets_in = model.links.any(code => link_works(code)) or reset_works("Di")
+    expect gets_in == (model.sender is not none and not model.is_guest_disabled)
   })
 }
