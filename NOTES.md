@@ -6,13 +6,13 @@
 - **Is a share measured against those who take part, or the whole fleet?** Against those who take part, since theirs are the figures that get published. So a large owner's yes can make a passing area fail, and the app warns of that.
 - **Does an owner answer once, or for each boat or area?** Once, for all their boats, including any that are entered later.
 - **Should a merged owner's earlier answers and notes follow them?** Here they stay under Activity alone, so the liaison who wrote a note can no longer read it. Moving them would also show each owner's liaisons who recorded the other's answers.
-- **Should disabling a lead end the invitations that they sent?** Here it doesn't, so someone they invited as a lead can still accept. Whoever disables them has to delete those under Team.
 - **May two people on the team have the same name?** Here they may. A hand-over shows their addresses, but Activity shows names alone, and a lead can take any name.
 - **Does punctuation between digits matter in an area's name?** Here it doesn't, so "Area 12-1" is refused once "Area 121" is listed.
 
 ## Rules that always hold
 Who may see and do what:
 - Nobody gets in without an invitation from a study lead.
+- An invitation stops working when its sender stops being an active lead. Those sent before senders were saved stay valid.
 - A liaison can open, change and remove only their own boats. The lead can do that to every boat.
 - Only the lead hands a boat to someone else.
 - An owner's answer is seen and recorded only by the lead, and by liaisons who look after that owner. A liaison does so only through a confirmed boat.
@@ -59,6 +59,7 @@ What's saved:
 - Activity keeps a boat's name, owner and catches after the boat is removed, but not its contact details.
 - A liaison is told what an owner's yes would do only in areas where one of their confirmed boats of that owner fishes. The same goes for what an answer did, if someone else recorded it. Such an entry gives them each area's current name, and one that was saved without its areas' ids names none.
 - Activity leaves out changes to the list of areas and to accounts.
-- Inviting someone again before they've accepted replaces their name and role.
+- Inviting someone again before they've accepted replaces their name and role, and makes that lead the sender.
+- Disabling or demoting a lead ends each unaccepted invitation that they were the last to send, even if they come back. Neither its link nor a password reset lets that person in. They stay under Team with any boats, and can't be enabled or handed more until a lead invites them afresh.
 - Nothing limits how many boats or areas there are, and each change to a boat, an answer or the limits works out every area again.
 - A lead can change their own name. A liaison keeps the one that they were invited by.

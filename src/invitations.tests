@@ -1,6 +1,11 @@
 // An invitation works only while the lead who last sent it is still an active lead.
+import calls { Seen }
+import tasks
+import test_tabs { css, in_row }
 import server/scenarios { TestClient, anonymous, checkpoint, kill, start, wait }
 import ./account { mailed_code, signed_in }
+import ./boats
+import ./harbor { Harbor, add_boat }
 import ./main { play }
 import ./people { id_of, invited }
 import ./reset
@@ -31,7 +36,7 @@ test "a lead who is disabled or demoted can't get back in by an invitation that 
   is_demoted = each(false, true)
   play(() => {
     (first, (cy, cy_id)) = (signed_in("lead"), invited("Cy", :lead))
-    old_link = invite(cy, "Di", :lead)
+    (old_link, _) = (invite(cy, "Di", :lead), invite(first, "Fay", :liaison))
     expect link_works(invite(cy, "Ed", :liaison))
     if is_demoted {
       first.send(Server.people.set_role(cy_id, :liaison))
@@ -40,11 +45,52 @@ test "a lead who is disabled or demoted can't get back in by an invitation that 
     }
 
     expect not link_works(old_link) and not reset_works("Di")
-    expect signed_in("Ed").send(Server.account.me()).role is :liaison
+    expect signed_in("Ed").send(Server.account.me()).role is :liaison and reset_works("Fay")
 
     new_link = invite(first, "Di", :lead)
     expect not link_works(old_link) and link_works(new_link)
     expect signed_in("Di").send(Server.account.me()).role is :lead
+  })
+}
+
+test "someone whose invitation has ended stays under Team, with their boats" with test_tabs {
+  play(() => {
+    (Harbor { lead, ann, minch, .. }, (cy, _)) = (Harbor(), invited("Cy", :lead))
+    _ = invite(cy, "Di", :liaison)
+    _ = add_boat(ann, "Tern", "Ivor", [(minch, 1.0)])
+    cy.send(Server.boats.hand_over(Seen.of(cy.send(Server.boats.list())), id_of(cy, "Di")))
+    tab = lead.open_tab("/team")
+    tab.click("Disable cy@example.com")
+    expect tab.texts(in_row("Di", css(".badge"))) == ["Invitation ended"]
+    expect not tab.is_visible("Enable di@example.com")
+
+    since = checkpoint()
+    tab.click("Invite someone")
+    tab.type("Their name", "Di")
+    tab.type("Their email", each("di@example.com", "Di@Example.com"))
+    tab.click("Invite")
+    expect tab.texts(in_row("Di", css(".badge"))) == ["Invited"]
+      and link_works(mailed_code("Di", since))
+    expect signed_in("Di").send(Server.boats.list()).map(row => row.name) == ["Tern"]
+  })
+}
+
+test "an invitation that races with its sender's removal is refused or ended" {
+  is_demoted = each(false, true)
+  play(() => {
+    (first, (cy, cy_id)) = (signed_in("lead"), invited("Cy", :lead))
+    simulate(only: [], () => {
+      replies = tasks.map_index(2, i => if i == 0 {
+        cy.post_call(Server.people.invite("Di", "di@example.com", :lead))
+      } else if is_demoted {
+        first.post_call(Server.people.set_role(cy_id, :liaison))
+      } else {
+        first.post_call(Server.people.set_disabled(cy_id, true))
+      })
+
+      expect replies[0].status() < 500 and replies[1].status() < 300
+      expect not reset_works("Di")
+    })
   })
 }
 
@@ -67,6 +113,7 @@ data Model {
   demoted: Set<Sender> = Set(),
   disabled: Set<Sender> = Set(),
   is_guest_disabled: Bool = false,
+  was_guest_disabled: Bool = false,  // That spoils her link for good, even if she's enabled.
   links: List<Text>,
 }
 
@@ -80,7 +127,7 @@ fn take_step(edit model: Model, first: TestClient, step: Step) {
       is_barred = model.is_guest_disabled and model.sender is not none
       if is_barred or not model.is_active_lead(who) { return }
       model.links.push(invite(signed_in(who.name), "Di", role))
-      (model.sender, model.is_guest_disabled) = (who, false)
+      (model.sender, model.is_guest_disabled, model.was_guest_disabled) = (who, false, false)
     }
     :set_role(who, role) => {
       first.send(Server.people.set_role(id_of(first, who.name), role))
@@ -94,6 +141,7 @@ fn take_step(edit model: Model, first: TestClient, step: Step) {
       reply = first.post_call(Server.people.set_disabled(id_of(first, "Di"), is_disabled))
       expect reply.status() / 100 == if is_disabled or model.sender is not none { 2 } else { 4 }
       model.is_guest_disabled = is_disabled
+      if is_disabled { model.was_guest_disabled = true }
     }
     :crash => {
       kill()
@@ -114,6 +162,6 @@ test "someone gets in just when whoever last invited them has been an active lea
     var model = Model { links: [invite(cy, "Di", role)] }
     for step in steps { take_step(edit model, first, step) }
     gets_in = model.links.any(code => link_works(code)) or reset_works("Di")
-    expect gets_in == (model.sender is not none and not model.is_guest_disabled)
+    expect gets_in == (model.sender is not none and not model.was_guest_disabled)
   })
 }

@@ -32,6 +32,7 @@ pub data Person {
   email: Text,
   role: Role,
   is_invited: Bool,
+  has_invitation_ended: Bool,
   is_disabled: Bool,
   may_change: Bool,
 }
@@ -45,6 +46,7 @@ export query list(lead: Staff) -> List<Person> {
     email: member.name,
     role: roles.with_rank(member.role),
     is_invited: member.invited,
+    has_invitation_ended: has_invitation_ended(database.state(), member.id),
     is_disabled: member.disabled,
     may_change: member.id != lead.id,
   })
@@ -62,9 +64,14 @@ data Invitation { name: Name, email: Text, role: Role }
 
 Invitation is backend.Change {
   fn save(self, lead: Staff, edit db: State, edit tx: Tx) {
+    if tx.members.by_name(@email) is some(earlier) and has_invitation_ended(db, earlier.id) {
+      members.enable(edit tx, earlier.id, members.as_staff(lead), database)
+    }
+
     member = password_reset.invite(edit tx, @email, members.as_staff(lead), database)
     members.set_role(edit tx, member.id, @role.rank(), members.as_staff(lead), database)
     db.names.put(member.id, @name)
+    db.invitations.put(member.id, :open(lead.id))
   }
 }
 
@@ -76,6 +83,7 @@ export mutation withdraw(lead: Staff, edit db: State, edit tx: Tx, id: Text) {
 
   members.withdraw_invitation(edit tx, id, members.as_staff(lead), database)
   db.names.remove(id)
+  db.invitations.remove(id)
 }
 
 // The first lead starts with no name of their own. A liaison keeps the one that they were invited
@@ -86,21 +94,36 @@ export mutation set_my_name(lead: Staff, edit db: State, change: Edit<Name>) -> 
   name
 }
 
-export mutation set_role(lead: Staff, edit _db: State, edit tx: Tx, id: Text, role: Role) {
+export mutation set_role(lead: Staff, edit db: State, edit tx: Tx, id: Text, role: Role) {
   members.set_role(edit tx, id, role.rank(), members.as_staff(lead), database)
+  if role is not :lead { end_invitations_from(lead, edit db, edit tx, id) }
 }
 
 // For someone who has left. They're signed out and can't sign in, and their rows stay.
 export mutation set_disabled(
   lead: Staff,
-  edit _db: State,
+  edit db: State,
   edit tx: Tx,
   id: Text,
   is_disabled: Bool,
 ) {
   if is_disabled {
     members.disable(edit tx, id, members.as_staff(lead), database)
+    end_invitations_from(lead, edit db, edit tx, id)
+  } else if has_invitation_ended(db, id) {
+    fail calls.invalid("Their invitation has ended. Invite them again.")
   } else {
     members.enable(edit tx, id, members.as_staff(lead), database)
   }
 }
+
+// Disabling someone ends their link, and keeps a password reset from mailing them another.
+fn end_invitations_from(lead: Staff, edit db: State, edit tx: Tx, sender_id: Str) {
+  for (id, status) in db.invitations.all().to_list() {
+    if status != :open(sender_id) { continue }
+    members.disable(edit tx, id, members.as_staff(lead), database)
+    db.invitations.put(id, :ended)
+  }
+}
+
+fn has_invitation_ended(db: State, id: Str) -> Bool { db.invitations.get(id) is some(:ended) }

@@ -98,6 +98,11 @@ pub BoatIndexes is store.Indexes<Text, Private<Boat>> {
 // The latest that an owner has said. `revision` counts the replies that they've given.
 pub data Reply { answer: Answer, revision: Int }
 
+// ## Invitations
+
+// One that has ended stays so until a lead sends another, even if its sender comes back.
+pub type InvitationStatus = open(sender_id: Text) | ended
+
 // ## History
 
 // What an entry is about. `State.rules` compares it with what was really changed.

@@ -9,7 +9,9 @@ import server/store
 import ../share/consent { Answer }
 import ../share/disclosure { Limits }
 import ../share/names { Name }
-import ./records { Boat, BoatIndexes, Event, EventIndexes, Listing, ListingIndexes, Reply, Subject }
+import ./records {
+  Boat, BoatIndexes, Event, EventIndexes, InvitationStatus, Listing, ListingIndexes, Reply, Subject,
+}
 import ./roles { Role }
 
 pub type State {
@@ -24,6 +26,9 @@ pub type State {
   // By owner id. An owner who has none is undecided.
   pub replies: store.Table<Text, Private<Reply>> = store.Table(),
   pub events: store.Table<Text, Private<Event>, store.InMemory, EventIndexes> = store.Table(),
+
+  // By the id of someone who hasn't accepted. Those from before senders were saved have no row.
+  pub invitations: store.Table<Text, InvitationStatus> = store.Table(),
 }
 
 pub State is store.Tables
@@ -48,7 +53,7 @@ pub State is saved_state.Stored {
   // saved.
   fn rules(before: State, after: State, edit tx: saved_state.Tx) {
     // A new table won't compile until it's listed here.
-    State { limits, names: user_names, areas, owners, boats, replies, events } = after
+    State { limits, names: user_names, areas, owners, boats, replies, events, invitations } = after
     is_lead = roles.is_lead(tx.role)
 
     only_own_name = user_names.all_changes(before.names, (id, _, _) => id == tx.user_id)
@@ -157,6 +162,16 @@ pub State is saved_state.Stored {
       are_fair_merges,
     )
     proved require kept_merges
+
+    // This reads every row, since a change to an account touches none.
+    have_senders = invitations.all().to_list().all(((id, status)) => match status {
+      :open(sender_id) => tx.members.get(sender_id) is some(sender)
+        and roles.is_lead(sender.role)
+        and not sender.disabled
+      :ended => tx.members.get(id)?.disabled == true
+    })
+
+    tx.guard_rule("an invitation works only while its sender is an active lead", have_senders)
   }
 
   // These also run on all the rows when a new release starts.

@@ -174,6 +174,12 @@ test "a change to a boat, an answer or the limits has to be recorded" {
   expect broken_rule("lead", db => { db.limits.max_share = 90 }) == rule
 }
 
+test "an invitation has an active lead behind it, or else its guest is shut out" {
+  status = each(InvitationStatus.open("nobody"), :ended)
+  expect broken_rule("lead", db => db.invitations.put("di", status))
+    == "an invitation works only while its sender is an active lead"
+}
+
 // ## What an entry is about
 
 const wrong_entry = "an entry in the history is about the change that made it"

@@ -43,14 +43,23 @@ view TeamScreen() at "/team" in Shell {
       }
     }
   </data_table.Table>
+  if @everyone.any(person => person.has_invitation_ended) {
+    <p class="muted">
+      "An invitation ends when the lead who sent it is disabled or demoted. To let that person in, invite their address again."
+    </p>
+  }
   if @is_inviting { <InviteDialog on.close={@is_inviting = false}/> }
 }
 
 view Position(person: Person) {
   <span class="row">
     {role_label(person.role)}
-    if person.is_invited { <span class="badge">"Invited"</span> }
-    if person.is_disabled { <span class="badge danger">"Disabled"</span> }
+    if person.has_invitation_ended {
+      <span class="badge warning">"Invitation ended"</span>
+    } else {
+      if person.is_invited { <span class="badge">"Invited"</span> }
+      if person.is_disabled { <span class="badge danger">"Disabled"</span> }
+    }
   </span>
 }
 
@@ -66,13 +75,15 @@ view AccountButtons(person: Person) {
     >
       "Make {@other_role.name}"
     </button>
-    <button
-      class="small"
-      aria-label="{@verb} {person.email}"
-      on.click={await Server.people.set_disabled(person.id, not person.is_disabled)}
-    >
-      {@verb}
-    </button>
+    if not person.has_invitation_ended {
+      <button
+        class="small"
+        aria-label="{@verb} {person.email}"
+        on.click={await Server.people.set_disabled(person.id, not person.is_disabled)}
+      >
+        {@verb}
+      </button>
+    }
     if person.is_invited {
       <button
         class="small"
