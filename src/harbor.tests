@@ -74,6 +74,10 @@ pub fn record_answer(user: TestClient, owner: Str, answer: Answer) {
   _ = user.send(Server.answers.record(Seen.of(standing(user, owner)), answer))
 }
 
+pub fn merge_owners(lead: TestClient, extra: Str, kept: Str) {
+  lead.send(Server.owners.merge(Seen.of(standing(lead, extra)), standing(lead, kept).owner_id))
+}
+
 // In the Minch, Ivor has agreed with 30 t over two liaisons' boats, and Una with 20 t. Ann's Wyn
 // (15 t) and Bo's Yves (50 t) would each be enough, and Bo's Zoe (9 t) is too small. Ivor is alone
 // in the Clyde.

@@ -5,7 +5,8 @@ import ../share/consent { Answer }
 import ../share/disclosure { Limits }
 import ../share/names { Name }
 import ./harbor {
-  Harbor, add_boat, add_confirmed_boat, boat_details, nearly_there, record_answer, standing,
+  Harbor, add_boat, add_confirmed_boat, boat_details, just_passing, merge_owners, nearly_there,
+  record_answer, standing,
 }
 import ./main { play }
 import ./answers
@@ -67,6 +68,23 @@ test "a colleague's entry names only the areas where the liaison knows that the 
     ivor = standing(ann, "Ivor").owner_id
     lost = [lead, ann, bo].map(user => user.send(Server.history.answers_of(ivor))[0].news.lost)
     expect lost.map(names => names.join(", ")) == ["Clyde, Minch", "Clyde, Minch", "Minch"]
+  })
+}
+
+test "an owner's history keeps the entries of those who were merged into them" with test_tabs {
+  play(() => {
+    Harbor { lead, ann, bo, minch, .. } = just_passing()
+    _ = add_boat(ann, "Dab", "I. MacLeod", [(minch, 1.0)])
+    duplicate = Seen.of(standing(ann, "I. MacLeod"))
+    _ = ann.send(Server.answers.record(duplicate, :agreed, "Signed form in Oban"))
+    merge_owners(lead, "I. MacLeod", "Ivor")
+    merge_owners(lead, "Ivor", "Wyn")
+    add_confirmed_boat(lead, bo, "Skua", "Wyn", [(minch, 1.0)])
+
+    page: Text = "/owners/{standing(ann, "Wyn").owner_id}"
+    shown = [lead, ann, bo].map(user => user.open_tab(page).texts(css(".timeline p")).join(", "))
+    expect shown[0] == "I. MacLeod agreed, Signed form in Oban, Wyn agreed, Ivor agreed"
+    expect shown[1] == shown[0] and shown[2] == "I. MacLeod agreed, Wyn agreed, Ivor agreed"
   })
 }
 

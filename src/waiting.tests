@@ -8,7 +8,7 @@ import ./answers
 import ./asks
 import ./boats { Details }
 import ./harbor {
-  Harbor, add_boat, add_confirmed_boat, boat_details, just_passing, record_answer, remove_boat,
+  Harbor, add_boat, add_confirmed_boat, boat_details, just_passing, merge_owners, record_answer, remove_boat,
   standing,
 }
 import ./history
@@ -139,7 +139,7 @@ test "neither an edit nor a merge confirms a boat, and it adds to its liaison's 
     Harbor { lead, bo, minch, .. } = just_passing()
     skua = add_boat(bo, "Skua", "Ivor", [(minch, 1.0)])
     add_confirmed_boat(lead, bo, "Shag", "Wyn", [(minch, 2.0)])
-    lead.send(Server.owners.merge(Seen.of(standing(lead, "Ivor")), standing(lead, "Wyn").owner_id))
+    merge_owners(lead, "Ivor", "Wyn")
     change_boat(each(copy lead, copy bo), skua, boat_details("Skua", "WYN", [(minch, 4.0)]))
     expect bo.send(Server.boats.list()).map(row => row.is_waiting) == [true, false]
     expect bo.send(Server.reports.one(minch)).owners.map(it => it.tonnes) == [6.0]
