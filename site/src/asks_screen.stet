@@ -45,7 +45,9 @@ view AskCard(ask: Ask, on.record) {
       <h2><a href="/owners/{ask.standing.owner_id}">{ask.standing.name}</a></h2>
       for boat in ask.boats {
         facts = [boat.name, boat.port, boat.contact, "with {boat.liaison}"]
-        <small>{facts.filter(fact => not fact.is_blank()).join(" · ")}<WaitingBadge boat={boat}/></small>
+        <small>
+          {facts.filter(fact => not fact.is_blank()).join(" · ")}<WaitingBadge boat={boat}/>
+        </small>
       }
     </div>
     <Effects ask={ask}/>

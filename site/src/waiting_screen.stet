@@ -38,7 +38,9 @@ view WaitingScreen() at "/boats/waiting" in Shell {
       match field {
         "boat.name" => <a href="/boats/{row.boat.id}">{row.boat.name}</a>
         "boat.owner" => <a href="/owners/{row.owner_id}">{row.boat.owner}</a>
-        "looked_after_by" if row.looked_after_by.is_empty() => <span class="muted">"No liaison"</span>
+        "looked_after_by" if row.looked_after_by.is_empty() => <span class="muted">
+          "No liaison"
+        </span>
         "decision" => <ConfirmButton row={row}/>
         else => "{@table.cell_text(row, field)}"
       }
