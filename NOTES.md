@@ -5,7 +5,6 @@
 - **May liaisons see every owner's name?** Here they may, but not the boats or answers of a colleague's owners. An owner who has boats in two ports would otherwise be entered twice and counted twice, and an area could pass when it shouldn't.
 - **Is a share measured against those who take part, or the whole fleet?** Against those who take part, since theirs are the figures that get published. So a large owner's yes can make a passing area fail, and the app warns of that.
 - **Does an owner answer once, or for each boat or area?** Once, for all their boats, including any that are entered later.
-- **Should a merged owner's earlier answers and notes follow them?** Here they stay under Activity alone, so the liaison who wrote a note can no longer read it. Moving them would also show each owner's liaisons who recorded the other's answers.
 - **May two people on the team have the same name?** Here they may. A hand-over shows their addresses, but Activity shows names alone, and a lead can take any name.
 - **Does punctuation between digits matter in an area's name?** Here it doesn't, so "Area 12-1" is refused once "Area 121" is listed.
 
@@ -56,6 +55,7 @@ What's saved:
 - An area can be removed only when no boat fishes there, and an invitation only when that person has no boats.
 - Where no single yes is enough, the app shows one of the smallest groups of undecided owners that would be.
 - A liaison sees who recorded each answer of an owner whom they share with a colleague.
+- An owner's history also has the entries of everyone who was merged into them, through any number of merges, as they were worded and newest first. The same limits on a colleague's notes and areas apply. A merge from before entries had subjects isn't followed.
 - Activity keeps a boat's name, owner and catches after the boat is removed, but not its contact details.
 - A liaison is told what an owner's yes would do only in areas where one of their confirmed boats of that owner fishes. The same goes for what an answer did, if someone else recorded it. Such an entry gives them each area's current name, and one that was saved without its areas' ids names none.
 - Activity leaves out changes to the list of areas and to accounts.

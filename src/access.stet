@@ -166,35 +166,95 @@ spec fn looks_after_by(user: User, stored: Private<Boat>, area_id: Text, owner_i
 
 // ## History
 
-// A liaison sees the answers of an owner whom they look after, whoever recorded them. They don't
-// get a colleague's note, which might be about that colleague's boats. Nor are they told what a
-// colleague's entry did to an area, unless a confirmed boat of theirs shows that the owner fishes
-// there.
-pub fn open_event(db: State, user: User, stored: Private<Event>) -> Event? {
-  claim if user.role < Role.lead.rank() and result is some(shown) {
-    shown.answer_of is some(id)
-      and db.has_confirmed_boat_of(user.id, id)
-      and (stored.owner == user.id or shown.note == "")
+pub data OpenEvent { id: Text, maker_id: Text, record: Event }
+
+// The team's activity is for a lead alone.
+pub fn open_event(user: User, stored: Private<Event>) -> Event? {
+  claim (result is not none) == (user.role >= Role.lead.rank())
+
+  if not is_lead(user.role) { return none }
+  try stored.read(private_rows.read_as(stored.owner))
+}
+
+// Returns the answers of an owner whom the user looks after, and of those merged into them, newest
+// first.
+pub fn answer_history(db: State, user: User, owner_id: Str) -> List<OpenEvent> {
+  claim result.is_empty()
+    or user.role >= Role.lead.rank()
+    or db.has_confirmed_boat_of(user.id, owner_id)
+  claim every shown in result { shown.is_fit_for(user, db, owner_id) }
+  claim any owner_ids: List<Text> {
+    is_lineage(db, owner_id, owner_ids)
+      and every shown in result { is_answer_among(db, shown.id, owner_ids) }
   }
 
-  // A colleague's entry names only areas that it changed, and where the liaison's own boat shows
-  // the owner.
-  claim if user.role < Role.lead.rank() and stored.owner != user.id and result is some(shown) {
-    shown.answer_of is some(id)
-      and are_known_among(records.inside(stored).gained_ids, shown.gained, db, user, id)
-      and are_known_among(records.inside(stored).lost_ids, shown.lost, db, user, id)
+  if not looks_after(db, user, owner_id) {
+    prove is_lineage(db, owner_id, [owner_id])
+    return []
   }
 
-  event = try stored.read(private_rows.read_as(stored.owner))
-  if is_lead(user.role) { return event }
-  owner_id = try event.answer_of
-  if not looks_after(db, user, owner_id) { return none }
-  if stored.owner == user.id { return event }
-
+  owner_ids = lineage_of(db, owner_id)
+  ids = owner_ids.flat_map(id => db.events.all_with_key(it => it.answer_of, id).keys())
+  prove every id in ids { is_answer_among(db, id, owner_ids) }
   known = areas_fished_by(db, user, owner_id)
-  gained_ids = event.gained_ids.filter(id => known.has(id))
-  lost_ids = event.lost_ids.filter(id => known.has(id))
-  Event {
+  ids.sorted().reversed().map(id => shown_answer(db, user, id, owner_id, known))
+}
+
+// Returns this owner's id, and then that of each who was merged into them, directly or not.
+fn lineage_of(db: State, owner_id: Str) -> List<Text> {
+  claim is_lineage(db, owner_id, result)
+
+  var ids: List<Text> = [owner_id], at = 0
+  while at < ids.size {
+    invariant is_lineage(db, owner_id, ids)
+
+    ids.append(merged_into(db, ids[at]))
+    at += 1
+  }
+
+  ids
+}
+
+fn merged_into(db: State, kept_id: Str) -> List<Text> {
+  claim every id in result { was_merged(db, id, kept_id) }
+
+  var ids = List<Text>()
+  for event_id in db.events.all_with_key(it => it.merged_into, kept_id).keys() {
+    invariant every id in ids { was_merged(db, id, kept_id) }
+
+    some(:merge(extra_id, _)) =
+      saved_event(db, event_id).record.subject else panic("the index has only merges")
+    ids.push(extra_id)
+  }
+
+  ids
+}
+
+fn saved_event(db: State, id: Str) -> OpenEvent {
+  claim result.id == id
+    and db.events.row(id) is some(stored)
+    and result.maker_id == stored.owner
+    and identical(result.record, records.inside(stored))
+
+  stored = db.events.get(id) else panic("an index found this entry")
+  record = stored.read(private_rows.read_as(stored.owner)) else never
+  OpenEvent { id, maker_id: stored.owner, record }
+}
+
+// A liaison doesn't get a colleague's note, which might be about that colleague's boats. Nor are
+// they told what a colleague's entry did to an area, unless they've `known` that the owner fishes
+// there.
+fn shown_answer(db: State, user: User, id: Str, owner_id: Str, known: Set<Text>) -> OpenEvent {
+  proved require every area_id in known { looks_after_in(db, user, area_id, owner_id) }
+  claim result.id == id and result.is_fit_for(user, db, owner_id)
+
+  saved = saved_event(db, id)
+  if is_lead(user.role) or saved.maker_id == user.id { return saved }
+
+  event = saved.record
+  gained_ids = event.gained_ids.filter(area_id => known.has(area_id))
+  lost_ids = event.lost_ids.filter(area_id => known.has(area_id))
+  record = Event {
     ..event,
     note: "",
     gained: db.area_names(gained_ids),
@@ -202,6 +262,42 @@ pub fn open_event(db: State, user: User, stored: Private<Event>) -> Event? {
     gained_ids,
     lost_ids,
   }
+
+  OpenEvent { ..saved, record }
+}
+
+spec fn was_merged(db: State, extra_id: Text, kept_id: Text) -> Bool {
+  any id: Text {
+    db.events.row(id) is some(stored)
+      and records.inside(stored).subject is some(:merge(extra, kept))
+      and extra == extra_id
+      and kept == kept_id
+  }
+}
+
+// Whether these are this owner, and then others who were each merged into an earlier one.
+spec fn is_lineage(db: State, owner_id: Text, ids: [Text]) -> Bool {
+  ids.size > 0 and ids[0] == owner_id and every i in 1..ids.size {
+    any j in 0..i { was_merged(db, ids[i], ids[j]) }
+  }
+}
+
+spec fn is_answer_among(db: State, event_id: Text, owner_ids: [Text]) -> Bool {
+  db.events.row(event_id) is some(stored)
+    and records.inside(stored).answer_of is some(id)
+    and owner_ids.has(id)
+}
+
+// Whether it's worded as it was saved. A colleague's entry also has no note, and names only areas
+// that it changed, and where the liaison's own boat shows the owner.
+spec fn OpenEvent.is_fit_for(self, user: User, db: State, owner_id: Text) -> Bool {
+  stored = db.events.row(@id) else return false
+  saved = records.inside(stored)
+  if user.role >= Role.lead.rank() or stored.owner == user.id { return identical(@record, saved) }
+  @record.summary == saved.summary
+    and @record.note == ""
+    and are_known_among(saved.gained_ids, @record.gained, db, user, owner_id)
+    and are_known_among(saved.lost_ids, @record.lost, db, user, owner_id)
 }
 
 spec fn are_known_among(

@@ -18,20 +18,20 @@ pub data EntryPage { entries: List<Entry>, next: Text? }
 const page_size = 50
 
 export query everything(lead: Staff, db: State, before: Text?) -> EntryPage {
-  page = db.events.all()
-    .reversed()
-    .page(before else "", page_size, (_, stored) => entry_for(db, User.of_staff(lead), stored))
+  page = db.events.all().reversed().page(before else "", page_size, (_, stored) => {
+    some(entry_of(db, stored.owner, try access.open_event(User.of_staff(lead), stored)))
+  })
+
   EntryPage { entries: page.items, next: page.next }
 }
 
 export query answers_of(user: User, db: State, owner_id: Text) -> List<Entry> {
-  events = db.events.all_with_key(it => it.answer_of, owner_id).values().reversed()
-  events.filter_map(stored => entry_for(db, user, stored))
+  access.answer_history(db, user, owner_id).map(it => entry_of(db, it.maker_id, it.record))
 }
 
-fn entry_for(db: State, user: User, stored: Private<Event>) -> Entry? {
-  Event { at, summary, note, gained, lost, .. } = try access.open_event(db, user, stored)
-  Entry { at, by: account.name_of(db, stored.owner), summary, note, news: News { gained, lost } }
+fn entry_of(db: State, maker_id: Str, event: Event) -> Entry {
+  Event { at, summary, note, gained, lost, .. } = event
+  Entry { at, by: account.name_of(db, maker_id), summary, note, news: News { gained, lost } }
 }
 
 // Makes a change, and records it with what it did to the areas.

@@ -88,6 +88,21 @@ test "an owner's history keeps the entries of those who were merged into them" w
   })
 }
 
+test "a colleague's entry from before a merge names only such areas too" {
+  play(() => {
+    Harbor { lead, ann, bo, minch, clyde } = just_passing()
+    for owner in ["Ivor", "Una", "Wyn"] { _ = add_boat(ann, "Dab", owner, [(clyde, 10.0)]) }
+    for answer in [Answer.withdrawn, :agreed] { record_answer(ann, "Ivor", answer) }
+    _ = add_boat(bo, "Skua", "Zoe", [(minch, 1.0)])
+    _ = add_boat(bo, "Shag", "Ivor", [(clyde, 1.0)])  // This one waits, so it opens no area.
+    record_answer(bo, "Zoe", :agreed)
+    merge_owners(lead, "Ivor", "Zoe")
+    zoe = standing(bo, "Zoe").owner_id
+    lost = [lead, ann, bo].map(user => user.send(Server.history.answers_of(zoe))[2].news.lost)
+    expect lost.map(names => names.join(", ")) == ["Clyde, Minch", "Clyde, Minch", "Minch"]
+  })
+}
+
 fn rename_area(lead: TestClient, id: Text, name: Name) {
   _ = lead.send(Server.areas.rename(id, Edit.of(lead.send(Server.reports.one(id)).name, name)))
 }

@@ -23,6 +23,7 @@ claim never uses private_rows.read_as except [
   access.open_boat,
   access.latest_reply,
   access.open_event,
+  access.answer_history,
   reports.passing_areas,
   reports.report_for,
   state.State.rules,

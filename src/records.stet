@@ -130,10 +130,12 @@ pub data Event {
   lost_ids: List<Text> = [],
 }
 
-pub data EventIndexes { answer_of: store.Index<Text> }
+pub data EventIndexes { answer_of: store.Index<Text>, merged_into: store.Index<Text> }
 
 pub EventIndexes is store.Indexes<Text, Private<Event>> {
   fn add_keys(edit self, _id: Text, stored: Private<Event>) {
-    if stored.read_for_index(@answer_of).answer_of is some(owner_id) { @answer_of.add(owner_id) }
+    event = stored.read_for_index(@answer_of)
+    if event.answer_of is some(owner_id) { @answer_of.add(owner_id) }
+    if event.subject is some(:merge(_, kept_id)) { @merged_into.add(kept_id) }
   }
 }

@@ -8,8 +8,8 @@ import ./answers
 import ./asks
 import ./boats { Details }
 import ./harbor {
-  Harbor, add_boat, add_confirmed_boat, boat_details, just_passing, merge_owners, record_answer, remove_boat,
-  standing,
+  Harbor, add_boat, add_confirmed_boat, boat_details, just_passing, merge_owners, record_answer,
+  remove_boat, standing,
 }
 import ./history
 import ./main { play }
