@@ -1,7 +1,9 @@
 import test_tabs { css }
 import server/scenarios
-import ./harbor { Harbor, nearly_there }
+import ./boats { Details }
+import ./harbor { Harbor, boat_details, nearly_there }
 import ./main { play }
+import ./owners
 import ./people { invited }
 
 test "a liaison adds areas, but not the same one twice" with scenarios, test_tabs {
@@ -17,6 +19,29 @@ test "a liaison adds areas, but not the same one twice" with scenarios, test_tab
     expect tab.is_visible("Minch is already on the list.")
     tab.click("Cancel")
     expect tab.texts(css(".area-card h3")) == ["Clyde", "Minch"]
+  })
+}
+
+test "area codes that differ by a break between digits are different areas" with scenarios {
+  play(() => {
+    Harbor { ann, minch, .. } = Harbor()
+    for name in ["27.1.2", "27.12", "Area 121", "Area 12-1", "Area 6a"] {
+      _ = ann.send(Server.areas.add(name))
+    }
+
+    for (name, listed) in [
+      ("27 1 2", "27.1.2"), ("area 12.1", "Area 12-1"), ("AREA 6-A", "Area 6a"),
+    ] {
+      expect ann.send(Server.areas.add(name)) fails e
+        and e.message == "{listed} is already on the list."
+    }
+
+    tern = boat_details("Tern", "Crew 12", [(minch, 1.0)])
+    _ = ann.send(Server.boats.add(Details { ..tern, registration: "OB12" }, true))
+    expect ann.send(Server.boats.add(Details { ..tern, registration: "OB 1-2" })) fails e
+      and e.message.contains("already entered a boat with that registration")
+    _ = ann.send(Server.boats.add(Details { ..tern, owner: "Crew 1-2" }, true))
+    expect ann.send(Server.owners.all_names()) == ["Crew 12"]
   })
 }
 
