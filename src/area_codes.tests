@@ -1,0 +1,63 @@
+// Two areas are the same just when they have the same letters and the same numbers.
+import calls { Edit }
+import test_tabs { css }
+import server/scenarios
+import ../share/names { Name }
+import ./areas
+import ./harbor { Harbor }
+import ./main { play }
+
+with scenarios
+
+// What comes between two characters. A soft hyphen can't be seen, so it's no break.
+table Gap     | text: Str | is_break: Bool {
+  nothing     | ""        | false
+  soft_hyphen | "\u{AD}"  | false
+  dot         | "."       | true
+  space       | " "       | true
+  dashes      | " – / "   | true
+}
+
+// "Area 1?2?3?a", with each gap in its place.
+fn spelled(gaps: [Gap; 4], digits: [Str; 3]) -> Name {
+  "Area{gaps[0].text}{digits[0]}{gaps[1].text}{digits[1]}{gaps[2].text}{digits[2]}{gaps[3].text}a"
+}
+
+test "adding or renaming is refused just when the breaks between digits match" (
+  listed: [Gap; 4],
+  typed: [Gap; 4],
+  is_arabic: Bool,
+) {
+  set_time_limit(2m)
+  digits: [Str; 3] = if is_arabic { ["١", "٢", "٣"] } else { ["1", "2", "3"] }
+  is_same = listed[1].is_break == typed[1].is_break and listed[2].is_break == typed[2].is_break
+  play(() => {
+    Harbor { lead, minch, .. } = Harbor()
+    _ = lead.send(Server.areas.add(spelled(listed, digits)))
+    name = spelled(typed, digits)
+    renamed = lead.post_call(Server.areas.rename(minch, Edit.of("Minch", name)))
+    expect renamed.status() / 100 == if is_same { 4 } else { 2 }
+    if not is_same {
+      _ = lead.send(Server.areas.rename(minch, Edit.of(names.tidied(name), "Minch")))
+    }
+
+    expect lead.post_call(Server.areas.add(name)).status() / 100 == if is_same { 4 } else { 2 }
+  })
+}
+
+const codes: [Str] = ["27.1.2", "27.12", "271.2"]
+
+test "the boat form takes the code that's typed, whether or not it's listed" with test_tabs {
+  (typed, is_listed) = (each(codes), each(true, false))
+  play(() => {
+    ann = Harbor().ann
+    for code in codes {
+      if code != typed or is_listed { _ = ann.send(Server.areas.add(code)) }
+    }
+
+    tab = ann.open_tab("/boats/new")
+    tab.type("Add an area", typed)
+    tab.press("enter")
+    expect tab.texts(css(".catch-line strong")) == [typed]
+  })
+}
