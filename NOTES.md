@@ -6,7 +6,6 @@
 - **Is a share measured against those who take part, or the whole fleet?** Against those who take part, since theirs are the figures that get published. So a large owner's yes can make a passing area fail, and the app warns of that.
 - **Does an owner answer once, or for each boat or area?** Once, for all their boats, including any that are entered later.
 - **May two people on the team have the same name?** Here they may. A hand-over shows their addresses, but Activity shows names alone, and a lead can take any name.
-- **Does punctuation between digits matter in an area's name?** Here it doesn't, so "Area 12-1" is refused once "Area 121" is listed.
 
 ## Rules that always hold
 Who may see and do what:
@@ -43,6 +42,7 @@ What's saved:
 - Exactly the minimum, or exactly the largest share, passes. Shares are compared exactly, and shown rounded up to a tenth of a percent, so that one over the limit never looks within it.
 - A catch is 0.1 to 1,000,000 tonnes a year, to one decimal place. A boat has one for each area that it fishes, and at least one.
 - Names and registrations are compared without case, spaces or punctuation. Namesakes need something added, such as their port.
+- In an area's name, a break between two digits does count, whichever spaces or punctuation make it. So "27.1.2" is "27 1 2", and isn't "27.12". The boat form searches for an area in the same way.
 - A name that isn't on the list of owners has to be confirmed as a new owner, and again if it's retyped. For one that is, the form says whose the boat will be.
 - When a boat is entered, or its owner is changed, it's confirmed if a lead did that, the owner is new to the list, or that liaison already looks after the owner. Otherwise it waits, and the form says so beforehand.
 - Other edits and merges leave a boat waiting or confirmed. A hand-over confirms it, even to the liaison who has it. Boats from before there was any waiting are confirmed.

@@ -8,6 +8,22 @@ pub type Name = Text
 // Two names are the same if their keys are. A key leaves out case, spaces and punctuation.
 pub fn key_of(name: Str) -> Text { words_of(name).join("") }
 
+// An area's key also has a dot for each break between two digits, since 27.1.2 isn't 27.12.
+pub fn area_key_of(name: Str) -> Text {
+  var key = "", was_digit = false, is_after_break = false
+  for c in unicode.name_key(name).chars {
+    if is_spelling(c) {
+      if is_after_break and was_digit and unicode.is_digit(c) { key.push('.') }
+      key.push_char(c)
+      (was_digit, is_after_break) = (unicode.is_digit(c), false)
+    } else if not unicode.is_default_ignorable(c) {
+      is_after_break = true
+    }
+  }
+
+  key
+}
+
 pub fn tidied(name: Name) -> Name {
   Name.of(unicode.words(name).join(" ")) else panic("only spaces were removed")
 }
@@ -52,6 +68,11 @@ fn is_spelling(c: Char) -> Bool {
 expect key_of(" Seán  O'Neill ") == key_of("SEA\u{301}N O’NEILL")
 expect key_of("OB 12") == key_of("ob-12")
 expect key_of("Area 6a") != key_of("Area 6b")
+expect area_key_of("Area 6 - A, 27/1") == "area6a27.1"
 expect Name.of(" … ") is none
 expect alike("I. Mac Léod", ["Ivor MacLeod"]) == ["Ivor MacLeod"]
 expect alike("Tern Ltd", ["Skua Ltd"]).is_empty()
+
+test "an area's key differs from a name's only by its dots" (name: Text) {
+  expect area_key_of(name).replace(".", "") == key_of(name)
+}

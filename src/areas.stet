@@ -39,7 +39,7 @@ pub fn find(db: State, id: Str) -> Area {
 }
 
 fn checked_listing(db: State, id: Str, name: Name) -> Listing {
-  if db.areas.find(it => it.name, names.key_of(name)) is some((other_id, other))
+  if db.areas.find(it => it.name, names.area_key_of(name)) is some((other_id, other))
       and other_id != id {
     fail calls.invalid("{other.name} is already on the list.")
   }

@@ -3,7 +3,7 @@ import server/private_rows { Private }
 import server/store
 import ../share/consent { Answer }
 import ../share/disclosure { Limits, Tonnes }
-import ../share/names { Name, key_of }
+import ../share/names { Name, area_key_of, key_of }
 
 // What a private row holds. Only claims can use this, so it can't show a row to anyone.
 pub spec fn inside<T>(stored: Private<T>) -> T {
@@ -15,9 +15,17 @@ pub spec fn inside<T>(stored: Private<T>) -> T {
 // A name on a list that the whole team shares.
 pub data Listing { name: Name }
 
-pub data ListingIndexes { name: store.Index<Text> }
+pub data AreaIndexes { name: store.Index<Text> }
 
-pub ListingIndexes is store.Indexes<Text, Listing> {
+pub AreaIndexes is store.Indexes<Text, Listing> {
+  fn add_keys(edit self, _id: Text, listing: Listing) {
+    @name.add_unique(area_key_of(listing.name))
+  }
+}
+
+pub data OwnerIndexes { name: store.Index<Text> }
+
+pub OwnerIndexes is store.Indexes<Text, Listing> {
   fn add_keys(edit self, _id: Text, listing: Listing) { @name.add_unique(key_of(listing.name)) }
 }
 

@@ -10,7 +10,8 @@ import ../share/consent { Answer }
 import ../share/disclosure { Limits }
 import ../share/names { Name }
 import ./records {
-  Boat, BoatIndexes, Event, EventIndexes, InvitationStatus, Listing, ListingIndexes, Reply, Subject,
+  AreaIndexes, Boat, BoatIndexes, Event, EventIndexes, InvitationStatus, Listing, OwnerIndexes,
+  Reply, Subject,
 }
 import ./roles { Role }
 
@@ -19,8 +20,8 @@ pub type State {
 
   // By user id. Show these to others, and not email addresses.
   pub names: store.Table<Text, Name> = store.Table(),
-  pub areas: store.Table<Text, Listing, store.InMemory, ListingIndexes> = store.Table(),
-  pub owners: store.Table<Text, Listing, store.InMemory, ListingIndexes> = store.Table(),
+  pub areas: store.Table<Text, Listing, store.InMemory, AreaIndexes> = store.Table(),
+  pub owners: store.Table<Text, Listing, store.InMemory, OwnerIndexes> = store.Table(),
   pub boats: store.Table<Text, Private<Boat>, store.InMemory, BoatIndexes> = store.Table(),
 
   // By owner id. An owner who has none is undecided.

@@ -3,7 +3,7 @@ import editing { Draft }
 import icons { Icon }
 import text_search
 import widgets/combobox { Combobox }
-import ../../share/names { Name, key_of }
+import ../../share/names { Name, area_key_of, key_of }
 import ../../src/areas { Area }
 import ../../src/boats { Details }
 import ../../src/owners
@@ -165,11 +165,12 @@ fn area_name(loaded: List<Area>?, id: Str) -> Text {
 fn area_choices(all_areas: [Area], chosen: [Text], search: Str) -> List<AreaChoice> {
   var choices = all_areas
     .filter(
-      area => not chosen.has(area.id) and text_search.contains(key_of(area.name), key_of(search))
+      area => not chosen.has(area.id)
+        and text_search.contains(area_key_of(area.name), area_key_of(search))
     )
     .map(area => AreaChoice.listed(area))
   if Name.of(search.trim()) is some(name)
-      and not all_areas.any(area => key_of(area.name) == key_of(name)) {
+      and not all_areas.any(area => area_key_of(area.name) == area_key_of(name)) {
     choices.push(:unlisted(name))
   }
 
