@@ -1,18 +1,22 @@
 // Liaisons work on phones, and a name can be 80 letters with nowhere to break.
 import calls { Edit }
 import test_tabs { BrowserTab, css }
-import server/scenarios
-import ./harbor { Harbor, just_passing, record_answer, standing }
+import server/scenarios { TestClient }
+import ./account { signed_in }
+import ./areas
+import ./harbor { Harbor, add_boat, just_passing, record_answer, standing }
 import ./main { play }
 import ./owners
+import ./people { invited }
 
 with scenarios, test_tabs
 
 const phone_width = 390
 
-fn expect_to_fit(tab: BrowserTab) {
-  expect not tab.overflows_horizontally(css("html, .card, h1"))
-}
+const containers =
+  "html, h1, .card, .alert, .list > li, .new-owner, td, dialog, .toast, [role=listbox]"
+
+fn expect_to_fit(tab: BrowserTab) { expect not tab.overflows_horizontally(css(containers)) }
 
 test "an owner's long name stays in its card, and their button on the screen" {
   play(() => {
@@ -32,5 +36,98 @@ test "an owner's long name stays in its card, and their button on the screen" {
         and 0.0 <= button.x
         and button.x + button.width <= F64(phone_width)
     }
+  })
+}
+
+fn long(start: Str) -> Text { start.pad_end(80, fill: 'W') }
+
+// Every name that's shown is as long as it may be. Una's yes would fix the area, and Bo has a
+// waiting boat of hers.
+data Scene { lead: TestClient, bo: TestClient, area_id: Text, owner_id: Text, boat_id: Text }
+
+fn Scene.new() -> Scene {
+  (lead, (bo, _)) = (signed_in("lead"), invited("Bo"))
+  _ = lead.send(Server.people.set_my_name(Edit.of("Lead", long("Lead"))))
+  area_id = lead.send(Server.areas.add(long("Minch")))
+  for owner in ["Ivor", "Wyn", "Una"] {
+    _ = add_boat(lead, long("Tern"), long(owner), [(area_id, 10.0)])
+    record_answer(lead, long(owner), :agreed)
+  }
+
+  record_answer(lead, long("Una"), :undecided)
+  boat_id = add_boat(bo, long("Skua"), long("Una"), [(area_id, 1.0)])
+  Scene { owner_id: standing(lead, long("Una")).owner_id, lead, bo, area_id, boat_id }
+}
+
+fn on_phone(user: TestClient, page: Str) -> BrowserTab {
+  tab = user.open_tab(page)
+  tab.resize(phone_width, 800)
+  tab
+}
+
+test "every kind of name fits on every screen" {
+  set_time_limit(2m)
+  play(() => {
+    Scene { lead, bo, area_id, owner_id, boat_id } = Scene()
+    shared: List<Text> = [
+      "/",
+      "/ask",
+      "/owners",
+      "/boats",
+      "/limits",
+      "/account",
+      "/areas/{area_id}",
+      "/boats/{boat_id}",
+    ]
+    leads: List<Text> = ["/owners/{owner_id}", "/boats/waiting", "/activity", "/team"]
+    var spilling = List<Text>()
+    for (user, pages) in [(lead, shared + leads), (bo, shared)] {
+      tab = on_phone(user, "/")
+      for page in pages {
+        tab.visit(page)
+        if tab.overflows_horizontally(css(containers)) { spilling.push(page) }
+      }
+    }
+
+    expect spilling.is_empty()
+  })
+}
+
+type Popup = answer | toast | merge | removal | hand_over | owner_choices | likely_owner | waiting
+
+test "and in every dialog, list of choices and message" {
+  set_time_limit(2m)
+  popup = each(Popup.all)
+  play(() => {
+    Scene { lead, bo, owner_id, boat_id, .. } = Scene()
+    tab = match popup {
+      :answer | :toast | :merge => on_phone(lead, "/owners/{owner_id}")
+      :removal => on_phone(lead, "/boats/{boat_id}")
+      :hand_over => on_phone(lead, "/boats")
+      :owner_choices | :likely_owner | :waiting => on_phone(bo, "/boats/new")
+    }
+
+    match popup {
+      :answer => tab.click("Record an answer for {long("Una")}")
+      :toast => {
+        tab.click("Record an answer for {long("Una")}")
+        tab.click("They agree to take part")
+        tab.click("Record")
+      }
+      :merge => {
+        tab.click("Merge into another")
+        tab.type("Is the same owner as", "Iv")
+      }
+      :removal => tab.click("Remove this boat")
+      :hand_over => {
+        tab.click("Select {long("Skua")}")
+        tab.click("Hand over ticked boats")
+      }
+      :owner_choices => tab.type("Owner", "Iv")
+      :likely_owner => tab.type("Owner", "Ivor Ltd")
+      :waiting => tab.type("Owner", long("Ivor"))
+    }
+
+    expect_to_fit(tab)
   })
 }
