@@ -10,6 +10,11 @@
   --unmet: light-dark(#c4432f, #f2806b);
 }
 
+/* A name may be 80 letters with nowhere to break. A table sizes its columns by whole words. */
+body { overflow-wrap: anywhere }
+table { overflow-wrap: normal }
+[role=option], .boats small, .timeline .badge { height: auto; white-space: normal; overflow-wrap: anywhere }
+
 /* The frame */
 .shell > header, .shell > header nav { background: var(--deep) }
 .shell > header nav a { color: #c5d6e2 }
@@ -49,7 +54,7 @@
 .area-card.passing { border-top-color: var(--met) }
 .area-card.what-if { border: 1.5px dashed var(--input); box-shadow: none }
 .area-card > .row { flex-wrap: nowrap; justify-content: space-between }
-.area-card :is(h2, h3) { font-size: 1.2rem; overflow-wrap: anywhere }
+.area-card :is(h2, h3) { font-size: 1.2rem }
 .area-card h3 a { color: inherit; text-decoration-color: var(--border) }
 .advice { display: grid; gap: .5rem; padding-top: .8rem; border-top: 1px solid var(--border) }
 .names { display: flex; flex-wrap: wrap; gap: .35rem; margin: 0; padding: 0; list-style: none }
@@ -85,6 +90,6 @@
 
 /* Activity */
 .timeline > li { align-items: baseline }
-.timeline p { margin: 0; overflow-wrap: anywhere }
+.timeline p { margin: 0 }
 .timeline .note { white-space: pre-line }
 .timeline .badge { margin: .35rem .35rem 0 0 }

@@ -14,7 +14,7 @@ with scenarios, test_tabs
 const phone_width = 390
 
 const containers =
-  "html, h1, .card, .alert, .list > li, .new-owner, td, dialog, .toast, [role=listbox]"
+  "html, h1, .card, .alert, .list > li, .list small, .new-owner, td, dialog, .toast, [role=listbox]"
 
 fn expect_to_fit(tab: BrowserTab) { expect not tab.overflows_horizontally(css(containers)) }
 
