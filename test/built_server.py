@@ -2,8 +2,8 @@
 import contextlib, http.client, json, os, subprocess, time
 
 
-class Lead:
-    def __init__(self, port):
+class User:
+    def __init__(self, port, email):
         self.connection = http.client.HTTPConnection("127.0.0.1", port, timeout=60)
         self.headers = {"content-type": "application/json", "origin": f"http://127.0.0.1:{port}"}
         for _ in range(300):
@@ -12,7 +12,7 @@ class Lead:
                 break
             except ConnectionRefusedError:
                 time.sleep(0.1)
-        self.call("account/sign_in", email="lead@example.com", password="a-long-password")
+        self.call("account/sign_in", email=email, password="a-long-password")
 
     def call(self, route, **arguments):
         self.connection.request("POST", f"/_calls/{route}", json.dumps(arguments), self.headers)
@@ -25,14 +25,24 @@ class Lead:
 
 
 @contextlib.contextmanager
-def new_server(folder="data"):
-    """Yields the lead of a server that saves in this folder."""
-    settings = {"ADMIN_EMAIL": "lead@example.com", "ADMIN_PASSWORD": "a-long-password"}
+def new_server(folder="data", email="lead@example.com"):
+    """Yields a lead of a server that saves in this folder. A new address adds another."""
+    settings = {"ADMIN_EMAIL": email, "ADMIN_PASSWORD": "a-long-password"}
     server = subprocess.Popen(
         os.environ["PROGRAM"], env=os.environ | settings | {"DATA": folder}, stderr=subprocess.DEVNULL
     )
     try:
-        yield Lead(int(os.environ["PORT"]))
+        yield User(int(os.environ["PORT"]), email)
     finally:
         server.kill()
         server.wait()
+
+
+@contextlib.contextmanager
+def server_with_liaison(folder):
+    """Yields a lead and a liaison. With no mail to invite them by, the liaison is a former lead."""
+    with new_server(folder, "bo@example.com") as bo:
+        bo_id = bo.call("people/list")[0]["id"]
+    with new_server(folder) as lead:
+        lead.call("people/set_role", id=bo_id, role="liaison")
+        yield lead, User(int(os.environ["PORT"]), "bo@example.com")

@@ -3,7 +3,7 @@
 # data up in each way that a liaison can, and then times each screen and each kind of change.
 PYTHONPATH=$(dirname "$0") exec python3 -B - <<'END_OF_SCRIPT'
 import time
-from built_server import new_server
+from built_server import server_with_liaison
 
 SECONDS_ALLOWED = 3  # None of these calls needs a tenth of that.
 
@@ -33,7 +33,7 @@ def agree(lead, owner):
 # Each of these leaves Ivor agreed, and returns the areas where he fishes.
 
 
-def boats_with_many_areas(lead):
+def boats_with_many_areas(lead, _):
     areas = add_areas(lead, 10_000)
     for owner in ["Ivor", "Wyn", "Zoe"]:
         add_boat(lead, owner, areas)
@@ -41,7 +41,7 @@ def boats_with_many_areas(lead):
     return areas
 
 
-def area_with_many_owners(lead):
+def area_with_many_owners(lead, _):
     areas = add_areas(lead, 1)
     add_boat(lead, "Ivor", areas, 1_000_000)  # So the search for a group has to try every size.
     agree(lead, "Ivor")
@@ -50,29 +50,48 @@ def area_with_many_owners(lead):
     return areas
 
 
-def owner_with_many_boats_and_answers(lead):
+def owner_with_many_boats_and_answers(lead, liaison):
     areas = add_areas(lead, 1)
     for _ in range(1_000):
         add_boat(lead, "Ivor", areas)
+        add_boat(liaison, "Ivor", areas)  # These all wait.
     for _ in range(500):
         agree(lead, "Ivor")
     return areas
 
 
-def time_every_kind_of_call(lead, areas, shape):
-    def timed(route, **arguments):
+def long_chain_of_merges(lead, _):
+    areas = add_areas(lead, 1)
+    owners = [f"Owner {number}" for number in range(300)] + ["Ivor"]
+    for extra, kept in zip([None] + owners, owners):
+        add_boat(lead, kept, areas)
+        agree(lead, kept)
+        if extra:
+            lead.call("owners/merge", seen=standing(lead, extra), kept_id=standing(lead, kept)["owner_id"])
+    assert len(lead.call("history/answers_of", owner_id=standing(lead, "Ivor")["owner_id"])) == 301
+    return areas
+
+
+def time_every_kind_of_call(lead, liaison, areas, shape):
+    def timed(route, user=lead, **arguments):
         started = time.monotonic()
-        reply = lead.call(route, **arguments)
+        reply = user.call(route, **arguments)
         seconds = time.monotonic() - started
         assert seconds < SECONDS_ALLOWED, f"{shape}: {route} took {seconds:.1f} s"
         return reply
 
     ivor = standing(lead, "Ivor")["owner_id"]
-    for route in ["reports/overview", "asks/list", "areas/list", "owners/list", "owners/all_names"]:
-        timed(route)
-    for route in ["asks/one", "boats/owned_by", "history/answers_of"]:
-        timed(route, owner_id=ivor)
-    timed("reports/one", id=areas[0])
+    timed("boats/add", liaison, details=details("Ivor", areas))
+    assert timed("waiting/count") > 0
+    timed("waiting/confirm", seen=timed("waiting/list")[-1])
+    for user in [lead, liaison]:
+        for route in ["reports/overview", "asks/list", "areas/list"]:
+            timed(route, user)
+        for route in ["owners/list", "owners/all_names", "owners/own_names"]:
+            timed(route, user)
+        for route in ["asks/one", "boats/owned_by", "history/answers_of"]:
+            timed(route, user, owner_id=ivor)
+        timed("reports/one", user, id=areas[0])
 
     boat = timed("boats/add", details=details("Una", areas[:1]), is_new_owner=True)
     was = timed("boats/one", id=boat)["details"]
@@ -88,7 +107,12 @@ def time_every_kind_of_call(lead, areas, shape):
     timed("history/everything", before=None)
 
 
-for pile_up in [area_with_many_owners, owner_with_many_boats_and_answers, boats_with_many_areas]:
-    with new_server(pile_up.__name__) as lead:
-        time_every_kind_of_call(lead, pile_up(lead), pile_up.__name__)
+for pile_up in [
+    area_with_many_owners,
+    owner_with_many_boats_and_answers,
+    boats_with_many_areas,
+    long_chain_of_merges,
+]:
+    with server_with_liaison(pile_up.__name__) as (lead, liaison):
+        time_every_kind_of_call(lead, liaison, pile_up(lead, liaison), pile_up.__name__)
 END_OF_SCRIPT
