@@ -38,7 +38,8 @@ test "a made-up boat doesn't let a liaison overturn a withdrawal" {
 }
 
 fn change_boat(user: TestClient, id: Text, details: Details) {
-  _ = user.send(Server.boats.update(id, Edit.of(user.send(Server.boats.one(id)).details, details)))
+  change = Edit.of(user.send(Server.boats.one(id)).details, details)
+  _ = user.send(Server.boats.update(id, change, true))
 }
 
 fn waits(user: TestClient, id: Text) -> Bool { user.send(Server.boats.one(id)).is_waiting }
@@ -143,6 +144,23 @@ test "neither an edit nor a merge confirms a boat, and it adds to its liaison's 
     change_boat(each(copy lead, copy bo), skua, boat_details("Skua", "WYN", [(minch, 4.0)]))
     expect bo.send(Server.boats.list()).map(row => row.is_waiting) == [true, false]
     expect bo.send(Server.reports.one(minch)).owners.map(it => it.tonnes) == [6.0]
+  })
+}
+
+test "a liaison can't take an owner off the list by a waiting boat, and enter them as new" {
+  is_moved = each(false, true)
+  play(() => {
+    Harbor { ann, bo, minch, .. } = Harbor()
+    tern = add_boat(ann, "Tern", "Ivor", [(minch, 1.0)])
+    skua = add_boat(bo, "Skua", "Ivor", [(minch, 1.0)])
+    remove_boat(ann, tern)
+    if is_moved {
+      change_boat(bo, skua, boat_details("Skua", "Zoe", [(minch, 1.0)]))
+    } else {
+      remove_boat(bo, skua)
+    }
+
+    expect waits(bo, add_boat(bo, "Skua", "Ivor", [(minch, 1.0)]))
   })
 }
 
