@@ -101,6 +101,15 @@ pub State is saved_state.Stored {
     )
     proved require kept_apart
 
+    // Or they could get round that by taking the owner off the list first.
+    drops_only_own = owners.all_changes(
+      before.owners,
+      (id, _, new_row) => new_row is not none or before.has_confirmed_boat_of(tx.user_id, id),
+    )
+    kept_listed =
+      tx.keeps_rule("a liaison takes only their own owners off the list", is_lead or drops_only_own)
+    proved require kept_listed
+
     still_wait = boats.all_changes(before.boats, (_, old_row, new_row) => {
       (some(was), some(now)) = (old_row, new_row) else return true
       opened(now).owner_id != opened(was).owner_id

@@ -147,6 +147,22 @@ test "only the lead gives a liaison an owner who is already listed" {
   }) is none
 }
 
+test "a liaison takes only their own owners off the list" {
+  is_waiting = each(false, true)
+  var before = sample_state()
+  if is_waiting { before.boats.put("tern", waiting_boat_of("ann")) }
+  broken = rule_against("ann", about_tern, before: before, db => {
+    db.boats.remove("tern")
+    db.owners.remove("ivor")
+  })
+
+  if is_waiting {
+    expect broken == "a liaison takes only their own owners off the list"
+  } else {
+    expect broken is none
+  }
+}
+
 test "only the lead confirms a boat, even of an owner whom its liaison looks after" {
   var before = sample_state()
   before.boats.insert("auk", waiting_boat_of("ann"))
