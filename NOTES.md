@@ -51,7 +51,7 @@ What's saved:
 - A liaison is pointed only to colleagues who have a confirmed boat of a needed owner in that area. If there's nobody to name, they're told that a lead can.
 - A registration is optional. A liaison who enters one that's taken is told so, but not whose it is.
 - An owner is undecided, agreed, declined or withdrawn. Any answer can be set back to undecided, and anyone can agree later.
-- An owner whose last boat goes leaves the list too, unless an answer was ever recorded for them. That goes for a waiting boat too, and whoever enters that name again adds a new owner.
+- An owner whose last boat goes leaves the list too, unless an answer was ever recorded for them. They also stay if it was taken from them by a liaison who didn't look after them, who could otherwise enter them as new.
 - An area can be removed only when no boat fishes there, and an invitation only when that person has no boats.
 - Where no single yes is enough, the app shows one of the smallest groups of undecided owners that would be.
 - A liaison sees who recorded each answer of an owner whom they share with a colleague.

@@ -85,6 +85,7 @@ export mutation update(
   is_new_owner: Bool = false,
 ) -> Details {
   saved = access.boat(db, user, id)
+  was_own_owner = access.looks_after(db, user, saved.record.owner_id)
   details = change.over(details_of(db, saved.record))
   record = checked_record(edit db, edit tx, user, id, details, is_new_owner, earlier: saved.record)
   _ = history.record(
@@ -96,13 +97,14 @@ export mutation update(
     changed => save(edit changed, id, saved.liaison_id, record),
   )
 
-  owners.remove_if_unused(edit db, saved.record.owner_id)
+  if was_own_owner { owners.remove_if_unused(edit db, saved.record.owner_id) }
   details_of(db, record)
 }
 
 export mutation remove(user: User, edit db: State, edit tx: Tx, seen: Seen<ShownBoat>) {
   OpenBoat { id, record, .. } = access.boat(db, user, seen.value.id)
   seen.check_unchanged(shown(db, id, record))
+  was_own_owner = access.looks_after(db, user, record.owner_id)
   _ = history.record(
     edit db,
     edit tx,
@@ -112,7 +114,7 @@ export mutation remove(user: User, edit db: State, edit tx: Tx, seen: Seen<Shown
     changed => { changed.boats.remove(id) },
   )
 
-  owners.remove_if_unused(edit db, record.owner_id)
+  if was_own_owner { owners.remove_if_unused(edit db, record.owner_id) }
 }
 
 export mutation hand_over(

@@ -51,6 +51,7 @@ const area_names: [Str] = ["Clyde", "Minch"]
 data Model {
   boats: List<(Text, ModelBoat)> = [],
   waiting: Set<Text> = Set(),
+  listed: Set<Owner> = Set(),
   answers: Map<Owner, Answer> = Map(),
   limits: Limits = Limits { min_owners: 3, max_share: 50 },
 }
@@ -76,7 +77,7 @@ fn Model.boats_for(self, person: Person, owner: Owner) -> List<ModelBoat> {
 }
 
 fn Model.looks_after(self, person: Person, owner: Owner) -> Bool {
-  not @boats_for(person, owner).is_empty() or (person is :lead and @answers.has(owner))
+  if person is :lead { @listed.has(owner) } else { not @boats_for(person, owner).is_empty() }
 }
 
 fn Model.owners_in(self, person: Person, area: Str) -> List<Owner> {
@@ -85,11 +86,19 @@ fn Model.owners_in(self, person: Person, area: Str) -> List<Owner> {
 
 // Call this just before the boat is given to that owner.
 fn Model.decide_on(edit self, boat_id: Text, person: Person, owner: Owner) {
-  is_new = not @looks_after(:lead, owner)
+  is_new = @listed.add(owner)
   if person is :lead or is_new or @looks_after(person, owner) {
     _ = @waiting.swap_remove(boat_id)
   } else {
     _ = @waiting.add(boat_id)
+  }
+}
+
+// Call this just before a boat is taken from that owner.
+fn Model.take_from(edit self, owner: Owner, person: Person) {
+  is_last = @boats_for(:lead, owner).size == 1
+  if is_last and not @answers.has(owner) and @looks_after(person, owner) {
+    _ = @listed.swap_remove(owner)
   }
 }
 
@@ -158,7 +167,11 @@ fn take_step(edit model: Model, team: Harbor, action: Action) -> (Person, Text)?
       change = Edit.of(details_of(team, was), details_of(team, now))
       reply = client(team, person).post_call(Server.boats.update(id, change, true))
       if not is_accepted(reply, person is :lead or person == was.liaison) { return none }
-      if owner != was.owner { model.decide_on(id, person, owner) }
+      if owner != was.owner {
+        model.take_from(was.owner, person)
+        model.decide_on(id, person, owner)
+      }
+
       model.boats[at] = (id, now)
       (person, "Tern was changed")
     }
@@ -167,6 +180,7 @@ fn take_step(edit model: Model, team: Harbor, action: Action) -> (Person, Text)?
       seen = Seen.of(lead.send(Server.boats.one(id)))
       reply = client(team, person).post_call(Server.boats.remove(seen))
       if not is_accepted(reply, person is :lead or person == was.liaison) { return none }
+      model.take_from(was.owner, person)
       _ = model.boats.remove(at)
       (person, "Tern was removed")
     }
@@ -210,6 +224,7 @@ fn take_step(edit model: Model, team: Harbor, action: Action) -> (Person, Text)?
       }
 
       _ = model.answers.swap_remove(extra)
+      _ = model.listed.swap_remove(extra)
       (Person.lead, "{extra.name} was merged into {kept.name}")
     }
     :set_limits(is_strict) => {
