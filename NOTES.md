@@ -1,11 +1,7 @@
 # Notes
 
 ## Open questions
-- **How much may a liaison learn from an area's result?** They see whether each limit is met, how many owners take part, how many more yeses it needs, whether one withdrawal could fail it, and which colleague has an owner worth asking. They see no totals or shares. But by editing a made-up boat some 25 times and watching the result, they can work out an area's exact total, which is one owner's catch if nobody else takes part. Recording an answer tells them which areas it changed, even those where only a colleague's boat of that owner fishes. Each such change shows under Activity. The alternative is to show liaisons only results that the lead has released.
-- **May liaisons see every owner's name?** Here they may, but not the boats or answers of a colleague's owners. An owner who has boats in two ports would otherwise be entered twice and counted twice, and an area could pass when it shouldn't.
-- **Is a share measured against those who take part, or the whole fleet?** Against those who take part, since theirs are the figures that get published. So a large owner's yes can make a passing area fail, and the app warns of that.
-- **Does an owner answer once, or for each boat or area?** Once, for all their boats, including any that are entered later.
-- **May two people on the team have the same name?** Here they may. A hand-over shows their addresses, but Activity shows names alone, and a lead can take any name.
+None.
 
 ## Rules that always hold
 Who may see and do what:
@@ -18,7 +14,7 @@ Who may see and do what:
 - Only the lead confirms a boat that waits.
 - A note on an answer is read only by its writer and the lead.
 - Only the lead sets the limits, renames or removes an area, and renames or merges owners. Anyone on the team can add an area or an owner.
-- Only the lead sees an area's total catch, anyone's share of it, and the whole team's activity.
+- Only the lead is shown an area's total catch, anyone's share of it, and the whole team's activity. README.md says what a liaison can still work out.
 
 When an area passes:
 - An area passes only when enough separate owners take part and none has more than the largest share allowed.
@@ -38,16 +34,22 @@ What's saved:
 - Nobody overwrites a change to a boat, an owner, an answer, an area or the limits that they haven't seen.
 
 ## Other rules
+- Liaisons get live results, since they recruit by them: whether each limit is met, how many owners take part, how many more yeses it needs, whether one withdrawal could fail it, and which colleague has an owner worth asking. Recording an answer tells them which areas it changed, even those where only a colleague's boat of that owner fishes.
+- Liaisons see every owner's name, so that nobody is entered and counted twice.
+- A share is measured among the owners who have agreed. So a large owner's yes can make a passing area fail, and the app warns of that.
+- One answer covers all of an owner's boats, including any that are entered later.
+- People on the team may share a name. Team and a hand-over show their addresses, and other screens show names alone.
 - The limits start at 3 owners and 50%. The minimum can be 2 to 1,000 owners, and the share a whole number from 1% to 100%.
 - Exactly the minimum, or exactly the largest share, passes. Shares are compared exactly, and shown rounded up to a tenth of a percent, so that one over the limit never looks within it.
 - A catch is 0.1 to 1,000,000 tonnes a year, to one decimal place. A boat has one for each area that it fishes, and at least one.
 - Names and registrations are compared without case, spaces or punctuation. Namesakes need something added, such as their port.
 - In an area's name, a break between two digits does count, whichever spaces or punctuation make it. So "27.1.2" is "27 1 2", and isn't "27.12". The boat form searches for an area in the same way.
+- A name can be up to 80 characters, and wraps within its card on a phone.
 - A name that isn't on the list of owners has to be confirmed as a new owner, and again if it's retyped. For one that is, the form says whose the boat will be.
 - When a boat is entered, or its owner is changed, it's confirmed if a lead did that, the owner is new to the list, or that liaison already looks after the owner. Otherwise it waits, and the form says so beforehand.
 - Other edits and merges leave a boat waiting or confirmed. A hand-over confirms it, even to the liaison who has it. Boats from before there was any waiting are confirmed.
 - A waiting boat's liaison can open, change and remove it, and sees it marked. It doesn't show them its owner's answer, its history or what a yes would do.
-- A lead's first screen says how many boats wait, if any do, and leads to a list of them with each one's liaison, owner and who already looks after that owner. A confirmation is refused if any of that, or the boat, has changed unseen. Activity records it.
+- A lead's first screen says how many boats wait, if any do, and leads to a list of them with each one's liaison, owner and who already looks after that owner. A confirmation is refused if any of that has changed unseen, or the boat's details, areas or total catch. Activity records it.
 - A liaison is pointed only to colleagues who have a confirmed boat of a needed owner in that area. If there's nobody to name, they're told that a lead can.
 - A registration is optional. A liaison who enters one that's taken is told so, but not whose it is.
 - An owner is undecided, agreed, declined or withdrawn. Any answer can be set back to undecided, and anyone can agree later.

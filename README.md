@@ -2,16 +2,21 @@
 
 A fisheries team's recruiting list for a logbook study. An area's catches can be published only when enough separate owners take part and none of them dominates. The app shows which areas pass, and whose yes would fix the rest.
 
-- **Port liaisons** enter boats, owners and rough yearly catches, work down a list of who to ask, and record who agrees or withdraws. They can open only their own boats.
-- **The study lead** sets the two limits, opens every record, tries out what-ifs, merges an owner who was entered twice, hands boats over, and sees each change to a boat, an answer or the limits.
+- **Port liaisons** enter boats, owners and rough yearly catches, work down a list of who to ask, and record who agrees or withdraws. They can open only their own boats. A boat that they enter for a listed owner whom they don't look after counts at once, but gives them no say over that owner until a lead confirms it.
+- **The study lead** sets the two limits, opens every record, confirms the boats that wait, tries out what-ifs, merges an owner who was entered twice, hands boats over, and sees each change to a boat, an answer or the limits.
 
-NOTES.md has the rules, and the questions that are still open.
+NOTES.md has the rules.
+
+## What a liaison can still do
+**A liaison can invent an owner,** and record a yes for them, which can make an area pass. **They can also work out a catch, an answer or an owner's fishing grounds by watching results move.** Some 25 edits of a made-up boat give an area's exact total, and that works with a waiting boat too. The app stops none of this, because liaisons recruit by live results. **Activity is the lead's check on it.** It shows every boat that's entered, changed or removed and every answer, with who did it, so read it before publishing.
+
+A merge leaves confirmed boats confirmed. So before merging, check that each of the extra owner's liaisons should look after the kept one.
 
 ## Starting it
 
     ADMIN_EMAIL=you@example.com ADMIN_PASSWORD=a-long-password stet run --watch
 
-Open http://127.0.0.1:8081, sign in as that lead, and invite the liaisons under Team. Until mail is set up, their invitations are printed. Any lead can demote or disable another. This and the tests need Node 22.15 or later, and the tests also use Chromium and Python 3.
+Open http://127.0.0.1:8081, sign in as that lead, and invite the liaisons under Team. Until mail is set up, their invitations are printed. Any lead can demote or disable another, which ends that one's unaccepted invitations. This and the tests need Node 22.15 or later, and the tests also use Chromium and Python 3.
 
     stet prove --thorough && stet test --thorough --scripts
 
@@ -21,9 +26,9 @@ The proofs are about calls that return, and take Stet's store on trust.
 
 ### Reports
 These are proved of what the server replies, against the saved boats, answers and limits. src/on_record.stet says what those mean, and src/report_claims.stet what a true report is.
-- An area passes exactly when both limits are met. Each owner who has agreed counts once, with their boats' catches added together, and nobody else counts. So a withdrawal counts at once, in every area, and no area passes on one owner alone.
+- An area passes exactly when both limits are met. Each owner who has agreed counts once, with their boats' catches added together, waiting or not, and nobody else counts. So a withdrawal counts at once, in every area, and no area passes on one owner alone.
 - The number of owners, and whether one of them dominates, are right. The overview has every area, and each area and owner is given under their own name.
-- An owner is shown as enough to fix an area exactly when they're undecided, it fails, and it would pass with their yes. A report leaves out no such owner, if the user may open a boat of theirs that fishes there.
+- An owner is shown as enough to fix an area exactly when they're undecided, it fails, and it would pass with their yes. A report leaves out no such owner, if the user is a lead or has a confirmed boat of theirs that fishes there.
 - A listed owner carries a warning exactly when they're undecided and their yes would make a passing area fail.
 - "It takes N yeses" is the fewest that would do, and "no group can fix this" is true. The group that's worked out would make the area pass, and an owner who's shown as helping is in a smallest such group.
 - A passing area is called fragile exactly when some one withdrawal would fail it.
@@ -36,26 +41,29 @@ The rest is only tested: that these queries answer at all, the tonnes that they 
 These are proved for every mutation, including any that's added later (src/state.stet):
 - Only a lead sets the limits, renames or removes an area, renames or merges owners, or sets someone else's name.
 - A liaison changes only their own boats, and can't give or take one.
-- A liaison records an answer only for the owner of one of their own saved boats.
+- A liaison records an answer only for the owner of one of their own confirmed boats.
+- No change by a liaison gives them a first confirmed boat of a listed owner, confirms a waiting boat while its owner stays the same, or takes an owner whom they don't look after off the list.
+- A merge changes only a boat's owner, so one that waits still does. A hand-over confirms each boat that it changes.
 - Only an owner who has agreed can withdraw. An answer is dropped only in a merge, and a merge needs both owners to have the same answer.
 - A boat's owner is on the list. An owner who has boats or has answered stays on it, unless they're merged, and so does an area that has boats.
 - A change to a boat, an answer or the limits adds an entry to the history, with its maker and its time, and the history is never altered.
 - That entry's saved subject names the boats, the answer or the limits that changed, and no other change to those can share it. The sentence that people read, and the areas that it says began or stopped passing, are only tested. Entries from before subjects were saved have none.
 
-It's also proved that an answer is accepted exactly when the user may record it, has seen the current one, and it may follow that one, and that it's then saved as given. For the other mutations, accepting a valid request and refusing a stale screen are only tested.
+It's also proved that an answer is accepted exactly when the user may record it, has seen the current one, and it may follow that one, and that it's then saved as given. The function that turns a boat's form into a row is proved to make it wait exactly when NOTES.md says. For the other mutations, accepting a valid request and refusing a stale screen are only tested.
 
-Checked on every change, and not proved: that a boat's areas are on the list, and that names and registrations are unique.
+Checked on every change, and not proved: that a boat's areas are on the list, that names and registrations are unique, and that each invitation with a saved sender either has an active lead behind it or is for an account that's shut out.
 
 ### Privacy
 Boats, answers and the history are private rows, and src/main.stet lists the functions that can read them. It's proved that:
 - The one which opens a boat does so just for its liaison or a lead.
-- The one which reads an answer does so just for a lead, or a liaison who has one of that owner's boats.
-- The one which opens the history gives a liaison only their own owners' answers. From a colleague's entry it gives no note, and of the areas saved in it, only those where the liaison's own boats of that owner fish, however they've been renamed.
+- The one which reads an answer does so just for a lead, or a liaison who has a confirmed boat of that owner's.
+- The one which opens the team's activity does so just for a lead.
+- The one which opens an owner's history gives a liaison nothing unless they have a confirmed boat of that owner's. It has only answers of that owner and of those merged into them, as they were worded. From a colleague's entry it gives no note, and of the areas saved in it, only those where the liaison's confirmed boats of that owner fish, however they've been renamed. That no entry is missing, and their order, are only tested.
 
-A liaison who enters a boat for an owner has one of their boats, so nothing here keeps an answer from one who makes a boat up. The reports read every boat and answer, whoever asks. That no reply gives away more is only tested, by playing scenes twice with different secrets (src/access.tests). The secrets are an email address, a colleague's boat, its catch, which owner answered, a shared owner's note, and where a colleague's boat of a shared owner fishes. Entering a boat or recording an answer has to move an area's result, so some of those tests don't let the liaison do that freely, and NOTES.md says what they could work out. For entering boats, one test allows any share, so that no result depends on a catch and no route is let off. It and another send a fixed list of good and bad boats, and compare each reply and refusal.
+The reports read every boat and answer, whoever asks. That no reply gives away more is only tested, by playing scenes twice with different secrets (src/access.tests). The secrets are an email address, a colleague's boat, its catch, which owner answered (even with a waiting boat of each), a shared owner's note, and where a colleague's boat of a shared owner fishes. Entering a boat or recording an answer has to move an area's result, so some of those tests don't let the liaison do that freely, and "What a liaison can still do" says what they could work out. For entering boats, one test allows any share, so that no result depends on a catch and no route is let off. It and another send a fixed list of good and bad boats, and compare each reply and refusal.
 
 ### Everything else
-src/whole_study.tests compares the whole server with a plain model, over generated work. Matching names, accounts, the screens, and what happens with races, lost replies and crashes are tested by scenes. test/ has scripts that run the built server with 2,000 boats, and that time it on lopsided data, such as a boat with 10,000 areas.
+src/whole_study.tests compares the whole server with a plain model, over generated work. Matching names, accounts and invitations, the list of waiting boats, the screens, long names on a phone, and what happens with races, lost replies and crashes are tested by scenes. test/ has scripts that run the built server with 2,000 boats, and that time it on lopsided data, such as a boat with 10,000 areas.
 
 ## The code
 
