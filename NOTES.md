@@ -49,7 +49,7 @@ What's saved:
 - When a boat is entered, or its owner is changed, it's confirmed if a lead did that, the owner is new to the list, or that liaison already looks after the owner. Otherwise it waits, and the form says so beforehand.
 - Other edits and merges leave a boat waiting or confirmed. A hand-over confirms it, even to the liaison who has it. Boats from before there was any waiting are confirmed.
 - A waiting boat's liaison can open, change and remove it, and sees it marked. It doesn't show them its owner's answer, its history or what a yes would do.
-- A lead's first screen says how many boats wait, if any do, and leads to a list of them with each one's liaison, owner and who already looks after that owner. A confirmation is refused if any of that has changed unseen, or the boat's details, areas or total catch. Activity records it.
+- A lead's first screen says how many boats wait, if any do, and leads to a list of them with each one's liaison, owner and who already looks after that owner. A confirmation is refused if the boat's owner, liaison, details, areas or total catch have changed unseen. Activity records it.
 - A liaison is pointed only to colleagues who have a confirmed boat of a needed owner in that area. If there's nobody to name, they're told that a lead can.
 - A registration is optional. A liaison who enters one that's taken is told so, but not whose it is.
 - An owner is undecided, agreed, declined or withdrawn. Any answer can be set back to undecided, and anyone can agree later.

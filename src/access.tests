@@ -50,7 +50,7 @@ test "only the lead can tell what a liaison's email address is" with scenarios {
     // The test can't make up a confirmation by itself.
     area_id = lead.send(Server.areas.add("Minch"))
     for user in [copy lead, copy bo] { _ = add_boat(user, "Tern", "Ivor", [(area_id, 1.0)]) }
-    _ = bo.post_call(Server.waiting.confirm(Seen.of(lead.send(Server.waiting.list())[0])))
+    _ = bo.post_call(Server.waiting.confirm(Seen.of(lead.send(Server.waiting.list())[0].waiting)))
   })
 }
 

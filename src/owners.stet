@@ -149,7 +149,8 @@ pub fn find_or_add(edit db: State, edit tx: Tx, name: Name, may_add: Bool) -> (T
   (id, true)
 }
 
-// An owner who has answered stays, so that a refusal isn't forgotten. Call this only for a user who looked after them, since anyone else could then enter them as new, and answer for them.
+// An owner who has answered stays, so that a refusal isn't forgotten. Call this only for a user who
+// looked after them, since anyone else could then enter them as new, and answer for them.
 pub fn remove_if_unused(edit db: State, id: Str) {
   claim identical(db, State { ..old db, owners: db.owners })
   claim every boat_id: Text {

@@ -11,15 +11,23 @@ import ./state { State }
 
 // The ids are here so that a lead confirms the owner and the liaison whom they saw, and no
 // namesake.
-pub data WaitingBoat { boat: BoatRow, owner_id: Text, liaison_id: Text, looked_after_by: Text }
+pub data WaitingBoat { boat: BoatRow, owner_id: Text, liaison_id: Text }
 
 pub WaitingBoat is fields.Fields
 
+// `looked_after_by` is no part of a decision, since confirming one boat changes it for the next.
+pub data WaitingRow { waiting: WaitingBoat, looked_after_by: Text }
+
+pub WaitingRow is fields.Fields
+
 export query count(_: Staff, db: State) -> Int { db.boats.all_by(it => it.waiting).count() }
 
-export query list(lead: Staff, db: State) -> List<WaitingBoat> {
+export query list(lead: Staff, db: State) -> List<WaitingRow> {
   ids = db.boats.all_by(it => it.waiting).keys()
-  ids.map(id => shown(db, access.boat(db, User.of_staff(lead), id)))
+  ids.map(id => {
+    waiting = shown(db, access.boat(db, User.of_staff(lead), id))
+    WaitingRow { looked_after_by: liaisons_of(db, waiting.owner_id).join(", "), waiting }
+  })
 }
 
 export mutation confirm(lead: Staff, edit db: State, edit tx: Tx, seen: Seen<WaitingBoat>) {
@@ -39,12 +47,13 @@ export mutation confirm(lead: Staff, edit db: State, edit tx: Tx, seen: Seen<Wai
 }
 
 fn shown(db: State, boat: OpenBoat) -> WaitingBoat {
-  owner_id = boat.record.owner_id
-  liaison_ids = db.names.all().keys().filter(id => db.has_confirmed_boat_of(id, owner_id))
   WaitingBoat {
     boat: boats.row_of(db, boat),
-    owner_id,
+    owner_id: boat.record.owner_id,
     liaison_id: boat.liaison_id,
-    looked_after_by: account.names_of(db, liaison_ids).join(", "),
   }
+}
+
+fn liaisons_of(db: State, owner_id: Str) -> List<Text> {
+  account.names_of(db, db.names.all().keys().filter(id => db.has_confirmed_boat_of(id, owner_id)))
 }

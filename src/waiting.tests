@@ -71,7 +71,7 @@ test "only a lead confirms a boat, and its liaison then looks after its owner" w
   play(() => {
     Harbor { lead, bo, minch, .. } = just_passing()
     skua = add_boat(bo, "Skua", "Ivor", [(minch, 1.0)])
-    seen = Seen.of(lead.send(Server.waiting.list())[0])
+    seen = Seen.of(lead.send(Server.waiting.list())[0].waiting)
     expect bo.send(Server.waiting.confirm(seen)) fails e and e.kind is :forbidden
 
     tab = lead.open_tab("/boats/waiting")
@@ -96,7 +96,8 @@ test "a boat isn't confirmed for an owner whom the lead didn't see" with test_ta
     loon = add_boat(bo, "Loon", "Zoe", [(minch, 1.0)])
     record_answer(bo, "Zoe", :agreed)
     change_boat(bo, loon, boat_details("Loon", "Una", [(minch, 1.0)]))
-    (tab, seen) = (lead.open_tab("/boats/waiting"), Seen.of(lead.send(Server.waiting.list())[0]))
+    (tab, seen) =
+      (lead.open_tab("/boats/waiting"), Seen.of(lead.send(Server.waiting.list())[0].waiting))
     change_boat(bo, loon, boat_details("Loon", "Wyn", [(minch, 1.0)]))
     expect lead.send(Server.waiting.confirm(seen)) fails e and e.code == "changed_elsewhere"
 
@@ -116,11 +117,24 @@ test "a boat isn't confirmed for an owner whom the lead didn't see" with test_ta
   })
 }
 
+test "the lead confirms an owner's two boats with one press each" with test_tabs {
+  play(() => {
+    Harbor { lead, bo, minch, .. } = just_passing()
+    for name in ["Skua", "Shag"] { _ = add_boat(bo, name, "Ivor", [(minch, 1.0)]) }
+    tab = lead.open_tab("/")
+    tab.click("2 boats wait to be confirmed")
+    tab.click("Confirm Skua")
+    expect tab.texts(css("tbody td")) == ["Shag", "Bo", "Ivor", "Ann, Bo", "Confirm"]
+    tab.click("Confirm Shag")
+    expect tab.is_visible("No boats are waiting.")
+  })
+}
+
 test "a change of owner that races with a confirmation always leaves the boat waiting" {
   play(() => {
     Harbor { lead, bo, minch, .. } = just_passing()
     loon = bo.send(Server.boats.one(add_boat(bo, "Loon", "Una", [(minch, 1.0)])))
-    seen = Seen.of(lead.send(Server.waiting.list())[0])
+    seen = Seen.of(lead.send(Server.waiting.list())[0].waiting)
     sale = Edit.of(loon.details, Details { ..loon.details, owner: "Wyn" })
     simulate(only: [], () => {
       _ = tasks.map_index(2, i => if i == 0 {
@@ -129,7 +143,7 @@ test "a change of owner that races with a confirmation always leaves the boat wa
         bo.post_call(Server.boats.update(loon.id, sale))
       })
 
-      expect lead.send(Server.waiting.list()).map(it => it.boat.owner) == ["Wyn"]
+      expect lead.send(Server.waiting.list()).map(it => it.waiting.boat.owner) == ["Wyn"]
       expect bo.send(Server.owners.list()).is_empty()
     })
   })

@@ -294,8 +294,11 @@ fn check_waiting(model: Model, lead: TestClient) {
     "{id} {boat.liaison.label} {boat.owner.name} {names.join(", ")}"
   })
 
-  shown = lead.send(Server.waiting.list())
-    .map(it => "{it.boat.id} {it.boat.liaison} {it.boat.owner} {it.looked_after_by}")
+  shown = lead.send(Server.waiting.list()).map(it => {
+    boat = it.waiting.boat
+    "{boat.id} {boat.liaison} {boat.owner} {it.looked_after_by}"
+  })
+
   expect shown.sorted() == expected and lead.send(Server.waiting.count()) == expected.size
 }
 

@@ -83,7 +83,7 @@ def time_every_kind_of_call(lead, liaison, areas, shape):
     ivor = standing(lead, "Ivor")["owner_id"]
     timed("boats/add", liaison, details=details("Ivor", areas))
     assert timed("waiting/count") > 0
-    timed("waiting/confirm", seen=timed("waiting/list")[-1])
+    timed("waiting/confirm", seen=timed("waiting/list")[-1]["waiting"])
     for user in [lead, liaison]:
         for route in ["reports/overview", "asks/list", "areas/list"]:
             timed(route, user)

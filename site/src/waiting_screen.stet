@@ -18,13 +18,14 @@ pub view WaitingNotice() {
 view WaitingScreen() at "/boats/waiting" in Shell {
   live rows = await Server.waiting.list()
   live columns = [
-    data_table.column("boat.name", "Boat"),
-    data_table.column("boat.liaison", "Liaison"),
-    data_table.column("boat.owner", "Owner"),
+    data_table.column("waiting.boat.name", "Boat"),
+    data_table.column("waiting.boat.liaison", "Liaison"),
+    data_table.column("waiting.boat.owner", "Owner"),
     data_table.column("looked_after_by", "Already looked after by", cell_class: "wrap"),
     data_table.column("decision", "Decision", has_data: false),
   ]
-  live table = data_table.table(@rows, row => row.boat.id, @columns, default_sort: "boat.name")
+  live table =
+    data_table.table(@rows, row => row.waiting.boat.id, @columns, default_sort: "waiting.boat.name")
 
   <title>"Waiting boats"</title>
   <hgroup>
@@ -35,25 +36,26 @@ view WaitingScreen() at "/boats/waiting" in Shell {
   </hgroup>
   <DataTable table={@table} label="List of waiting boats" empty="No boats are waiting.">
     view cell(row, field) {
+      WaitingBoat { boat, owner_id, .. } = row.waiting
       match field {
-        "boat.name" => <a href="/boats/{row.boat.id}">{row.boat.name}</a>
-        "boat.owner" => <a href="/owners/{row.owner_id}">{row.boat.owner}</a>
+        "waiting.boat.name" => <a href="/boats/{boat.id}">{boat.name}</a>
+        "waiting.boat.owner" => <a href="/owners/{owner_id}">{boat.owner}</a>
         "looked_after_by" if row.looked_after_by.is_empty() => <span class="muted">
           "No liaison"
         </span>
-        "decision" => <ConfirmButton row={row}/>
+        "decision" => <ConfirmButton shown={row.waiting}/>
         else => "{@table.cell_text(row, field)}"
       }
     }
   </DataTable>
 }
 
-view ConfirmButton(row: WaitingBoat) {
-  live decision = calls.deciding_on(row)
+view ConfirmButton(shown: WaitingBoat) {
+  live decision = calls.deciding_on(shown)
 
   <button
     class="small"
-    aria-label="Confirm {row.boat.name}"
+    aria-label="Confirm {shown.boat.name}"
     on.click={
       await Server.waiting.confirm(@decision.seen)
       toasts.show("The boat is confirmed.", kind: :success)
