@@ -88,15 +88,13 @@ export mutation update(
   was_own_owner = access.looks_after(db, user, saved.record.owner_id)
   details = change.over(details_of(db, saved.record))
   record = checked_record(edit db, edit tx, user, id, details, is_new_owner, earlier: saved.record)
-  _ = history.record(
+  save(
     edit db,
     edit tx,
-    :boat(id),
+    OpenBoat { ..saved, record },
     "{record.name} was changed",
     describe(db, record),
-    changed => save(edit changed, id, saved.liaison_id, record),
   )
-
   if was_own_owner { owners.remove_if_unused(edit db, saved.record.owner_id) }
   details_of(db, record)
 }
@@ -146,20 +144,33 @@ export mutation hand_over(
   )
 }
 
-// The claims keep the table's indexes out of the proofs of the store's rules.
-pub fn save(edit db: State, id: Str, liaison_id: Str, record: Boat) {
-  claim identical(db, State { ..old db, boats: db.boats })
-  claim every other: Text {
-    if other == id {
-      db.boats.row(other) is some(now)
-        and now.owner == liaison_id
-        and identical(records.inside(now), record)
-    } else {
-      identical(db.boats.row(other), (old db).boats.row(other))
-    }
+// Replaces a boat, and records that. The claims sum it up for the proofs of the store's rules.
+pub fn save(edit db: State, edit tx: Tx, boat: OpenBoat, summary: Str, note: Str) {
+  claim identical(db, State { ..old db, boats: db.boats, events: db.events })
+  claim boat.is_saved_in(db) and every id: Text {
+    id == boat.id or identical(db.boats.row(id), (old db).boats.row(id))
   }
 
-  db.boats.put(id, Private(liaison_id, record))
+  claim db.events.size() > (old db).events.size()
+  claim every id: Text {
+    identical(db.events.row(id), (old db).events.row(id))
+      or (not (old db).events.has(id)
+        and db.events.row(id) is some(stored)
+        and is_entry_for(boat.id, stored, tx))
+  }
+
+  _ = history.record(edit db, edit tx, :boat(boat.id), summary, note, changed => {
+    changed.boats.put(boat.id, Private(boat.liaison_id, boat.record))
+  })
+}
+
+spec fn is_entry_for(boat_id: Text, stored: Private<records.Event>, tx: Tx) -> Bool {
+  entry = records.inside(stored)
+  stored.owner == tx.user_id
+    and entry.at == tx.now
+    and entry.answer_of is none
+    and entry.subject is some(:boat(id))
+    and id == boat_id
 }
 
 fn ids_of(boats: [OpenBoat]) -> Set<Text> {

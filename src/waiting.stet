@@ -5,7 +5,6 @@ import server/backend { Staff, Tx, User }
 import ./access { OpenBoat }
 import ./account
 import ./boats { BoatRow }
-import ./history
 import ./records { Boat }
 import ./state { State }
 
@@ -35,15 +34,9 @@ export mutation confirm(lead: Staff, edit db: State, edit tx: Tx, seen: Seen<Wai
   current = shown(db, boat)
   seen.check_unchanged(current)
   if not boat.record.is_waiting { fail calls.invalid("That boat is already confirmed.") }
-  confirmed = Boat { ..boat.record, is_waiting: false }
-  _ = history.record(
-    edit db,
-    edit tx,
-    :boat(boat.id),
-    "{confirmed.name} was confirmed",
-    "{current.boat.liaison} looks after {current.boat.owner}.",
-    changed => boats.save(edit changed, boat.id, boat.liaison_id, confirmed),
-  )
+  record = Boat { ..boat.record, is_waiting: false }
+  note: Text = "{current.boat.liaison} looks after {current.boat.owner}."
+  boats.save(edit db, edit tx, OpenBoat { ..boat, record }, "{record.name} was confirmed", note)
 }
 
 fn shown(db: State, boat: OpenBoat) -> WaitingBoat {
