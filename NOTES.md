@@ -1,7 +1,7 @@
 # Notes
 
 ## Open questions
-None.
+- Should differences that cancel out count towards the gap between two releases? The ticket counts each one's size, up or down, so they do. If a 10 t boat passes from Ivor to Una and Lin joins with 7 t, the sizes 10, 10 and 7 meet the limits, though the total moves by just Lin's catch. Someone who knew of the sale could work that out.
 
 ## Rules that always hold
 Who may see and do what:
@@ -15,6 +15,7 @@ Who may see and do what:
 - A note on an answer is read only by its writer and the lead.
 - Only the lead sets the limits, renames or removes an area, and renames or merges owners. Anyone on the team can add an area or an owner.
 - Only the lead is shown an area's total catch, anyone's share of it, and the whole team's activity. README.md says what a liaison can still work out.
+- Only leads can draft, publish, see or download a release.
 
 When an area passes:
 - An area passes only when enough separate owners take part and none has more than the largest share allowed.
@@ -24,13 +25,22 @@ When an area passes:
 - An owner is shown as enough to fix an area exactly when they're undecided, it fails now, and it would pass with their yes.
 - Nobody who has declined or withdrawn is suggested.
 
+What's published:
+- Every published line met both limits when it was published, counting only owners who had agreed, and each once, with their catches in its areas added together.
+- No line is published while a participant has a waiting boat in one of its areas.
+- Two published lines that share an area have the same areas, and no area is in two lines of a release.
+- Between two releases of a line, either no owner's catch differs, or the sizes of the differences met both limits when the later was published. An owner who didn't take part counts as 0, and owners who had been merged by then count as one.
+- A release never changes, whatever happens to boats, answers, names or limits. A published area stays on the list.
+- Nothing is published if a chosen line is blocked, or if its figures or the limits have changed unseen.
+- A release's file has no owner's name, boat or share, and no area's name in it runs as a formula.
+
 What's saved:
 - No two owners or areas have the same name, and no two boats have the same registration.
 - A boat's owner and areas are always on the lists.
 - Only an owner who has agreed can withdraw.
 - An answer changes only when someone records a new one. It's never dropped, and its owner stays on the list, unless they're merged.
 - Two owners can be merged only when they have the same answer, so a merge never gives or takes away consent.
-- Every change to a boat, an answer or the limits is recorded with who made it, when and what it was about, and that record is never altered.
+- Every release, and every change to a boat, an answer or the limits, is recorded with who made it, when and what it was about, and that record is never altered.
 - Nobody overwrites a change to a boat, an owner, an answer, an area or the limits that they haven't seen.
 
 ## Other rules
@@ -54,7 +64,7 @@ What's saved:
 - A registration is optional. A liaison who enters one that's taken is told so, but not whose it is.
 - An owner is undecided, agreed, declined or withdrawn. Any answer can be set back to undecided, and anyone can agree later.
 - An owner whose last boat goes leaves the list too, unless an answer was ever recorded for them. They also stay if it was taken from them by a liaison who didn't look after them, who could otherwise enter them as new.
-- An area can be removed only when no boat fishes there, and an invitation only when that person has no boats.
+- An area can be removed only when no boat fishes there and it's never been published, and an invitation only when that person has no boats.
 - Where no single yes is enough, the app shows one of the smallest groups of undecided owners that would be.
 - A liaison sees who recorded each answer of an owner whom they share with a colleague.
 - An owner's history also has the entries of everyone who was merged into them, through any number of merges, as they were worded and newest first. The same limits on a colleague's notes and areas apply. A merge from before entries had subjects isn't followed.
@@ -65,3 +75,11 @@ What's saved:
 - Disabling or demoting a lead ends each unaccepted invitation that they were the last to send, even if they come back. Neither its link nor a password reset lets that person in. They stay under Team with any boats, and can't be enabled or handed more until a lead invites them afresh.
 - Nothing limits how many boats or areas there are, and each change to a boat, an answer or the limits works out every area again.
 - A lead can change their own name. A liaison keeps the one that they were invited by.
+- Areas and "Who to ask" judge each area alone, on today's answers. So an area that passes may still be blocked in a release.
+- A release has a title of 1 to 80 characters, which needn't be unique, and at least one line.
+- A draft isn't saved. It starts with the lines published before, and every other area alone. Only areas that have never been published can be combined.
+- A draft gives each line's number of owners, total and largest share, and every reason that blocks it. It names the undecided owners whose yes alone would meet the limits, each participant's waiting boat, and each earlier release that's too close, with the owners who differ.
+- A line's figures are its number of owners, total and largest share. They and the limits count as seen when the lead ticks it, so a later change refuses the release even if the screen has since shown it. A new name, or a change to a line that isn't ticked, doesn't.
+- Releases are listed newest first. Each keeps its areas' names, its lead's name and the areas that it withheld as they were then. An area that was only withheld can still be removed.
+- Beside a published line, the lead is told of each participant who no longer agrees. That and the draft give owners their current names, through any merges. One who has since left the list is named as they were when published.
+- A release's CSV has the columns Areas, Owners and Tonnes. A line is named by its areas in the area list's order, joined by " + ", and lines are in the order of their first areas. Each area that was left out follows, with "withheld" for both figures. A name that a spreadsheet might run has a ' put before it.
