@@ -1,5 +1,5 @@
-// When an area's results can be published. The server decides with this, and the lead's page uses
-// it to try out other limits and other answers.
+// When an area passes. The server decides with this, and the lead's page uses it to try out other
+// limits and other answers.
 import json { Json }
 
 pub type Tonnes = Decimal(1)

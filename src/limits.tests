@@ -53,7 +53,7 @@ test "the lead sees what new limits would do, and then they do it" with scenario
     expect tab.texts(css(".preview li > *")) == ["Clyde", "Fails", "Minch", "fails today", "Passes"]
     tab.click("Save the limits")
     tab.click("Areas")
-    expect tab.is_visible("1 of 2 areas can be published")
+    expect tab.is_visible("1 of 2 areas pass")
     expect tab.has_text(css("hgroup"), "at least 2 owners taking part, and none with over 60%")
   })
 }

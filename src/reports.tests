@@ -69,7 +69,7 @@ test "a boat that's sold doesn't take its old owner's yes along" {
 test "the lead's overview has each area's figures, drawings and advice" with test_tabs {
   play(() => {
     tab = nearly_there().lead.open_tab("/")
-    expect tab.is_visible("0 of 2 areas can be published")
+    expect tab.is_visible("0 of 2 areas pass")
     expect tab.texts(css("section h2, section h3"))
       == ["One yes away", "Minch", "Further to go", "Clyde"]
     expect tab.texts(css(".reading.unmet")) == [
@@ -95,9 +95,9 @@ test "a liaison's overview names only their own owners, and follows a colleague'
     expect tab.is_visible("An owner has over 50%") and tab.count(css(".haul")) == 0
 
     record_answer(bo, "Yves", :agreed)
-    expect becomes_true(15s, () => tab.is_visible("1 of 2 areas can be published"))
+    expect becomes_true(15s, () => tab.is_visible("1 of 2 areas pass"))
     expect tab.texts(css("section h2, section h3"))
-      == ["Further to go", "Clyde", "Ready to publish", "Minch"]
+      == ["Further to go", "Clyde", "Passing", "Minch"]
     expect tab.texts(css(".reading:not(.unmet)"))
       == ["3 owners taking part (minimum 3)", "No owner has over 50%"]
     expect tab.is_visible("One withdrawal could make it fail.")

@@ -59,7 +59,7 @@ test "a waiting boat counts at once, and waits through an edit and a restart" wi
     kill()
     start([])
     office = lead.open_tab("/")
-    expect waits(bo, skua) and office.is_visible("1 of 2 areas can be published")
+    expect waits(bo, skua) and office.is_visible("1 of 2 areas pass")
     expect office.has_text(css(".passing"), "Largest has 50.0% of 40 t")
     office.click("1 boat waits to be confirmed")
     expect office.texts(css("tbody td")) == ["Skua", "Bo", "Ivor", "Ann", "Confirm"]

@@ -1,4 +1,4 @@
-// The first screen: every area, and whether its results can be published.
+// The first screen: every area, and whether it passes on today's answers.
 import icons { Icon }
 import widgets/dialog
 import ../../share/disclosure { Limits }
@@ -27,7 +27,7 @@ view AreasScreen() at "/" in Shell {
         if @all_areas.is_empty() {
           "Areas"
         } else {
-          "{@passing.size} of {@all_areas.size.with_noun("area", "areas")} can be published"
+          "{@passing.size} of {@all_areas.size.with_noun("area passes", "areas pass")}"
         }
       </h1>
       <p>
@@ -52,7 +52,7 @@ view AreasScreen() at "/" in Shell {
   <div class="board">
     <AreaGroup title="One yes away" members={@close} rule={@rule}/>
     <AreaGroup title="Further to go" members={@further} rule={@rule}/>
-    <AreaGroup title="Ready to publish" members={@passing} rule={@rule}/>
+    <AreaGroup title="Passing" members={@passing} rule={@rule}/>
   </div>
   if @is_adding { <NewAreaDialog on.close={@is_adding = false}/> }
 }
