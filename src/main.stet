@@ -24,6 +24,7 @@ claim never uses private_rows.read_as except [
   access.latest_reply,
   access.open_event,
   access.answer_history,
+  reports.line_for,
   reports.passing_areas,
   reports.report_for,
   state.State.rules,

@@ -6,7 +6,7 @@ part report_lemmas
 
 import calls
 import fields
-import server/backend { User }
+import server/backend { Staff, User }
 import server/private_rows
 import ../share/consent { Answer }
 import ../share/disclosure { Tonnes }
@@ -133,7 +133,7 @@ pub fn passing_areas(db: State) -> List<Text> {
 }
 
 // Returns them in order of name.
-fn area_ids(db: State) -> List<Text> {
+pub fn area_ids(db: State) -> List<Text> {
   claim every id: Text { result.has(id) == db.areas.has(id) }
 
   db.areas.all_by(it => it.name).keys()
@@ -190,6 +190,26 @@ fn effect_of(owner_id: Str, area: Survey, group: [Text]) -> Effect {
   }
 
   if group.has(owner_id) { :helps } else { :nothing }
+}
+
+// ## A line of a release
+
+pub data BoatName { key id: Text, name: Text }
+
+// Returns how these areas stand as one, and its participants' boats that wait there. It has
+// everyone's catches, so only a lead can ask.
+pub fn line_for(db: State, _: Staff, line: [Text]) -> (Survey, List<BoatName>) {
+  landings = line.flat_map(area_id => landings_in(db, area_id))
+  boat_ids = Set.of(line.flat_map(area_id => boats_in(db, area_id))).into_list()
+  (Survey(landings, db.limits), boat_ids.filter_map(id => waiting_participant(db, id)))
+}
+
+fn waiting_participant(db: State, boat_id: Str) -> BoatName? {
+  try db.boats.read(boat_id, stored => {
+    boat = stored.read(private_rows.read_as(stored.owner)) else never
+    if not boat.is_waiting or answer_of(db, boat.owner_id) is not :agreed { return none }
+    some(BoatName { id: boat_id, name: boat.name })
+  })
 }
 
 // ## Reading every liaison's rows

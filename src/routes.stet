@@ -7,6 +7,7 @@ import ./answers
 import ./areas
 import ./asks
 import ./boats
+import ./drafts
 import ./history
 import ./limits
 import ./owners
@@ -29,6 +30,7 @@ pub fn add(edit router: backend.Router) {
   areas.add_routes(edit router)
   asks.add_routes(edit router)
   boats.add_routes(edit router)
+  drafts.add_routes(edit router)
   history.add_routes(edit router)
   limits.add_routes(edit router)
   owners.add_routes(edit router)

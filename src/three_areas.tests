@@ -1,0 +1,79 @@
+// The fleet that the scenes about releases start from, and how they read a draft.
+import calls { Edit }
+import server/scenarios { TestClient }
+import ../share/figures { share, weight }
+import ./boats { Details }
+import ./drafts { Block, DraftLine }
+import ./harbor { Harbor, add_boat, boat_details, record_answer }
+import ./records { YearlyCatch }
+import ./areas
+
+// The last three are the ids of areas.
+pub data Study {
+  lead: TestClient,
+  ann: TestClient,
+  bo: TestClient,
+  clyde: Text,
+  minch: Text,
+  moray: Text,
+}
+
+// Ann has one boat for each owner, which is named after them. Kit is undecided, and the rest have
+// agreed.
+pub fn Study.new() -> Study {
+  Harbor { lead, ann, bo, minch, clyde } = Harbor()
+  study = Study { moray: lead.send(Server.areas.add("Moray")), lead, ann, bo, clyde, minch }
+  study.join("Ivor", [(clyde, 8.0), (minch, 10.0), (study.moray, 4.0)])
+  study.join("Zoe", [(clyde, 6.0)])
+  study.join("Una", [(minch, 10.0)])
+  study.join("Wyn", [(minch, 10.0)])
+  study.join("Yves", [(study.moray, 7.0)])
+  _ = add_boat(ann, "Kit's boat", "Kit", [(clyde, 5.0)])
+  study
+}
+
+// Adds a new owner who agrees.
+pub fn Study.join(self, owner: Str, catches: [(Text, YearlyCatch)]) {
+  _ = add_boat(@ann, "{owner}'s boat", owner, catches)
+  record_answer(@ann, owner, :agreed)
+}
+
+pub fn Study.change_boat(self, owner: Str, change: fn(edit Details)) {
+  rows = @ann.send(Server.boats.list())
+  row = rows.first_where(it => it.name == "{owner}'s boat") else panic("there's no such boat")
+  was = @ann.send(Server.boats.one(row.id)).details
+  var now = copy was
+  change(edit now)
+  _ = @ann.send(Server.boats.update(row.id, Edit.of(was, now)))
+}
+
+pub fn Study.set_catch(self, owner: Str, area_id: Str, tonnes: YearlyCatch) {
+  @change_boat(owner, boat => {
+    for edit line in boat.catches {
+      if line.area_id == area_id { line.tonnes = tonnes }
+    }
+  })
+}
+
+// Returns the draft's line of just these areas.
+pub fn Study.line(self, area_ids: List<Text>) -> DraftLine {
+  lines = @lead.send(Server.drafts.current([area_ids])).lines
+  lines.first_where(it => it.area_ids.sorted() == area_ids.sorted())
+    else panic("it has no such line")
+}
+
+pub fn Study.figures(self, area_ids: List<Text>) -> Text {
+  DraftLine { name, tally, .. } = @line(area_ids)
+  "{name}: {tally.owner_count}, {weight(tally.total)}, {share(tally.largest, tally.total)}"
+}
+
+pub fn Study.blocks(self, area_ids: List<Text>) -> List<Text> {
+  @line(area_ids).blocks.map(block => in_brief(block))
+}
+
+pub fn in_brief(block: Block) -> Text {
+  match block {
+    :fails_limits(enough) => "limits ({enough.join(", ")})"
+    :waiting(waiting) => "waiting ({waiting.map(boat => boat.name).join(", ")})"
+  }
+}
