@@ -4,7 +4,7 @@ import calls
 import server/backend { User }
 import server/private_rows { Private }
 import ../share/disclosure { Tonnes }
-import ./records { Boat, Event, Reply }
+import ./records { Boat, Event, Release, Reply }
 import ./roles { Role, is_lead }
 import ./state { State }
 
@@ -162,6 +162,18 @@ spec fn looks_after_by(user: User, stored: Private<Boat>, area_id: Text, owner_i
       or (stored.owner == user.id and not records.inside(stored).is_waiting))
     and records.inside(stored).owner_id == owner_id
     and records.inside(stored).catches.has(area_id)
+}
+
+// ## Releases
+
+pub fn open_release(user: User, stored: Private<Release>) -> read Release? {
+  from stored
+
+  claim (result is not none) == (user.role >= Role.lead.rank())
+  claim if result is some(release) { identical(release, records.inside(stored)) }
+
+  if not is_lead(user.role) { return none }
+  stored.read(private_rows.read_as(stored.owner))
 }
 
 // ## History

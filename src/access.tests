@@ -308,6 +308,7 @@ fn set_up_users(name: Str) -> Customer {
       "/_calls/people/*", "/_calls/limits/set", "/_calls/history/everything",
       "/_calls/areas/rename", "/_calls/areas/remove", "/_calls/boats/hand_over",
       "/_calls/owners/rename", "/_calls/owners/merge", "/_calls/waiting/*", "/_calls/drafts/*",
+      "/_calls/releases/*",
     ],
     refused: [(signed_out, "/_calls/account/me")],
     leavers: [(leaver, lead.new_call(Server.people.set_disabled(leaver_id, true)))],

@@ -26,6 +26,10 @@ export mutation rename(_: Staff, edit db: State, id: Text, name: Edit<Name>) -> 
 export mutation remove(_: Staff, edit db: State, seen: Seen<Area>) {
   area = find(db, seen.value.id)
   seen.check_unchanged(area)
+  if db.releases.count_by(it => it.area, area.id) > 0 {
+    fail calls.invalid("{area.name} has been published, so it stays on the list.")
+  }
+
   if db.boats.count_by(it => it.area, area.id) > 0 {
     fail calls.invalid("There are boats that fish in {area.name}. Take it off them first.")
   }

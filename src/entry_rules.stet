@@ -2,7 +2,8 @@
 // shares no code with the mutations that it judges.
 part of state
 
-// Whether the entry's subject did happen, and nothing else did to a boat, an answer or the limits.
+// Whether the entry's subject did happen, and nothing else did to a boat, an answer, the limits or
+// a release.
 fn is_about_change(entry: Event, before: State, after: State) -> Bool {
   subject = entry.subject else return false
   limits_fit = if subject is :limits(set) {
@@ -21,7 +22,15 @@ fn is_about_change(entry: Event, before: State, after: State) -> Bool {
     else => false
   })
 
-  limits_fit and boats_fit and replies_fit and has_happened(subject, entry, before, after)
+  releases_fit = after.releases.all_changes(
+    before.releases,
+    (id, _, _) => subject is :release(named_id) and id == named_id,
+  )
+  limits_fit
+    and boats_fit
+    and replies_fit
+    and releases_fit
+    and has_happened(subject, entry, before, after)
 }
 
 fn covers_boat(
@@ -52,6 +61,7 @@ fn has_happened(subject: Subject, entry: Event, before: State, after: State) -> 
       and after.replies.get(owner_id) is some(stored)
       and opened(stored).answer == answer
     :merge(extra_id, kept_id) => not after.owners.has(extra_id) and after.owners.has(kept_id)
+    :release(id) => after.releases.has(id) and not before.releases.has(id)
     :hand_over(_, _) | :renaming(_) | :limits(_) => true
   }
 }

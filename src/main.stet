@@ -22,6 +22,7 @@ import ./reports
 claim never uses private_rows.read_as except [
   access.open_boat,
   access.latest_reply,
+  access.open_release,
   access.open_event,
   access.answer_history,
   reports.line_for,

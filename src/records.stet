@@ -1,8 +1,9 @@
 // The rows that the server saves, and the indexes that find them.
+import unicode
 import server/private_rows { Private }
 import server/store
 import ../share/consent { Answer }
-import ../share/disclosure { Limits, Tonnes }
+import ../share/disclosure { Limits, Tally, Tonnes }
 import ../share/names { Name, area_key_of, key_of }
 
 // What a private row holds. Only claims can use this, so it can't show a row to anyone.
@@ -111,6 +112,39 @@ pub data Reply { answer: Answer, revision: Int }
 // One that has ended stays so until a lead sends another, even if its sender comes back.
 pub type InvitationStatus = open(sender_id: Text) | ended
 
+// ## Releases
+
+pub type Title = Text
+  where it.char_count() <= 80 and not unicode.trim(it).is_empty(),
+    "Enter a title of up to 80 characters."
+
+// `catches` has each participant's, by the id that they had then.
+pub data PublishedLine { name: Text, area_ids: Set<Text>, catches: Map<Text, Tonnes> }
+
+pub fn PublishedLine.tally(self) -> Tally { Tally.from(@catches.values()) }
+
+// It has its own copy of every name, so that nothing can change it. It's saved as a `Private`,
+// whose `owner` is the lead who published it.
+pub data Release {
+  title: Title,
+  at: Moment,
+  lead_name: Text,
+  limits: Limits,
+  lines: List<PublishedLine>,
+  withheld: List<Text>,          // The names of the areas that were left out.
+  owner_names: Map<Text, Text>,  // The participants', by id.
+}
+
+pub data ReleaseIndexes { area: store.Index<Text> }
+
+pub ReleaseIndexes is store.Indexes<Text, Private<Release>> {
+  fn add_keys(edit self, _id: Text, stored: Private<Release>) {
+    for line in stored.read_for_index(@area).lines {
+      for area_id in line.area_ids { @area.add(area_id) }
+    }
+  }
+}
+
 // ## History
 
 // What an entry is about. `State.rules` compares it with what was really changed.
@@ -121,6 +155,7 @@ pub type Subject =
   | renaming(owner_id: Text)
   | merge(extra_id: Text, kept_id: Text)
   | limits(Limits)
+  | release(id: Text)
 
 // One change. It's saved as a `Private`, whose `owner` is the user who made it.
 pub data Event {

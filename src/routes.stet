@@ -12,6 +12,7 @@ import ./history
 import ./limits
 import ./owners
 import ./people
+import ./releases
 import ./reports
 import ./reset
 import ./state { database }
@@ -35,6 +36,7 @@ pub fn add(edit router: backend.Router) {
   limits.add_routes(edit router)
   owners.add_routes(edit router)
   people.add_routes(edit router)
+  releases.add_routes(edit router)
   reports.add_routes(edit router)
   reset.add_routes(edit router)
   waiting.add_routes(edit router)

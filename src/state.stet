@@ -11,7 +11,7 @@ import ../share/disclosure { Limits }
 import ../share/names { Name }
 import ./records {
   AreaIndexes, Boat, BoatIndexes, Event, EventIndexes, InvitationStatus, Listing, OwnerIndexes,
-  Reply, Subject,
+  Release, ReleaseIndexes, Reply, Subject,
 }
 import ./roles { Role }
 
@@ -30,6 +30,7 @@ pub type State {
 
   // By the id of someone who hasn't accepted. Those from before senders were saved have no row.
   pub invitations: store.Table<Text, InvitationStatus> = store.Table(),
+  pub releases: store.Table<Text, Private<Release>, store.InMemory, ReleaseIndexes> = store.Table(),
 }
 
 pub State is store.Tables
@@ -54,7 +55,18 @@ pub State is saved_state.Stored {
   // saved.
   fn rules(before: State, after: State, edit tx: saved_state.Tx) {
     // A new table won't compile until it's listed here.
-    State { limits, names: user_names, areas, owners, boats, replies, events, invitations } = after
+    State {
+      limits,
+      names: user_names,
+      areas,
+      owners,
+      boats,
+      replies,
+      events,
+      invitations,
+      releases,
+    } = after
+
     is_lead = roles.is_lead(tx.role)
 
     only_own_name = user_names.all_changes(before.names, (id, _, _) => id == tx.user_id)
@@ -125,6 +137,18 @@ pub State is saved_state.Stored {
       tx.keeps_rule("the history is only added to, and in one's own name", only_added_to)
     proved require kept_events
 
+    stay_as_published = releases.all_old_rows(before.releases, _ => false)
+    kept_releases = tx.keeps_rule("a release never changes", stay_as_published)
+    proved require kept_releases
+
+    none_published = releases.all_changes(before.releases, (_, _, _) => false)
+    kept_publishing = tx.keeps_rule("only the lead publishes a release", is_lead or none_published)
+    proved require kept_publishing
+
+    release_is_recorded = none_published or events.size() > before.events.size()
+    kept_announced = tx.keeps_rule("a release is recorded", release_is_recorded)
+    proved require kept_announced
+
     has_nothing_to_record = limits == before.limits
       and boats.all_changes(before.boats, (_, _, _) => false)
       and replies.all_changes(before.replies, (_, _, _) => false)
@@ -186,7 +210,7 @@ pub State is saved_state.Stored {
 
   // These also run on all the rows when a new release starts.
   fn invariants(before: State, after: State, edit checks: saved_state.Checks) {
-    State { areas, owners, boats, replies, .. } = after
+    State { areas, owners, boats, replies, releases, .. } = after
 
     has_listed_owner =
       boats.all_new_values(before.boats, stored => opened(stored).owner_id, id => owners.has(id))
@@ -205,6 +229,13 @@ pub State is saved_state.Stored {
     )
     kept_fished = checks.keeps_rule("an area that has boats stays", areas_stay)
     proved require kept_fished
+
+    published_stay = areas.all_changes(
+      before.areas,
+      (id, _, _) => areas.has(id) or releases.count_by(it => it.area, id) == 0,
+    )
+    kept_published = checks.keeps_rule("a published area stays", published_stay)
+    proved require kept_published
 
     owners_stay =
       owners.all_changes(before.owners, (id, _, _) => owners.has(id) or not after.has_boats(id))

@@ -361,3 +361,40 @@ test "an owner who has answered stays on the list" {
     db.replies.put("nobody", Private("nobody", Reply { answer: :agreed, revision: 1 }))
   }) == rule
 }
+
+// ## Releases
+
+fn release_of(area_id: Str, title: records.Title = "Spring") -> Private<Release> {
+  line = records.PublishedLine { name: "A line", area_ids: Set.of([Text(area_id)]), catches: Map() }
+  Private("lead", Release {
+    title,
+    at: Moment.epoch(),
+    lead_name: "Lead",
+    limits: sample_state().limits,
+    lines: [line],
+    withheld: [],
+    owner_names: Map(),
+  })
+}
+
+fn add_spring(edit db: State) { db.releases.put("spring", release_of("solway")) }
+
+test "only the lead publishes, and with an entry about that release" {
+  expect who_may(add_spring, subject: :release("spring")) == ["lead"]
+  expect broken_rule("lead", add_spring) == "a release is recorded"
+  expect rule_against("lead", each(same_limits, :release("summer")), add_spring) == wrong_entry
+  expect rule_against("lead", :release("spring"), _ => {}) == wrong_entry
+}
+
+test "a release never changes, and its areas stay on the list" {
+  var before = sample_state()
+  add_spring(edit before)
+  expect broken_rule("lead", before: before, db => db.releases.remove("spring"))
+    == "a release never changes"
+  expect broken_rule("lead", before: before, db => {
+    db.releases.put("spring", release_of("solway", title: "Summer"))
+  }) == "a release never changes"
+
+  expect broken_rule("lead", before: before, db => db.areas.remove("solway"))
+    == "a published area stays"
+}

@@ -1,11 +1,14 @@
 // The fleet that the scenes about releases start from, and how they read a draft.
-import calls { Edit }
+import calls { Edit, Seen }
 import server/scenarios { TestClient }
+import ../share/disclosure { Limits, MinOwners, Percent }
 import ../share/figures { share, weight }
 import ./boats { Details }
 import ./drafts { Block, DraftLine }
 import ./harbor { Harbor, add_boat, boat_details, record_answer }
-import ./records { YearlyCatch }
+import ./limits
+import ./records { Title, YearlyCatch }
+import ./releases { Choice }
 import ./areas
 
 // The last three are the ids of areas.
@@ -55,6 +58,11 @@ pub fn Study.set_catch(self, owner: Str, area_id: Str, tonnes: YearlyCatch) {
   })
 }
 
+pub fn Study.set_limits(self, min_owners: MinOwners, max_share: Percent) {
+  current = @lead.send(Server.limits.current())
+  _ = @lead.send(Server.limits.set(Edit.of(current, Limits { min_owners, max_share })))
+}
+
 // Returns the draft's line of just these areas.
 pub fn Study.line(self, area_ids: List<Text>) -> DraftLine {
   lines = @lead.send(Server.drafts.current([area_ids])).lines
@@ -76,4 +84,19 @@ pub fn in_brief(block: Block) -> Text {
     :fails_limits(enough) => "limits ({enough.join(", ")})"
     :waiting(waiting) => "waiting ({waiting.map(boat => boat.name).join(", ")})"
   }
+}
+
+// Returns these lines as the lead would see them now.
+pub fn Study.choose(self, groups: List<List<Text>>) -> List<Choice> {
+  current = @lead.send(Server.limits.current())
+  groups.map(area_ids => Choice { area_ids, tally: @line(area_ids).tally, limits: current })
+}
+
+// Returns the release's id.
+pub fn send_release(user: TestClient, title: Title, choices: List<Choice>) -> Text {
+  user.send(Server.releases.publish(Seen.of(choices), title))
+}
+
+pub fn Study.publish(self, title: Title, groups: List<List<Text>>) -> Text {
+  send_release(@lead, title, @choose(groups))
 }

@@ -9,7 +9,9 @@ view ActivityScreen(before: Text? = none) at "/activity" in Shell {
   <title>"Activity"</title>
   <hgroup>
     <h1>"Activity"</h1>
-    <p>"Every change to a boat, an answer or the limits, and what it did to the areas."</p>
+    <p>
+      "Every change to a boat, an answer or the limits, with what it did to the areas, and every release."
+    </p>
   </hgroup>
   if @page.entries.is_empty() { <p class="empty">"Nothing has happened yet."</p> }
   <Timeline entries={@page.entries}/>

@@ -1,0 +1,127 @@
+// Publishing a release, and those that have been published. Only the lead gets any of this.
+import calls { Seen }
+import fields
+import unicode
+import server/backend { Staff, Tx, User }
+import server/private_rows { Private }
+import ../share/disclosure { Limits, Tally, Tonnes }
+import ./access
+import ./account
+import ./drafts
+import ./history
+import ./records { PublishedLine, Release, Title }
+import ./state { State }
+import ./reports
+
+// ## Publishing
+
+// A line, with the figures and the limits that the lead saw when they chose it.
+pub data Choice { area_ids: List<Text>, tally: Tally, limits: Limits }
+
+// Returns the release's id.
+// allow(mass-assignment): the limits that are sent are only compared.
+export mutation publish(
+  lead: Staff,
+  edit db: State,
+  edit tx: Tx,
+  seen: Seen<List<Choice>>,
+  title: Title,
+) -> Text {
+  groups = seen.value.map(choice => choice.area_ids)
+  check_lines(db, groups)
+  chosen_ids = Set.of(groups.flat_map(group => group))
+  in_order = drafts.lines_of(db, groups).filter(area_ids => chosen_ids.has(area_ids[0]))
+  lines = in_order.map(area_ids => unblocked_line(db, lead, area_ids))
+  seen.check_unchanged(
+    as_they_stand(seen.value, lines, db.limits),
+    "The figures or the limits have changed since you ticked these lines. Cancel, and check them again.",
+  )
+
+  owner_ids = lines.flat_map(line => line.catches.keys())
+  release = Release {
+    title: Title.of(unicode.trim(title)) else panic("only spaces were removed"),
+    at: tx.now,
+    lead_name: account.own_name(db, lead.id),
+    limits: db.limits,
+    withheld: db.area_names(reports.area_ids(db).filter(id => not chosen_ids.has(id))),
+    owner_names: Map.of(owner_ids, id => (id, Text(db.owner_name(id)))),
+    lines,
+  }
+
+  id = tx.new_id()
+  stored = Private(tx.user_id, release)
+  _ = history.record(
+    edit db,
+    edit tx,
+    :release(id),
+    "{release.title} was published",
+    release.lines.map(line => line.name).join(", "),
+    changed => { changed.releases.insert(id, stored) },
+  )
+
+  id
+}
+
+fn check_lines(db: State, groups: [List<Text>]) {
+  if groups.is_empty() { fail calls.invalid("Tick at least one line to publish.") }
+  if groups.any(group => group.is_empty()) { fail calls.invalid("A line needs an area.") }
+  drafts.check_apart(groups)
+  if not groups.all(group => group.all(id => db.areas.has(id))) {
+    fail calls.invalid("One of those areas isn't on the list any more.")
+  }
+}
+
+fn unblocked_line(db: State, lead: Staff, area_ids: [Text]) -> PublishedLine {
+  drafts.Review { shown, catches } = drafts.review(db, lead, area_ids)
+  if not shown.blocks.is_empty() {
+    fail calls.invalid("{shown.name} is blocked, so nothing was published. The draft says why.")
+  }
+
+  PublishedLine { name: shown.name, area_ids: Set.of(area_ids), catches }
+}
+
+// Returns the same choices with today's figures and limits. `lines` may be in another order.
+fn as_they_stand(choices: [Choice], lines: [PublishedLine], limits: Limits) -> List<Choice> {
+  var tallies = Map<Text, Tally>()
+  for line in lines {
+    tally = line.tally()
+    for id in line.area_ids { tallies[id] = tally }
+  }
+
+  choices.map(choice => Choice { ..choice, tally: tallies[choice.area_ids[0]], limits })
+}
+
+// ## What's been published
+
+pub data ShownLine { name: Text, owner_count: Int, total: Tonnes }
+
+pub ShownLine is fields.Fields
+
+pub data ShownRelease {
+  key id: Text,
+  title: Text,
+  at: Moment,
+  lead_name: Text,
+  limits: Limits,
+  lines: List<ShownLine>,
+}
+
+// `next` is what to pass as `before` for the following page, if there is one.
+pub data ReleasePage { releases: List<ShownRelease>, next: Text? }
+
+const page_size = 20
+
+export query list(lead: Staff, db: State, before: Text?) -> ReleasePage {
+  page = db.releases.all().reversed().page(before else "", page_size, (id, stored) => {
+    Release { title, at, lead_name, limits, lines, .. } =
+      try access.open_release(User.of_staff(lead), stored)
+    some(ShownRelease { id, title, at, lead_name, limits, lines: lines.map(line => shown(line)) })
+  })
+
+  ReleasePage { releases: page.items, next: page.next }
+}
+
+fn shown(line: PublishedLine) -> ShownLine {
+  Tally { owner_count, total, .. } = line.tally()
+  ShownLine { name: line.name, owner_count, total }
+}
