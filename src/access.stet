@@ -4,6 +4,7 @@ import calls
 import server/backend { User }
 import server/private_rows { Private }
 import ../share/disclosure { Tonnes }
+import ./comparison { Merge }
 import ./records { Boat, Event, Release, Reply }
 import ./roles { Role, is_lead }
 import ./state { State }
@@ -210,6 +211,18 @@ pub fn answer_history(db: State, user: User, owner_id: Str) -> List<OpenEvent> {
   prove every id in ids { is_answer_among(db, id, owner_ids) }
   known = areas_fished_by(db, user, owner_id)
   ids.sorted().reversed().map(id => shown_answer(db, user, id, owner_id, known))
+}
+
+// Returns every merge, oldest first. Only a lead gets any.
+pub fn merges(db: State, user: User) -> List<Merge> {
+  claim result.is_empty() or user.role >= Role.lead.rank()
+
+  if not is_lead(user.role) { return [] }
+  db.events.all_by(it => it.merged_into).keys().sorted().map(id => {
+    some(:merge(extra_id, kept_id)) =
+      saved_event(db, id).record.subject else panic("the index has only merges")
+    Merge { extra_id, kept_id }
+  })
 }
 
 // Returns this owner's id, and then that of each who was merged into them, directly or not.

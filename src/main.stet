@@ -25,6 +25,7 @@ claim never uses private_rows.read_as except [
   access.open_release,
   access.open_event,
   access.answer_history,
+  access.merges,
   reports.line_for,
   reports.passing_areas,
   reports.report_for,

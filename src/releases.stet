@@ -7,8 +7,10 @@ import server/private_rows { Private }
 import ../share/disclosure { Limits, Tally, Tonnes }
 import ./access
 import ./account
+import ./answers { standing_of }
 import ./drafts
 import ./history
+import ./past { Past }
 import ./records { PublishedLine, Release, Title }
 import ./state { State }
 import ./reports
@@ -31,7 +33,8 @@ export mutation publish(
   check_lines(db, groups)
   chosen_ids = Set.of(groups.flat_map(group => group))
   in_order = drafts.lines_of(db, groups).filter(area_ids => chosen_ids.has(area_ids[0]))
-  lines = in_order.map(area_ids => unblocked_line(db, lead, area_ids))
+  published = Past(db, lead)
+  lines = in_order.map(area_ids => unblocked_line(db, lead, published, area_ids))
   seen.check_unchanged(
     as_they_stand(seen.value, lines, db.limits),
     "The figures or the limits have changed since you ticked these lines. Cancel, and check them again.",
@@ -71,8 +74,8 @@ fn check_lines(db: State, groups: [List<Text>]) {
   }
 }
 
-fn unblocked_line(db: State, lead: Staff, area_ids: [Text]) -> PublishedLine {
-  drafts.Review { shown, catches } = drafts.review(db, lead, area_ids)
+fn unblocked_line(db: State, lead: Staff, published: Past, area_ids: [Text]) -> PublishedLine {
+  drafts.Review { shown, catches } = drafts.review(db, lead, published, area_ids)
   if not shown.blocks.is_empty() {
     fail calls.invalid("{shown.name} is blocked, so nothing was published. The draft says why.")
   }
@@ -93,7 +96,7 @@ fn as_they_stand(choices: [Choice], lines: [PublishedLine], limits: Limits) -> L
 
 // ## What's been published
 
-pub data ShownLine { name: Text, owner_count: Int, total: Tonnes }
+pub data ShownLine { name: Text, owner_count: Int, total: Tonnes, no_longer_agree: List<Text> }
 
 pub ShownLine is fields.Fields
 
@@ -112,16 +115,29 @@ pub data ReleasePage { releases: List<ShownRelease>, next: Text? }
 const page_size = 20
 
 export query list(lead: Staff, db: State, before: Text?) -> ReleasePage {
+  (user, published) = (User.of_staff(lead), Past(db, lead))
   page = db.releases.all().reversed().page(before else "", page_size, (id, stored) => {
-    Release { title, at, lead_name, limits, lines, .. } =
-      try access.open_release(User.of_staff(lead), stored)
-    some(ShownRelease { id, title, at, lead_name, limits, lines: lines.map(line => shown(line)) })
+    some((Text(id), copy try access.open_release(user, stored)))
   })
 
-  ReleasePage { releases: page.items, next: page.next }
+  releases = page.items.map(((id, release)) => {
+    Release { title, at, lead_name, limits, .. } = release
+    lines = release.lines.map(line => shown_line(db, user, published, line))
+    ShownRelease { id, title, at, lead_name, limits, lines }
+  })
+
+  ReleasePage { releases, next: page.next }
 }
 
-fn shown(line: PublishedLine) -> ShownLine {
+fn shown_line(db: State, user: User, published: Past, line: PublishedLine) -> ShownLine {
   Tally { owner_count, total, .. } = line.tally()
-  ShownLine { name: line.name, owner_count, total }
+  owner_ids = Set.of(line.catches.keys().map(id => published.successors.of(id))).into_list()
+  lost_ids =
+    owner_ids.filter(id => not db.owners.has(id) or standing_of(db, user, id).answer is not :agreed)
+  ShownLine {
+    name: line.name,
+    owner_count,
+    total,
+    no_longer_agree: published.names_of(db, lost_ids),
+  }
 }

@@ -83,6 +83,8 @@ pub fn in_brief(block: Block) -> Text {
   match block {
     :fails_limits(enough) => "limits ({enough.join(", ")})"
     :waiting(waiting) => "waiting ({waiting.map(boat => boat.name).join(", ")})"
+    :too_close(title, _, differing) => "{title} ({differing.join(", ")})"
+    :regrouped(area_names) => "regrouped ({area_names.join(", ")})"
   }
 }
 

@@ -1,0 +1,162 @@
+// How earlier releases bear on a draft, and what's said of them later.
+import calls { Edit }
+import tasks
+import server/scenarios { kill, start }
+import ./areas
+import ./boats
+import ./drafts
+import ./harbor { add_boat, merge_owners, record_answer, remove_boat, standing }
+import ./main { play }
+import ./owners
+import ./people { invited }
+import ./releases
+import ./three_areas { Study, send_release }
+import ./reports
+
+with scenarios
+
+fn expect_refusal(study: Study, area_ids: List<Text>) {
+  expect study.publish("Refused", [area_ids]) fails e and e.kind is :invalid
+}
+
+fn draft_names(study: Study) -> List<Text> {
+  study.lead.send(Server.drafts.current([])).lines.map(line => "{line.name} {line.was_published}")
+}
+
+// Returns the lines of every release, newest first, with who no longer agrees.
+fn published(study: Study) -> List<Text> {
+  study.lead.send(Server.releases.list(none)).releases.flat_map(
+    release => release.lines.map(
+      line => "{line.name} {line.owner_count} {line.total} ({line.no_longer_agree.join(", ")})"
+    )
+  )
+}
+
+test "a published area appears again only in a line of the same areas, however it's renamed" {
+  play(() => {
+    study = Study()
+    Study { lead, clyde, minch, moray, .. } = study
+    _ = study.publish("Spring", [[minch]])
+    expect study.blocks([clyde, minch]) == ["regrouped (Minch)"]
+    expect_refusal(study, [clyde, minch])
+    _ = lead.send(Server.areas.rename(minch, Edit.of("Minch", "North Minch")))
+    expect_refusal(study, [clyde, minch])
+    expect draft_names(study) == ["Clyde false", "Moray false", "North Minch true"]
+
+    _ = study.publish("Summer", [[minch], [clyde, moray]])
+    expect draft_names(study) == ["Clyde + Moray true", "North Minch true"]
+    record_answer(lead, "Kit", :agreed)
+    expect lead.send(Server.reports.one(clyde)).passes
+    expect study.blocks([clyde]) == ["regrouped (Clyde)"]
+    expect_refusal(study, [clyde])
+    expect study.blocks([clyde, moray]) == ["Summer (Kit)"]
+  })
+}
+
+test "a line is blocked until its differences from every earlier release meet the limits" {
+  play(() => {
+    study = Study()
+    Study { lead, ann, minch, .. } = study
+    _ = study.publish("Spring", [[minch]])
+    study.join("Lin", [(minch, 7.0)])
+    expect lead.send(Server.reports.one(minch)).passes and study.blocks([minch]) == ["Spring (Lin)"]
+    kill()
+    start([])
+    expect study.blocks([minch]) == ["Spring (Lin)"]
+    expect_refusal(study, [minch])
+
+    study.join("Mo", [(minch, 3.0)])
+    study.join("Nan", [(minch, 2.0)])
+    expect study.blocks([minch]) == ["Spring (Lin, Mo, Nan)"]
+    study.set_catch("Nan", minch, 4.0)
+    _ = study.publish("Summer", [[minch]])
+    expect published(study) == ["Minch 6 44.0 ()", "Minch 3 30.0 ()"]
+
+    for owner in ["Lin", "Mo", "Nan"] { record_answer(ann, owner, :withdrawn) }
+    study.set_catch("Wyn", minch, 11.0)
+    expect study.blocks([minch]) == ["Spring (Wyn)"]
+    expect published(study) == ["Minch 6 44.0 (Lin, Mo, Nan)", "Minch 3 30.0 ()"]
+    study.set_catch("Wyn", minch, 10.0)
+    expect study.blocks([minch]).is_empty()
+  })
+}
+
+test "differences count up or down, against today's limits, and each release that's close is named" {
+  play(() => {
+    study = Study()
+    minch = study.minch
+    for title in ["Spring", "Again"] { _ = study.publish(title, [[minch]]) }
+    study.set_catch("Una", minch, 12.0)
+    study.set_catch("Wyn", minch, 8.0)
+    expect study.blocks([minch]) == ["Spring (Una, Wyn)", "Again (Una, Wyn)"]
+    study.set_limits(2, 50)
+    expect study.blocks([minch]).is_empty()
+  })
+}
+
+// Spring has the Minch with Ivor under two names.
+fn with_a_double() -> Study {
+  study = Study()
+  study.join("I. MacLeod", [(study.minch, 5.0)])
+  _ = study.publish("Spring", [[study.minch]])
+  study
+}
+
+test "owners who have since been merged count as one, under their current name" {
+  play(() => {
+    study = with_a_double()
+    Study { lead, minch, .. } = study
+    merge_owners(lead, "I. MacLeod", "Ivor")
+    expect study.figures([minch]) == "Minch: 3, 35 t, 42.9%" and study.blocks([minch]).is_empty()
+    expect published(study) == ["Minch 4 35.0 ()"]
+
+    merge_owners(lead, "Ivor", "Zoe")
+    _ = lead.send(Server.owners.rename(standing(lead, "Zoe").owner_id, Edit.of("Zoe", "Zara")))
+    expect study.blocks([minch]).is_empty() and published(study) == ["Minch 4 35.0 ()"]
+    record_answer(lead, "Zara", :withdrawn)
+    expect study.blocks([minch]) == ["limits ()", "Spring (Zara)"]
+    expect published(study) == ["Minch 4 35.0 (Zara)"]
+  })
+}
+
+test "giving a boat to another owner is no merge" {
+  play(() => {
+    study = with_a_double()
+    study.change_boat("I. MacLeod", boat => { boat.owner = "Ivor" })
+    expect study.blocks([study.minch]) == ["Spring (I. MacLeod, Ivor)"]
+    expect published(study) == ["Minch 4 35.0 ()"]
+  })
+}
+
+test "a participant who has left the list by way of a merge is named as they were published" {
+  play(() => {
+    study = with_a_double()
+    Study { lead, minch, .. } = study
+    record_answer(lead, "I. MacLeod", :undecided)
+    merge_owners(lead, "I. MacLeod", "Kit")
+    for boat in lead.send(Server.boats.owned_by(standing(lead, "Kit").owner_id)) {
+      remove_boat(lead, boat.id)
+    }
+
+    expect not lead.send(Server.owners.all_names()).has("Kit")
+    expect study.blocks([minch]) == ["Spring (I. MacLeod)"]
+    expect published(study) == ["Minch 4 35.0 (I. MacLeod)"]
+  })
+}
+
+test "of two leads who publish an area in different lines at once, just one succeeds" {
+  play(() => {
+    study = Study()
+    leads = [copy study.lead, invited("Cy", :lead).0]
+    choices = [study.choose([[study.minch]]), study.choose([[study.clyde, study.minch]])]
+    simulate(only: [], () => {
+      replies = tasks.map_index(2, i => {
+        leads[i].post_call(Server.releases.publish(calls.Seen.of(choices[i]), "Spring"))
+      })
+
+      expect replies.map(reply => reply.status() / 100).sorted() == [2, 4]
+      expect published(study)
+        == [if replies[0].status() < 300 { "Minch 3 30.0 ()" } else { "Clyde + Minch 4 44.0 ()" }]
+    })
+  })
+}
