@@ -3,7 +3,7 @@ import server/access_test { Customer }
 import server/scenarios { TestClient, anonymous }
 import server/two_worlds
 import ../share/consent { Answer }
-import ../share/disclosure { Limits }
+import ../share/disclosure { Limits, Tally }
 import ./account { signed_in }
 import ./answers
 import ./areas
@@ -17,6 +17,8 @@ import ./limits
 import ./main { play }
 import ./people { invited }
 import ./records { YearlyCatch }
+import ./releases { Choice }
+import ./three_areas { Study }
 import ./waiting
 
 // This finds each export by itself, and fails if a liaison can see or change what's another's, or
@@ -47,10 +49,16 @@ test "only the lead can tell what a liaison's email address is" with scenarios {
       () => lead.post_call(Server.people.invite("Ann", "amy@example.com", :liaison)),
     )
 
-    // The test can't make up a confirmation by itself.
+    // The test can't make up a confirmation or a release by itself.
     area_id = lead.send(Server.areas.add("Minch"))
     for user in [copy lead, copy bo] { _ = add_boat(user, "Tern", "Ivor", [(area_id, 1.0)]) }
     _ = bo.post_call(Server.waiting.confirm(Seen.of(lead.send(Server.waiting.list())[0].waiting)))
+    choices: List<Choice> = [
+      Choice { area_ids: [area_id], tally: Tally {}, limits: lead.send(Server.limits.current()) },
+    ]
+    for user in [copy bo, anonymous()] {
+      _ = user.post_call(Server.releases.publish(Seen.of(choices), "Spring"))
+    }
   })
 }
 
@@ -295,6 +303,26 @@ test "nor can they read it off the board while that shared owner counts" with sc
   )
 }
 
+// ## Releases
+
+test "a liaison can't tell what was published, or whether anything was" with scenarios {
+  set_time_limit(5m)
+  is_other_published = each(true, false)
+  two_worlds.run(play, worlds => {
+    study = Study()
+    Study { lead, ann, clyde, minch, moray, .. } = study
+    first = Seen.of(study.choose([[minch]]))
+    other = Seen.of(study.choose(if is_other_published { [[clyde, moray]] } else { [] }))
+    _ = worlds.secretly_either(
+      owner: lead,
+      outsiders: [ann, anonymous()],
+      () => lead.post_call(Server.releases.publish(first, "Spring")),
+      () => lead.post_call(Server.releases.publish(other, "Summer")),
+    )
+    _ = ann.post_call(Server.releases.publish(first, "Mine"))
+  })
+}
+
 // This is called for each of two liaisons, on one server.
 fn set_up_users(name: Str) -> Customer {
   ((liaison, _), (signed_out, _), lead) = (invited(name), invited("old-{name}"), signed_in("lead"))
@@ -308,7 +336,7 @@ fn set_up_users(name: Str) -> Customer {
       "/_calls/people/*", "/_calls/limits/set", "/_calls/history/everything",
       "/_calls/areas/rename", "/_calls/areas/remove", "/_calls/boats/hand_over",
       "/_calls/owners/rename", "/_calls/owners/merge", "/_calls/waiting/*", "/_calls/drafts/*",
-      "/_calls/releases/*",
+      "/_calls/releases/*", "/releases/*",
     ],
     refused: [(signed_out, "/_calls/account/me")],
     leavers: [(leaver, lead.new_call(Server.people.set_disabled(leaver_id, true)))],

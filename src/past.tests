@@ -69,12 +69,13 @@ test "a line is blocked until its differences from every earlier release meet th
     study.join("Nan", [(minch, 2.0)])
     expect study.blocks([minch]) == ["Spring (Lin, Mo, Nan)"]
     study.set_catch("Nan", minch, 4.0)
-    _ = study.publish("Summer", [[minch]])
+    summer = study.publish("Summer", [[minch]])
+    expect study.rows(summer)[0] == "Minch,6,44.0"
     expect published(study) == ["Minch 6 44.0 ()", "Minch 3 30.0 ()"]
 
     for owner in ["Lin", "Mo", "Nan"] { record_answer(ann, owner, :withdrawn) }
     study.set_catch("Wyn", minch, 11.0)
-    expect study.blocks([minch]) == ["Spring (Wyn)"]
+    expect study.blocks([minch]) == ["Spring (Wyn)"] and study.rows(summer)[0] == "Minch,6,44.0"
     expect published(study) == ["Minch 6 44.0 (Lin, Mo, Nan)", "Minch 3 30.0 ()"]
     study.set_catch("Wyn", minch, 10.0)
     expect study.blocks([minch]).is_empty()

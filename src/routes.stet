@@ -12,6 +12,7 @@ import ./history
 import ./limits
 import ./owners
 import ./people
+import ./release_file
 import ./releases
 import ./reports
 import ./reset
@@ -40,6 +41,7 @@ pub fn add(edit router: backend.Router) {
   reports.add_routes(edit router)
   reset.add_routes(edit router)
   waiting.add_routes(edit router)
+  release_file.add_route(edit router)
   backend.add_sign_out(edit router, database)
   router.background(() => account_mail.send_links(database))
 }

@@ -102,3 +102,8 @@ pub fn send_release(user: TestClient, title: Title, choices: List<Choice>) -> Te
 pub fn Study.publish(self, title: Title, groups: List<List<Text>>) -> Text {
   send_release(@lead, title, @choose(groups))
 }
+
+// Returns the rows of a release's file, without the heading.
+pub fn Study.rows(self, release_id: Str) -> List<Text> {
+  @lead.get("/releases/{release_id}/csv").body.lines()[1..].map(row => Text(row))
+}

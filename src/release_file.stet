@@ -1,0 +1,59 @@
+// A release as the scientists get it: a CSV of areas and totals, with nothing about any one owner.
+import csv
+import error
+import unicode
+import server/backend { Request, Staff, User }
+import server/http
+import server/verbs { Verbs }
+import ./access
+import ./records { Release }
+import ./state { database }
+
+pub fn add_route(edit router: backend.Router) {
+  router.read(
+    "GET /releases/:id/csv",
+    (lead: Staff, request: Request, id: Text) => database.read(request, db => {
+      stored = error.found(db.releases.get(id))
+      release = error.found(access.open_release(User.of_staff(lead), stored))
+      http.bytes(200, "text/csv; charset=utf-8", text_of(release).bytes)
+        .as_attachment("{release.title}.csv")
+    }),
+  )
+}
+
+fn text_of(release: Release) -> Text {
+  var text = row("Areas", "Owners", "Tonnes")
+  for line in release.lines {
+    tally = line.tally()
+    text.add(row(line.name, "{tally.owner_count}", "{tally.total}"))
+  }
+
+  for name in release.withheld { text.add(row(name, "withheld", "withheld")) }
+
+  // Excel misreads other letters without this mark, and some programs misread the heading with it.
+  if text.is_ascii() { text } else { "\u{feff}{text}" }
+}
+
+// The writer for people stops formulas, but it would also quote "Clyde + Moray" and mark "27.1".
+fn row(areas: Str, owners: Str, tonnes: Str) -> Text {
+  var sheet = if is_plain(areas) {
+    csv.Writer.for_programs(',')
+  } else {
+    csv.Writer.for_people(',', [:words])
+  }
+
+  sheet.write_row([Text(areas), Text(owners), Text(tonnes)])
+  sheet.take_text()
+}
+
+// Whether it starts with a letter or a digit, and has nothing else but spaces, dots and + signs.
+fn is_plain(name: Str) -> Bool {
+  var is_first = true
+  for c in name.chars {
+    is_joiner = not is_first and c is ' ' | '.' | '+'
+    if not (is_joiner or unicode.is_letter(c) or unicode.is_digit(c)) { return false }
+    is_first = false
+  }
+
+  true
+}
