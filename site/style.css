@@ -93,3 +93,6 @@ table { overflow-wrap: normal }
 .timeline p { margin: 0 }
 .timeline .note { white-space: pre-line }
 .timeline .badge { margin: .35rem .35rem 0 0 }
+
+/* Releases */
+td.long { white-space: normal; overflow-wrap: anywhere }

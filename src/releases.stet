@@ -96,7 +96,8 @@ fn as_they_stand(choices: [Choice], lines: [PublishedLine], limits: Limits) -> L
 
 // ## What's been published
 
-pub data ShownLine { name: Text, owner_count: Int, total: Tonnes, no_longer_agree: List<Text> }
+// `id` is its first area's.
+pub data ShownLine { id: Text, name: Text, owner_count: Int, total: Tonnes, no_longer_agree: List<Text> }
 
 pub ShownLine is fields.Fields
 
@@ -135,6 +136,7 @@ fn shown_line(db: State, user: User, published: Past, line: PublishedLine) -> Sh
   lost_ids =
     owner_ids.filter(id => not db.owners.has(id) or standing_of(db, user, id).answer is not :agreed)
   ShownLine {
+    id: line.area_ids.key_at(0),
     name: line.name,
     owner_count,
     total,

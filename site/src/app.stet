@@ -13,6 +13,7 @@ import ./areas_screen
 import ./limits_screen
 import ./owner_screen
 import ./owners_screen
+import ./releases_screen
 import ./reset_screens
 import ./sign_in { SignInForm }
 import ./team_screen

@@ -45,6 +45,7 @@ pub view Shell(children: view()) in Layout {
         <NavLink section="owners" href="/owners"><Icon name={icons.contact}/>"Owners"</NavLink>
         <NavLink section="boats" href="/boats"><Icon name={icons.sailboat}/>"Boats"</NavLink>
         if @me.role is :lead {
+          <NavLink section="releases" href="/releases"><Icon name={icons.send}/>"Releases"</NavLink>
           <NavLink section="activity" href="/activity">
             <Icon name={icons.scroll_text}/>"Activity"
           </NavLink>
