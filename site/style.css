@@ -96,3 +96,4 @@ table { overflow-wrap: normal }
 
 /* Releases */
 td.long { white-space: normal; overflow-wrap: anywhere }
+.line-status p { margin: .35rem 0 0; max-width: 32rem }

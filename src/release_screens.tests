@@ -1,8 +1,12 @@
-import test_tabs { css }
-import server/scenarios
-import ./harbor { record_answer }
+import calls { Edit }
+import test_tabs { BrowserTab, css }
+import server/scenarios { becomes_true, wait }
+import ./harbor { add_boat, record_answer }
 import ./main { play }
 import ./three_areas { Study }
+import ./releases
+import ./areas
+import ./history
 
 with scenarios, test_tabs
 
@@ -39,9 +43,185 @@ test "a liaison has no link to the releases, and is refused their screens" {
     _ = study.publish("Spring", [[study.minch]])
     tab = study.ann.open_tab("/")
     expect not tab.is_visible("Releases")
-    for page in ["/releases"] {
+    for page in ["/releases", "/releases/new"] {
       tab.visit(page)
       expect tab.count(css(".refusal")) == 1 and not tab.received_text().contains("Spring")
     }
+  })
+}
+
+// ## The draft
+
+fn draft_rows(tab: BrowserTab) -> List<Text> {
+  (names, cells) = (tab.texts(css(".line-name label")), tab.texts(css("tbody td")))
+  List.filled_by(names.size, i => "{names[i]} | {cells[i * 5 + 1..i * 5 + 4].join(" | ")}")
+}
+
+fn reasons(tab: BrowserTab) -> List<Text> { tab.texts(css(".line-status p")) }
+
+fn pick_area(tab: BrowserTab, name: Str) {
+  tab.type("Areas to combine", name)
+  tab.click(css("[role=option]", text: name))
+}
+
+fn combine(tab: BrowserTab, area_names: [Str]) {
+  tab.click("Combine areas")
+  for name in area_names { pick_area(tab, name) }
+  tab.click("Combine")
+}
+
+fn publish_as(tab: BrowserTab, title: Str) {
+  tab.click("Publish ticked lines")
+  tab.type("Title", title)
+  tab.click("Publish")
+}
+
+fn expect_no_sideways_scroll(tab: BrowserTab) {
+  expect not tab.overflows_horizontally(css("html, main, header nav, div:has(> table), td, dialog"))
+}
+
+test "the lead combines two areas and publishes two lines, on a phone" {
+  play(() => {
+    study = Study()
+    tab = study.lead.open_tab("/releases")
+    tab.resize(390, 800)
+    tab.click("Draft a release")
+    expect tab.screen().contains("it can appear again only in a line of exactly the same areas")
+    expect draft_rows(tab)
+      == ["Clyde | 2 | 14 t | 57.2%", "Minch | 3 | 30 t | 33.4%", "Moray | 2 | 11 t | 63.7%"]
+    expect tab.texts(css(".line-status .badge")) == ["Blocked", "Unblocked", "Blocked"]
+    expect reasons(tab) == [
+      "It fails today's limits. One yes is enough, from any of: Kit.",
+      "It fails today's limits, and nobody's yes alone would be enough.",
+    ]
+    expect tab.is_disabled("Publish Clyde") and tab.is_disabled("Publish ticked lines")
+    expect_no_sideways_scroll(tab)
+
+    combine(tab, ["Moray", "Clyde"])
+    expect draft_rows(tab) == ["Clyde + Moray | 3 | 25 t | 48.0%", "Minch | 3 | 30 t | 33.4%"]
+    for line in ["Minch", "Clyde + Moray"] { tab.click("Publish {line}") }
+    tab.click("Publish ticked lines")
+    tab.type("Title", "Spring")
+    expect_no_sideways_scroll(tab)
+    tab.click("Publish")
+    expect tab.address() == "/releases" and tab.texts(css(".release h2")) == ["Spring"]
+    expect_no_sideways_scroll(tab)
+    expect study.rows(newest_id(study)) == ["Clyde + Moray,3,25.0", "Minch,3,30.0"]
+    tab.click("Activity")
+    expect tab.is_visible("Spring was published")
+  })
+}
+
+fn newest_id(study: Study) -> Text { study.lead.send(Server.releases.list(none)).releases[0].id }
+
+test "a line that's combined or split loses its tick" {
+  play(() => {
+    tab = Study().lead.open_tab("/releases/new")
+    tab.click("Publish Minch")
+    combine(tab, ["Minch", "Clyde"])
+    expect tab.is_disabled("Publish ticked lines")
+    tab.click("Publish Clyde + Minch")
+    tab.click("Split Clyde + Minch")
+    expect draft_rows(tab).size == 3 and tab.is_disabled("Publish ticked lines")
+  })
+}
+
+test "a draft keeps published lines together, and gives every reason that blocks one" {
+  play(() => {
+    study = Study()
+    Study { lead, bo, clyde, minch, moray, .. } = study
+    _ = study.publish("Spring", [[clyde, moray]])
+    _ = lead.send(Server.areas.add("Solway"))
+    _ = add_boat(bo, "Skua", "Ivor", [(moray, 2.0)])
+    tab = lead.open_tab("/releases/new")
+    expect draft_rows(tab)
+      == ["Clyde + Moray | 3 | 27 t | 51.9%", "Minch | 3 | 30 t | 33.4%", "Solway | 0 | 0 t | None"]
+    expect reasons(tab)[..2] == [
+      "It fails today's limits. One yes is enough, from any of: Kit.",
+      "A participant's boat waits to be confirmed: Skua.",
+    ]
+    expect reasons(tab)[2].starts_with("It's too close to Spring (Mar 1, 2027")
+      and reasons(tab)[2].ends_with("Owners who differ: Ivor.")
+    expect tab.is_visible("Published before") and not tab.is_visible("Split Clyde + Moray")
+
+    tab.click("Combine areas")
+    tab.type("Areas to combine", "Clyde")
+    expect tab.count(css("[role=option]")) == 0
+    tab.reload()
+    combine(tab, ["Minch", "Solway"])
+    _ = study.publish("Summer", [[minch]])
+    expect becomes_true(5s, () => reasons(tab).has("Already published in a different line: Minch."))
+  })
+}
+
+test "a line that changed after it was ticked isn't published, even if the screen has caught up" {
+  has_caught_up = each(true, false)
+  play(() => {
+    study = Study()
+    Study { lead, ann, minch, .. } = study
+    _ = ann.send(Server.areas.add("=1+1"))
+    tab = lead.open_tab("/releases/new")
+    combine(tab, ["Clyde", "Moray"])
+    tab.click("Tick all unblocked")
+    if not has_caught_up { tab.hide() }
+    study.set_catch("Wyn", minch, 11.0)
+    wait(2s)
+    expect draft_rows(tab).has("Minch | 3 | 31 t | 35.5%") == has_caught_up
+    tab.show()
+    publish_as(tab, "Spring")
+    expect tab.has_text(css("dialog"), "have changed since you ticked these lines")
+    expect lead.send(Server.releases.list(none)).releases.is_empty()
+    expect lead.send(Server.history.everything(none)).entries[0].summary == "Wyn's boat was changed"
+
+    tab.click("Cancel")
+    expect tab.is_checked("Publish Clyde + Moray") and not tab.is_checked("Publish Minch")
+    tab.click("Publish Minch")
+    publish_as(tab, "Spring")
+    expect study.rows(newest_id(study))
+      == ["Clyde + Moray,3,25.0", "Minch,3,31.0", `"'=1+1","withheld","withheld"`]
+  })
+}
+
+test "a release whose reply is lost is published once" {
+  play(() => {
+    study = Study()
+    tab = study.lead.open_tab("/releases/new")
+    tab.click("Publish Minch")
+    tab.set_network(:lost_reply(1), only: "/_calls/releases/publish")
+    publish_as(tab, "Spring")
+    expect becomes_true(1m, () => tab.address() == "/releases")
+    expect tab.texts(css(".release h2")) == ["Spring"]
+  })
+}
+
+test "the longest names and titles fit on a phone" {
+  set_time_limit(2m)
+  play(() => {
+    study = Study()
+    Study { lead, bo, clyde, minch, moray, .. } = study
+    long = "W".repeat(79)
+    for (id, name, number) in [(clyde, "Clyde", 1), (minch, "Minch", 2), (moray, "Moray", 3)] {
+      _ = lead.send(Server.areas.rename(id, Edit.of(name, "{long}{number}")))
+    }
+
+    _ = add_boat(lead, "Dab", "{long}4", [(minch, 5.0)])
+    record_answer(lead, "{long}4", :agreed)
+    _ = study.publish("{long}5", [[minch]])
+    record_answer(lead, "{long}4", :withdrawn)
+    _ = add_boat(bo, "{long}6", "Ivor", [(minch, 1.0)])
+    tab = lead.open_tab("/releases")
+    tab.resize(390, 800)
+    expect tab.is_visible("{long}4")
+    expect_no_sideways_scroll(tab)
+
+    tab.click("Draft a release")
+    tab.click("Combine areas")
+    for name in ["{long}1", "{long}3"] { pick_area(tab, name) }
+    expect_no_sideways_scroll(tab)
+    tab.click("Combine")
+    tab.click("Tick all unblocked")
+    expect_no_sideways_scroll(tab)
+    tab.click("Publish ticked lines")
+    expect_no_sideways_scroll(tab)
   })
 }

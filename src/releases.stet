@@ -97,7 +97,13 @@ fn as_they_stand(choices: [Choice], lines: [PublishedLine], limits: Limits) -> L
 // ## What's been published
 
 // `id` is its first area's.
-pub data ShownLine { id: Text, name: Text, owner_count: Int, total: Tonnes, no_longer_agree: List<Text> }
+pub data ShownLine {
+  id: Text,
+  name: Text,
+  owner_count: Int,
+  total: Tonnes,
+  no_longer_agree: List<Text>,
+}
 
 pub ShownLine is fields.Fields
 

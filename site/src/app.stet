@@ -7,6 +7,7 @@ import ./area_screen
 import ./asks_screen
 import ./boat_screens
 import ./boats_screen
+import ./draft_screen
 import ./layout { Doorway, Layout }
 import ./account_screen
 import ./areas_screen

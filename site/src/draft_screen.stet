@@ -1,0 +1,181 @@
+// Where the lead drafts a release. Nothing is saved until it's published.
+import calls
+import locale
+import extra/data_table { DataTable }
+import ../../share/disclosure { Limits }
+import ../../share/figures { share, weight }
+import ../../src/drafts { Block, Draft, DraftLine }
+import ../../src/releases { Choice }
+import ./draft_dialogs { CombineDialog, PublishDialog, Ticked, key_of }
+import ./layout { Shell }
+
+view DraftScreen() at "/releases/new" in Shell {
+  var combined = List<List<Text>>()
+  live loaded = Server.drafts.current(@combined)
+  live latest = calls.keep_previous(@loaded)
+
+  <title>"Draft a release"</title>
+  if @loaded.failure is some(error) and (error.kind is :forbidden or @latest.value is none) {
+    <div class="empty refusal"><h1>{error.message}</h1></div>
+  } else if @latest.value is some(draft) {
+    <DraftEditor draft={draft} combined={edit @combined}/>
+  }
+}
+
+fn choice_of(line: DraftLine, limits: Limits) -> Choice {
+  Choice { area_ids: line.area_ids.sorted(), tally: line.tally, limits }
+}
+
+view DraftEditor(draft: Draft, edit combined: List<List<Text>>) {
+  // By key_of. A refresh doesn't change these, so the server can refuse figures that have moved.
+  var ticked = Map<Text, Ticked>()
+  var is_combining = false
+  var is_publishing = false
+  live unblocked = draft.lines.filter(line => line.blocks.is_empty())
+
+  fn tick(line: DraftLine) {
+    _ = @ticked.get_or_insert(key_of(line), Ticked {
+      name: line.name,
+      choice: choice_of(line, draft.limits),
+    })
+  }
+
+  // Takes these areas out of any line that the lead has combined or ticked.
+  fn separate(area_ids: [Text]) {
+    moved = Set.of(area_ids)
+    @combined.retain(group => not group.any(id => moved.has(id)))
+    @ticked.retain((_, it) => not it.choice.area_ids.any(id => moved.has(id)))
+  }
+
+  fn untick_changed() {
+    current = Map.of(@unblocked, line => (key_of(line), choice_of(line, draft.limits)))
+    @ticked.retain((key, it) => current.get(key) == it.choice)
+  }
+
+  <header>
+    <hgroup>
+      <h1>"Draft a release"</h1>
+      <p>
+        "Each line needs at least {draft.limits.min_owners} owners taking part, and none with over {draft.limits.max_share}% of their catch. So does any change since an earlier release."
+      </p>
+    </hgroup>
+    <div class="row">
+      <button on.click={@is_combining = true}>"Combine areas"</button>
+      <button disabled={@unblocked.is_empty()} on.click={for line in @unblocked { tick(line) }}>
+        "Tick all unblocked"
+      </button>
+      <button class="primary" disabled={@ticked.is_empty()} on.click={@is_publishing = true}>
+        "Publish ticked lines"
+      </button>
+    </div>
+  </header>
+  <p class="alert">
+    "Once an area is published, it can appear again only in a line of exactly the same areas."
+  </p>
+  <LineTable
+    lines={draft.lines}
+    ticked={@ticked}
+    on.tick={tick(value)}
+    on.untick={_ = @ticked.swap_remove(key_of(value))}
+    on.split={separate(value.area_ids)}
+  />
+  if @is_combining {
+    <CombineDialog
+      lines={draft.lines.filter(line => not line.was_published)}
+      on.combine={
+        separate(value)
+        @combined.push(value)
+      }
+      on.close={@is_combining = false}
+    />
+  }
+  if @is_publishing {
+    <PublishDialog
+      lines={@ticked.values()}
+      on.close={
+        @is_publishing = false
+        untick_changed()
+      }
+    />
+  }
+}
+
+view LineTable(
+  lines: List<DraftLine>,
+  ticked: Map<Text, Ticked>,
+  on.tick: DraftLine,
+  on.untick: DraftLine,
+  on.split: DraftLine,
+) {
+  live columns = [
+    data_table.column("name", "Areas", cell_class: "long"),
+    data_table.column("tally.owner_count", "Owners"),
+    data_table.column("tally.total", "Total"),
+    data_table.column("share", "Largest share", numeric: true, has_data: false),
+    data_table.column("status", "Status", cell_class: "long", has_data: false),
+  ]
+  live table = data_table.table(lines, line => key_of(line), @columns)
+
+  <DataTable table={@table} label="Lines of the draft" empty="There are no areas to publish.">
+    view cell(line, field) {
+      match field {
+        "name" => <div class="row line-name">
+          is_ticked = ticked.has(key_of(line))
+          <label>
+            <input
+              type="checkbox"
+              aria-label="Publish {line.name}"
+              checked={is_ticked}
+              disabled={not is_ticked and not line.blocks.is_empty()}
+              on.change={if checked { on.tick(line) } else { on.untick(line) }}
+            />
+            {line.name}
+          </label>
+          if line.was_published {
+            <span class="badge">"Published before"</span>
+          } else if line.area_ids.size > 1 {
+            <button class="small" aria-label="Split {line.name}" on.click={on.split(line)}>
+              "Split"
+            </button>
+          }
+        </div>
+        "tally.total" => "{weight(line.tally.total)}"
+        "share" => if line.tally.total > 0 {
+          "{share(line.tally.largest, line.tally.total)}"
+        } else {
+          "None"
+        }
+        "status" => <Status blocks={line.blocks}/>
+        else => "{@table.cell_text(line, field)}"
+      }
+    }
+  </DataTable>
+}
+
+view Status(blocks: [Block]) {
+  <div class="line-status">
+    if blocks.is_empty() {
+      <span class="badge success">"Unblocked"</span>
+    } else {
+      <span class="badge danger">"Blocked"</span>
+    }
+    for i, block in blocks key i { <p><Reason block={block}/></p> }
+  </div>
+}
+
+view Reason(block: Block) {
+  match block {
+    :fails_limits([]) => "It fails today's limits, and nobody's yes alone would be enough."
+    :fails_limits(
+      enough
+    ) => "It fails today's limits. One yes is enough, from any of: {enough.join(", ")}."
+    :waiting(waiting) => <span>
+      "A participant's boat " <a href="/boats/waiting">"waits to be confirmed"</a>
+      ": {waiting.map(boat => boat.name).join(", ")}."
+    </span>
+    :too_close(
+      title, at, differing,
+    ) => "It's too close to {title} ({locale.date_time(at)}). Owners who differ: {differing.join(", ")}."
+    :regrouped(areas) => "Already published in a different line: {areas.join(", ")}."
+  }
+}
