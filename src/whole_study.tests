@@ -8,12 +8,14 @@ import ../share/disclosure { Limits, Tonnes }
 import ./answers
 import ./asks
 import ./boats { Details }
+import ./drafts
 import ./harbor { Harbor, boat_details, confirm_boat, standing }
 import ./history
 import ./limits
 import ./main { play }
 import ./owners
 import ./people { id_of }
+import ./releases { Choice }
 import ./reports
 import ./waiting
 
@@ -39,6 +41,7 @@ type Action =
   | answer(Person, Owner, Answer)
   | merge(Owner, Owner)
   | set_limits(is_strict: Bool)
+  | publish(Grounds)
   | crash
 
 type Actions = List<Action> where it.size <= 14
@@ -54,7 +57,16 @@ data Model {
   listed: Set<Owner> = Set(),
   answers: Map<Owner, Answer> = Map(),
   limits: Limits = Limits { min_owners: 3, max_share: 50 },
+  releases: List<ModelRelease> = [],
+  departures: Map<Owner, Int> = Map(),
 }
+
+// A name that leaves the list and is entered again is someone else's, so this counts its
+// departures.
+type Identity = (Owner, Int)
+
+// It has one line. A merge rewrites whose each catch was.
+data ModelRelease { title: Text, grounds: Grounds, catches: List<(Identity, Int)> }
 
 fn ModelBoat.fishes(self, area: Str) -> Bool {
   @grounds is :both or @grounds.name == area.lower_ascii()
@@ -99,6 +111,7 @@ fn Model.take_from(edit self, owner: Owner, person: Person) {
   is_last = @boats_for(:lead, owner).size == 1
   if is_last and not @answers.has(owner) and @looks_after(person, owner) {
     _ = @listed.swap_remove(owner)
+    @departures.get_or_insert(owner, 0) += 1
   }
 }
 
@@ -114,13 +127,69 @@ fn Model.catches(self, area: Str, joining: Owner? = none) -> List<Int> {
 }
 
 fn Model.passes(self, area: Str, joining: Owner? = none) -> Bool {
-  catches = @catches(area, joining: joining)
+  @meets_limits(@catches(area, joining: joining))
+}
+
+fn Model.meets_limits(self, catches: [Int]) -> Bool {
   catches.size >= @limits.min_owners
     and catches.all(it => (it * 100).ceil_div(catches.sum()) <= @limits.max_share)
 }
 
 fn Model.fixes(self, area: Str, owner: Owner) -> Bool {
   @answer(owner) is :undecided and not @passes(area) and @passes(area, joining: owner)
+}
+
+fn areas_in(grounds: Grounds) -> List<Str> {
+  area_names.filter(area => grounds is :both or grounds.name == area.lower_ascii())
+}
+
+fn Model.identity(self, owner: Owner) -> Identity { (owner, @departures.get(owner) else 0) }
+
+fn Model.line(self, grounds: Grounds, joining: Owner? = none) -> List<(Identity, Int)> {
+  Owner.all
+    .filter(owner => @answer(owner) is :agreed or owner == joining)
+    .map(owner => (@identity(owner), areas_in(grounds).sum(area => @tonnes(:lead, area, owner))))
+    .filter(row => row.1 > 0)
+}
+
+fn Model.line_passes(self, grounds: Grounds, joining: Owner? = none) -> Bool {
+  @meets_limits(@line(grounds, joining: joining).map(row => row.1))
+}
+
+// Gives how many they are, and the names of those who are still listed.
+fn Model.describe(self, identities: [Identity]) -> Text {
+  still_listed = Owner.all.filter(owner => identities.has(@identity(owner)))
+  "{identities.size} {still_listed.map(owner => owner.name).join(" ")}"
+}
+
+fn Model.blocks(self, grounds: Grounds) -> List<Text> {
+  var blocks = List<Text>()
+  if not @line_passes(grounds) {
+    enough =
+      Owner.all.filter(it => @answer(it) is :undecided and @line_passes(grounds, joining: it))
+    blocks.push("limits {enough.map(owner => owner.name).join(" ")}")
+  }
+
+  waiting_ids = @boats
+    .filter(((id, boat)) => {
+      @waiting.has(id)
+        and @answer(boat.owner) is :agreed
+        and areas_in(grounds).any(area => boat.fishes(area))
+    })
+    .map(row => row.0)
+  if not waiting_ids.is_empty() { blocks.push("waiting {waiting_ids.join(" ")}") }
+  for release in @releases.filter(it => it.grounds == grounds) {
+    changes = @line(grounds) + release.catches.map(((who, tonnes)) => (who, -tonnes))
+    sizes = Set.of(changes.map(row => row.0))
+      .map(who => (who, changes.filter(row => row.0 == who).sum(row => row.1).abs()))
+      .filter(row => row.1 > 0)
+    if not sizes.is_empty() and not @meets_limits(sizes.map(row => row.1)) {
+      blocks.push("{release.title} {@describe(sizes.map(row => row.0))}")
+    }
+  }
+
+  if @releases.any(it => (it.grounds is :both) != (grounds is :both)) { blocks.push("regrouped") }
+  blocks
 }
 
 table may_follow(earlier: Answer, next: Answer) -> Bool {
@@ -149,6 +218,12 @@ fn client(team: Harbor, person: Person) -> TestClient {
 fn details_of(team: Harbor, boat: ModelBoat) -> Details {
   areas = [("Clyde", team.clyde), ("Minch", team.minch)].filter(area => boat.fishes(area.0))
   boat_details("Tern", boat.owner.name, areas.map(area => (area.1, Tonnes.units(boat.tonnes * 10))))
+}
+
+fn draft_line(team: Harbor, grounds: Grounds) -> drafts.DraftLine {
+  area_ids = areas_in(grounds).map(area => if area == "Clyde" { team.clyde } else { team.minch })
+  lines = team.lead.send(Server.drafts.current([area_ids])).lines
+  lines.first_where(line => line.area_ids == area_ids) else panic("the draft has that line")
 }
 
 // Returns the maker and the summary of the entry that the history should gain, if any.
@@ -223,6 +298,13 @@ fn take_step(edit model: Model, team: Harbor, action: Action) -> (Person, Text)?
         if row.1.owner == extra { row.1.owner = kept }
       }
 
+      (merged, successor) = (model.identity(extra), model.identity(kept))
+      for edit release in model.releases {
+        for edit row in release.catches {
+          if row.0 == merged { row.0 = successor }
+        }
+      }
+
       _ = model.answers.swap_remove(extra)
       _ = model.listed.swap_remove(extra)
       (Person.lead, "{extra.name} was merged into {kept.name}")
@@ -233,6 +315,17 @@ fn take_step(edit model: Model, team: Harbor, action: Action) -> (Person, Text)?
       model.limits = lead.send(Server.limits.set(Edit.of(model.limits, next)))
       expect model.limits == next
       (Person.lead, "The limits were set to {min_owners} owners and {max_share}%")
+    }
+    :publish(grounds) => {
+      line = draft_line(team, grounds)
+      choices: List<Choice> = [
+        Choice { area_ids: line.area_ids, tally: line.tally, limits: model.limits },
+      ]
+      title: Text = "Release {model.releases.size}"
+      reply = lead.post_call(Server.releases.publish(Seen.of(choices), title))
+      if not is_accepted(reply, model.blocks(grounds).is_empty()) { return none }
+      model.releases.push(ModelRelease { title, grounds, catches: model.line(grounds) })
+      (Person.lead, "{title} was published")
     }
     :crash => {
       kill()
@@ -302,6 +395,46 @@ fn check_waiting(model: Model, lead: TestClient) {
   expect shown.sorted() == expected and lead.send(Server.waiting.count()) == expected.size
 }
 
+// An owner who has left the list keeps the name that they were published under, which someone else
+// may have by now.
+fn is_naming(names: [Text], expected: Str) -> Bool {
+  words = expected.split(' ').list().filter(word => not word.is_empty())
+  "{names.size}" == words[0] and words[1..].all(word => names.has(word))
+}
+
+fn check_releases(model: Model, team: Harbor) {
+  for grounds in Grounds.all {
+    (line, catches) = (draft_line(team, grounds), model.line(grounds).map(row => row.1 * 10))
+    expect (line.tally.owner_count, line.tally.total.units, line.tally.largest.units)
+      == (catches.size, catches.sum(), catches.max() else 0)
+    expected = model.blocks(grounds)
+    expect line.blocks.size == expected.size
+    for i, block in line.blocks {
+      expect match block {
+        :fails_limits(enough) => expected[i] == "limits {enough.join(" ")}"
+        :waiting(waiting) =>
+          expected[i] == "waiting {waiting.map(boat => boat.id).sorted().join(" ")}"
+        :too_close(title, _, differing) =>
+          expected[i].strip_prefix("{title} ") is some(rest) and is_naming(differing, rest)
+        :regrouped(_) => expected[i] == "regrouped"
+      }
+    }
+  }
+
+  shown = team.lead.send(Server.releases.list(none)).releases.reversed()
+  expect shown.map(it => it.title) == model.releases.map(it => it.title)
+  for i, release in model.releases {
+    [line] = shown[i].lines else panic("it has one line")
+    expect line.name == areas_in(release.grounds).join(" + ")
+      and line.owner_count == release.catches.size
+      and line.total.units == release.catches.sum(row => row.1 * 10)
+    lost = Set.of(release.catches.map(row => row.0))
+      .keys()
+      .filter(who => who != model.identity(who.0) or model.answer(who.0) is not :agreed)
+    expect is_naming(line.no_longer_agree, model.describe(lost))
+  }
+}
+
 fn check_step(edit model: Model, team: Harbor, action: Action) {
   (earlier, entries_before) = (copy model, team.lead.send(Server.history.everything(none)).entries)
   expected = take_step(edit model, team, action)
@@ -339,6 +472,34 @@ test "the server agrees with a plain model" (fleet: [(Person, Grounds, Catch); 4
       check_step(edit model, team, action)
       for person in Person.all { check_screens(model, team, person) }
       check_waiting(model, team.lead)
+      check_releases(model, team)
+    }
+  })
+}
+
+// Few of those runs publish a line twice. Here one is published first, and tried after each step.
+test "and does so for a line that's been published" (
+  catches: [Catch; 4],
+  grounds: Grounds,
+  actions: Actions,
+) with scenarios {
+  set_time_limit(5m)
+  play(() => {
+    team = Harbor()
+    var model = Model {}
+    check_step(edit model, team, :set_limits(false))
+    for number, tonnes in catches {
+      owner = Owner.all[number]
+      check_step(edit model, team, :add(ModelBoat { liaison: :ann, owner, grounds: :both, tonnes }))
+      check_step(edit model, team, :answer(:lead, owner, :agreed))
+    }
+
+    check_step(edit model, team, :publish(grounds))
+    expect model.releases.size == 1
+    for action in actions {
+      check_step(edit model, team, action)
+      check_releases(model, team)
+      if model.releases.size < 10 { check_step(edit model, team, :publish(grounds)) }
     }
   })
 }
