@@ -1,5 +1,13 @@
 """Starts the built server for a script, and calls it as the page would."""
-import contextlib, http.client, json, os, subprocess, time
+import contextlib, csv, http.client, json, os, subprocess, time
+
+
+def unblocked_lines(draft):
+    return [
+        {"area_ids": line["area_ids"], "tally": line["tally"], "limits": draft["limits"]}
+        for line in draft["lines"]
+        if not line["blocks"]
+    ]
 
 
 class User:
@@ -22,6 +30,17 @@ class User:
         if reply.getheader("set-cookie"):
             self.headers["cookie"] = reply.getheader("set-cookie").split(";")[0]
         return json.loads(body or "null")
+
+    def publish(self, title, combined=()):
+        """Publishes every unblocked line of a draft, and returns the release's id."""
+        seen = unblocked_lines(self.call("drafts/current", combined=combined))
+        return self.call("releases/publish", seen=seen, title=title)
+
+    def download(self, release_id):
+        self.connection.request("GET", f"/releases/{release_id}/csv", headers=self.headers)
+        reply = self.connection.getresponse()
+        assert reply.status == 200, reply.status
+        return list(csv.reader(reply.read().decode("utf-8-sig").splitlines()))
 
 
 @contextlib.contextmanager

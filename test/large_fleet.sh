@@ -1,5 +1,6 @@
 #!/bin/sh
-# Enters 2,000 boats through the built server, and checks every area against sums made here.
+# Enters 2,000 boats through the built server, and checks every area, and a release, against sums
+# made here.
 PYTHONPATH=$(dirname "$0") exec python3 -B - <<'END'
 import random, time
 from collections import Counter
@@ -50,6 +51,24 @@ def check(lead):
         shown = {o["standing"]["name"] for o in report["owners"] if o["effect"] == "fixes"}
         assert report["passes"] == passes(agreed), report
         assert shown == (set() if passes(agreed) else enough), report
+    check_release(lead, catches, answers)
+
+
+def check_release(lead, catches, answers):
+    """Combines the areas in pairs, and publishes those that can be."""
+    areas = lead.call("areas/list")
+    pairs = list(zip(areas[::2], areas[1::2]))
+    published, withheld = [], []
+    for first, second in pairs:
+        both = catches[first["id"]] + catches[second["id"]]
+        agreed = [both[owner] for owner in both if answers.get(owner) == "agreed"]
+        if passes(agreed):
+            published.append([f"{first['name']} + {second['name']}", str(len(agreed)), f"{sum(agreed)}.0"])
+        else:
+            withheld += [[area["name"], "withheld", "withheld"] for area in (first, second)]
+    release = lead.publish("Spring", [[second["id"], first["id"]] for first, second in pairs])
+    assert published and withheld
+    assert lead.download(release) == [["Areas", "Owners", "Tonnes"]] + published + withheld
 
 
 with new_server() as lead:

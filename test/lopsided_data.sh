@@ -3,7 +3,7 @@
 # data up in each way that a liaison can, and then times each screen and each kind of change.
 PYTHONPATH=$(dirname "$0") exec python3 -B - <<'END_OF_SCRIPT'
 import time
-from built_server import server_with_liaison
+from built_server import server_with_liaison, unblocked_lines
 
 SECONDS_ALLOWED = 3  # None of these calls needs a tenth of that.
 
@@ -72,6 +72,28 @@ def long_chain_of_merges(lead, _):
     return areas
 
 
+def line_with_many_areas(lead, liaison):
+    areas = boats_with_many_areas(lead, liaison)
+    lead.publish("One line", [areas])
+    return areas
+
+
+def release_with_many_lines(lead, liaison):
+    areas = boats_with_many_areas(lead, liaison)
+    assert len(lead.download(lead.publish("Every area"))) == len(areas) + 1
+    return areas
+
+
+def many_releases(lead, _):
+    areas = add_areas(lead, 10)
+    for owner in [f"Owner {number}" for number in range(50)] + ["Ivor"]:
+        add_boat(lead, owner, areas)
+        agree(lead, owner)
+    for number in range(200):  # Each is too close once Ivor has another boat.
+        lead.publish(f"Release {number}")
+    return areas
+
+
 def time_every_kind_of_call(lead, liaison, areas, shape):
     def timed(route, user=lead, **arguments):
         started = time.monotonic()
@@ -81,6 +103,9 @@ def time_every_kind_of_call(lead, liaison, areas, shape):
         return reply
 
     ivor = standing(lead, "Ivor")["owner_id"]
+    draft = timed("drafts/current", combined=[])
+    if seen := unblocked_lines(draft):
+        timed("releases/publish", seen=seen, title="Again")
     timed("boats/add", liaison, details=details("Ivor", areas))
     assert timed("waiting/count") > 0
     timed("waiting/confirm", seen=timed("waiting/list")[-1]["waiting"])
@@ -92,6 +117,9 @@ def time_every_kind_of_call(lead, liaison, areas, shape):
         for route in ["asks/one", "boats/owned_by", "history/answers_of"]:
             timed(route, user, owner_id=ivor)
         timed("reports/one", user, id=areas[0])
+
+    timed("drafts/current", combined=[[area] for area in areas])
+    timed("drafts/current", combined=[areas])
 
     boat = timed("boats/add", details=details("Una", areas[:1]), is_new_owner=True)
     was = timed("boats/one", id=boat)["details"]
@@ -105,12 +133,16 @@ def time_every_kind_of_call(lead, liaison, areas, shape):
     limits = lead.call("limits/current")
     timed("limits/set", change={"was": limits, "now": limits | {"min_owners": 2}})
     timed("history/everything", before=None)
+    timed("drafts/current", combined=[])
+    timed("releases/list", before=None)
 
 
 for pile_up in [
     area_with_many_owners,
     owner_with_many_boats_and_answers,
-    boats_with_many_areas,
+    release_with_many_lines,
+    line_with_many_areas,
+    many_releases,
     long_chain_of_merges,
 ]:
     with server_with_liaison(pile_up.__name__) as (lead, liaison):
