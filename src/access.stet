@@ -1,10 +1,10 @@
 // Who may see and do what. Queries and mutations get private rows from these functions, and don't
 // test the user themselves.
 import calls
-import server/backend { User }
+import server/backend { Staff, User }
 import server/private_rows { Private }
 import ../share/disclosure { Tonnes }
-import ./comparison { Merge }
+import ./publishable
 import ./records { Boat, Event, Release, Reply }
 import ./roles { Role, is_lead }
 import ./state { State }
@@ -213,16 +213,24 @@ pub fn answer_history(db: State, user: User, owner_id: Str) -> List<OpenEvent> {
   ids.sorted().reversed().map(id => shown_answer(db, user, id, owner_id, known))
 }
 
-// Returns every merge, oldest first. Only a lead gets any.
-pub fn merges(db: State, user: User) -> List<Merge> {
-  claim result.is_empty() or user.role >= Role.lead.rank()
+// Returns the extra owner and the kept one of every merge, oldest first. Only a lead can ask.
+pub fn merges(db: State, _: Staff) -> List<(Text, Text)> {
+  claim result == publishable.merges(db)
 
-  if not is_lead(user.role) { return [] }
-  db.events.all_by(it => it.merged_into).keys().sorted().map(id => {
-    some(:merge(extra_id, kept_id)) =
-      saved_event(db, id).record.subject else panic("the index has only merges")
-    Merge { extra_id, kept_id }
-  })
+  ids = Set.of(db.events.all_by(it => it.merged_into).keys()).keys().sorted()
+  prove every id: Text { ids.has(id) == (publishable.merge_in(db, id) is not none) }
+  prove ids.all_distinct(id => id)
+  prove db.events.entries().map(row => row.0).strictly_sorted((a, b) => a < b)
+  proof same_members_sorted(ids, publishable.merge_ids(db), (a, b) => a < b)
+  ids.map(id => saved_merge(db, id))
+}
+
+fn saved_merge(db: State, id: Str) -> (Text, Text) {
+  claim publishable.merge_in(db, id) == some(result)
+
+  some(:merge(extra_id, kept_id)) =
+    saved_event(db, id).record.subject else panic("the index has only merges")
+  (extra_id, kept_id)
 }
 
 // Returns this owner's id, and then that of each who was merged into them, directly or not.

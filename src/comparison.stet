@@ -1,36 +1,120 @@
 // What subtracting one release of a line from another would show.
-import ../share/disclosure { Limits, Tally, Tonnes }
-
-pub data Merge { extra_id: Text, kept_id: Text }
+import ../share/disclosure { Limits, Tally, Tonnes, meets_both_limits }
+import ./publishable { are_differences, earlier_catch, is_far_enough, successor }
 
 // Who each owner has become, through any number of merges.
-pub type Successors { ids: Map<Text, Text> }
+pub type Successors { pub readonly merges: List<(Text, Text)>, ids: Map<Text, Text> }
+  claim every id: Text { (@ids.get(id) else id) == successor(@merges, id) }
 
-// `merges` is oldest first.
-pub fn Successors.new(merges: [Merge]) -> Successors {
-  var found = Successors { ids: Map() }
-  for merge in reverse merges { found.ids[merge.extra_id] = found.of(merge.kept_id) }
-  found
+// `merges` has the extra owner and the kept one of each, oldest first.
+pub fn Successors.new(take merges: List<(Text, Text)>) -> Successors {
+  claim identical(result.merges, old merges)
+
+  var ids = Map<Text, Text>()
+  for at, (extra_id, kept_id) in reverse merges {
+    invariant every id: Text { (ids.get(id) else id) == successor(merges[at..], id) }
+
+    ids[extra_id] = ids.get(kept_id) else kept_id
+  }
+
+  Successors { merges, ids }
 }
 
-pub fn Successors.of(self, owner_id: Str) -> Text { @ids.get(owner_id) else owner_id }
+pub fn Successors.of(self, owner_id: Str) -> Text {
+  claim result == successor(@merges, owner_id)
+
+  @ids.get(owner_id) else owner_id
+}
+
+// Returns the owners whose catch differs, if that could expose one of them, and otherwise none.
+pub fn exposed_owners(
+  earlier: Map<Text, Tonnes>,
+  current: Map<Text, Tonnes>,
+  successors: Successors,
+  limits: Limits,
+) -> List<Text>? {
+  claim (result is none) == is_far_enough(earlier, current, successors.merges, limits)
+  claim if result is some(ids) {
+    every id: Text {
+      ids.has(id) == differs(earlier, current, successors.merges, id)
+    }
+  }
+
+  // Whatever the lead sets, two totals never differ by one owner's catch alone.
+  claim if result is none {
+    every id: Text {
+      if differs(earlier, current, successors.merges, id) {
+        any other: Text {
+          other != id and differs(earlier, current, successors.merges, other)
+        }
+      }
+    }
+  }
+
+  sizes = differences(earlier, current, successors)
+  prove every other: Map<Text, Tonnes> {
+    if are_differences(other, earlier, current, successors.merges) { other == sizes }
+  }
+
+  prove every other: Map<Text, Tonnes> {
+    if other == sizes {
+      meets_both_limits(other.values(), limits) == meets_both_limits(sizes.values(), limits)
+    }
+  } by {
+    permutation_of_equal_maps(other, sizes)
+  }
+
+  prove every id: Text {
+    sizes.has(id) == differs(earlier, current, successors.merges, id)
+  }
+
+  prove if sizes.size > 1 {
+    sizes.keys()[0] != sizes.keys()[1] and sizes.has(sizes.keys()[0]) and sizes.has(sizes.keys()[1])
+  }
+
+  proof disclosure.passes_just_when_both_limits_are_met(sizes.values(), limits)
+  if sizes.is_empty() or Tally.from(sizes.values()).passes(limits) { return none }
+  sizes.keys()
+}
+
+spec fn differs(
+  earlier: Map<Text, Tonnes>,
+  current: Map<Text, Tonnes>,
+  merges: [(Text, Text)],
+  id: Text,
+) -> Bool {
+  (current.get(id)?.units else 0) != earlier_catch(earlier, merges, id)
+}
 
 // Returns the size of the difference, up or down, for each owner whose catch differs.
-pub fn differences(
+fn differences(
   earlier: Map<Text, Tonnes>,
   current: Map<Text, Tonnes>,
   successors: Successors,
 ) -> Map<Text, Tonnes> {
+  claim are_differences(result, earlier, current, successors.merges)
+  claim every _, size in result { size > 0 }
+
   var changes = copy current
-  for id, tonnes in earlier { changes.get_or_insert(successors.of(id), 0) -= tonnes }
+  earlier_ids = earlier.keys()
+  for done, id in earlier_ids {
+    invariant every owner_id: Text {
+      (changes.get(owner_id)?.units else 0)
+        == (current.get(owner_id)?.units else 0)
+          - earlier_ids[..done].sum(it => if successor(successors.merges, it) == owner_id {
+            earlier.get(it)?.units else 0
+          } else {
+            0
+          })
+    }
+
+    changes.get_or_insert(successors.of(id), 0) -= earlier[id]
+  }
+
   var sizes = Map<Text, Tonnes>()
   for id, change in changes {
     if change != 0 { sizes[id] = max(change, -change) }
   }
 
   sizes
-}
-
-pub fn is_too_close(sizes: Map<Text, Tonnes>, limits: Limits) -> Bool {
-  not sizes.is_empty() and not Tally.from(sizes.values()).passes(limits)
 }

@@ -5,8 +5,10 @@ import server/backend { Staff }
 import ../share/disclosure { Limits, Tally, Tonnes }
 import ./comparison
 import ./past { EarlierLine, Past }
+import ./publishable
 import ./reports { BoatName }
 import ./state { State }
+import ./survey
 
 pub type Block =
   | fails_limits(enough: List<Text>)  // The undecided owners whose yes alone would meet them.
@@ -19,16 +21,28 @@ pub data DraftLine {
   name: Text,
   area_ids: List<Text>,
   tally: Tally,
-  was_published: Bool,
+  was_published: Bool,  // Whether any of its areas has been.
   blocks: List<Block>,
 }
 
 pub DraftLine is fields.Fields
 
+pub spec fn DraftLine.is_true_with(self, catches: Map<Text, Tonnes>, db: State) -> Bool {
+  publishable.are_catches_in(catches, db, @area_ids)
+    and survey.is_tally_of(@tally, catches.values())
+    and @blocks.is_empty() == publishable.is_unblocked(db, @area_ids, catches)
+}
+
 pub data Draft { limits: Limits, lines: List<DraftLine> }
 
 // Each area that isn't in one of the `combined` lines is as it was published, or else alone.
 export query current(lead: Staff, db: State, combined: List<List<Text>>) -> Draft {
+  claim if succeeds {
+    result.limits == db.limits and every line in result.lines {
+      any catches: Map<Text, Tonnes> { line.is_true_with(catches, db) }
+    }
+  }
+
   check_apart(combined)
   published = Past(db, lead)
   groups = published.lines.map(earlier => earlier.line.area_ids.keys()) + combined
@@ -46,46 +60,106 @@ pub fn check_apart(groups: [List<Text>]) {
 // Puts each listed area in one line, which is the last of the groups that has it, or else one of
 // its own. A line's areas are in the list's order, and lines are in the order of their first areas.
 pub fn lines_of(db: State, groups: [List<Text>]) -> List<List<Text>> {
+  claim are_apart(result)
+
   var group_of = Map<Text, Int>()
   for number, group in groups {
     for id in group { group_of[id] = number }
   }
 
   var lines = Map<Int, List<Text>>()
-  for at, id in reports.area_ids(db) {
+  ids = Set.of(reports.area_ids(db)).keys()  // The set shows the prover that none comes twice.
+  for at, id in ids {
+    invariant every _, line in lines {
+      line.all_distinct(it => it) and every it in line { ids[..at].has(it) }
+    }
+
+    invariant every first, line in lines {
+      every second, other in lines {
+        first == second or every it in line { not other.has(it) }
+      }
+    }
+
     lines.get_or_insert(group_of.get(id) else (groups.size + at), []).push(id)
   }
 
   lines.values()
 }
 
+// Whether no area is in two of these lines, or twice in one.
+pub spec fn are_apart(lines: [List<Text>]) -> Bool {
+  (every line in lines { line.all_distinct(id => id) }) and every i in 0..lines.size {
+    every j in 0..i {
+      every id in lines[i] { not lines[j].has(id) }
+    }
+  }
+}
+
 // `catches` has each participant's, by owner id.
 pub data Review { shown: DraftLine, catches: Map<Text, Tonnes> }
 
 pub fn review(db: State, lead: Staff, published: Past, area_ids: [Text]) -> Review {
-  (survey, waiting) = reports.line_for(db, lead, area_ids)
+  proved require published.is_of(db)
+  claim result.shown.area_ids == area_ids and result.shown.is_true_with(result.catches, db)
+
+  (line, waiting) = reports.line_for(db, lead, area_ids)
   var blocks = List<Block>()
-  if not survey.passes {
-    blocks.push(:fails_limits(published.names_of(db, survey.decisive.keys())))
+  if not line.passes {
+    blocks.push(:fails_limits(published.names_of(db, line.decisive.keys())))
   }
 
   if not waiting.is_empty() { blocks.push(:waiting(waiting)) }
-  (own, positions) = (Set.of(area_ids), published.sharing(area_ids))
-  same = positions.filter(at => published.lines[at].line.area_ids == own)
-  blocks.append(same.filter_map(at => closeness(db, published, published.lines[at], survey.agreed)))
-  if same.size < positions.size {
-    blocks.push(:regrouped(db.area_names(area_ids.filter(id => published.has_area(id)))))
-  }
-
+  blocks.append(clashes(db, published, area_ids, line.agreed))
   shown = DraftLine {
     name: db.area_names(area_ids).join(" + "),
     area_ids,
-    tally: survey.tally,
-    was_published: not same.is_empty(),
+    tally: line.tally,
+    was_published: area_ids.any(id => published.has_area(id)),
     blocks,
   }
 
-  Review { shown, catches: survey.agreed }
+  Review { shown, catches: line.agreed }
+}
+
+// Returns the blocks that come from earlier releases.
+fn clashes(
+  db: State,
+  published: Past,
+  area_ids: [Text],
+  catches: Map<Text, Tonnes>,
+) -> List<Block> {
+  proved require published.is_of(db)
+  claim result.is_empty() == every earlier in publishable.earlier_lines(db) {
+    publishable.may_follow(earlier, db, area_ids, catches)
+  }
+
+  var blocks = List<Block>(), is_regrouped = false
+  (own, positions) = (Set.of(area_ids), published.sharing(area_ids))
+  for done, at in positions {
+    invariant (blocks.is_empty() and not is_regrouped) == every i in 0..done {
+      publishable.may_follow(published.lines[positions[i]].line, db, area_ids, catches)
+    }
+
+    earlier = published.lines[at]
+    prove any id in area_ids { earlier.line.area_ids.has(id) }
+    prove (earlier.line.area_ids == own)
+      == every id: Text { earlier.line.area_ids.has(id) == area_ids.has(id) }
+    if earlier.line.area_ids != own {
+      is_regrouped = true
+    } else if closeness(db, published, earlier, catches) is some(block) {
+      blocks.push(block)
+    }
+  }
+
+  prove (blocks.is_empty() and not is_regrouped) == every at in 0..published.lines.size {
+    publishable.may_follow(published.lines[at].line, db, area_ids, catches)
+  }
+
+  if is_regrouped {
+    blocks.push(:regrouped(db.area_names(area_ids.filter(id => published.has_area(id)))))
+  }
+
+  blocks
 }
 
 // Returns none if these catches are far enough from the earlier line's.
@@ -95,7 +169,11 @@ fn closeness(
   earlier: EarlierLine,
   catches: Map<Text, Tonnes>,
 ) -> Block? {
-  sizes = comparison.differences(earlier.line.catches, catches, published.successors)
-  if not comparison.is_too_close(sizes, db.limits) { return none }
-  some(:too_close(earlier.title, earlier.at, published.names_of(db, sizes.keys())))
+  claim (result is none) == publishable.is_far_enough(
+    earlier.line.catches, catches, published.successors.merges, db.limits,
+  )
+
+  owner_ids =
+    try comparison.exposed_owners(earlier.line.catches, catches, published.successors, db.limits)
+  some(:too_close(earlier.title, earlier.at, published.names_of(db, owner_ids)))
 }

@@ -3,7 +3,8 @@ import server/backend { Staff, User }
 import ../share/names
 import ./access
 import ./comparison { Successors }
-import ./records { PublishedLine }
+import ./publishable
+import ./records { PublishedLine, Release }
 import ./state { State }
 
 // `title` and `at` are its release's.
@@ -15,27 +16,72 @@ pub type Past {
   pub readonly successors: Successors,
   published_names: Map<Text, Text>,  // By the id of the owner whom each has become.
 }
+  claim are_positions_in(@positions, @lines)
+
+spec fn are_positions_in(positions: Map<Text, List<Int>>, lines: [EarlierLine]) -> Bool {
+  every id: Text {
+    every at: Int {
+      is_among(positions, id, at) == (0 <= at < lines.size and lines[at].line.area_ids.has(id))
+    }
+  }
+}
+
+spec fn is_among(positions: Map<Text, List<Int>>, area_id: Text, at: Int) -> Bool {
+  positions.get(area_id) is some(found) and found.has(at)
+}
+
+// Whether it has every published line, and every merge.
+pub spec fn Past.is_of(self, db: State) -> Bool {
+  identical(@lines.map(earlier => earlier.line), publishable.earlier_lines(db))
+    and @successors.merges == publishable.merges(db)
+}
 
 pub fn Past.new(db: State, lead: Staff) -> Past {
-  user = User.of_staff(lead)
-  successors = Successors(access.merges(db, user))
-  var lines = List<EarlierLine>(), published_names = Map<Text, Text>()
-  for stored in db.releases.all().values() {
-    release = access.open_release(user, stored) else panic("a lead can open a release")
-    for line in release.lines {
-      lines.push(EarlierLine { title: release.title, at: release.at, line })
-    }
+  claim result.is_of(db)
 
+  user = User.of_staff(lead)
+  successors = Successors(access.merges(db, lead))
+  var lines = List<EarlierLine>(), published_names = Map<Text, Text>()
+  rows = db.releases.all().to_list()
+  for done, (_, stored) in rows {
+    invariant identical(
+      lines.map(it => it.line),
+      rows[..done].flat_map(row => records.inside(row.1).lines),
+    )
+
+    release = access.open_release(user, stored) else panic("a lead can open a release")
+    lines.append(lines_in(release))
     for id, name in release.owner_names { published_names[successors.of(id)] = name }
   }
 
   Past { positions: positions_of(lines), lines, successors, published_names }
 }
 
+fn lines_in(release: Release) -> List<EarlierLine> {
+  claim identical(result.map(it => it.line), release.lines)
+
+  release.lines.map(line => EarlierLine { title: release.title, at: release.at, line })
+}
+
 fn positions_of(lines: [EarlierLine]) -> Map<Text, List<Int>> {
+  claim are_positions_in(result, lines)
+
   var positions = Map<Text, List<Int>>()
   for at, earlier in lines {
-    for id in earlier.line.area_ids { positions.get_or_insert(id, []).push(at) }
+    invariant are_positions_in(positions, lines[..at])
+
+    spec before = positions
+    for id in earlier.line.area_ids {
+      invariant every other: Text {
+        every i: Int {
+          is_among(positions, other, i)
+            == (is_among(before, other, i)
+              or (i == at and earlier.line.area_ids.has(other) and not _rest.has(other)))
+        }
+      }
+
+      positions.get_or_insert(id, []).push(at)
+    }
   }
 
   positions
@@ -45,6 +91,11 @@ pub fn Past.has_area(self, area_id: Str) -> Bool { @positions.has(area_id) }
 
 // Returns the positions in `lines` of those that have any of these areas, each once.
 pub fn Past.sharing(self, area_ids: [Text]) -> List<Int> {
+  claim every at: Int {
+    result.has(at)
+      == (0 <= at < @lines.size and any id in area_ids { @lines[at].line.area_ids.has(id) })
+  }
+
   Set.of(area_ids.flat_map(id => @positions.get(id) else [])).into_list()
 }
 

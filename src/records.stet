@@ -139,6 +139,11 @@ pub data ReleaseIndexes { area: store.Index<Text> }
 
 pub ReleaseIndexes is store.Indexes<Text, Private<Release>> {
   fn add_keys(edit self, _id: Text, stored: Private<Release>) {
+    claim every id: Text {
+      @area.has(id)
+        == ((old @area).has(id) or any line in inside(stored).lines { line.area_ids.has(id) })
+    }
+
     for line in stored.read_for_index(@area).lines {
       for area_id in line.area_ids { @area.add(area_id) }
     }

@@ -11,6 +11,7 @@ import ./answers { standing_of }
 import ./drafts
 import ./history
 import ./past { Past }
+import ./publishable
 import ./records { PublishedLine, Release, Title }
 import ./state { State }
 import ./reports
@@ -29,28 +30,7 @@ export mutation publish(
   seen: Seen<List<Choice>>,
   title: Title,
 ) -> Text {
-  groups = seen.value.map(choice => choice.area_ids)
-  check_lines(db, groups)
-  chosen_ids = Set.of(groups.flat_map(group => group))
-  in_order = drafts.lines_of(db, groups).filter(area_ids => chosen_ids.has(area_ids[0]))
-  published = Past(db, lead)
-  lines = in_order.map(area_ids => unblocked_line(db, lead, published, area_ids))
-  seen.check_unchanged(
-    as_they_stand(seen.value, lines, db.limits),
-    "The figures or the limits have changed since you ticked these lines. Cancel, and check them again.",
-  )
-
-  owner_ids = lines.flat_map(line => line.catches.keys())
-  release = Release {
-    title: Title.of(unicode.trim(title)) else panic("only spaces were removed"),
-    at: tx.now,
-    lead_name: account.own_name(db, lead.id),
-    limits: db.limits,
-    withheld: db.area_names(reports.area_ids(db).filter(id => not chosen_ids.has(id))),
-    owner_names: Map.of(owner_ids, id => (id, Text(db.owner_name(id)))),
-    lines,
-  }
-
+  release = checked_release(db, lead, seen, title, tx.now)
   id = tx.new_id()
   stored = Private(tx.user_id, release)
   _ = history.record(
@@ -65,6 +45,38 @@ export mutation publish(
   id
 }
 
+fn checked_release(
+  db: State,
+  lead: Staff,
+  seen: Seen<List<Choice>>,
+  title: Title,
+  now: Moment,
+) -> Release {
+  claim if succeeds { publishable.is_safe(result, db) }
+
+  groups = seen.value.map(choice => choice.area_ids)
+  check_lines(db, groups)
+  chosen_ids = Set.of(groups.flat_map(group => group))
+  in_order = drafts.lines_of(db, groups).filter(area_ids => chosen_ids.has(area_ids[0]))
+  published = Past(db, lead)
+  lines = in_order.map(area_ids => unblocked_line(db, lead, published, area_ids))
+  seen.check_unchanged(
+    as_they_stand(seen.value, lines, db.limits),
+    "The figures or the limits have changed since you ticked these lines. Cancel, and check them again.",
+  )
+
+  owner_ids = lines.flat_map(line => line.catches.keys())
+  Release {
+    title: Title.of(unicode.trim(title)) else panic("only spaces were removed"),
+    at: now,
+    lead_name: account.own_name(db, lead.id),
+    limits: db.limits,
+    withheld: db.area_names(reports.area_ids(db).filter(id => not chosen_ids.has(id))),
+    owner_names: Map.of(owner_ids, id => (id, Text(db.owner_name(id)))),
+    lines,
+  }
+}
+
 fn check_lines(db: State, groups: [List<Text>]) {
   if groups.is_empty() { fail calls.invalid("Tick at least one line to publish.") }
   if groups.any(group => group.is_empty()) { fail calls.invalid("A line needs an area.") }
@@ -75,6 +87,12 @@ fn check_lines(db: State, groups: [List<Text>]) {
 }
 
 fn unblocked_line(db: State, lead: Staff, published: Past, area_ids: [Text]) -> PublishedLine {
+  proved require published.is_of(db) and area_ids.all_distinct(id => id)
+  claim if succeeds {
+    publishable.is_safe_line(result, db)
+      and every id: Text { result.area_ids.has(id) == area_ids.has(id) }
+  }
+
   drafts.Review { shown, catches } = drafts.review(db, lead, published, area_ids)
   if not shown.blocks.is_empty() {
     fail calls.invalid("{shown.name} is blocked, so nothing was published. The draft says why.")

@@ -219,3 +219,43 @@ proof fn advice_is_true(area: Survey, group: List<Text>?, db: State, area_id: Te
     judges_a_loss_as_on_record(area, db, area_id, at)
   }
 }
+
+// ## A line of several areas
+
+spec fn are_on_record_for_line(landings: [Landing], db: State, line: [Text]) -> Bool {
+  (every id: Text {
+    landings.any(it => it.owner_id == id)
+      == any area_id in line { on_record.fishes(db, area_id, id) }
+  })
+    and (every it in landings { it.answer == on_record.answer(db, it.owner_id) })
+    and every id: Text {
+      landed_by(id, landings) == line.sum(area_id => on_record.catch_of(db, area_id, id))
+    }
+}
+
+proof fn one_more_area(landings: [Landing], more: [Landing], db: State, line: [Text], at: Int) {
+  require 0 <= at < line.size and are_on_record_for_line(landings, db, line[..at])
+  require are_on_record(more, db, line[at])
+  claim are_on_record_for_line(landings + more, db, line[..at + 1])
+
+  prove every id: Text {
+    landed_by(id, landings + more) == landed_by(id, landings) + landed_by(id, more)
+  }
+}
+
+proof fn has_the_lines_participants(
+  totals: Map<Text, Tonnes>,
+  landings: [Landing],
+  db: State,
+  line: [Text],
+) {
+  require are_on_record_for_line(landings, db, line)
+    and survey.is_added_up(totals, landings, :agreed)
+  claim publishable.are_catches_in(totals, db, line)
+
+  prove every id: Text {
+    if on_record.answer(db, id) is :agreed {
+      survey.catch_of(id, landings, :agreed) == landed_by(id, landings)
+    }
+  }
+}

@@ -16,6 +16,7 @@ import ./account
 import ./answers { Standing, standing_of }
 import ./areas
 import ./on_record
+import ./publishable
 import ./records
 import ./roles
 import ./state { State }
@@ -199,12 +200,52 @@ pub data BoatName { key id: Text, name: Text }
 // Returns how these areas stand as one, and its participants' boats that wait there. It has
 // everyone's catches, so only a lead can ask.
 pub fn line_for(db: State, _: Staff, line: [Text]) -> (Survey, List<BoatName>) {
-  landings = line.flat_map(area_id => landings_in(db, area_id))
-  boat_ids = Set.of(line.flat_map(area_id => boats_in(db, area_id))).into_list()
-  (Survey(landings, db.limits), boat_ids.filter_map(id => waiting_participant(db, id)))
+  claim result.0.limits == db.limits and publishable.are_catches_in(result.0.agreed, db, line)
+  claim result.1.is_empty() == not publishable.has_waiting_participant(db, line)
+
+  (survey_of_line(db, line), waiting_in(db, line))
+}
+
+fn survey_of_line(db: State, line: [Text]) -> Survey {
+  claim result.limits == db.limits and publishable.are_catches_in(result.agreed, db, line)
+
+  var landings = List<Landing>()
+  for done, area_id in line {
+    invariant are_on_record_for_line(landings, db, line[..done])
+
+    more = landings_in(db, area_id)
+    proof one_more_area(landings, more, db, line, done)
+    landings.append(more)
+  }
+
+  found = Survey(landings, db.limits)
+  proof has_the_lines_participants(found.agreed, landings, db, line)
+  found
+}
+
+fn waiting_in(db: State, line: [Text]) -> List<BoatName> {
+  claim result.is_empty() == not publishable.has_waiting_participant(db, line)
+
+  var boat_ids = Set<Text>()
+  for done, area_id in line {
+    invariant every id: Text {
+      boat_ids.has(id)
+        == (db.boats.row(id) is some(stored)
+          and any i in 0..done { records.inside(stored).catches.has(line[i]) })
+    }
+
+    boat_ids.extend(db.boats.all_with_key(it => it.area, area_id).keys())
+  }
+
+  boat_ids.keys().filter_map(id => waiting_participant(db, id))
 }
 
 fn waiting_participant(db: State, boat_id: Str) -> BoatName? {
+  claim (result is not none)
+    == (db.boats.row(boat_id) is some(stored)
+      and records.inside(stored).is_waiting
+      and on_record.answer(db, records.inside(stored).owner_id) is :agreed)
+
   try db.boats.read(boat_id, stored => {
     boat = stored.read(private_rows.read_as(stored.owner)) else never
     if not boat.is_waiting or answer_of(db, boat.owner_id) is not :agreed { return none }

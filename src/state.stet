@@ -9,6 +9,7 @@ import server/store
 import ../share/consent { Answer }
 import ../share/disclosure { Limits }
 import ../share/names { Name }
+import ./publishable
 import ./records {
   AreaIndexes, Boat, BoatIndexes, Event, EventIndexes, InvitationStatus, Listing, OwnerIndexes,
   Release, ReleaseIndexes, Reply, Subject,
@@ -144,6 +145,15 @@ pub State is saved_state.Stored {
     none_published = releases.all_changes(before.releases, (_, _, _) => false)
     kept_publishing = tx.keeps_rule("only the lead publishes a release", is_lead or none_published)
     proved require kept_publishing
+
+    // This is only proved, since testing it here would work out every line again.
+    if not tx.skips_proof {
+      proved require every id: Text {
+        if releases.row(id) is some(stored) and not before.releases.has(id) {
+          publishable.is_safe(records.inside(stored), before)
+        }
+      }
+    }
 
     release_is_recorded = none_published or events.size() > before.events.size()
     kept_announced = tx.keeps_rule("a release is recorded", release_is_recorded)

@@ -47,7 +47,7 @@ pub fn Survey.new(landings: [Landing], limits: Limits) -> Survey {
   Survey { limits, agreed, undecided, tally, passes: tally.passes(limits), decisive }
 }
 
-spec fn is_tally_of(tally: Tally, catches: [Tonnes]) -> Bool {
+pub spec fn is_tally_of(tally: Tally, catches: [Tonnes]) -> Bool {
   tally.owner_count == catches.size
     and tally.total == catches.sum(tonnes => tonnes)
     and (every tonnes in catches { tonnes <= tally.largest })
