@@ -1,11 +1,20 @@
 # Enough Skippers to Publish
 
-A fisheries team's recruiting list for a logbook study. An area's catches can be published only when enough separate owners take part and none of them dominates. The app shows which areas pass, and whose yes would fix the rest.
+A fisheries team's recruiting list for a logbook study. An area's catches can be published only when enough separate owners take part and none of them dominates. The app shows which areas pass and whose yes would fix the rest, and publishes totals without exposing anyone by subtraction.
 
 - **Port liaisons** enter boats, owners and rough yearly catches, work down a list of who to ask, and record who agrees or withdraws. They can open only their own boats. A boat that they enter for a listed owner whom they don't look after counts at once, but gives them no say over that owner until a lead confirms it.
-- **The study lead** sets the two limits, opens every record, confirms the boats that wait, tries out what-ifs, merges an owner who was entered twice, hands boats over, and sees each change to a boat, an answer or the limits.
+- **The study lead** sets the two limits, opens every record, confirms the boats that wait, tries out what-ifs, merges an owner who was entered twice, hands boats over, publishes releases, and sees each change to a boat, an answer or the limits.
 
 NOTES.md has the rules.
+
+## Releases
+Under Releases, a lead drafts lines of one area or several, ticks those that aren't blocked, and publishes them. The scientists get a CSV of each line's number of owners and total. A line is blocked if it fails the limits, if a participant's boat there waits, or if it's so close to an earlier release that subtracting one from the other could expose an owner. **A release can't be taken back, and it fixes how its areas are grouped for good.**
+
+That protection has limits:
+- **The tonnes are the liaisons' rough figures,** and not logbook catches. The checks are only as good as they are.
+- **Releases are compared two at a time.** Someone who combines three or more may learn what no pair shows.
+- **The app can't tell when two listed areas are the same water,** or overlap. Publishing both lets one be subtracted from the other.
+- Differences that cancel out, as when a boat is sold, count towards the gap between two releases. NOTES.md has an example.
 
 ## What a liaison can still do
 **A liaison can invent an owner,** and record a yes for them, which can make an area pass. **They can also work out a catch, an answer or an owner's fishing grounds by watching results move.** Some 25 edits of a made-up boat give an area's exact total, and that works with a waiting boat too. The app stops none of this, because liaisons recruit by live results. **Activity is the lead's check on it.** It shows every boat that's entered, changed or removed and every answer, with who did it, so read it before publishing.
@@ -37,6 +46,16 @@ These are proved of what the server replies, against the saved boats, answers an
 
 The rest is only tested: that these queries answer at all, the tonnes that they show, which colleagues they name, that a whole group is shown and no warning is left off the overview, that "Who to ask" is complete and in order, the lead's what-ifs and preview, and getting any of it onto the screen.
 
+### Releases
+These are proved for every mutation, including any that's added later. src/publishable.stet says what they mean.
+- A new release's lines have just the owners who have agreed, each once, with their catches in its areas added together. Each line meets the current limits, which the release saves, and has no participant's waiting boat. No area is in two of them.
+- A new line that shares an area with an earlier one has the same areas. Either no owner's catch differs between them, or the sizes of the differences meet the limits, with the owners whom the history says were merged counted as one. So no line is published that differs from an earlier one in just one owner's catch.
+- Only a lead publishes, each release has its own entry in the history, a saved release never changes, and a published area stays on the list.
+
+It's also proved that each line of a draft has the right number of owners, total and largest catch, and is blocked exactly when it would break one of the first two.
+
+The rest is only tested: which lines a draft has and in what order, the reasons and names that it gives, that the chosen lines are the ones published, refusing figures that changed unseen, the list of releases and who no longer agrees, and all of the CSV.
+
 ### Changes
 These are proved for every mutation, including any that's added later (src/state.stet):
 - Only a lead sets the limits, renames or removes an area, renames or merges owners, or sets someone else's name.
@@ -54,22 +73,22 @@ It's also proved that an answer is accepted exactly when the user may record it,
 Checked on every change, and not proved: that a boat's areas are on the list, that names and registrations are unique, and that each invitation with a saved sender either has an active lead behind it or is for an account that's shut out.
 
 ### Privacy
-Boats, answers and the history are private rows, and src/main.stet lists the functions that can read them. It's proved that:
+Boats, answers, releases and the history are private rows, and src/main.stet lists the functions that can read them. It's proved that:
 - The one which opens a boat does so just for its liaison or a lead.
 - The one which reads an answer does so just for a lead, or a liaison who has a confirmed boat of that owner's.
-- The one which opens the team's activity does so just for a lead.
+- The ones which open the team's activity and a release do so just for a lead.
 - The one which opens an owner's history gives a liaison nothing unless they have a confirmed boat of that owner's. It has only answers of that owner and of those merged into them, as they were worded. From a colleague's entry it gives no note, and of the areas saved in it, only those where the liaison's confirmed boats of that owner fish, however they've been renamed. That no entry is missing, and their order, are only tested.
 
-The reports read every boat and answer, whoever asks. That no reply gives away more is only tested, by playing scenes twice with different secrets (src/access.tests). The secrets are an email address, a colleague's boat, its catch, which owner answered (even with a waiting boat of each), a shared owner's note, and where a colleague's boat of a shared owner fishes. Entering a boat or recording an answer has to move an area's result, so some of those tests don't let the liaison do that freely, and "What a liaison can still do" says what they could work out. For entering boats, one test allows any share, so that no result depends on a catch and no route is let off. It and another send a fixed list of good and bad boats, and compare each reply and refusal.
+The two that work out a release's line and list the merges can only be called with a lead. The reports read every boat and answer, whoever asks. That no reply gives away more is only tested, by playing scenes twice with different secrets (src/access.tests). The secrets are an email address, a colleague's boat, its catch, which owner answered (even with a waiting boat of each), a shared owner's note, where a colleague's boat of a shared owner fishes, and what was published. Entering a boat or recording an answer has to move an area's result, so some of those tests don't let the liaison do that freely, and "What a liaison can still do" says what they could work out. For entering boats, one test allows any share, so that no result depends on a catch and no route is let off. It and another send a fixed list of good and bad boats, and compare each reply and refusal.
 
 ### Everything else
-src/whole_study.tests compares the whole server with a plain model, over generated work. Matching names, accounts and invitations, the list of waiting boats, the screens, long names on a phone, and what happens with races, lost replies and crashes are tested by scenes. test/ has scripts that run the built server with 2,000 boats, and that time it on lopsided data, such as a boat with 10,000 areas.
+src/whole_study.tests compares the whole server with a plain model, over generated work. Matching names, accounts and invitations, the list of waiting boats, the screens, long names on a phone, and what happens with races, lost replies and crashes are tested by scenes. test/ has scripts that run the built server with 2,000 boats, and that time it on lopsided data, such as a boat with 10,000 areas, a release of 10,000 lines and 200 releases of one line.
 
 ## The code
 
-src/ is the server, site/ is the page, and share/ has what both use. Start with src/survey.stet for the sums, src/state.stet for the rules, and src/access.stet and src/reports.stet for who sees what. The files that end in _lemmas only guide proofs. `stet prove` keeps its longer searches in proofs/, so commit that.
+src/ is the server, site/ is the page, and share/ has what both use. Start with src/survey.stet for the sums, src/state.stet for the rules, and src/access.stet and src/reports.stet for who sees what. src/drafts.stet judges a release's lines, and src/releases.stet publishes them. The files that end in _lemmas only guide proofs. `stet prove` keeps its longer searches in proofs/, so commit that.
 
-The page uses Stet's look, data tables, comboboxes, dialogs, toasts and icons. It leaves out tabs, since each screen has its own address; tooltips, since liaisons work on phones; and MultiSelect for a boat's areas, since each area needs a catch beside it.
+The page uses Stet's look, data tables, comboboxes, dialogs, toasts and icons. It leaves out tabs, since each screen has its own address; tooltips, since liaisons work on phones; MultiSelect for a boat's areas, since each area needs a catch beside it; and the data table's own ticks in a draft, since a blocked line can't be ticked.
 
 ## Putting it online
 Stet's pages are experimental, and `stet doc KNOWN.pages` lists their known bugs.
