@@ -1,5 +1,6 @@
 import calls { Edit, Seen }
 import server/scenarios { anonymous }
+import ../share/names { Name }
 import ./areas { Area }
 import ./drafts
 import ./harbor { add_boat, confirm_boat }
@@ -71,6 +72,11 @@ test "areas are in the list's order, which ignores case, and a large total has n
 
 expect row("27.1 + 27.4.a", "3", "0.5") == "27.1 + 27.4.a,3,0.5\r\n"
 
+test "a name that starts with a sign is marked, even if it looks like a number" {
+  name = each("+1", "-5", "-1,2", "+44 1", "+1 + 2")
+  expect row(name, "3", "0.5") == "\"'{name}\",\"3\",\"0.5\"\r\n"
+}
+
 type Piece = letter | digit | equals | plus | minus | at | space | comma | semicolon | quote
 
 test "no name runs as a formula, even if it's split at a comma or a semicolon" (
@@ -79,6 +85,7 @@ test "no name runs as a formula, even if it's split at a comma or a semicolon" (
   name: Text = pieces
     .map(piece => Text(["a", "1", "=", "+", "-", "@", " ", ",", ";", "\""][Int(piece)]))
     .join("")
+  if Name.of(name) is none { return }  // No area can be called "+,", which is left unmarked.
   [[cell, "3", "30.0"]] =
     csv.rows(row(name, "3", "30.0"), ',') else panic("it's one row of three cells")
   expect cell.replace("'", "") == name
