@@ -7,13 +7,15 @@ import ./state { State }
 
 // `db` is the state just before it's published.
 pub spec fn is_safe(release: Release, db: State) -> Bool {
-  release.limits == db.limits
-    and (every line in release.lines { is_safe_line(line, db) })
-    and every i in 0..release.lines.size {
-      every j in 0..i {
-        every id in release.lines[i].area_ids { not release.lines[j].area_ids.has(id) }
-      }
+  release.limits == db.limits and are_safe_together(release.lines, db)
+}
+
+pub spec fn are_safe_together(lines: [PublishedLine], db: State) -> Bool {
+  (every line in lines { is_safe_line(line, db) }) and every i in 0..lines.size {
+    every j in 0..i {
+      every id in lines[i].area_ids { not lines[j].area_ids.has(id) }
     }
+  }
 }
 
 pub spec fn is_safe_line(line: PublishedLine, db: State) -> Bool {

@@ -57,9 +57,8 @@ fn checked_release(
   groups = seen.value.map(choice => choice.area_ids)
   check_lines(db, groups)
   chosen_ids = Set.of(groups.flat_map(group => group))
-  in_order = drafts.lines_of(db, groups).filter(area_ids => chosen_ids.has(area_ids[0]))
-  published = Past(db, lead)
-  lines = in_order.map(area_ids => unblocked_line(db, lead, published, area_ids))
+  in_order = those_among(drafts.lines_of(db, groups), chosen_ids)
+  lines = unblocked_lines(db, lead, in_order)
   seen.check_unchanged(
     as_they_stand(seen.value, lines, db.limits),
     "The figures or the limits have changed since you ticked these lines. Cancel, and check them again.",
@@ -84,6 +83,21 @@ fn check_lines(db: State, groups: [List<Text>]) {
   if not groups.all(group => group.all(id => db.areas.has(id))) {
     fail calls.invalid("One of those areas isn't on the list any more.")
   }
+}
+
+fn those_among(lines: [List<Text>], chosen_ids: Set<Text>) -> List<List<Text>> {
+  proved require drafts.are_apart(lines)
+  claim drafts.are_apart(result)
+
+  lines.filter(area_ids => chosen_ids.has(area_ids[0]))
+}
+
+fn unblocked_lines(db: State, lead: Staff, groups: [List<Text>]) -> List<PublishedLine> {
+  proved require drafts.are_apart(groups)
+  claim if succeeds { publishable.are_safe_together(result, db) }
+
+  published = Past(db, lead)
+  groups.map(area_ids => unblocked_line(db, lead, published, area_ids))
 }
 
 fn unblocked_line(db: State, lead: Staff, published: Past, area_ids: [Text]) -> PublishedLine {
