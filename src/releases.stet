@@ -13,8 +13,8 @@ import ./history
 import ./past { Past }
 import ./publishable
 import ./records { PublishedLine, Release, Title }
-import ./state { State }
 import ./reports
+import ./state { State }
 
 // ## Publishing
 
