@@ -1,7 +1,11 @@
 # Notes
 
 ## Open questions
-- Should differences that cancel out count towards the gap between two releases? The ticket counts each one's size, up or down, so they do. If a 10 t boat passes from Ivor to Una and Lin joins with 7 t, the sizes 10, 10 and 7 meet the limits, though the total moves by just Lin's catch. Someone who knew of the sale could work that out.
+- Should a repeat be let off any of the rules for what's published? Its ticket names none of them, so all four below still stop one, though the scientists already have its figures.
+  - One of its participants no longer agrees. Repeating would publish their catch after they'd withdrawn.
+  - Its figures fail today's limits, because those were tightened or two of its owners were merged.
+  - An owner who has agreed has a waiting boat in its areas, even one who joined after those figures.
+  - Its figures are now too close to another release of the line, after such a tightening or merge.
 
 ## Rules that always hold
 Who may see and do what:
@@ -31,8 +35,11 @@ What's published:
 - Two published lines that share an area have the same areas, and no area is in two lines of a release.
 - Between two releases of a line, either no owner's catch differs, or the sizes of the differences met both limits when the later was published. An owner who didn't take part counts as 0, and owners who had been merged by then count as one.
 - A release never changes, whatever happens to boats, answers, names or limits. A published area stays on the list.
-- Nothing is published if a chosen line is blocked, or if its figures or the limits have changed unseen.
-- A release's file has no owner's name, boat or share, and no area's name in it runs as a formula.
+- A blocked line goes out only as a repeat, which the lead has to choose. An unblocked line goes out only with today's figures.
+- A repeat has exactly the figures that its line last had in a release, and is always marked as a repeat. The rules above hold for it too, on the day that it's repeated.
+- A later draft judges a line just as if its repeats hadn't been made.
+- Nothing is published if a chosen line can't go out in the way that it was chosen, or if its figures or the limits have changed unseen.
+- A release's file has no owner's name, boat or share, and no area's name or title in it runs as a formula.
 
 What's saved:
 - No two owners or areas have the same name, and no two boats have the same registration.
@@ -79,7 +86,12 @@ What's saved:
 - A release has a title of 1 to 80 characters, which needn't be unique, and at least one line.
 - A draft isn't saved. It starts with the lines published before, and every other area alone. Only areas that have never been published can be combined.
 - A draft gives each line's number of owners, total and largest share, and every reason that blocks it. It names the undecided owners whose yes alone would meet the limits, each participant's waiting boat, and each earlier release that's too close, with the owners who differ.
-- A line's figures are its number of owners, total and largest share. They and the limits count as seen when the lead ticks it, so a later change refuses the release even if the screen has since shown it. A new name, or a change to a line that isn't ticked, doesn't.
+- Differences that cancel out count towards the gap between two releases, each by its size. If a 10 t boat passes from Ivor to Una and Lin joins with 7 t, the sizes 10, 10 and 7 meet the limits, though the total moves by just Lin's catch.
+- For a blocked line, a draft gives the number of owners and the total that it last had, with the title of the release that they were worked out for, which is never a repeat. It offers them as a repeat, or gives every reason why not. A line has nothing to repeat unless just those areas have been published together.
+- A repeat goes out under today's area names. It keeps its number of owners even if some have since been merged, so long as it meets the limits with them counted as one.
+- "Tick all unblocked" ticks no repeat. A release may have only repeats.
+- A line's figures are its number of owners, total and largest share. They and the limits count as seen when the lead ticks it, so a later change refuses the release even if the screen has since shown it. A new name, or a change to a line that isn't ticked, doesn't. For a repeat, what counts is the figures on offer and their title, and not today's.
 - Releases are listed newest first. Each keeps its areas' names, its lead's name and the areas that it withheld as they were then. An area that was only withheld can still be removed.
+- The list of releases, and the release's entry in Activity, mark each repeat with the title that it came from.
 - Beside a published line, the lead is told of each participant who no longer agrees. That and the draft give owners their current names, through any merges. One who has since left the list is named as they were when published.
-- A release's CSV has the columns Areas, Owners and Tonnes. A line is named by its areas in the area list's order, joined by " + ", and lines are in the order of their first areas. Each area that was left out follows, with "withheld" for both figures. A name that a spreadsheet might run has a ' put before it.
+- A release's CSV has the columns Areas, Owners and Tonnes. A line is named by its areas in the area list's order, joined by " + ", and lines are in the order of their first areas. Each area that was left out follows, with "withheld" for both figures. A file with a repeat has a fourth column, "Repeated from", which has that title and is empty in other rows. A name or a title that a spreadsheet might run has a ' put before it.
