@@ -86,6 +86,11 @@ spec fn differs(
   (current.get(id)?.units else 0) != earlier_catch(earlier, merges, id)
 }
 
+// Returns these catches under the owners whom they've since become, added together.
+pub fn after_merges(earlier: Map<Text, Tonnes>, successors: Successors) -> Map<Text, Tonnes> {
+  differences(earlier, Map(), successors)  // A catch is its difference from no catch at all.
+}
+
 // Returns the size of the difference, up or down, for each owner whose catch differs.
 fn differences(
   earlier: Map<Text, Tonnes>,

@@ -16,13 +16,22 @@ pub type Block =
   | too_close(title: Text, at: Moment, differing: List<Text>)  // To this earlier release.
   | regrouped(areas: List<Text>)  // These have been published in a different line.
 
-// It can be published if it has no blocks.
+  // Only a repeat has these.
+  | no_longer_agree(participants: List<Text>)
+  | no_longer_passes
+
+// What a line last had in a release, which can be repeated if it has no blocks of its own. `title`
+// is that of the release that the figures were worked out for.
+pub data LastFigures { title: Text, tally: Tally, blocks: List<Block> }
+
+// It can be published with today's figures if it has no blocks.
 pub data DraftLine {
   name: Text,
   area_ids: List<Text>,
   tally: Tally,
   was_published: Bool,  // Whether any of its areas has been.
   blocks: List<Block>,
+  last: LastFigures?,  // If it's blocked, and has been published as this line.
 }
 
 pub DraftLine is fields.Fields
@@ -110,15 +119,39 @@ pub fn review(db: State, lead: Staff, published: Past, area_ids: [Text]) -> Revi
 
   if not waiting.is_empty() { blocks.push(:waiting(waiting)) }
   blocks.append(clashes(db, published, area_ids, line.agreed))
+  last = if blocks.is_empty() { none } else { last_figures(db, lead, published, area_ids, waiting) }
   shown = DraftLine {
     name: db.area_names(area_ids).join(" + "),
     area_ids,
     tally: line.tally,
     was_published: area_ids.any(id => published.has_area(id)),
     blocks,
+    last,
   }
 
   Review { shown, catches: line.agreed }
+}
+
+// A repeat is published today, so its old catches have to pass all that new ones would.
+fn last_figures(
+  db: State,
+  lead: Staff,
+  published: Past,
+  area_ids: [Text],
+  waiting: [BoatName],
+) -> LastFigures? {
+  last = try published.last_of(area_ids)
+  catches = comparison.after_merges(last.line.catches, published.successors)
+  var blocks = List<Block>()
+  lost_ids = published.no_longer_agreeing(db, lead, last.line)
+  if not lost_ids.is_empty() {
+    blocks.push(:no_longer_agree(published.names_of(db, lost_ids)))
+  }
+
+  if not Tally.from(catches.values()).passes(db.limits) { blocks.push(:no_longer_passes) }
+  if not waiting.is_empty() { blocks.push(:waiting(waiting)) }
+  blocks.append(clashes(db, published, area_ids, catches))
+  LastFigures { title: last.title, tally: last.line.tally(), blocks }
 }
 
 // Returns the blocks that come from earlier releases.

@@ -2,6 +2,7 @@
 import server/backend { Staff, User }
 import ../share/names
 import ./access
+import ./answers { standing_of }
 import ./comparison { Successors }
 import ./publishable
 import ./records { PublishedLine, Release }
@@ -97,6 +98,27 @@ pub fn Past.sharing(self, area_ids: [Text]) -> List<Int> {
   }
 
   Set.of(area_ids.flat_map(id => @positions.get(id) else [])).into_list()
+}
+
+// Returns the latest line of just these areas.
+pub fn Past.last_of(self, area_ids: [Text]) -> read EarlierLine? {
+  own = Set.of(area_ids)
+  @lines[try @sharing(area_ids).filter(at => @lines[at].line.area_ids == own).max()]
+}
+
+// Returns the ids that a line's participants have now, of those who no longer agree.
+pub fn Past.no_longer_agreeing(self, db: State, lead: Staff, line: PublishedLine) -> List<Text> {
+  owner_ids = Set.of(line.catches.keys().map(id => @successors.of(id))).into_list()
+  owner_ids.filter(id => not agrees(db, lead, id))
+}
+
+fn agrees(db: State, lead: Staff, owner_id: Str) -> Bool {
+  if not db.owners.has(owner_id) { return false }
+  standing = standing_of(db, User.of_staff(lead), owner_id) catch _ {
+    panic("a lead looks after every listed owner")
+  }
+
+  standing.answer is :agreed
 }
 
 // Returns these owners' names, in order. One who was merged into an owner with no answer may have

@@ -7,7 +7,6 @@ import server/private_rows { Private }
 import ../share/disclosure { Limits, Tally, Tonnes }
 import ./access
 import ./account
-import ./answers { standing_of }
 import ./drafts
 import ./history
 import ./past { Past }
@@ -161,23 +160,20 @@ export query list(lead: Staff, db: State, before: Text?) -> ReleasePage {
 
   releases = page.items.map(((id, release)) => {
     Release { title, at, lead_name, limits, .. } = release
-    lines = release.lines.map(line => shown_line(db, user, published, line))
+    lines = release.lines.map(line => shown_line(db, lead, published, line))
     ShownRelease { id, title, at, lead_name, limits, lines }
   })
 
   ReleasePage { releases, next: page.next }
 }
 
-fn shown_line(db: State, user: User, published: Past, line: PublishedLine) -> ShownLine {
+fn shown_line(db: State, lead: Staff, published: Past, line: PublishedLine) -> ShownLine {
   Tally { owner_count, total, .. } = line.tally()
-  owner_ids = Set.of(line.catches.keys().map(id => published.successors.of(id))).into_list()
-  lost_ids =
-    owner_ids.filter(id => not db.owners.has(id) or standing_of(db, user, id).answer is not :agreed)
   ShownLine {
     id: line.area_ids.key_at(0),
     name: line.name,
     owner_count,
     total,
-    no_longer_agree: published.names_of(db, lost_ids),
+    no_longer_agree: published.names_of(db, published.no_longer_agreeing(db, lead, line)),
   }
 }

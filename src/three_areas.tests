@@ -35,6 +35,14 @@ pub fn Study.new() -> Study {
   study
 }
 
+// Spring has Clyde + Moray and the Minch, which has since been blocked by Lin's yes.
+pub fn after_spring(title: Title = "Spring") -> Study {
+  study = Study()
+  _ = study.publish(title, [[study.clyde, study.moray], [study.minch]])
+  study.join("Lin", [(study.minch, 7.0)])
+  study
+}
+
 // Adds a new owner who agrees.
 pub fn Study.join(self, owner: Str, catches: [(Text, YearlyCatch)]) {
   _ = add_boat(@ann, "{owner}'s boat", owner, catches)
@@ -85,7 +93,16 @@ pub fn in_brief(block: Block) -> Text {
     :waiting(waiting) => "waiting ({waiting.map(boat => boat.name).join(", ")})"
     :too_close(title, _, differing) => "{title} ({differing.join(", ")})"
     :regrouped(area_names) => "regrouped ({area_names.join(", ")})"
+    :no_longer_agree(owners) => "no longer agree ({owners.join(", ")})"
+    :no_longer_passes => "no longer passes"
   }
+}
+
+// Returns a line's last figures as the draft gives them, and then whatever stops a repeat.
+pub fn Study.offer(self, area_ids: List<Text>) -> List<Text> {
+  last = @line(area_ids).last else return []
+  figures: Text = "{last.title}: {last.tally.owner_count}, {weight(last.tally.total)}"
+  List.filled(1, figures) + last.blocks.map(block => in_brief(block))
 }
 
 // Returns these lines as the lead would see them now.

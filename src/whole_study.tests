@@ -417,6 +417,7 @@ fn check_releases(model: Model, team: Harbor) {
         :too_close(title, _, differing) =>
           expected[i].strip_prefix("{title} ") is some(rest) and is_naming(differing, rest)
         :regrouped(_) => expected[i] == "regrouped"
+        :no_longer_agree(_) | :no_longer_passes => false
       }
     }
   }

@@ -177,5 +177,7 @@ view Reason(block: Block) {
       title, at, differing,
     ) => "It's too close to {title} ({locale.date_time(at)}). Owners who differ: {differing.join(", ")}."
     :regrouped(areas) => "Already published in a different line: {areas.join(", ")}."
+    :no_longer_agree(owners) => "It counts owners who no longer agree: {owners.join(", ")}."
+    :no_longer_passes => "Those figures fail today's limits, with any merged owners counted as one."
   }
 }

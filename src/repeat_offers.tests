@@ -1,0 +1,119 @@
+// When a draft offers to repeat a blocked line's last figures.
+import server/scenarios
+import ./harbor { add_boat, confirm_boat, merge_owners, record_answer }
+import ./main { play }
+import ./three_areas { Study, after_spring }
+import ./areas
+import ../share/consent
+
+with scenarios
+
+const springs = "Spring: 3, 30 t"
+
+// Mo and Nan join Lin, which is enough for Autumn to have the Minch. Wyn's catch then blocks it.
+pub fn publish_autumn(study: Study) -> Text {
+  study.join("Mo", [(study.minch, 3.0)])
+  study.join("Nan", [(study.minch, 4.0)])
+  expect study.blocks([study.minch]).is_empty() and study.offer([study.minch]).is_empty()
+  id = study.publish("Autumn", [[study.minch]])
+  study.set_catch("Wyn", study.minch, 11.0)
+  id
+}
+
+test "a blocked line is offered the figures that it last had, and an unblocked one none" {
+  play(() => {
+    study = after_spring()
+    Study { clyde, minch, moray, .. } = study
+    expect study.blocks([minch]) == ["Spring (Lin)"] and study.offer([minch]) == [springs]
+    expect study.offer([clyde, moray]).is_empty()
+    _ = publish_autumn(study)
+    expect study.blocks([minch]) == ["Autumn (Wyn)"]
+    expect study.offer([minch]) == ["Autumn: 6, 44 t"]
+  })
+}
+
+test "a line has no last figures unless just its areas have been published together" {
+  play(() => {
+    study = after_spring()
+    Study { ann, clyde, minch, moray, .. } = study
+    forth = ann.send(Server.areas.add("Forth"))
+    _ = add_boat(ann, "Dab", "Zoe", [(forth, 2.0)])
+    groups: List<List<Text>> = [[forth], [clyde], [minch, forth], [clyde, minch, moray]]
+    for area_ids in groups {
+      expect not study.blocks(area_ids).is_empty() and study.offer(area_ids).is_empty()
+    }
+  })
+}
+
+test "a line that fails the limits today is offered, if its last figures meet them" {
+  play(() => {
+    study = after_spring()
+    study.set_catch("Wyn", study.minch, 90.0)
+    expect study.blocks([study.minch])[0] == "limits ()" and study.offer([study.minch]) == [springs]
+  })
+}
+
+test "a repeat needs each of its own participants to agree still" {
+  play(() => {
+    study = after_spring()
+    Study { ann, minch, .. } = study
+    for answer in [consent.Answer.withdrawn, :undecided, :declined] {
+      record_answer(ann, "Una", answer)
+      expect study.offer([minch]) == [springs, "no longer agree (Una)"]
+    }
+
+    record_answer(ann, "Una", :agreed)
+    study.join("Mo", [(minch, 3.0)])
+    record_answer(ann, "Mo", :withdrawn)
+    expect study.offer([minch]) == [springs]
+  })
+}
+
+test "a repeat has to meet today's limits, with merged owners counted as one" {
+  play(() => {
+    study = after_spring()
+    Study { lead, minch, .. } = study
+    for (min_owners, max_share) in [(4, 50), (3, 33)] {
+      study.set_limits(min_owners, max_share)
+      expect study.offer([minch]) == [springs, "no longer passes"]
+    }
+
+    study.set_limits(3, 34)
+    expect study.offer([minch]) == [springs]
+    merge_owners(lead, "Una", "Wyn")
+    for (min_owners, max_share) in [(3, 100), (2, 66)] {
+      study.set_limits(min_owners, max_share)
+      expect study.offer([minch]) == [springs, "no longer passes"]
+    }
+
+    study.set_limits(2, 67)
+    expect study.offer([minch]) == [springs]
+    record_answer(lead, "Wyn", :withdrawn)
+    expect study.offer([minch]) == [springs, "no longer agree (Wyn)"]
+  })
+}
+
+test "a waiting boat stops a repeat if its owner has agreed" {
+  owner = each("Ivor", "Lin")
+  play(() => {
+    study = after_spring()
+    Study { lead, bo, minch, .. } = study
+    skua = add_boat(bo, "Skua", owner, [(minch, 1.0)])
+    _ = add_boat(bo, "Loon", "Kit", [(minch, 1.0)])
+    expect study.offer([minch]) == [springs, "waiting (Skua)"]
+    confirm_boat(lead, skua)
+    expect study.offer([minch]) == [springs]
+  })
+}
+
+test "a repeat has to be far enough from the line's other releases, as things stand today" {
+  play(() => {
+    study = after_spring()
+    _ = publish_autumn(study)
+    study.set_limits(4, 50)
+    expect study.offer([study.minch]) == ["Autumn: 6, 44 t", "Spring (Lin, Mo, Nan)"]
+    study.set_limits(3, 50)
+    merge_owners(study.lead, "Mo", "Nan")
+    expect study.offer([study.minch]) == ["Autumn: 6, 44 t", "Spring (Lin, Nan)"]
+  })
+}
