@@ -1,4 +1,5 @@
-// All that's been published, arranged for judging a draft's lines against.
+// All that's been published, arranged for judging a draft's lines against. It leaves out repeats,
+// since each only copies a line that's here.
 import server/backend { Staff, User }
 import ../share/names
 import ./access
@@ -31,7 +32,7 @@ spec fn is_among(positions: Map<Text, List<Int>>, area_id: Text, at: Int) -> Boo
   positions.get(area_id) is some(found) and found.has(at)
 }
 
-// Whether it has every published line, and every merge.
+// Whether it has every published line but the repeats, and every merge.
 pub spec fn Past.is_of(self, db: State) -> Bool {
   identical(@lines.map(earlier => earlier.line), publishable.earlier_lines(db))
     and @successors.merges == publishable.merges(db)
@@ -47,7 +48,7 @@ pub fn Past.new(db: State, lead: Staff) -> Past {
   for done, (_, stored) in rows {
     invariant identical(
       lines.map(it => it.line),
-      rows[..done].flat_map(row => records.inside(row.1).lines),
+      rows[..done].flat_map(row => publishable.originals_in(records.inside(row.1))),
     )
 
     release = access.open_release(user, stored) else panic("a lead can open a release")
@@ -59,9 +60,10 @@ pub fn Past.new(db: State, lead: Staff) -> Past {
 }
 
 fn lines_in(release: Release) -> List<EarlierLine> {
-  claim identical(result.map(it => it.line), release.lines)
+  claim identical(result.map(it => it.line), publishable.originals_in(release))
 
-  release.lines.map(line => EarlierLine { title: release.title, at: release.at, line })
+  originals = release.lines.filter(line => line.repeated_from is none)
+  originals.map(line => EarlierLine { title: release.title, at: release.at, line })
 }
 
 fn positions_of(lines: [EarlierLine]) -> Map<Text, List<Int>> {

@@ -58,7 +58,11 @@ pub spec fn has_waiting_participant(db: State, area_ids: [Text]) -> Bool {
 // ## Earlier releases
 
 pub spec fn earlier_lines(db: State) -> List<PublishedLine> {
-  db.releases.entries().flat_map(row => inside(row.1).lines)
+  db.releases.entries().flat_map(row => originals_in(inside(row.1)))
+}
+
+pub spec fn originals_in(release: Release) -> List<PublishedLine> {
+  release.lines.filter(line => line.repeated_from is none)
 }
 
 pub spec fn may_follow(

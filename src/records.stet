@@ -119,7 +119,12 @@ pub type Title = Text
     "Enter a title of up to 80 characters."
 
 // `catches` has each participant's, by the id that they had then.
-pub data PublishedLine { name: Text, area_ids: Set<Text>, catches: Map<Text, Tonnes> }
+pub data PublishedLine {
+  name: Text,
+  area_ids: Set<Text>,
+  catches: Map<Text, Tonnes>,
+  repeated_from: Text? = none,  // For a repeat, the title of the release that it copies.
+}
 
 pub fn PublishedLine.tally(self) -> Tally { Tally.from(@catches.values()) }
 
@@ -132,7 +137,7 @@ pub data Release {
   limits: Limits,
   lines: List<PublishedLine>,
   withheld: List<Text>,          // The names of the areas that were left out.
-  owner_names: Map<Text, Text>,  // The participants', by id.
+  owner_names: Map<Text, Text>,  // The participants', by id, apart from those of repeats.
 }
 
 pub data ReleaseIndexes { area: store.Index<Text> }

@@ -18,7 +18,12 @@ import ./state { State }
 // ## Publishing
 
 // A line, with the figures and the limits that the lead saw when they chose it.
-pub data Choice { area_ids: List<Text>, tally: Tally, limits: Limits }
+pub data Choice {
+  area_ids: List<Text>,
+  tally: Tally,
+  limits: Limits,
+  repeated_from: Text? = none,  // For a repeat, the title that came with those figures.
+}
 
 // Returns the release's id.
 // allow(mass-assignment): the limits that are sent are only compared.
@@ -37,11 +42,15 @@ export mutation publish(
     edit tx,
     :release(id),
     "{release.title} was published",
-    release.lines.map(line => line.name).join(", "),
+    release.lines.map(line => in_activity(line)).join(", "),
     changed => { changed.releases.insert(id, stored) },
   )
 
   id
+}
+
+fn in_activity(line: PublishedLine) -> Text {
+  if line.repeated_from is some(title) { "{line.name} (repeated from {title})" } else { line.name }
 }
 
 fn checked_release(
@@ -57,13 +66,14 @@ fn checked_release(
   check_lines(db, groups)
   chosen_ids = Set.of(groups.flat_map(group => group))
   in_order = those_among(drafts.lines_of(db, groups), chosen_ids)
-  lines = unblocked_lines(db, lead, in_order)
+  repeats = seen.value.filter(choice => choice.repeated_from is not none)
+  lines = checked_lines(db, lead, in_order, Set.of(repeats.flat_map(choice => choice.area_ids)))
   seen.check_unchanged(
     as_they_stand(seen.value, lines, db.limits),
     "The figures or the limits have changed since you ticked these lines. Cancel, and check them again.",
   )
 
-  owner_ids = lines.flat_map(line => line.catches.keys())
+  owner_ids = lines.filter(line => line.repeated_from is none).flat_map(line => line.catches.keys())
   Release {
     title: Title.of(unicode.trim(title)) else panic("only spaces were removed"),
     at: now,
@@ -91,12 +101,21 @@ fn those_among(lines: [List<Text>], chosen_ids: Set<Text>) -> List<List<Text>> {
   lines.filter(area_ids => chosen_ids.has(area_ids[0]))
 }
 
-fn unblocked_lines(db: State, lead: Staff, groups: [List<Text>]) -> List<PublishedLine> {
+fn checked_lines(
+  db: State,
+  lead: Staff,
+  groups: [List<Text>],
+  repeated_ids: Set<Text>,
+) -> List<PublishedLine> {
   proved require drafts.are_apart(groups)
   claim if succeeds { publishable.are_safe_together(result, db) }
 
   published = Past(db, lead)
-  groups.map(area_ids => unblocked_line(db, lead, published, area_ids))
+  groups.map(area_ids => if repeated_ids.has(area_ids[0]) {
+    repeated_line(db, lead, published, area_ids)
+  } else {
+    unblocked_line(db, lead, published, area_ids)
+  })
 }
 
 fn unblocked_line(db: State, lead: Staff, published: Past, area_ids: [Text]) -> PublishedLine {
@@ -114,15 +133,31 @@ fn unblocked_line(db: State, lead: Staff, published: Past, area_ids: [Text]) -> 
   PublishedLine { name: shown.name, area_ids: Set.of(area_ids), catches }
 }
 
-// Returns the same choices with today's figures and limits. `lines` may be in another order.
-fn as_they_stand(choices: [Choice], lines: [PublishedLine], limits: Limits) -> List<Choice> {
-  var tallies = Map<Text, Tally>()
-  for line in lines {
-    tally = line.tally()
-    for id in line.area_ids { tallies[id] = tally }
+fn repeated_line(db: State, lead: Staff, published: Past, area_ids: [Text]) -> PublishedLine {
+  proved require published.is_of(db) and area_ids.all_distinct(id => id)
+
+  shown = drafts.review(db, lead, published, area_ids).shown
+  if not (shown.last is some(offer) and offer.blocks.is_empty()) {
+    fail calls.invalid(
+      "{shown.name} can't be repeated, so nothing was published. The draft says why."
+    )
   }
 
-  choices.map(choice => Choice { ..choice, tally: tallies[choice.area_ids[0]], limits })
+  last = published.last_of(area_ids) else panic("its figures are on offer")
+  PublishedLine { name: shown.name, area_ids: Set.of(area_ids), catches: last.line.catches, repeated_from: last.title }
+}
+
+// Returns the same choices as they'd go out, under today's limits. `lines` may be in another order.
+fn as_they_stand(choices: [Choice], lines: [PublishedLine], limits: Limits) -> List<Choice> {
+  var line_at = Map<Text, Int>()
+  for at, line in lines {
+    for id in line.area_ids { line_at[id] = at }
+  }
+
+  choices.map(choice => {
+    line = lines[line_at[choice.area_ids[0]]]
+    Choice { ..choice, tally: line.tally(), limits, repeated_from: line.repeated_from }
+  })
 }
 
 // ## What's been published
@@ -133,6 +168,7 @@ pub data ShownLine {
   name: Text,
   owner_count: Int,
   total: Tonnes,
+  repeated_from: Text?,
   no_longer_agree: List<Text>,
 }
 
@@ -174,6 +210,7 @@ fn shown_line(db: State, lead: Staff, published: Past, line: PublishedLine) -> S
     name: line.name,
     owner_count,
     total,
+    repeated_from: line.repeated_from,
     no_longer_agree: published.names_of(db, published.no_longer_agreeing(db, lead, line)),
   }
 }

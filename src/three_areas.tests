@@ -111,6 +111,12 @@ pub fn Study.choose(self, groups: List<List<Text>>) -> List<Choice> {
   groups.map(area_ids => Choice { area_ids, tally: @line(area_ids).tally, limits: current })
 }
 
+// Returns a repeat of this line's last figures, as the lead would see them now.
+pub fn Study.choose_repeat(self, area_ids: List<Text>) -> Choice {
+  last = @line(area_ids).last else panic("it has no last figures")
+  Choice { ..@choose([area_ids])[0], tally: last.tally, repeated_from: last.title }
+}
+
 // Returns the release's id.
 pub fn send_release(user: TestClient, title: Title, choices: List<Choice>) -> Text {
   user.send(Server.releases.publish(Seen.of(choices), title))
@@ -118,6 +124,10 @@ pub fn send_release(user: TestClient, title: Title, choices: List<Choice>) -> Te
 
 pub fn Study.publish(self, title: Title, groups: List<List<Text>>) -> Text {
   send_release(@lead, title, @choose(groups))
+}
+
+pub fn Study.repeat(self, title: Title, area_ids: List<Text>) -> Text {
+  send_release(@lead, title, [@choose_repeat(area_ids)])
 }
 
 // Returns the rows of a release's file, without the heading.
