@@ -22,28 +22,39 @@ pub fn add_route(edit router: backend.Router) {
 }
 
 fn text_of(release: Release) -> Text {
-  var text = row("Areas", "Owners", "Tonnes")
+  has_repeat = release.lines.any(line => line.repeated_from is not none)
+  (heading, blank): (Text?, Text?) = if has_repeat { ("Repeated from", "") } else { (none, none) }
+  var text = row("Areas", "Owners", "Tonnes", source: heading)
   for line in release.lines {
     tally = line.tally()
-    text.add(row(line.name, "{tally.owner_count}", "{tally.total}"))
+    source = line.repeated_from else blank
+    text.add(row(line.name, "{tally.owner_count}", "{tally.total}", source: source))
   }
 
-  for name in release.withheld { text.add(row(name, "withheld", "withheld")) }
+  for name in release.withheld { text.add(row(name, "withheld", "withheld", source: blank)) }
 
   // Excel misreads other letters without this mark, and some programs misread the heading with it.
   if text.is_ascii() { text } else { "\u{feff}{text}" }
 }
 
-// The writer for people stops formulas, but it would also quote "Clyde + Moray" and mark "27.1".
-fn row(areas: Str, owners: Str, tonnes: Str) -> Text {
-  var sheet = if is_plain(areas) {
+// `source` is the fourth cell, in a file that has that column. The writer for people stops
+// formulas, but it would also quote "Clyde + Moray".
+fn row(areas: Str, owners: Str, tonnes: Str, source: Text? = none) -> Text {
+  title = source else ""
+  var sheet = if is_plain(areas) and is_plain(title) {
     csv.Writer.for_programs(',')
   } else {
-    csv.Writer.for_people(',', [:words])
+    csv.Writer.for_people(',', [format_of(areas), :general, :general, format_of(title)])
   }
 
-  sheet.write_row([Text(areas), Text(owners), Text(tonnes)])
+  for cell in [areas, owners, tonnes] { sheet.write_cell(cell) }
+  if source is not none { sheet.write_cell(title) }
   sheet.take_text()
+}
+
+// :words would mark "27.1".
+fn format_of(name: Str) -> csv.ColumnFormat {
+  if is_plain(name) { :general } else { :words }
 }
 
 // Whether it starts with a letter or a digit, and has nothing else but spaces, dots and + signs.

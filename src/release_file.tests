@@ -1,12 +1,13 @@
 import calls { Edit, Seen }
-import server/scenarios { anonymous }
+import server/scenarios { anonymous, kill, start }
 import ../share/names { Name }
 import ./areas { Area }
 import ./drafts
 import ./harbor { add_boat, confirm_boat }
 import ./main { play }
 import ./releases
-import ./three_areas { Study, send_release }
+import ./repeat_offers { publish_autumn }
+import ./three_areas { Study, after_spring, send_release }
 
 with scenarios
 
@@ -79,12 +80,16 @@ test "a name that starts with a sign is marked, even if it looks like a number" 
 
 type Piece = letter | digit | equals | plus | minus | at | space | comma | semicolon | quote
 
+fn spelled(pieces: [Piece]) -> Text {
+  pieces
+    .map(piece => Text(["a", "1", "=", "+", "-", "@", " ", ",", ";", "\""][Int(piece)]))
+    .join("")
+}
+
 test "no name runs as a formula, even if it's split at a comma or a semicolon" (
   pieces: List<Piece>,
 ) {
-  name: Text = pieces
-    .map(piece => Text(["a", "1", "=", "+", "-", "@", " ", ",", ";", "\""][Int(piece)]))
-    .join("")
+  name = spelled(pieces)
   if Name.of(name) is none { return }  // No area can be called "+,", which is left unmarked.
   [[cell, "3", "30.0"]] =
     csv.rows(row(name, "3", "30.0"), ',') else panic("it's one row of three cells")
@@ -94,4 +99,73 @@ test "no name runs as a formula, even if it's split at a comma or a semicolon" (
   }
 
   expect not (cell.starts_with("+") or cell.starts_with("-"))
+}
+
+// ## Repeats
+
+test "a file with a repeat has a fourth column, and earlier files stay as they were" {
+  play(() => {
+    study = after_spring()
+    Study { lead, clyde, minch, moray, .. } = study
+    spring = lead.send(Server.releases.list(none)).releases[0].id
+    choices = [study.choose_repeat([minch]), study.choose([[clyde, moray]])[0]]
+    summer = send_release(lead, "Summer", choices)
+    expect lead.get("/releases/{summer}/csv").body
+      == "Areas,Owners,Tonnes,Repeated from\r\nClyde + Moray,3,25.0,\r\nMinch,3,30.0,Spring\r\n"
+
+    _ = lead.send(Server.areas.rename(minch, Edit.of("Minch", "North Minch")))
+    kill()
+    start([])
+    expect study.rows(study.repeat("Autumn", [minch]))
+      == ["North Minch,3,30.0,Spring", "Clyde,withheld,withheld,", "Moray,withheld,withheld,"]
+    expect lead.get("/releases/{spring}/csv").body
+      == "Areas,Owners,Tonnes\r\nClyde + Moray,3,25.0\r\nMinch,3,30.0\r\n"
+  })
+}
+
+test "a line's row has a source only when it's repeated, and keeps its place" {
+  play(() => {
+    study = after_spring()
+    Study { lead, clyde, minch, moray, .. } = study
+    _ = study.repeat("Summer", [minch])
+    expect study.rows(publish_autumn(study))[0] == "Minch,6,44.0"
+    expect study.rows(study.repeat("Winter", [minch]))[0] == "Minch,6,44.0,Autumn"
+
+    study.set_catch("Wyn", minch, 10.0)
+    study.set_catch("Zoe", clyde, 7.0)
+    choices = [study.choose([[minch]])[0], study.choose_repeat([clyde, moray])]
+    expect study.rows(send_release(lead, "Later", choices))
+      == ["Clyde + Moray,3,25.0,Spring", "Minch,6,44.0,"]
+  })
+}
+
+test "a title that's a formula is marked" {
+  play(() => {
+    study = after_spring(title: "=1+1")
+    expect study.rows(study.repeat("Summer", [study.minch]))[0] == `Minch,3,30.0,"'=1+1"`
+  })
+}
+
+test "a title and an area's name don't change how the other reads" {
+  expect csv.rows(row("27.1", "3", "0.5", source: "=1+1"), ',') == [["27.1", "3", "0.5", "'=1+1"]]
+  expect csv.rows(row("=1+1", "3", "0.5", source: "2027.1"), ',')
+    == [["'=1+1", "3", "0.5", "2027.1"]]
+}
+
+test "no title runs as a formula, even if it's split at a comma, a semicolon or a line's end" (
+  first: List<Piece>,
+  second: List<Piece>,
+) {
+  title: Text = spelled(first) + each("", "\n", "\r", "\t") + spelled(second)
+  [["Minch", "3", "30.0", cell]] =
+    csv.rows(row("Minch", "3", "30.0", source: title), ',') else panic("it's one row of four cells")
+  expect cell.replace("'", "") == title
+  for part in unicode.split_where(cell, c => c is ',' | ';' | '\n' | '\r' | '\t') {
+    expect not (part.starts_with("=") or part.starts_with("@"))
+  }
+
+  // Unlike an area's name, a title can be just "+,", which has nothing to work out.
+  if cell.starts_with("+") or cell.starts_with("-") {
+    expect cell.bytes[1..].all(c => c is ',' | ' ')
+  }
 }
