@@ -47,8 +47,11 @@ fn row(areas: Str, owners: Str, tonnes: Str, source: Text? = none) -> Text {
     csv.Writer.for_people(',', [format_of(areas), :general, :general, format_of(title)])
   }
 
-  for cell in [areas, owners, tonnes] { sheet.write_cell(cell) }
-  if source is not none { sheet.write_cell(title) }
+  var cells: List<Text> = [areas, owners, tonnes]
+  if source is not none { cells.push(title) }
+
+  // Given a cell at a time, it couldn't quote the whole row for a title's sake.
+  sheet.write_row(cells)
   sheet.take_text()
 }
 

@@ -142,7 +142,7 @@ test "a line's row has a source only when it's repeated, and keeps its place" {
 test "a title that's a formula is marked" {
   play(() => {
     study = after_spring(title: "=1+1")
-    expect study.rows(study.repeat("Summer", [study.minch]))[0] == `Minch,3,30.0,"'=1+1"`
+    expect study.rows(study.repeat("Summer", [study.minch]))[0] == `"Minch","3","30.0","'=1+1"`
   })
 }
 
