@@ -13,7 +13,7 @@
 /* A name may be 80 letters with nowhere to break. A table sizes its columns by whole words. */
 body { overflow-wrap: anywhere }
 table { overflow-wrap: normal }
-[role=option], .boats small, .timeline .badge { height: auto; white-space: normal; overflow-wrap: anywhere }
+[role=option], .boats small, .timeline .badge, .badge.repeat { height: auto; white-space: normal; overflow-wrap: anywhere }
 
 /* The frame */
 .shell > header, .shell > header nav { background: var(--deep) }
@@ -96,4 +96,4 @@ table { overflow-wrap: normal }
 
 /* Releases */
 td.long { white-space: normal; overflow-wrap: anywhere }
-.line-status p { margin: .35rem 0 0; max-width: 32rem }
+.line-status p, .line-repeat > * { margin: .35rem 0 0; max-width: 32rem }

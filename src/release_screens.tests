@@ -3,7 +3,9 @@ import test_tabs { BrowserTab, css }
 import server/scenarios { becomes_true, wait }
 import ./harbor { add_boat, record_answer }
 import ./main { play }
-import ./three_areas { Study }
+import ./people { invited }
+import ./repeat_offers { publish_autumn }
+import ./three_areas { Study, after_spring }
 import ./releases
 import ./areas
 import ./history
@@ -222,6 +224,140 @@ test "the longest names and titles fit on a phone" {
     tab.click("Tick all unblocked")
     expect_no_sideways_scroll(tab)
     tab.click("Publish ticked lines")
+    expect_no_sideways_scroll(tab)
+  })
+}
+
+// ## Repeats
+
+fn repeat_notes(tab: BrowserTab) -> List<Text> { tab.texts(css(".line-repeat > *")) }
+
+const springs_offer = "Repeat 3 owners and 30 t from Spring"
+
+test "the lead repeats a blocked line beside an unblocked one, on a phone" {
+  play(() => {
+    study = after_spring()
+    tab = study.lead.open_tab("/releases/new")
+    tab.resize(390, 800)
+    expect draft_rows(tab) == ["Clyde + Moray | 3 | 25 t | 48.0%", "Minch | 4 | 37 t | 27.1%"]
+    expect tab.is_disabled("Publish Minch") and repeat_notes(tab) == [springs_offer]
+    expect_no_sideways_scroll(tab)
+
+    for box in ["Repeat Minch", "Publish Clyde + Moray"] { tab.click(box) }
+    expect tab.is_checked("Repeat Minch") and not tab.is_checked("Publish Minch")
+    tab.click("Publish ticked lines")
+    expect tab.texts(css(".ticked small"))
+      == ["3 owners, 30 t, repeated from Spring", "3 owners, 25 t"]
+    tab.type("Title", "Summer")
+    expect_no_sideways_scroll(tab)
+    tab.click("Publish")
+    expect tab.texts(css("tbody td")).chunks(4).map(row => row[..3].join(" | ")) == [
+      "Clyde + Moray | 3 | 25 t",
+      "Minch Repeated from Spring | 3 | 30 t",
+      "Clyde + Moray | 3 | 25 t",
+      "Minch | 3 | 30 t",
+    ]
+
+    expect_no_sideways_scroll(tab)
+    expect study.rows(newest_id(study)) == ["Clyde + Moray,3,25.0,", "Minch,3,30.0,Spring"]
+  })
+}
+
+test "ticking all that's unblocked ticks no repeat" {
+  play(() => {
+    study = after_spring()
+    tab = study.lead.open_tab("/releases/new")
+    tab.click("Tick all unblocked")
+    expect tab.is_checked("Publish Clyde + Moray") and not tab.is_checked("Repeat Minch")
+    publish_as(tab, "Summer")
+    expect study.lead.get("/releases/{newest_id(study)}/csv").body.lines()
+      == ["Areas,Owners,Tonnes", "Clyde + Moray,3,25.0", "Minch,withheld,withheld"]
+  })
+}
+
+test "a draft says why a blocked line can't be repeated" {
+  play(() => {
+    study = after_spring()
+    _ = add_boat(study.ann, "Dab", "Zoe", [(study.ann.send(Server.areas.add("Forth")), 2.0)])
+    record_answer(study.ann, "Una", :withdrawn)
+    study.set_limits(3, 33)
+    tab = study.lead.open_tab("/releases/new")
+    expect tab.count(css(".line-repeat input")) == 0
+    expect repeat_notes(tab) == [
+      "It can't repeat 3 owners and 25 t from Spring.",
+      "Those figures fail today's limits, with any merged owners counted as one.",
+      "This line has never been published, so it has nothing to repeat.",
+      "It can't repeat 3 owners and 30 t from Spring.",
+      "Those figures count owners who no longer agree: Una.",
+      "Those figures fail today's limits, with any merged owners counted as one.",
+    ]
+  })
+}
+
+test "a repeat whose figures changed after it was ticked isn't published" {
+  has_caught_up = each(true, false)
+  play(() => {
+    study = after_spring()
+    lead = study.lead
+    tab = invited("Cy", :lead).0.open_tab("/releases/new")
+    tab.click("Repeat Minch")
+    if not has_caught_up { tab.hide() }
+    autumn = publish_autumn(study)
+    wait(2s)
+    expect repeat_notes(tab)
+      == [if has_caught_up { "Repeat 6 owners and 44 t from Autumn" } else { springs_offer }]
+    tab.show()
+    publish_as(tab, "Winter")
+    expect tab.has_text(css("dialog"), "have changed since you ticked these lines")
+    expect newest_id(study) == autumn
+    expect lead.send(Server.history.everything(none)).entries[0].summary == "Wyn's boat was changed"
+
+    tab.click("Cancel")
+    expect not tab.is_checked("Repeat Minch")
+    tab.click("Repeat Minch")
+    tab.click("Publish ticked lines")
+    tab.click("Cancel")
+    publish_as(tab, "Winter")
+    expect study.rows(newest_id(study))[0] == "Minch,6,44.0,Autumn"
+  })
+}
+
+test "a tick for a repeat never becomes one for today's figures, nor the other way round" {
+  play(() => {
+    study = after_spring()
+    tab = study.lead.open_tab("/releases/new")
+    tab.click("Repeat Minch")
+    record_answer(study.ann, "Lin", :withdrawn)
+    expect becomes_true(5s, () => repeat_notes(tab) == ["This repeat is no longer on offer."])
+    expect tab.is_checked("Repeat Minch") and not tab.is_checked("Publish Minch")
+    tab.click("Publish Minch")
+    expect tab.is_checked("Publish Minch") and repeat_notes(tab).is_empty()
+
+    record_answer(study.ann, "Lin", :agreed)
+    expect becomes_true(5s, () => repeat_notes(tab) == [springs_offer])
+    expect not tab.is_checked("Repeat Minch")
+    publish_as(tab, "Summer")
+    expect tab.has_text(css("dialog"), "Minch is blocked")
+    tab.click("Cancel")
+    expect tab.is_disabled("Publish ticked lines")
+  })
+}
+
+test "a repeat from the longest title fits on a phone" {
+  play(() => {
+    long = "W".repeat(80)
+    tab = after_spring(title: long).lead.open_tab("/releases/new")
+    tab.resize(390, 800)
+    tab.click("Repeat Minch")
+    expect_no_sideways_scroll(tab)
+    tab.click("Publish ticked lines")
+    tab.type("Title", "Summer")
+    expect_no_sideways_scroll(tab)
+    tab.click("Publish")
+    expect tab.is_visible("Repeated from {long}")
+    expect_no_sideways_scroll(tab)
+    tab.click("Activity")
+    expect tab.screen().contains("Minch (repeated from {long})")
     expect_no_sideways_scroll(tab)
   })
 }

@@ -57,6 +57,8 @@ pub view CombineDialog(lines: List<DraftLine>, on.combine: List<Text>, on.close)
 // A line as it was when the lead ticked it.
 pub data Ticked { name: Text, choice: Choice }
 
+pub fn Ticked.is_repeat(self) -> Bool { @choice.repeated_from is not none }
+
 pub view PublishDialog(lines: List<Ticked>, on.close) {
   live title = "Publish {lines.size.with_noun("line", "lines")}"
 
@@ -77,7 +79,13 @@ pub view PublishDialog(lines: List<Ticked>, on.close) {
         for i, line in lines key i {
           tally = line.choice.tally
           <li>
-            <div>{line.name}<small>"{tally.owner_count} owners, {weight(tally.total)}"</small></div>
+            <div>
+              {line.name}
+              <small>
+                "{tally.owner_count} owners, {weight(tally.total)}"
+                if line.choice.repeated_from is some(source) { ", repeated from {source}" }
+              </small>
+            </div>
           </li>
         }
       </ul>

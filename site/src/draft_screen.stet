@@ -4,7 +4,7 @@ import locale
 import extra/data_table { DataTable }
 import ../../share/disclosure { Limits }
 import ../../share/figures { share, weight }
-import ../../src/drafts { Block, Draft, DraftLine }
+import ../../src/drafts { Block, Draft, DraftLine, LastFigures }
 import ../../src/releases { Choice }
 import ./draft_dialogs { CombineDialog, PublishDialog, Ticked, key_of }
 import ./layout { Shell }
@@ -22,8 +22,12 @@ view DraftScreen() at "/releases/new" in Shell {
   }
 }
 
-fn choice_of(line: DraftLine, limits: Limits) -> Choice {
-  Choice { area_ids: line.area_ids.sorted(), tally: line.tally, limits }
+// Returns the one way that a line can go out, if it has one: as it is today, or as a repeat.
+fn choice_of(line: DraftLine, limits: Limits) -> Choice? {
+  todays = Choice { area_ids: line.area_ids.sorted(), tally: line.tally, limits }
+  if line.blocks.is_empty() { return todays }
+  last = try line.last
+  if last.blocks.is_empty() { Choice { ..todays, tally: last.tally, repeated_from: last.title } } else { none }
 }
 
 view DraftEditor(draft: Draft, edit combined: List<List<Text>>) {
@@ -33,11 +37,11 @@ view DraftEditor(draft: Draft, edit combined: List<List<Text>>) {
   var is_publishing = false
   live unblocked = draft.lines.filter(line => line.blocks.is_empty())
 
+  // An earlier tick is replaced only if it was for the line to go out in the other way.
   fn tick(line: DraftLine) {
-    _ = @ticked.get_or_insert(key_of(line), Ticked {
-      name: line.name,
-      choice: choice_of(line, draft.limits),
-    })
+    choice = choice_of(line, draft.limits) else return
+    if @ticked.get(key_of(line)) is some(earlier) and earlier.is_repeat() == (choice.repeated_from is not none) { return }
+    @ticked[key_of(line)] = Ticked { name: line.name, choice }
   }
 
   // Takes these areas out of any line that the lead has combined or ticked.
@@ -48,8 +52,8 @@ view DraftEditor(draft: Draft, edit combined: List<List<Text>>) {
   }
 
   fn untick_changed() {
-    current = Map.of(@unblocked, line => (key_of(line), choice_of(line, draft.limits)))
-    @ticked.retain((key, it) => current.get(key) == it.choice)
+    current = Map.of(draft.lines, line => (key_of(line), choice_of(line, draft.limits)))
+    @ticked.retain((key, it) => current.get(key) is some(choice) and choice == it.choice)
   }
 
   <header>
@@ -120,7 +124,7 @@ view LineTable(
     view cell(line, field) {
       match field {
         "name" => <div class="row line-name">
-          is_ticked = ticked.has(key_of(line))
+          is_ticked = ticked.get(key_of(line))?.is_repeat() == false
           <label>
             <input
               type="checkbox"
@@ -145,7 +149,14 @@ view LineTable(
         } else {
           "None"
         }
-        "status" => <Status blocks={line.blocks}/>
+        "status" => <div>
+          <Status blocks={line.blocks}/>
+          <Repeat
+            line={line}
+            is_ticked={ticked.get(key_of(line))?.is_repeat() == true}
+            on.change={if value { on.tick(line) } else { on.untick(line) }}
+          />
+        </div>
         else => "{@table.cell_text(line, field)}"
       }
     }
@@ -163,6 +174,35 @@ view Status(blocks: [Block]) {
   </div>
 }
 
+// It has a box of its own, so that a click that was meant for today's figures can't tick a repeat.
+view Repeat(line: DraftLine, is_ticked: Bool, on.change: Bool) {
+  live offer = if line.last is some(last) and last.blocks.is_empty() { some(in_words(last)) } else { none }
+
+  <div class="line-repeat">
+    if @offer is not none or is_ticked {
+      <label>
+        <input
+          type="checkbox"
+          aria-label="Repeat {line.name}"
+          checked={is_ticked}
+          on.change={on.change(checked)}
+        />
+        if @offer is some(offer) { "Repeat {offer}" } else { "This repeat is no longer on offer." }
+      </label>
+    }
+    if line.last is some(last) {
+      if not last.blocks.is_empty() { <p><b>"It can't repeat {in_words(last)}."</b></p> }
+      for i, block in last.blocks key i { <p><Reason block={block}/></p> }
+    } else if not line.blocks.is_empty() {
+      <p class="muted">"This line has never been published, so it has nothing to repeat."</p>
+    }
+  </div>
+}
+
+fn in_words(last: LastFigures) -> Text {
+  "{last.tally.owner_count} owners and {weight(last.tally.total)} from {last.title}"
+}
+
 view Reason(block: Block) {
   match block {
     :fails_limits([]) => "It fails today's limits, and nobody's yes alone would be enough."
@@ -177,7 +217,7 @@ view Reason(block: Block) {
       title, at, differing,
     ) => "It's too close to {title} ({locale.date_time(at)}). Owners who differ: {differing.join(", ")}."
     :regrouped(areas) => "Already published in a different line: {areas.join(", ")}."
-    :no_longer_agree(owners) => "It counts owners who no longer agree: {owners.join(", ")}."
+    :no_longer_agree(owners) => "Those figures count owners who no longer agree: {owners.join(", ")}."
     :no_longer_passes => "Those figures fail today's limits, with any merged owners counted as one."
   }
 }

@@ -54,6 +54,9 @@ view ReleaseSection(release: ShownRelease) {
     <data_table.Table table={@table} label="Lines of {release.title}">
       view cell(line, field) {
         match field {
+          "name" if line.repeated_from is some(title) => <div>
+            "{line.name} " <span class="badge repeat">"Repeated from {title}"</span>
+          </div>
           "total" => "{weight(line.total)}"
           "lost" if line.no_longer_agree.is_empty() => <span class="muted">"Nobody"</span>
           "lost" => <span class="warning">{line.no_longer_agree.join(", ")}</span>
