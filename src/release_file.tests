@@ -165,7 +165,6 @@ test "no title runs as a formula, even if it's split at a comma, a semicolon or 
   }
 
   // Unlike an area's name, a title can be just "+,", which has nothing to work out.
-  if cell.starts_with("+") or cell.starts_with("-") {
-    expect cell.bytes[1..].all(c => c is ',' | ' ')
-  }
+  is_signed = cell.starts_with("+") or cell.starts_with("-")
+  expect not is_signed or cell.bytes[1..].all(c => c is ',' | ' ')
 }
