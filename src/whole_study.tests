@@ -42,6 +42,7 @@ type Action =
   | merge(Owner, Owner)
   | set_limits(is_strict: Bool)
   | publish(Grounds)
+  | repeat(Grounds)
   | crash
 
 type Actions = List<Action> where it.size <= 14
@@ -66,7 +67,12 @@ data Model {
 type Identity = (Owner, Int)
 
 // It has one line. A merge rewrites whose each catch was.
-data ModelRelease { title: Text, grounds: Grounds, catches: List<(Identity, Int)> }
+data ModelRelease {
+  title: Text,
+  grounds: Grounds,
+  catches: List<(Identity, Int)>,
+  source: Text? = none,
+}
 
 fn ModelBoat.fishes(self, area: Str) -> Bool {
   @grounds is :both or @grounds.name == area.lower_ascii()
@@ -170,6 +176,12 @@ fn Model.blocks(self, grounds: Grounds) -> List<Text> {
     blocks.push("limits {enough.map(owner => owner.name).join(" ")}")
   }
 
+  blocks + @obstacles(grounds, @line(grounds))
+}
+
+// Whatever stops these catches from being published, apart from consent and the limits.
+fn Model.obstacles(self, grounds: Grounds, catches: List<(Identity, Int)>) -> List<Text> {
+  var blocks = List<Text>()
   waiting_ids = @boats
     .filter(((id, boat)) => {
       @waiting.has(id)
@@ -178,11 +190,8 @@ fn Model.blocks(self, grounds: Grounds) -> List<Text> {
     })
     .map(row => row.0)
   if not waiting_ids.is_empty() { blocks.push("waiting {waiting_ids.join(" ")}") }
-  for release in @releases.filter(it => it.grounds == grounds) {
-    changes = @line(grounds) + release.catches.map(((who, tonnes)) => (who, -tonnes))
-    sizes = Set.of(changes.map(row => row.0))
-      .map(who => (who, changes.filter(row => row.0 == who).sum(row => row.1).abs()))
-      .filter(row => row.1 > 0)
+  for release in @releases.filter(it => it.grounds == grounds and it.source is none) {
+    sizes = by_owner(catches + release.catches.map(((who, tonnes)) => (who, -tonnes)))
     if not sizes.is_empty() and not @meets_limits(sizes.map(row => row.1)) {
       blocks.push("{release.title} {@describe(sizes.map(row => row.0))}")
     }
@@ -190,6 +199,33 @@ fn Model.blocks(self, grounds: Grounds) -> List<Text> {
 
   if @releases.any(it => (it.grounds is :both) != (grounds is :both)) { blocks.push("regrouped") }
   blocks
+}
+
+// Returns the size of each owner's sum, if it isn't 0.
+fn by_owner(rows: [(Identity, Int)]) -> List<(Identity, Int)> {
+  Set.of(rows.map(row => row.0))
+    .map(who => (who, rows.filter(row => row.0 == who).sum(row => row.1).abs()))
+    .filter(row => row.1 > 0)
+}
+
+fn Model.no_longer_agree(self, release: ModelRelease) -> List<Identity> {
+  Set.of(release.catches.map(row => row.0))
+    .keys()
+    .filter(who => who != @identity(who.0) or @answer(who.0) is not :agreed)
+}
+
+// The release that last had this line, if the line is blocked. That may be a repeat itself.
+fn Model.last(self, grounds: Grounds) -> ModelRelease? {
+  if @blocks(grounds).is_empty() { return none }
+  copy try @releases.last_where(it => it.grounds == grounds)
+}
+
+fn Model.repeat_blocks(self, last: ModelRelease) -> List<Text> {
+  var blocks = List<Text>()
+  lost = @no_longer_agree(last)
+  if not lost.is_empty() { blocks.push("lost {@describe(lost)}") }
+  if not @meets_limits(by_owner(last.catches).map(row => row.1)) { blocks.push("outdated") }
+  blocks + @obstacles(last.grounds, last.catches)
 }
 
 table may_follow(earlier: Answer, next: Answer) -> Bool {
@@ -327,6 +363,28 @@ fn take_step(edit model: Model, team: Harbor, action: Action) -> (Person, Text)?
       model.releases.push(ModelRelease { title, grounds, catches: model.line(grounds) })
       (Person.lead, "{title} was published")
     }
+    :repeat(grounds) => {
+      (line, draft) = (draft_line(team, grounds), lead.send(Server.drafts.current([])))
+      choices: List<Choice> = [
+        Choice {
+          area_ids: line.area_ids,
+          tally: line.last?.tally else line.tally,
+          limits: model.limits,
+          repeated_from: line.last?.title else "Release 0",
+        },
+      ]
+      title: Text = "Release {model.releases.size}"
+      reply = lead.post_call(Server.releases.publish(Seen.of(choices), title))
+      offer = model.last(grounds)
+      if not is_accepted(reply, offer is some(it) and model.repeat_blocks(it).is_empty()) {
+        return none
+      }
+
+      expect lead.send(Server.drafts.current([])) == draft
+      last = offer else panic("it was repeated")
+      model.releases.push(ModelRelease { ..last, title, source: last.source else last.title })
+      (Person.lead, "{title} was published")
+    }
     :crash => {
       kill()
       start([])
@@ -402,23 +460,35 @@ fn is_naming(names: [Text], expected: Str) -> Bool {
   "{names.size}" == words[0] and words[1..].all(word => names.has(word))
 }
 
+fn check_blocks(blocks: [drafts.Block], expected: [Text]) {
+  expect blocks.size == expected.size
+  for i, block in blocks {
+    expect match block {
+      :fails_limits(enough) => expected[i] == "limits {enough.join(" ")}"
+      :waiting(waiting) =>
+        expected[i] == "waiting {waiting.map(boat => boat.id).sorted().join(" ")}"
+      :too_close(title, _, differing) =>
+        expected[i].strip_prefix("{title} ") is some(rest) and is_naming(differing, rest)
+      :regrouped(_) => expected[i] == "regrouped"
+      :no_longer_agree(lost) =>
+        expected[i].strip_prefix("lost ") is some(rest) and is_naming(lost, rest)
+      :no_longer_passes => expected[i] == "outdated"
+    }
+  }
+}
+
 fn check_releases(model: Model, team: Harbor) {
   for grounds in Grounds.all {
     (line, catches) = (draft_line(team, grounds), model.line(grounds).map(row => row.1 * 10))
     expect (line.tally.owner_count, line.tally.total.units, line.tally.largest.units)
       == (catches.size, catches.sum(), catches.max() else 0)
-    expected = model.blocks(grounds)
-    expect line.blocks.size == expected.size
-    for i, block in line.blocks {
-      expect match block {
-        :fails_limits(enough) => expected[i] == "limits {enough.join(" ")}"
-        :waiting(waiting) =>
-          expected[i] == "waiting {waiting.map(boat => boat.id).sorted().join(" ")}"
-        :too_close(title, _, differing) =>
-          expected[i].strip_prefix("{title} ") is some(rest) and is_naming(differing, rest)
-        :regrouped(_) => expected[i] == "regrouped"
-        :no_longer_agree(_) | :no_longer_passes => false
-      }
+    check_blocks(line.blocks, model.blocks(grounds))
+    expect (line.last is none) == (model.last(grounds) is none)
+    if line.last is some(offer) and model.last(grounds) is some(last) {
+      expect offer.title == (last.source else last.title)
+        and offer.tally.owner_count == last.catches.size
+        and offer.tally.total.units == last.catches.sum(row => row.1 * 10)
+      check_blocks(offer.blocks, model.repeat_blocks(last))
     }
   }
 
@@ -429,10 +499,8 @@ fn check_releases(model: Model, team: Harbor) {
     expect line.name == areas_in(release.grounds).join(" + ")
       and line.owner_count == release.catches.size
       and line.total.units == release.catches.sum(row => row.1 * 10)
-    lost = Set.of(release.catches.map(row => row.0))
-      .keys()
-      .filter(who => who != model.identity(who.0) or model.answer(who.0) is not :agreed)
-    expect is_naming(line.no_longer_agree, model.describe(lost))
+      and line.repeated_from == release.source
+    expect is_naming(line.no_longer_agree, model.describe(model.no_longer_agree(release)))
   }
 }
 
@@ -478,7 +546,8 @@ test "the server agrees with a plain model" (fleet: [(Person, Grounds, Catch); 4
   })
 }
 
-// Few of those runs publish a line twice. Here one is published first, and tried after each step.
+// Few of those runs publish a line twice. Here one is published first, and after each step
+// it's tried as a repeat and with new figures.
 test "and does so for a line that's been published" (
   catches: [Catch; 4],
   grounds: Grounds,
@@ -500,7 +569,11 @@ test "and does so for a line that's been published" (
     for action in actions {
       check_step(edit model, team, action)
       check_releases(model, team)
-      if model.releases.size < 10 { check_step(edit model, team, :publish(grounds)) }
+      if model.releases.size < 10 {
+        for attempt in [Action.repeat(grounds), :publish(grounds)] {
+          check_step(edit model, team, attempt)
+        }
+      }
     }
   })
 }
