@@ -18,7 +18,7 @@ import ./main { play }
 import ./people { invited }
 import ./records { YearlyCatch }
 import ./releases { Choice }
-import ./three_areas { Study }
+import ./three_areas { Study, after_spring }
 import ./waiting
 
 // This finds each export by itself, and fails if a liaison can see or change what's another's, or
@@ -320,6 +320,23 @@ test "a liaison can't tell what was published, or whether anything was" with sce
       () => lead.post_call(Server.releases.publish(other, "Summer")),
     )
     _ = ann.post_call(Server.releases.publish(first, "Mine"))
+  })
+}
+
+test "nor whether a line was repeated" with scenarios {
+  set_time_limit(5m)
+  two_worlds.run(play, worlds => {
+    study = after_spring()
+    Study { lead, ann, clyde, minch, moray, .. } = study
+    repeat = Seen.of(List.filled(1, study.choose_repeat([minch])))
+    other = Seen.of(study.choose([[clyde, moray]]))
+    _ = worlds.secretly_either(
+      owner: lead,
+      outsiders: [ann, anonymous()],
+      () => lead.post_call(Server.releases.publish(repeat, "Summer")),
+      () => lead.post_call(Server.releases.publish(other, "Summer")),
+    )
+    _ = ann.post_call(Server.releases.publish(repeat, "Mine"))
   })
 }
 

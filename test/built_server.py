@@ -10,6 +10,19 @@ def unblocked_lines(draft):
     ]
 
 
+def offered_repeats(draft):
+    return [
+        {
+            "area_ids": line["area_ids"],
+            "tally": last["tally"],
+            "limits": draft["limits"],
+            "repeated_from": last["title"],
+        }
+        for line in draft["lines"]
+        if (last := line.get("last")) and not last["blocks"]
+    ]
+
+
 class User:
     def __init__(self, port, email):
         self.connection = http.client.HTTPConnection("127.0.0.1", port, timeout=60)

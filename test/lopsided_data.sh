@@ -3,7 +3,7 @@
 # data up in each way that a liaison can, and then times each screen and each kind of change.
 PYTHONPATH=$(dirname "$0") exec python3 -B - <<'END_OF_SCRIPT'
 import time
-from built_server import server_with_liaison, unblocked_lines
+from built_server import offered_repeats, server_with_liaison, unblocked_lines
 
 SECONDS_ALLOWED = 3  # None of these calls needs a tenth of that.
 
@@ -109,6 +109,12 @@ def time_every_kind_of_call(lead, liaison, areas, shape):
     timed("boats/add", liaison, details=details("Ivor", areas))
     assert timed("waiting/count") > 0
     timed("waiting/confirm", seen=timed("waiting/list")[-1]["waiting"])
+    draft = timed("drafts/current", combined=[])  # That boat has blocked all that was published.
+    repeats = offered_repeats(draft)
+    assert len(repeats) == sum(line["was_published"] for line in draft["lines"])
+    if repeats:
+        rows = lead.download(timed("releases/publish", seen=repeats, title="Repeats"))
+        assert [row[3] for row in rows] == ["Repeated from"] + ["Again"] * len(repeats)
     for user in [lead, liaison]:
         for route in ["reports/overview", "asks/list", "areas/list"]:
             timed(route, user)
