@@ -27,7 +27,11 @@ fn choice_of(line: DraftLine, limits: Limits) -> Choice? {
   todays = Choice { area_ids: line.area_ids.sorted(), tally: line.tally, limits }
   if line.blocks.is_empty() { return todays }
   last = try line.last
-  if last.blocks.is_empty() { Choice { ..todays, tally: last.tally, repeated_from: last.title } } else { none }
+  if last.blocks.is_empty() {
+    Choice { ..todays, tally: last.tally, repeated_from: last.title }
+  } else {
+    none
+  }
 }
 
 view DraftEditor(draft: Draft, edit combined: List<List<Text>>) {
@@ -40,7 +44,11 @@ view DraftEditor(draft: Draft, edit combined: List<List<Text>>) {
   // An earlier tick is replaced only if it was for the line to go out in the other way.
   fn tick(line: DraftLine) {
     choice = choice_of(line, draft.limits) else return
-    if @ticked.get(key_of(line)) is some(earlier) and earlier.is_repeat() == (choice.repeated_from is not none) { return }
+    if @ticked.get(key_of(line)) is some(earlier)
+        and earlier.is_repeat() == (choice.repeated_from is not none) {
+      return
+    }
+
     @ticked[key_of(line)] = Ticked { name: line.name, choice }
   }
 
@@ -176,7 +184,11 @@ view Status(blocks: [Block]) {
 
 // It has a box of its own, so that a click that was meant for today's figures can't tick a repeat.
 view Repeat(line: DraftLine, is_ticked: Bool, on.change: Bool) {
-  live offer = if line.last is some(last) and last.blocks.is_empty() { some(in_words(last)) } else { none }
+  live offer = if line.last is some(last) and last.blocks.is_empty() {
+    some(in_words(last))
+  } else {
+    none
+  }
 
   <div class="line-repeat">
     if @offer is not none or is_ticked {
@@ -217,7 +229,9 @@ view Reason(block: Block) {
       title, at, differing,
     ) => "It's too close to {title} ({locale.date_time(at)}). Owners who differ: {differing.join(", ")}."
     :regrouped(areas) => "Already published in a different line: {areas.join(", ")}."
-    :no_longer_agree(owners) => "Those figures count owners who no longer agree: {owners.join(", ")}."
+    :no_longer_agree(
+      owners
+    ) => "Those figures count owners who no longer agree: {owners.join(", ")}."
     :no_longer_passes => "Those figures fail today's limits, with any merged owners counted as one."
   }
 }
