@@ -88,6 +88,9 @@ spec fn differs(
 
 // Returns these catches under the owners whom they've since become, added together.
 pub fn after_merges(earlier: Map<Text, Tonnes>, successors: Successors) -> Map<Text, Tonnes> {
+  claim publishable.are_merged(result, earlier, successors.merges)
+  claim every _, tonnes in result { tonnes > 0 }
+
   differences(earlier, Map(), successors)  // A catch is its difference from no catch at all.
 }
 

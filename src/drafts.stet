@@ -40,6 +40,18 @@ pub spec fn DraftLine.is_true_with(self, catches: Map<Text, Tonnes>, db: State) 
   publishable.are_catches_in(catches, db, @area_ids)
     and survey.is_tally_of(@tally, catches.values())
     and @blocks.is_empty() == publishable.is_unblocked(db, @area_ids, catches)
+    and if @blocks.is_empty() { @last is none } else { are_last_figures(@last, db, @area_ids) }
+}
+
+spec fn are_last_figures(figures: LastFigures?, db: State, area_ids: [Text]) -> Bool {
+  last = publishable.last_of(publishable.earlier_lines(db), area_ids) else return figures is none
+  shown = figures else return false
+  shown.title == last.title
+    and survey.is_tally_of(shown.tally, last.line.catches.values())
+    and any merged: Map<Text, Tonnes> {
+      publishable.are_merged(merged, last.line.catches, publishable.merges(db))
+        and shown.blocks.is_empty() == publishable.may_repeat(last.line, db, area_ids, merged)
+    }
 }
 
 pub data Draft { limits: Limits, lines: List<DraftLine> }
@@ -140,6 +152,10 @@ fn last_figures(
   area_ids: [Text],
   waiting: [BoatName],
 ) -> LastFigures? {
+  proved require published.is_of(db)
+  proved require waiting.is_empty() == not publishable.has_waiting_participant(db, area_ids)
+  claim are_last_figures(result, db, area_ids)
+
   last = try published.last_of(area_ids)
   catches = comparison.after_merges(last.line.catches, published.successors)
   var blocks = List<Block>()
@@ -148,6 +164,7 @@ fn last_figures(
     blocks.push(:no_longer_agree(published.names_of(db, lost_ids)))
   }
 
+  proof disclosure.passes_just_when_both_limits_are_met(catches.values(), db.limits)
   if not Tally.from(catches.values()).passes(db.limits) { blocks.push(:no_longer_passes) }
   if not waiting.is_empty() { blocks.push(:waiting(waiting)) }
   blocks.append(clashes(db, published, area_ids, catches))
@@ -163,7 +180,7 @@ fn clashes(
 ) -> List<Block> {
   proved require published.is_of(db)
   claim result.is_empty() == every earlier in publishable.earlier_lines(db) {
-    publishable.may_follow(earlier, db, area_ids, catches)
+    publishable.may_follow(earlier.line, db, area_ids, catches)
   }
 
   var blocks = List<Block>(), is_regrouped = false

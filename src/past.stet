@@ -34,8 +34,7 @@ spec fn is_among(positions: Map<Text, List<Int>>, area_id: Text, at: Int) -> Boo
 
 // Whether it has every published line but the repeats, and every merge.
 pub spec fn Past.is_of(self, db: State) -> Bool {
-  identical(@lines.map(earlier => earlier.line), publishable.earlier_lines(db))
-    and @successors.merges == publishable.merges(db)
+  identical(@lines, publishable.earlier_lines(db)) and @successors.merges == publishable.merges(db)
 }
 
 pub fn Past.new(db: State, lead: Staff) -> Past {
@@ -47,7 +46,7 @@ pub fn Past.new(db: State, lead: Staff) -> Past {
   rows = db.releases.all().to_list()
   for done, (_, stored) in rows {
     invariant identical(
-      lines.map(it => it.line),
+      lines,
       rows[..done].flat_map(row => publishable.originals_in(records.inside(row.1))),
     )
 
@@ -60,7 +59,7 @@ pub fn Past.new(db: State, lead: Staff) -> Past {
 }
 
 fn lines_in(release: Release) -> List<EarlierLine> {
-  claim identical(result.map(it => it.line), publishable.originals_in(release))
+  claim identical(result, publishable.originals_in(release))
 
   originals = release.lines.filter(line => line.repeated_from is none)
   originals.map(line => EarlierLine { title: release.title, at: release.at, line })
@@ -104,17 +103,38 @@ pub fn Past.sharing(self, area_ids: [Text]) -> List<Int> {
 
 // Returns the latest line of just these areas.
 pub fn Past.last_of(self, area_ids: [Text]) -> read EarlierLine? {
+  claim identical(result, publishable.last_of(@lines, area_ids))
+
   own = Set.of(area_ids)
-  @lines[try @sharing(area_ids).filter(at => @lines[at].line.area_ids == own).max()]
+  positions = @sharing(area_ids).filter(at => @lines[at].line.area_ids == own)
+  prove every at in 0..@lines.size {
+    (@lines[at].line.area_ids == own)
+      == every id: Text { @lines[at].line.area_ids.has(id) == area_ids.has(id) }
+  }
+
+  prove every at in 0..@lines.size {
+    if publishable.has_just(@lines[at].line, area_ids) { @lines[at].line.area_ids.has(area_ids[0]) }
+  }
+
+  prove every at in 0..@lines.size {
+    positions.has(at) == publishable.has_just(@lines[at].line, area_ids)
+  }
+
+  @lines[try positions.max()]
 }
 
 // Returns the ids that a line's participants have now, of those who no longer agree.
 pub fn Past.no_longer_agreeing(self, db: State, lead: Staff, line: PublishedLine) -> List<Text> {
+  proved require @is_of(db)
+  claim result.is_empty() == publishable.all_still_agree(line, db)
+
   owner_ids = Set.of(line.catches.keys().map(id => @successors.of(id))).into_list()
   owner_ids.filter(id => not agrees(db, lead, id))
 }
 
 fn agrees(db: State, lead: Staff, owner_id: Str) -> Bool {
+  claim result == publishable.is_agreed(db, owner_id)
+
   if not db.owners.has(owner_id) { return false }
   standing = standing_of(db, User.of_staff(lead), owner_id) catch _ {
     panic("a lead looks after every listed owner")

@@ -2,6 +2,7 @@
 // against this. It uses no index, and none of it runs.
 import ../share/disclosure { Limits, Tonnes, meets_both_limits }
 import ./on_record
+import ./past { EarlierLine }
 import ./records { PublishedLine, Release, inside }
 import ./state { State }
 
@@ -22,8 +23,11 @@ pub spec fn is_safe_line(line: PublishedLine, db: State) -> Bool {
   any area_ids: List<Text> {
     area_ids.all_distinct(id => id)
       and (every id: Text { line.area_ids.has(id) == area_ids.has(id) })
-      and are_catches_in(line.catches, db, area_ids)
-      and is_unblocked(db, area_ids, line.catches)
+      and if line.repeated_from is none {
+        are_catches_in(line.catches, db, area_ids) and is_unblocked(db, area_ids, line.catches)
+      } else {
+        is_safe_repeat(line, db, area_ids)
+      }
   }
 }
 
@@ -43,7 +47,7 @@ pub spec fn are_catches_in(catches: Map<Text, Tonnes>, db: State, area_ids: [Tex
 pub spec fn is_unblocked(db: State, area_ids: [Text], catches: Map<Text, Tonnes>) -> Bool {
   meets_both_limits(catches.values(), db.limits)
     and not has_waiting_participant(db, area_ids)
-    and every earlier in earlier_lines(db) { may_follow(earlier, db, area_ids, catches) }
+    and every earlier in earlier_lines(db) { may_follow(earlier.line, db, area_ids, catches) }
 }
 
 pub spec fn has_waiting_participant(db: State, area_ids: [Text]) -> Bool {
@@ -55,14 +59,91 @@ pub spec fn has_waiting_participant(db: State, area_ids: [Text]) -> Bool {
   }
 }
 
+// ## Repeats
+
+// Whether it copies the last figures of a line that's blocked today, and says where they're from.
+pub spec fn is_safe_repeat(line: PublishedLine, db: State, area_ids: [Text]) -> Bool {
+  last = last_of(earlier_lines(db), area_ids) else return false
+  identical(line.catches, last.line.catches)
+    and line.repeated_from == last.title
+    and (any todays: Map<Text, Tonnes> {
+      are_catches_in(todays, db, area_ids) and not is_unblocked(db, area_ids, todays)
+    })
+    and any merged: Map<Text, Tonnes> {
+      are_merged(merged, last.line.catches, merges(db))
+        and may_repeat(last.line, db, area_ids, merged)
+    }
+}
+
+pub spec fn last_of(lines: [EarlierLine], area_ids: [Text]) -> EarlierLine? {
+  lines.last_where(earlier => has_just(earlier.line, area_ids))
+}
+
+pub spec fn has_just(line: PublishedLine, area_ids: [Text]) -> Bool {
+  not area_ids.is_empty() and every id: Text { line.area_ids.has(id) == area_ids.has(id) }
+}
+
+// `merged` has its catches under the owners whom they've since become.
+pub spec fn may_repeat(
+  line: PublishedLine,
+  db: State,
+  area_ids: [Text],
+  merged: Map<Text, Tonnes>,
+) -> Bool {
+  all_still_agree(line, db) and is_unblocked(db, area_ids, merged)
+}
+
+pub spec fn all_still_agree(line: PublishedLine, db: State) -> Bool {
+  every id in line.catches.keys() {
+    any owner_id: Text {
+      owner_id == successor(merges(db), id) and is_agreed(db, owner_id)
+    }
+  }
+}
+
+pub spec fn is_agreed(db: State, owner_id: Text) -> Bool {
+  db.owners.has(owner_id) and on_record.answer(db, owner_id) is :agreed
+}
+
+// Each owner's catch is its difference from no catch at all.
+pub spec fn are_merged(
+  catches: Map<Text, Tonnes>,
+  earlier: Map<Text, Tonnes>,
+  merged: [(Text, Text)],
+) -> Bool {
+  are_differences(catches, earlier, Map(), merged)
+}
+
+// The scientists already have whatever a repeat says, in a release of the title that it gives. So a
+// line that's safe beside that one is safe beside the repeat.
+pub proof fn a_repeat_tells_nothing_new(line: PublishedLine, db: State, area_ids: [Text]) {
+  require is_safe_repeat(line, db, area_ids)
+  claim any row in db.releases.entries() {
+    line.repeated_from == inside(row.1).title and any earlier in inside(row.1).lines {
+      earlier.repeated_from is none
+        and has_just(earlier, area_ids)
+        and identical(earlier.catches, line.catches)
+    }
+  }
+
+  last = last_of(earlier_lines(db), area_ids) else never
+  prove any it in earlier_lines(db) { identical(it, last) }
+  prove any row in db.releases.entries() {
+    any it in originals_in(inside(row.1)) { identical(it, last) }
+  }
+}
+
 // ## Earlier releases
 
-pub spec fn earlier_lines(db: State) -> List<PublishedLine> {
+// Oldest first. It leaves out repeats, so no line is judged by one.
+pub spec fn earlier_lines(db: State) -> List<EarlierLine> {
   db.releases.entries().flat_map(row => originals_in(inside(row.1)))
 }
 
-pub spec fn originals_in(release: Release) -> List<PublishedLine> {
-  release.lines.filter(line => line.repeated_from is none)
+pub spec fn originals_in(release: Release) -> List<EarlierLine> {
+  release.lines
+    .filter(line => line.repeated_from is none)
+    .map(line => EarlierLine { title: release.title, at: release.at, line })
 }
 
 pub spec fn may_follow(

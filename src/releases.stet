@@ -111,14 +111,16 @@ fn checked_lines(
   claim if succeeds { publishable.are_safe_together(result, db) }
 
   published = Past(db, lead)
-  groups.map(area_ids => if repeated_ids.has(area_ids[0]) {
-    repeated_line(db, lead, published, area_ids)
-  } else {
-    unblocked_line(db, lead, published, area_ids)
-  })
+  groups.map(area_ids => checked_line(db, lead, published, area_ids, repeated_ids.has(area_ids[0])))
 }
 
-fn unblocked_line(db: State, lead: Staff, published: Past, area_ids: [Text]) -> PublishedLine {
+fn checked_line(
+  db: State,
+  lead: Staff,
+  published: Past,
+  area_ids: [Text],
+  is_repeat: Bool,
+) -> PublishedLine {
   proved require published.is_of(db) and area_ids.all_distinct(id => id)
   claim if succeeds {
     publishable.is_safe_line(result, db)
@@ -126,25 +128,23 @@ fn unblocked_line(db: State, lead: Staff, published: Past, area_ids: [Text]) -> 
   }
 
   drafts.Review { shown, catches } = drafts.review(db, lead, published, area_ids)
+  line = PublishedLine { name: shown.name, area_ids: Set.of(area_ids), catches }
+  if is_repeat {
+    if not (shown.last is some(offer) and offer.blocks.is_empty()) {
+      fail calls.invalid(
+        "{shown.name} can't be repeated, so nothing was published. The draft says why."
+      )
+    }
+
+    last = published.last_of(area_ids) else panic("its figures are on offer")
+    return PublishedLine { ..line, catches: last.line.catches, repeated_from: last.title }
+  }
+
   if not shown.blocks.is_empty() {
     fail calls.invalid("{shown.name} is blocked, so nothing was published. The draft says why.")
   }
 
-  PublishedLine { name: shown.name, area_ids: Set.of(area_ids), catches }
-}
-
-fn repeated_line(db: State, lead: Staff, published: Past, area_ids: [Text]) -> PublishedLine {
-  proved require published.is_of(db) and area_ids.all_distinct(id => id)
-
-  shown = drafts.review(db, lead, published, area_ids).shown
-  if not (shown.last is some(offer) and offer.blocks.is_empty()) {
-    fail calls.invalid(
-      "{shown.name} can't be repeated, so nothing was published. The draft says why."
-    )
-  }
-
-  last = published.last_of(area_ids) else panic("its figures are on offer")
-  PublishedLine { name: shown.name, area_ids: Set.of(area_ids), catches: last.line.catches, repeated_from: last.title }
+  line
 }
 
 // Returns the same choices as they'd go out, under today's limits. `lines` may be in another order.
@@ -204,6 +204,8 @@ export query list(lead: Staff, db: State, before: Text?) -> ReleasePage {
 }
 
 fn shown_line(db: State, lead: Staff, published: Past, line: PublishedLine) -> ShownLine {
+  proved require published.is_of(db)
+
   Tally { owner_count, total, .. } = line.tally()
   ShownLine {
     id: line.area_ids.key_at(0),
