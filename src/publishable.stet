@@ -127,7 +127,6 @@ pub proof fn a_repeat_tells_nothing_new(line: PublishedLine, db: State, area_ids
   }
 
   last = last_of(earlier_lines(db), area_ids) else never
-  prove any it in earlier_lines(db) { identical(it, last) }
   prove any row in db.releases.entries() {
     any it in originals_in(inside(row.1)) { identical(it, last) }
   }
