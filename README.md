@@ -10,7 +10,9 @@ NOTES.md has the rules.
 ## Releases
 Under Releases, a lead drafts lines of one area or several, ticks those that aren't blocked, and publishes them. The scientists get a CSV of each line's number of owners and total. A line is blocked if it fails the limits, if a participant's boat there waits, or if it's so close to an earlier release that subtracting one from the other could expose an owner. **A release can't be taken back, and it fixes how its areas are grouped for good.**
 
-That protection has limits:
+A blocked line that has gone out before can be ticked as a **repeat**. It then has the figures that it last had, and the list and the CSV say which release those are from. A repeat is still a publication, so the draft doesn't offer one if a participant in it no longer agrees, a participant's boat there waits, or its figures or their gap from another release fail today's limits.
+
+The protection has limits:
 - **The tonnes are the liaisons' rough figures,** and not logbook catches. The checks are only as good as they are.
 - **Releases are compared two at a time.** Someone who combines three or more may learn what no pair shows.
 - **The app can't tell when two listed areas are the same water,** or overlap. Publishing both lets one be subtracted from the other.
@@ -48,13 +50,14 @@ The rest is only tested: that these queries answer at all, the tonnes that they 
 
 ### Releases
 These are proved for every mutation, including any that's added later. src/publishable.stet says what they mean.
-- A new release's lines have just the owners who have agreed, each once, with their catches in its areas added together. Each line meets the current limits, which the release saves, and has no participant's waiting boat. No area is in two of them.
+- A new release's lines, unless they're marked as repeats, have just the owners who have agreed, each once, with their catches in its areas added together. Each line meets the current limits, which the release saves, and has no participant's waiting boat. No area is in two of them.
 - A new line that shares an area with an earlier one has the same areas. Either no owner's catch differs between them, or the sizes of the differences meet the limits, with the owners whom the history says were merged counted as one. So no line is published that differs from an earlier one in just one owner's catch.
+- A line that's marked as a repeat is blocked today. It has exactly the catches of the latest line of those areas that wasn't a repeat, and that release's title, so it tells the scientists no new figure. Everyone in it still agrees, and with merged owners counted as one, it meets the limits and all else above. The comparisons leave out earlier repeats, since each copies a line that is compared.
 - Only a lead publishes, each release has its own entry in the history, a saved release never changes, and a published area stays on the list.
 
-It's also proved that each line of a draft has the right number of owners, total and largest catch, and is blocked exactly when it would break one of the first two.
+It's also proved that each line of a draft has the right number of owners, total and largest catch, and is blocked exactly when it would break one of the first two, which no repeat affects. A blocked line that has been published shows its last figures and their title, and can be repeated exactly when the third allows. No other line shows any.
 
-The rest is only tested: which lines a draft has and in what order, the reasons and names that it gives, that the chosen lines are the ones published, refusing figures that changed unseen, the list of releases and who no longer agrees, and all of the CSV.
+The rest is only tested: which lines a draft has and in what order, the reasons and names that it gives, that a repeat leaves those as they were, that the chosen lines are the ones published and in the way that they were chosen, refusing figures that changed unseen, the list of releases and who no longer agrees, and all of the CSV. That includes showing a repeat's saved mark, in both.
 
 ### Changes
 These are proved for every mutation, including any that's added later (src/state.stet):
@@ -79,16 +82,16 @@ Boats, answers, releases and the history are private rows, and src/main.stet lis
 - The ones which open the team's activity and a release do so just for a lead.
 - The one which opens an owner's history gives a liaison nothing unless they have a confirmed boat of that owner's. It has only answers of that owner and of those merged into them, as they were worded. From a colleague's entry it gives no note, and of the areas saved in it, only those where the liaison's confirmed boats of that owner fish, however they've been renamed. That no entry is missing, and their order, are only tested.
 
-The two that work out a release's line and list the merges can only be called with a lead. The reports read every boat and answer, whoever asks. That no reply gives away more is only tested, by playing scenes twice with different secrets (src/access.tests). The secrets are an email address, a colleague's boat, its catch, which owner answered (even with a waiting boat of each), a shared owner's note, where a colleague's boat of a shared owner fishes, and what was published. Entering a boat or recording an answer has to move an area's result, so some of those tests don't let the liaison do that freely, and "What a liaison can still do" says what they could work out. For entering boats, one test allows any share, so that no result depends on a catch and no route is let off. It and another send a fixed list of good and bad boats, and compare each reply and refusal.
+The two that work out a release's line and list the merges can only be called with a lead. The reports read every boat and answer, whoever asks. That no reply gives away more is only tested, by playing scenes twice with different secrets (src/access.tests). The secrets are an email address, a colleague's boat, its catch, which owner answered (even with a waiting boat of each), a shared owner's note, where a colleague's boat of a shared owner fishes, what was published, and whether it was a repeat. Entering a boat or recording an answer has to move an area's result, so some of those tests don't let the liaison do that freely, and "What a liaison can still do" says what they could work out. For entering boats, one test allows any share, so that no result depends on a catch and no route is let off. It and another send a fixed list of good and bad boats, and compare each reply and refusal.
 
 ### Everything else
-src/whole_study.tests compares the whole server with a plain model, over generated work. Matching names, accounts and invitations, the list of waiting boats, the screens, long names on a phone, and what happens with races, lost replies and crashes are tested by scenes. test/ has scripts that run the built server with 2,000 boats, and that time it on lopsided data, such as a boat with 10,000 areas, a release of 10,000 lines and 200 releases of one line.
+src/whole_study.tests compares the whole server with a plain model, over generated work. Matching names, accounts and invitations, the list of waiting boats, the screens, long names on a phone, and what happens with races, lost replies and crashes are tested by scenes. test/ has scripts that run the built server with 2,000 boats, and that time it on lopsided data, such as a boat with 10,000 areas, a release of 10,000 lines or repeats, and 200 releases of one line.
 
 ## The code
 
-src/ is the server, site/ is the page, and share/ has what both use. Start with src/survey.stet for the sums, src/state.stet for the rules, and src/access.stet and src/reports.stet for who sees what. src/drafts.stet judges a release's lines, and src/releases.stet publishes them. The files that end in _lemmas only guide proofs. `stet prove` keeps its longer searches in proofs/, so commit that.
+src/ is the server, site/ is the page, and share/ has what both use. Start with src/survey.stet for the sums, src/state.stet for the rules, and src/access.stet and src/reports.stet for who sees what. src/drafts.stet judges a release's lines and repeats, and src/releases.stet publishes them. The files that end in _lemmas only guide proofs. `stet prove` keeps its longer searches in proofs/, so commit that.
 
-The page uses Stet's look, data tables, comboboxes, dialogs, toasts and icons. It leaves out tabs, since each screen has its own address; tooltips, since liaisons work on phones; MultiSelect for a boat's areas, since each area needs a catch beside it; and the data table's own ticks in a draft, since a blocked line can't be ticked.
+The page uses Stet's look, data tables, comboboxes, dialogs, toasts and icons. It leaves out tabs, since each screen has its own address; tooltips, since liaisons work on phones; MultiSelect for a boat's areas, since each area needs a catch beside it; and the data table's own ticks in a draft, since a blocked line can be ticked only as a repeat, if at all.
 
 ## Putting it online
 Stet's pages are experimental, and `stet doc KNOWN.pages` lists their known bugs.
