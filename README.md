@@ -33,56 +33,70 @@ Open http://127.0.0.1:8081, sign in as that lead, and invite the liaisons under 
 
 ## What's proved and what's tested
 
-The proofs are about calls that return, and take Stet's store on trust.
+All of the proofs have these limits:
+- **An owner means one entry on the list of owners.** Someone who is entered under two names counts twice until they're merged. Someone who leaves the list and is entered again counts as a new person. Matching names is only tested.
+- They're about what the server saves and replies. The screens and the CSV are only tested, and so is saving a boat with the owner and the catches that were typed.
+- They rule out wrong results. That a valid request succeeds, and that one from an out-of-date screen is refused, are proved only for recording an answer, and otherwise tested.
+- They take Stet's store and its accounts on trust.
+
+What's proved of "every change" also covers code that's added later, unless it calls `tx.skip_proof()`. None does today.
 
 ### Reports
-These are proved of what the server replies, against the saved boats, answers and limits. src/on_record.stet says what those mean, and src/report_claims.stet what a true report is.
+These are proved against the saved boats, answers and limits (src/on_record.stet and src/report_claims.stet):
 - An area passes exactly when both limits are met. Each owner who has agreed counts once, with their boats' catches added together, waiting or not, and nobody else counts. So a withdrawal counts at once, in every area, and no area passes on one owner alone.
 - The number of owners, and whether one of them dominates, are right. The overview has every area, and each area and owner is given under their own name.
-- An owner is shown as enough to fix an area exactly when they're undecided, it fails, and it would pass with their yes. A report leaves out no such owner, if the user is a lead or has a confirmed boat of theirs that fishes there.
-- A listed owner carries a warning exactly when they're undecided and their yes would make a passing area fail.
-- "It takes N yeses" is the fewest that would do, and "no group can fix this" is true. The group that's worked out would make the area pass, and an owner who's shown as helping is in a smallest such group.
-- A passing area is called fragile exactly when some one withdrawal would fail it.
+- An owner is shown as enough to fix an area exactly when they're undecided, it fails, and it would pass with their yes. A lead is told of every such owner, and a liaison of each for whom they have a confirmed boat in that area.
+- An owner in a report carries a warning exactly when they're undecided and their yes would make a passing area fail.
+- "It takes N yeses" is the fewest that would do, and "no group can fix this" is true. An owner who's shown as helping is in a smallest group that would make the area pass.
+- "One withdrawal could make it fail" is said exactly when that's true.
 - "Who to ask" has only undecided owners, and is right about each area that it names for them.
 - Only the lead's report has the list of everyone's catches.
 
-The rest is only tested: that these queries answer at all, the tonnes that they show, which colleagues they name, that a whole group is shown and no warning is left off the overview, that "Who to ask" is complete and in order, the lead's what-ifs and preview, and getting any of it onto the screen.
+Only tested: the tonnes that reports show, which colleagues they name, that a whole group is shown and no warning is left off the overview, that "Who to ask" is complete and in order, and the lead's what-ifs and preview.
 
 ### Releases
-These are proved for every mutation, including any that's added later. src/publishable.stet says what they mean.
-- A new release's lines, unless they're marked as repeats, have just the owners who have agreed, each once, with their catches in its areas added together. Each line meets the current limits, which the release saves, and has no participant's waiting boat. No area is in two of them.
-- A new line that shares an area with an earlier one has the same areas. Either no owner's catch differs between them, or the sizes of the differences meet the limits, with the owners whom the history says were merged counted as one. So no line is published that differs from an earlier one in just one owner's catch.
-- A line that's marked as a repeat is blocked today. It has exactly the catches of the latest line of those areas that wasn't a repeat, and that release's title, so it tells the scientists no new figure. Everyone in it still agrees, and with merged owners counted as one, it meets the limits and all else above. The comparisons leave out earlier repeats, since each copies a line that is compared.
+These are proved of every change (src/publishable.stet):
+- A line that isn't marked as a repeat has today's figures. It counts just the owners who have agreed, each once, with their catches in its areas added together.
+- Every line meets the limits of the day, and none goes out while a participant's boat in its areas waits. No area is in two lines of a release.
+- A line that shares an area with an earlier one has the same areas. Either no owner's catch differs between the two, or the sizes of the differences meet the limits, with merged owners counted as one. So it's never just one owner's catch that differs. **The two totals can still differ by just one owner's catch,** if other differences cancel out.
+- A line that's marked as a repeat is blocked today, and everyone in it still agrees. It has exactly the figures that those areas last had in a release, and the title of the release that they were worked out for. It keeps the last two rules with merged owners counted as one, but it still gives its old number of owners.
 - Only a lead publishes, each release has its own entry in the history, a saved release never changes, and a published area stays on the list.
 
-It's also proved that each line of a draft has the right number of owners, total and largest catch, and is blocked exactly when it would break one of the first two, which no repeat affects. A blocked line that has been published shows its last figures and their title, and can be repeated exactly when the third allows. No other line shows any.
+These are proved of a draft:
+- Each line has the right number of owners, total and largest catch.
+- A line is blocked exactly when today's figures would break the rules above. Earlier repeats make no difference to that.
+- A line shows its last figures and their title exactly when it's blocked and has been published. They're offered as a repeat exactly when the rules above allow one.
 
-The rest is only tested: which lines a draft has and in what order, the reasons and names that it gives, that a repeat leaves those as they were, that the chosen lines are the ones published and in the way that they were chosen, refusing figures that changed unseen, the list of releases and who no longer agrees, and all of the CSV. That includes showing a repeat's saved mark, in both.
+Only tested: that a line goes out under the right areas' names, which lines a draft has and in what order, the reasons that it gives, that the ticked lines are the ones published and in the way that they were ticked, and the list of releases, with its marks on repeats and who no longer agrees.
 
 ### Changes
-These are proved for every mutation, including any that's added later (src/state.stet):
+These are proved of every change (src/state.stet):
 - Only a lead sets the limits, renames or removes an area, renames or merges owners, or sets someone else's name.
 - A liaison changes only their own boats, and can't give or take one.
-- A liaison records an answer only for the owner of one of their own confirmed boats.
-- No change by a liaison gives them a first confirmed boat of a listed owner, confirms a waiting boat while its owner stays the same, or takes an owner whom they don't look after off the list.
-- A merge changes only a boat's owner, so one that waits still does. A hand-over confirms each boat that it changes.
+- A liaison records an answer only for an owner whom they look after, which takes a confirmed boat.
+- A liaison can't, by themselves, start looking after an owner who is already listed, or take one whom they don't look after off the list. Nor can they confirm a waiting boat while its owner stays the same.
+- A merge changes nothing about a boat but its owner, so one that waits still does. A hand-over confirms the boat.
 - Only an owner who has agreed can withdraw. An answer is dropped only in a merge, and a merge needs both owners to have the same answer.
-- A boat's owner is on the list. An owner who has boats or has answered stays on it, unless they're merged, and so does an area that has boats.
-- A change to a boat, an answer or the limits adds an entry to the history, with its maker and its time, and the history is never altered.
-- That entry's saved subject names the boats, the answer or the limits that changed, and no other change to those can share it. The sentence that people read, and the areas that it says began or stopped passing, are only tested. Entries from before subjects were saved have none.
+- A boat's owner is on the list, and an area that has boats stays on it.
+- An owner who has boats or has answered stays on the list, unless they're merged into another. This covers only their own answers, and not those of someone who was merged into them (see REVIEWS.md).
+- Every change to a boat, an answer or the limits adds an entry to the history, which saves whose account made it, when, and which boats, answer or limits it changed. A saved entry is never altered. Activity shows each account under its current name.
 
-It's also proved that an answer is accepted exactly when the user may record it, has seen the current one, and it may follow that one, and that it's then saved as given. The function that turns a boat's form into a row is proved to make it wait exactly when NOTES.md says. For the other mutations, accepting a valid request and refusing a stale screen are only tested.
+It's also proved that an answer is accepted and saved exactly when the user may record it, has seen the current one, and it may follow that one. And a boat's form gives a waiting boat exactly when NOTES.md says.
 
-Checked on every change, and not proved: that a boat's areas are on the list, that names and registrations are unique, and that each invitation with a saved sender either has an active lead behind it or is for an account that's shut out.
+Only tested: how an entry is worded, and the areas that it says began or stopped passing. The oldest entries don't save what they changed, apart from their wording.
+
+Checked on every change, and not proved: a boat's areas are on the list, names and registrations are unique, and an invitation with a saved sender works only while they're an active lead.
 
 ### Privacy
-Boats, answers, releases and the history are private rows, and src/main.stet lists the functions that can read them. It's proved that:
-- The one which opens a boat does so just for its liaison or a lead.
-- The one which reads an answer does so just for a lead, or a liaison who has a confirmed boat of that owner's.
-- The ones which open the team's activity and a release do so just for a lead.
-- The one which opens an owner's history gives a liaison nothing unless they have a confirmed boat of that owner's. It has only answers of that owner and of those merged into them, as they were worded. From a colleague's entry it gives no note, and of the areas saved in it, only those where the liaison's confirmed boats of that owner fish, however they've been renamed. That no entry is missing, and their order, are only tested.
+Only the functions that src/main.stet lists can open a saved boat, answer, release or entry in the history. It's proved that, apart from the reports and the server's own checks, they open:
+- A boat only for its liaison or a lead.
+- An owner's answer only for a lead, or a liaison who looks after that owner.
+- The team's activity, a release, and the figures for a draft only for a lead.
+- An owner's history only for a lead, or a liaison who looks after that owner. It has only the answers of that owner and of those merged into them. From a colleague's entry a liaison gets no note, and only areas where their own confirmed boats of that owner fish. That no entry is missing, and their order, are only tested.
 
-The two that work out a release's line and list the merges can only be called with a lead. The reports read every boat and answer, whoever asks. That no reply gives away more is only tested, by playing scenes twice with different secrets (src/access.tests). The secrets are an email address, a colleague's boat, its catch, which owner answered (even with a waiting boat of each), a shared owner's note, where a colleague's boat of a shared owner fishes, what was published, and whether it was a repeat. Entering a boat or recording an answer has to move an area's result, so some of those tests don't let the liaison do that freely, and "What a liaison can still do" says what they could work out. For entering boats, one test allows any share, so that no result depends on a catch and no route is let off. It and another send a fixed list of good and bad boats, and compare each reply and refusal.
+The reports read every boat and answer, whoever asks. So **it's only tested that no reply tells a liaison more than it should.** src/access.tests plays each scene twice with a different secret, and compares what the liaison is sent. The secrets are an email address, a colleague's boat, its catch, which owner answered, a shared owner's note, where a colleague's boat of a shared owner fishes, what was published, and whether it was a repeat.
+
+Entering a boat or recording an answer has to move an area's result, so some of those tests don't let the liaison do that freely. Two others compare the replies to a fixed list of good and bad boats. "What a liaison can still do" says what a liaison could work out.
 
 ### Everything else
 src/whole_study.tests compares the whole server with a plain model, over generated work. Matching names, accounts and invitations, the list of waiting boats, the screens, long names on a phone, and what happens with races, lost replies and crashes are tested by scenes. test/ has scripts that run the built server with 2,000 boats, and that time it on lopsided data, such as a boat with 10,000 areas, a release of 10,000 lines or repeats, and 200 releases of one line.
