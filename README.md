@@ -59,7 +59,7 @@ These are proved of every change (src/publishable.stet):
 - A line that isn't marked as a repeat has today's figures. It counts just the owners who have agreed, each once, with their catches in its areas added together.
 - Every line meets the limits of the day, and none goes out while a participant's boat in its areas waits. No area is in two lines of a release.
 - A line that shares an area with an earlier one has the same areas. Either no owner's catch differs between the two, or the sizes of the differences meet the limits, with merged owners counted as one. So it's never just one owner's catch that differs. **The two totals can still differ by just one owner's catch,** if other differences cancel out.
-- A line that's marked as a repeat is blocked today, and everyone in it still agrees. It has exactly the figures that those areas last had in a release, and the title of the release that they were worked out for. It keeps the last two rules with merged owners counted as one, but it still gives its old number of owners.
+- A line that's marked as a repeat is blocked today, and everyone in it still agrees. It has exactly the figures that those areas last had in a release, and the title of the release that they were worked out for. It meets the two rules just above, with merged owners counted as one, but it still gives its old number of owners.
 - Only a lead publishes, each release has its own entry in the history, a saved release never changes, and a published area stays on the list.
 
 These are proved of a draft:
@@ -75,7 +75,7 @@ These are proved of every change (src/state.stet):
 - A liaison changes only their own boats, and can't give or take one.
 - A liaison records an answer only for an owner whom they look after, which takes a confirmed boat.
 - A liaison can't, by themselves, start looking after an owner who is already listed, or take one whom they don't look after off the list. Nor can they confirm a waiting boat while its owner stays the same.
-- A merge changes nothing about a boat but its owner, so one that waits still does. A hand-over confirms the boat.
+- A merge changes nothing about a boat but its owner, so one that waits still does. A hand-over confirms each boat that it changes.
 - Only an owner who has agreed can withdraw. An answer is dropped only in a merge, and a merge needs both owners to have the same answer.
 - A boat's owner is on the list, and an area that has boats stays on it.
 - An owner who has boats or has answered stays on the list, unless they're merged into another. This covers only their own answers, and not those of someone who was merged into them (see REVIEWS.md).
