@@ -66,6 +66,14 @@ fn has_happened(subject: Subject, entry: Event, before: State, after: State) -> 
   }
 }
 
+// Whether this change is recorded as merging this owner into another.
+fn is_merged_away(owner_id: Str, before: State, after: State) -> Bool {
+  after.events.size() > before.events.size()
+    and after.events.all_changes(before.events, (_, _, new_row) => {
+      opened(new_row else return true).subject is some(:merge(extra_id, _)) and extra_id == owner_id
+    })
+}
+
 fn answer_in(row: Private<Reply>?) -> Answer {
   if row is some(stored) { opened(stored).answer } else { :undecided }
 }

@@ -207,6 +207,18 @@ pub State is saved_state.Stored {
     )
     proved require kept_merges
 
+    // They stand for the other in the history and in earlier releases. This is no invariant, since
+    // older data may have lost such an owner.
+    kept_owners_stay = owners.all_changes(
+      before.owners,
+      (id, _, _) => owners.has(id) or not before.was_kept(id) or is_merged_away(id, before, after),
+    )
+    kept_merged = tx.keeps_rule(
+      "an owner whom anyone was merged into stays, unless they're merged in turn",
+      kept_owners_stay,
+    )
+    proved require kept_merged
+
     // This reads every row, since a change to an account touches none.
     have_senders = invitations.all().to_list().all(((id, status)) => match status {
       :open(sender_id) => tx.members.get(sender_id) is some(sender)
@@ -279,6 +291,17 @@ pub fn State.has_boats(self, owner_id: Str) -> Bool {
   }
 
   @boats.count_by(it => it.owner, owner_id) > 0
+}
+
+// Whether anyone was merged into this owner.
+pub fn State.was_kept(self, owner_id: Str) -> Bool {
+  claim result == any id: Text {
+    @events.row(id) is some(stored)
+      and records.inside(stored).subject is some(:merge(_, kept_id))
+      and kept_id == owner_id
+  }
+
+  @events.count_by(it => it.merged_into, owner_id) > 0
 }
 
 pub fn State.owner_name(self, id: Str) -> Name {

@@ -362,6 +362,15 @@ test "an owner who has answered stays on the list" {
   }) == rule
 }
 
+test "an owner whom anyone was merged into stays on the list, unless they're merged in turn" {
+  var before = answered(none)
+  before.events.insert("merge", Private("lead", entry_about(:merge("wyn", "una"))))
+  expect rule_against("lead", same_limits, before: before, db => db.owners.remove("una"))
+    == "an owner whom anyone was merged into stays, unless they're merged in turn"
+  expect rule_against("lead", :merge("una", "ivor"), before: before, db => db.owners.remove("una"))
+    is none
+}
+
 // ## Releases
 
 fn release_of(area_id: Str, title: records.Title = "Spring") -> Private<Release> {

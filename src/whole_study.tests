@@ -56,6 +56,7 @@ data Model {
   boats: List<(Text, ModelBoat)> = [],
   waiting: Set<Text> = Set(),
   listed: Set<Owner> = Set(),
+  kept: Set<Owner> = Set(),  // Those whom anyone was merged into.
   answers: Map<Owner, Answer> = Map(),
   limits: Limits = Limits { min_owners: 3, max_share: 50 },
   releases: List<ModelRelease> = [],
@@ -115,7 +116,7 @@ fn Model.decide_on(edit self, boat_id: Text, person: Person, owner: Owner) {
 // Call this just before a boat is taken from that owner.
 fn Model.take_from(edit self, owner: Owner, person: Person) {
   is_last = @boats_for(:lead, owner).size == 1
-  if is_last and not @answers.has(owner) and @looks_after(person, owner) {
+  if is_last and not @answers.has(owner) and not @kept.has(owner) and @looks_after(person, owner) {
     _ = @listed.swap_remove(owner)
     @departures.get_or_insert(owner, 0) += 1
   }
@@ -343,6 +344,8 @@ fn take_step(edit model: Model, team: Harbor, action: Action) -> (Person, Text)?
 
       _ = model.answers.swap_remove(extra)
       _ = model.listed.swap_remove(extra)
+      _ = model.kept.swap_remove(extra)
+      _ = model.kept.add(kept)
       (Person.lead, "{extra.name} was merged into {kept.name}")
     }
     :set_limits(is_strict) => {
