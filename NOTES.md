@@ -46,6 +46,7 @@ What's saved:
 - A boat's owner and areas are always on the lists.
 - Only an owner who has agreed can withdraw.
 - An answer changes only when someone records a new one. It's never dropped, and its owner stays on the list, unless they're merged.
+- Once two owners are merged, the kept one stays on the list, unless they're merged in turn.
 - Two owners can be merged only when they have the same answer, so a merge never gives or takes away consent.
 - Every release, and every change to a boat, an answer or the limits, is recorded with who made it, when and what it was about, and that record is never altered.
 - Nobody overwrites a change to a boat, an owner, an answer, an area or the limits that they haven't seen.
@@ -70,11 +71,11 @@ What's saved:
 - A liaison is pointed only to colleagues who have a confirmed boat of a needed owner in that area. If there's nobody to name, they're told that a lead can.
 - A registration is optional. A liaison who enters one that's taken is told so, but not whose it is.
 - An owner is undecided, agreed, declined or withdrawn. Any answer can be set back to undecided, and anyone can agree later.
-- An owner whose last boat goes leaves the list too, unless an answer was ever recorded for them. They also stay if it was taken from them by a liaison who didn't look after them, who could otherwise enter them as new.
+- An owner whose last boat goes leaves the list too, unless an answer was ever recorded for them or anyone was merged into them. They also stay if it was taken from them by a liaison who didn't look after them, who could otherwise enter them as new.
 - An area can be removed only when no boat fishes there and it's never been published, and an invitation only when that person has no boats.
 - Where no single yes is enough, the app shows one of the smallest groups of undecided owners that would be.
 - A liaison sees who recorded each answer of an owner whom they share with a colleague.
-- An owner's history also has the entries of everyone who was merged into them, through any number of merges, as they were worded and newest first. The same limits on a colleague's notes and areas apply. A merge from before entries had subjects isn't followed.
+- An owner's history also has the entries of everyone who was merged into them, through any number of merges, as they were worded and newest first. The same limits on a colleague's notes and areas apply. A merge from before entries had subjects isn't followed, and doesn't keep an owner on the list.
 - Activity keeps a boat's name, owner and catches after the boat is removed, but not its contact details.
 - A liaison is told what an owner's yes would do only in areas where one of their confirmed boats of that owner fishes. The same goes for what an answer did, if someone else recorded it. Such an entry gives them each area's current name, and one that was saved without its areas' ids names none.
 - Activity leaves out changes to the list of areas and to accounts.
@@ -93,5 +94,5 @@ What's saved:
 - A line's figures are its number of owners, total and largest share. They and the limits count as seen when the lead ticks it, so a later change refuses the release even if the screen has since shown it. A new name, or a change to a line that isn't ticked, doesn't. For a repeat, what counts is the figures on offer and their title, and not today's.
 - Releases are listed newest first. Each keeps its areas' names, its lead's name and the areas that it withheld as they were then. An area that was only withheld can still be removed.
 - The list of releases, and the release's entry in Activity, mark each repeat with the title that it came from.
-- Beside a published line, the lead is told of each participant who no longer agrees. That and the draft give owners their current names, through any merges. One who has since left the list is named as they were when published.
+- Beside a published line, the lead is told of each participant who no longer agrees. That and the draft give owners their current names, through any merges. One whose kept owner is missing from older data is named as they were when published.
 - A release's CSV has the columns Areas, Owners and Tonnes. A line is named by its areas in the area list's order, joined by " + ", and lines are in the order of their first areas. Each area that was left out follows, with "withheld" for both figures. A file with a repeat has a fourth column, "Repeated from", which has that title and is empty in other rows. A name or a title that a spreadsheet might run has a ' put before it.

@@ -78,7 +78,7 @@ These are proved of every change (src/state.stet):
 - A merge changes nothing about a boat but its owner, so one that waits still does. A hand-over confirms each boat that it changes.
 - Only an owner who has agreed can withdraw. An answer is dropped only in a merge, and a merge needs both owners to have the same answer.
 - A boat's owner is on the list, and an area that has boats stays on it.
-- An owner who has boats or has answered stays on the list, unless they're merged into another. This covers only their own answers, and not those of someone who was merged into them (see REVIEWS.md).
+- An owner who has boats, has answered or has had anyone merged into them stays on the list, unless they're merged into another. The oldest merges don't count, since their entries don't save who was kept.
 - Every change to a boat, an answer or the limits adds an entry to the history, which saves whose account made it, when, and which boats, answer or limits it changed. A saved entry is never altered. Activity shows each account under its current name.
 
 It's also proved that an answer is accepted and saved exactly when the user may record it, has seen the current one, and it may follow that one. And a boat's form gives a waiting boat exactly when NOTES.md says.

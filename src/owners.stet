@@ -149,8 +149,9 @@ pub fn find_or_add(edit db: State, edit tx: Tx, name: Name, may_add: Bool) -> (T
   (id, true)
 }
 
-// An owner who has answered stays, so that a refusal isn't forgotten. Call this only for a user who
-// looked after them, since anyone else could then enter them as new, and answer for them.
+// An owner who has answered stays, so that a refusal isn't forgotten, and so does one who stands for
+// someone merged into them. Call this only for a user who looked after them, since anyone else could
+// then enter them as new, and answer for them.
 pub fn remove_if_unused(edit db: State, id: Str) {
   claim identical(db, State { ..old db, owners: db.owners })
   claim every boat_id: Text {
@@ -160,5 +161,5 @@ pub fn remove_if_unused(edit db: State, id: Str) {
     }
   }
 
-  if not db.has_boats(id) and not db.replies.has(id) { db.owners.remove(id) }
+  if not db.has_boats(id) and not db.replies.has(id) and not db.was_kept(id) { db.owners.remove(id) }
 }

@@ -143,8 +143,8 @@ fn agrees(db: State, lead: Staff, owner_id: Str) -> Bool {
   standing.answer is :agreed
 }
 
-// Returns these owners' names, in order. One who was merged into an owner with no answer may have
-// left the list since, and is named as they were published.
+// Returns these owners' names, in order. Older data may have lost an owner whom a participant was
+// merged into, and that participant is named as they were published.
 pub fn Past.names_of(self, db: State, owner_ids: [Text]) -> List<Text> {
   found = owner_ids.map(id => Text(db.owners.get(id)?.name else @published_names[id]))
   found.sorted_by(name => names.key_of(name))

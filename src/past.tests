@@ -129,7 +129,7 @@ test "giving a boat to another owner is no merge" {
   })
 }
 
-test "a participant who has left the list by way of a merge is named as they were published" {
+test "a participant goes by the kept owner's name, even once that owner has no boats" {
   play(() => {
     study = with_a_double()
     Study { lead, minch, .. } = study
@@ -139,10 +139,19 @@ test "a participant who has left the list by way of a merge is named as they wer
       remove_boat(lead, boat.id)
     }
 
-    expect not lead.send(Server.owners.all_names()).has("Kit")
-    expect study.blocks([minch]) == ["Spring (I. MacLeod)"]
-    expect published(study) == ["Minch 4 35.0 (I. MacLeod)"]
+    expect lead.send(Server.owners.all_names()).has("Kit")
+    expect study.blocks([minch]) == ["Spring (Kit)"]
+    expect published(study) == ["Minch 4 35.0 (Kit)"]
   })
+}
+
+test "a participant whose kept owner is missing from older data is named as they were published" {
+  var db = State {}, published_names = Map<Text, Text>()
+  db.owners.insert("una", records.Listing { name: "Oona" })
+  published_names["una"] = "Una"
+  published_names["kit"] = "I. MacLeod"
+  earlier = Past { lines: [], positions: Map(), successors: Successors([]), published_names }
+  expect earlier.names_of(db, ["una", "kit"]) == ["I. MacLeod", "Oona"]
 }
 
 test "of two leads who publish an area in different lines at once, just one succeeds" {
