@@ -1,11 +1,15 @@
 // What a merge leaves with the owner who is kept, long after it.
-import server/scenarios
+import calls { Edit }
+import test_tabs { BrowserTab, css }
+import server/scenarios { TestClient, kill, start }
 import ../share/consent { Answer }
+import ../share/names { Name }
 import ./boats
-import ./harbor { add_boat, merge_owners, record_answer, remove_boat, standing }
+import ./harbor { add_boat, confirm_boat, merge_owners, record_answer, remove_boat, standing }
 import ./history
 import ./main { play }
 import ./owners
+import ./reports
 import ./three_areas { Study }
 
 with scenarios
@@ -28,5 +32,105 @@ test "an owner whose answers came by a merge outlasts their last boat" {
     record_answer(lead, "Wyn Jones", :agreed)
     study.join("Lin", [(minch, 7.0)])
     expect study.blocks([minch]) == ["Spring (Lin)"]
+  })
+}
+
+// ## Merged names
+
+// Northern Star Ltd has been merged into Ivor, and Wyn has withdrawn.
+fn after_a_merge() -> Study {
+  study = Study()
+  study.join("Northern Star Ltd", [(study.minch, 4.0)])
+  merge_owners(study.lead, "Northern Star Ltd", "Ivor")
+  record_answer(study.ann, "Wyn", :withdrawn)
+  kill()
+  start([])
+  study
+}
+
+// Enters a boat, saying that its owner is new, and returns whose it was saved as.
+fn saved_owner(user: TestClient, typed: Str, area_id: Text) -> Text {
+  user.send(Server.boats.one(add_boat(user, "Skua", typed, [(area_id, 8.0)]))).details.owner
+}
+
+fn rename(lead: TestClient, owner: Name, name: Name) {
+  _ = lead.send(Server.owners.rename(standing(lead, owner).owner_id, Edit.of(owner, name)))
+}
+
+test "a boat that's entered under a merged name is the kept owner's, and waits" {
+  play(() => {
+    study = after_a_merge()
+    Study { lead, bo, minch, .. } = study
+    listed = lead.send(Server.owners.all_names())
+    expect saved_owner(bo, "northern star ltd", minch) == "Ivor"
+    expect lead.send(Server.owners.all_names()) == listed
+    expect bo.send(Server.boats.list()).map(row => row.is_waiting) == [true]
+    expect bo.send(Server.owners.one(standing(lead, "Ivor").owner_id)) fails e
+      and e.kind is :not_found
+    expect study.figures([minch]) == "Minch: 2, 32 t, 68.8%"
+    expect not lead.send(Server.reports.one(minch)).passes
+  })
+}
+
+test "a merged name follows its owner through a rename and a merge, and only they can take it" {
+  play(() => {
+    Study { lead, bo, minch, .. } = after_a_merge()
+    rename(lead, "Ivor", "Ivor MacLeod")
+    merge_owners(lead, "Ivor MacLeod", "Zoe")
+    for typed in ["Northern Star Ltd", "Ivor MacLeod"] {
+      expect saved_owner(bo, typed, minch) == "Zoe"
+    }
+
+    expect saved_owner(bo, "Northern Star Ltd, Oban", minch) == "Northern Star Ltd, Oban"
+    expect rename(lead, "Una", "Northern Star Ltd") fails e
+      and e.message.starts_with("Northern Star Ltd was merged into Zoe")
+    rename(lead, "Zoe", "Northern Star Ltd")
+    rename(lead, "Northern Star Ltd", "Zara")
+    expect saved_owner(bo, "Northern Star Ltd", minch) == "Zara"
+  })
+}
+
+test "a merged name still means a kept owner whose boats have all gone to someone else" {
+  play(() => {
+    study = Study()
+    Study { lead, ann, minch, .. } = study
+    _ = study.publish("Spring", [[minch]])
+    record_answer(ann, "Una", :undecided)
+    _ = add_boat(ann, "Una Ltd's boat", "Una Ltd", [(minch, 1.0)])
+    merge_owners(lead, "Una", "Una Ltd")
+    moved = ann.send(Server.boats.owned_by(standing(ann, "Una Ltd").owner_id))
+    for owner in ["Una", "Una Ltd"] {
+      study.change_boat(owner, boat => { boat.owner = "Zoe" })
+    }
+
+    for boat in moved { remove_boat(ann, boat.id) }
+    expect lead.send(Server.owners.all_names()).has("Una Ltd")
+
+    dab = ann.send(Server.boats.one(add_boat(ann, "Dab", "Una", [(minch, 10.0)])))
+    expect dab.details.owner == "Una Ltd" and dab.is_waiting
+    confirm_boat(lead, dab.id)
+    record_answer(lead, "Una Ltd", :agreed)
+    study.join("Lin", [(minch, 7.0)])
+    expect study.blocks([minch]) == ["Spring (Lin)"]
+  })
+}
+
+fn form_for(user: TestClient, typed: Str) -> BrowserTab {
+  tab = user.open_tab("/boats/new")
+  tab.type("Owner", typed)
+  tab
+}
+
+test "the boat form says whose a merged name is, and whether the boat will wait" with test_tabs {
+  play(() => {
+    Study { ann, bo, .. } = after_a_merge()
+    for (user, will_wait) in [(ann, false), (bo, true)] {
+      tab = form_for(user, "northern star ltd")
+      expect tab.has_text(css("form"), "This boat will count as Ivor's")
+      expect tab.has_text(css("form"), "You don't look after Ivor, so this boat will wait")
+        == will_wait
+      expect not tab.is_visible("This is a new owner")
+      tab.close()
+    }
   })
 }
