@@ -5,7 +5,9 @@ import server/scenarios { TestClient, kill, start }
 import ../share/consent { Answer }
 import ../share/names { Name }
 import ./boats
-import ./harbor { add_boat, confirm_boat, merge_owners, record_answer, remove_boat, standing }
+import ./harbor {
+  Harbor, add_boat, confirm_boat, merge_owners, record_answer, remove_boat, standing,
+}
 import ./history
 import ./main { play }
 import ./owners
@@ -132,5 +134,91 @@ test "the boat form says whose a merged name is, and whether the boat will wait"
       expect not tab.is_visible("This is a new owner")
       tab.close()
     }
+  })
+}
+
+// ## Any order of entering, renaming, merging and removing
+
+type Label = ivor | una | wyn | yves | zoe
+type Position = Int where 0 <= it < 5
+
+type Step =
+  | enter(Label)
+  | rename(Position, Label)
+  | merge(Position, Position)
+  | lose_boats(Position)
+  | crash
+
+type Steps = List<Step> where it.size <= 12
+
+// `merged` has the names that others had when they were merged into this owner, directly or not.
+data ModelOwner { label: Label, merged: List<Label> = [] }
+
+fn meant_by(listed: [ModelOwner], label: Label) -> Int? {
+  listed.find_where(owner => owner.label == label or owner.merged.has(label))
+}
+
+fn take_step(edit listed: List<ModelOwner>, team: Harbor, step: Step) {
+  lead = team.lead
+  match step {
+    :enter(label) => {
+      if meant_by(listed, label) is none { listed.push(ModelOwner { label }) }
+      expected = listed[meant_by(listed, label) else panic("they're listed now")].label
+      expect saved_owner(lead, label.name, team.minch) == expected.name
+    }
+    :rename(at, label) => if at < listed.size {
+      if meant_by(listed, label) is some(other) and other != at {
+        expect rename(lead, listed[at].label.name, label.name) fails e and e.kind is :invalid
+      } else {
+        rename(lead, listed[at].label.name, label.name)
+        listed[at].label = label
+      }
+    }
+    :merge(extra, kept) => if extra != kept and max(extra, kept) < listed.size {
+      ModelOwner { label, merged } = copy listed[extra]
+      merge_owners(lead, label.name, listed[kept].label.name)
+      listed[kept].merged.append(merged + [label])
+      _ = listed.remove(extra)
+    }
+    :lose_boats(at) => if at < listed.size {
+      owner_id = standing(lead, listed[at].label.name).owner_id
+      for boat in lead.send(Server.boats.owned_by(owner_id)) { remove_boat(lead, boat.id) }
+      if listed[at].merged.is_empty() { _ = listed.remove(at) }
+    }
+    :crash => {
+      kill()
+      start([])
+    }
+  }
+}
+
+// Each run starts with a merge, and ends by trying every name in the form and on the server.
+test "a name means the owner who has it, or whom it was merged into, and nobody else" (steps: Steps)
+    with test_tabs {
+  set_time_limit(2m)
+  play(() => {
+    team = Harbor()
+    var listed = List<ModelOwner>()
+    for step in Label.all[..4].map(label => Step.enter(label)) + [Step.merge(3, 0)] + steps {
+      take_step(edit listed, team, step)
+      expect team.lead.send(Server.owners.all_names())
+        == listed.map(owner => Text(owner.label.name)).sorted()
+    }
+
+    tab = team.bo.open_tab("/boats/new")
+    for label in Label.all {
+      tab.type("Owner", label.name)
+      expect tab.has_text(
+        css("form"),
+        if meant_by(listed, label) is some(at) {
+          "This boat will count as {listed[at].label.name}'s"
+        } else {
+          "This is a new owner"
+        },
+      )
+    }
+
+    tab.close()
+    for label in Label.all { take_step(edit listed, team, :enter(label)) }
   })
 }

@@ -56,7 +56,7 @@ data Model {
   boats: List<(Text, ModelBoat)> = [],
   waiting: Set<Text> = Set(),
   listed: Set<Owner> = Set(),
-  kept: Set<Owner> = Set(),  // Those whom anyone was merged into.
+  merged: Map<Owner, Owner> = Map(),  // Whom each merged name now means.
   answers: Map<Owner, Answer> = Map(),
   limits: Limits = Limits { min_owners: 3, max_share: 50 },
   releases: List<ModelRelease> = [],
@@ -80,6 +80,8 @@ fn ModelBoat.fishes(self, area: Str) -> Bool {
 }
 
 fn Model.answer(self, owner: Owner) -> Answer { @answers.get(owner) else :undecided }
+
+fn Model.meant_by(self, name: Owner) -> Owner { @merged.get(name) else name }
 
 fn Model.boats_of(self, person: Person) -> List<ModelBoat> {
   @boats.map(row => row.1).filter(boat => person is :lead or boat.liaison == person)
@@ -116,7 +118,10 @@ fn Model.decide_on(edit self, boat_id: Text, person: Person, owner: Owner) {
 // Call this just before a boat is taken from that owner.
 fn Model.take_from(edit self, owner: Owner, person: Person) {
   is_last = @boats_for(:lead, owner).size == 1
-  if is_last and not @answers.has(owner) and not @kept.has(owner) and @looks_after(person, owner) {
+  if is_last
+      and not @answers.has(owner)
+      and not @merged.values().has(owner)
+      and @looks_after(person, owner) {
     _ = @listed.swap_remove(owner)
     @departures.get_or_insert(owner, 0) += 1
   }
@@ -267,16 +272,18 @@ fn draft_line(team: Harbor, grounds: Grounds) -> drafts.DraftLine {
 fn take_step(edit model: Model, team: Harbor, action: Action) -> (Person, Text)? {
   lead = team.lead
   match action {
-    :add(boat) => {
-      id = client(team, boat.liaison).send(Server.boats.add(details_of(team, boat), true))
+    :add(typed) => {
+      id = client(team, typed.liaison).send(Server.boats.add(details_of(team, typed), true))
+      boat = ModelBoat { ..typed, owner: model.meant_by(typed.owner) }
       model.decide_on(id, boat.liaison, boat.owner)
       model.boats.push((id, boat))
       (boat.liaison, "Tern was added")
     }
-    :edit_boat(person, at, owner, grounds, tonnes) => {
+    :edit_boat(person, at, name, grounds, tonnes) => {
       (id, was) = copy try model.boats.get(at)
+      owner = model.meant_by(name)
       now = ModelBoat { ..was, owner, grounds, tonnes }
-      change = Edit.of(details_of(team, was), details_of(team, now))
+      change = Edit.of(details_of(team, was), details_of(team, ModelBoat { ..now, owner: name }))
       reply = client(team, person).post_call(Server.boats.update(id, change, true))
       if not is_accepted(reply, person is :lead or person == was.liaison) { return none }
       if owner != was.owner {
@@ -344,8 +351,10 @@ fn take_step(edit model: Model, team: Harbor, action: Action) -> (Person, Text)?
 
       _ = model.answers.swap_remove(extra)
       _ = model.listed.swap_remove(extra)
-      _ = model.kept.swap_remove(extra)
-      _ = model.kept.add(kept)
+      for name in Owner.all {
+        if model.meant_by(name) == extra { model.merged[name] = kept }
+      }
+
       (Person.lead, "{extra.name} was merged into {kept.name}")
     }
     :set_limits(is_strict) => {
