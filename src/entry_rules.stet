@@ -74,6 +74,10 @@ fn is_merged_away(owner_id: Str, before: State, after: State) -> Bool {
     })
 }
 
+fn has_merged_names_of(owner: OwnerListing, other: OwnerListing) -> Bool {
+  other.merged_names.all(name => owner.merged_names.has(name))
+}
+
 fn answer_in(row: Private<Reply>?) -> Answer {
   if row is some(stored) { opened(stored).answer } else { :undecided }
 }

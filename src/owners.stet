@@ -9,7 +9,7 @@ import ../share/names { Name }
 import ./access
 import ./answers { Standing, standing_of }
 import ./history
-import ./records { Boat, Listing }
+import ./records { Boat, OwnerListing }
 import ./state { State }
 
 // `boats` and `tonnes` cover only the boats that the user may open.
@@ -51,7 +51,7 @@ export mutation rename(
 ) -> Name {
   old_name = standing_of(db, User.of_staff(lead), id).name
   new_name = names.tidied(name.over(old_name))
-  if db.owners.find(it => it.name, names.key_of(new_name)) is some((other_id, other))
+  if db.owners.find(it => it.any_name, names.key_of(new_name)) is some((other_id, other))
       and other_id != id {
     fail calls.invalid("{other.name} is already on the list. If they're one owner, merge them.")
   }
@@ -61,7 +61,7 @@ export mutation rename(
     edit tx,
     :renaming(id),
     "{old_name} was renamed {new_name}",
-    changed => { changed.owners.put(id, Listing { name: new_name }) },
+    changed => { changed.owners.put(id, OwnerListing { name: new_name }) },
   )
 
   new_name
@@ -139,13 +139,13 @@ pub fn find_or_add(edit db: State, edit tx: Tx, name: Name, may_add: Bool) -> (T
     db.owners.has(result.0) and result.1 == not (old db).owners.has(result.0)
   }
 
-  if db.owners.find(it => it.name, names.key_of(name)) is some((id, _)) { return (id, false) }
+  if db.owners.find(it => it.any_name, names.key_of(name)) is some((id, _)) { return (id, false) }
   if not may_add {
     fail calls.invalid("{name} isn't on the list of owners. Pick one, or confirm that they're new.")
   }
 
   id = tx.new_id()
-  db.owners.insert(id, Listing { name: names.tidied(name) })
+  db.owners.insert(id, OwnerListing { name: names.tidied(name) })
   (id, true)
 }
 

@@ -147,7 +147,7 @@ test "a participant goes by the kept owner's name, even once that owner has no b
 
 test "a participant whose kept owner is missing from older data is named as they were published" {
   var db = State {}, published_names = Map<Text, Text>()
-  db.owners.insert("una", records.Listing { name: "Oona" })
+  db.owners.insert("una", records.OwnerListing { name: "Oona" })
   published_names["una"] = "Una"
   published_names["kit"] = "I. MacLeod"
   earlier = Past { lines: [], positions: Map(), successors: Successors([]), published_names }

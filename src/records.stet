@@ -24,10 +24,23 @@ pub AreaIndexes is store.Indexes<Text, Listing> {
   }
 }
 
-pub data OwnerIndexes { name: store.Index<Text> }
+// `merged_names` are those that others had when they were merged into this owner, directly or not.
+pub data OwnerListing { name: Name, merged_names: Set<Name> = Set() }
 
-pub OwnerIndexes is store.Indexes<Text, Listing> {
-  fn add_keys(edit self, _id: Text, listing: Listing) { @name.add_unique(key_of(listing.name)) }
+pub data OwnerIndexes {
+  name: store.Index<Text>,
+  any_name: store.Index<Text>,  // Their own, and each merged name.
+}
+
+pub OwnerIndexes is store.Indexes<Text, OwnerListing> {
+  fn add_keys(edit self, _id: Text, listing: OwnerListing) {
+    @name.add(key_of(listing.name))
+
+    // An owner may have taken one of their merged names.
+    var keys = Set.of(listing.merged_names.map(name => key_of(name)))
+    _ = keys.add(key_of(listing.name))
+    for key in keys { @any_name.add_unique(key) }
+  }
 }
 
 // ## Boats

@@ -12,7 +12,7 @@ import ../share/names { Name }
 import ./publishable
 import ./records {
   AreaIndexes, Boat, BoatIndexes, Event, EventIndexes, InvitationStatus, Listing, OwnerIndexes,
-  Release, ReleaseIndexes, Reply, Subject,
+  OwnerListing, Release, ReleaseIndexes, Reply, Subject,
 }
 import ./roles { Role }
 
@@ -22,7 +22,7 @@ pub type State {
   // By user id. Show these to others, and not email addresses.
   pub names: store.Table<Text, Name> = store.Table(),
   pub areas: store.Table<Text, Listing, store.InMemory, AreaIndexes> = store.Table(),
-  pub owners: store.Table<Text, Listing, store.InMemory, OwnerIndexes> = store.Table(),
+  pub owners: store.Table<Text, OwnerListing, store.InMemory, OwnerIndexes> = store.Table(),
   pub boats: store.Table<Text, Private<Boat>, store.InMemory, BoatIndexes> = store.Table(),
 
   // By owner id. An owner who has none is undecided.
@@ -218,6 +218,23 @@ pub State is saved_state.Stored {
       kept_owners_stay,
     )
     proved require kept_merged
+
+    // The owners' index then keeps anyone else from having such a name.
+    names_pass_on = events.all_changes(before.events, (_, _, new_row) => {
+      some(:merge(extra_id, kept_id)) = opened(new_row else return true).subject else return true
+      (some(extra), some(kept)) =
+        (before.owners.get(extra_id), owners.get(kept_id)) else return false
+      kept.merged_names.has(extra.name) and has_merged_names_of(kept, extra)
+    })
+
+    names_stay = owners.all_changes(before.owners, (_, old_row, new_row) => {
+      (some(was), some(now)) = (old_row, new_row) else return true
+      has_merged_names_of(now, was)
+    })
+
+    kept_meaning =
+      tx.keeps_rule("a merged name goes on meaning the kept owner", names_pass_on and names_stay)
+    proved require kept_meaning
 
     // This reads every row, since a change to an account touches none.
     have_senders = invitations.all().to_list().all(((id, status)) => match status {

@@ -6,7 +6,7 @@ fn sample_state() -> State {
   var sample = State {}
   sample.areas.insert("minch", Listing { name: "Minch" })
   sample.areas.insert("solway", Listing { name: "Solway" })
-  sample.owners.insert("ivor", Listing { name: "Ivor" })
+  sample.owners.insert("ivor", OwnerListing { name: "Ivor" })
   sample.boats.insert("tern", boat_of("ann"))
   sample.events.insert("first", event_by("ann"))
   sample
@@ -94,7 +94,7 @@ test "only the lead sets the limits" {
 }
 
 test "only the lead renames an owner" {
-  expect who_may(db => db.owners.put("ivor", Listing { name: "Una" })) == ["lead"]
+  expect who_may(db => db.owners.put("ivor", OwnerListing { name: "Una" })) == ["lead"]
 }
 
 const about_tern = Subject.boat("tern")
@@ -142,7 +142,7 @@ test "only the lead gives a liaison an owner who is already listed" {
   expect rule_against("bo", :boat("skua"), db => db.boats.put("skua", waiting_boat_of("bo")))
     is none
   expect rule_against("bo", :boat("skua"), db => {
-    db.owners.put("zoe", Listing { name: "Zoe" })
+    db.owners.put("zoe", OwnerListing { name: "Zoe" })
     db.boats.put("skua", boat_of("bo", owner_id: "zoe"))
   }) is none
 }
@@ -257,7 +257,7 @@ test "an entry has a subject and the right time, and is on its own owner's page 
 // Ivor and Una have given these answers, and Una has no boats.
 fn answered(ivors: Answer?, unas: Answer? = none) -> State {
   var sample = sample_state()
-  sample.owners.insert("una", Listing { name: "Una" })
+  sample.owners.insert("una", OwnerListing { name: "Una" })
   if ivors is some(answer) {
     sample.replies.put("ivor", Private("ivor", Reply { answer, revision: 1 }))
   }
@@ -273,7 +273,16 @@ fn any_answer() -> Answer? {
   each(none, some(:undecided), some(:agreed), some(:declined), some(:withdrawn))
 }
 
+fn owner_called(name: Name, merged_names: List<Name>) -> OwnerListing {
+  OwnerListing { name, merged_names: Set.of(merged_names) }
+}
+
 fn merge_ivor_into_una(edit db: State) {
+  replace_ivor_with_una(edit db)
+  db.owners.put("una", owner_called("Una", ["Ivor"]))
+}
+
+fn replace_ivor_with_una(edit db: State) {
   db.boats.put("tern", boat_of("ann", owner_id: "una"))
   db.replies.remove("ivor")
   db.owners.remove("ivor")
@@ -316,6 +325,8 @@ test "a liaison can't merge even their own owners" {
   var before = answered(:declined, :declined)
   before.boats.insert("auk", boat_of("ann", owner_id: "una"))
   expect rule_against("ann", :merge("ivor", "una"), merge_ivor_into_una, before: before)
+    == "only the lead renames an owner"
+  expect rule_against("ann", :merge("ivor", "una"), replace_ivor_with_una, before: before)
     == "only the lead merges owners, and only if they have the same answer"
 }
 
@@ -367,8 +378,28 @@ test "an owner whom anyone was merged into stays on the list, unless they're mer
   before.events.insert("merge", Private("lead", entry_about(:merge("wyn", "una"))))
   expect rule_against("lead", same_limits, before: before, db => db.owners.remove("una"))
     == "an owner whom anyone was merged into stays, unless they're merged in turn"
-  expect rule_against("lead", :merge("una", "ivor"), before: before, db => db.owners.remove("una"))
-    is none
+  expect rule_against("lead", :merge("una", "ivor"), before: before, db => {
+    db.owners.remove("una")
+    db.owners.put("ivor", owner_called("Ivor", ["Una"]))
+  }) is none
+}
+
+test "a merged name goes on meaning the kept owner, through a rename or another merge" {
+  rule = "a merged name goes on meaning the kept owner"
+  var before = answered(none)
+  before.owners.put("una", owner_called("Una", ["Wyn"]))
+  expect rule_against("lead", :renaming("una"), before: before, db => {
+    db.owners.put("una", owner_called("Oona", []))
+  }) == rule
+
+  for passed_on in [List<Name>(), ["Una"], ["Wyn"], ["Una", "Wyn"]] {
+    broken = rule_against("lead", :merge("una", "ivor"), before: before, db => {
+      db.owners.remove("una")
+      db.owners.put("ivor", owner_called("Ivor", passed_on))
+    })
+
+    expect if passed_on.size == 2 { broken is none } else { broken == rule }
+  }
 }
 
 // ## Releases
