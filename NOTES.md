@@ -46,14 +46,14 @@ What's saved:
 - A boat's owner and areas are always on the lists.
 - Only an owner who has agreed can withdraw.
 - An answer changes only when someone records a new one. It's never dropped, and its owner stays on the list, unless they're merged.
-- Once two owners are merged, the kept one stays on the list, unless they're merged in turn.
+- Once two owners are merged, the kept one stays on the list, unless they're merged in turn. The merged name goes on meaning them, through later merges and renames, and never becomes a separate owner.
 - Two owners can be merged only when they have the same answer, so a merge never gives or takes away consent.
 - Every release, and every change to a boat, an answer or the limits, is recorded with who made it, when and what it was about, and that record is never altered.
 - Nobody overwrites a change to a boat, an owner, an answer, an area or the limits that they haven't seen.
 
 ## Other rules
 - Liaisons get live results, since they recruit by them: whether each limit is met, how many owners take part, how many more yeses it needs, whether one withdrawal could fail it, and which colleague has an owner worth asking. Recording an answer tells them which areas it changed, even those where only a colleague's boat of that owner fishes.
-- Liaisons see every owner's name, so that nobody is entered and counted twice.
+- Liaisons see every owner's name and merged names, so that nobody is entered and counted twice.
 - A share is measured among the owners who have agreed. So a large owner's yes can make a passing area fail, and the app warns of that.
 - One answer covers all of an owner's boats, including any that are entered later.
 - People on the team may share a name. Team and a hand-over show their addresses, and other screens show names alone.
@@ -64,6 +64,7 @@ What's saved:
 - In an area's name, a break between two digits does count, whichever spaces or punctuation make it. So "27.1.2" is "27 1 2", and isn't "27.12". The boat form searches for an area in the same way.
 - A name can be up to 80 characters, and wraps within its card on a phone.
 - A name that isn't on the list of owners has to be confirmed as a new owner, and again if it's retyped. For one that is, the form says whose the boat will be.
+- A merged name is the one that an owner had when they were merged. Typing it in the boat form is just like typing the kept owner's, and the form suggests it as it does theirs. Only the kept owner can be renamed to it. Names from merges in older data aren't remembered.
 - When a boat is entered, or its owner is changed, it's confirmed if a lead did that, the owner is new to the list, or that liaison already looks after the owner. Otherwise it waits, and the form says so beforehand.
 - Other edits and merges leave a boat waiting or confirmed. A hand-over confirms it, even to the liaison who has it. Boats from before there was any waiting are confirmed.
 - A waiting boat's liaison can open, change and remove it, and sees it marked. It doesn't show them its owner's answer, its history or what a yes would do.

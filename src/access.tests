@@ -30,6 +30,7 @@ test "each route keeps users apart" with scenarios {
 
     // The whole team shares the areas, and the names of the owners.
     :shared_reply("/_calls/areas/list /_calls/areas/add /_calls/owners/all_names"),
+    :shared_reply("/_calls/owners/merged_names"),
     :shared_reply("/_calls/reports/*"),  // The two-worlds tests below cover these.
     :grants_access("/_calls/areas/add"),
     :shared_input("/_calls/boats/add /_calls/boats/update", "area_id"),

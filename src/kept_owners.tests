@@ -1,5 +1,6 @@
 // What a merge leaves with the owner who is kept, long after it.
 import calls { Edit }
+import tasks
 import test_tabs { BrowserTab, css }
 import server/scenarios { TestClient, kill, start }
 import ../share/consent { Answer }
@@ -134,6 +135,33 @@ test "the boat form says whose a merged name is, and whether the boat will wait"
       expect not tab.is_visible("This is a new owner")
       tab.close()
     }
+  })
+}
+
+test "the boat form suggests a merged name, and picking it enters the kept owner" with test_tabs {
+  play(() => {
+    tab = form_for(after_a_merge().bo, "Northern Star Limited")
+    expect tab.has_text(css(".new-owner"), "Could it be Northern Star Ltd?")
+    tab.type("Owner", "star")
+    expect tab.texts(css("[role=option]")) == ["Northern Star Ltd (now Ivor)"]
+    tab.click(css("[role=option]"))
+    expect tab.value("Owner") == "Ivor"
+  })
+}
+
+test "a boat that's entered while its owner is being merged is the kept owner's either way" {
+  play(() => {
+    Study { lead, bo, minch, .. } = Study()
+    simulate(only: [], () => {
+      _ = tasks.map_index(2, i => if i == 0 {
+        merge_owners(lead, "Una", "Ivor")
+      } else {
+        _ = saved_owner(bo, "Una", minch)
+      })
+
+      expect bo.send(Server.boats.list()).map(row => row.owner) == ["Ivor"]
+      expect not lead.send(Server.owners.all_names()).has("Una")
+    })
   })
 }
 

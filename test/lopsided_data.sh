@@ -118,7 +118,7 @@ def time_every_kind_of_call(lead, liaison, areas, shape):
     for user in [lead, liaison]:
         for route in ["reports/overview", "asks/list", "areas/list"]:
             timed(route, user)
-        for route in ["owners/list", "owners/all_names", "owners/own_names"]:
+        for route in ["owners/list", "owners/all_names", "owners/merged_names", "owners/own_names"]:
             timed(route, user)
         for route in ["asks/one", "boats/owned_by", "history/answers_of"]:
             timed(route, user, owner_id=ivor)

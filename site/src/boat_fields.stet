@@ -6,7 +6,7 @@ import widgets/combobox { Combobox }
 import ../../share/names { Name, area_key_of, key_of }
 import ../../src/areas { Area }
 import ../../src/boats { Details }
-import ../../src/owners
+import ../../src/owners { KnownName }
 import ./layout { Field }
 
 // `saved_owner` is none for a new boat.
@@ -37,11 +37,18 @@ pub view BoatFields(edit boat: Draft<Details>, saved_owner: Text? = none) {
   </div>
 }
 
+// Returns none until both have come, so that a merged name is never called new meanwhile.
+fn known_names(listed: List<Text>?, merged: List<KnownName>?) -> List<KnownName>? {
+  (try listed).map(name => KnownName { name, owner: name }) + (try merged)
+}
+
 view OwnerFields(edit boat: Draft<Details>, saved_owner: Text?) {
-  live known = Server.owners.all_names()
+  live listed_names = Server.owners.all_names()
+  live merged_names = Server.owners.merged_names()
+  live known = known_names(@listed_names, @merged_names)
   live looked_after = Server.owners.own_names()
   live typed = Text(@boat.owner.text())
-  live matches = (@known else []).filter(name => text_search.contains(name, @typed.trim()))
+  live matches = (@known else []).filter(it => text_search.contains(it.name, @typed.trim()))
 
   <div class="field-row">
     <div>
@@ -53,16 +60,22 @@ view OwnerFields(edit boat: Draft<Details>, saved_owner: Text?) {
         no_options=""
         form-part={edit @boat.owner}
         on.input={editing.enter(edit @boat.owner, value)}
-        on.pick={editing.enter(edit @boat.owner, value)}
+        on.pick={editing.enter(edit @boat.owner, value.owner)}
       >
-        view row(name) { {name} }
+        view row(option) {
+          if option.name == option.owner {
+            {option.name}
+          } else {
+            "{option.name} (now {option.owner})"
+          }
+        }
       </Combobox>
     </div>
     <Field label="How to reach them (optional)" value={edit @boat.contact} autocomplete="off"/>
   </div>
   if @known is some(known) and not @typed.is_blank() {
     typed_key = key_of(@typed)
-    if known.first_where(name => key_of(name) == typed_key) is some(listed) {
+    if known.first_where(it => key_of(it.name) == typed_key)?.owner is some(listed) {
       <p class="muted">
         "This boat will count as " <strong>{listed}</strong>
         "'s, from the team's list. If that's someone else, add their port to the name."
@@ -74,7 +87,7 @@ view OwnerFields(edit boat: Draft<Details>, saved_owner: Text?) {
       }
     } else {
       // The key clears the tick, which was only for the name that it was given to.
-      <NewOwnerCheck key={typed_key} similar={names.alike(@typed, known)}/>
+      <NewOwnerCheck key={typed_key} similar={names.alike(@typed, known.map(it => it.name))}/>
     }
   }
 }

@@ -57,7 +57,7 @@ pub view MergeButton(standing: Standing) {
         <hgroup>
           <h2>"Merge {standing.name}"</h2>
           <p>
-            "Their boats move to the owner you pick, and this name leaves the list. It can't be undone."
+            "Their boats move to the owner you pick, and this name will mean that owner from now on. It can't be undone."
           </p>
         </hgroup>
         <OtherOwnerField standing={standing}/>
