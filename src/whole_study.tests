@@ -60,18 +60,13 @@ data Model {
   answers: Map<Owner, Answer> = Map(),
   limits: Limits = Limits { min_owners: 3, max_share: 50 },
   releases: List<ModelRelease> = [],
-  departures: Map<Owner, Int> = Map(),
 }
-
-// A name that leaves the list and is entered again is someone else's, so this counts its
-// departures.
-type Identity = (Owner, Int)
 
 // It has one line. A merge rewrites whose each catch was.
 data ModelRelease {
   title: Text,
   grounds: Grounds,
-  catches: List<(Identity, Int)>,
+  catches: List<(Owner, Int)>,
   source: Text? = none,
 }
 
@@ -123,7 +118,6 @@ fn Model.take_from(edit self, owner: Owner, person: Person) {
       and not @merged.values().has(owner)
       and @looks_after(person, owner) {
     _ = @listed.swap_remove(owner)
-    @departures.get_or_insert(owner, 0) += 1
   }
 }
 
@@ -155,12 +149,10 @@ fn areas_in(grounds: Grounds) -> List<Str> {
   area_names.filter(area => grounds is :both or grounds.name == area.lower_ascii())
 }
 
-fn Model.identity(self, owner: Owner) -> Identity { (owner, @departures.get(owner) else 0) }
-
-fn Model.line(self, grounds: Grounds, joining: Owner? = none) -> List<(Identity, Int)> {
+fn Model.line(self, grounds: Grounds, joining: Owner? = none) -> List<(Owner, Int)> {
   Owner.all
     .filter(owner => @answer(owner) is :agreed or owner == joining)
-    .map(owner => (@identity(owner), areas_in(grounds).sum(area => @tonnes(:lead, area, owner))))
+    .map(owner => (owner, areas_in(grounds).sum(area => @tonnes(:lead, area, owner))))
     .filter(row => row.1 > 0)
 }
 
@@ -168,10 +160,8 @@ fn Model.line_passes(self, grounds: Grounds, joining: Owner? = none) -> Bool {
   @meets_limits(@line(grounds, joining: joining).map(row => row.1))
 }
 
-// Gives how many they are, and the names of those who are still listed.
-fn Model.describe(self, identities: [Identity]) -> Text {
-  still_listed = Owner.all.filter(owner => identities.has(@identity(owner)))
-  "{identities.size} {still_listed.map(owner => owner.name).join(" ")}"
+fn describe(among: [Owner]) -> Text {
+  Owner.all.filter(owner => among.has(owner)).map(owner => owner.name).join(" ")
 }
 
 fn Model.blocks(self, grounds: Grounds) -> List<Text> {
@@ -186,7 +176,7 @@ fn Model.blocks(self, grounds: Grounds) -> List<Text> {
 }
 
 // Whatever stops these catches from being published, apart from consent and the limits.
-fn Model.obstacles(self, grounds: Grounds, catches: List<(Identity, Int)>) -> List<Text> {
+fn Model.obstacles(self, grounds: Grounds, catches: List<(Owner, Int)>) -> List<Text> {
   var blocks = List<Text>()
   waiting_ids = @boats
     .filter(((id, boat)) => {
@@ -199,7 +189,7 @@ fn Model.obstacles(self, grounds: Grounds, catches: List<(Identity, Int)>) -> Li
   for release in @releases.filter(it => it.grounds == grounds and it.source is none) {
     sizes = by_owner(catches + release.catches.map(((who, tonnes)) => (who, -tonnes)))
     if not sizes.is_empty() and not @meets_limits(sizes.map(row => row.1)) {
-      blocks.push("{release.title} {@describe(sizes.map(row => row.0))}")
+      blocks.push("{release.title} {describe(sizes.map(row => row.0))}")
     }
   }
 
@@ -208,16 +198,14 @@ fn Model.obstacles(self, grounds: Grounds, catches: List<(Identity, Int)>) -> Li
 }
 
 // Returns the size of each owner's sum, if it isn't 0.
-fn by_owner(rows: [(Identity, Int)]) -> List<(Identity, Int)> {
+fn by_owner(rows: [(Owner, Int)]) -> List<(Owner, Int)> {
   Set.of(rows.map(row => row.0))
     .map(who => (who, rows.filter(row => row.0 == who).sum(row => row.1).abs()))
     .filter(row => row.1 > 0)
 }
 
-fn Model.no_longer_agree(self, release: ModelRelease) -> List<Identity> {
-  Set.of(release.catches.map(row => row.0))
-    .keys()
-    .filter(who => who != @identity(who.0) or @answer(who.0) is not :agreed)
+fn Model.no_longer_agree(self, release: ModelRelease) -> List<Owner> {
+  Set.of(release.catches.map(row => row.0)).keys().filter(who => @answer(who) is not :agreed)
 }
 
 // The release that last had this line, if the line is blocked. That may be a repeat itself.
@@ -229,7 +217,7 @@ fn Model.last(self, grounds: Grounds) -> ModelRelease? {
 fn Model.repeat_blocks(self, last: ModelRelease) -> List<Text> {
   var blocks = List<Text>()
   lost = @no_longer_agree(last)
-  if not lost.is_empty() { blocks.push("lost {@describe(lost)}") }
+  if not lost.is_empty() { blocks.push("lost {describe(lost)}") }
   if not @meets_limits(by_owner(last.catches).map(row => row.1)) { blocks.push("outdated") }
   blocks + @obstacles(last.grounds, last.catches)
 }
@@ -342,10 +330,9 @@ fn take_step(edit model: Model, team: Harbor, action: Action) -> (Person, Text)?
         if row.1.owner == extra { row.1.owner = kept }
       }
 
-      (merged, successor) = (model.identity(extra), model.identity(kept))
       for edit release in model.releases {
         for edit row in release.catches {
-          if row.0 == merged { row.0 = successor }
+          if row.0 == extra { row.0 = kept }
         }
       }
 
@@ -465,13 +452,6 @@ fn check_waiting(model: Model, lead: TestClient) {
   expect shown.sorted() == expected and lead.send(Server.waiting.count()) == expected.size
 }
 
-// An owner who has left the list keeps the name that they were published under, which someone else
-// may have by now.
-fn is_naming(names: [Text], expected: Str) -> Bool {
-  words = expected.split(' ').list().filter(word => not word.is_empty())
-  "{names.size}" == words[0] and words[1..].all(word => names.has(word))
-}
-
 fn check_blocks(blocks: [drafts.Block], expected: [Text]) {
   expect blocks.size == expected.size
   for i, block in blocks {
@@ -479,11 +459,9 @@ fn check_blocks(blocks: [drafts.Block], expected: [Text]) {
       :fails_limits(enough) => expected[i] == "limits {enough.join(" ")}"
       :waiting(waiting) =>
         expected[i] == "waiting {waiting.map(boat => boat.id).sorted().join(" ")}"
-      :too_close(title, _, differing) =>
-        expected[i].strip_prefix("{title} ") is some(rest) and is_naming(differing, rest)
+      :too_close(title, _, differing) => expected[i] == "{title} {differing.join(" ")}"
       :regrouped(_) => expected[i] == "regrouped"
-      :no_longer_agree(lost) =>
-        expected[i].strip_prefix("lost ") is some(rest) and is_naming(lost, rest)
+      :no_longer_agree(lost) => expected[i] == "lost {lost.join(" ")}"
       :no_longer_passes => expected[i] == "outdated"
     }
   }
@@ -512,7 +490,7 @@ fn check_releases(model: Model, team: Harbor) {
       and line.owner_count == release.catches.size
       and line.total.units == release.catches.sum(row => row.1 * 10)
       and line.repeated_from == release.source
-    expect is_naming(line.no_longer_agree, model.describe(model.no_longer_agree(release)))
+    expect line.no_longer_agree.join(" ") == describe(model.no_longer_agree(release))
   }
 }
 
