@@ -54,7 +54,7 @@ test "a liaison has no link to the releases, and is refused their screens" {
 
 // ## The draft
 
-fn draft_rows(tab: BrowserTab) -> List<Text> {
+pub fn draft_rows(tab: BrowserTab) -> List<Text> {
   (names, cells) = (tab.texts(css(".line-name label")), tab.texts(css("tbody td")))
   List.filled_by(names.size, i => "{names[i]} | {cells[i * 5 + 1..i * 5 + 4].join(" | ")}")
 }
@@ -66,13 +66,13 @@ fn pick_area(tab: BrowserTab, name: Str) {
   tab.click(css("[role=option]", text: name))
 }
 
-fn combine(tab: BrowserTab, area_names: [Str]) {
+pub fn combine(tab: BrowserTab, area_names: [Str]) {
   tab.click("Combine areas")
   for name in area_names { pick_area(tab, name) }
   tab.click("Combine")
 }
 
-fn publish_as(tab: BrowserTab, title: Str) {
+pub fn publish_as(tab: BrowserTab, title: Str) {
   tab.click("Publish ticked lines")
   tab.type("Title", title)
   tab.click("Publish")
@@ -114,7 +114,7 @@ test "the lead combines two areas and publishes two lines, on a phone" {
   })
 }
 
-fn newest_id(study: Study) -> Text { study.lead.send(Server.releases.list(none)).releases[0].id }
+pub fn newest_id(study: Study) -> Text { study.lead.send(Server.releases.list(none)).releases[0].id }
 
 test "a line that's combined or split loses its tick" {
   play(() => {
