@@ -61,7 +61,7 @@ pub fn draft_rows(tab: BrowserTab) -> List<Text> {
 
 fn reasons(tab: BrowserTab) -> List<Text> { tab.texts(css(".line-status p")) }
 
-fn pick_area(tab: BrowserTab, name: Str) {
+pub fn pick_area(tab: BrowserTab, name: Str) {
   tab.type("Areas to combine", name)
   tab.click(css("[role=option]", text: name))
 }

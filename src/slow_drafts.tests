@@ -3,7 +3,8 @@
 import test_tabs { BrowserTab, css }
 import server/scenarios { becomes_true, wait }
 import ./main { play }
-import ./release_screens { combine, newest_id, publish_as }
+import ./release_screens { combine, newest_id, pick_area, publish_as }
+import ./releases
 import ./three_areas { Study }
 
 with scenarios, test_tabs
@@ -12,8 +13,8 @@ type Trouble = late_lines | offline
 
 fn begin_trouble(tab: BrowserTab, trouble: Trouble) {
   match trouble {
-    :late_lines => tab.set_network(:late_reply(5s), only: "/_calls/drafts/current")
-    :offline => tab.set_network(:offline)
+    :late_lines => tab.set_network(:late_reply(5s), only: "/_calls/drafts/current", optional: true)
+    :offline => tab.set_network(:offline, optional: true)
   }
 }
 
@@ -83,5 +84,89 @@ test "a tick that another lead's release has taken off the table isn't published
     publish_as(tab, "Summer")
     expect tab.texts(css(".release h2")) == ["Summer", "Spring"]
     expect study.rows(newest_id(study)) == ["Minch + Moray,4,41.0", "Clyde,withheld,withheld"]
+  })
+}
+
+// ## Any clicks, on any connection
+
+type Position = Int where 0 <= it < 3
+
+type Step =
+  | combine(Position, Position)
+  | split
+  | tick(Position)
+  | tick_all
+  | trouble(Trouble)
+  | recover
+
+type Steps = List<Step> where it.size <= 8
+
+const area_names: List<Text> = ["Clyde", "Minch", "Moray"]
+
+// Three areas have room for just one combined line, which has the areas in `together`.
+fn lines_with(together: [Text]) -> List<Text> {
+  lines = area_names.map(area => if together.has(area) { together.join(" + ") } else { area })
+  Set.of(lines).into_list()
+}
+
+// Does whatever the screen allows of this step.
+fn take_step(tab: BrowserTab, edit together: List<Text>, step: Step) {
+  shown = line_names(tab)
+  match step {
+    :combine(first, second) => {
+      tab.click("Combine areas")
+      tab.click("Areas to combine")
+      offered = tab.texts(css("[role=option]"))
+      if first == second or max(first, second) >= offered.size {
+        tab.press("tab")
+        tab.click("Cancel")
+        return
+      }
+
+      for at in [first, second] { pick_area(tab, offered[at]) }
+      tab.click("Combine")
+      together =
+        area_names.filter(it => offered[first].contains(it) or offered[second].contains(it))
+    }
+    :split => if shown.first_where(line => line.contains("+")) is some(line)
+        and not tab.is_disabled("Split {line}") {
+      tab.click("Split {line}")
+      together = []
+    }
+    :tick(at) => if shown.get(at) is some(line) { try_clicking(tab, "Publish {line}") }
+    :tick_all => try_clicking(tab, "Tick all unblocked")
+    :trouble(trouble) => begin_trouble(tab, trouble)
+    :recover => end_trouble(tab)
+  }
+}
+
+fn ticked_lines(tab: BrowserTab) -> List<Text> {
+  line_names(tab).filter(line => tab.is_checked("Publish {line}"))
+}
+
+// Under these limits no line is blocked. Each run starts with a fault, so that most meet one.
+test "only lines of the draft show a tick, and just those are published" (
+  first: Trouble,
+  steps: Steps,
+) {
+  set_time_limit(2m)
+  play(() => {
+    study = Study()
+    study.set_limits(2, 100)
+    tab = study.lead.open_tab("/releases/new")
+    var together = List<Text>()
+    for step in [Step.trouble(first), :combine(1, 2)] + steps + [Step.recover] {
+      take_step(tab, edit together, step)
+      (lines, ticked) = (lines_with(together), ticked_lines(tab))
+      expect line_names(tab) == lines or is_catching_up(tab)
+      expect ticked.all(line => lines.has(line))
+      expect tab.is_disabled("Publish ticked lines") == (ticked.is_empty() or is_catching_up(tab))
+    }
+
+    ticked = ticked_lines(tab)
+    if ticked.is_empty() { return }
+    publish_as(tab, "Spring")
+    published = study.lead.send(Server.releases.list(none)).releases[0].lines
+    expect published.map(line => line.name) == ticked
   })
 }
