@@ -38,6 +38,7 @@ What's published:
 - A blocked line goes out only as a repeat, which the lead has to choose. An unblocked line goes out only with today's figures.
 - A repeat has exactly the figures that its line last had in a release, and is always marked as a repeat. The rules above hold for it too, on the day that it's repeated.
 - A later draft judges a line just as if its repeats hadn't been made.
+- A release has only lines that its lead's draft had, and had ticked, when they published.
 - Nothing is published if a chosen line can't go out in the way that it was chosen, or if its figures or the limits have changed unseen.
 - A release's file has no owner's name, boat or share, and no area's name or title in it runs as a formula.
 
@@ -87,6 +88,7 @@ What's saved:
 - Areas and "Who to ask" judge each area alone, on today's answers. So an area that passes may still be blocked in a release.
 - A release has a title of 1 to 80 characters, which needn't be unique, and at least one line.
 - A draft isn't saved. It starts with the lines published before, and every other area alone. Only areas that have never been published can be combined.
+- A line that's combined or split loses its tick. Until the new lines arrive, the draft says that it's catching up, and nothing can be ticked, combined, split or published. A tick stops counting if another lead's change takes its line out of the draft.
 - A draft gives each line's number of owners, total and largest share, and every reason that blocks it. It names the undecided owners whose yes alone would meet the limits, each participant's waiting boat, and each earlier release that's too close, with the owners who differ.
 - Differences that cancel out count towards the gap between two releases, each by its size. If a 10 t boat passes from Ivor to Una and Lin joins with 7 t, the sizes 10, 10 and 7 meet the limits, though the total moves by just Lin's catch.
 - For a blocked line, a draft gives the number of owners and the total that it last had, with the title of the release that they were worked out for, which is never a repeat. It offers them as a repeat, or gives every reason why not. A line has nothing to repeat unless just those areas have been published together.

@@ -97,3 +97,4 @@ table { overflow-wrap: normal }
 /* Releases */
 td.long { white-space: normal; overflow-wrap: anywhere }
 .line-status p, .line-repeat > * { margin: .35rem 0 0; max-width: 32rem }
+.catching-up { min-height: 1lh }  /* So that the rows don't move under the pointer. */

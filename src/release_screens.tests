@@ -114,7 +114,9 @@ test "the lead combines two areas and publishes two lines, on a phone" {
   })
 }
 
-pub fn newest_id(study: Study) -> Text { study.lead.send(Server.releases.list(none)).releases[0].id }
+pub fn newest_id(study: Study) -> Text {
+  study.lead.send(Server.releases.list(none)).releases[0].id
+}
 
 test "a line that's combined or split loses its tick" {
   play(() => {

@@ -45,6 +45,10 @@ test "a line that's been combined away can't be ticked while the table catches u
       expect not tab.is_checked("Publish Minch") and is_catching_up(tab)
     }
 
+    tab.click("Combine areas")
+    expect tab.has_text(css("dialog"), "still catching up")
+    tab.click("Cancel")
+
     end_trouble(tab)
     expect line_names(tab) == ["Clyde", "Minch + Moray"] and tab.is_disabled("Publish ticked lines")
     tab.click("Tick all unblocked")

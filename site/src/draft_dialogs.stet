@@ -14,7 +14,7 @@ import ./layout { Field }
 // The same areas give the same key, however they're renamed.
 pub fn key_of(line: DraftLine) -> Text { line.area_ids.sorted().join(" ") }
 
-pub view CombineDialog(lines: List<DraftLine>, on.combine: List<Text>, on.close) {
+pub view CombineDialog(lines: List<DraftLine>, is_stale: Bool, on.combine: List<Text>, on.close) {
   var search = ""
   var chosen = List<combobox.Option>()
   live options = lines
@@ -46,6 +46,7 @@ pub view CombineDialog(lines: List<DraftLine>, on.combine: List<Text>, on.close)
           />
         </div>
       </div>
+      if is_stale { <p class="muted">"The draft's lines are still catching up."</p> }
       <footer>
         <button type="button" on.click={on.close()}>"Cancel"</button>
         <button class="primary" disabled={@chosen.size < 2}>"Combine"</button>

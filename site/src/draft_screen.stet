@@ -18,7 +18,7 @@ view DraftScreen() at "/releases/new" in Shell {
   if @loaded.failure is some(error) and (error.kind is :forbidden or @latest.value is none) {
     <div class="empty refusal"><h1>{error.message}</h1></div>
   } else if @latest.value is some(draft) {
-    <DraftEditor draft={draft} combined={edit @combined}/>
+    <DraftEditor draft={draft} is_stale={@latest.is_stale} combined={edit @combined}/>
   }
 }
 
@@ -34,12 +34,18 @@ fn choice_of(line: DraftLine, limits: Limits) -> Choice? {
   }
 }
 
-view DraftEditor(draft: Draft, edit combined: List<List<Text>>) {
+// While it `is_stale`, the draft is from before the last change to `combined`.
+view DraftEditor(draft: Draft, is_stale: Bool, edit combined: List<List<Text>>) {
   // By key_of. A refresh doesn't change these, so the server can refuse figures that have moved.
   var ticked = Map<Text, Ticked>()
   var is_combining = false
-  var is_publishing = false
-  live unblocked = draft.lines.filter(line => line.blocks.is_empty())
+  var publishing = List<Ticked>()
+
+  // A stale line may have been combined or split away, so only these can be ticked or published.
+  live current_lines: List<DraftLine> = if is_stale { [] } else { draft.lines }
+  live unblocked = @current_lines.filter(line => line.blocks.is_empty())
+  live current_keys = Set.of(@current_lines.map(line => key_of(line)))
+  live current_ticks = @ticked.keys().filter(key => @current_keys.has(key)).map(key => @ticked[key])
 
   // An earlier tick is replaced only if it was for the line to go out in the other way.
   fn tick(line: DraftLine) {
@@ -76,7 +82,7 @@ view DraftEditor(draft: Draft, edit combined: List<List<Text>>) {
       <button disabled={@unblocked.is_empty()} on.click={for line in @unblocked { tick(line) }}>
         "Tick all unblocked"
       </button>
-      <button class="primary" disabled={@ticked.is_empty()} on.click={@is_publishing = true}>
+      <button class="primary" disabled={@current_ticks.is_empty()} on.click={@publishing = @current_ticks}>
         "Publish ticked lines"
       </button>
     </div>
@@ -84,8 +90,12 @@ view DraftEditor(draft: Draft, edit combined: List<List<Text>>) {
   <p class="alert">
     "Once an area is published, it can appear again only in a line of exactly the same areas."
   </p>
+  <p class="catching-up muted" role="status">
+    if is_stale { "These lines are still catching up with your change." }
+  </p>
   <LineTable
     lines={draft.lines}
+    is_stale={is_stale}
     ticked={@ticked}
     on.tick={tick(value)}
     on.untick={_ = @ticked.swap_remove(key_of(value))}
@@ -93,7 +103,8 @@ view DraftEditor(draft: Draft, edit combined: List<List<Text>>) {
   />
   if @is_combining {
     <CombineDialog
-      lines={draft.lines.filter(line => not line.was_published)}
+      lines={@current_lines.filter(line => not line.was_published)}
+      is_stale={is_stale}
       on.combine={
         separate(value)
         @combined.push(value)
@@ -101,11 +112,11 @@ view DraftEditor(draft: Draft, edit combined: List<List<Text>>) {
       on.close={@is_combining = false}
     />
   }
-  if @is_publishing {
+  if not @publishing.is_empty() {
     <PublishDialog
-      lines={@ticked.values()}
+      lines={@publishing}
       on.close={
-        @is_publishing = false
+        @publishing = []
         untick_changed()
       }
     />
@@ -114,6 +125,7 @@ view DraftEditor(draft: Draft, edit combined: List<List<Text>>) {
 
 view LineTable(
   lines: List<DraftLine>,
+  is_stale: Bool,
   ticked: Map<Text, Ticked>,
   on.tick: DraftLine,
   on.untick: DraftLine,
@@ -126,7 +138,7 @@ view LineTable(
     data_table.column("share", "Largest share", numeric: true, has_data: false),
     data_table.column("status", "Status", cell_class: "long", has_data: false),
   ]
-  live table = data_table.table(lines, line => key_of(line), @columns)
+  live table = data_table.table(lines, line => key_of(line), @columns, is_loading: is_stale)
 
   <DataTable table={@table} label="Lines of the draft" empty="There are no areas to publish.">
     view cell(line, field) {
@@ -138,7 +150,7 @@ view LineTable(
               type="checkbox"
               aria-label="Publish {line.name}"
               checked={is_ticked}
-              disabled={not is_ticked and not line.blocks.is_empty()}
+              disabled={is_stale or (not is_ticked and not line.blocks.is_empty())}
               on.change={if checked { on.tick(line) } else { on.untick(line) }}
             />
             {line.name}
@@ -146,7 +158,7 @@ view LineTable(
           if line.was_published {
             <span class="badge">"Published before"</span>
           } else if line.area_ids.size > 1 {
-            <button class="small" aria-label="Split {line.name}" on.click={on.split(line)}>
+            <button class="small" aria-label="Split {line.name}" disabled={is_stale} on.click={on.split(line)}>
               "Split"
             </button>
           }
@@ -162,6 +174,7 @@ view LineTable(
           <Repeat
             line={line}
             is_ticked={ticked.get(key_of(line))?.is_repeat() == true}
+            is_stale={is_stale}
             on.change={if value { on.tick(line) } else { on.untick(line) }}
           />
         </div>
@@ -183,7 +196,7 @@ view Status(blocks: [Block]) {
 }
 
 // It has a box of its own, so that a click that was meant for today's figures can't tick a repeat.
-view Repeat(line: DraftLine, is_ticked: Bool, on.change: Bool) {
+view Repeat(line: DraftLine, is_ticked: Bool, is_stale: Bool, on.change: Bool) {
   live offer = if line.last is some(last) and last.blocks.is_empty() {
     some(in_words(last))
   } else {
@@ -197,6 +210,7 @@ view Repeat(line: DraftLine, is_ticked: Bool, on.change: Bool) {
           type="checkbox"
           aria-label="Repeat {line.name}"
           checked={is_ticked}
+          disabled={is_stale}
           on.change={on.change(checked)}
         />
         if @offer is some(offer) { "Repeat {offer}" } else { "This repeat is no longer on offer." }
