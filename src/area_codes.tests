@@ -1,7 +1,7 @@
 // Two areas are the same just when they have the same letters and the same numbers.
 import calls { Edit }
-import test_tabs { css }
-import server/scenarios
+import test_tabs { BrowserTab, css }
+import server/scenarios { kill, start }
 import ../share/names { Name }
 import ./areas
 import ./harbor { Harbor }
@@ -59,5 +59,43 @@ test "the boat form takes the code that's typed, whether or not it's listed" wit
     tab.type("Add an area", typed)
     tab.press("enter")
     expect tab.texts(css(".catch-line strong")) == [typed]
+  })
+}
+
+// ## Signs and numerals
+
+fn add_area(tab: BrowserTab, name: Str) {
+  tab.click("Add an area")
+  tab.type("Name of the area", name)
+  tab.click("Add")
+}
+
+const waters: List<Text> = [
+  "Minch <6 nm", "Minch >6 nm", "Minch ≤6 nm", "Minch 6 nm", "Ⅳa", "Ⅵa", "Ⅶ", "6½ nm", "6¼ nm",
+]
+
+test "areas that differ only by a sign or a numeral are different areas" with test_tabs {
+  play(() => {
+    tab = Harbor().ann.open_tab("/")
+    for name in waters {
+      add_area(tab, name)
+      expect tab.texts(css(".area-card h3")).has(name)
+    }
+
+    kill()
+    start([])
+    tab.reload()
+    add_area(tab, "minch < 6 NM")
+    expect tab.is_visible("Minch <6 nm is already on the list.")
+  })
+}
+
+test "the boat form offers the other side of a limit as a new area" with test_tabs {
+  play(() => {
+    ann = Harbor().ann
+    _ = ann.send(Server.areas.add("Minch <6 nm"))
+    tab = ann.open_tab("/boats/new")
+    tab.type("Add an area", "Minch >6 nm")
+    expect tab.texts(css("[role=option]")) == ["Add “Minch >6 nm” as a new area"]
   })
 }
