@@ -1,8 +1,11 @@
 // Two areas are the same just when they have the same letters and the same numbers.
 import calls { Edit }
 import test_tabs { BrowserTab, css }
+import text_search
+import unicode
 import server/scenarios { kill, start }
 import ../share/names { Name }
+import ./account { signed_in }
 import ./areas
 import ./harbor { Harbor }
 import ./main { play }
@@ -97,5 +100,70 @@ test "the boat form offers the other side of a limit as a new area" with test_ta
     tab = ann.open_tab("/boats/new")
     tab.type("Add an area", "Minch >6 nm")
     expect tab.texts(css("[role=option]")) == ["Add “Minch >6 nm” as a new area"]
+  })
+}
+
+// Returns the four signs, and every character that Unicode counts as a number.
+fn signs_and_numbers() -> List<Char> {
+  var found: List<Char> = ['<', '>', '≤', '≥']
+  for range in (unicode.category_ranges("N") else panic("that's a category")).chunks(2) {
+    for code in range[0]..=range[1] { found.push(Char.of(u32(code)) else panic("it's a number")) }
+  }
+
+  found
+}
+
+test "each sign and number tells an area apart, case aside, and no owner's name changes" {
+  var spelled_with = Map<Text, Text>()
+  for c in signs_and_numbers() {
+    (key, searched) = (names.area_key_of("Bank {c} west"), unicode.name_key("{c}"))
+    expect key != names.area_key_of("Bank west") and key == names.area_key_of("bank-{c}West")
+    expect spelled_with.get_or_insert(text_search.fold(key), searched) == searched
+    expect unicode.is_digit(c) or names.key_of("Crew {c}") == "crew"
+    expect unicode.is_digit(c) or Name.of("{c}") is none
+  }
+}
+
+// Pieces count the same if they have the same `meaning`. A blank one is only a gap.
+table Piece  | text: Str | meaning: Str {
+  letter     | "a"       | "a"
+  six        | "6"       | "6"
+  under      | "<"       | "<"
+  over       | ">"       | ">"
+  up_to      | "≤"       | "≤"
+  at_least   | "≥"       | "≥"
+  four       | "Ⅳ"       | "4 in Roman"
+  small_four | "ⅳ"       | "4 in Roman"
+  half       | "½"       | "a half"
+  squared    | "²"       | "squared"
+  dash       | " - "     | ""
+  equals     | "="       | ""
+}
+
+type Pieces = List<Piece> where it.size <= 3
+
+// Returns what counts in a name, which includes a gap between two digits.
+fn meaning_of(pieces: [Piece]) -> List<Text> {
+  if pieces is [:six, :dash | :equals, :six] { return ["6", "gap", "6"] }
+  pieces.map(piece => Text(piece.meaning)).filter(meaning => not meaning.is_empty())
+}
+
+test "the boat form and the server take a name as new just when something in it counts" (
+  typed: [Pieces; 6],
+) with test_tabs {
+  set_time_limit(2m)
+  play(() => {
+    lead = signed_in("lead")
+    var listed = Set<List<Text>>()
+    tab = lead.open_tab("/boats/new")
+    for pieces in typed {
+      name = pieces.map(piece => piece.text).join("")
+      is_new = not meaning_of(pieces).is_empty() and listed.add(meaning_of(pieces))
+      tab.reload()
+      tab.type("Add an area", name)
+      expect tab.texts(css("[role=option]")).any(it => it.ends_with("as a new area")) == is_new
+      expect lead.post("/_calls/areas/add", "\{\"name\":\"{name}\"}").status() / 100
+        == if is_new { 2 } else { 4 }
+    }
   })
 }
