@@ -46,7 +46,9 @@ pub view CombineDialog(lines: List<DraftLine>, is_stale: Bool, on.combine: List<
           />
         </div>
       </div>
-      if is_stale { <p class="muted">"The draft's lines are still catching up."</p> }
+      if is_stale {
+        <p class="muted">"The draft's lines are still catching up."</p>
+      }
       <footer>
         <button type="button" on.click={on.close()}>"Cancel"</button>
         <button class="primary" disabled={@chosen.size < 2}>"Combine"</button>

@@ -82,7 +82,11 @@ view DraftEditor(draft: Draft, is_stale: Bool, edit combined: List<List<Text>>) 
       <button disabled={@unblocked.is_empty()} on.click={for line in @unblocked { tick(line) }}>
         "Tick all unblocked"
       </button>
-      <button class="primary" disabled={@current_ticks.is_empty()} on.click={@publishing = @current_ticks}>
+      <button
+        class="primary"
+        disabled={@current_ticks.is_empty()}
+        on.click={@publishing = @current_ticks}
+      >
         "Publish ticked lines"
       </button>
     </div>
@@ -158,7 +162,12 @@ view LineTable(
           if line.was_published {
             <span class="badge">"Published before"</span>
           } else if line.area_ids.size > 1 {
-            <button class="small" aria-label="Split {line.name}" disabled={is_stale} on.click={on.split(line)}>
+            <button
+              class="small"
+              aria-label="Split {line.name}"
+              disabled={is_stale}
+              on.click={on.split(line)}
+            >
               "Split"
             </button>
           }
