@@ -62,7 +62,7 @@ What's saved:
 - Exactly the minimum, or exactly the largest share, passes. Shares are compared exactly, and shown rounded up to a tenth of a percent, so that one over the limit never looks within it.
 - A catch is 0.1 to 1,000,000 tonnes a year, to one decimal place. A boat has one for each area that it fishes, and at least one.
 - Names and registrations are compared without case, spaces or punctuation. Namesakes need something added, such as their port.
-- In an area's name, a break between two digits does count, whichever spaces or punctuation make it. So "27.1.2" is "27 1 2", and isn't "27.12". The boat form searches for an area in the same way.
+- In an area's name, a break between two digits does count, whichever spaces or punctuation make it. So "27.1.2" is "27 1 2", and isn't "27.12". The signs <, >, ≤ and ≥ count there as letters do, and so does any character that stands for a number, such as Ⅳ or ½. The boat form searches for an area in the same way.
 - A name can be up to 80 characters, and wraps within its card on a phone.
 - A name that isn't on the list of owners has to be confirmed as a new owner, and again if it's retyped. For one that is, the form says whose the boat will be.
 - A merged name is the one that an owner had when they were merged. Typing it in the boat form is just like typing the kept owner's, and the form suggests it as it does theirs. Only the kept owner can be renamed to it. Names from merges in older data aren't remembered.

@@ -5,14 +5,19 @@ import unicode
 pub type Name = Text
   where it.char_count() <= 80 and not key_of(it).is_empty(), "Enter a name of up to 80 characters."
 
+pub type AreaName = Text
+  where it.char_count() <= 80 and not area_key_of(it).is_empty(),
+    "Enter a name of up to 80 characters."
+
 // Two names are the same if their keys are. A key leaves out case, spaces and punctuation.
 pub fn key_of(name: Str) -> Text { words_of(name).join("") }
 
-// An area's key also has a dot for each break between two digits, since 27.1.2 isn't 27.12.
+// An area's key also has its signs and numerals, and a dot for each break between two digits, since
+// 27.1.2 isn't 27.12.
 pub fn area_key_of(name: Str) -> Text {
   var key = "", was_digit = false, is_after_break = false
   for c in unicode.name_key(name).chars {
-    if is_spelling(c) {
+    if is_spelling(c) or is_sign_or_numeral(c) {
       if is_after_break and was_digit and unicode.is_digit(c) { key.push('.') }
       key.push_char(c)
       (was_digit, is_after_break) = (unicode.is_digit(c), false)
@@ -26,6 +31,10 @@ pub fn area_key_of(name: Str) -> Text {
 
 pub fn tidied(name: Name) -> Name {
   Name.of(unicode.words(name).join(" ")) else panic("only spaces were removed")
+}
+
+pub fn tidied_area(name: AreaName) -> AreaName {
+  AreaName.of(unicode.words(name).join(" ")) else panic("only spaces were removed")
 }
 
 // Returns the others that might be the same person's name. They might if, accents aside, one has a
@@ -65,6 +74,11 @@ fn is_spelling(c: Char) -> Bool {
   is_written and not unicode.is_default_ignorable(c)
 }
 
+// These tell waters apart, as in "Minch <6 nm", "Ⅳa" and "6½ nm".
+fn is_sign_or_numeral(c: Char) -> Bool {
+  c is '<' | '>' | '≤' | '≥' or unicode.category(c) is :letter_number | :other_number
+}
+
 expect key_of(" Seán  O'Neill ") == key_of("SEA\u{301}N O’NEILL")
 expect key_of("OB 12") == key_of("ob-12")
 expect key_of("Area 6a") != key_of("Area 6b")
@@ -73,6 +87,7 @@ expect Name.of(" … ") is none
 expect alike("I. Mac Léod", ["Ivor MacLeod"]) == ["Ivor MacLeod"]
 expect alike("Tern Ltd", ["Skua Ltd"]).is_empty()
 
-test "an area's key differs from a name's only by its dots" (name: Text) {
-  expect area_key_of(name).replace(".", "") == key_of(name)
+test "an area's key differs from a name's only by its dots, signs and numerals" (name: Text) {
+  rest = unicode.split_where(area_key_of(name), c => c == '.' or is_sign_or_numeral(c))
+  expect rest.join("") == key_of(name)
 }

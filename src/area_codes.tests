@@ -41,7 +41,7 @@ test "adding or renaming is refused just when the breaks between digits match" (
     renamed = lead.post_call(Server.areas.rename(minch, Edit.of("Minch", name)))
     expect renamed.status() / 100 == if is_same { 4 } else { 2 }
     if not is_same {
-      _ = lead.send(Server.areas.rename(minch, Edit.of(names.tidied(name), "Minch")))
+      _ = lead.send(Server.areas.rename(minch, Edit.of(names.tidied_area(name), "Minch")))
     }
 
     expect lead.post_call(Server.areas.add(name)).status() / 100 == if is_same { 4 } else { 2 }
@@ -116,9 +116,12 @@ fn signs_and_numbers() -> List<Char> {
 test "each sign and number tells an area apart, case aside, and no owner's name changes" {
   var spelled_with = Map<Text, Text>()
   for c in signs_and_numbers() {
-    (key, searched) = (names.area_key_of("Bank {c} west"), unicode.name_key("{c}"))
+    (key, lowered) = (names.area_key_of("Bank {c} west"), unicode.name_key("{c}"))
     expect key != names.area_key_of("Bank west") and key == names.area_key_of("bank-{c}West")
-    expect spelled_with.get_or_insert(text_search.fold(key), searched) == searched
+
+    // A search tells them apart too, though it takes any script's decimal digits for 0 to 9.
+    searched = if unicode.is_digit(c) { key } else { text_search.fold(key) }
+    expect spelled_with.get_or_insert(searched, lowered) == lowered
     expect unicode.is_digit(c) or names.key_of("Crew {c}") == "crew"
     expect unicode.is_digit(c) or Name.of("{c}") is none
   }
@@ -148,22 +151,31 @@ fn meaning_of(pieces: [Piece]) -> List<Text> {
   pieces.map(piece => Text(piece.meaning)).filter(meaning => not meaning.is_empty())
 }
 
-test "the boat form and the server take a name as new just when something in it counts" (
-  typed: [Pieces; 6],
-) with test_tabs {
+test "the server takes a name as new just when something in it counts" (typed: [Pieces; 6]) {
   set_time_limit(2m)
   play(() => {
     lead = signed_in("lead")
     var listed = Set<List<Text>>()
-    tab = lead.open_tab("/boats/new")
     for pieces in typed {
       name = pieces.map(piece => piece.text).join("")
       is_new = not meaning_of(pieces).is_empty() and listed.add(meaning_of(pieces))
-      tab.reload()
-      tab.type("Add an area", name)
-      expect tab.texts(css("[role=option]")).any(it => it.ends_with("as a new area")) == is_new
       expect lead.post("/_calls/areas/add", "\{\"name\":\"{name}\"}").status() / 100
         == if is_new { 2 } else { 4 }
+    }
+  })
+}
+
+test "and the boat form offers only the area that a sign or a numeral names" with test_tabs {
+  set_time_limit(2m)
+  play(() => {
+    tab = signed_in("lead").open_tab("/boats/new")
+    var listed = Map<Text, Text>()
+    for piece in Piece.all.filter(it => not it.meaning.is_empty()) {
+      tab.type("Add an area", piece.text)
+      expect tab.texts(css("[role=option]"))
+        == [listed.get(piece.meaning) else "Add “{piece.text}” as a new area"]
+      tab.press("enter")
+      tab.click("Take off {listed.get_or_insert(piece.meaning, piece.text)}")
     }
   })
 }

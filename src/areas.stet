@@ -1,23 +1,23 @@
 // The fishing areas, which the whole team shares.
 import calls { Edit, Seen }
 import server/backend { Staff, Tx, User }
-import ../share/names { Name }
-import ./records { Listing }
+import ../share/names { AreaName }
+import ./records { AreaListing }
 import ./state { State }
 
-pub data Area { key id: Text, name: Name }
+pub data Area { key id: Text, name: AreaName }
 
 export query list(_: User, db: State) -> List<Area> {
   db.areas.all_by(it => it.name).map(row => Area { id: row.key(), name: row.value().name })
 }
 
-export mutation add(_: User, edit db: State, edit tx: Tx, name: Name) -> Text {
+export mutation add(_: User, edit db: State, edit tx: Tx, name: AreaName) -> Text {
   id = tx.new_id()
   db.areas.insert(id, checked_listing(db, id, name))
   id
 }
 
-export mutation rename(_: Staff, edit db: State, id: Text, name: Edit<Name>) -> Name {
+export mutation rename(_: Staff, edit db: State, id: Text, name: Edit<AreaName>) -> AreaName {
   renamed = checked_listing(db, id, name.over(find(db, id).name))
   db.areas.put(id, renamed)
   renamed.name
@@ -42,11 +42,11 @@ pub fn find(db: State, id: Str) -> Area {
   Area { id, name: listing.name }
 }
 
-fn checked_listing(db: State, id: Str, name: Name) -> Listing {
+fn checked_listing(db: State, id: Str, name: AreaName) -> AreaListing {
   if db.areas.find(it => it.name, names.area_key_of(name)) is some((other_id, other))
       and other_id != id {
     fail calls.invalid("{other.name} is already on the list.")
   }
 
-  Listing { name: names.tidied(name) }
+  AreaListing { name: names.tidied_area(name) }
 }

@@ -4,7 +4,7 @@ import server/private_rows { Private }
 import server/store
 import ../share/consent { Answer }
 import ../share/disclosure { Limits, Tally, Tonnes }
-import ../share/names { Name, area_key_of, key_of }
+import ../share/names { AreaName, Name, area_key_of, key_of }
 
 // What a private row holds. Only claims can use this, so it can't show a row to anyone.
 pub spec fn inside<T>(stored: Private<T>) -> T {
@@ -12,14 +12,14 @@ pub spec fn inside<T>(stored: Private<T>) -> T {
 }
 
 // ## Areas and owners
+// The whole team shares both lists.
 
-// A name on a list that the whole team shares.
-pub data Listing { name: Name }
+pub data AreaListing { name: AreaName }
 
 pub data AreaIndexes { name: store.Index<Text> }
 
-pub AreaIndexes is store.Indexes<Text, Listing> {
-  fn add_keys(edit self, _id: Text, listing: Listing) {
+pub AreaIndexes is store.Indexes<Text, AreaListing> {
+  fn add_keys(edit self, _id: Text, listing: AreaListing) {
     @name.add_unique(area_key_of(listing.name))
   }
 }

@@ -10,7 +10,7 @@ import server/backend { Staff, User }
 import server/private_rows
 import ../share/consent { Answer }
 import ../share/disclosure { Tonnes }
-import ../share/names { Name }
+import ../share/names { AreaName }
 import ./access
 import ./account
 import ./answers { Standing, standing_of }
@@ -38,7 +38,7 @@ pub AreaOwner is fields.Fields
 
 pub data Report {
   key id: Text,
-  name: Name,
+  name: AreaName,
   passes: Bool,
   outlook: Outlook,
   owner_count: Int,

@@ -8,10 +8,10 @@ import server/saved_state
 import server/store
 import ../share/consent { Answer }
 import ../share/disclosure { Limits }
-import ../share/names { Name }
+import ../share/names { AreaName, Name }
 import ./publishable
 import ./records {
-  AreaIndexes, Boat, BoatIndexes, Event, EventIndexes, InvitationStatus, Listing, OwnerIndexes,
+  AreaIndexes, AreaListing, Boat, BoatIndexes, Event, EventIndexes, InvitationStatus, OwnerIndexes,
   OwnerListing, Release, ReleaseIndexes, Reply, Subject,
 }
 import ./roles { Role }
@@ -21,7 +21,7 @@ pub type State {
 
   // By user id. Show these to others, and not email addresses.
   pub names: store.Table<Text, Name> = store.Table(),
-  pub areas: store.Table<Text, Listing, store.InMemory, AreaIndexes> = store.Table(),
+  pub areas: store.Table<Text, AreaListing, store.InMemory, AreaIndexes> = store.Table(),
   pub owners: store.Table<Text, OwnerListing, store.InMemory, OwnerIndexes> = store.Table(),
   pub boats: store.Table<Text, Private<Boat>, store.InMemory, BoatIndexes> = store.Table(),
 
@@ -325,7 +325,7 @@ pub fn State.owner_name(self, id: Str) -> Name {
   @owners.get(id)?.name else panic("a boat's owner is on the list")
 }
 
-pub fn State.area_name(self, id: Str) -> Name {
+pub fn State.area_name(self, id: Str) -> AreaName {
   @areas.get(id)?.name else panic("a boat's areas are on the list")
 }
 

@@ -4,8 +4,8 @@
 // Ann looks after the Tern, which is Ivor's and fishes the Minch. Nobody fishes the Solway.
 fn sample_state() -> State {
   var sample = State {}
-  sample.areas.insert("minch", Listing { name: "Minch" })
-  sample.areas.insert("solway", Listing { name: "Solway" })
+  sample.areas.insert("minch", AreaListing { name: "Minch" })
+  sample.areas.insert("solway", AreaListing { name: "Solway" })
   sample.owners.insert("ivor", OwnerListing { name: "Ivor" })
   sample.boats.insert("tern", boat_of("ann"))
   sample.events.insert("first", event_by("ann"))
@@ -83,8 +83,9 @@ test "only the lead sets someone else's name" {
 }
 
 test "anyone adds an area, but only the lead renames or removes one" {
-  expect who_may(db => db.areas.put("clyde", Listing { name: "Clyde" })) == ["ann", "bo", "lead"]
-  expect who_may(db => db.areas.put("minch", Listing { name: "Clyde" })) == ["lead"]
+  expect who_may(db => db.areas.put("clyde", AreaListing { name: "Clyde" }))
+    == ["ann", "bo", "lead"]
+  expect who_may(db => db.areas.put("minch", AreaListing { name: "Clyde" })) == ["lead"]
   expect who_may(db => db.areas.remove("solway")) == ["lead"]
 }
 

@@ -3,7 +3,7 @@ import editing { Draft }
 import icons { Icon }
 import text_search
 import widgets/combobox { Combobox }
-import ../../share/names { Name, area_key_of, key_of }
+import ../../share/names { AreaName, area_key_of, key_of }
 import ../../src/areas { Area }
 import ../../src/boats { Details }
 import ../../src/owners { KnownName }
@@ -104,7 +104,7 @@ view NewOwnerCheck(similar: List<Text>) {
   </div>
 }
 
-type AreaChoice = listed(Area) | unlisted(Name)
+type AreaChoice = listed(Area) | unlisted(AreaName)
 
 view CatchFields(edit boat: Draft<Details>) {
   live loaded = Server.areas.list()
@@ -182,7 +182,7 @@ fn area_choices(all_areas: [Area], chosen: [Text], search: Str) -> List<AreaChoi
         and text_search.contains(area_key_of(area.name), area_key_of(search))
     )
     .map(area => AreaChoice.listed(area))
-  if Name.of(search.trim()) is some(name)
+  if AreaName.of(search.trim()) is some(name)
       and not all_areas.any(area => area_key_of(area.name) == area_key_of(name)) {
     choices.push(:unlisted(name))
   }
