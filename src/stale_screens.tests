@@ -2,12 +2,15 @@
 // someone else has changed what that screen showed.
 import calls { Edit, Seen }
 import tasks
-import server/scenarios
+import test_tabs { BrowserTab, css }
+import server/scenarios { TestClient, wait }
 import ../share/disclosure { Limits }
+import ../share/names { Name }
 import ./answers
 import ./areas { Area }
 import ./boats { Details }
-import ./harbor { Harbor, add_boat, nearly_there, record_answer, standing }
+import ./harbor { Harbor, add_boat, just_passing, nearly_there, record_answer, standing }
+import ./history
 import ./limits
 import ./main { play }
 import ./owners
@@ -86,5 +89,42 @@ test "a withdrawal that races with a merge is either saved or refused, and never
       expect lead.send(Server.reports.one(minch)).catches is some(catches)
         and catches == if is_merged { [50.0] } else { [30.0] }
     })
+  })
+}
+
+// ## Namesakes
+
+// Invites a liaison with an address of their own, and returns their id.
+fn another_liaison(lead: TestClient, name: Name) -> Text {
+  lead.send(Server.people.invite(name, "another@example.com", :liaison))
+  lead.send(Server.people.list()).first_where(it => it.email == "another@example.com")?.id
+    else panic("they were just invited")
+}
+
+fn begin_hand_over(tab: BrowserTab, boat: Str) {
+  tab.click("Select {boat}")
+  tab.click("Hand over ticked boats")
+  tab.type("New liaison", "Bo (bo@example.com)")
+}
+
+test "a hand-over doesn't undo another lead's, though both liaisons are called Ann" with test_tabs {
+  play(() => {
+    Harbor { lead, ann, bo, .. } = just_passing()
+    (cy, second_ann) = (invited("Cy", :lead).0, another_liaison(lead, "Ann"))
+    tab = lead.open_tab("/boats")
+    begin_hand_over(tab, "Gull")
+    gull = cy.send(Server.boats.list()).filter(row => row.name == "Gull")
+    cy.send(Server.boats.hand_over(Seen.of(gull), second_ann))
+    entries = lead.send(Server.history.everything(none)).entries
+    wait(2s)
+    tab.click("Hand over")
+    expect bo.send(Server.boats.list()).is_empty() and ann.send(Server.boats.list()).size == 2
+    expect tab.has_text(css("dialog"), "has changed since you ticked it")
+    expect lead.send(Server.history.everything(none)).entries == entries
+
+    tab.click("Cancel")
+    begin_hand_over(tab, "Gull")
+    tab.click("Hand over")
+    expect bo.send(Server.boats.list()).map(row => row.name) == ["Gull"]
   })
 }
