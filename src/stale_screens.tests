@@ -8,14 +8,17 @@ import ../share/disclosure { Limits }
 import ../share/names { Name }
 import ./answers
 import ./areas { Area }
-import ./boats { Details }
-import ./harbor { Harbor, add_boat, just_passing, nearly_there, record_answer, standing }
+import ./boats { Details, ShownBoat }
+import ./harbor {
+  Harbor, add_boat, confirm_boat, just_passing, nearly_there, record_answer, standing,
+}
 import ./history
 import ./limits
 import ./main { play }
 import ./owners
-import ./people { invited }
+import ./people { id_of, invited }
 import ./reports
+import ./waiting
 
 with scenarios
 
@@ -126,5 +129,58 @@ test "a hand-over doesn't undo another lead's, though both liaisons are called A
     begin_hand_over(tab, "Gull")
     tab.click("Hand over")
     expect bo.send(Server.boats.list()).map(row => row.name) == ["Gull"]
+  })
+}
+
+// Who has the boat, or who owns it, is replaced by someone else.
+type Replaced = liaison | owner
+type Decision = hand_over | confirm | change_owner | remove
+
+// Bo has the boat, and Wyn owns it.
+fn replace_person(team: Harbor, boat_id: Text, who: Replaced, is_namesake: Bool) {
+  lead = team.lead
+  match who {
+    :liaison => {
+      rows = lead.send(Server.boats.list()).filter(row => row.id == boat_id)
+      other_id = another_liaison(lead, if is_namesake { "Bo" } else { "Di" })
+      lead.send(Server.boats.hand_over(Seen.of(rows), other_id))
+    }
+    :owner => {
+      ShownBoat { details, is_waiting, .. } = lead.send(Server.boats.one(boat_id))
+      sale = Edit.of(details, Details { ..details, owner: "Una" })
+      _ = (if is_waiting { team.bo } else { lead }).send(Server.boats.update(boat_id, sale))
+      if not is_namesake { return }
+      for (was, now) in [("Wyn", "Wynne"), ("Una", "Wyn")] {
+        _ = lead.send(Server.owners.rename(standing(lead, was).owner_id, Edit.of(was, now)))
+      }
+    }
+  }
+}
+
+// A boat's own screen doesn't show who has it, and nothing there changes that.
+test "a decision on a boat is refused once someone in it is replaced, whatever they're called" {
+  (who, decision, is_namesake) = (each(Replaced.all), each(Decision.all), each(true, false))
+  should_be_refused = who is :owner or decision is :hand_over | :confirm
+  play(() => {
+    team = just_passing()
+    lead = team.lead
+    id = add_boat(team.bo, "Skua", "Wyn", [(team.minch, 1.0)])
+    waiting = lead.send(Server.waiting.list())[0].waiting
+    if decision is not :confirm { confirm_boat(lead, id) }
+    rows = lead.send(Server.boats.list()).filter(row => row.id == id)
+    boat = lead.send(Server.boats.one(id))
+    sale = Edit.of(boat.details, Details { ..boat.details, owner: "Ivor" })
+
+    replace_person(team, id, who, is_namesake)
+    saved = lead.send(Server.boats.list())
+    reply = match decision {
+      :hand_over => lead.post_call(Server.boats.hand_over(Seen.of(rows), id_of(lead, "Ann")))
+      :confirm => lead.post_call(Server.waiting.confirm(Seen.of(waiting)))
+      :change_owner => lead.post_call(Server.boats.update(id, sale))
+      :remove => lead.post_call(Server.boats.remove(Seen.of(boat)))
+    }
+
+    expect reply.body.contains("changed_elsewhere") == should_be_refused
+    expect (lead.send(Server.boats.list()) == saved) == should_be_refused
   })
 }
