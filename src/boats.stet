@@ -28,6 +28,8 @@ pub data Details {
 
 pub data ShownBoat { id: Text, details: Details, is_waiting: Bool }
 
+// The ids are here so that a lead decides on the owner and the liaison whom they saw, and no
+// namesake.
 pub data BoatRow {
   key id: Text,
   name: Text,
@@ -35,9 +37,11 @@ pub data BoatRow {
   port: Text,
   contact: Text,
   owner: Text,
+  owner_id: Text,
   areas: Text,
   tonnes: Tonnes,
   liaison: Text,
+  liaison_id: Text,
   is_waiting: Bool,
 }
 
@@ -122,11 +126,7 @@ export mutation hand_over(
   seen: Seen<List<BoatRow>>,
   liaison_id: Text,
 ) {
-  moving = seen.value.map(row => access.boat(db, User.of_staff(lead), row.id))
-  seen.check_unchanged(
-    moving.map(boat => row_of(db, boat)),
-    "One of those boats has changed since you ticked it. Cancel, and tick them again.",
-  )
+  moving = ticked_boats(db, lead, seen)
   if moving.is_empty() { fail calls.invalid("Tick the boats to hand over first.") }
   if tx.members.get(liaison_id)?.disabled != false {
     fail calls.invalid("That person is no longer on the team.")
@@ -142,6 +142,24 @@ export mutation hand_over(
     seen.value.map(row => row.name).join(", "),
     changed => give_to(edit changed, moving, liaison_id),
   )
+}
+
+fn ticked_boats(db: State, lead: Staff, seen: Seen<List<BoatRow>>) -> List<OpenBoat> {
+  claim if succeeds {
+    result.size == seen.value.size and every i in 0..result.size {
+      result[i].is_saved_in(db)
+        and result[i].id == seen.value[i].id
+        and result[i].liaison_id == seen.value[i].liaison_id
+        and result[i].record.owner_id == seen.value[i].owner_id
+    }
+  }
+
+  ticked = seen.value.map(row => access.boat(db, User.of_staff(lead), row.id))
+  seen.check_unchanged(
+    ticked.map(boat => row_of(db, boat)),
+    "One of those boats has changed since you ticked it. Cancel, and tick them again.",
+  )
+  ticked
 }
 
 // Replaces a boat, and records that. The claims sum it up for the proofs of the store's rules.
@@ -299,9 +317,11 @@ pub fn row_of(db: State, boat: OpenBoat) -> BoatRow {
     port: record.port.trim(),
     contact: record.contact,
     owner: db.owner_name(record.owner_id),
+    owner_id: record.owner_id,
     areas: record.catches.keys().map(id => Text(db.area_name(id))).sorted().join(", "),
     tonnes: record.total_catch(),
     liaison: account.name_of(db, boat.liaison_id),
+    liaison_id: boat.liaison_id,
     is_waiting: record.is_waiting,
   }
 }

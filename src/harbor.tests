@@ -56,7 +56,7 @@ pub fn add_confirmed_boat(
 
 pub fn confirm_boat(lead: TestClient, id: Text) {
   rows = lead.send(Server.waiting.list()).map(row => row.waiting)
-  row = rows.first_where(it => it.boat.id == id) else panic("that boat isn't waiting")
+  row = rows.first_where(it => it.id == id) else panic("that boat isn't waiting")
   lead.send(Server.waiting.confirm(Seen.of(row)))
 }
 

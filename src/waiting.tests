@@ -143,7 +143,7 @@ test "a change of owner that races with a confirmation always leaves the boat wa
         bo.post_call(Server.boats.update(loon.id, sale))
       })
 
-      expect lead.send(Server.waiting.list()).map(it => it.waiting.boat.owner) == ["Wyn"]
+      expect lead.send(Server.waiting.list()).map(it => it.waiting.owner) == ["Wyn"]
       expect bo.send(Server.owners.list()).is_empty()
     })
   })

@@ -445,7 +445,7 @@ fn check_waiting(model: Model, lead: TestClient) {
   })
 
   shown = lead.send(Server.waiting.list()).map(it => {
-    boat = it.waiting.boat
+    boat = it.waiting
     "{boat.id} {boat.liaison} {boat.owner} {it.looked_after_by}"
   })
 

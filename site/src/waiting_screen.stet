@@ -2,7 +2,8 @@
 import calls
 import extra/data_table { DataTable }
 import widgets/toasts
-import ../../src/waiting { WaitingBoat }
+import ../../src/boats { BoatRow }
+import ../../src/waiting
 import ./layout { Shell }
 
 pub view WaitingNotice() {
@@ -18,14 +19,14 @@ pub view WaitingNotice() {
 view WaitingScreen() at "/boats/waiting" in Shell {
   live rows = await Server.waiting.list()
   live columns = [
-    data_table.column("waiting.boat.name", "Boat"),
-    data_table.column("waiting.boat.liaison", "Liaison"),
-    data_table.column("waiting.boat.owner", "Owner"),
+    data_table.column("waiting.name", "Boat"),
+    data_table.column("waiting.liaison", "Liaison"),
+    data_table.column("waiting.owner", "Owner"),
     data_table.column("looked_after_by", "Already looked after by", cell_class: "wrap"),
     data_table.column("decision", "Decision", has_data: false),
   ]
   live table =
-    data_table.table(@rows, row => row.waiting.boat.id, @columns, default_sort: "waiting.boat.name")
+    data_table.table(@rows, row => row.waiting.id, @columns, default_sort: "waiting.name")
 
   <title>"Waiting boats"</title>
   <hgroup>
@@ -36,26 +37,26 @@ view WaitingScreen() at "/boats/waiting" in Shell {
   </hgroup>
   <DataTable table={@table} label="List of waiting boats" empty="No boats are waiting.">
     view cell(row, field) {
-      WaitingBoat { boat, owner_id, .. } = row.waiting
+      boat = row.waiting
       match field {
-        "waiting.boat.name" => <a href="/boats/{boat.id}">{boat.name}</a>
-        "waiting.boat.owner" => <a href="/owners/{owner_id}">{boat.owner}</a>
+        "waiting.name" => <a href="/boats/{boat.id}">{boat.name}</a>
+        "waiting.owner" => <a href="/owners/{boat.owner_id}">{boat.owner}</a>
         "looked_after_by" if row.looked_after_by.is_empty() => <span class="muted">
           "No liaison"
         </span>
-        "decision" => <ConfirmButton shown={row.waiting}/>
+        "decision" => <ConfirmButton shown={boat}/>
         else => "{@table.cell_text(row, field)}"
       }
     }
   </DataTable>
 }
 
-view ConfirmButton(shown: WaitingBoat) {
+view ConfirmButton(shown: BoatRow) {
   live decision = calls.deciding_on(shown)
 
   <button
     class="small"
-    aria-label="Confirm {shown.boat.name}"
+    aria-label="Confirm {shown.name}"
     on.click={
       await Server.waiting.confirm(@decision.seen)
       toasts.show("The boat is confirmed.", kind: :success)
