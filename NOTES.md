@@ -50,7 +50,7 @@ What's saved:
 - Once two owners are merged, the kept one stays on the list, unless they're merged in turn. The merged name goes on meaning them, through later merges and renames, and never becomes a separate owner.
 - Two owners can be merged only when they have the same answer, so a merge never gives or takes away consent.
 - Every release, and every change to a boat, an answer or the limits, is recorded with who made it, when and what it was about, and that record is never altered.
-- Nobody overwrites a change to a boat, an owner, an answer, an area or the limits that they haven't seen.
+- Nobody overwrites a change to a boat, an owner, an answer, an area or the limits that they haven't seen, whatever people are called.
 
 ## Other rules
 - Liaisons get live results, since they recruit by them: whether each limit is met, how many owners take part, how many more yeses it needs, whether one withdrawal could fail it, and which colleague has an owner worth asking. Recording an answer tells them which areas it changed, even those where only a colleague's boat of that owner fishes.

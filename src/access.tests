@@ -166,9 +166,10 @@ fn enter_every_kind_of_boat(bo: TestClient, area_id: Text, colleagues_boat: Text
   ]
 
   id = bo.send(Server.boats.add(usual))
+  saved = bo.send(Server.boats.one(id)).details
   for details in refused {
     expect bo.send(Server.boats.add(details)) fails e and e.kind is :invalid
-    expect bo.send(Server.boats.update(id, Edit.of(usual, details))) fails e and e.kind is :invalid
+    expect bo.send(Server.boats.update(id, Edit.of(saved, details))) fails e and e.kind is :invalid
   }
 
   expect bo.send(Server.boats.update(id, Edit.of(refused[0], refused[1]))) fails e
@@ -179,8 +180,8 @@ fn enter_every_kind_of_boat(bo: TestClient, area_id: Text, colleagues_boat: Text
   for owner in ["Ivor", "Una", "Somebody New"] {
     details = Details { ..usual, owner }
     remove_boat(bo, bo.send(Server.boats.add(details, true)))
-    _ = bo.send(Server.boats.update(id, Edit.of(usual, details), true))
-    _ = bo.send(Server.boats.update(id, Edit.of(details, usual)))
+    sold = bo.send(Server.boats.update(id, Edit.of(saved, details), true))
+    _ = bo.send(Server.boats.update(id, Edit.of(sold, usual)))
   }
 
   remove_boat(bo, id)

@@ -24,6 +24,9 @@ pub data Details {
   contact: ShortText = "",
   owner: Name,
   catches: List<AreaCatch>,
+
+  // This is only compared, so that an owner who has taken another's name counts as a change.
+  saved_owner_id: Text = "",
 }
 
 pub data ShownBoat { id: Text, details: Details, is_waiting: Bool }
@@ -245,7 +248,7 @@ fn checked_record(
       }
   }
 
-  Details { name, registration, port, contact, owner, catches } = details
+  Details { name, registration, port, contact, owner, catches, .. } = details
   if db.boats.find(it => it.registration, names.key_of(registration)) is some((other_id, _))
       and other_id != id {
     fail calls.invalid(
@@ -305,6 +308,7 @@ fn details_of(db: State, boat: Boat) -> Details {
     contact: boat.contact,
     owner: db.owner_name(boat.owner_id),
     catches: boat.catches.map((area_id, tonnes) => AreaCatch { area_id, tonnes }),
+    saved_owner_id: boat.owner_id,
   }
 }
 

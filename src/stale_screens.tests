@@ -184,3 +184,21 @@ test "a decision on a boat is refused once someone in it is replaced, whatever t
     expect (lead.send(Server.boats.list()) == saved) == should_be_refused
   })
 }
+
+test "an open boat form stops once if its owner is replaced by a namesake" with test_tabs {
+  play(() => {
+    team = just_passing()
+    id = add_boat(team.lead, "Skua", "Wyn", [(team.minch, 1.0)])
+    tab = team.lead.open_tab("/boats/{id}")
+    tab.type("Owner", "Ivor")
+    tab.hide()
+    replace_person(team, id, :owner, true)
+    tab.show()
+    wait(2s)
+    tab.click("Save the boat")
+    expect tab.has_text(css("form"), "this has changed since you opened it")
+    expect team.lead.send(Server.boats.one(id)).details.owner == "Wyn"
+    tab.click("Save the boat")
+    expect team.lead.send(Server.boats.one(id)).details.owner == "Ivor"
+  })
+}

@@ -271,7 +271,9 @@ fn take_step(edit model: Model, team: Harbor, action: Action) -> (Person, Text)?
       (id, was) = copy try model.boats.get(at)
       owner = model.meant_by(name)
       now = ModelBoat { ..was, owner, grounds, tonnes }
-      change = Edit.of(details_of(team, was), details_of(team, ModelBoat { ..now, owner: name }))
+      saved_owner_id = standing(lead, was.owner.name).owner_id
+      seen = Details { ..details_of(team, was), saved_owner_id }
+      change = Edit.of(seen, details_of(team, ModelBoat { ..now, owner: name }))
       reply = client(team, person).post_call(Server.boats.update(id, change, true))
       if not is_accepted(reply, person is :lead or person == was.liaison) { return none }
       if owner != was.owner {
