@@ -321,8 +321,9 @@ pub fn State.was_kept(self, owner_id: Str) -> Bool {
   @events.count_by(it => it.merged_into, owner_id) > 0
 }
 
+// This doesn't copy the row, which may have many merged names.
 pub fn State.owner_name(self, id: Str) -> Name {
-  @owners.get(id)?.name else panic("a boat's owner is on the list")
+  @owners.read(id, listing => copy listing.name) else panic("a boat's owner is on the list")
 }
 
 pub fn State.area_name(self, id: Str) -> AreaName {

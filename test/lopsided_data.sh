@@ -69,6 +69,7 @@ def long_chain_of_merges(lead, _):
         if extra:
             lead.call("owners/merge", seen=standing(lead, extra), kept_id=standing(lead, kept)["owner_id"])
     assert len(lead.call("history/answers_of", owner_id=standing(lead, "Ivor")["owner_id"])) == 301
+    assert [known["owner"] for known in lead.call("owners/merged_names")] == ["Ivor"] * 300
     return areas
 
 
