@@ -1,11 +1,7 @@
 # Notes
 
 ## Open questions
-- Should a repeat be let off any of the rules for what's published? Its ticket names none of them, so all four below still stop one, though the scientists already have its figures.
-  - One of its participants no longer agrees. Repeating would publish their catch after they'd withdrawn.
-  - Its figures fail today's limits, because those were tightened or two of its owners were merged.
-  - An owner who has agreed has a waiting boat in its areas, even one who joined after those figures.
-  - Its figures are now too close to another release of the line, after such a tightening or merge.
+None.
 
 ## Rules that always hold
 Who may see and do what:
@@ -92,6 +88,7 @@ What's saved:
 - A draft gives each line's number of owners, total and largest share, and every reason that blocks it. It names the undecided owners whose yes alone would meet the limits, each participant's waiting boat, and each earlier release that's too close, with the owners who differ.
 - Differences that cancel out count towards the gap between two releases, each by its size. If a 10 t boat passes from Ivor to Una and Lin joins with 7 t, the sizes 10, 10 and 7 meet the limits, though the total moves by just Lin's catch.
 - For a blocked line, a draft gives the number of owners and the total that it last had, with the title of the release that they were worked out for, which is never a repeat. It offers them as a repeat, or gives every reason why not. A line has nothing to repeat unless just those areas have been published together.
+- A repeat is let off no rule. It's stopped if one of its participants no longer agrees, if its figures fail today's limits or are now too close to another release of the line, or if an owner who has agreed has a waiting boat in its areas, even one who joined after those figures.
 - A repeat goes out under today's area names. It keeps its number of owners even if some have since been merged, so long as it meets the limits with them counted as one.
 - "Tick all unblocked" ticks no repeat. A release may have only repeats.
 - A line's figures are its number of owners, total and largest share. They and the limits count as seen when the lead ticks it, so a later change refuses the release even if the screen has since shown it. A new name, or a change to a line that isn't ticked, doesn't. For a repeat, what counts is the figures on offer and their title, and not today's.

@@ -17,11 +17,15 @@ The protection has limits:
 - **Releases are compared two at a time.** Someone who combines three or more may learn what no pair shows.
 - **The app can't tell when two listed areas are the same water,** or overlap. Publishing both lets one be subtracted from the other.
 - Differences that cancel out, as when a boat is sold, count towards the gap between two releases. NOTES.md has an example.
+- **"Withheld" on a line that went out before can hint at a withdrawal.**
+- **Restoring older data forgets the releases since,** so the next one isn't checked against them.
+
+A draft also needs reloading if another lead publishes an area that it has combined.
 
 ## What a liaison can still do
 **A liaison can invent an owner,** and record a yes for them, which can make an area pass. **They can also work out a catch, an answer or an owner's fishing grounds by watching results move.** Some 25 edits of a made-up boat give an area's exact total, and that works with a waiting boat too. The app stops none of this, because liaisons recruit by live results. **Activity is the lead's check on it.** It shows every boat that's entered, changed or removed and every answer, with who did it, so read it before publishing.
 
-A merge leaves confirmed boats confirmed. So before merging, check that each of the extra owner's liaisons should look after the kept one.
+A merge leaves confirmed boats confirmed. So before merging, check that each of the extra owner's liaisons should look after the kept one. The merged name then means the kept owner for good, and a boat that's entered under it is theirs. Data from before merged names were saved doesn't have them, so those names can still be entered as new.
 
 ## Starting it
 
@@ -34,7 +38,7 @@ Open http://127.0.0.1:8081, sign in as that lead, and invite the liaisons under 
 ## What's proved and what's tested
 
 All of the proofs have these limits:
-- **An owner means one entry on the list of owners.** Someone who is entered under two names counts twice until they're merged. Someone who leaves the list and is entered again counts as a new person. Matching names is only tested.
+- **An owner means one entry on the list of owners.** Someone who is entered under two names counts twice until they're merged. Someone who has no answer and no merge may leave the list, and if they're entered again they count as a new person. Matching names is only tested.
 - They're about what the server saves and replies. The screens and the CSV are only tested, and so is saving a boat with the owner and the catches that were typed.
 - They rule out wrong results. That a valid request succeeds, and that one from an out-of-date screen is refused, are proved only for recording an answer, and otherwise tested.
 - They take Stet's store and its accounts on trust.
@@ -67,7 +71,7 @@ These are proved of a draft:
 - A line is blocked exactly when today's figures would break the rules above. Earlier repeats make no difference to that.
 - A line shows its last figures and their title exactly when it's blocked and has been published. They're offered as a repeat exactly when the rules above allow one.
 
-Only tested: that a line goes out under the right areas' names, which lines a draft has and in what order, the reasons that it gives, that the ticked lines are the ones published and in the way that they were ticked, and the list of releases, with its marks on repeats and who no longer agrees.
+Only tested: that a line goes out under the right areas' names, which lines a draft has and in what order, the reasons that it gives, that the ticked lines are the ones published and in the way that they were ticked, that a line which was combined or split away can't be ticked on a slow or broken connection, and the list of releases, with its marks on repeats and who no longer agrees.
 
 ### Changes
 These are proved of every change (src/state.stet):
@@ -79,13 +83,14 @@ These are proved of every change (src/state.stet):
 - Only an owner who has agreed can withdraw. An answer is dropped only in a merge, and a merge needs both owners to have the same answer.
 - A boat's owner is on the list, and an area that has boats stays on it.
 - An owner who has boats, has answered or has had anyone merged into them stays on the list, unless they're merged into another. The oldest merges don't count, since their entries don't save who was kept.
+- A merge saves the extra owner's name, and all that were merged into them, with the kept owner, and no change takes one away from a listed owner. That typing such a name finds that owner is only tested.
 - Every change to a boat, an answer or the limits adds an entry to the history, which saves whose account made it, when, and which boats, answer or limits it changed. A saved entry is never altered. Activity shows each account under its current name.
 
-It's also proved that an answer is accepted and saved exactly when the user may record it, has seen the current one, and it may follow that one. And a boat's form gives a waiting boat exactly when NOTES.md says.
+It's also proved that an answer is accepted and saved exactly when the user may record it, has seen the current one, and it may follow that one. And a boat's form gives a waiting boat exactly when NOTES.md says. A hand-over's check passes only boats that still have the liaison and the owner whom the lead saw, whatever they're called. That a hand-over makes this check is only tested.
 
 Only tested: how an entry is worded, and the areas that it says began or stopped passing. The oldest entries don't save what they changed, apart from their wording.
 
-Checked on every change, and not proved: a boat's areas are on the list, names and registrations are unique, and an invitation with a saved sender works only while they're an active lead.
+Checked on every change, and not proved: a boat's areas are on the list, names and registrations are unique, no owner has a name that was merged into another, and an invitation with a saved sender works only while they're an active lead.
 
 ### Privacy
 Only the functions that src/main.stet lists can open a saved boat, answer, release or entry in the history. It's proved that, apart from the reports and the server's own checks, they open:
@@ -99,7 +104,7 @@ The reports read every boat and answer, whoever asks. So **it's only tested that
 Entering a boat or recording an answer has to move an area's result, so some of those tests don't let the liaison do that freely. Two others compare the replies to a fixed list of good and bad boats. "What a liaison can still do" says what a liaison could work out.
 
 ### Everything else
-src/whole_study.tests compares the whole server with a plain model, over generated work. Matching names, accounts and invitations, the list of waiting boats, the screens, long names on a phone, and what happens with races, lost replies and crashes are tested by scenes. test/ has scripts that run the built server with 2,000 boats, and that time it on lopsided data, such as a boat with 10,000 areas, a release of 10,000 lines or repeats, and 200 releases of one line.
+src/whole_study.tests compares the whole server with a plain model, over generated work. Matching names and merged names, accounts and invitations, the list of waiting boats, the screens, long names on a phone, and what happens with races, lost replies and crashes are tested by scenes. test/ has scripts that run the built server with 2,000 boats, and that time it on lopsided data, such as a boat with 10,000 areas, a release of 10,000 lines or repeats, and 200 releases of one line.
 
 ## The code
 
