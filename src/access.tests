@@ -3,14 +3,15 @@ import server/access_test { Customer }
 import server/scenarios { TestClient, anonymous }
 import server/two_worlds
 import ../share/consent { Answer }
-import ../share/disclosure { Limits, Tally }
+import ../share/disclosure { Tally }
 import ./account { signed_in }
 import ./answers
 import ./areas
 import ./asks
 import ./boats { Details }
 import ./harbor {
-  Harbor, add_boat, add_confirmed_boat, boat_details, record_answer, remove_boat, standing,
+  Harbor, add_boat, add_confirmed_boat, boat_details, record_answer, remove_boat, set_limits,
+  standing,
 }
 import ./history
 import ./limits
@@ -128,7 +129,7 @@ test "nor can they tell by having a waiting boat for each of them" with scenario
   set_time_limit(5m)
   two_worlds.run(play, worlds => {
     Harbor { lead, ann, bo, minch, .. } = Harbor()
-    allow_any_share(lead)
+    set_limits(lead, 2, 100)
     _ = add_boat(bo, "Skua", "Wyn", [(minch, 20.0)])
     record_answer(bo, "Wyn", :agreed)
     for owner in ["Ivor", "Una"] {
@@ -143,11 +144,6 @@ test "nor can they tell by having a waiting boat for each of them" with scenario
       () => ann.post_call(Server.answers.record(Seen.of(una), :agreed, "By phone")),
     )
   }, except: entering_boats)
-}
-
-fn allow_any_share(lead: TestClient) {
-  any_share = Limits { min_owners: 2, max_share: 100 }
-  _ = lead.send(Server.limits.set(Edit.of(lead.send(Server.limits.current()), any_share)))
 }
 
 // ## Entering boats
@@ -196,7 +192,7 @@ test "entering a boat tells a liaison nothing of a colleague's catch" with scena
   set_time_limit(5m)
   two_worlds.run(play, worlds => {
     Harbor { lead, ann, bo, minch, .. } = Harbor()
-    allow_any_share(lead)
+    set_limits(lead, 2, 100)
     for owner in ["Ivor", "Una", "Wyn"] {
       _ = add_boat(bo, "Skua", owner, [(minch, 20.0)])
       record_answer(lead, owner, :agreed)

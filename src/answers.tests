@@ -1,10 +1,9 @@
 import tasks
 import test_tabs { css }
 import server/scenarios { wait }
-import ./harbor { Harbor, add_boat, add_confirmed_boat, record_answer, standing }
+import ./harbor { Harbor, add_boat, add_confirmed_boat, record_answer, remove_boat, standing }
 import ./main { play }
 import ./owners
-import ./boats
 
 with scenarios
 
@@ -121,7 +120,7 @@ test "an owner who declined is remembered if their boat is removed and entered a
     Harbor { lead, ann, minch, .. } = Harbor()
     tern = add_boat(ann, "Tern", "Ivor", [(minch, 10.0)])
     record_answer(ann, "Ivor", :declined)
-    ann.send(Server.boats.remove(Seen.of(ann.send(Server.boats.one(tern)))))
+    remove_boat(ann, tern)
     add_confirmed_boat(lead, ann, "Tern", "Ivor", [(minch, 10.0)])
     expect standing(ann, "Ivor").answer is :declined
   })

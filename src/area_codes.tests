@@ -7,7 +7,7 @@ import server/scenarios { kill, start }
 import ../share/names { Name }
 import ./account { signed_in }
 import ./areas
-import ./harbor { Harbor }
+import ./harbor { Harbor, rename_area }
 import ./main { play }
 
 with scenarios
@@ -40,10 +40,7 @@ test "adding or renaming is refused just when the breaks between digits match" (
     name = spelled(typed, digits)
     renamed = lead.post_call(Server.areas.rename(minch, Edit.of("Minch", name)))
     expect renamed.status() / 100 == if is_same { 4 } else { 2 }
-    if not is_same {
-      _ = lead.send(Server.areas.rename(minch, Edit.of(names.tidied_area(name), "Minch")))
-    }
-
+    if not is_same { rename_area(lead, names.tidied_area(name), "Minch") }
     expect lead.post_call(Server.areas.add(name)).status() / 100 == if is_same { 4 } else { 2 }
   })
 }

@@ -1,7 +1,7 @@
 import test_tabs { css }
 import server/scenarios
 import ./boats { Details }
-import ./harbor { Harbor, boat_details, nearly_there }
+import ./harbor { Harbor, boat_details, nearly_there, rename_area }
 import ./main { play }
 import ./owners
 import ./people { invited }
@@ -87,8 +87,7 @@ test "only the lead renames an area, or removes one that has no boats" with scen
   play(() => {
     Harbor { lead, ann, minch, .. } = nearly_there()
     typo = Area { id: ann.send(Server.areas.add("Solwy")), name: "Solwy" }
-    expect ann.send(Server.areas.rename(typo.id, Edit.of(typo.name, "Solway"))) fails e
-      and e.kind is :forbidden
+    expect rename_area(ann, "Solwy", "Solway") fails e and e.kind is :forbidden
     expect ann.send(Server.areas.remove(Seen.of(typo))) fails e and e.kind is :forbidden
     expect lead.send(Server.areas.remove(Seen.of(Area { id: minch, name: "Minch" }))) fails e
       and e.message.contains("There are boats that fish in Minch.")

@@ -1,11 +1,14 @@
-// The team and the areas that most scenes start from.
-import calls { Seen }
+// The team and the areas that most scenes start from, and the calls that any scene makes.
+import calls { Edit, Seen }
 import server/scenarios { TestClient }
 import ../share/consent { Answer }
+import ../share/disclosure { Limits, MinOwners, Percent }
+import ../share/names { AreaName, Name }
 import ./account { signed_in }
 import ./answers { Standing }
 import ./areas
 import ./boats { AreaCatch, Details }
+import ./limits
 import ./owners
 import ./people { invited }
 import ./records { YearlyCatch }
@@ -24,6 +27,24 @@ pub fn Harbor.new() -> Harbor {
     lead,
   }
 }
+
+// ## Areas and limits
+
+pub fn area_id_of(user: TestClient, area: Str) -> Text {
+  listed = user.send(Server.areas.list())
+  listed.first_where(it => it.name == area)?.id else panic("that area isn't listed")
+}
+
+pub fn rename_area(user: TestClient, area: AreaName, name: AreaName) {
+  _ = user.send(Server.areas.rename(area_id_of(user, area), Edit.of(area, name)))
+}
+
+pub fn set_limits(user: TestClient, min_owners: MinOwners, max_share: Percent) {
+  current = user.send(Server.limits.current())
+  _ = user.send(Server.limits.set(Edit.of(current, Limits { min_owners, max_share })))
+}
+
+// ## Boats
 
 pub fn boat_details(name: Str, owner: Str, catches: [(Text, YearlyCatch)]) -> Details {
   Details {
@@ -60,9 +81,28 @@ pub fn confirm_boat(lead: TestClient, id: Text) {
   lead.send(Server.waiting.confirm(Seen.of(row)))
 }
 
+pub fn boat_id_of(user: TestClient, boat: Str) -> Text {
+  rows = user.send(Server.boats.list())
+  rows.first_where(it => it.name == boat)?.id else panic("that boat isn't listed")
+}
+
+pub fn change_boat(
+  user: TestClient,
+  id: Text,
+  is_new_owner: Bool = false,
+  change: fn(edit Details),
+) {
+  was = user.send(Server.boats.one(id)).details
+  var now = copy was
+  change(edit now)
+  _ = user.send(Server.boats.update(id, Edit.of(was, now), is_new_owner))
+}
+
 pub fn remove_boat(user: TestClient, id: Text) {
   user.send(Server.boats.remove(Seen.of(user.send(Server.boats.one(id)))))
 }
+
+// ## Owners
 
 pub fn standing(user: TestClient, owner: Str) -> Standing {
   rows = user.send(Server.owners.list())
@@ -74,9 +114,15 @@ pub fn record_answer(user: TestClient, owner: Str, answer: Answer) {
   _ = user.send(Server.answers.record(Seen.of(standing(user, owner)), answer))
 }
 
+pub fn rename_owner(user: TestClient, owner: Name, name: Name) {
+  _ = user.send(Server.owners.rename(standing(user, owner).owner_id, Edit.of(owner, name)))
+}
+
 pub fn merge_owners(lead: TestClient, extra: Str, kept: Str) {
   lead.send(Server.owners.merge(Seen.of(standing(lead, extra)), standing(lead, kept).owner_id))
 }
+
+// ## Fleets to start from
 
 // In the Minch, Ivor has agreed with 30 t over two liaisons' boats, and Una with 20 t. Ann's Wyn
 // (15 t) and Bo's Yves (50 t) would each be enough, and Bo's Zoe (9 t) is too small. Ivor is alone

@@ -1,18 +1,14 @@
-import calls { Edit, Seen }
+import calls { Seen }
 import test_tabs { css }
-import server/scenarios { TestClient }
+import server/scenarios
 import ../share/consent { Answer }
-import ../share/disclosure { Limits }
-import ../share/names { Name }
 import ./harbor {
-  Harbor, add_boat, add_confirmed_boat, boat_details, just_passing, merge_owners, nearly_there,
-  record_answer, standing,
+  Harbor, add_boat, add_confirmed_boat, boat_details, change_boat, just_passing, merge_owners,
+  nearly_there, record_answer, remove_boat, rename_area, set_limits, standing,
 }
 import ./main { play }
 import ./answers
 import ./areas
-import ./limits
-import ./boats
 
 with scenarios
 
@@ -103,17 +99,13 @@ test "a colleague's entry from before a merge names only such areas too" {
   })
 }
 
-fn rename_area(lead: TestClient, id: Text, name: Name) {
-  _ = lead.send(Server.areas.rename(id, Edit.of(lead.send(Server.reports.one(id)).name, name)))
-}
-
 test "an area that takes another's name doesn't open that one's entries to a liaison" {
   play(() => {
-    Harbor { lead, ann, bo, minch, clyde } = nearly_there()
+    Harbor { lead, ann, bo, clyde, .. } = nearly_there()
     add_confirmed_boat(lead, bo, "Dab", "Wyn", [(clyde, 1.0)])
     record_answer(ann, "Wyn", :agreed)
-    rename_area(lead, minch, "North Minch")
-    rename_area(lead, clyde, "Minch")
+    rename_area(lead, "Minch", "North Minch")
+    rename_area(lead, "Clyde", "Minch")
     expect bo.send(Server.history.answers_of(standing(bo, "Wyn").owner_id))[0].news.gained
       .is_empty()
   })
@@ -144,7 +136,7 @@ test "however areas are renamed, a colleague's entry names just those that the l
     for answer in [Answer.withdrawn, :agreed] { record_answer(ann, "Ivor", answer) }
     for (at, name) in renamings {
       if area_names.has(name.name) { continue }
-      rename_area(lead, ids[at], name.name)
+      rename_area(lead, area_names[at], name.name)
       area_names[at] = name.name
     }
 
@@ -157,13 +149,10 @@ test "however areas are renamed, a colleague's entry names just those that the l
 test "the lead sees each change to a boat or the limits, and who made it" with test_tabs {
   play(() => {
     Harbor { lead, ann, minch, .. } = nearly_there()
-    looser = Limits { min_owners: 2, max_share: 60 }
-    _ = lead.send(Server.limits.set(Edit.of(lead.send(Server.limits.current()), looser)))
-    dab = ann.send(Server.boats.one(add_boat(ann, "Dab", "Ivor", [(minch, 1.0)])))
-    _ = ann.send(Server.boats.update(dab.id, Edit.of(dab.details, boat_details("Dab", "Una", [
-      (minch, 2.5),
-    ]))))
-    ann.send(Server.boats.remove(Seen.of(ann.send(Server.boats.one(dab.id)))))
+    set_limits(lead, 2, 60)
+    dab = add_boat(ann, "Dab", "Ivor", [(minch, 1.0)])
+    change_boat(ann, dab, boat => { boat = boat_details("Dab", "Una", [(minch, 2.5)]) })
+    remove_boat(ann, dab)
     shown = lead.open_tab("/activity").texts(css(".timeline p, .timeline .badge, .timeline b"))
     expect shown[..3] == ["Dab was removed", "Owned by Una. Minch 2.5 t.", "Ann"]
     expect shown[3..7]

@@ -1,13 +1,13 @@
 // What a merge leaves with the owner who is kept, long after it.
-import calls { Edit }
+import calls
 import tasks
 import test_tabs { BrowserTab, css }
 import server/scenarios { TestClient, kill, start }
 import ../share/consent { Answer }
-import ../share/names { Name }
 import ./boats
 import ./harbor {
-  Harbor, add_boat, confirm_boat, merge_owners, record_answer, remove_boat, standing,
+  Harbor, add_boat, boat_id_of, change_boat, confirm_boat, merge_owners, record_answer, remove_boat,
+  rename_owner, standing,
 }
 import ./history
 import ./main { play }
@@ -56,10 +56,6 @@ fn saved_owner(user: TestClient, typed: Str, area_id: Text) -> Text {
   user.send(Server.boats.one(add_boat(user, "Skua", typed, [(area_id, 8.0)]))).details.owner
 }
 
-fn rename(lead: TestClient, owner: Name, name: Name) {
-  _ = lead.send(Server.owners.rename(standing(lead, owner).owner_id, Edit.of(owner, name)))
-}
-
 test "a boat that's entered under a merged name is the kept owner's, and waits" {
   play(() => {
     study = after_a_merge()
@@ -78,17 +74,17 @@ test "a boat that's entered under a merged name is the kept owner's, and waits" 
 test "a merged name follows its owner through a rename and a merge, and only they can take it" {
   play(() => {
     Study { lead, bo, minch, .. } = after_a_merge()
-    rename(lead, "Ivor", "Ivor MacLeod")
+    rename_owner(lead, "Ivor", "Ivor MacLeod")
     merge_owners(lead, "Ivor MacLeod", "Zoe")
     for typed in ["Northern Star Ltd", "Ivor MacLeod"] {
       expect saved_owner(bo, typed, minch) == "Zoe"
     }
 
     expect saved_owner(bo, "Northern Star Ltd, Oban", minch) == "Northern Star Ltd, Oban"
-    expect rename(lead, "Una", "Northern Star Ltd") fails e
+    expect rename_owner(lead, "Una", "Northern Star Ltd") fails e
       and e.message.starts_with("Northern Star Ltd was merged into Zoe")
-    rename(lead, "Zoe", "Northern Star Ltd")
-    rename(lead, "Northern Star Ltd", "Zara")
+    rename_owner(lead, "Zoe", "Northern Star Ltd")
+    rename_owner(lead, "Northern Star Ltd", "Zara")
     expect saved_owner(bo, "Northern Star Ltd", minch) == "Zara"
   })
 }
@@ -102,8 +98,8 @@ test "a merged name still means a kept owner whose boats have all gone to someon
     _ = add_boat(ann, "Una Ltd's boat", "Una Ltd", [(minch, 1.0)])
     merge_owners(lead, "Una", "Una Ltd")
     moved = ann.send(Server.boats.owned_by(standing(ann, "Una Ltd").owner_id))
-    for owner in ["Una", "Una Ltd"] {
-      study.change_boat(owner, boat => { boat.owner = "Zoe" })
+    for name in ["Una's boat", "Una Ltd's boat"] {
+      change_boat(ann, boat_id_of(ann, name), boat => { boat.owner = "Zoe" })
     }
 
     for boat in moved { remove_boat(ann, boat.id) }
@@ -196,9 +192,9 @@ fn take_step(edit listed: List<ModelOwner>, team: Harbor, step: Step) {
     }
     :rename(at, label) => if at < listed.size {
       if meant_by(listed, label) is some(other) and other != at {
-        expect rename(lead, listed[at].label.name, label.name) fails e and e.kind is :invalid
+        expect rename_owner(lead, listed[at].label.name, label.name) fails e and e.kind is :invalid
       } else {
-        rename(lead, listed[at].label.name, label.name)
+        rename_owner(lead, listed[at].label.name, label.name)
         listed[at].label = label
       }
     }

@@ -1,7 +1,7 @@
 import test_tabs { css }
 import server/scenarios
 import ./account { signed_in }
-import ./harbor { nearly_there }
+import ./harbor { nearly_there, set_limits }
 import ./main { play }
 import ./people { invited }
 
@@ -24,8 +24,7 @@ test "a liaison can't set the limits" with scenarios, test_tabs {
   play(() => {
     (ann, _) = invited("ann")
     expect not ann.open_tab("/limits").is_visible("Save the limits")
-    change = Edit.of(ann.send(Server.limits.current()), Limits { min_owners: 2, max_share: 100 })
-    expect ann.send(Server.limits.set(change)) fails e and e.kind is :forbidden
+    expect set_limits(ann, 2, 100) fails e and e.kind is :forbidden
   })
 }
 
@@ -34,11 +33,10 @@ test "one lead doesn't overwrite another's limits unseen" with scenarios, test_t
     (first, (second, _)) = (signed_in("lead"), invited("ann", :lead))
     tab = first.open_tab("/limits")
     tab.type("Minimum number of owners", "2")
-    stricter = Limits { min_owners: 6, max_share: 50 }
-    _ = second.send(Server.limits.set(Edit.of(second.send(Server.limits.current()), stricter)))
+    set_limits(second, 6, 50)
     tab.click("Save the limits")
     expect tab.has_text(css("body"), "while you were editing")
-    expect first.send(Server.limits.current()) == stricter
+    expect first.send(Server.limits.current()) == Limits { min_owners: 6, max_share: 50 }
   })
 }
 

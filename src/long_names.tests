@@ -4,9 +4,8 @@ import test_tabs { BrowserTab, css }
 import server/scenarios { TestClient }
 import ./account { signed_in }
 import ./areas
-import ./harbor { Harbor, add_boat, just_passing, record_answer, standing }
+import ./harbor { Harbor, add_boat, just_passing, record_answer, rename_owner, standing }
 import ./main { play }
-import ./owners
 import ./people { invited }
 
 with scenarios, test_tabs
@@ -23,7 +22,7 @@ test "an owner's long name stays in its card, and their button on the screen" {
     Harbor { lead, ann, .. } = just_passing()
     record_answer(ann, "Una", :undecided)
     (id, name) = (standing(ann, "Una").owner_id, "W".repeat(80))
-    _ = lead.send(Server.owners.rename(id, Edit.of("Una", name)))
+    rename_owner(lead, "Una", name)
     tab = ann.open_tab("/")
     tab.resize(phone_width, 800)
     expect tab.is_visible(name)

@@ -1,14 +1,11 @@
 // Screens follow the team's changes. A form that's half filled in has to outlast any that are about
 // something else, and then save what was entered.
-import calls { Edit, Seen }
+import calls
 import test_tabs { BrowserTab, css }
 import server/scenarios { wait }
-import ../share/disclosure { Limits }
-import ./areas
 import ./boats
-import ./harbor { Harbor, add_boat, nearly_there, record_answer, standing }
+import ./harbor { Harbor, add_boat, nearly_there, record_answer, rename_area, set_limits, standing }
 import ./history
-import ./limits
 import ./main { play }
 
 // Each of these is about Wyn or her boat.
@@ -51,12 +48,10 @@ fn happen(team: Harbor, change: Meanwhile) {
   Harbor { lead, ann, bo, minch, .. } = team
   match change {
     :other_yes => record_answer(bo, "Yves", :agreed)
-    :looser_limits | :stricter_limits => {
-      next = Limits { min_owners: if change is :looser_limits { 2 } else { 9 }, max_share: 60 }
-      _ = lead.send(Server.limits.set(Edit.of(lead.send(Server.limits.current()), next)))
-    }
+    :looser_limits => set_limits(lead, 2, 60)
+    :stricter_limits => set_limits(lead, 9, 60)
     :new_rival => _ = add_boat(ann, "Dab", "Abe", [(minch, 20.0)])
-    :area_renamed => _ = lead.send(Server.areas.rename(minch, Edit.of("Minch", "A Minch")))
+    :area_renamed => rename_area(lead, "Minch", "A Minch")
   }
 }
 

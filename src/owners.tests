@@ -1,6 +1,6 @@
 import test_tabs { css }
 import server/scenarios
-import ./harbor { Harbor, add_boat, nearly_there, record_answer, standing }
+import ./harbor { Harbor, add_boat, nearly_there, record_answer, rename_owner, standing }
 import ./main { play }
 import ./reports
 
@@ -47,8 +47,7 @@ test "only the lead corrects a name, and not to another owner's" with test_tabs 
   play(() => {
     Harbor { lead, bo, .. } = nearly_there()
     una = standing(bo, "Una")
-    expect bo.send(Server.owners.rename(una.owner_id, Edit.of(una.name, "Oona"))) fails e
-      and e.kind is :forbidden
+    expect rename_owner(bo, "Una", "Oona") fails e and e.kind is :forbidden
 
     tab = lead.open_tab("/owners/{una.owner_id}")
     tab.click("Correct the name")

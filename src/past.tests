@@ -1,16 +1,18 @@
 // How earlier releases bear on a draft, and what's said of them later.
-import calls { Edit }
+import calls
 import tasks
 import server/scenarios { kill, start }
-import ./areas
 import ./boats
 import ./drafts
-import ./harbor { add_boat, merge_owners, record_answer, remove_boat, standing }
+import ./harbor {
+  boat_id_of, change_boat, merge_owners, record_answer, remove_boat, rename_area, rename_owner,
+  set_limits, standing,
+}
 import ./main { play }
 import ./owners
 import ./people { invited }
 import ./releases
-import ./three_areas { Study, send_release }
+import ./three_areas { Study }
 import ./reports
 
 with scenarios
@@ -39,7 +41,7 @@ test "a published area appears again only in a line of the same areas, however i
     _ = study.publish("Spring", [[minch]])
     expect study.blocks([clyde, minch]) == ["regrouped (Minch)"]
     expect_refusal(study, [clyde, minch])
-    _ = lead.send(Server.areas.rename(minch, Edit.of("Minch", "North Minch")))
+    rename_area(lead, "Minch", "North Minch")
     expect_refusal(study, [clyde, minch])
     expect draft_names(study) == ["Clyde false", "Moray false", "North Minch true"]
 
@@ -90,7 +92,7 @@ test "differences count up or down, against today's limits, and each release tha
     study.set_catch("Una", minch, 12.0)
     study.set_catch("Wyn", minch, 8.0)
     expect study.blocks([minch]) == ["Spring (Una, Wyn)", "Again (Una, Wyn)"]
-    study.set_limits(2, 50)
+    set_limits(study.lead, 2, 50)
     expect study.blocks([minch]).is_empty()
   })
 }
@@ -112,7 +114,7 @@ test "owners who have since been merged count as one, under their current name" 
     expect published(study) == ["Minch 4 35.0 ()"]
 
     merge_owners(lead, "Ivor", "Zoe")
-    _ = lead.send(Server.owners.rename(standing(lead, "Zoe").owner_id, Edit.of("Zoe", "Zara")))
+    rename_owner(lead, "Zoe", "Zara")
     expect study.blocks([minch]).is_empty() and published(study) == ["Minch 4 35.0 ()"]
     record_answer(lead, "Zara", :withdrawn)
     expect study.blocks([minch]) == ["limits ()", "Spring (Zara)"]
@@ -123,7 +125,10 @@ test "owners who have since been merged count as one, under their current name" 
 test "giving a boat to another owner is no merge" {
   play(() => {
     study = with_a_double()
-    study.change_boat("I. MacLeod", boat => { boat.owner = "Ivor" })
+    change_boat(study.ann, boat_id_of(study.ann, "I. MacLeod's boat"), boat => {
+      boat.owner = "Ivor"
+    })
+
     expect study.blocks([study.minch]) == ["Spring (I. MacLeod, Ivor)"]
     expect published(study) == ["Minch 4 35.0 ()"]
   })

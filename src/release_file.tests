@@ -1,9 +1,9 @@
-import calls { Edit, Seen }
+import calls { Seen }
 import server/scenarios { anonymous, kill, start }
 import ../share/names { Name }
 import ./areas { Area }
 import ./drafts
-import ./harbor { add_boat, confirm_boat }
+import ./harbor { add_boat, confirm_boat, rename_area }
 import ./main { play }
 import ./releases
 import ./repeat_offers { publish_autumn }
@@ -35,8 +35,8 @@ test "the areas that were left out come last, and the file never changes" {
     Study { lead, minch, .. } = study
     solway = lead.send(Server.areas.add("Solway"))
     id = study.publish("Spring", [[minch]])
-    _ = lead.send(Server.areas.rename(minch, Edit.of("Minch", "North Minch")))
-    _ = lead.send(Server.areas.rename(study.clyde, Edit.of("Clyde", "Upper Clyde")))
+    rename_area(lead, "Minch", "North Minch")
+    rename_area(lead, "Clyde", "Upper Clyde")
     lead.send(Server.areas.remove(Seen.of(Area { id: solway, name: "Solway" })))
     _ = lead.send(Server.areas.add("Forth"))
     study.set_catch("Wyn", minch, 11.0)
@@ -113,7 +113,7 @@ test "a file with a repeat has a fourth column, and earlier files stay as they w
     expect lead.get("/releases/{summer}/csv").body
       == "Areas,Owners,Tonnes,Repeated from\r\nClyde + Moray,3,25.0,\r\nMinch,3,30.0,Spring\r\n"
 
-    _ = lead.send(Server.areas.rename(minch, Edit.of("Minch", "North Minch")))
+    rename_area(lead, "Minch", "North Minch")
     kill()
     start([])
     expect study.rows(study.repeat("Autumn", [minch]))

@@ -1,7 +1,7 @@
-import calls { Edit }
+import calls
 import test_tabs { BrowserTab, css }
 import server/scenarios { becomes_true, wait }
-import ./harbor { add_boat, record_answer }
+import ./harbor { add_boat, record_answer, rename_area, set_limits }
 import ./main { play }
 import ./people { invited }
 import ./repeat_offers { publish_autumn }
@@ -20,7 +20,7 @@ test "the lead sees each release, newest first, and who no longer agrees" {
     tab.click("Releases")
     expect tab.is_visible("Nothing has been published yet.")
     _ = study.publish("Spring", [[minch], [clyde, moray]])
-    study.set_limits(2, 60)
+    set_limits(lead, 2, 60)
     summer = study.publish("Summer", [[minch]])
     for owner in ["Wyn", "Una"] { record_answer(lead, owner, :withdrawn) }
     tab.reload()
@@ -202,12 +202,9 @@ test "the longest names and titles fit on a phone" {
   set_time_limit(2m)
   play(() => {
     study = Study()
-    Study { lead, bo, clyde, minch, moray, .. } = study
+    Study { lead, bo, minch, .. } = study
     long = "W".repeat(79)
-    for (id, name, number) in [(clyde, "Clyde", 1), (minch, "Minch", 2), (moray, "Moray", 3)] {
-      _ = lead.send(Server.areas.rename(id, Edit.of(name, "{long}{number}")))
-    }
-
+    for at, area in ["Clyde", "Minch", "Moray"] { rename_area(lead, area, "{long}{at + 1}") }
     _ = add_boat(lead, "Dab", "{long}4", [(minch, 5.0)])
     record_answer(lead, "{long}4", :agreed)
     _ = study.publish("{long}5", [[minch]])
@@ -282,7 +279,7 @@ test "a draft says why a blocked line can't be repeated" {
     study = after_spring()
     _ = add_boat(study.ann, "Dab", "Zoe", [(study.ann.send(Server.areas.add("Forth")), 2.0)])
     record_answer(study.ann, "Una", :withdrawn)
-    study.set_limits(3, 33)
+    set_limits(study.lead, 3, 33)
     tab = study.lead.open_tab("/releases/new")
     expect tab.count(css(".line-repeat input")) == 0
     expect repeat_notes(tab) == [

@@ -1,9 +1,8 @@
 import calls { Edit }
 import server/scenarios { kill, start, wait }
 import ./areas
-import ./harbor { add_boat, record_answer, remove_boat, standing }
+import ./harbor { add_boat, record_answer, remove_boat, rename_area, rename_owner, set_limits }
 import ./main { play }
-import ./owners
 import ./people
 import ./three_areas { Study, send_release }
 import ./boats
@@ -37,10 +36,10 @@ test "a release stays as published, whatever happens to boats, answers, names or
     published = lead.send(Server.releases.list(none))
     study.set_catch("Wyn", minch, 11.0)
     record_answer(lead, "Kit", :agreed)
-    _ = lead.send(Server.areas.rename(minch, Edit.of("Minch", "North Minch")))
-    _ = lead.send(Server.owners.rename(standing(lead, "Una").owner_id, Edit.of("Una", "Oona")))
+    rename_area(lead, "Minch", "North Minch")
+    rename_owner(lead, "Una", "Oona")
     _ = lead.send(Server.people.set_my_name(Edit.of("Lead", "Dr Lead")))
-    study.set_limits(5, 30)
+    set_limits(lead, 5, 30)
     kill()
     start([])
     expect lead.send(Server.releases.list(none)) == published
@@ -98,8 +97,8 @@ test "nothing is published if a chosen line's figures or the limits have changed
         study.set_catch("Wyn", minch, 9.0)
         study.join("Lin", [(minch, 1.0)])
       }
-      :min_owners => study.set_limits(2, 50)
-      :max_share => study.set_limits(3, 60)
+      :min_owners => set_limits(lead, 2, 50)
+      :max_share => set_limits(lead, 3, 60)
     }
 
     expect send_release(lead, "Spring", choices) fails e and e.code == "changed_elsewhere"
@@ -125,7 +124,7 @@ test "a new name, or a change to a line that wasn't chosen, doesn't stop a relea
     study = Study()
     choices = study.choose([[study.minch]])
     study.set_catch("Zoe", study.clyde, 9.0)
-    _ = study.lead.send(Server.areas.rename(study.minch, Edit.of("Minch", "North Minch")))
+    rename_area(study.lead, "Minch", "North Minch")
     _ = send_release(study.lead, "Spring", choices)
   })
 }

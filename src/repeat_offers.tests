@@ -1,6 +1,6 @@
 // When a draft offers to repeat a blocked line's last figures.
 import server/scenarios
-import ./harbor { add_boat, confirm_boat, merge_owners, record_answer }
+import ./harbor { add_boat, confirm_boat, merge_owners, record_answer, set_limits }
 import ./main { play }
 import ./three_areas { Study, after_spring }
 import ./areas
@@ -74,19 +74,19 @@ test "a repeat has to meet today's limits, with merged owners counted as one" {
     study = after_spring()
     Study { lead, minch, .. } = study
     for (min_owners, max_share) in [(4, 50), (3, 33)] {
-      study.set_limits(min_owners, max_share)
+      set_limits(lead, min_owners, max_share)
       expect study.offer([minch]) == [springs, "no longer passes"]
     }
 
-    study.set_limits(3, 34)
+    set_limits(lead, 3, 34)
     expect study.offer([minch]) == [springs]
     merge_owners(lead, "Una", "Wyn")
     for (min_owners, max_share) in [(3, 100), (2, 66)] {
-      study.set_limits(min_owners, max_share)
+      set_limits(lead, min_owners, max_share)
       expect study.offer([minch]) == [springs, "no longer passes"]
     }
 
-    study.set_limits(2, 67)
+    set_limits(lead, 2, 67)
     expect study.offer([minch]) == [springs]
     record_answer(lead, "Wyn", :withdrawn)
     expect study.offer([minch]) == [springs, "no longer agree (Wyn)"]
@@ -110,9 +110,9 @@ test "a repeat has to be far enough from the line's other releases, as things st
   play(() => {
     study = after_spring()
     _ = publish_autumn(study)
-    study.set_limits(4, 50)
+    set_limits(study.lead, 4, 50)
     expect study.offer([study.minch]) == ["Autumn: 6, 44 t", "Spring (Lin, Mo, Nan)"]
-    study.set_limits(3, 50)
+    set_limits(study.lead, 3, 50)
     merge_owners(study.lead, "Mo", "Nan")
     expect study.offer([study.minch]) == ["Autumn: 6, 44 t", "Spring (Lin, Nan)"]
   })

@@ -1,8 +1,8 @@
 // Publishing a blocked line's last figures again.
-import calls { Edit, Seen }
+import calls { Seen }
 import tasks
 import server/scenarios { kill, start }
-import ./harbor { add_boat, merge_owners, record_answer, standing }
+import ./harbor { add_boat, merge_owners, record_answer, rename_area, set_limits, standing }
 import ./main { play }
 import ./releases { Choice }
 import ./repeat_offers { publish_autumn }
@@ -51,7 +51,7 @@ test "a repeat leaves the draft as it was, and a repeat of it names the original
     _ = study.repeat("Summer", [minch])
     expect lead.send(Server.drafts.current([])) == draft
 
-    _ = lead.send(Server.areas.rename(minch, Edit.of("Minch", "North Minch")))
+    rename_area(lead, "Minch", "North Minch")
     kill()
     start([])
     expect study.blocks([minch]) == ["Spring (Lin)"]
@@ -76,7 +76,7 @@ test "a repeat of several areas has their names in today's order" {
     study = after_spring()
     Study { lead, clyde, moray, .. } = study
     study.set_catch("Zoe", clyde, 7.0)
-    _ = lead.send(Server.areas.rename(clyde, Edit.of("Clyde", "Upper Clyde")))
+    rename_area(lead, "Clyde", "Upper Clyde")
     _ = study.repeat("Summer", [clyde, moray])
     expect newest(study) == ["Moray + Upper Clyde 3 25.0 (Spring)"]
   })
@@ -121,9 +121,9 @@ test "nor if the figures' title or the limits have changed, but today's catches 
 
     summers = study.choose_repeat([minch])
     expect summers.tally == springs.tally
-    study.set_limits(2, 50)
+    set_limits(lead, 2, 50)
     expect_refusal(study, [summers], has_changed)
-    study.set_limits(3, 50)
+    set_limits(lead, 3, 50)
     study.set_catch("Lin", minch, 8.0)
     _ = send_release(lead, "Autumn", [summers])
     expect newest(study) == ["Minch 3 30.0 (Summer)"]

@@ -1,8 +1,7 @@
-import calls { Edit }
+import calls
 import test_tabs { css }
 import server/scenarios { becomes_true, kill, start }
-import ./boats
-import ./harbor { Harbor, add_boat, nearly_there, record_answer }
+import ./harbor { Harbor, add_boat, change_boat, nearly_there, record_answer }
 import ./main { play }
 
 with scenarios
@@ -56,10 +55,9 @@ test "the suggested yes fixes the area, and a withdrawal undoes that through a r
 test "a boat that's sold doesn't take its old owner's yes along" {
   play(() => {
     Harbor { ann, clyde, .. } = Harbor()
-    tern = ann.send(Server.boats.one(add_boat(ann, "Tern", "Ivor", [(clyde, 5.0)])))
+    tern = add_boat(ann, "Tern", "Ivor", [(clyde, 5.0)])
     record_answer(ann, "Ivor", :agreed)
-    sale = Edit.of(tern.details, boats.Details { ..tern.details, owner: "Una" })
-    _ = ann.send(Server.boats.update(tern.id, sale, true))
+    change_boat(ann, tern, is_new_owner: true, boat => { boat.owner = "Una" })
     expect ann.send(Server.reports.one(clyde)).owner_count == 0
   })
 }

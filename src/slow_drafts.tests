@@ -2,6 +2,7 @@
 // even while the table still shows older lines.
 import test_tabs { BrowserTab, css }
 import server/scenarios { becomes_true, wait }
+import ./harbor { set_limits }
 import ./main { play }
 import ./release_screens { combine, newest_id, pick_area, publish_as }
 import ./releases
@@ -156,7 +157,7 @@ test "only lines of the draft show a tick, and just those are published" (
   set_time_limit(2m)
   play(() => {
     study = Study()
-    study.set_limits(2, 100)
+    set_limits(study.lead, 2, 100)
     tab = study.lead.open_tab("/releases/new")
     var together = List<Text>()
     for step in [Step.trouble(first), :combine(1, 2)] + steps + [Step.recover] {

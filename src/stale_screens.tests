@@ -8,9 +8,10 @@ import ../share/disclosure { Limits }
 import ../share/names { Name }
 import ./answers
 import ./areas { Area }
-import ./boats { Details, ShownBoat }
+import ./boats { Details }
 import ./harbor {
-  Harbor, add_boat, confirm_boat, just_passing, nearly_there, record_answer, standing,
+  Harbor, add_boat, change_boat, confirm_boat, just_passing, nearly_there, rename_area,
+  rename_owner, standing,
 }
 import ./history
 import ./limits
@@ -52,7 +53,7 @@ test "a liaison's edit of a boat doesn't undo the lead's" {
 test "an area that's been renamed isn't renamed again or removed under its old name" {
   play(() => {
     Harbor { lead, minch, .. } = Harbor()
-    _ = lead.send(Server.areas.rename(minch, Edit.of("Minch", "North Minch")))
+    rename_area(lead, "Minch", "North Minch")
     expect lead.send(Server.areas.rename(minch, Edit.of("Minch", "The Minch"))) fails e
       and e.code == "changed_elsewhere"
     expect lead.send(Server.areas.remove(Seen.of(Area { id: minch, name: "Minch" }))) fails e
@@ -65,7 +66,7 @@ test "an owner who's been renamed isn't renamed again, merged or answered for by
   play(() => {
     Harbor { lead, bo, .. } = nearly_there()
     (zoe, yves) = (standing(lead, "Zoe"), standing(lead, "Yves"))
-    _ = lead.send(Server.owners.rename(zoe.owner_id, Edit.of(zoe.name, "Zara")))
+    rename_owner(lead, "Zoe", "Zara")
     expect lead.send(Server.owners.rename(zoe.owner_id, Edit.of(zoe.name, "Zoey"))) fails e
       and e.code == "changed_elsewhere"
     expect lead.send(Server.owners.merge(Seen.of(zoe), yves.owner_id)) fails e
@@ -146,13 +147,11 @@ fn replace_person(team: Harbor, boat_id: Text, who: Replaced, is_namesake: Bool)
       lead.send(Server.boats.hand_over(Seen.of(rows), other_id))
     }
     :owner => {
-      ShownBoat { details, is_waiting, .. } = lead.send(Server.boats.one(boat_id))
-      sale = Edit.of(details, Details { ..details, owner: "Una" })
-      _ = (if is_waiting { team.bo } else { lead }).send(Server.boats.update(boat_id, sale))
+      is_waiting = lead.send(Server.boats.one(boat_id)).is_waiting
+      change_boat(if is_waiting { team.bo } else { lead }, boat_id, boat => { boat.owner = "Una" })
       if not is_namesake { return }
-      for (was, now) in [("Wyn", "Wynne"), ("Una", "Wyn")] {
-        _ = lead.send(Server.owners.rename(standing(lead, was).owner_id, Edit.of(was, now)))
-      }
+      rename_owner(lead, "Wyn", "Wynne")
+      rename_owner(lead, "Una", "Wyn")
     }
   }
 }

@@ -1,11 +1,9 @@
 // The fleet that the scenes about releases start from, and how they read a draft.
-import calls { Edit, Seen }
+import calls { Seen }
 import server/scenarios { TestClient }
-import ../share/disclosure { Limits, MinOwners, Percent }
 import ../share/figures { share, weight }
-import ./boats { Details }
 import ./drafts { Block, DraftLine }
-import ./harbor { Harbor, add_boat, boat_details, record_answer }
+import ./harbor { Harbor, add_boat, boat_id_of, change_boat, record_answer }
 import ./limits
 import ./records { Title, YearlyCatch }
 import ./releases { Choice }
@@ -49,26 +47,12 @@ pub fn Study.join(self, owner: Str, catches: [(Text, YearlyCatch)]) {
   record_answer(@ann, owner, :agreed)
 }
 
-pub fn Study.change_boat(self, owner: Str, change: fn(edit Details)) {
-  rows = @ann.send(Server.boats.list())
-  row = rows.first_where(it => it.name == "{owner}'s boat") else panic("there's no such boat")
-  was = @ann.send(Server.boats.one(row.id)).details
-  var now = copy was
-  change(edit now)
-  _ = @ann.send(Server.boats.update(row.id, Edit.of(was, now)))
-}
-
 pub fn Study.set_catch(self, owner: Str, area_id: Str, tonnes: YearlyCatch) {
-  @change_boat(owner, boat => {
+  change_boat(@ann, boat_id_of(@ann, "{owner}'s boat"), boat => {
     for edit line in boat.catches {
       if line.area_id == area_id { line.tonnes = tonnes }
     }
   })
-}
-
-pub fn Study.set_limits(self, min_owners: MinOwners, max_share: Percent) {
-  current = @lead.send(Server.limits.current())
-  _ = @lead.send(Server.limits.set(Edit.of(current, Limits { min_owners, max_share })))
 }
 
 // Returns the draft's line of just these areas.

@@ -8,8 +8,8 @@ import ./answers
 import ./asks
 import ./boats { Details }
 import ./harbor {
-  Harbor, add_boat, add_confirmed_boat, boat_details, just_passing, merge_owners, record_answer,
-  remove_boat, standing,
+  Harbor, add_boat, add_confirmed_boat, boat_details, change_boat, just_passing, merge_owners,
+  record_answer, remove_boat, standing,
 }
 import ./history
 import ./main { play }
@@ -37,11 +37,6 @@ test "a made-up boat doesn't let a liaison overturn a withdrawal" {
   })
 }
 
-fn change_boat(user: TestClient, id: Text, details: Details) {
-  change = Edit.of(user.send(Server.boats.one(id)).details, details)
-  _ = user.send(Server.boats.update(id, change, true))
-}
-
 fn waits(user: TestClient, id: Text) -> Bool { user.send(Server.boats.one(id)).is_waiting }
 
 test "a waiting boat counts at once, and waits through an edit and a restart" with test_tabs {
@@ -55,7 +50,7 @@ test "a waiting boat counts at once, and waits through an edit and a restart" wi
     expect tab.texts(css("tbody td"))[..5] == ["Ivor", "Agreed", "", "25 t", "55.6%"]
     tab.close()
 
-    change_boat(bo, skua, boat_details("Skua", "Ivor", [(minch, 10.0)]))
+    change_boat(bo, skua, is_new_owner: true, boat => { boat.catches[0].tonnes = 10.0 })
     kill()
     start([])
     office = lead.open_tab("/")
@@ -95,10 +90,10 @@ test "a boat isn't confirmed for an owner whom the lead didn't see" with test_ta
     Harbor { lead, ann, bo, minch, .. } = just_passing()
     loon = add_boat(bo, "Loon", "Zoe", [(minch, 1.0)])
     record_answer(bo, "Zoe", :agreed)
-    change_boat(bo, loon, boat_details("Loon", "Una", [(minch, 1.0)]))
+    change_boat(bo, loon, is_new_owner: true, boat => { boat.owner = "Una" })
     (tab, seen) =
       (lead.open_tab("/boats/waiting"), Seen.of(lead.send(Server.waiting.list())[0].waiting))
-    change_boat(bo, loon, boat_details("Loon", "Wyn", [(minch, 1.0)]))
+    change_boat(bo, loon, is_new_owner: true, boat => { boat.owner = "Wyn" })
     expect lead.send(Server.waiting.confirm(seen)) fails e and e.code == "changed_elsewhere"
 
     // The screen follows the change, but the lead may not have noticed.
@@ -155,7 +150,10 @@ test "neither an edit nor a merge confirms a boat, and it adds to its liaison's 
     skua = add_boat(bo, "Skua", "Ivor", [(minch, 1.0)])
     add_confirmed_boat(lead, bo, "Shag", "Wyn", [(minch, 2.0)])
     merge_owners(lead, "Ivor", "Wyn")
-    change_boat(each(copy lead, copy bo), skua, boat_details("Skua", "WYN", [(minch, 4.0)]))
+    change_boat(each(copy lead, copy bo), skua, is_new_owner: true, boat => {
+      boat = boat_details("Skua", "WYN", [(minch, 4.0)])
+    })
+
     expect bo.send(Server.boats.list()).map(row => row.is_waiting) == [true, false]
     expect bo.send(Server.reports.one(minch)).owners.map(it => it.tonnes) == [6.0]
   })
@@ -169,7 +167,7 @@ test "a liaison can't take an owner off the list by a waiting boat, and enter th
     skua = add_boat(bo, "Skua", "Ivor", [(minch, 1.0)])
     remove_boat(ann, tern)
     if is_moved {
-      change_boat(bo, skua, boat_details("Skua", "Zoe", [(minch, 1.0)]))
+      change_boat(bo, skua, is_new_owner: true, boat => { boat.owner = "Zoe" })
     } else {
       remove_boat(bo, skua)
     }
