@@ -10,8 +10,8 @@ import ./areas
 import ./asks
 import ./boats { Details }
 import ./harbor {
-  Harbor, add_boat, add_confirmed_boat, boat_details, record_answer, remove_boat, set_limits,
-  standing,
+  Harbor, add_boat, add_confirmed_boat, area_id_of, boat_details, record_answer, remove_boat,
+  set_limits, standing,
 }
 import ./history
 import ./limits
@@ -19,7 +19,7 @@ import ./main { play }
 import ./people { invited }
 import ./records { YearlyCatch }
 import ./releases { Choice }
-import ./three_areas { Study, after_spring }
+import ./three_areas { after_spring, three_areas }
 import ./waiting
 
 // This finds each export by itself, and fails if a liaison can see or change what's another's, or
@@ -307,8 +307,9 @@ test "a liaison can't tell what was published, or whether anything was" with sce
   set_time_limit(5m)
   is_other_published = each(true, false)
   two_worlds.run(play, worlds => {
-    study = Study()
-    Study { lead, ann, clyde, minch, moray, .. } = study
+    study = three_areas()
+    Harbor { lead, ann, clyde, minch, .. } = study
+    moray = area_id_of(lead, "Moray")
     first = Seen.of(study.choose([[minch]]))
     other = Seen.of(study.choose(if is_other_published { [[clyde, moray]] } else { [] }))
     _ = worlds.secretly_either(
@@ -325,7 +326,8 @@ test "nor whether a line was repeated" with scenarios {
   set_time_limit(5m)
   two_worlds.run(play, worlds => {
     study = after_spring()
-    Study { lead, ann, clyde, minch, moray, .. } = study
+    Harbor { lead, ann, clyde, minch, .. } = study
+    moray = area_id_of(lead, "Moray")
     repeat = Seen.of(List.filled(1, study.choose_repeat([minch])))
     other = Seen.of(study.choose([[clyde, moray]]))
     _ = worlds.secretly_either(

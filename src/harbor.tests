@@ -3,15 +3,18 @@ import calls { Edit, Seen }
 import server/scenarios { TestClient }
 import ../share/consent { Answer }
 import ../share/disclosure { Limits, MinOwners, Percent }
+import ../share/figures { share, weight }
 import ../share/names { AreaName, Name }
 import ./account { signed_in }
 import ./answers { Standing }
 import ./areas
 import ./boats { AreaCatch, Details }
+import ./drafts { Block, DraftLine }
 import ./limits
 import ./owners
 import ./people { invited }
-import ./records { YearlyCatch }
+import ./records { Title, YearlyCatch }
+import ./releases { Choice }
 import ./waiting
 
 // Ann and Bo are liaisons. `minch` and `clyde` are the ids of areas.
@@ -122,7 +125,89 @@ pub fn merge_owners(lead: TestClient, extra: Str, kept: Str) {
   lead.send(Server.owners.merge(Seen.of(standing(lead, extra)), standing(lead, kept).owner_id))
 }
 
+// Ann adds a new owner, who agrees, and a boat that's named after them.
+pub fn Harbor.join(self, owner: Str, catches: [(Text, YearlyCatch)]) {
+  _ = add_boat(@ann, "{owner}'s boat", owner, catches)
+  record_answer(@ann, owner, :agreed)
+}
+
+// Changes a boat that's named after its owner.
+pub fn Harbor.set_catch(self, owner: Str, area_id: Str, tonnes: YearlyCatch) {
+  change_boat(@ann, boat_id_of(@ann, "{owner}'s boat"), boat => {
+    for edit line in boat.catches {
+      if line.area_id == area_id { line.tonnes = tonnes }
+    }
+  })
+}
+
+// ## Drafts and releases
+
+// Returns the draft's line of just these areas.
+pub fn Harbor.line(self, area_ids: List<Text>) -> DraftLine {
+  lines = @lead.send(Server.drafts.current([area_ids])).lines
+  lines.first_where(it => it.area_ids.sorted() == area_ids.sorted())
+    else panic("it has no such line")
+}
+
+pub fn Harbor.figures(self, area_ids: List<Text>) -> Text {
+  DraftLine { name, tally, .. } = @line(area_ids)
+  "{name}: {tally.owner_count}, {weight(tally.total)}, {share(tally.largest, tally.total)}"
+}
+
+pub fn Harbor.blocks(self, area_ids: List<Text>) -> List<Text> {
+  @line(area_ids).blocks.map(block => in_brief(block))
+}
+
+fn in_brief(block: Block) -> Text {
+  match block {
+    :fails_limits(enough) => "limits ({enough.join(", ")})"
+    :waiting(waiting) => "waiting ({waiting.map(boat => boat.name).join(", ")})"
+    :too_close(title, _, differing) => "{title} ({differing.join(", ")})"
+    :regrouped(area_names) => "regrouped ({area_names.join(", ")})"
+    :no_longer_agree(owners) => "no longer agree ({owners.join(", ")})"
+    :no_longer_passes => "no longer passes"
+  }
+}
+
+// Returns a line's last figures as the draft gives them, and then whatever stops a repeat.
+pub fn Harbor.offer(self, area_ids: List<Text>) -> List<Text> {
+  last = @line(area_ids).last else return []
+  figures: Text = "{last.title}: {last.tally.owner_count}, {weight(last.tally.total)}"
+  List.filled(1, figures) + last.blocks.map(block => in_brief(block))
+}
+
+// Returns these lines as the lead would see them now.
+pub fn Harbor.choose(self, groups: List<List<Text>>) -> List<Choice> {
+  current = @lead.send(Server.limits.current())
+  groups.map(area_ids => Choice { area_ids, tally: @line(area_ids).tally, limits: current })
+}
+
+// Returns a repeat of this line's last figures, as the lead would see them now.
+pub fn Harbor.choose_repeat(self, area_ids: List<Text>) -> Choice {
+  last = @line(area_ids).last else panic("it has no last figures")
+  Choice { ..@choose([area_ids])[0], tally: last.tally, repeated_from: last.title }
+}
+
+// Returns the release's id.
+pub fn send_release(user: TestClient, title: Title, choices: List<Choice>) -> Text {
+  user.send(Server.releases.publish(Seen.of(choices), title))
+}
+
+pub fn Harbor.publish(self, title: Title, groups: List<List<Text>>) -> Text {
+  send_release(@lead, title, @choose(groups))
+}
+
+pub fn Harbor.repeat(self, title: Title, area_ids: List<Text>) -> Text {
+  send_release(@lead, title, [@choose_repeat(area_ids)])
+}
+
+// Returns the rows of a release's file, without the heading.
+pub fn Harbor.rows(self, release_id: Str) -> List<Text> {
+  @lead.get("/releases/{release_id}/csv").body.lines()[1..].map(row => Text(row))
+}
+
 // ## Fleets to start from
+// three_areas.tests has the one for releases.
 
 // In the Minch, Ivor has agreed with 30 t over two liaisons' boats, and Una with 20 t. Ann's Wyn
 // (15 t) and Bo's Yves (50 t) would each be enough, and Bo's Zoe (9 t) is too small. Ivor is alone

@@ -13,14 +13,14 @@ import ./history
 import ./main { play }
 import ./owners
 import ./reports
-import ./three_areas { Study }
+import ./three_areas { three_areas }
 
 with scenarios
 
 test "an owner whose answers came by a merge outlasts their last boat" {
   play(() => {
-    study = Study()
-    Study { lead, ann, minch, .. } = study
+    study = three_areas()
+    Harbor { lead, ann, minch, .. } = study
     expect study.rows(study.publish("Spring", [[minch]]))[0] == "Minch,3,30.0"
     for answer in [Answer.withdrawn, :undecided] { record_answer(ann, "Wyn", answer) }
     _ = add_boat(ann, "Dab", "Wyn Jones", [(minch, 1.0)])
@@ -41,8 +41,8 @@ test "an owner whose answers came by a merge outlasts their last boat" {
 // ## Merged names
 
 // Northern Star Ltd has been merged into Ivor, and Wyn has withdrawn.
-fn after_a_merge() -> Study {
-  study = Study()
+fn after_a_merge() -> Harbor {
+  study = three_areas()
   study.join("Northern Star Ltd", [(study.minch, 4.0)])
   merge_owners(study.lead, "Northern Star Ltd", "Ivor")
   record_answer(study.ann, "Wyn", :withdrawn)
@@ -59,7 +59,7 @@ fn saved_owner(user: TestClient, typed: Str, area_id: Text) -> Text {
 test "a boat that's entered under a merged name is the kept owner's, and waits" {
   play(() => {
     study = after_a_merge()
-    Study { lead, bo, minch, .. } = study
+    Harbor { lead, bo, minch, .. } = study
     listed = lead.send(Server.owners.all_names())
     expect saved_owner(bo, "northern star ltd", minch) == "Ivor"
     expect lead.send(Server.owners.all_names()) == listed
@@ -73,7 +73,7 @@ test "a boat that's entered under a merged name is the kept owner's, and waits" 
 
 test "a merged name follows its owner through a rename and a merge, and only they can take it" {
   play(() => {
-    Study { lead, bo, minch, .. } = after_a_merge()
+    Harbor { lead, bo, minch, .. } = after_a_merge()
     rename_owner(lead, "Ivor", "Ivor MacLeod")
     merge_owners(lead, "Ivor MacLeod", "Zoe")
     for typed in ["Northern Star Ltd", "Ivor MacLeod"] {
@@ -91,8 +91,8 @@ test "a merged name follows its owner through a rename and a merge, and only the
 
 test "a merged name still means a kept owner whose boats have all gone to someone else" {
   play(() => {
-    study = Study()
-    Study { lead, ann, minch, .. } = study
+    study = three_areas()
+    Harbor { lead, ann, minch, .. } = study
     _ = study.publish("Spring", [[minch]])
     record_answer(ann, "Una", :undecided)
     _ = add_boat(ann, "Una Ltd's boat", "Una Ltd", [(minch, 1.0)])
@@ -122,7 +122,7 @@ fn form_for(user: TestClient, typed: Str) -> BrowserTab {
 
 test "the boat form says whose a merged name is, and whether the boat will wait" with test_tabs {
   play(() => {
-    Study { ann, bo, .. } = after_a_merge()
+    Harbor { ann, bo, .. } = after_a_merge()
     for (user, will_wait) in [(ann, false), (bo, true)] {
       tab = form_for(user, "northern star ltd")
       expect tab.has_text(css("form"), "This boat will count as Ivor's")
@@ -147,7 +147,7 @@ test "the boat form suggests a merged name, and picking it enters the kept owner
 
 test "a boat that's entered while its owner is being merged is the kept owner's either way" {
   play(() => {
-    Study { lead, bo, minch, .. } = Study()
+    Harbor { lead, bo, minch, .. } = three_areas()
     simulate(only: [], () => {
       _ = tasks.map_index(2, i => if i == 0 {
         merge_owners(lead, "Una", "Ivor")

@@ -5,28 +5,28 @@ import server/scenarios { kill, start }
 import ./boats
 import ./drafts
 import ./harbor {
-  boat_id_of, change_boat, merge_owners, record_answer, remove_boat, rename_area, rename_owner,
-  set_limits, standing,
+  Harbor, area_id_of, boat_id_of, change_boat, merge_owners, record_answer, remove_boat,
+  rename_area, rename_owner, set_limits, standing,
 }
 import ./main { play }
 import ./owners
 import ./people { invited }
 import ./releases
-import ./three_areas { Study }
+import ./three_areas { three_areas }
 import ./reports
 
 with scenarios
 
-fn expect_refusal(study: Study, area_ids: List<Text>) {
+fn expect_refusal(study: Harbor, area_ids: List<Text>) {
   expect study.publish("Refused", [area_ids]) fails e and e.kind is :invalid
 }
 
-fn draft_names(study: Study) -> List<Text> {
+fn draft_names(study: Harbor) -> List<Text> {
   study.lead.send(Server.drafts.current([])).lines.map(line => "{line.name} {line.was_published}")
 }
 
 // Returns the lines of every release, newest first, with who no longer agrees.
-fn published(study: Study) -> List<Text> {
+fn published(study: Harbor) -> List<Text> {
   study.lead.send(Server.releases.list(none)).releases.flat_map(
     release => release.lines.map(
       line => "{line.name} {line.owner_count} {line.total} ({line.no_longer_agree.join(", ")})"
@@ -36,8 +36,9 @@ fn published(study: Study) -> List<Text> {
 
 test "a published area appears again only in a line of the same areas, however it's renamed" {
   play(() => {
-    study = Study()
-    Study { lead, clyde, minch, moray, .. } = study
+    study = three_areas()
+    Harbor { lead, clyde, minch, .. } = study
+    moray = area_id_of(lead, "Moray")
     _ = study.publish("Spring", [[minch]])
     expect study.blocks([clyde, minch]) == ["regrouped (Minch)"]
     expect_refusal(study, [clyde, minch])
@@ -57,8 +58,8 @@ test "a published area appears again only in a line of the same areas, however i
 
 test "a line is blocked until its differences from every earlier release meet the limits" {
   play(() => {
-    study = Study()
-    Study { lead, ann, minch, .. } = study
+    study = three_areas()
+    Harbor { lead, ann, minch, .. } = study
     _ = study.publish("Spring", [[minch]])
     study.join("Lin", [(minch, 7.0)])
     expect lead.send(Server.reports.one(minch)).passes and study.blocks([minch]) == ["Spring (Lin)"]
@@ -86,7 +87,7 @@ test "a line is blocked until its differences from every earlier release meet th
 
 test "differences count up or down, against today's limits, and each release that's close is named" {
   play(() => {
-    study = Study()
+    study = three_areas()
     minch = study.minch
     for title in ["Spring", "Again"] { _ = study.publish(title, [[minch]]) }
     study.set_catch("Una", minch, 12.0)
@@ -98,8 +99,8 @@ test "differences count up or down, against today's limits, and each release tha
 }
 
 // Spring has the Minch with Ivor under two names.
-fn with_a_double() -> Study {
-  study = Study()
+fn with_a_double() -> Harbor {
+  study = three_areas()
   study.join("I. MacLeod", [(study.minch, 5.0)])
   _ = study.publish("Spring", [[study.minch]])
   study
@@ -108,7 +109,7 @@ fn with_a_double() -> Study {
 test "owners who have since been merged count as one, under their current name" {
   play(() => {
     study = with_a_double()
-    Study { lead, minch, .. } = study
+    Harbor { lead, minch, .. } = study
     merge_owners(lead, "I. MacLeod", "Ivor")
     expect study.figures([minch]) == "Minch: 3, 35 t, 42.9%" and study.blocks([minch]).is_empty()
     expect published(study) == ["Minch 4 35.0 ()"]
@@ -137,7 +138,7 @@ test "giving a boat to another owner is no merge" {
 test "a participant goes by the kept owner's name, even once that owner has no boats" {
   play(() => {
     study = with_a_double()
-    Study { lead, minch, .. } = study
+    Harbor { lead, minch, .. } = study
     record_answer(lead, "I. MacLeod", :undecided)
     merge_owners(lead, "I. MacLeod", "Kit")
     for boat in lead.send(Server.boats.owned_by(standing(lead, "Kit").owner_id)) {
@@ -161,7 +162,7 @@ test "a participant whose kept owner is missing from older data is named as they
 
 test "of two leads who publish an area in different lines at once, just one succeeds" {
   play(() => {
-    study = Study()
+    study = three_areas()
     leads = [copy study.lead, invited("Cy", :lead).0]
     choices = [study.choose([[study.minch]]), study.choose([[study.clyde, study.minch]])]
     simulate(only: [], () => {

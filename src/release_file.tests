@@ -3,18 +3,18 @@ import server/scenarios { anonymous, kill, start }
 import ../share/names { Name }
 import ./areas { Area }
 import ./drafts
-import ./harbor { add_boat, confirm_boat, rename_area }
+import ./harbor { Harbor, add_boat, area_id_of, confirm_boat, rename_area, send_release }
 import ./main { play }
 import ./releases
-import ./repeat_offers { publish_autumn }
-import ./three_areas { Study, after_spring, send_release }
+import ./three_areas { after_spring, publish_autumn, three_areas }
 
 with scenarios
 
 test "the file has each line in the order of its first area, and only a lead gets it" {
   play(() => {
-    study = Study()
-    Study { lead, ann, clyde, minch, moray, .. } = study
+    study = three_areas()
+    Harbor { lead, ann, clyde, minch, .. } = study
+    moray = area_id_of(lead, "Moray")
     id = study.publish("Spring", [[minch], [moray, clyde]])
     file = lead.get("/releases/{id}/csv")
     expect file.body == "Areas,Owners,Tonnes\r\nClyde + Moray,3,25.0\r\nMinch,3,30.0\r\n"
@@ -31,8 +31,8 @@ test "the file has each line in the order of its first area, and only a lead get
 
 test "the areas that were left out come last, and the file never changes" {
   play(() => {
-    study = Study()
-    Study { lead, minch, .. } = study
+    study = three_areas()
+    Harbor { lead, minch, .. } = study
     solway = lead.send(Server.areas.add("Solway"))
     id = study.publish("Spring", [[minch]])
     rename_area(lead, "Minch", "North Minch")
@@ -51,7 +51,7 @@ test "the areas that were left out come last, and the file never changes" {
 
 test "a line is published with a boat that's been confirmed, while an undecided owner's waits" {
   play(() => {
-    study = Study()
+    study = three_areas()
     skua = add_boat(study.bo, "Skua", "Ivor", [(study.minch, 1.0)])
     _ = add_boat(study.bo, "Loon", "Kit", [(study.minch, 1.0)])
     confirm_boat(study.lead, skua)
@@ -61,8 +61,8 @@ test "a line is published with a boat that's been confirmed, while an undecided 
 
 test "areas are in the list's order, which ignores case, and a large total has no commas" {
   play(() => {
-    study = Study()
-    Study { lead, clyde, minch, .. } = study
+    study = three_areas()
+    Harbor { lead, clyde, minch, .. } = study
     (arran, orsay) = (lead.send(Server.areas.add("arran")), lead.send(Server.areas.add("Órsay")))
     for owner in ["Lin", "Mo"] { study.join(owner, [(arran, 1_000_000.0)]) }
     id = study.publish("Été/1", [[minch, orsay], [clyde, arran]])
@@ -106,7 +106,8 @@ test "no name runs as a formula, even if it's split at a comma or a semicolon" (
 test "a file with a repeat has a fourth column, and earlier files stay as they were" {
   play(() => {
     study = after_spring()
-    Study { lead, clyde, minch, moray, .. } = study
+    Harbor { lead, clyde, minch, .. } = study
+    moray = area_id_of(lead, "Moray")
     spring = lead.send(Server.releases.list(none)).releases[0].id
     choices = [study.choose_repeat([minch]), study.choose([[clyde, moray]])[0]]
     summer = send_release(lead, "Summer", choices)
@@ -126,7 +127,8 @@ test "a file with a repeat has a fourth column, and earlier files stay as they w
 test "a line's row has a source only when it's repeated, and keeps its place" {
   play(() => {
     study = after_spring()
-    Study { lead, clyde, minch, moray, .. } = study
+    Harbor { lead, clyde, minch, .. } = study
+    moray = area_id_of(lead, "Moray")
     _ = study.repeat("Summer", [minch])
     expect study.rows(publish_autumn(study))[0] == "Minch,6,44.0"
     expect study.rows(study.repeat("Winter", [minch]))[0] == "Minch,6,44.0,Autumn"

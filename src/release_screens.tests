@@ -1,11 +1,10 @@
 import calls
 import test_tabs { BrowserTab, css }
 import server/scenarios { becomes_true, wait }
-import ./harbor { add_boat, record_answer, rename_area, set_limits }
+import ./harbor { Harbor, add_boat, area_id_of, record_answer, rename_area, set_limits }
 import ./main { play }
 import ./people { invited }
-import ./repeat_offers { publish_autumn }
-import ./three_areas { Study, after_spring }
+import ./three_areas { after_spring, publish_autumn, three_areas }
 import ./releases
 import ./areas
 import ./history
@@ -14,8 +13,9 @@ with scenarios, test_tabs
 
 test "the lead sees each release, newest first, and who no longer agrees" {
   play(() => {
-    study = Study()
-    Study { lead, clyde, minch, moray, .. } = study
+    study = three_areas()
+    Harbor { lead, clyde, minch, .. } = study
+    moray = area_id_of(lead, "Moray")
     tab = lead.open_tab("/")
     tab.click("Releases")
     expect tab.is_visible("Nothing has been published yet.")
@@ -41,7 +41,7 @@ test "the lead sees each release, newest first, and who no longer agrees" {
 
 test "a liaison has no link to the releases, and is refused their screens" {
   play(() => {
-    study = Study()
+    study = three_areas()
     _ = study.publish("Spring", [[study.minch]])
     tab = study.ann.open_tab("/")
     expect not tab.is_visible("Releases")
@@ -84,7 +84,7 @@ fn expect_no_sideways_scroll(tab: BrowserTab) {
 
 test "the lead combines two areas and publishes two lines, on a phone" {
   play(() => {
-    study = Study()
+    study = three_areas()
     tab = study.lead.open_tab("/releases")
     tab.resize(390, 800)
     tab.click("Draft a release")
@@ -114,13 +114,13 @@ test "the lead combines two areas and publishes two lines, on a phone" {
   })
 }
 
-pub fn newest_id(study: Study) -> Text {
+pub fn newest_id(study: Harbor) -> Text {
   study.lead.send(Server.releases.list(none)).releases[0].id
 }
 
 test "a line that's combined or split loses its tick" {
   play(() => {
-    tab = Study().lead.open_tab("/releases/new")
+    tab = three_areas().lead.open_tab("/releases/new")
     tab.click("Publish Minch")
     combine(tab, ["Minch", "Clyde"])
     expect tab.is_disabled("Publish ticked lines")
@@ -132,8 +132,9 @@ test "a line that's combined or split loses its tick" {
 
 test "a draft keeps published lines together, and gives every reason that blocks one" {
   play(() => {
-    study = Study()
-    Study { lead, bo, clyde, minch, moray, .. } = study
+    study = three_areas()
+    Harbor { lead, bo, clyde, minch, .. } = study
+    moray = area_id_of(lead, "Moray")
     _ = study.publish("Spring", [[clyde, moray]])
     _ = lead.send(Server.areas.add("Solway"))
     _ = add_boat(bo, "Skua", "Ivor", [(moray, 2.0)])
@@ -161,8 +162,8 @@ test "a draft keeps published lines together, and gives every reason that blocks
 test "a line that changed after it was ticked isn't published, even if the screen has caught up" {
   has_caught_up = each(true, false)
   play(() => {
-    study = Study()
-    Study { lead, ann, minch, .. } = study
+    study = three_areas()
+    Harbor { lead, ann, minch, .. } = study
     _ = ann.send(Server.areas.add("=1+1"))
     tab = lead.open_tab("/releases/new")
     combine(tab, ["Clyde", "Moray"])
@@ -188,7 +189,7 @@ test "a line that changed after it was ticked isn't published, even if the scree
 
 test "a release whose reply is lost is published once" {
   play(() => {
-    study = Study()
+    study = three_areas()
     tab = study.lead.open_tab("/releases/new")
     tab.click("Publish Minch")
     tab.set_network(:lost_reply(1), only: "/_calls/releases/publish")
@@ -201,8 +202,8 @@ test "a release whose reply is lost is published once" {
 test "the longest names and titles fit on a phone" {
   set_time_limit(2m)
   play(() => {
-    study = Study()
-    Study { lead, bo, minch, .. } = study
+    study = three_areas()
+    Harbor { lead, bo, minch, .. } = study
     long = "W".repeat(79)
     for at, area in ["Clyde", "Minch", "Moray"] { rename_area(lead, area, "{long}{at + 1}") }
     _ = add_boat(lead, "Dab", "{long}4", [(minch, 5.0)])

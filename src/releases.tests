@@ -1,18 +1,22 @@
 import calls { Edit }
 import server/scenarios { kill, start, wait }
 import ./areas
-import ./harbor { add_boat, record_answer, remove_boat, rename_area, rename_owner, set_limits }
+import ./harbor {
+  Harbor, add_boat, area_id_of, record_answer, remove_boat, rename_area, rename_owner, send_release,
+  set_limits,
+}
 import ./main { play }
 import ./people
-import ./three_areas { Study, send_release }
+import ./three_areas { three_areas }
 import ./boats
 
 with scenarios
 
 test "a release is listed with its title, time, lead, limits and lines, and is in Activity" {
   play(() => {
-    study = Study()
-    Study { lead, clyde, minch, moray, .. } = study
+    study = three_areas()
+    Harbor { lead, clyde, minch, .. } = study
+    moray = area_id_of(lead, "Moray")
     _ = study.publish(" Spring ", [[minch], [moray, clyde]])
     wait(1h)
     _ = study.publish("Summer", [[minch]])
@@ -30,8 +34,8 @@ test "a release is listed with its title, time, lead, limits and lines, and is i
 
 test "a release stays as published, whatever happens to boats, answers, names or limits" {
   play(() => {
-    study = Study()
-    Study { lead, minch, .. } = study
+    study = three_areas()
+    Harbor { lead, minch, .. } = study
     _ = study.publish("Spring", [[minch]])
     published = lead.send(Server.releases.list(none))
     study.set_catch("Wyn", minch, 11.0)
@@ -46,7 +50,7 @@ test "a release stays as published, whatever happens to boats, answers, names or
   })
 }
 
-fn expect_nothing_published(study: Study) {
+fn expect_nothing_published(study: Harbor) {
   expect study.lead.send(Server.releases.list(none)).releases.is_empty()
   entries = study.lead.send(Server.history.everything(none)).entries
   expect not entries.any(entry => entry.summary.contains("published"))
@@ -54,8 +58,9 @@ fn expect_nothing_published(study: Study) {
 
 test "a release needs unblocked lines of listed areas, with no area twice" {
   play(() => {
-    study = Study()
-    Study { lead, clyde, minch, moray, .. } = study
+    study = three_areas()
+    Harbor { lead, clyde, minch, .. } = study
+    moray = area_id_of(lead, "Moray")
     good = study.choose([[minch]])[0]
     bad: List<List<Choice>> = [
       [],
@@ -83,8 +88,9 @@ type Change = total | largest | owner_count | min_owners | max_share
 test "nothing is published if a chosen line's figures or the limits have changed unseen" {
   change = each(Change.all)
   play(() => {
-    study = Study()
-    Study { lead, clyde, minch, moray, .. } = study
+    study = three_areas()
+    Harbor { lead, clyde, minch, .. } = study
+    moray = area_id_of(lead, "Moray")
     groups: List<List<Text>> = [[minch], [clyde, moray]]
     choices = study.choose(groups)
     match change {
@@ -109,7 +115,7 @@ test "nothing is published if a chosen line's figures or the limits have changed
 
 test "nor if it has become blocked with the same figures" {
   play(() => {
-    study = Study()
+    study = three_areas()
     choices = study.choose([[study.minch]])
     study.set_catch("Wyn", study.minch, 9.0)
     _ = add_boat(study.bo, "Skua", "Wyn", [(study.minch, 1.0)])
@@ -121,7 +127,7 @@ test "nor if it has become blocked with the same figures" {
 
 test "a new name, or a change to a line that wasn't chosen, doesn't stop a release" {
   play(() => {
-    study = Study()
+    study = three_areas()
     choices = study.choose([[study.minch]])
     study.set_catch("Zoe", study.clyde, 9.0)
     rename_area(study.lead, "Minch", "North Minch")
@@ -131,8 +137,9 @@ test "a new name, or a change to a line that wasn't chosen, doesn't stop a relea
 
 test "a published area can't be removed once no boat fishes it, but a withheld one can" {
   play(() => {
-    study = Study()
-    Study { lead, clyde, minch, moray, .. } = study
+    study = three_areas()
+    Harbor { lead, clyde, minch, .. } = study
+    moray = area_id_of(lead, "Moray")
     _ = study.publish("Spring", [[clyde, moray]])
     for boat in lead.send(Server.boats.list()) { remove_boat(lead, boat.id) }
     expect lead.send(Server.areas.remove(Seen.of(areas.Area { id: moray, name: "Moray" }))) fails e
@@ -144,7 +151,7 @@ test "a published area can't be removed once no boat fishes it, but a withheld o
 
 test "older releases are on later pages" {
   play(() => {
-    study = Study()
+    study = three_areas()
     for number in 0..=page_size { _ = study.publish("No. {number}", [[study.minch]]) }
     first = study.lead.send(Server.releases.list(none))
     second = study.lead.send(Server.releases.list(first.next))

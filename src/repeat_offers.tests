@@ -1,8 +1,10 @@
 // When a draft offers to repeat a blocked line's last figures.
 import server/scenarios
-import ./harbor { add_boat, confirm_boat, merge_owners, record_answer, set_limits }
+import ./harbor {
+  Harbor, add_boat, area_id_of, confirm_boat, merge_owners, record_answer, set_limits,
+}
 import ./main { play }
-import ./three_areas { Study, after_spring }
+import ./three_areas { after_spring, publish_autumn }
 import ./areas
 import ../share/consent
 
@@ -10,20 +12,11 @@ with scenarios
 
 const springs = "Spring: 3, 30 t"
 
-// Mo and Nan join Lin, which is enough for Autumn to have the Minch. Wyn's catch then blocks it.
-pub fn publish_autumn(study: Study) -> Text {
-  study.join("Mo", [(study.minch, 3.0)])
-  study.join("Nan", [(study.minch, 4.0)])
-  expect study.blocks([study.minch]).is_empty() and study.offer([study.minch]).is_empty()
-  id = study.publish("Autumn", [[study.minch]])
-  study.set_catch("Wyn", study.minch, 11.0)
-  id
-}
-
 test "a blocked line is offered the figures that it last had, and an unblocked one none" {
   play(() => {
     study = after_spring()
-    Study { clyde, minch, moray, .. } = study
+    Harbor { clyde, minch, .. } = study
+    moray = area_id_of(study.lead, "Moray")
     expect study.blocks([minch]) == ["Spring (Lin)"] and study.offer([minch]) == [springs]
     expect study.offer([clyde, moray]).is_empty()
     _ = publish_autumn(study)
@@ -35,7 +28,8 @@ test "a blocked line is offered the figures that it last had, and an unblocked o
 test "a line has no last figures unless just its areas have been published together" {
   play(() => {
     study = after_spring()
-    Study { ann, clyde, minch, moray, .. } = study
+    Harbor { ann, clyde, minch, .. } = study
+    moray = area_id_of(study.lead, "Moray")
     forth = ann.send(Server.areas.add("Forth"))
     _ = add_boat(ann, "Dab", "Zoe", [(forth, 2.0)])
     groups: List<List<Text>> = [[forth], [clyde], [minch, forth], [clyde, minch, moray]]
@@ -56,7 +50,7 @@ test "a line that fails the limits today is offered, if its last figures meet th
 test "a repeat needs each of its own participants to agree still" {
   play(() => {
     study = after_spring()
-    Study { ann, minch, .. } = study
+    Harbor { ann, minch, .. } = study
     for answer in [consent.Answer.withdrawn, :undecided, :declined] {
       record_answer(ann, "Una", answer)
       expect study.offer([minch]) == [springs, "no longer agree (Una)"]
@@ -72,7 +66,7 @@ test "a repeat needs each of its own participants to agree still" {
 test "a repeat has to meet today's limits, with merged owners counted as one" {
   play(() => {
     study = after_spring()
-    Study { lead, minch, .. } = study
+    Harbor { lead, minch, .. } = study
     for (min_owners, max_share) in [(4, 50), (3, 33)] {
       set_limits(lead, min_owners, max_share)
       expect study.offer([minch]) == [springs, "no longer passes"]
@@ -97,7 +91,7 @@ test "a waiting boat stops a repeat if its owner has agreed" {
   owner = each("Ivor", "Lin")
   play(() => {
     study = after_spring()
-    Study { lead, bo, minch, .. } = study
+    Harbor { lead, bo, minch, .. } = study
     skua = add_boat(bo, "Skua", owner, [(minch, 1.0)])
     _ = add_boat(bo, "Loon", "Kit", [(minch, 1.0)])
     expect study.offer([minch]) == [springs, "waiting (Skua)"]

@@ -2,11 +2,13 @@
 import calls { Seen }
 import tasks
 import server/scenarios { kill, start }
-import ./harbor { add_boat, merge_owners, record_answer, rename_area, set_limits, standing }
+import ./harbor {
+  Harbor, add_boat, area_id_of, merge_owners, record_answer, rename_area, send_release, set_limits,
+  standing,
+}
 import ./main { play }
 import ./releases { Choice }
-import ./repeat_offers { publish_autumn }
-import ./three_areas { Study, after_spring, send_release }
+import ./three_areas { after_spring, publish_autumn, three_areas }
 import ./history
 import ./drafts
 import ./areas
@@ -15,12 +17,12 @@ import ./answers
 with scenarios
 
 // Returns the lines of the newest release.
-fn newest(study: Study) -> List<Text> {
+fn newest(study: Harbor) -> List<Text> {
   study.lead.send(Server.releases.list(none)).releases[0].lines
     .map(line => "{line.name} {line.owner_count} {line.total} ({line.repeated_from else "new"})")
 }
 
-fn expect_refusal(study: Study, choices: List<Choice>, message: Str) {
+fn expect_refusal(study: Harbor, choices: List<Choice>, message: Str) {
   lead = study.lead
   before = (lead.send(Server.releases.list(none)), lead.send(Server.history.everything(none)))
   expect send_release(lead, "Refused", choices) fails e and e.message.contains(message)
@@ -33,7 +35,8 @@ const has_changed = "have changed since you ticked"
 test "a repeat goes out beside new figures, is marked, and is for a lead alone" {
   play(() => {
     study = after_spring()
-    Study { lead, ann, clyde, minch, moray, .. } = study
+    Harbor { lead, ann, clyde, minch, .. } = study
+    moray = area_id_of(lead, "Moray")
     choices: List<Choice> = [study.choose_repeat([minch]), study.choose([[clyde, moray]])[0]]
     expect send_release(ann, "Summer", choices) fails e and e.kind is :forbidden
     _ = send_release(lead, "Summer", choices)
@@ -46,7 +49,7 @@ test "a repeat goes out beside new figures, is marked, and is for a lead alone" 
 test "a repeat leaves the draft as it was, and a repeat of it names the original" {
   play(() => {
     study = after_spring()
-    Study { lead, minch, .. } = study
+    Harbor { lead, minch, .. } = study
     draft = lead.send(Server.drafts.current([]))
     _ = study.repeat("Summer", [minch])
     expect lead.send(Server.drafts.current([])) == draft
@@ -74,7 +77,8 @@ test "a repeated line can go out with new figures, and then it's those that are 
 test "a repeat of several areas has their names in today's order" {
   play(() => {
     study = after_spring()
-    Study { lead, clyde, moray, .. } = study
+    Harbor { lead, clyde, .. } = study
+    moray = area_id_of(lead, "Moray")
     study.set_catch("Zoe", clyde, 7.0)
     rename_area(lead, "Clyde", "Upper Clyde")
     _ = study.repeat("Summer", [clyde, moray])
@@ -84,8 +88,8 @@ test "a repeat of several areas has their names in today's order" {
 
 test "a repeat keeps its number of owners after a merge, and says who withdraws later" {
   play(() => {
-    study = Study()
-    Study { lead, minch, .. } = study
+    study = three_areas()
+    Harbor { lead, minch, .. } = study
     study.join("I. MacLeod", [(minch, 5.0)])
     _ = study.publish("Spring", [[minch]])
     merge_owners(lead, "I. MacLeod", "Ivor")
@@ -100,9 +104,10 @@ test "a repeat keeps its number of owners after a merge, and says who withdraws 
 test "nothing is published if other figures have come to be on offer" {
   play(() => {
     study = after_spring()
+    moray = area_id_of(study.lead, "Moray")
     choices: List<Choice> = [
       study.choose_repeat([study.minch]),
-      study.choose([[study.clyde, study.moray]])[0],
+      study.choose([[study.clyde, moray]])[0],
     ]
     _ = publish_autumn(study)
     expect_refusal(study, choices, has_changed)
@@ -112,7 +117,7 @@ test "nothing is published if other figures have come to be on offer" {
 test "nor if the figures' title or the limits have changed, but today's catches may" {
   play(() => {
     study = after_spring()
-    Study { lead, minch, .. } = study
+    Harbor { lead, minch, .. } = study
     springs = study.choose_repeat([minch])
     record_answer(lead, "Lin", :withdrawn)
     _ = study.publish("Summer", [[minch]])
@@ -136,7 +141,7 @@ test "nor if the repeat is no longer on offer" {
   setback = each(Setback.all)
   play(() => {
     study = after_spring()
-    Study { lead, bo, minch, .. } = study
+    Harbor { lead, bo, minch, .. } = study
     choice = study.choose_repeat([minch])
     match setback {
       :withdrawal => record_answer(lead, "Una", :withdrawn)
@@ -152,7 +157,7 @@ test "nor if the repeat is no longer on offer" {
 test "a request can't pass off a repeat as new, or make one up" {
   play(() => {
     study = after_spring()
-    Study { ann, clyde, minch, .. } = study
+    Harbor { ann, clyde, minch, .. } = study
     forth = ann.send(Server.areas.add("Forth"))
     _ = add_boat(ann, "Dab", "Zoe", [(forth, 2.0)])
     good = study.choose_repeat([minch])
@@ -168,7 +173,7 @@ test "a request can't pass off a repeat as new, or make one up" {
 test "a repeat that races a withdrawal goes out only if it comes first" {
   play(() => {
     study = after_spring()
-    Study { lead, ann, minch, .. } = study
+    Harbor { lead, ann, minch, .. } = study
     choices: List<Choice> = [study.choose_repeat([minch])]
     una = standing(ann, "Una")
     simulate(only: [], () => {

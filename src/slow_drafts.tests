@@ -2,11 +2,11 @@
 // even while the table still shows older lines.
 import test_tabs { BrowserTab, css }
 import server/scenarios { becomes_true, wait }
-import ./harbor { set_limits }
+import ./harbor { area_id_of, set_limits }
 import ./main { play }
 import ./release_screens { combine, newest_id, pick_area, publish_as }
 import ./releases
-import ./three_areas { Study }
+import ./three_areas { three_areas }
 
 with scenarios, test_tabs
 
@@ -36,7 +36,7 @@ fn try_clicking(tab: BrowserTab, control: Str) {
 test "a line that's been combined away can't be ticked while the table catches up" {
   trouble = each(Trouble.all)
   play(() => {
-    study = Study()
+    study = three_areas()
     tab = study.lead.open_tab("/releases/new")
     begin_trouble(tab, trouble)
     combine(tab, ["Minch", "Moray"])
@@ -61,7 +61,7 @@ test "a line that's been combined away can't be ticked while the table catches u
 test "nor can one that's been split" {
   trouble = each(Trouble.all)
   play(() => {
-    study = Study()
+    study = three_areas()
     tab = study.lead.open_tab("/releases/new")
     combine(tab, ["Minch", "Moray"])
     begin_trouble(tab, trouble)
@@ -79,10 +79,11 @@ test "nor can one that's been split" {
 
 test "a tick that another lead's release has taken off the table isn't published" {
   play(() => {
-    study = Study()
+    study = three_areas()
+    moray = area_id_of(study.lead, "Moray")
     tab = study.lead.open_tab("/releases/new")
     tab.click("Publish Minch")
-    _ = study.publish("Spring", [[study.minch, study.moray]])
+    _ = study.publish("Spring", [[study.minch, moray]])
     expect becomes_true(5s, () => line_names(tab) == ["Clyde", "Minch + Moray"])
     expect tab.is_disabled("Publish ticked lines")
     tab.click("Publish Minch + Moray")
@@ -156,7 +157,7 @@ test "only lines of the draft show a tick, and just those are published" (
 ) {
   set_time_limit(2m)
   play(() => {
-    study = Study()
+    study = three_areas()
     set_limits(study.lead, 2, 100)
     tab = study.lead.open_tab("/releases/new")
     var together = List<Text>()
