@@ -10,6 +10,7 @@ import ./answers { Standing }
 import ./areas
 import ./boats { AreaCatch, Details }
 import ./drafts { Block, DraftLine }
+import ./history
 import ./limits
 import ./owners
 import ./people { invited }
@@ -200,6 +201,18 @@ pub fn Harbor.publish(self, title: Title, groups: List<List<Text>>) -> Text {
 pub fn Harbor.repeat(self, title: Title, area_ids: List<Text>) -> Text {
   send_release(@lead, title, [@choose_repeat(area_ids)])
 }
+
+// Tries to publish these lines, and expects this reason why not, with nothing saved.
+pub fn Harbor.expect_refusal(self, choices: List<Choice>, reason: Str) {
+  before = (@lead.send(Server.releases.list(none)), @lead.send(Server.history.everything(none)))
+  expect send_release(@lead, "Refused", choices) fails e
+    and e.kind is :invalid
+    and e.message.contains(reason)
+  expect before
+    == (@lead.send(Server.releases.list(none)), @lead.send(Server.history.everything(none)))
+}
+
+pub fn Harbor.newest_id(self) -> Text { @lead.send(Server.releases.list(none)).releases[0].id }
 
 // Returns the rows of a release's file, without the heading.
 pub fn Harbor.rows(self, release_id: Str) -> List<Text> {

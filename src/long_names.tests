@@ -1,21 +1,15 @@
 // Liaisons work on phones, and a name can be 80 letters with nowhere to break.
 import calls { Edit }
-import test_tabs { BrowserTab, css }
+import test_tabs
 import server/scenarios { TestClient }
 import ./account { signed_in }
 import ./areas
 import ./harbor { Harbor, add_boat, just_passing, record_answer, rename_owner, standing }
 import ./main { play }
 import ./people { invited }
+import ./phone { fits, on_phone, phone_width }
 
 with scenarios, test_tabs
-
-const phone_width = 390
-
-const containers =
-  "html, h1, .card, .alert, .list > li, .list small, .new-owner, td, dialog, .toast, [role=listbox]"
-
-fn expect_to_fit(tab: BrowserTab) { expect not tab.overflows_horizontally(css(containers)) }
 
 test "an owner's long name stays in its card, and their button on the screen" {
   play(() => {
@@ -23,13 +17,12 @@ test "an owner's long name stays in its card, and their button on the screen" {
     record_answer(ann, "Una", :undecided)
     (id, name) = (standing(ann, "Una").owner_id, "W".repeat(80))
     rename_owner(lead, "Una", name)
-    tab = ann.open_tab("/")
-    tab.resize(phone_width, 800)
+    tab = on_phone(ann, "/")
     expect tab.is_visible(name)
-    expect_to_fit(tab)
+    expect fits(tab)
     for page in ["/ask", "/owners/{id}"] {
       tab.visit(page)
-      expect_to_fit(tab)
+      expect fits(tab)
       button = tab.bounding_box("Record an answer for {name}")
       expect tab.is_visible(name)
         and 0.0 <= button.x
@@ -58,12 +51,6 @@ fn Scene.new() -> Scene {
   Scene { owner_id: standing(lead, long("Una")).owner_id, lead, bo, area_id, boat_id }
 }
 
-fn on_phone(user: TestClient, page: Str) -> BrowserTab {
-  tab = user.open_tab(page)
-  tab.resize(phone_width, 800)
-  tab
-}
-
 test "every kind of name fits on every screen" {
   set_time_limit(2m)
   play(() => {
@@ -84,7 +71,7 @@ test "every kind of name fits on every screen" {
       tab = on_phone(user, "/")
       for page in pages {
         tab.visit(page)
-        if tab.overflows_horizontally(css(containers)) { spilling.push(page) }
+        if not fits(tab) { spilling.push(page) }
       }
     }
 
@@ -127,6 +114,6 @@ test "and in every dialog, list of choices and message" {
       :waiting => tab.type("Owner", long("Ivor"))
     }
 
-    expect_to_fit(tab)
+    expect fits(tab)
   })
 }

@@ -17,10 +17,6 @@ import ./reports
 
 with scenarios
 
-fn expect_refusal(study: Harbor, area_ids: List<Text>) {
-  expect study.publish("Refused", [area_ids]) fails e and e.kind is :invalid
-}
-
 fn draft_names(study: Harbor) -> List<Text> {
   study.lead.send(Server.drafts.current([])).lines.map(line => "{line.name} {line.was_published}")
 }
@@ -41,9 +37,9 @@ test "a published area appears again only in a line of the same areas, however i
     moray = area_id_of(lead, "Moray")
     _ = study.publish("Spring", [[minch]])
     expect study.blocks([clyde, minch]) == ["regrouped (Minch)"]
-    expect_refusal(study, [clyde, minch])
+    study.expect_refusal(study.choose([[clyde, minch]]), "is blocked")
     rename_area(lead, "Minch", "North Minch")
-    expect_refusal(study, [clyde, minch])
+    study.expect_refusal(study.choose([[clyde, minch]]), "is blocked")
     expect draft_names(study) == ["Clyde false", "Moray false", "North Minch true"]
 
     _ = study.publish("Summer", [[minch], [clyde, moray]])
@@ -51,7 +47,7 @@ test "a published area appears again only in a line of the same areas, however i
     record_answer(lead, "Kit", :agreed)
     expect lead.send(Server.reports.one(clyde)).passes
     expect study.blocks([clyde]) == ["regrouped (Clyde)"]
-    expect_refusal(study, [clyde])
+    study.expect_refusal(study.choose([[clyde]]), "is blocked")
     expect study.blocks([clyde, moray]) == ["Summer (Kit)"]
   })
 }
@@ -66,7 +62,7 @@ test "a line is blocked until its differences from every earlier release meet th
     kill()
     start([])
     expect study.blocks([minch]) == ["Spring (Lin)"]
-    expect_refusal(study, [minch])
+    study.expect_refusal(study.choose([[minch]]), "is blocked")
 
     study.join("Mo", [(minch, 3.0)])
     study.join("Nan", [(minch, 2.0)])

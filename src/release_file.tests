@@ -108,7 +108,7 @@ test "a file with a repeat has a fourth column, and earlier files stay as they w
     study = after_spring()
     Harbor { lead, clyde, minch, .. } = study
     moray = area_id_of(lead, "Moray")
-    spring = lead.send(Server.releases.list(none)).releases[0].id
+    spring = study.newest_id()
     choices = [study.choose_repeat([minch]), study.choose([[clyde, moray]])[0]]
     summer = send_release(lead, "Summer", choices)
     expect lead.get("/releases/{summer}/csv").body

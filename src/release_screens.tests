@@ -1,9 +1,11 @@
 import calls
 import test_tabs { BrowserTab, css }
 import server/scenarios { becomes_true, wait }
+import ./draft_page { combine, line_names, pick_area, publish_as }
 import ./harbor { Harbor, add_boat, area_id_of, record_answer, rename_area, set_limits }
 import ./main { play }
 import ./people { invited }
+import ./phone { fits, on_phone }
 import ./three_areas { after_spring, publish_autumn, three_areas }
 import ./releases
 import ./areas
@@ -54,39 +56,17 @@ test "a liaison has no link to the releases, and is refused their screens" {
 
 // ## The draft
 
-pub fn draft_rows(tab: BrowserTab) -> List<Text> {
-  (names, cells) = (tab.texts(css(".line-name label")), tab.texts(css("tbody td")))
+fn draft_rows(tab: BrowserTab) -> List<Text> {
+  (names, cells) = (line_names(tab), tab.texts(css("tbody td")))
   List.filled_by(names.size, i => "{names[i]} | {cells[i * 5 + 1..i * 5 + 4].join(" | ")}")
 }
 
 fn reasons(tab: BrowserTab) -> List<Text> { tab.texts(css(".line-status p")) }
 
-pub fn pick_area(tab: BrowserTab, name: Str) {
-  tab.type("Areas to combine", name)
-  tab.click(css("[role=option]", text: name))
-}
-
-pub fn combine(tab: BrowserTab, area_names: [Str]) {
-  tab.click("Combine areas")
-  for name in area_names { pick_area(tab, name) }
-  tab.click("Combine")
-}
-
-pub fn publish_as(tab: BrowserTab, title: Str) {
-  tab.click("Publish ticked lines")
-  tab.type("Title", title)
-  tab.click("Publish")
-}
-
-fn expect_no_sideways_scroll(tab: BrowserTab) {
-  expect not tab.overflows_horizontally(css("html, main, header nav, div:has(> table), td, dialog"))
-}
-
 test "the lead combines two areas and publishes two lines, on a phone" {
   play(() => {
     study = three_areas()
-    tab = study.lead.open_tab("/releases")
-    tab.resize(390, 800)
+    tab = on_phone(study.lead, "/releases")
     tab.click("Draft a release")
     expect tab.screen().contains("it can appear again only in a line of exactly the same areas")
     expect draft_rows(tab)
@@ -97,25 +77,21 @@ test "the lead combines two areas and publishes two lines, on a phone" {
       "It fails today's limits, and nobody's yes alone would be enough.",
     ]
     expect tab.is_disabled("Publish Clyde") and tab.is_disabled("Publish ticked lines")
-    expect_no_sideways_scroll(tab)
+    expect fits(tab)
 
     combine(tab, ["Moray", "Clyde"])
     expect draft_rows(tab) == ["Clyde + Moray | 3 | 25 t | 48.0%", "Minch | 3 | 30 t | 33.4%"]
     for line in ["Minch", "Clyde + Moray"] { tab.click("Publish {line}") }
     tab.click("Publish ticked lines")
     tab.type("Title", "Spring")
-    expect_no_sideways_scroll(tab)
+    expect fits(tab)
     tab.click("Publish")
     expect tab.address() == "/releases" and tab.texts(css(".release h2")) == ["Spring"]
-    expect_no_sideways_scroll(tab)
-    expect study.rows(newest_id(study)) == ["Clyde + Moray,3,25.0", "Minch,3,30.0"]
+    expect fits(tab)
+    expect study.rows(study.newest_id()) == ["Clyde + Moray,3,25.0", "Minch,3,30.0"]
     tab.click("Activity")
     expect tab.is_visible("Spring was published")
   })
-}
-
-pub fn newest_id(study: Harbor) -> Text {
-  study.lead.send(Server.releases.list(none)).releases[0].id
 }
 
 test "a line that's combined or split loses its tick" {
@@ -182,7 +158,7 @@ test "a line that changed after it was ticked isn't published, even if the scree
     expect tab.is_checked("Publish Clyde + Moray") and not tab.is_checked("Publish Minch")
     tab.click("Publish Minch")
     publish_as(tab, "Spring")
-    expect study.rows(newest_id(study))
+    expect study.rows(study.newest_id())
       == ["Clyde + Moray,3,25.0", "Minch,3,31.0", `"'=1+1","withheld","withheld"`]
   })
 }
@@ -211,20 +187,19 @@ test "the longest names and titles fit on a phone" {
     _ = study.publish("{long}5", [[minch]])
     record_answer(lead, "{long}4", :withdrawn)
     _ = add_boat(bo, "{long}6", "Ivor", [(minch, 1.0)])
-    tab = lead.open_tab("/releases")
-    tab.resize(390, 800)
+    tab = on_phone(lead, "/releases")
     expect tab.is_visible("{long}4")
-    expect_no_sideways_scroll(tab)
+    expect fits(tab)
 
     tab.click("Draft a release")
     tab.click("Combine areas")
     for name in ["{long}1", "{long}3"] { pick_area(tab, name) }
-    expect_no_sideways_scroll(tab)
+    expect fits(tab)
     tab.click("Combine")
     tab.click("Tick all unblocked")
-    expect_no_sideways_scroll(tab)
+    expect fits(tab)
     tab.click("Publish ticked lines")
-    expect_no_sideways_scroll(tab)
+    expect fits(tab)
   })
 }
 
@@ -237,11 +212,10 @@ const springs_offer = "Repeat 3 owners and 30 t from Spring"
 test "the lead repeats a blocked line beside an unblocked one, on a phone" {
   play(() => {
     study = after_spring()
-    tab = study.lead.open_tab("/releases/new")
-    tab.resize(390, 800)
+    tab = on_phone(study.lead, "/releases/new")
     expect draft_rows(tab) == ["Clyde + Moray | 3 | 25 t | 48.0%", "Minch | 4 | 37 t | 27.1%"]
     expect tab.is_disabled("Publish Minch") and repeat_notes(tab) == [springs_offer]
-    expect_no_sideways_scroll(tab)
+    expect fits(tab)
 
     for box in ["Repeat Minch", "Publish Clyde + Moray"] { tab.click(box) }
     expect tab.is_checked("Repeat Minch") and not tab.is_checked("Publish Minch")
@@ -249,7 +223,7 @@ test "the lead repeats a blocked line beside an unblocked one, on a phone" {
     expect tab.texts(css(".ticked small"))
       == ["3 owners, 30 t, repeated from Spring", "3 owners, 25 t"]
     tab.type("Title", "Summer")
-    expect_no_sideways_scroll(tab)
+    expect fits(tab)
     tab.click("Publish")
     expect tab.texts(css("tbody td")).chunks(4).map(row => row[..3].join(" | ")) == [
       "Clyde + Moray | 3 | 25 t",
@@ -258,8 +232,8 @@ test "the lead repeats a blocked line beside an unblocked one, on a phone" {
       "Minch | 3 | 30 t",
     ]
 
-    expect_no_sideways_scroll(tab)
-    expect study.rows(newest_id(study)) == ["Clyde + Moray,3,25.0,", "Minch,3,30.0,Spring"]
+    expect fits(tab)
+    expect study.rows(study.newest_id()) == ["Clyde + Moray,3,25.0,", "Minch,3,30.0,Spring"]
   })
 }
 
@@ -270,7 +244,7 @@ test "ticking all that's unblocked ticks no repeat" {
     tab.click("Tick all unblocked")
     expect tab.is_checked("Publish Clyde + Moray") and not tab.is_checked("Repeat Minch")
     publish_as(tab, "Summer")
-    expect study.lead.get("/releases/{newest_id(study)}/csv").body.lines()
+    expect study.lead.get("/releases/{study.newest_id()}/csv").body.lines()
       == ["Areas,Owners,Tonnes", "Clyde + Moray,3,25.0", "Minch,withheld,withheld"]
   })
 }
@@ -309,7 +283,7 @@ test "a repeat whose figures changed after it was ticked isn't published" {
     tab.show()
     publish_as(tab, "Winter")
     expect tab.has_text(css("dialog"), "have changed since you ticked these lines")
-    expect newest_id(study) == autumn
+    expect study.newest_id() == autumn
     expect lead.send(Server.history.everything(none)).entries[0].summary == "Wyn's boat was changed"
 
     tab.click("Cancel")
@@ -318,7 +292,7 @@ test "a repeat whose figures changed after it was ticked isn't published" {
     tab.click("Publish ticked lines")
     tab.click("Cancel")
     publish_as(tab, "Winter")
-    expect study.rows(newest_id(study))[0] == "Minch,6,44.0,Autumn"
+    expect study.rows(study.newest_id())[0] == "Minch,6,44.0,Autumn"
   })
 }
 
@@ -346,18 +320,17 @@ test "a tick for a repeat never becomes one for today's figures, nor the other w
 test "a repeat from the longest title fits on a phone" {
   play(() => {
     long = "W".repeat(80)
-    tab = after_spring(title: long).lead.open_tab("/releases/new")
-    tab.resize(390, 800)
+    tab = on_phone(after_spring(title: long).lead, "/releases/new")
     tab.click("Repeat Minch")
-    expect_no_sideways_scroll(tab)
+    expect fits(tab)
     tab.click("Publish ticked lines")
     tab.type("Title", "Summer")
-    expect_no_sideways_scroll(tab)
+    expect fits(tab)
     tab.click("Publish")
     expect tab.is_visible("Repeated from {long}")
-    expect_no_sideways_scroll(tab)
+    expect fits(tab)
     tab.click("Activity")
     expect tab.screen().contains("Minch (repeated from {long})")
-    expect_no_sideways_scroll(tab)
+    expect fits(tab)
   })
 }

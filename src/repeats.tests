@@ -22,14 +22,6 @@ fn newest(study: Harbor) -> List<Text> {
     .map(line => "{line.name} {line.owner_count} {line.total} ({line.repeated_from else "new"})")
 }
 
-fn expect_refusal(study: Harbor, choices: List<Choice>, message: Str) {
-  lead = study.lead
-  before = (lead.send(Server.releases.list(none)), lead.send(Server.history.everything(none)))
-  expect send_release(lead, "Refused", choices) fails e and e.message.contains(message)
-  expect before
-    == (lead.send(Server.releases.list(none)), lead.send(Server.history.everything(none)))
-}
-
 const has_changed = "have changed since you ticked"
 
 test "a repeat goes out beside new figures, is marked, and is for a lead alone" {
@@ -110,7 +102,7 @@ test "nothing is published if other figures have come to be on offer" {
       study.choose([[study.clyde, moray]])[0],
     ]
     _ = publish_autumn(study)
-    expect_refusal(study, choices, has_changed)
+    study.expect_refusal(choices, has_changed)
   })
 }
 
@@ -122,12 +114,12 @@ test "nor if the figures' title or the limits have changed, but today's catches 
     record_answer(lead, "Lin", :withdrawn)
     _ = study.publish("Summer", [[minch]])
     record_answer(lead, "Lin", :agreed)
-    expect_refusal(study, [springs], has_changed)
+    study.expect_refusal([springs], has_changed)
 
     summers = study.choose_repeat([minch])
     expect summers.tally == springs.tally
     set_limits(lead, 2, 50)
-    expect_refusal(study, [summers], has_changed)
+    study.expect_refusal([summers], has_changed)
     set_limits(lead, 3, 50)
     study.set_catch("Lin", minch, 8.0)
     _ = send_release(lead, "Autumn", [summers])
@@ -150,7 +142,7 @@ test "nor if the repeat is no longer on offer" {
       :unblocking => record_answer(lead, "Lin", :withdrawn)
     }
 
-    expect_refusal(study, [choice], "Minch can't be repeated")
+    study.expect_refusal([choice], "Minch can't be repeated")
   })
 }
 
@@ -161,11 +153,11 @@ test "a request can't pass off a repeat as new, or make one up" {
     forth = ann.send(Server.areas.add("Forth"))
     _ = add_boat(ann, "Dab", "Zoe", [(forth, 2.0)])
     good = study.choose_repeat([minch])
-    expect_refusal(study, [Choice { ..good, repeated_from: none }], "Minch is blocked")
-    expect_refusal(study, [Choice { ..good, tally: study.line([minch]).tally }], has_changed)
+    study.expect_refusal([Choice { ..good, repeated_from: none }], "Minch is blocked")
+    study.expect_refusal([Choice { ..good, tally: study.line([minch]).tally }], has_changed)
     groups: List<List<Text>> = [[forth], [clyde], [minch, forth]]
     for choice in study.choose(groups) {
-      expect_refusal(study, [Choice { ..choice, repeated_from: "Spring" }], "can't be repeated")
+      study.expect_refusal([Choice { ..choice, repeated_from: "Spring" }], "can't be repeated")
     }
   })
 }

@@ -2,9 +2,9 @@
 // even while the table still shows older lines.
 import test_tabs { BrowserTab, css }
 import server/scenarios { becomes_true, wait }
+import ./draft_page { combine, line_names, pick_area, publish_as }
 import ./harbor { area_id_of, set_limits }
 import ./main { play }
-import ./release_screens { combine, newest_id, pick_area, publish_as }
 import ./releases
 import ./three_areas { three_areas }
 
@@ -26,8 +26,6 @@ fn end_trouble(tab: BrowserTab) {
 }
 
 fn is_catching_up(tab: BrowserTab) -> Bool { tab.screen().contains("catching up") }
-
-fn line_names(tab: BrowserTab) -> List<Text> { tab.texts(css(".line-name label")) }
 
 fn try_clicking(tab: BrowserTab, control: Str) {
   if tab.is_visible(control) and not tab.is_disabled(control) { tab.click(control) }
@@ -54,7 +52,7 @@ test "a line that's been combined away can't be ticked while the table catches u
     expect line_names(tab) == ["Clyde", "Minch + Moray"] and tab.is_disabled("Publish ticked lines")
     tab.click("Tick all unblocked")
     publish_as(tab, "Spring")
-    expect study.rows(newest_id(study)) == ["Minch + Moray,4,41.0", "Clyde,withheld,withheld"]
+    expect study.rows(study.newest_id()) == ["Minch + Moray,4,41.0", "Clyde,withheld,withheld"]
   })
 }
 
@@ -72,7 +70,7 @@ test "nor can one that's been split" {
     end_trouble(tab)
     tab.click("Tick all unblocked")
     publish_as(tab, "Spring")
-    expect study.rows(newest_id(study))
+    expect study.rows(study.newest_id())
       == ["Minch,3,30.0", "Clyde,withheld,withheld", "Moray,withheld,withheld"]
   })
 }
@@ -89,7 +87,7 @@ test "a tick that another lead's release has taken off the table isn't published
     tab.click("Publish Minch + Moray")
     publish_as(tab, "Summer")
     expect tab.texts(css(".release h2")) == ["Summer", "Spring"]
-    expect study.rows(newest_id(study)) == ["Minch + Moray,4,41.0", "Clyde,withheld,withheld"]
+    expect study.rows(study.newest_id()) == ["Minch + Moray,4,41.0", "Clyde,withheld,withheld"]
   })
 }
 
