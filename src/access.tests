@@ -125,7 +125,8 @@ test "a liaison can't tell which of a colleague's owners has agreed" with scenar
 }
 
 // Where any share is allowed, removing one of Bo's boats moves no result.
-test "nor can they tell by having a waiting boat for each of them" with scenarios {
+test "a waiting boat for each of a colleague's owners doesn't show which has agreed"
+    with scenarios {
   set_time_limit(5m)
   two_worlds.run(play, worlds => {
     Harbor { lead, ann, bo, minch, .. } = Harbor()
@@ -291,7 +292,8 @@ test "a liaison can't tell where a colleague's boat of a shared owner fished" wi
 }
 
 // While Ivor counts, or might, a second boat of his in an area does less to it than a first.
-test "nor can they read it off the board while that shared owner counts" with scenarios {
+test "the board doesn't show where a colleague's boat fishes while its shared owner counts"
+    with scenarios {
   set_time_limit(5m)
   answer = each(Answer.undecided, :agreed)
   two_worlds.run(
@@ -322,7 +324,7 @@ test "a liaison can't tell what was published, or whether anything was" with sce
   })
 }
 
-test "nor whether a line was repeated" with scenarios {
+test "a liaison can't tell whether a line was repeated" with scenarios {
   set_time_limit(5m)
   two_worlds.run(play, worlds => {
     study = after_spring()

@@ -26,7 +26,7 @@ fn spelled(gaps: [Gap; 4], digits: [Str; 3]) -> Name {
   "Area{gaps[0].text}{digits[0]}{gaps[1].text}{digits[1]}{gaps[2].text}{digits[2]}{gaps[3].text}a"
 }
 
-test "adding or renaming is refused just when the breaks between digits match" (
+test "an area's name is refused as a duplicate just when the breaks between digits match" (
   listed: [Gap; 4],
   typed: [Gap; 4],
   is_arabic: Bool,
@@ -148,7 +148,7 @@ fn meaning_of(pieces: [Piece]) -> List<Text> {
   pieces.map(piece => Text(piece.meaning)).filter(meaning => not meaning.is_empty())
 }
 
-test "the server takes a name as new just when something in it counts" (typed: [Pieces; 6]) {
+test "the server takes an area as new just when something in its name counts" (typed: [Pieces; 6]) {
   set_time_limit(2m)
   play(() => {
     lead = signed_in("lead")
@@ -162,7 +162,7 @@ test "the server takes a name as new just when something in it counts" (typed: [
   })
 }
 
-test "and the boat form offers only the area that a sign or a numeral names" with test_tabs {
+test "the boat form offers only the area that a sign or a numeral names" with test_tabs {
   set_time_limit(2m)
   play(() => {
     tab = signed_in("lead").open_tab("/boats/new")

@@ -17,7 +17,8 @@ fn with_yves_in_both() -> Harbor {
   team
 }
 
-test "whoever fixes the most comes first, and a liaison gets only their own" with test_tabs {
+test "the owner who fixes the most is asked first, and a liaison is given only their own"
+    with test_tabs {
   play(() => {
     Harbor { lead, ann, .. } = with_yves_in_both()
     expect call_list(lead.open_tab("/ask"))

@@ -84,7 +84,7 @@ test "an owner's history keeps the entries of those who were merged into them" w
   })
 }
 
-test "a colleague's entry from before a merge names only such areas too" {
+test "a colleague's entry from before a merge names only the areas that the liaison knows of" {
   play(() => {
     Harbor { lead, ann, bo, minch, clyde } = just_passing()
     for owner in ["Ivor", "Una", "Wyn"] { _ = add_boat(ann, "Dab", owner, [(clyde, 10.0)]) }

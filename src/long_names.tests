@@ -81,7 +81,7 @@ test "every kind of name fits on every screen" {
 
 type Popup = answer | toast | merge | removal | hand_over | owner_choices | likely_owner | waiting
 
-test "and in every dialog, list of choices and message" {
+test "every kind of name fits in every dialog, list of choices and message" {
   set_time_limit(2m)
   popup = each(Popup.all)
   play(() => {

@@ -113,7 +113,7 @@ test "nothing is published if a chosen line's figures or the limits have changed
   })
 }
 
-test "nor if it has become blocked with the same figures" {
+test "nothing is published if a chosen line has become blocked with the same figures" {
   play(() => {
     study = three_areas()
     choices = study.choose([[study.minch]])

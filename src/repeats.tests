@@ -93,7 +93,7 @@ test "a repeat keeps its number of owners after a merge, and says who withdraws 
   })
 }
 
-test "nothing is published if other figures have come to be on offer" {
+test "a repeat is refused if other figures have come to be on offer" {
   play(() => {
     study = after_spring()
     moray = area_id_of(study.lead, "Moray")
@@ -106,7 +106,7 @@ test "nothing is published if other figures have come to be on offer" {
   })
 }
 
-test "nor if the figures' title or the limits have changed, but today's catches may" {
+test "a repeat is refused if its source or the limits have changed, but today's catches may" {
   play(() => {
     study = after_spring()
     Harbor { lead, minch, .. } = study
@@ -129,7 +129,7 @@ test "nor if the figures' title or the limits have changed, but today's catches 
 
 type Setback = withdrawal | merge | waiting_boat | unblocking
 
-test "nor if the repeat is no longer on offer" {
+test "a repeat is refused if it's no longer on offer" {
   setback = each(Setback.all)
   play(() => {
     study = after_spring()

@@ -20,7 +20,7 @@ test "the lead gets the figures, with an owner's boats added up across liaisons"
   })
 }
 
-test "a liaison gets the same result, but only their own owners and catches" {
+test "a liaison gets an area's result, but only their own owners and catches" {
   play(() => {
     Harbor { ann, minch, .. } = nearly_there()
     report = ann.send(Server.reports.one(minch))

@@ -56,7 +56,7 @@ test "a line that's been combined away can't be ticked while the table catches u
   })
 }
 
-test "nor can one that's been split" {
+test "a line that's been split can't be ticked while the table catches up" {
   trouble = each(Trouble.all)
   play(() => {
     study = three_areas()

@@ -86,7 +86,7 @@ test "the smallest group and the risk from a withdrawal match the model" (
 type AnyBoats = List<(Answer, YearlyCatch)> where it.size <= 11
 type ReachableMinimum = Int where 2 <= it <= 12
 
-test "they match it for any share, any answers and catches of any size" (
+test "a survey matches the model for any share, any answers and catches of any size" (
   boats: AnyBoats,
   min_owners: ReachableMinimum,
   max_share: disclosure.Percent,

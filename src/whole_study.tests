@@ -540,7 +540,7 @@ test "the server agrees with a plain model" (fleet: [(Person, Grounds, Catch); 4
 
 // Few of those runs publish a line twice. Here one is published first, and after each step
 // it's tried as a repeat and with new figures.
-test "and does so for a line that's been published" (
+test "the server agrees with a plain model about a line that's been published" (
   catches: [Catch; 4],
   grounds: Grounds,
   actions: Actions,
