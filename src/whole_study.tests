@@ -47,7 +47,7 @@ type Action =
 
 type Actions = List<Action> where it.size <= 14
 
-// ## The model, which is written from NOTES.md and calls none of the server's code
+// ## The model, which is written from the rules' words and calls none of the server's code
 
 const area_names: [Str] = ["Clyde", "Minch"]
 
@@ -118,6 +118,24 @@ fn Model.take_from(edit self, owner: Owner, person: Person) {
       and not @merged.values().has(owner)
       and @looks_after(person, owner) {
     _ = @listed.swap_remove(owner)
+  }
+}
+
+fn Model.merge(edit self, extra: Owner, kept: Owner) {
+  for edit row in @boats {
+    if row.1.owner == extra { row.1.owner = kept }
+  }
+
+  for edit release in @releases {
+    for edit row in release.catches {
+      if row.0 == extra { row.0 = kept }
+    }
+  }
+
+  _ = @answers.swap_remove(extra)
+  _ = @listed.swap_remove(extra)
+  for name in Owner.all {
+    if @meant_by(name) == extra { @merged[name] = kept }
   }
 }
 
@@ -256,142 +274,168 @@ fn draft_line(team: Harbor, grounds: Grounds) -> drafts.DraftLine {
   lines.first_where(line => line.area_ids == area_ids) else panic("the draft has that line")
 }
 
-// Returns the maker and the summary of the entry that the history should gain, if any.
-fn take_step(edit model: Model, team: Harbor, action: Action) -> (Person, Text)? {
-  lead = team.lead
+// The entry that a step should add to the history.
+data ModelEntry { maker: Person = :lead, summary: Text }
+
+// Returns none if the step should change nothing.
+fn take_step(edit model: Model, team: Harbor, action: Action) -> ModelEntry? {
   match action {
-    :add(typed) => {
-      id = client(team, typed.liaison).send(Server.boats.add(details_of(team, typed), true))
-      boat = ModelBoat { ..typed, owner: model.meant_by(typed.owner) }
-      model.decide_on(id, boat.liaison, boat.owner)
-      model.boats.push((id, boat))
-      (boat.liaison, "Tern was added")
-    }
-    :edit_boat(person, at, name, grounds, tonnes) => {
-      (id, was) = copy try model.boats.get(at)
-      owner = model.meant_by(name)
-      now = ModelBoat { ..was, owner, grounds, tonnes }
-      saved_owner_id = standing(lead, was.owner.name).owner_id
-      seen = Details { ..details_of(team, was), saved_owner_id }
-      change = Edit.of(seen, details_of(team, ModelBoat { ..now, owner: name }))
-      reply = client(team, person).post_call(Server.boats.update(id, change, true))
-      if not is_accepted(reply, person is :lead or person == was.liaison) { return none }
-      if owner != was.owner {
-        model.take_from(was.owner, person)
-        model.decide_on(id, person, owner)
-      }
-
-      model.boats[at] = (id, now)
-      (person, "Tern was changed")
-    }
-    :remove(person, at) => {
-      (id, was) = copy try model.boats.get(at)
-      seen = Seen.of(lead.send(Server.boats.one(id)))
-      reply = client(team, person).post_call(Server.boats.remove(seen))
-      if not is_accepted(reply, person is :lead or person == was.liaison) { return none }
-      model.take_from(was.owner, person)
-      _ = model.boats.remove(at)
-      (person, "Tern was removed")
-    }
-    :hand_over(at, person) => {
-      row = copy try lead.send(Server.boats.list()).get(at)
-      lead.send(Server.boats.hand_over(Seen.of(List.filled(1, row)), id_of(lead, person.label)))
-      model.boats[at].1.liaison = person
-      _ = model.waiting.swap_remove(row.id)
-      (Person.lead, "{person.label} was handed 1 boat")
-    }
-    :confirm(is_newest) => {
-      ids = model.boats.map(row => row.0).filter(id => model.waiting.has(id))
-      id = copy try (if is_newest { ids.last() } else { ids.first() })
-      confirm_boat(lead, id)
-      _ = model.waiting.swap_remove(id)
-      (Person.lead, "Tern was confirmed")
-    }
-    :answer(person, owner, answer) => {
-      if not model.looks_after(:lead, owner) { return none }
-      earlier = model.answer(owner)
-      seen = Seen.of(standing(lead, owner.name))
-      reply = client(team, person).post_call(Server.answers.record(seen, answer))
-      if not is_accepted(reply, model.looks_after(person, owner) and may_follow(earlier, answer)) {
-        return none
-      }
-
-      model.answers[owner] = answer
-      words: Text = if answer == earlier { "is still down as {answer.name}" } else { verb(answer) }
-      (person, "{owner.name} {words}")
-    }
-    :merge(extra, kept) => {
-      if not model.looks_after(:lead, extra) or not model.looks_after(:lead, kept) { return none }
-      (seen, kept_id) = (Seen.of(standing(lead, extra.name)), standing(lead, kept.name).owner_id)
-      reply = lead.post_call(Server.owners.merge(seen, kept_id))
-      if not is_accepted(reply, extra != kept and model.answer(extra) == model.answer(kept)) {
-        return none
-      }
-
-      for edit row in model.boats {
-        if row.1.owner == extra { row.1.owner = kept }
-      }
-
-      for edit release in model.releases {
-        for edit row in release.catches {
-          if row.0 == extra { row.0 = kept }
-        }
-      }
-
-      _ = model.answers.swap_remove(extra)
-      _ = model.listed.swap_remove(extra)
-      for name in Owner.all {
-        if model.meant_by(name) == extra { model.merged[name] = kept }
-      }
-
-      (Person.lead, "{extra.name} was merged into {kept.name}")
-    }
-    :set_limits(is_strict) => {
-      (min_owners, max_share) = if is_strict { (3, 50) } else { (2, 60) }
-      next = Limits { min_owners, max_share }
-      model.limits = lead.send(Server.limits.set(Edit.of(model.limits, next)))
-      expect model.limits == next
-      (Person.lead, "The limits were set to {min_owners} owners and {max_share}%")
-    }
-    :publish(grounds) => {
-      line = draft_line(team, grounds)
-      choices: List<Choice> = [
-        Choice { area_ids: line.area_ids, tally: line.tally, limits: model.limits },
-      ]
-      title: Text = "Release {model.releases.size}"
-      reply = lead.post_call(Server.releases.publish(Seen.of(choices), title))
-      if not is_accepted(reply, model.blocks(grounds).is_empty()) { return none }
-      model.releases.push(ModelRelease { title, grounds, catches: model.line(grounds) })
-      (Person.lead, "{title} was published")
-    }
-    :repeat(grounds) => {
-      (line, draft) = (draft_line(team, grounds), lead.send(Server.drafts.current([])))
-      choices: List<Choice> = [
-        Choice {
-          area_ids: line.area_ids,
-          tally: line.last?.tally else line.tally,
-          limits: model.limits,
-          repeated_from: line.last?.title else "Release 0",
-        },
-      ]
-      title: Text = "Release {model.releases.size}"
-      reply = lead.post_call(Server.releases.publish(Seen.of(choices), title))
-      offer = model.last(grounds)
-      if not is_accepted(reply, offer is some(it) and model.repeat_blocks(it).is_empty()) {
-        return none
-      }
-
-      expect lead.send(Server.drafts.current([])) == draft
-      last = offer else panic("it was repeated")
-      model.releases.push(ModelRelease { ..last, title, source: last.source else last.title })
-      (Person.lead, "{title} was published")
-    }
+    :add(typed) => try_adding(edit model, team, typed)
+    :edit_boat(person, at, name, grounds, tonnes) =>
+      try_editing(edit model, team, person, at, name, grounds, tonnes)
+    :remove(person, at) => try_removing(edit model, team, person, at)
+    :hand_over(at, person) => try_handing_over(edit model, team, at, person)
+    :confirm(is_newest) => try_confirming(edit model, team, is_newest)
+    :answer(person, owner, answer) => try_answering(edit model, team, person, owner, answer)
+    :merge(extra, kept) => try_merging(edit model, team, extra, kept)
+    :set_limits(is_strict) => try_setting_limits(edit model, team, is_strict)
+    :publish(grounds) => try_publishing(edit model, team, grounds)
+    :repeat(grounds) => try_repeating(edit model, team, grounds)
     :crash => {
       kill()
       start([])
       none
     }
   }
+}
+
+fn try_adding(edit model: Model, team: Harbor, typed: ModelBoat) -> ModelEntry? {
+  id = client(team, typed.liaison).send(Server.boats.add(details_of(team, typed), true))
+  boat = ModelBoat { ..typed, owner: model.meant_by(typed.owner) }
+  model.decide_on(id, boat.liaison, boat.owner)
+  model.boats.push((id, boat))
+  ModelEntry { maker: boat.liaison, summary: "Tern was added" }
+}
+
+// `name` is the one that's typed, which may have been merged.
+fn try_editing(
+  edit model: Model,
+  team: Harbor,
+  person: Person,
+  at: Position,
+  name: Owner,
+  grounds: Grounds,
+  tonnes: Catch,
+) -> ModelEntry? {
+  (id, was) = copy try model.boats.get(at)
+  owner = model.meant_by(name)
+  now = ModelBoat { ..was, owner, grounds, tonnes }
+  saved_owner_id = standing(team.lead, was.owner.name).owner_id
+  seen = Details { ..details_of(team, was), saved_owner_id }
+  change = Edit.of(seen, details_of(team, ModelBoat { ..now, owner: name }))
+  reply = client(team, person).post_call(Server.boats.update(id, change, true))
+  if not is_accepted(reply, person is :lead or person == was.liaison) { return none }
+  if owner != was.owner {
+    model.take_from(was.owner, person)
+    model.decide_on(id, person, owner)
+  }
+
+  model.boats[at] = (id, now)
+  ModelEntry { maker: person, summary: "Tern was changed" }
+}
+
+fn try_removing(edit model: Model, team: Harbor, person: Person, at: Position) -> ModelEntry? {
+  (id, was) = copy try model.boats.get(at)
+  seen = Seen.of(team.lead.send(Server.boats.one(id)))
+  reply = client(team, person).post_call(Server.boats.remove(seen))
+  if not is_accepted(reply, person is :lead or person == was.liaison) { return none }
+  model.take_from(was.owner, person)
+  _ = model.boats.remove(at)
+  ModelEntry { maker: person, summary: "Tern was removed" }
+}
+
+fn try_handing_over(edit model: Model, team: Harbor, at: Position, person: Person) -> ModelEntry? {
+  lead = team.lead
+  row = copy try lead.send(Server.boats.list()).get(at)
+  lead.send(Server.boats.hand_over(Seen.of(List.filled(1, row)), id_of(lead, person.label)))
+  model.boats[at].1.liaison = person
+  _ = model.waiting.swap_remove(row.id)
+  ModelEntry { summary: "{person.label} was handed 1 boat" }
+}
+
+fn try_confirming(edit model: Model, team: Harbor, is_newest: Bool) -> ModelEntry? {
+  ids = model.boats.map(row => row.0).filter(id => model.waiting.has(id))
+  id = copy try (if is_newest { ids.last() } else { ids.first() })
+  confirm_boat(team.lead, id)
+  _ = model.waiting.swap_remove(id)
+  ModelEntry { summary: "Tern was confirmed" }
+}
+
+fn try_answering(
+  edit model: Model,
+  team: Harbor,
+  person: Person,
+  owner: Owner,
+  answer: Answer,
+) -> ModelEntry? {
+  if not model.looks_after(:lead, owner) { return none }
+  earlier = model.answer(owner)
+  seen = Seen.of(standing(team.lead, owner.name))
+  reply = client(team, person).post_call(Server.answers.record(seen, answer))
+  if not is_accepted(reply, model.looks_after(person, owner) and may_follow(earlier, answer)) {
+    return none
+  }
+
+  model.answers[owner] = answer
+  words: Text = if answer == earlier { "is still down as {answer.name}" } else { verb(answer) }
+  ModelEntry { maker: person, summary: "{owner.name} {words}" }
+}
+
+fn try_merging(edit model: Model, team: Harbor, extra: Owner, kept: Owner) -> ModelEntry? {
+  if not model.looks_after(:lead, extra) or not model.looks_after(:lead, kept) { return none }
+  lead = team.lead
+  (seen, kept_id) = (Seen.of(standing(lead, extra.name)), standing(lead, kept.name).owner_id)
+  reply = lead.post_call(Server.owners.merge(seen, kept_id))
+  if not is_accepted(reply, extra != kept and model.answer(extra) == model.answer(kept)) {
+    return none
+  }
+
+  model.merge(extra, kept)
+  ModelEntry { summary: "{extra.name} was merged into {kept.name}" }
+}
+
+fn try_setting_limits(edit model: Model, team: Harbor, is_strict: Bool) -> ModelEntry? {
+  (min_owners, max_share) = if is_strict { (3, 50) } else { (2, 60) }
+  next = Limits { min_owners, max_share }
+  model.limits = team.lead.send(Server.limits.set(Edit.of(model.limits, next)))
+  expect model.limits == next
+  ModelEntry { summary: "The limits were set to {min_owners} owners and {max_share}%" }
+}
+
+fn try_publishing(edit model: Model, team: Harbor, grounds: Grounds) -> ModelEntry? {
+  line = draft_line(team, grounds)
+  choices: List<Choice> = [
+    Choice { area_ids: line.area_ids, tally: line.tally, limits: model.limits },
+  ]
+  title: Text = "Release {model.releases.size}"
+  reply = team.lead.post_call(Server.releases.publish(Seen.of(choices), title))
+  if not is_accepted(reply, model.blocks(grounds).is_empty()) { return none }
+  model.releases.push(ModelRelease { title, grounds, catches: model.line(grounds) })
+  ModelEntry { summary: "{title} was published" }
+}
+
+fn try_repeating(edit model: Model, team: Harbor, grounds: Grounds) -> ModelEntry? {
+  lead = team.lead
+  (line, draft) = (draft_line(team, grounds), lead.send(Server.drafts.current([])))
+  choices: List<Choice> = [
+    Choice {
+      area_ids: line.area_ids,
+      tally: line.last?.tally else line.tally,
+      limits: model.limits,
+      repeated_from: line.last?.title else "Release 0",
+    },
+  ]
+  title: Text = "Release {model.releases.size}"
+  reply = lead.post_call(Server.releases.publish(Seen.of(choices), title))
+  offer = model.last(grounds)
+  if not is_accepted(reply, offer is some(it) and model.repeat_blocks(it).is_empty()) {
+    return none
+  }
+
+  expect lead.send(Server.drafts.current([])) == draft
+  last = offer else panic("it was repeated")
+  model.releases.push(ModelRelease { ..last, title, source: last.source else last.title })
+  ModelEntry { summary: "{title} was published" }
 }
 
 // A refusal has to be the route's own, and not a 500 from a rule of the store.
@@ -500,7 +544,7 @@ fn check_step(edit model: Model, team: Harbor, action: Action) {
   (earlier, entries_before) = (copy model, team.lead.send(Server.history.everything(none)).entries)
   expected = take_step(edit model, team, action)
   entries = team.lead.send(Server.history.everything(none)).entries
-  if expected is some((maker, summary)) {
+  if expected is some(ModelEntry { maker, summary }) {
     gained = area_names.filter(area => model.passes(area) and not earlier.passes(area))
     lost = area_names.filter(area => earlier.passes(area) and not model.passes(area))
     expect entries[1..] == entries_before
