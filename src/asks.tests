@@ -2,6 +2,7 @@ import test_tabs { BrowserTab, css }
 import server/scenarios { becomes_true }
 import ./harbor { Harbor, add_boat, add_confirmed_boat, nearly_there, record_answer, standing }
 import ./main { play }
+import ./three_areas { three_areas }
 
 with scenarios
 
@@ -39,6 +40,24 @@ test "a yes that would fix one area and spoil another says both" with test_tabs 
     record_answer(ann, "Wyn", :agreed)
     add_confirmed_boat(lead, ann, "Orca", "Yves", [(minch, 16.0)])
     expect call_list(bo.open_tab("/ask")) == "Yves, Enough to fix, Clyde, Would spoil, Minch"
+  })
+}
+
+test "only the lead is warned of a yes that would spoil an area through a colleague's boat"
+    with test_tabs {
+  play(() => {
+    Harbor { lead, ann, bo, minch, clyde } = three_areas()
+    _ = add_boat(bo, "Skua", "Lin", [(clyde, 7.0)])
+    add_confirmed_boat(lead, ann, "Orca", "Lin", [(minch, 100.0)])
+    expect call_list(lead.open_tab("/ask"))
+      == "Kit, Enough to fix, Clyde, Lin, Enough to fix, Clyde, Would spoil, Minch"
+
+    tab = bo.open_tab("/ask")
+    expect call_list(tab) == "Lin, Enough to fix, Clyde"
+    tab.click("Record an answer for Lin")
+    tab.click("They agree to take part")
+    tab.click("Record")
+    expect tab.has_text(css(".toast"), "Recorded. Clyde now passes. Minch no longer passes.")
   })
 }
 

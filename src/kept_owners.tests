@@ -89,6 +89,24 @@ test "a merged name follows its owner through a rename and a merge, and only the
   })
 }
 
+test "a merged name outlasts two merges and a rename, but the name that was corrected is free" {
+  play(() => {
+    Harbor { lead, ann, bo, minch, .. } = three_areas()
+    merge_owners(lead, "Zoe", "Una")
+    merge_owners(lead, "Una", "Wyn")
+    rename_owner(lead, "Wyn", "Wyn Jones")
+    id = boat_id_of(ann, "Zoe's boat")
+    change_boat(ann, id, boat => { boat.owner = "una" })
+    changed = ann.send(Server.boats.one(id))
+    expect changed.details.owner == "Wyn Jones" and not changed.is_waiting
+    entries = ann.send(Server.history.answers_of(standing(ann, "Wyn Jones").owner_id))
+    expect entries.map(entry => entry.summary) == ["Wyn agreed", "Una agreed", "Zoe agreed"]
+
+    expect saved_owner(bo, "Wyn", minch) == "Wyn" and standing(bo, "Wyn").answer is :undecided
+    expect bo.send(Server.boats.list()).map(row => row.is_waiting) == [false]
+  })
+}
+
 test "a merged name still means a kept owner whose boats have all gone to someone else" {
   play(() => {
     study = three_areas()

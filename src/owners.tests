@@ -1,8 +1,13 @@
 import test_tabs { css }
 import server/scenarios
-import ./harbor { Harbor, add_boat, nearly_there, record_answer, rename_owner, standing }
+import ./asks
+import ./harbor {
+  Harbor, add_boat, boat_id_of, change_boat, merge_owners, nearly_there, record_answer,
+  rename_owner, standing,
+}
 import ./main { play }
 import ./reports
+import ./three_areas { three_areas }
 
 with scenarios
 
@@ -57,5 +62,20 @@ test "only the lead corrects a name, and not to another owner's" with test_tabs 
     tab.type("Name", "Oona")
     tab.click("Save")
     expect standing(bo, "Oona").answer is :agreed
+  })
+}
+
+test "respelling an owner in the boat form leaves their withdrawal behind, which stops a merge" {
+  play(() => {
+    Harbor { lead, ann, .. } = three_areas()
+    record_answer(ann, "Wyn", :withdrawn)
+    id = boat_id_of(ann, "Wyn's boat")
+    change_boat(ann, id, is_new_owner: true, boat => { boat.owner = "Wynn" })
+    expect standing(lead, "Wyn").answer is :withdrawn
+    expect ann.send(Server.asks.list())
+        .flat_map(ask => ask.fixes.map(area => "{ask.standing.name} fixes {area.name}"))
+      == ["Kit fixes Clyde", "Wynn fixes Minch"]
+    expect merge_owners(lead, "Wynn", "Wyn") fails e
+      and e.message.starts_with("Wynn is down as undecided, but Wyn as withdrawn.")
   })
 }

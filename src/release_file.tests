@@ -148,6 +148,22 @@ test "a title that's a formula is marked" {
   })
 }
 
+test "a code or a title with a dash or a slash is marked, and one with only a dot isn't" {
+  play(() => {
+    study = three_areas()
+    for code in ["27-4", "27.10"] { _ = study.lead.send(Server.areas.add(code)) }
+    _ = study.publish("2026/27", [[study.minch]])
+    study.join("Lin", [(study.minch, 7.0)])
+    expect study.rows(study.repeat("Summer", [study.minch])) == [
+      `"Minch","3","30.0","'2026/27"`,
+      "27.10,withheld,withheld,",
+      `"'27-4","withheld","withheld",""`,
+      "Clyde,withheld,withheld,",
+      "Moray,withheld,withheld,",
+    ]
+  })
+}
+
 test "a title and an area's name don't change how the other reads" {
   expect csv.rows(row("27.1", "3", "0.5", source: "=1+1"), ',') == [["27.1", "3", "0.5", "'=1+1"]]
   expect csv.rows(row("=1+1", "3", "0.5", source: "2027.1"), ',')

@@ -75,6 +75,39 @@ test "a line that's been split can't be ticked while the table catches up" {
   })
 }
 
+test "a tick outlasts a change to other lines, but can't be published while they catch up" {
+  play(() => {
+    study = three_areas()
+    tab = study.lead.open_tab("/releases/new")
+    tab.click("Publish Minch")
+    begin_trouble(tab, :late_lines)
+    combine(tab, ["Clyde", "Moray"])
+    expect is_catching_up(tab)
+    expect tab.is_checked("Publish Minch") and tab.is_disabled("Publish ticked lines")
+
+    end_trouble(tab)
+    expect tab.is_checked("Publish Minch") and not tab.is_checked("Publish Clyde + Moray")
+    publish_as(tab, "Spring")
+    expect study.rows(study.newest_id())
+      == ["Minch,3,30.0", "Clyde,withheld,withheld", "Moray,withheld,withheld"]
+  })
+}
+
+test "a line that's been picked to combine stays picked if another lead publishes it" {
+  play(() => {
+    study = three_areas()
+    tab = study.lead.open_tab("/releases/new")
+    combine(tab, ["Clyde", "Moray"])
+    tab.click("Combine areas")
+    pick_area(tab, "Clyde + Moray")
+    _ = study.publish("Spring", [[study.clyde, area_id_of(study.lead, "Moray")]])
+    expect becomes_true(5s, () => tab.screen().contains("Published before"))
+    pick_area(tab, "Minch")
+    tab.click("Combine")
+    expect line_names(tab) == ["Clyde + Minch + Moray"]
+  })
+}
+
 test "a tick that another lead's release has taken off the table isn't published" {
   play(() => {
     study = three_areas()

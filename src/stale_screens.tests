@@ -10,7 +10,7 @@ import ./answers
 import ./areas { Area }
 import ./boats { Details }
 import ./harbor {
-  Harbor, add_boat, change_boat, confirm_boat, just_passing, nearly_there, rename_area,
+  Harbor, add_boat, boat_id_of, change_boat, confirm_boat, just_passing, nearly_there, rename_area,
   rename_owner, standing,
 }
 import ./history
@@ -19,6 +19,7 @@ import ./main { play }
 import ./owners
 import ./people { id_of, invited }
 import ./reports
+import ./three_areas { three_areas }
 import ./waiting
 
 with scenarios
@@ -93,6 +94,22 @@ test "a withdrawal that races with a merge is either saved or refused, and never
       expect lead.send(Server.reports.one(minch)).catches is some(catches)
         and catches == if is_merged { [50.0] } else { [30.0] }
     })
+  })
+}
+
+test "a boat that's been handed over unseen can be removed by a lead, but not by its old liaison" {
+  play(() => {
+    Harbor { lead, ann, .. } = three_areas()
+    id = boat_id_of(ann, "Wyn's boat")
+    (anns, leads) = (ann.send(Server.boats.one(id)), lead.send(Server.boats.one(id)))
+    rows = lead.send(Server.boats.list()).filter(row => row.id == id)
+    lead.send(Server.boats.hand_over(Seen.of(rows), id_of(lead, "Bo")))
+    expect ann.send(Server.boats.remove(Seen.of(anns))) fails e and e.kind is :not_found
+    lead.send(Server.boats.remove(Seen.of(leads)))
+
+    entry = lead.send(Server.history.everything(none)).entries[0]
+    expect entry.summary == "Wyn's boat was removed" and entry.news.lost == ["Minch"]
+    expect standing(lead, "Wyn").answer is :agreed
   })
 }
 
