@@ -1,6 +1,32 @@
-// Whether an entry in the history accounts for a change. Only the store's rules use this, so it
-// shares no code with the mutations that it judges.
+// Each change has a true entry in the history, which is never altered.
 part of state
+
+fn check_history(before: State, after: State, edit tx: saved_state.Tx) {
+  State { limits, boats, replies, events, .. } = after
+
+  only_added_to = events.all_old_rows(before.events, _ => false)
+    and events.all_new_values(before.events, stored => stored.owner, id => id == tx.user_id)
+  events_held = tx.keeps_rule("the history is only added to, and in one's own name", only_added_to)
+  proved require events_held
+
+  has_nothing_to_record = limits == before.limits
+    and boats.all_changes(before.boats, (_, _, _) => false)
+    and replies.all_changes(before.replies, (_, _, _) => false)
+  recording_held = tx.keeps_rule(
+    "a change to a boat, an answer or the limits is recorded",
+    has_nothing_to_record or events.size() > before.events.size(),
+  )
+  proved require recording_held
+
+  are_about_this_change = events.all_changes(before.events, (_, _, new_row) => {
+    entry = opened(new_row else return true)
+    entry.at == tx.now and is_about_change(entry, before, after)
+  })
+
+  subject_held =
+    tx.keeps_rule("an entry in the history is about the change that made it", are_about_this_change)
+  proved require subject_held
+}
 
 // Whether the entry's subject did happen, and nothing else did to a boat, an answer, the limits or
 // a release.
@@ -64,26 +90,4 @@ fn has_happened(subject: Subject, entry: Event, before: State, after: State) -> 
     :release(id) => after.releases.has(id) and not before.releases.has(id)
     :hand_over(_, _) | :renaming(_) | :limits(_) => true
   }
-}
-
-// Whether this change is recorded as merging this owner into another.
-fn is_merged_away(owner_id: Str, before: State, after: State) -> Bool {
-  after.events.size() > before.events.size()
-    and after.events.all_changes(before.events, (_, _, new_row) => {
-      opened(new_row else return true).subject is some(:merge(extra_id, _)) and extra_id == owner_id
-    })
-}
-
-fn has_merged_names_of(owner: OwnerListing, other: OwnerListing) -> Bool {
-  other.merged_names.all(name => owner.merged_names.has(name))
-}
-
-fn answer_in(row: Private<Reply>?) -> Answer {
-  if row is some(stored) { opened(stored).answer } else { :undecided }
-}
-
-fn opened<T: Copy>(stored: Private<T>) -> read T {
-  from stored
-
-  stored.read(private_rows.read_as(stored.owner)) else never
 }
