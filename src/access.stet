@@ -1,10 +1,12 @@
 // Who may see and do what. Queries and mutations get private rows from these functions, and don't
 // test the user themselves.
+part trimmed_entries
+
 import calls
-import server/backend { Staff, User }
+import server/backend { User }
 import server/private_rows { Private }
 import ../share/disclosure { Tonnes }
-import ./publishable
+import ./merges { is_lineage }
 import ./records { Boat, Event, Release, Reply }
 import ./roles { Role, is_lead }
 import ./state { State }
@@ -206,164 +208,13 @@ pub fn answer_history(db: State, user: User, owner_id: Str) -> List<OpenEvent> {
     return []
   }
 
-  owner_ids = lineage_of(db, owner_id)
+  owner_ids = merges.lineage_of(db, owner_id)
   ids = owner_ids.flat_map(id => db.events.all_with_key(it => it.answer_of, id).keys())
   prove every id in ids { is_answer_among(db, id, owner_ids) }
   known = areas_fished_by(db, user, owner_id)
   ids.sorted().reversed().map(id => shown_answer(db, user, id, owner_id, known))
 }
 
-// Returns the extra owner and the kept one of every merge, oldest first. Only a lead can ask.
-pub fn merges(db: State, _: Staff) -> List<(Text, Text)> {
-  claim result == publishable.merges(db)
-
-  ids = Set.of(db.events.all_by(it => it.merged_into).keys()).keys().sorted()
-  prove every id: Text { ids.has(id) == (publishable.merge_in(db, id) is not none) }
-  prove ids.all_distinct(id => id)
-  prove db.events.entries().map(row => row.0).strictly_sorted((a, b) => a < b)
-  proof same_members_sorted(ids, publishable.merge_ids(db), (a, b) => a < b)
-  ids.map(id => saved_merge(db, id))
-}
-
-fn saved_merge(db: State, id: Str) -> (Text, Text) {
-  claim publishable.merge_in(db, id) == some(result)
-
-  some(:merge(extra_id, kept_id)) =
-    saved_event(db, id).record.subject else panic("the index has only merges")
-  (extra_id, kept_id)
-}
-
-// Returns this owner's id, and then that of each who was merged into them, directly or not.
-fn lineage_of(db: State, owner_id: Str) -> List<Text> {
-  claim is_lineage(db, owner_id, result)
-
-  var ids: List<Text> = [owner_id], at = 0
-  while at < ids.size {
-    invariant is_lineage(db, owner_id, ids)
-
-    ids.append(merged_into(db, ids[at]))
-    at += 1
-  }
-
-  ids
-}
-
-fn merged_into(db: State, kept_id: Str) -> List<Text> {
-  claim every id in result { was_merged(db, id, kept_id) }
-
-  var ids = List<Text>()
-  for event_id in db.events.all_with_key(it => it.merged_into, kept_id).keys() {
-    invariant every id in ids { was_merged(db, id, kept_id) }
-
-    some(:merge(extra_id, _)) =
-      saved_event(db, event_id).record.subject else panic("the index has only merges")
-    ids.push(extra_id)
-  }
-
-  ids
-}
-
-fn saved_event(db: State, id: Str) -> OpenEvent {
-  claim result.id == id
-    and db.events.row(id) is some(stored)
-    and result.maker_id == stored.owner
-    and identical(result.record, records.inside(stored))
-
-  stored = db.events.get(id) else panic("an index found this entry")
-  record = stored.read(private_rows.read_as(stored.owner)) else never
-  OpenEvent { id, maker_id: stored.owner, record }
-}
-
-// A liaison doesn't get a colleague's note, which might be about that colleague's boats. Nor are
-// they told what a colleague's entry did to an area, unless they've `known` that the owner fishes
-// there.
-fn shown_answer(db: State, user: User, id: Str, owner_id: Str, known: Set<Text>) -> OpenEvent {
-  proved require every area_id in known { looks_after_in(db, user, area_id, owner_id) }
-  claim result.id == id and result.is_fit_for(user, db, owner_id)
-
-  saved = saved_event(db, id)
-  if is_lead(user.role) or saved.maker_id == user.id { return saved }
-
-  event = saved.record
-  gained_ids = event.gained_ids.filter(area_id => known.has(area_id))
-  lost_ids = event.lost_ids.filter(area_id => known.has(area_id))
-  record = Event {
-    ..event,
-    note: "",
-    gained: db.area_names(gained_ids),
-    lost: db.area_names(lost_ids),
-    gained_ids,
-    lost_ids,
-  }
-
-  OpenEvent { ..saved, record }
-}
-
-spec fn was_merged(db: State, extra_id: Text, kept_id: Text) -> Bool {
-  any id: Text {
-    db.events.row(id) is some(stored)
-      and records.inside(stored).subject is some(:merge(extra, kept))
-      and extra == extra_id
-      and kept == kept_id
-  }
-}
-
-// Whether these are this owner, and then others who were each merged into an earlier one.
-spec fn is_lineage(db: State, owner_id: Text, ids: [Text]) -> Bool {
-  ids.size > 0 and ids[0] == owner_id and every i in 1..ids.size {
-    any j in 0..i { was_merged(db, ids[i], ids[j]) }
-  }
-}
-
-spec fn is_answer_among(db: State, event_id: Text, owner_ids: [Text]) -> Bool {
-  db.events.row(event_id) is some(stored)
-    and records.inside(stored).answer_of is some(id)
-    and owner_ids.has(id)
-}
-
-// Whether it's worded as it was saved. A colleague's entry also has no note, and names only areas
-// that it changed, and where the liaison's own boat shows the owner.
-spec fn OpenEvent.is_fit_for(self, user: User, db: State, owner_id: Text) -> Bool {
-  stored = db.events.row(@id) else return false
-  saved = records.inside(stored)
-  if user.role >= Role.lead.rank() or stored.owner == user.id { return identical(@record, saved) }
-  @record.summary == saved.summary
-    and @record.note == ""
-    and are_known_among(saved.gained_ids, @record.gained, db, user, owner_id)
-    and are_known_among(saved.lost_ids, @record.lost, db, user, owner_id)
-}
-
-spec fn are_known_among(
-  area_ids: [Text],
-  area_names: [Text],
-  db: State,
-  user: User,
-  owner_id: Text,
-) -> Bool {
-  every name in area_names {
-    any id in area_ids {
-      db.areas.row(id)?.name == name and looks_after_in(db, user, id, owner_id)
-    }
-  }
-}
-
-// Returns the ids of the areas where a liaison's confirmed boats of this owner fish.
-fn areas_fished_by(db: State, user: User, owner_id: Str) -> Set<Text> {
-  claim every id: Text {
-    if result.has(id) { looks_after_in(db, user, id, owner_id) }
-  }
-
-  rows = db.boats.all_with_key(it => it.confirmed, (user.id, owner_id)).values()
-  own = rows.filter_map(stored => open_boat(user, stored))
-  prove every record in own {
-    any stored in rows { identical(record, records.inside(stored)) }
-  }
-
-  prove every record in own {
-    every id, _ in record.catches { looks_after_in(db, user, id, owner_id) }
-  }
-
-  area_ids = own.flat_map(record => record.catches.keys())
-  prove every id in area_ids { looks_after_in(db, user, id, owner_id) }
-  Set.of(area_ids)
-}
+// Anyone else doesn't get the entry's note, which might be about a colleague's boats. They're told
+// what it did to an area only if their own confirmed boat of that owner fishes there.
+fn sees_whole_entry(user: User, maker_id: Str) -> Bool { is_lead(user.role) or maker_id == user.id }

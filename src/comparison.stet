@@ -1,30 +1,7 @@
 // What subtracting one release of a line from another would show.
 import ../share/disclosure { Limits, Tally, Tonnes, meets_both_limits }
+import ./merges { Successors }
 import ./publishable { are_differences, earlier_catch, is_far_enough, successor }
-
-// Who each owner has become, through any number of merges.
-pub type Successors { pub readonly merges: List<(Text, Text)>, ids: Map<Text, Text> }
-  claim every id: Text { (@ids.get(id) else id) == successor(@merges, id) }
-
-// `merges` has the extra owner and the kept one of each, oldest first.
-pub fn Successors.new(take merges: List<(Text, Text)>) -> Successors {
-  claim identical(result.merges, old merges)
-
-  var ids = Map<Text, Text>()
-  for at, (extra_id, kept_id) in reverse merges {
-    invariant every id: Text { (ids.get(id) else id) == successor(merges[at..], id) }
-
-    ids[extra_id] = ids.get(kept_id) else kept_id
-  }
-
-  Successors { merges, ids }
-}
-
-pub fn Successors.of(self, owner_id: Str) -> Text {
-  claim result == successor(@merges, owner_id)
-
-  @ids.get(owner_id) else owner_id
-}
 
 // Returns the owners whose catch differs, if that could expose one of them, and otherwise none.
 pub fn exposed_owners(

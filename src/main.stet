@@ -13,6 +13,7 @@ import server/http
 import server/private_rows
 import server/saved_state
 import ./access
+import ./merges
 import ./people
 import ./routes
 import ./state { database }
@@ -25,7 +26,7 @@ claim never uses private_rows.read_as except [
   access.open_release,
   access.open_event,
   access.answer_history,
-  access.merges,
+  merges.all,
   reports.line_for,
   reports.passing_areas,
   reports.report_for,

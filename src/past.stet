@@ -4,7 +4,7 @@ import server/backend { Staff, User }
 import ../share/names
 import ./access
 import ./answers { standing_of }
-import ./comparison { Successors }
+import ./merges { Successors }
 import ./publishable
 import ./records { PublishedLine, Release }
 import ./state { State }
@@ -41,7 +41,7 @@ pub fn Past.new(db: State, lead: Staff) -> Past {
   claim result.is_of(db)
 
   user = User.of_staff(lead)
-  successors = Successors(access.merges(db, lead))
+  successors = Successors(merges.all(db, lead))
   var lines = List<EarlierLine>(), published_names = Map<Text, Text>()
   rows = db.releases.all().to_list()
   for done, (_, stored) in rows {

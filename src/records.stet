@@ -25,6 +25,7 @@ pub AreaIndexes is store.Indexes<Text, AreaListing> {
 }
 
 // `merged_names` are those that others had when they were merged into this owner, directly or not.
+// They're only for finding an owner by name, and merges.stet follows the merges by id.
 pub data OwnerListing { name: Name, merged_names: Set<Name> = Set() }
 
 pub data OwnerIndexes {
