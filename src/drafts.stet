@@ -6,7 +6,7 @@ import ../share/disclosure { Limits, Tally, Tonnes }
 import ./comparison
 import ./past { EarlierLine, Past }
 import ./publishable
-import ./reports { BoatName }
+import ./release_lines { BoatName }
 import ./state { State }
 import ./survey
 
@@ -89,7 +89,7 @@ pub fn lines_of(db: State, groups: [List<Text>]) -> List<List<Text>> {
   }
 
   var lines = Map<Int, List<Text>>()
-  ids = Set.of(reports.area_ids(db)).keys()  // The set shows the prover that none comes twice.
+  ids = Set.of(db.area_ids()).keys()  // The set shows the prover that none comes twice.
   for at, id in ids {
     invariant every _, line in lines {
       line.all_distinct(it => it) and every it in line { ids[..at].has(it) }
@@ -123,7 +123,7 @@ pub fn review(db: State, lead: Staff, published: Past, area_ids: [Text]) -> Revi
   proved require published.is_of(db)
   claim result.shown.area_ids == area_ids and result.shown.is_true_with(result.catches, db)
 
-  (line, waiting) = reports.line_for(db, lead, area_ids)
+  (line, waiting) = release_lines.line_for(db, lead, area_ids)
   var blocks = List<Block>()
   if not line.passes {
     blocks.push(:fails_limits(published.names_of(db, line.decisive.keys())))

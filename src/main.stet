@@ -15,9 +15,10 @@ import server/saved_state
 import ./access
 import ./merges
 import ./people
+import ./release_lines
+import ./reports
 import ./routes
 import ./state { database }
-import ./reports
 
 // Only these functions can look inside a private row. This doesn't cover a copy of what's in one.
 claim never uses private_rows.read_as except [
@@ -27,7 +28,7 @@ claim never uses private_rows.read_as except [
   access.open_event,
   access.answer_history,
   merges.all,
-  reports.line_for,
+  release_lines.line_for,
   reports.passing_areas,
   reports.report_for,
   state.State.rules,

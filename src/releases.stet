@@ -12,7 +12,6 @@ import ./history
 import ./past { Past }
 import ./publishable
 import ./records { PublishedLine, Release, Title }
-import ./reports
 import ./state { State }
 
 // ## Publishing
@@ -79,7 +78,7 @@ fn checked_release(
     at: now,
     lead_name: account.own_name(db, lead.id),
     limits: db.limits,
-    withheld: db.area_names(reports.area_ids(db).filter(id => not chosen_ids.has(id))),
+    withheld: db.area_names(db.area_ids().filter(id => not chosen_ids.has(id))),
     owner_names: Map.of(owner_ids, id => (id, Text(db.owner_name(id)))),
     lines,
   }

@@ -19,83 +19,6 @@ spec fn has_those_who_said(
   }) and every id, tonnes in totals { tonnes.units == on_record.catch_of(db, area_id, id) }
 }
 
-proof fn same_items_are_a_permutation<T: Exact>(first: [T], second: [T], key: fn(T) -> Text) {
-  require first.all_distinct(key) and second.all_distinct(key)
-  require every item in first {
-    any other in second { identical(item, other) }
-  }
-
-  require every item in second {
-    any other in first { identical(item, other) }
-  }
-
-  claim is_permutation(first, second)
-}
-
-spec fn saved_row(db: State, id: Text) -> private_rows.Private<records.Boat> {
-  require db.boats.has(id)
-
-  db.boats.row(id) else never
-}
-
-spec fn saved_boat(db: State, id: Text) -> records.Boat { records.inside(saved_row(db, id)) }
-
-proof fn index_finds_the_saved_boats(ids: [Text], db: State, area_id: Text) {
-  require ids.all_distinct(id => id)
-  require every id: Text {
-    ids.has(id)
-      == (db.boats.row(id) is some(stored) and records.inside(stored).catches.has(area_id))
-  }
-
-  claim is_permutation(ids.map(id => saved_boat(db, id)), on_record.boats(db, area_id))
-
-  rows = ids.map(id => (id, saved_row(db, id)))
-  saved = db.boats.entries().filter(row => records.inside(row.1).catches.has(area_id))
-  prove saved.all_distinct(row => row.0)
-  same_items_are_a_permutation(rows, saved, row => row.0)
-  permutation_map(rows, saved, row => records.inside(row.1))
-  prove identical(ids.map(id => saved_boat(db, id)), rows.map(row => records.inside(row.1)))
-}
-
-spec fn landed_by(owner_id: Text, landings: [Landing]) -> Int {
-  landings.sum(it => if it.owner_id == owner_id { it.tonnes.units } else { 0 })
-}
-
-spec fn are_on_record(landings: [Landing], db: State, area_id: Text) -> Bool {
-  (every id: Text {
-    landings.any(it => it.owner_id == id) == on_record.fishes(db, area_id, id)
-  })
-    and (every it in landings { it.answer == on_record.answer(db, it.owner_id) })
-    and every id: Text {
-      landed_by(id, landings) == on_record.catch_of(db, area_id, id)
-    }
-}
-
-proof fn adds_up_the_saved_boats(
-  landings: [Landing],
-  boats: [records.Boat],
-  db: State,
-  area_id: Text,
-  owner_id: Text,
-) {
-  require is_permutation(boats, on_record.boats(db, area_id)) and landings.size == boats.size
-  require every i in 0..boats.size {
-    landings[i].owner_id == boats[i].owner_id
-      and boats[i].catches.get(area_id) == landings[i].tonnes
-  }
-
-  claim landed_by(owner_id, landings) == on_record.catch_of(db, area_id, owner_id)
-
-  prove landed_by(owner_id, landings)
-    == boats.sum(boat => on_record.part_of(boat, area_id, owner_id))
-
-  permutation_sum(
-    boats,
-    on_record.boats(db, area_id),
-    boat => on_record.part_of(boat, area_id, owner_id),
-  )
-}
-
 proof fn sorts_owners_by_answer(
   answer: Answer,
   totals: Map<Text, Tonnes>,
@@ -217,45 +140,5 @@ proof fn advice_is_true(area: Survey, group: List<Text>?, db: State, area_id: Te
       == on_record.would_pass_without(db, area_id, area.agreed.keys()[at])
   } by {
     judges_a_loss_as_on_record(area, db, area_id, at)
-  }
-}
-
-// ## A line of several areas
-
-spec fn are_on_record_for_line(landings: [Landing], db: State, line: [Text]) -> Bool {
-  (every id: Text {
-    landings.any(it => it.owner_id == id)
-      == any area_id in line { on_record.fishes(db, area_id, id) }
-  })
-    and (every it in landings { it.answer == on_record.answer(db, it.owner_id) })
-    and every id: Text {
-      landed_by(id, landings) == line.sum(area_id => on_record.catch_of(db, area_id, id))
-    }
-}
-
-proof fn one_more_area(landings: [Landing], more: [Landing], db: State, line: [Text], at: Int) {
-  require 0 <= at < line.size and are_on_record_for_line(landings, db, line[..at])
-  require are_on_record(more, db, line[at])
-  claim are_on_record_for_line(landings + more, db, line[..at + 1])
-
-  prove every id: Text {
-    landed_by(id, landings + more) == landed_by(id, landings) + landed_by(id, more)
-  }
-}
-
-proof fn has_the_lines_participants(
-  totals: Map<Text, Tonnes>,
-  landings: [Landing],
-  db: State,
-  line: [Text],
-) {
-  require are_on_record_for_line(landings, db, line)
-    and survey.is_added_up(totals, landings, :agreed)
-  claim publishable.are_catches_in(totals, db, line)
-
-  prove every id: Text {
-    if on_record.answer(db, id) is :agreed {
-      survey.catch_of(id, landings, :agreed) == landed_by(id, landings)
-    }
   }
 }

@@ -170,6 +170,13 @@ pub fn State.owner_name(self, id: Str) -> Name {
   @owners.read(id, listing => copy listing.name) else panic("a boat's owner is on the list")
 }
 
+// Returns them in order of name.
+pub fn State.area_ids(self) -> List<Text> {
+  claim every id: Text { result.has(id) == @areas.has(id) }
+
+  @areas.all_by(it => it.name).keys()
+}
+
 pub fn State.area_name(self, id: Str) -> AreaName {
   @areas.get(id)?.name else panic("a boat's areas are on the list")
 }
