@@ -8,23 +8,33 @@ import widgets/toasts
 import ../../share/figures { weight }
 import ../../share/names
 import ../../src/drafts { DraftLine }
-import ../../src/releases { Choice }
+import ../../src/releases
 import ./layout { Field }
+import ./ticks { Tick, line_id }
 
-// The same areas give the same key, however they're renamed.
-pub fn key_of(line: DraftLine) -> Text { line.area_ids.sorted().join(" ") }
+fn option_for(line: DraftLine) -> combobox.Option {
+  combobox.Option { value: line_id(line), label: line.name }
+}
 
 pub view CombineDialog(lines: List<DraftLine>, is_stale: Bool, on.combine: List<Text>, on.close) {
   var search = ""
-  var chosen = List<combobox.Option>()
+  var chosen = List<DraftLine>()
   live options = lines
     .filter(line => text_search.contains(names.area_key_of(line.name), names.area_key_of(@search)))
-    .map(line => combobox.Option { value: key_of(line), label: line.name })
+    .map(line => option_for(line))
+
+  // A line stays as it was picked, even if it has since left `lines`.
+  fn choose(picked: [combobox.Option]) {
+    known = @chosen + lines
+    @chosen = picked.map(option => {
+      known.first_where(line => line_id(line) == option.value) else panic("each option is a line")
+    })
+  }
 
   <dialog.Dialog aria-label="Combine areas" on.close={on.close()}>
     <form
       on.submit={
-        on.combine(@chosen.flat_map(option => option.value.split(' ').list().map(id => Text(id))))
+        on.combine(@chosen.flat_map(line => line.area_ids))
         on.close()
       }
     >
@@ -39,10 +49,10 @@ pub view CombineDialog(lines: List<DraftLine>, is_stale: Bool, on.combine: List<
           <label for="combined">"Areas to combine"</label>
           <MultiSelect
             id="combined"
-            chosen={@chosen}
+            chosen={@chosen.map(line => option_for(line))}
             options={@options}
             on.search={@search = value}
-            on.change={@chosen = value}
+            on.change={choose(value)}
           />
         </div>
       </div>
@@ -57,12 +67,7 @@ pub view CombineDialog(lines: List<DraftLine>, is_stale: Bool, on.combine: List<
   </dialog.Dialog>
 }
 
-// A line as it was when the lead ticked it.
-pub data Ticked { name: Text, choice: Choice }
-
-pub fn Ticked.is_repeat(self) -> Bool { @choice.repeated_from is not none }
-
-pub view PublishDialog(lines: List<Ticked>, on.close) {
+pub view PublishDialog(lines: List<Tick>, on.close) {
   live title = "Publish {lines.size.with_noun("line", "lines")}"
 
   <dialog.Dialog aria-label={@title} on.close={on.close()}>

@@ -2,12 +2,11 @@
 import calls
 import locale
 import extra/data_table { DataTable }
-import ../../share/disclosure { Limits }
 import ../../share/figures { share, weight }
 import ../../src/drafts { Block, Draft, DraftLine, LastFigures }
-import ../../src/releases { Choice }
-import ./draft_dialogs { CombineDialog, PublishDialog, Ticked, key_of }
+import ./draft_dialogs { CombineDialog, PublishDialog }
 import ./layout { Shell }
+import ./ticks { CurrentLines, Tick, Ticks, line_id }
 
 view DraftScreen() at "/releases/new" in Shell {
   var combined = List<List<Text>>()
@@ -22,52 +21,20 @@ view DraftScreen() at "/releases/new" in Shell {
   }
 }
 
-// Returns the one way that a line can go out, if it has one: as it is today, or as a repeat.
-fn choice_of(line: DraftLine, limits: Limits) -> Choice? {
-  todays = Choice { area_ids: line.area_ids.sorted(), tally: line.tally, limits }
-  if line.blocks.is_empty() { return todays }
-  last = try line.last
-  if last.blocks.is_empty() {
-    Choice { ..todays, tally: last.tally, repeated_from: last.title }
-  } else {
-    none
-  }
-}
-
 // While it `is_stale`, the draft is from before the last change to `combined`.
 view DraftEditor(draft: Draft, is_stale: Bool, edit combined: List<List<Text>>) {
-  // By key_of. A refresh doesn't change these, so the server can refuse figures that have moved.
-  var ticked = Map<Text, Ticked>()
+  var ticks = Ticks()
   var is_combining = false
-  var publishing = List<Ticked>()
-
-  // A stale line may have been combined or split away, so only these can be ticked or published.
-  live current_lines: List<DraftLine> = if is_stale { [] } else { draft.lines }
-  live unblocked = @current_lines.filter(line => line.blocks.is_empty())
-  live current_keys = Set.of(@current_lines.map(line => key_of(line)))
-  live current_ticks = @ticked.keys().filter(key => @current_keys.has(key)).map(key => @ticked[key])
-
-  // An earlier tick is replaced only if it was for the line to go out in the other way.
-  fn tick(line: DraftLine) {
-    choice = choice_of(line, draft.limits) else return
-    if @ticked.get(key_of(line)) is some(earlier)
-        and earlier.is_repeat() == (choice.repeated_from is not none) {
-      return
-    }
-
-    @ticked[key_of(line)] = Ticked { name: line.name, choice }
-  }
+  var publishing = List<Tick>()
+  live current = CurrentLines(draft, is_stale)
+  live unblocked = @current.lines.filter(line => line.blocks.is_empty())
+  live counting = @ticks.counting(@current)
 
   // Takes these areas out of any line that the lead has combined or ticked.
   fn separate(area_ids: [Text]) {
     moved = Set.of(area_ids)
     @combined.retain(group => not group.any(id => moved.has(id)))
-    @ticked.retain((_, it) => not it.choice.area_ids.any(id => moved.has(id)))
-  }
-
-  fn untick_changed() {
-    current = Map.of(draft.lines, line => (key_of(line), choice_of(line, draft.limits)))
-    @ticked.retain((key, it) => current.get(key) is some(choice) and choice == it.choice)
+    @ticks.remove_regrouped(moved)
   }
 
   <header>
@@ -79,14 +46,13 @@ view DraftEditor(draft: Draft, is_stale: Bool, edit combined: List<List<Text>>) 
     </hgroup>
     <div class="row">
       <button on.click={@is_combining = true}>"Combine areas"</button>
-      <button disabled={@unblocked.is_empty()} on.click={for line in @unblocked { tick(line) }}>
+      <button
+        disabled={@unblocked.is_empty()}
+        on.click={for line in @unblocked { @ticks.add(line, draft.limits) }}
+      >
         "Tick all unblocked"
       </button>
-      <button
-        class="primary"
-        disabled={@current_ticks.is_empty()}
-        on.click={@publishing = @current_ticks}
-      >
+      <button class="primary" disabled={@counting.is_empty()} on.click={@publishing = @counting}>
         "Publish ticked lines"
       </button>
     </div>
@@ -100,14 +66,14 @@ view DraftEditor(draft: Draft, is_stale: Bool, edit combined: List<List<Text>>) 
   <LineTable
     lines={draft.lines}
     is_stale={is_stale}
-    ticked={@ticked}
-    on.tick={tick(value)}
-    on.untick={_ = @ticked.swap_remove(key_of(value))}
+    ticks={@ticks}
+    on.tick={@ticks.add(value, draft.limits)}
+    on.untick={@ticks.remove(value)}
     on.split={separate(value.area_ids)}
   />
   if @is_combining {
     <CombineDialog
-      lines={@current_lines.filter(line => not line.was_published)}
+      lines={@current.lines.filter(line => not line.was_published)}
       is_stale={is_stale}
       on.combine={
         separate(value)
@@ -121,7 +87,7 @@ view DraftEditor(draft: Draft, is_stale: Bool, edit combined: List<List<Text>>) 
       lines={@publishing}
       on.close={
         @publishing = []
-        untick_changed()
+        @ticks.remove_outdated(draft)
       }
     />
   }
@@ -130,7 +96,7 @@ view DraftEditor(draft: Draft, is_stale: Bool, edit combined: List<List<Text>>) 
 view LineTable(
   lines: List<DraftLine>,
   is_stale: Bool,
-  ticked: Map<Text, Ticked>,
+  ticks: Ticks,
   on.tick: DraftLine,
   on.untick: DraftLine,
   on.split: DraftLine,
@@ -142,13 +108,13 @@ view LineTable(
     data_table.column("share", "Largest share", numeric: true, has_data: false),
     data_table.column("status", "Status", cell_class: "long", has_data: false),
   ]
-  live table = data_table.table(lines, line => key_of(line), @columns, is_loading: is_stale)
+  live table = data_table.table(lines, line => line_id(line), @columns, is_loading: is_stale)
 
   <DataTable table={@table} label="Lines of the draft" empty="There are no areas to publish.">
     view cell(line, field) {
       match field {
         "name" => <div class="row line-name">
-          is_ticked = ticked.get(key_of(line))?.is_repeat() == false
+          is_ticked = ticks.has(line, as_repeat: false)
           <label>
             <input
               type="checkbox"
@@ -182,7 +148,7 @@ view LineTable(
           <Status blocks={line.blocks}/>
           <Repeat
             line={line}
-            is_ticked={ticked.get(key_of(line))?.is_repeat() == true}
+            is_ticked={ticks.has(line, as_repeat: true)}
             is_stale={is_stale}
             on.change={if value { on.tick(line) } else { on.untick(line) }}
           />
