@@ -1,6 +1,6 @@
 # Notes
 
-README.md explains the words that these rules use.
+README.md explains the words that these rules use, gives the main rules, and lists the program's limits.
 
 ## Open questions
 None.
@@ -56,21 +56,21 @@ None.
 ### Boats
 - A catch is 0.1 to 1,000,000 tonnes a year, to one decimal place. A boat has one for each area that it fishes, and at least one.
 - A registration is optional. A liaison who enters one that's taken is told so, but not whose it is.
-- A boat waits if a liaison enters it for a listed owner whom they don't look after, or changes its owner to such a one, and the form says so beforehand. Any other new boat or change of owner leaves it confirmed, and so does a hand-over, even to the liaison who has it. No other edit, and no merge, changes whether it waits.
+- Changing a boat's owner makes it wait or confirms it, just as entering it for that owner would, and the form says beforehand if it will wait. A hand-over confirms it, even to the liaison who has it. No other edit, and no merge, changes whether it waits.
 - A waiting boat is marked, and its liaison can open, change and remove it. It doesn't show them its owner's answer, their history or what their yes would do.
 - A lead's first screen says how many boats wait, if any do, and leads to a list of them with each one's liaison, owner and who already looks after that owner. A confirmation is refused if the boat's owner, liaison, details, areas or total catch have changed unseen.
 
 ### Owners and their answers
 - Liaisons see every owner's name, so that nobody is entered and counted twice. A name that isn't on the list has to be confirmed as a new owner, and again if it's retyped. For one that is, the boat form says whose the boat will be.
 - A merged name is the one that an owner had when they were merged. The boat form suggests it to everyone, and typing it there is just like typing the kept owner's. Only the kept owner can be renamed to it.
-- An owner is undecided, agreed, declined or withdrawn. One answer covers all of their boats, including any that are entered later. Any answer can be set back to undecided, and anyone can agree later.
+- One answer covers all of an owner's boats, including any that are entered later. Any answer can be set back to undecided, and anyone can agree later.
 - An owner whose last boat goes leaves the list too, unless an answer was ever recorded for them or anyone was merged into them. They also stay if it was taken from them by a liaison who didn't look after them, who could otherwise enter them as new.
 
 ### Areas and who to ask
 - An area can be removed only when no boat fishes there and it's never been published. Having been withheld doesn't count.
-- The limits start at 3 owners and 50%. The minimum can be 2 to 1,000 owners, and the share a whole number from 1% to 100%.
+- The minimum can be 2 to 1,000 owners, and the largest share a whole number from 1% to 100%.
 - Exactly the minimum, or exactly the largest share, passes. Shares are compared exactly, and shown rounded up to a tenth of a percent, so that one over the limit never looks within it.
-- A share is measured among the owners who have agreed. So a large owner's yes can make a passing area fail, and the app warns of that.
+- A large owner's yes can make a passing area fail, and the app warns of that.
 - Where no single yes is enough, the app shows one of the smallest groups of undecided owners that would be.
 - Liaisons get live results: whether each limit is met, how many owners take part, how many more yeses it needs, and whether one withdrawal could fail it.
 - A liaison is told what an owner's yes would do only in areas where one of their confirmed boats of that owner fishes. For any other owner who is needed, they're pointed to the colleagues who have such a boat, or else told that a lead can name someone.
@@ -84,7 +84,6 @@ None.
 ### Drafts
 - A draft isn't saved. It starts with the lines published before, and every other area alone. Only areas that have never been published can be combined.
 - It gives each line's number of owners, total and largest share, and every reason that blocks it. It names the undecided owners whose yes alone would meet the limits, each participant's waiting boat, and each earlier release that's too close, with the owners who differ.
-- Differences that cancel out count towards the gap between two releases, each by its size. If a 10 t boat passes from Ivor to Una and Lin joins with 7 t, the sizes 10, 10 and 7 meet the limits, though the total moves by just Lin's catch.
 - A line that's combined or split loses its tick. Until the new lines arrive, the draft says that it's catching up, and nothing can be ticked, combined, split or published. A tick stops counting if another lead's change takes its line out of the draft.
 - A line's figures are its number of owners, total and largest share. They and the limits count as seen when the lead ticks it, so a later change refuses the release even if the screen has since shown it. A new name, or a change to a line that isn't ticked, doesn't.
 
@@ -98,7 +97,7 @@ None.
 - A release has a title of 1 to 80 characters, which needn't be unique, and at least one line. It may have only repeats.
 - Releases are listed newest first. Each keeps its areas' names, its lead's name and the areas that it withheld as they were then.
 - Beside a published line, the lead is told of each participant who no longer agrees. That and the draft give owners their current names, through any merges.
-- A release's CSV has the columns Areas, Owners and Tonnes. A line is named by its areas in the area list's order, joined by " + ", and lines are in the order of their first areas. Each area that was left out follows, with "withheld" for both figures. A file with a repeat has a fourth column, "Repeated from", which has that title and is empty in other rows. A name or a title that a spreadsheet might run has a ' put before it.
+- In a release's CSV, a line is named by its areas in the area list's order, joined by " + ", and lines are in the order of their first areas. Each area that was left out follows, with "withheld" for both figures. A file with a repeat has a fourth column, "Repeated from", which has the title that it came from, and is empty in other rows. A name or a title that a spreadsheet might run has a ' put before it.
 
 ### Older data
 - Boats from before there was any waiting are confirmed.
